@@ -1,0 +1,51 @@
+import server/access_test { Customer }
+import server/scenarios { anonymous }
+import server/two_worlds
+import ./account { signed_in }
+import ./main { play, play_in_town }
+import ./people { invited }
+
+// This finds each export by itself, and fails if someone can use one that isn't for their role.
+// Everyone in the town works on the same budget, so all that they may read is shared.
+test "each role is refused by every route that isn't meant for it" with scenarios {
+  set_time_limit(5m)
+  access_test.run(play_in_town, set_up_users, [:shared("/*")])
+}
+
+// This plays a scene twice, changing only a secret, and fails if any route then sends an outsider
+// something different.
+test "only the clerk can tell what someone's email address is" with scenarios {
+  set_time_limit(5m)
+  two_worlds.run(play, worlds => {
+    (clerk, (bo, _)) = (signed_in("clerk"), invited("bo"))
+    _ = worlds.secretly_either(
+      owner: clerk,
+      outsiders: [bo, anonymous()],
+      () => clerk.post_call(Server.people.invite("Ann", "ann@example.com", :council)),
+      () => clerk.post_call(Server.people.invite("Ann", "amy@example.com", :council)),
+    )
+    for outsider in [copy bo, anonymous()] {
+      _ = outsider.post_call(Server.town.set_up("Larkspur", 2028))
+    }
+  })
+}
+
+// What a role may use is listed after `except`, so that a route that's added later is refused too.
+const open_to_all = "/_calls/account/sign_in /_calls/reset/* /_calls/session /_calls/sign_out"
+const for_readers = "{open_to_all} /_calls/account/* /_calls/town/about"
+
+// This is called for each of two names, on one server.
+fn set_up_users(name: Str) -> Customer {
+  (clerk, (member, _), (leaver, leaver_id)) =
+    (signed_in("clerk"), invited(name), invited("left-{name}", :head))
+  clerk.send(Server.people.set_disabled(leaver_id, true))
+  Customer {
+    people: [copy member],
+    staff: [clerk],
+    staff_only: ["/_calls/people/*"],
+    refused: [
+      (leaver, "/_calls/* except {open_to_all}"),
+      (member, "/_calls/* except {for_readers}"),
+    ],
+  }
+}
