@@ -3,13 +3,15 @@
 //
 // Nothing here sets a password or an address, since whoever can do that can sign in as anyone, and
 // make entries in their name. People choose their own passwords, by a link that's mailed to them.
+import calls { Edit }
 import server/backend { After, Staff, Tx }
 import server/members
 import server/password_reset
 import ./account
 import ./account_mail
 import ./roles { Role }
-import ./state { database, Name, State }
+import ./state { database, DepartmentId, Name, State }
+import ./town
 
 // If the role went to whoever joined first, a stranger could take over a new server. If no clerk
 // can sign in, a new ADMIN_EMAIL adds another, who can then disable the old ones.
@@ -23,43 +25,87 @@ pub fn add_first_clerk() {
   )
 }
 
+// Only a department head has departments.
+pub data Profile { name: Name, role: Role, departments: List<DepartmentId> = [] }
+
 pub data Person {
   key id: Text,
-  name: Text,
   email: Text,
-  role: Role,
+  profile: Profile,
   is_invited: Bool,
   is_disabled: Bool,
-  may_change: Bool,
+  is_you: Bool,
+}
+
+fn profile_of(db: State, member: members.Member) -> Profile {
+  Profile {
+    name: Name.of(account.name_of(db, member.id)) else panic("every account has a name"),
+    role: roles.with_rank(member.role),
+    departments: db.heads.get(member.id) else [],
+  }
 }
 
 export query list(clerk: Staff) -> List<Person> {
   database.members().list().items.map(member => Person {
     id: member.id,
-    name: account.name_of(database.state(), member.id),
     email: member.name,
-    role: roles.with_rank(member.role),
+    profile: profile_of(database.state(), member),
     is_invited: member.invited,
     is_disabled: member.disabled,
-    may_change: member.id != clerk.id,
+    is_you: member.id == clerk.id,
   })
 }
 
-// Adds a member, and mails them a link. Until they've used it, inviting them again sends a new one.
+// Adds someone, and mails them a link. Until they've used it, inviting them again sends a new one.
 // Checking the mail settings needs a port, which a transaction can't use. So this returns `After`,
 // and Invitation's `save` is the transaction.
-export mutation invite(_: Staff, name: Name, email: Text, role: Role) -> After<Invitation, ()> {
+export mutation invite(_: Staff, email: Text, profile: Profile) -> After<Invitation, ()> {
   account_mail.check_can_send()
-  After(Invitation { name, email, role })
+  After(Invitation { email, profile })
 }
 
-data Invitation { name: Name, email: Text, role: Role }
+data Invitation { email: Text, profile: Profile }
 
 Invitation is backend.Change {
   fn save(self, clerk: Staff, edit db: State, edit tx: Tx) {
     member = password_reset.invite(edit tx, @email, members.as_staff(clerk), database)
-    members.set_role(edit tx, member.id, @role.rank(), members.as_staff(clerk), database)
-    db.names.put(member.id, @name)
+    save_profile(clerk, edit db, edit tx, member, @profile)
+  }
+}
+
+export mutation change(
+  clerk: Staff,
+  edit db: State,
+  edit tx: Tx,
+  id: Text,
+  profile: Edit<Profile>,
+) -> Profile {
+  member = tx.members.get(id) else fail calls.not_found("That invitation has been withdrawn.")
+  save_profile(clerk, edit db, edit tx, member, profile.over(profile_of(db, member)))
+  profile_of(db, tx.members.get(id) else panic("it was there a moment ago"))
+}
+
+fn save_profile(
+  clerk: Staff,
+  edit db: State,
+  edit tx: Tx,
+  member: members.Member,
+  profile: Profile,
+) {
+  if profile.role.rank() != member.role {
+    if member.id == clerk.id {
+      fail calls.forbidden("Only another clerk can change your role.")
+    }
+
+    members.set_role(edit tx, member.id, profile.role.rank(), members.as_staff(clerk), database)
+  }
+
+  db.names.put(member.id, profile.name)
+  if profile.role is :head {
+    for id in profile.departments { _ = town.saved_department(db, id) }
+    db.heads.put(member.id, db.departments.all().keys().filter(id => profile.departments.has(id)))
+  } else {
+    db.heads.remove(member.id)
   }
 }
 
@@ -67,22 +113,21 @@ Invitation is backend.Change {
 export mutation withdraw(clerk: Staff, edit db: State, edit tx: Tx, id: Text) {
   members.withdraw_invitation(edit tx, id, members.as_staff(clerk), database)
   db.names.remove(id)
+  db.heads.remove(id)
 }
 
-export mutation set_role(clerk: Staff, edit _db: State, edit tx: Tx, id: Text, role: Role) {
-  members.set_role(edit tx, id, role.rank(), members.as_staff(clerk), database)
-}
-
-// For someone who has left. They're signed out and can't sign in, and their entries stay.
+// For someone who has left. They're signed out, can't sign in and lose their departments. Their
+// entries stay.
 export mutation set_disabled(
   clerk: Staff,
-  edit _db: State,
+  edit db: State,
   edit tx: Tx,
   id: Text,
   is_disabled: Bool,
 ) {
   if is_disabled {
     members.disable(edit tx, id, members.as_staff(clerk), database)
+    db.heads.remove(id)
   } else {
     members.enable(edit tx, id, members.as_staff(clerk), database)
   }

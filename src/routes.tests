@@ -3,7 +3,7 @@ import server/scenarios { anonymous }
 import server/two_worlds
 import ./account { signed_in }
 import ./main { play, play_in_town }
-import ./people { invited }
+import ./people { invited, Profile }
 
 // This finds each export by itself, and fails if someone can use one that isn't for their role.
 // Everyone in the town works on the same budget, so all that they may read is shared.
@@ -18,11 +18,12 @@ test "only the clerk can tell what someone's email address is" with scenarios {
   set_time_limit(5m)
   two_worlds.run(play, worlds => {
     (clerk, (bo, _)) = (signed_in("clerk"), invited("bo"))
+    ann = Profile { name: "Ann", role: :council }
     _ = worlds.secretly_either(
       owner: clerk,
       outsiders: [bo, anonymous()],
-      () => clerk.post_call(Server.people.invite("Ann", "ann@example.com", :council)),
-      () => clerk.post_call(Server.people.invite("Ann", "amy@example.com", :council)),
+      () => clerk.post_call(Server.people.invite("ann@example.com", ann)),
+      () => clerk.post_call(Server.people.invite("amy@example.com", ann)),
     )
     for outsider in [copy bo, anonymous()] {
       _ = outsider.post_call(Server.town.set_up("Larkspur", 2028))
@@ -32,13 +33,14 @@ test "only the clerk can tell what someone's email address is" with scenarios {
 
 // What a role may use is listed after `except`, so that a route that's added later is refused too.
 const open_to_all = "/_calls/account/sign_in /_calls/reset/* /_calls/session /_calls/sign_out"
-const for_readers = "{open_to_all} /_calls/account/* /_calls/town/about"
+const for_readers = "{open_to_all} /_calls/account/* /_calls/town/about /_calls/town/departments"
 
 // This is called for each of two names, on one server.
 fn set_up_users(name: Str) -> Customer {
   (clerk, (member, _), (leaver, leaver_id)) =
     (signed_in("clerk"), invited(name), invited("left-{name}", :head))
   clerk.send(Server.people.set_disabled(leaver_id, true))
+  _ = clerk.send(Server.town.add_department("Office of {name}"))
   Customer {
     people: [copy member],
     staff: [clerk],

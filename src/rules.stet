@@ -9,7 +9,7 @@ pub State is saved_state.Stored {
 
   fn rules(before: State, after: State, edit tx: saved_state.Tx) {
     // A new table won't compile until it's listed here.
-    State { names, town } = after
+    State { names, town, departments, heads } = after
     is_clerk = tx.role >= Role.clerk.rank()
 
     // The first clerk is named by the server as it starts, in a change that's made for her.
@@ -19,7 +19,13 @@ pub State is saved_state.Stored {
 
     tx.guard_rule("only the clerk changes someone's name", is_clerk or is_only_new_account)
 
-    kept_town = tx.keeps_rule("only the clerk sets up the town", is_clerk or town == before.town)
+    is_town_unchanged = town == before.town
+      and departments.all_changes(before.departments, (_, _, _) => false)
+      and heads.all_changes(before.heads, (_, _, _) => false)
+    kept_town = tx.keeps_rule(
+      "only the clerk sets up the town, its departments and their heads",
+      is_clerk or is_town_unchanged,
+    )
     proved require kept_town
   }
 }

@@ -15,10 +15,19 @@ pub type Year = Int where 2_000 <= it <= 2_200, "Enter a year, such as 2028."
 
 pub data Town { name: Name, budget_year: Year, is_sample: Bool = false }
 
+// Departments are numbered from 1, and are never removed.
+pub type DepartmentId = Int
+
+pub data Department { name: Name }
+
 pub type State {
   // By user id. Show these to others, and not email addresses.
   pub names: store.Table<Text, Name> = store.Table(),
   pub town: Town? = none,  // It's none until the clerk has set the register up.
+  pub departments: store.Table<DepartmentId, Department> = store.Table(),
+
+  // The departments that each head is in charge of, by user id.
+  pub heads: store.Table<Text, List<DepartmentId>> = store.Table(),
 }
 
 pub State is store.Tables

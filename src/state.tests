@@ -22,7 +22,13 @@ test "only the clerk changes someone's name" {
     == "only the clerk changes someone's name"
 }
 
-test "only the clerk sets up the town" {
-  expect broken_rule("hal", each(Role.council, Role.head), db => { db.town = none })
-    == "only the clerk sets up the town"
+test "only the clerk sets up the town, its departments and their heads" {
+  (role, rule) = (
+    each(Role.council, Role.head),
+    "only the clerk sets up the town, its departments and their heads",
+  )
+  expect broken_rule("hal", role, db => { db.town = none }) == rule
+  expect broken_rule("hal", role, db => db.departments.put(3, Department { name: "Zoo" })) == rule
+  expect broken_rule("hal", role, db => db.heads.put("hal", [1, 2])) == rule
+  expect broken_rule("clerk", :clerk, db => db.heads.put("hal", [1, 2])) is none
 }

@@ -1,17 +1,86 @@
-// The town whose budget this is.
-import calls
+// The town whose budget this is, and its departments.
+import calls { Edit }
+import unicode
 import server/backend { Staff, User }
-import ./state { Name, State, Town, Year }
+import ./account
+import ./state { DepartmentId, Name, State, Town, Year }
 
-pub data About { name: Text, budget_year: Int, is_sample: Bool }
+pub data Details { name: Name, budget_year: Year }
+pub data About { details: Details, is_sample: Bool }
+pub data Department { key id: DepartmentId, name: Name, heads: List<Text> }
+
+fn Details.new(town: Town) -> Details { Details { name: town.name, budget_year: town.budget_year } }
 
 // It's none until the clerk has set the register up.
 export query about(_user: User, db: State) -> About? {
-  Town { name, budget_year, is_sample } = try db.town
-  About { name, budget_year, is_sample }
+  town = try db.town
+  About { details: Details(town), is_sample: town.is_sample }
 }
 
 export mutation set_up(_clerk: Staff, edit db: State, name: Name, budget_year: Year) {
   if db.town is not none { fail calls.invalid("The register has already been set up.") }
   db.town = Town { name, budget_year }
+}
+
+export mutation change(_clerk: Staff, edit db: State, details: Edit<Details>) -> Details {
+  town = saved_town(db)
+  changed = details.over(Details(town))
+  db.town = Town { ..town, name: changed.name, budget_year: changed.budget_year }
+  changed
+}
+
+pub fn saved_town(db: State) -> Town {
+  db.town else fail calls.invalid("The register hasn't been set up yet.")
+}
+
+// ## Departments
+
+// They're in the order that the clerk added them, which is their order in a packet too.
+export query departments(_user: User, db: State) -> List<Department> {
+  db.departments.all().map(row => Department {
+    id: row.key(),
+    name: row.value().name,
+    heads: head_names(db, row.key()),
+  })
+}
+
+pub fn head_names(db: State, id: DepartmentId) -> List<Text> {
+  var names = List<Text>()
+  for row in db.heads.all() {
+    if row.value().has(id) { names.push(account.name_of(db, row.key())) }
+  }
+
+  names
+}
+
+pub fn saved_department(db: State, id: DepartmentId) -> state.Department {
+  db.departments.get(id) else fail calls.not_found("There's no such department.")
+}
+
+export mutation add_department(_clerk: Staff, edit db: State, name: Name) -> DepartmentId {
+  _ = saved_town(db)
+  id = db.departments.size() + 1
+  check_name_is_free(db, id, name)
+  db.departments.insert(id, state.Department { name })
+  id
+}
+
+export mutation rename_department(
+  _clerk: Staff,
+  edit db: State,
+  id: DepartmentId,
+  name: Edit<Name>,
+) -> Name {
+  new_name = name.over(saved_department(db, id).name)
+  check_name_is_free(db, id, new_name)
+  db.departments.put(id, state.Department { name: new_name })
+  new_name
+}
+
+fn check_name_is_free(db: State, id: DepartmentId, name: Str) {
+  for row in db.departments.all() {
+    if row.key() != id and unicode.name_key(row.value().name) == unicode.name_key(name) {
+      fail calls.invalid("There's already a department with that name.", field: "name")
+    }
+  }
 }

@@ -37,21 +37,13 @@ view PeopleScreen() at "/people" in Layout {
 view PersonRow(person: Person) {
   <li tabindex="-1">
     <div>
-      "{person.name} ({person.email})"
+      "{person.profile.name} ({person.email})"
       <small>
-        {person.role.name}
+        {person.profile.role.name}
         if person.is_invited { ", invited" }
       </small>
     </div>
-    if person.may_change {
-      for role in Role.all.filter(it => it != person.role) key role {
-        <button
-          aria-label="Make {person.email} {role.name}"
-          on.click={await Server.people.set_role(person.id, role)}
-        >
-          "Make {role.name}"
-        </button>
-      }
+    if not person.is_you {
       verb = if person.is_disabled { "Enable" } else { "Disable" }
       <button
         aria-label="{verb} {person.email}"
