@@ -13,14 +13,16 @@ pub fn invited(
   departments: List<DepartmentId> = [],
 ) -> (TestClient, Text) {
   (clerk, since) = (signed_in("clerk"), checkpoint())
-  clerk.send(Server.people.invite("{name}@example.com", Profile { name, role, departments }))
+  clerk.send(Server.people.invite(email_of(name), Profile { name, role, departments }))
   anonymous().send(Server.reset.set_password(mailed_code(name, since), "a-password"))
   (signed_in(name), id_of(clerk, name))
 }
 
-fn id_of(clerk: TestClient, name: Str) -> Text {
+fn email_of(name: Str) -> Text { "{name.lower_ascii()}@example.com" }
+
+pub fn id_of(clerk: TestClient, name: Str) -> Text {
   everyone = clerk.send(Server.people.list())
-  copy (everyone.first_where(it => it.email == "{name}@example.com") else panic("not listed")).id
+  copy (everyone.first_where(it => it.email == email_of(name)) else panic("not listed")).id
 }
 
 test "the clerk invites a second clerk, demotes them, and disables them" with scenarios, test_tabs {

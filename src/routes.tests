@@ -1,7 +1,9 @@
+import calls { Seen }
 import server/access_test { Customer }
 import server/scenarios { anonymous }
 import server/two_worlds
 import ./account { signed_in }
+import ./larkspur { figure_of, revise }
 import ./main { play, play_in_town }
 import ./people { invited, Profile }
 
@@ -33,21 +35,28 @@ test "only the clerk can tell what someone's email address is" with scenarios {
 
 // What a role may use is listed after `except`, so that a route that's added later is refused too.
 const open_to_all = "/_calls/account/sign_in /_calls/reset/* /_calls/session /_calls/sign_out"
-const for_readers = "{open_to_all} /_calls/account/* /_calls/town/about /_calls/town/departments"
+
+const for_readers =
+  "{open_to_all} /_calls/account/* /_calls/town/about /_calls/town/departments /_calls/budget/*"
 
 // This is called for each of two names, on one server.
 fn set_up_users(name: Str) -> Customer {
-  (clerk, (member, _), (leaver, leaver_id)) =
-    (signed_in("clerk"), invited(name), invited("left-{name}", :head))
+  clerk = signed_in("clerk")
+  office = clerk.send(Server.town.add_department("Office of {name}"))
+  ((member, _), (head, _)) = (invited(name), invited("head-{name}", :head, [office]))
+  (leaver, leaver_id) = invited("left-{name}", :head, [office])
+  stamps = head.send(Server.lines.add(office, "Stamps for {name}", 10, "As last year"))
+  revise(head, stamps, 12)
+  head.send(Server.lines.rename(Seen.of(figure_of(head, stamps)), "Postage for {name}", "Clearer"))
   clerk.send(Server.people.set_disabled(leaver_id, true))
-  _ = clerk.send(Server.town.add_department("Office of {name}"))
   Customer {
-    people: [copy member],
+    people: [copy head, copy member],
     staff: [clerk],
     staff_only: ["/_calls/people/*"],
     refused: [
       (leaver, "/_calls/* except {open_to_all}"),
       (member, "/_calls/* except {for_readers}"),
+      (head, "/_calls/* except {for_readers} /_calls/lines/*"),
     ],
   }
 }

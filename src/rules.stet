@@ -9,7 +9,7 @@ pub State is saved_state.Stored {
 
   fn rules(before: State, after: State, edit tx: saved_state.Tx) {
     // A new table won't compile until it's listed here.
-    State { names, town, departments, heads } = after
+    State { names, town, departments, heads, lines, entries } = after
     is_clerk = tx.role >= Role.clerk.rank()
 
     // The first clerk is named by the server as it starts, in a change that's made for her.
@@ -27,5 +27,64 @@ pub State is saved_state.Stored {
       is_clerk or is_town_unchanged,
     )
     proved require kept_town
+
+    only_own_lines = lines.all_changes(before.lines, (_, old_line, new_line) => {
+      line = new_line else return false
+      is_moved = old_line is some(previous) and previous.department != line.department
+      not is_moved and before.lets_revise(tx.user_id, tx.role, line.department)
+    })
+
+    kept_lines = tx.keeps_rule(
+      "only the clerk or its department's head changes a line, and it's never moved or removed",
+      only_own_lines,
+    )
+    proved require kept_lines
+
+    entries_are_fixed = entries.all_old_rows(before.entries, _ => false)
+    kept_entries = tx.keeps_rule("an entry is never changed or removed", entries_are_fixed)
+    proved require kept_entries
+
+    only_own_entries = entries.all_new_values(
+      before.entries,
+      entry => entry.line,
+      id => lines.get(id) is some(line)
+        and before.lets_revise(tx.user_id, tx.role, line.department),
+    )
+    kept_own_entries =
+      tx.keeps_rule("only the clerk or a line's head makes an entry for it", only_own_entries)
+    proved require kept_own_entries
+
+    true_signature = Signature {
+      user_id: tx.user_id,
+      name: before.names.get(tx.user_id) else "",
+      at: tx.now,
+    }
+
+    are_signed =
+      entries.all_new_values(before.entries, it => it.signature, it => it == true_signature)
+    kept_signatures = tx.keeps_rule("an entry says who made it, and when", are_signed)
+    proved require kept_signatures
   }
+
+  // These are also tested on all the saved rows when a new release starts.
+  fn invariants(before: State, after: State, edit checks: saved_state.Checks) {
+    State { lines, entries, .. } = after
+    lines_add_up = entries.totals_match(
+      before.entries,
+      key: entry => entry.line,
+      amount: entry => entry.now.units - entry.was.units,
+      totals: lines,
+      totals_before: before.lines,
+      total: line => line.amount.units,
+    )
+    kept_lines_add_up = checks.keeps_rule("a line's figure is the sum of its entries", lines_add_up)
+    proved require kept_lines_add_up
+  }
+}
+
+// The rules ask this of the State before a change, so nobody can appoint themselves along the way.
+// It's kept apart from access.stet's table, so that one slip can't change both.
+fn State.lets_revise(self, user_id: Str, rank: Int, department: DepartmentId) -> Bool {
+  rank >= Role.clerk.rank()
+    or (rank >= Role.head.rank() and (@heads.get(user_id) else []).has(department))
 }

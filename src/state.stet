@@ -1,24 +1,58 @@
 // What the server saves. Rows are held in memory, and each change is synced to a log on disk before
-// the reply is sent. rules.stet has what every change has to obey.
+// the reply is sent. ledger.stet writes the entries, and rules.stet has what every change has to
+// obey.
+part ledger
 part rules
 
 import server/members
 import server/saved_state
 import server/store
+import ../share/money { Amount, Usd }
 import ./roles { Role }
 
 // A form shows the message that follows each `where`.
 pub type Name = Text
   where not it.is_blank() and it.char_count() <= 80, "Enter a name of up to 80 characters."
 
+pub type Reason = Text
+  where not it.is_blank() and it.char_count() <= 400, "Give a reason, in up to 400 characters."
+
 pub type Year = Int where 2_000 <= it <= 2_200, "Enter a year, such as 2028."
 
 pub data Town { name: Name, budget_year: Year, is_sample: Bool = false }
 
-// Departments are numbered from 1, and are never removed.
+// Each of these counts from 1, and nothing that has one is ever removed.
 pub type DepartmentId = Int
+pub type LineId = Int
+pub type EntryNumber = Int
 
 pub data Department { name: Name }
+
+// One line of the draft, as it stands today.
+pub data Line { department: DepartmentId, name: Name, amount: Amount, last_entry: EntryNumber }
+
+pub type EntryKind = added | revised | corrected(entry: EntryNumber) | renamed(old_name: Name)
+
+// It keeps the name as it was then, so that renaming someone doesn't rewrite the register.
+pub data Signature { user_id: Text, name: Text, at: Moment }
+
+// One change to one line. `total_after` is the whole budget's total once it had been made.
+pub data Entry {
+  line: LineId,
+  line_name: Name,
+  kind: EntryKind,
+  was: Amount,
+  now: Amount,
+  total_after: Usd,
+  reason: Reason,
+  signature: Signature,
+}
+
+pub data EntryIndexes { line: store.Index<LineId> }
+
+pub EntryIndexes is store.Indexes<EntryNumber, Entry> {
+  fn add_keys(edit self, _number: EntryNumber, entry: Entry) { @line.add(entry.line) }
+}
 
 pub type State {
   // By user id. Show these to others, and not email addresses.
@@ -28,6 +62,11 @@ pub type State {
 
   // The departments that each head is in charge of, by user id.
   pub heads: store.Table<Text, List<DepartmentId>> = store.Table(),
+
+  // Only ledger.stet writes these.
+  pub readonly lines: store.Table<LineId, Line> = store.Table(),
+  pub readonly entries: store.Table<EntryNumber, Entry, store.InMemory, EntryIndexes> =
+    store.Table(),
 }
 
 pub State is store.Tables

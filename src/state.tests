@@ -1,10 +1,29 @@
 // These tests break each rule on purpose. The mutations never do, so nothing else would notice if a
 // rule were weakened or removed.
 
+// Hal heads Roads, whose one line is Salt. Parks has Mowing, and no head.
 fn sample_state() -> State {
   var sample = State { town: Town { name: "Larkspur", budget_year: 2028 } }
   sample.names.put("hal", "Hal")
+  sample.heads.put("hal", [roads])
+  sample.record(Revision { ..salt_at(100), kind: :added }, signed_by("clerk"))
+  sample.record(Revision { ..mowing_at(50), kind: :added }, signed_by("clerk"))
   sample
+}
+
+const roads = 1
+const parks = 2
+
+fn salt_at(amount: Amount) -> Revision {
+  Revision { line: 1, department: roads, name: "Salt", amount, kind: :revised, reason: "Ice" }
+}
+
+fn mowing_at(amount: Amount) -> Revision {
+  Revision { line: 2, department: parks, name: "Mowing", amount, kind: :revised, reason: "Rain" }
+}
+
+fn signed_by(user_id: Str) -> Signature {
+  Signature { user_id, name: if user_id == "hal" { "Hal" } else { "" }, at: Moment.epoch() }
 }
 
 // Returns the name of the rule that refuses this edit, if one does.
@@ -31,4 +50,50 @@ test "only the clerk sets up the town, its departments and their heads" {
   expect broken_rule("hal", role, db => db.departments.put(3, Department { name: "Zoo" })) == rule
   expect broken_rule("hal", role, db => db.heads.put("hal", [1, 2])) == rule
   expect broken_rule("clerk", :clerk, db => db.heads.put("hal", [1, 2])) is none
+}
+
+test "only the clerk or its department's head changes a line" {
+  rule = "only the clerk or its department's head changes a line, and it's never moved or removed"
+  expect broken_rule("hal", :head, db => db.record(salt_at(120), signed_by("hal"))) is none
+  expect broken_rule("clerk", :clerk, db => db.record(salt_at(120), signed_by("clerk"))) is none
+  expect broken_rule("hal", :head, db => db.record(mowing_at(60), signed_by("hal"))) == rule
+  expect broken_rule("hal", :council, db => db.record(salt_at(120), signed_by("hal"))) == rule
+
+  taken_over = Revision { ..mowing_at(60), department: roads }
+  expect broken_rule("hal", :head, db => db.record(taken_over, signed_by("hal"))) == rule
+  expect broken_rule("clerk", :clerk, db => db.lines.remove(1)) == rule
+}
+
+test "nobody slips in an entry for a line that isn't theirs, even one that moves no money" {
+  remark = Entry {
+    ..(sample_state().entries.get(2) else never),
+    was: 50,
+    signature: signed_by("hal"),
+  }
+
+  expect broken_rule("hal", :head, db => db.entries.put(3, remark))
+    == "only the clerk or a line's head makes an entry for it"
+}
+
+test "not even the clerk changes or removes an entry" {
+  rule = "an entry is never changed or removed"
+  expect broken_rule("clerk", :clerk, db => db.entries.remove(2)) == rule
+  reworded = Entry { ..(sample_state().entries.get(2) else never), reason: "Sun" }
+  expect broken_rule("clerk", :clerk, db => db.entries.put(2, reworded)) == rule
+}
+
+test "an entry can't be signed as someone else, or backdated" {
+  forged = each(
+    Signature { ..signed_by("hal"), user_id: "ida" },
+    Signature { ..signed_by("hal"), name: "Ida" },
+    Signature { ..signed_by("hal"), at: Moment.epoch() - 24h },
+  )
+  expect broken_rule("hal", :head, db => db.record(salt_at(120), forged))
+    == "an entry says who made it, and when"
+}
+
+test "a figure can't change without an entry" {
+  quietly_raised = Line { department: roads, name: "Salt", amount: 100.01, last_entry: 1 }
+  expect broken_rule("clerk", :clerk, db => db.lines.put(1, quietly_raised))
+    == "a line's figure is the sum of its entries"
 }

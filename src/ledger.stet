@@ -1,0 +1,48 @@
+// The one way that a figure changes, which is by a new entry in the register.
+part of state
+
+// What an entry makes of a line. If there's no such line yet, it's added to `department`.
+pub data Revision {
+  line: LineId,
+  department: DepartmentId,
+  name: Name,
+  amount: Amount,
+  kind: EntryKind,
+  reason: Reason,
+}
+
+pub fn Entry.change(self) -> Usd { Usd(@now) - Usd(@was) }
+
+// The total that the register had reached at this entry. Before the first, it's $0.
+pub fn State.total_after(self, number: EntryNumber) -> Usd {
+  if number < 1 { 0 } else { @entries.get(number)?.total_after else 0 }
+}
+
+pub fn State.record(edit self, revision: Revision, signature: Signature) {
+  Revision { line, department, name, amount, kind, reason } = revision
+  number = @entries.size() + 1
+  was: Amount = @lines.get(line)?.amount else 0
+  total_after = @total_after(number - 1) + amount - was
+  @entries.insert(number, Entry {
+    line,
+    line_name: name,
+    kind,
+    was,
+    now: amount,
+    total_after,
+    reason,
+    signature,
+  })
+
+  @lines.put(line, Line { department, name, amount, last_entry: number })
+}
+
+// Who is making this change, and when.
+pub fn State.signature(self, tx: saved_state.Tx) -> Signature {
+  Signature { user_id: tx.user_id, name: @names.get(tx.user_id) else "", at: tx.now }
+}
+
+// Today's total, from the lines themselves and not from the entries.
+pub fn State.total(self) -> Usd {
+  Usd.units(@lines.all().values().sum(line => line.amount.units))
+}

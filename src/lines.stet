@@ -1,0 +1,94 @@
+// Adding, revising and renaming the draft's lines. Each of these makes one entry in the register.
+import calls { Seen }
+import unicode
+import server/backend { Tx }
+import ../share/money { Amount }
+import ./access
+import ./state { DepartmentId, EntryKind, EntryNumber, Line, LineId, Name, Reason, Revision, State }
+
+// A line as someone saw it when they chose to change it. `last_entry` tells two equal amounts
+// apart, so a figure that was changed and changed back still counts as new.
+pub data Figure { line: LineId, amount: Amount, last_entry: EntryNumber }
+
+pub fn Figure.new(id: LineId, line: Line) -> Figure {
+  Figure { line: id, amount: line.amount, last_entry: line.last_entry }
+}
+
+export mutation add(
+  edit db: State,
+  edit tx: Tx,
+  department: DepartmentId,
+  name: Name,
+  amount: Amount,
+  reason: Reason,
+) -> LineId {
+  access.check_may_revise(db, tx, department)
+  line = db.lines.size() + 1
+  if db.lines.has(line) { panic("lines are numbered in order") }
+  check_name_is_free(db, department, line, name)
+  db.record(Revision { line, department, name, amount, kind: :added, reason }, db.signature(tx))
+  line
+}
+
+// `corrects` is the entry whose mistake this one fixes, if there is one.
+export mutation revise(
+  edit db: State,
+  edit tx: Tx,
+  seen: Seen<Figure>,
+  amount: Amount,
+  reason: Reason,
+  corrects: EntryNumber? = none,
+) {
+  id = seen.value.line
+  Line { department, name, amount: was, .. } = line_as_seen(db, tx, seen)
+  var kind = EntryKind.revised
+  if corrects is some(number) {
+    if db.entries.get(number)?.line != id { fail calls.invalid("That entry isn't for this line.") }
+    kind = :corrected(number)
+  } else if amount == was {
+    // A correction may leave the amount alone, since the mistake may have been in the reason.
+    fail calls.invalid("The line is already {money.short(was)}.", field: "amount")
+  }
+
+  db.record(Revision { line: id, department, name, amount, kind, reason }, db.signature(tx))
+}
+
+export mutation rename(
+  edit db: State,
+  edit tx: Tx,
+  seen: Seen<Figure>,
+  name: Name,
+  reason: Reason,
+) {
+  id = seen.value.line
+  Line { department, name: old_name, amount, .. } = line_as_seen(db, tx, seen)
+  if name == old_name {
+    fail calls.invalid("That's already its name.", field: "name")
+  }
+
+  check_name_is_free(db, department, id, name)
+  kind = EntryKind.renamed(old_name)
+  db.record(Revision { line: id, department, name, amount, kind, reason }, db.signature(tx))
+}
+
+// Returns the line if the caller may change it, and has seen its latest entry.
+fn line_as_seen(db: State, tx: Tx, seen: Seen<Figure>) -> Line {
+  id = seen.value.line
+  line = access.line_to_revise(db, tx, id)
+  seen.check_unchanged(
+    Figure(id, line),
+    "Someone has just changed this line, and it's now {money.short(line.amount)}. Nothing of yours was saved.",
+  )
+
+  line
+}
+
+fn check_name_is_free(db: State, department: DepartmentId, id: LineId, name: Str) {
+  for row in db.lines.all() {
+    other = row.value()
+    if row.key() == id or other.department != department { continue }
+    if unicode.name_key(other.name) == unicode.name_key(name) {
+      fail calls.invalid("This department already has a line with that name.", field: "name")
+    }
+  }
+}
