@@ -1,4 +1,4 @@
-// The one way that a figure changes, which is by a new entry in the register.
+// The only two ways in which the register grows: a new entry, and a new packet.
 part of state
 
 // What an entry makes of a line. If there's no such line yet, it's added to `department`.
@@ -35,6 +35,45 @@ pub fn State.record(edit self, revision: Revision, signature: Signature) {
   })
 
   @lines.put(line, Line { department, name, amount, last_entry: number })
+}
+
+pub fn State.issue_packet(
+  edit self,
+  town: Town,
+  meeting: time.Date,
+  note: Note,
+  signature: Signature,
+) -> PacketNumber {
+  (color, name) = colors.after(@packets.size())
+  (number, last_entry) = (@packets.size() + 1, @entries.size())
+  (lines, total) = (@packet_lines(), @total())
+  @packets.insert(number, Packet {
+    name,
+    color,
+    town,
+    meeting,
+    note,
+    lines,
+    total,
+    last_entry,
+    signature,
+  })
+
+  number
+}
+
+fn State.packet_lines(self) -> List<PacketLine> {
+  @lines.all().to_list().map(((id, line)) => PacketLine {
+    id,
+    department: line.department,
+    department_name: @department_name(line.department),
+    name: line.name,
+    amount: line.amount,
+  })
+}
+
+pub fn State.department_name(self, id: DepartmentId) -> Text {
+  @departments.get(id)?.name else panic("a department is never removed")
 }
 
 // Who is making this change, and when.

@@ -5,6 +5,7 @@ import ./account
 import ./account_mail
 import ./budget
 import ./lines
+import ./packets
 import ./people
 import ./reset
 import ./state { database }
@@ -22,6 +23,7 @@ pub fn add(edit router: backend.Router) {
   account.add_routes(edit router)
   budget.add_routes(edit router)
   lines.add_routes(edit router)
+  packets.add_routes(edit router)
   people.add_routes(edit router)
   reset.add_routes(edit router)
   town.add_routes(edit router)

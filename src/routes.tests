@@ -5,6 +5,7 @@ import server/two_worlds
 import ./account { signed_in }
 import ./larkspur { figure_of, revise }
 import ./main { play, play_in_town }
+import ./packets { issue_for }
 import ./people { invited, Profile }
 
 // This finds each export by itself, and fails if someone can use one that isn't for their role.
@@ -36,8 +37,7 @@ test "only the clerk can tell what someone's email address is" with scenarios {
 // What a role may use is listed after `except`, so that a route that's added later is refused too.
 const open_to_all = "/_calls/account/sign_in /_calls/reset/* /_calls/session /_calls/sign_out"
 
-const for_readers =
-  "{open_to_all} /_calls/account/* /_calls/town/about /_calls/town/departments /_calls/budget/*"
+const for_readers = "{open_to_all} /_calls/account/* /_calls/town/about /_calls/town/departments /_calls/budget/* /_calls/packets/shelf /_calls/packets/printout"
 
 // This is called for each of two names, on one server.
 fn set_up_users(name: Str) -> Customer {
@@ -48,6 +48,7 @@ fn set_up_users(name: Str) -> Customer {
   stamps = head.send(Server.lines.add(office, "Stamps for {name}", 10, "As last year"))
   revise(head, stamps, 12)
   head.send(Server.lines.rename(Seen.of(figure_of(head, stamps)), "Postage for {name}", "Clearer"))
+  _ = issue_for(clerk, 2)
   clerk.send(Server.people.set_disabled(leaver_id, true))
   Customer {
     people: [copy head, copy member],

@@ -9,7 +9,7 @@ pub State is saved_state.Stored {
 
   fn rules(before: State, after: State, edit tx: saved_state.Tx) {
     // A new table won't compile until it's listed here.
-    State { names, town, departments, heads, lines, entries } = after
+    State { names, town, departments, heads, lines, entries, packets } = after
     is_clerk = tx.role >= Role.clerk.rank()
 
     // The first clerk is named by the server as it starts, in a change that's made for her.
@@ -64,6 +64,21 @@ pub State is saved_state.Stored {
       entries.all_new_values(before.entries, it => it.signature, it => it == true_signature)
     kept_signatures = tx.keeps_rule("an entry says who made it, and when", are_signed)
     proved require kept_signatures
+
+    packets_are_fixed = packets.all_old_rows(before.packets, _ => false)
+    kept_packets = tx.keeps_rule("an issued packet never changes", packets_are_fixed)
+    proved require kept_packets
+
+    are_issued_by_clerk = packets.all_new_values(
+      before.packets,
+      packet => (packet.signature, packet.last_entry),
+      issue => is_clerk and issue == (true_signature, entries.size()),
+    )
+    kept_issuing = tx.keeps_rule(
+      "only the clerk issues a packet, in her own name and with every entry so far",
+      are_issued_by_clerk,
+    )
+    proved require kept_issuing
   }
 
   // These are also tested on all the saved rows when a new release starts.

@@ -1,12 +1,14 @@
 // What the server saves. Rows are held in memory, and each change is synced to a log on disk before
-// the reply is sent. ledger.stet writes the entries, and rules.stet has what every change has to
-// obey.
+// the reply is sent. ledger.stet writes entries and packets, and rules.stet has what every change
+// has to obey.
 part ledger
 part rules
 
+import time
 import server/members
 import server/saved_state
 import server/store
+import ../share/colors { Color }
 import ../share/money { Amount, Usd }
 import ./roles { Role }
 
@@ -17,6 +19,7 @@ pub type Name = Text
 pub type Reason = Text
   where not it.is_blank() and it.char_count() <= 400, "Give a reason, in up to 400 characters."
 
+pub type Note = Text where it.char_count() <= 400, "Keep the note to 400 characters."
 pub type Year = Int where 2_000 <= it <= 2_200, "Enter a year, such as 2028."
 
 pub data Town { name: Name, budget_year: Year, is_sample: Bool = false }
@@ -25,6 +28,7 @@ pub data Town { name: Name, budget_year: Year, is_sample: Bool = false }
 pub type DepartmentId = Int
 pub type LineId = Int
 pub type EntryNumber = Int
+pub type PacketNumber = Int
 
 pub data Department { name: Name }
 
@@ -54,6 +58,28 @@ pub EntryIndexes is store.Indexes<EntryNumber, Entry> {
   fn add_keys(edit self, _number: EntryNumber, entry: Entry) { @line.add(entry.line) }
 }
 
+pub data PacketLine {
+  id: LineId,
+  department: DepartmentId,
+  department_name: Text,
+  name: Text,
+  amount: Amount,
+}
+
+// A packet has its own copy of all that's printed in it. It takes in the entries up to
+// `last_entry`.
+pub data Packet {
+  name: Text,
+  color: Color,
+  town: Town,
+  meeting: time.Date,
+  note: Note,
+  lines: List<PacketLine>,
+  total: Usd,
+  last_entry: EntryNumber,
+  signature: Signature,
+}
+
 pub type State {
   // By user id. Show these to others, and not email addresses.
   pub names: store.Table<Text, Name> = store.Table(),
@@ -67,6 +93,7 @@ pub type State {
   pub readonly lines: store.Table<LineId, Line> = store.Table(),
   pub readonly entries: store.Table<EntryNumber, Entry, store.InMemory, EntryIndexes> =
     store.Table(),
+  pub readonly packets: store.Table<PacketNumber, Packet> = store.Table(),
 }
 
 pub State is store.Tables

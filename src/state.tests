@@ -1,14 +1,21 @@
 // These tests break each rule on purpose. The mutations never do, so nothing else would notice if a
 // rule were weakened or removed.
 
-// Hal heads Roads, whose one line is Salt. Parks has Mowing, and no head.
+// Hal heads Roads, whose one line is Salt. Parks has Mowing, and no head. One packet is out.
 fn sample_state() -> State {
   var sample = State { town: Town { name: "Larkspur", budget_year: 2028 } }
   sample.names.put("hal", "Hal")
+  sample.departments.put(roads, Department { name: "Roads" })
+  sample.departments.put(parks, Department { name: "Parks" })
   sample.heads.put("hal", [roads])
   sample.record(Revision { ..salt_at(100), kind: :added }, signed_by("clerk"))
   sample.record(Revision { ..mowing_at(50), kind: :added }, signed_by("clerk"))
+  _ = issue_as(edit sample, "clerk")
   sample
+}
+
+fn issue_as(edit db: State, user_id: Str) -> PacketNumber {
+  db.issue_packet(copy (db.town else never), time.date(Moment.epoch()), "", signed_by(user_id))
 }
 
 const roads = 1
@@ -96,4 +103,21 @@ test "a figure can't change without an entry" {
   quietly_raised = Line { department: roads, name: "Salt", amount: 100.01, last_entry: 1 }
   expect broken_rule("clerk", :clerk, db => db.lines.put(1, quietly_raised))
     == "a line's figure is the sum of its entries"
+}
+
+test "not even the clerk changes or removes a packet" {
+  rule = "an issued packet never changes"
+  expect broken_rule("clerk", :clerk, db => db.packets.remove(1)) == rule
+  reworded = Packet { ..(sample_state().packets.get(1) else never), note: "Ignore page 2" }
+  expect broken_rule("clerk", :clerk, db => db.packets.put(1, reworded)) == rule
+}
+
+test "only the clerk issues a packet, in her own name and with every entry so far" {
+  rule = "only the clerk issues a packet, in her own name and with every entry so far"
+  expect broken_rule("clerk", :clerk, db => { _ = issue_as(edit db, "clerk") }) is none
+  expect broken_rule("clerk", :clerk, db => { _ = issue_as(edit db, "hal") }) == rule
+  expect broken_rule("hal", :head, db => { _ = issue_as(edit db, "hal") }) == rule
+
+  behind = Packet { ..(sample_state().packets.get(1) else never), last_entry: 1 }
+  expect broken_rule("clerk", :clerk, db => db.packets.put(2, behind)) == rule
 }

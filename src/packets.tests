@@ -1,0 +1,87 @@
+import calls { Edit }
+import tasks
+import server/scenarios { TestClient, kill, start, wait }
+import ./account { signed_in }
+import ./larkspur { figure_of, library, paving, play_in_larkspur, revise, roads, salt }
+import ./lines
+import ./main { play_in_town }
+
+with scenarios
+
+// A scene starts on Monday, March 1.
+pub fn march(day: Int) -> time.Date { time.Date.of(2027, 3, day) else panic("that isn't a date") }
+
+fn standing(clerk: TestClient) -> Seen<Standing> {
+  Seen.of(clerk.send(Server.packets.shelf()).standing)
+}
+
+pub fn issue_for(clerk: TestClient, day: Int) -> PacketNumber {
+  clerk.send(Server.packets.issue(standing(clerk), march(day)))
+}
+
+test "a packet holds the draft as it stood, whatever happens later" {
+  play_in_larkspur(cast => {
+    _ = cast.hal.send(Server.lines.add(roads, "Signs", 99.50, "Two were stolen"))
+    first = issue_for(cast.clerk, 2)
+    as_issued = cast.cora.send(Server.packets.printout(first))
+    expect as_issued.name == "Tangerine" and as_issued.total == 64_100
+    expect as_issued.sections.map(it => (it.name, it.total, it.lines.size))
+      == [("Roads", 60_099.50, 3), ("Library", 4_000.50, 1)]
+
+    revise(cast.hal, salt, 1)
+    cast.hal.send(Server.lines.rename(Seen.of(figure_of(cast.hal, paving)), "Asphalt", "Clearer"))
+    _ = cast.ida.send(Server.lines.add(library, "Films", 500, "By request"))
+    _ = cast.clerk.send(Server.town.rename_department(roads, Edit.of("Roads", "Highways")))
+    was = town.Details { name: "Larkspur", budget_year: 2028 }
+    _ = cast.clerk.send(Server.town.change(Edit.of(was, town.Details {
+      name: "Lark",
+      budget_year: 2029,
+    })))
+
+    _ = issue_for(cast.clerk, 9)
+    kill()
+    start([])
+    expect cast.cora.send(Server.packets.printout(first)) == as_issued
+    expect cast.cora.send(Server.packets.shelf()).newest_first
+        .map(it => (it.name, it.total, it.changes_since))
+      == [("Bluebird", 54_601, 0), ("Tangerine", 64_100, 3)]
+  })
+}
+
+test "a packet isn't issued with a revision that the clerk hasn't seen" {
+  play_in_larkspur(cast => {
+    seen = standing(cast.clerk)
+    revise(cast.hal, salt, 99_000)
+    expect cast.clerk.send(Server.packets.issue(seen, march(2))) fails e
+      and e.message.contains("no packet was issued")
+  })
+}
+
+test "two presses at once issue one packet" {
+  play_in_larkspur(cast => {
+    simulate(only: [], () => {
+      issuing = Server.packets.issue(standing(cast.clerk), march(2))
+      _ = tasks.map_index(2, _ => cast.clerk.post_call(issuing))
+      expect cast.cora.send(Server.packets.shelf()).newest_first.size == 1
+    })
+  })
+}
+
+test "a packet can be for tonight's meeting, but not for one that has passed or is years away" {
+  play_in_larkspur(cast => {
+    wait(18h)  // It's now March 2 in UTC, and the evening of March 1 in America.
+    _ = issue_for(cast.clerk, 1)
+    wait(12h)
+    expect issue_for(cast.clerk, 1) fails e and e.message == "That date has already passed."
+    mistyped = time.Date.of(2072, 3, 9) else never
+    expect cast.clerk.send(Server.packets.issue(standing(cast.clerk), mistyped)) fails e
+      and e.message == "That's more than a year away."
+  })
+}
+
+test "an empty draft can't be issued" {
+  play_in_town(() => {
+    expect issue_for(signed_in("clerk"), 2) fails e
+      and e.message == "There are no lines to print yet."
+  })
+}
