@@ -7,6 +7,7 @@ import ./budget
 import ./lines
 import ./packets
 import ./people
+import ./register
 import ./reset
 import ./state { database }
 import ./town
@@ -25,6 +26,7 @@ pub fn add(edit router: backend.Router) {
   lines.add_routes(edit router)
   packets.add_routes(edit router)
   people.add_routes(edit router)
+  register.add_routes(edit router)
   reset.add_routes(edit router)
   town.add_routes(edit router)
   backend.add_sign_out(edit router, database)

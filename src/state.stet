@@ -52,10 +52,13 @@ pub data Entry {
   signature: Signature,
 }
 
-pub data EntryIndexes { line: store.Index<LineId> }
+pub data EntryIndexes { line: store.Index<LineId>, corrects: store.Index<EntryNumber> }
 
 pub EntryIndexes is store.Indexes<EntryNumber, Entry> {
-  fn add_keys(edit self, _number: EntryNumber, entry: Entry) { @line.add(entry.line) }
+  fn add_keys(edit self, _number: EntryNumber, entry: Entry) {
+    @line.add(entry.line)
+    if entry.kind is :corrected(mistake) { @corrects.add(mistake) }
+  }
 }
 
 pub data PacketLine {

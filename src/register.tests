@@ -1,0 +1,41 @@
+import calls { Edit, Seen }
+import server/scenarios
+import ./larkspur { books, figure_of, play_in_larkspur, revise, salt }
+import ./lines
+import ./people { id_of, Profile }
+
+with scenarios
+
+test "a correction leaves the mistake in the register, and each points to the other" {
+  play_in_larkspur(cast => {
+    revise(cast.hal, salt, 120_000, "Price rise")
+    revise(cast.ida, books, 4_100)
+    cast.clerk.send(
+      Server.lines.revise(Seen.of(figure_of(cast.clerk, salt)), 12_000, "Extra zero", 4)
+    )
+
+    history = cast.cora.send(Server.register.for_line(salt)).newest_first
+    expect history.map(it => (it.number, it.author, it.was, it.now, it.reason)) == [
+      (6, "Finance clerk", 120_000, 12_000, "Extra zero"),
+      (4, "Hal", 10_000, 120_000, "Price rise"),
+      (1, "Hal", 0, 10_000, "As last year"),
+    ]
+    expect history.map(it => it.kind) == [:corrected(4), :revised, :added]
+    expect history.map(it => it.corrected_by) == [none, some(6), none]
+  })
+}
+
+test "an entry keeps the names that its author and its line had then" {
+  play_in_larkspur(cast => {
+    was = Profile { name: "Ida", role: :head, departments: [2] }
+    marriage = Edit.of(was, Profile { ..was, name: "Ida Ng" })
+    _ = cast.clerk.send(Server.people.change(id_of(cast.clerk, "Ida"), marriage))
+    cast.ida.send(
+      Server.lines.rename(Seen.of(figure_of(cast.ida, books)), "Books and films", "Clearer")
+    )
+
+    newest = cast.cora.send(Server.register.newest_first())[..2]
+    expect newest.map(it => (it.author, it.line_name, it.difference))
+      == [("Ida Ng", "Books and films", 0), ("Ida", "Books", 4_000.50)]
+  })
+}
