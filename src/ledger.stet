@@ -63,6 +63,8 @@ pub fn State.issue_packet(
 }
 
 fn State.packet_lines(self) -> List<PacketLine> {
+  claim result.sum(line => line.amount.units) == @cents_in_lines()
+
   @lines.all().to_list().map(((id, line)) => PacketLine {
     id,
     department: line.department,
@@ -83,5 +85,7 @@ pub fn State.signature(self, tx: saved_state.Tx) -> Signature {
 
 // Today's total, from the lines themselves and not from the entries.
 pub fn State.total(self) -> Usd {
-  Usd.units(@lines.all().values().sum(line => line.amount.units))
+  claim result.units == @cents_in_lines()
+
+  Usd.units(@lines.all().to_list().sum(row => row.1.amount.units))
 }

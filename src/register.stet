@@ -25,6 +25,12 @@ pub data Change {
 }
 
 pub fn Change.new(db: State, number: EntryNumber) -> Change {
+  claim result.number == number
+  claim db.entries.row(number) is some(saved)
+    and result.was.units == saved.was.units
+    and result.now.units == saved.now.units
+    and result.difference.units == saved.now.units - saved.was.units
+
   entry = db.entries.get(number) else panic("entries are numbered in order")
   Change {
     number,

@@ -9,6 +9,7 @@ import ./packets
 import ./people
 import ./register
 import ./reset
+import ./staircase
 import ./state { database }
 import ./town
 
@@ -28,6 +29,7 @@ pub fn add(edit router: backend.Router) {
   people.add_routes(edit router)
   register.add_routes(edit router)
   reset.add_routes(edit router)
+  staircase.add_routes(edit router)
   town.add_routes(edit router)
   backend.add_sign_out(edit router, database)
   router.background(() => account_mail.send_links(database))

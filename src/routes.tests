@@ -37,7 +37,7 @@ test "only the clerk can tell what someone's email address is" with scenarios {
 // What a role may use is listed after `except`, so that a route that's added later is refused too.
 const open_to_all = "/_calls/account/sign_in /_calls/reset/* /_calls/session /_calls/sign_out"
 
-const for_readers = "{open_to_all} /_calls/account/* /_calls/town/about /_calls/town/departments /_calls/budget/* /_calls/register/* /_calls/packets/shelf /_calls/packets/printout"
+const for_readers = "{open_to_all} /_calls/account/* /_calls/town/about /_calls/town/departments /_calls/budget/* /_calls/staircase/* /_calls/register/* /_calls/packets/shelf /_calls/packets/printout"
 
 // This is called for each of two names, on one server.
 fn set_up_users(name: Str) -> Customer {

@@ -79,6 +79,10 @@ pub State is saved_state.Stored {
       are_issued_by_clerk,
     )
     proved require kept_issuing
+
+    if not tx.skips_proof {
+      proved require if before.is_balanced() { after.is_balanced() }
+    }
   }
 
   // These are also tested on all the saved rows when a new release starts.
