@@ -9,6 +9,7 @@ import ./packets
 import ./people
 import ./register
 import ./reset
+import ./sample
 import ./staircase
 import ./state { database }
 import ./town
@@ -29,6 +30,7 @@ pub fn add(edit router: backend.Router) {
   people.add_routes(edit router)
   register.add_routes(edit router)
   reset.add_routes(edit router)
+  sample.add_routes(edit router)
   staircase.add_routes(edit router)
   town.add_routes(edit router)
   backend.add_sign_out(edit router, database)

@@ -54,14 +54,23 @@ pub State is saved_state.Stored {
       tx.keeps_rule("only the clerk or a line's head makes an entry for it", only_own_entries)
     proved require kept_own_entries
 
+    stays_marked = before.town is none or town?.is_sample == before.town?.is_sample
+    kept_mark = tx.keeps_rule("a real town and the sample are never mixed up", stays_marked)
+    proved require kept_mark
+
+    // Only the sample's history may have made-up names and dates.
+    is_sample_load = before.town is none and before.entries.size() == 0 and town?.is_sample == true
     true_signature = Signature {
       user_id: tx.user_id,
       name: before.names.get(tx.user_id) else "",
       at: tx.now,
     }
 
-    are_signed =
-      entries.all_new_values(before.entries, it => it.signature, it => it == true_signature)
+    are_signed = entries.all_new_values(
+      before.entries,
+      it => it.signature,
+      it => is_sample_load or it == true_signature,
+    )
     kept_signatures = tx.keeps_rule("an entry says who made it, and when", are_signed)
     proved require kept_signatures
 
@@ -72,7 +81,7 @@ pub State is saved_state.Stored {
     are_issued_by_clerk = packets.all_new_values(
       before.packets,
       packet => (packet.signature, packet.last_entry),
-      issue => is_clerk and issue == (true_signature, entries.size()),
+      issue => is_clerk and (is_sample_load or issue == (true_signature, entries.size())),
     )
     kept_issuing = tx.keeps_rule(
       "only the clerk issues a packet, in her own name and with every entry so far",

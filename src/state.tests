@@ -121,3 +121,9 @@ test "only the clerk issues a packet, in her own name and with every entry so fa
   behind = Packet { ..(sample_state().packets.get(1) else never), last_entry: 1 }
   expect broken_rule("clerk", :clerk, db => db.packets.put(2, behind)) == rule
 }
+
+test "a real town can't be marked as the sample, to let made-up entries in" {
+  as_sample = Town { name: "Larkspur", budget_year: 2028, is_sample: true }
+  expect broken_rule("clerk", :clerk, db => { db.town = each(some(as_sample), none) })
+    == "a real town and the sample are never mixed up"
+}

@@ -1,0 +1,91 @@
+// Fills an empty register with the sample town, through the same ledger as any real entry.
+import calls
+import time
+import server/backend { Staff, Tx }
+import server/members
+import ../share/money { Amount }
+import ./roles { Role }
+import ./state {
+  database, Department, DepartmentId, Name, Reason, Revision, Signature, State, Town,
+}
+import ./town
+import ./wrenfield { Event, Item, Office }
+
+export mutation load(clerk: Staff, edit db: State, edit tx: Tx) {
+  if db.town is not none or db.lines.size() > 0 or db.entries.size() > 0 {
+    fail calls.invalid("The sample town can only go into a register that hasn't been set up.")
+  }
+
+  first_monday = time.date(tx.now - 840h).monday()
+  db.town = Town { name: "Wrenfield", budget_year: first_monday.year + 1, is_sample: true }
+  for office in Office.all {
+    db.departments.put(department_of(office), Department { name: office.title })
+    head = add_person(clerk, edit db, edit tx, office.head, :head)
+    db.heads.put(head, [department_of(office)])
+  }
+
+  for name in wrenfield.council { _ = add_person(clerk, edit db, edit tx, name, :council) }
+
+  write_history(edit db, tx.user_id, first_monday.start_of_day() + 15h)  // morning in America
+}
+
+fn write_history(edit db: State, user_id: Str, start: Moment) {
+  spec was_balanced = (old db).is_balanced()
+  claim if succeeds and was_balanced { db.is_balanced() }
+
+  for item in Item.all {
+    invariant if was_balanced { db.is_balanced() }
+
+    opening = Event.add(item.office, item.title, item.amount, "Our first request for the year.")
+    act_out(edit db, user_id, opening, start + 7m * Int(item))
+  }
+
+  for i, (day, event) in wrenfield.events {
+    invariant if was_balanced { db.is_balanced() }
+
+    act_out(edit db, user_id, event, start + 24h * day + 17m * i)
+  }
+}
+
+fn department_of(office: Office) -> DepartmentId { Int(office) + 1 }
+
+// They have no password, and mail to their address goes nowhere, so nobody can sign in as them.
+fn add_person(clerk: Staff, edit db: State, edit tx: Tx, name: Name, role: Role) -> Text {
+  email = "{name.cut(' ').0.lower_ascii()}@wrenfield.example"
+  member = members.add_account(edit tx, email, members.no_password(), database)
+  members.set_role(edit tx, member.id, role.rank(), members.as_staff(clerk), database)
+  db.names.put(member.id, name)
+  copy member.id
+}
+
+// Each signature has a made-up name and time, but the id of the clerk who loaded it.
+fn act_out(edit db: State, user_id: Str, event: Event, at: Moment) {
+  claim if succeeds and (old db).is_balanced() { db.is_balanced() }
+
+  by_clerk = Signature { user_id, name: wrenfield.clerk, at }
+  match event {
+    :revise(item, amount, reason) => {
+      db.record(revision(item, amount, reason), Signature { ..by_clerk, name: item.office.head })
+    }
+    :correct(item, amount, reason) => {
+      correction = revision(item, amount, reason)
+      mistake = db.lines.get(correction.line)?.last_entry else panic("each item is a line")
+      db.record(Revision { ..correction, kind: :corrected(mistake) }, by_clerk)
+    }
+    :add(office, name, amount, reason) => {
+      (line, department) = (db.lines.size() + 1, department_of(office))
+      db.record(
+        Revision { line, department, name, amount, kind: :added, reason },
+        Signature { ..by_clerk, name: office.head },
+      )
+    }
+    :issue(note) => {
+      _ = db.issue_packet(town.saved_town(db), time.date(at + 96h), note, by_clerk)
+    }
+  }
+}
+
+fn revision(item: Item, amount: Amount, reason: Reason) -> Revision {
+  (line, department) = (Int(item) + 1, department_of(item.office))
+  Revision { line, department, name: item.title, amount, kind: :revised, reason }
+}

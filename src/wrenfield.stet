@@ -1,0 +1,78 @@
+// The made-up town of Wrenfield, and five weeks of its budget season. sample.stet loads it.
+import ../share/money { Amount }
+
+pub const clerk = "Marge Tuttle"
+pub const council: [Str] = ["June Abernathy", "Tom Kowalczyk", "Priya Raman"]
+
+pub table Office | title: Str           | head: Str {
+  works          | "Public Works"       | "Walt Brandvold"
+  police         | "Police"             | "Denise Okafor"
+  fire           | "Fire & Rescue"      | "Ray Castellano"
+  library        | "Library"            | "Nora Lindqvist"
+  parks          | "Parks & Recreation" | "Sam Whitefeather"
+  hall           | "Town Hall"          | "Elaine Cho"
+}
+
+// The lines that the draft begins with.
+pub table Item | office: Office | title: Str               | amount: Amount {
+  road_crew    | :works         | "Road crew wages"        | 412_600
+  paving       | :works         | "Paving"                 | 385_000
+  salt         | :works         | "Road salt and sand"     | 96_400
+  trucks       | :works         | "Truck fuel and repairs" | 74_250
+  lights       | :works         | "Street lights"          | 31_800
+  officers     | :police        | "Officers' wages"        | 618_900
+  overtime     | :police        | "Overtime"               | 48_000
+  cruiser      | :police        | "Replacement cruiser"    | 61_500
+  dispatch     | :police        | "County dispatch"        | 52_340
+  stipends     | :fire          | "Volunteer stipends"     | 88_000
+  gear         | :fire          | "Turnout gear"           | 27_600
+  ambulance    | :fire          | "Ambulance contract"     | 164_000
+  station      | :fire          | "Station heat and power" | 19_450
+  librarians   | :library       | "Librarians' wages"      | 142_700
+  books        | :library       | "Books and e-books"      | 28_500
+  story_hour   | :library       | "Children's programs"    | 6_200
+  mowing       | :parks         | "Mowing and grounds"     | 44_900
+  lifeguards   | :parks         | "Pond lifeguards"        | 23_760
+  playground   | :parks         | "Playground repairs"     | 18_000
+  hall_staff   | :hall          | "Office wages"           | 231_400
+  health       | :hall          | "Staff health insurance" | 396_180
+  elections    | :hall          | "Elections"              | 12_500
+  audit        | :hall          | "Audit and legal advice" | 39_000
+}
+
+// A correction is made by the clerk, and fixes the line's latest entry.
+pub type Event =
+  | revise(item: Item, amount: Amount, reason: Text)
+  | correct(item: Item, amount: Amount, reason: Text)
+  | add(office: Office, title: Text, amount: Amount, reason: Text)
+  | issue(note: Text)
+
+// Each is on a day that's counted from the first Monday.
+pub const events: List<(Int, Event)> = [
+  (3, :issue("The first draft, just as the departments asked for it.")),
+  (7, :revise(:salt, 108_850, "The state's salt price came in at $83 a ton. We'd guessed $72.")),
+  (8, :revise(:cruiser, 54_275, "We can join the county's order and get the fleet price.")),
+  (8, :revise(:books, 31_000, "The waiting list for e-books is now eleven weeks long.")),
+  (9, :revise(:health, 421_932.48, "The insurer's renewal letter arrived. Premiums are up 6.5%.")),
+  (10, :issue("Now with the salt bid and the insurance renewal.")),
+  (14, :revise(:paving, 352_000, "The council asked us to put off Orchard Lane for a year.")),
+  (15, :revise(:lifeguards, 26_928, "We can't hire at $15 an hour, so this pays $17.")),
+  (15, :add(:fire, "Air pack replacement", 21_400, "Four air packs failed their yearly test.")),
+  (16, :revise(:lights, 24_615.20, "The new LED lamps use less power than we expected.")),
+  (16, :revise(:elections, 15_100, "There are two elections next year, and we'd counted one.")),
+  (17, :issue("Orchard Lane is out, as the council asked.")),
+  (21, :revise(:gear, 62_100, "Two new volunteers need coats, boots and helmets.")),
+  (22, :correct(:gear, 32_100, "Ray typed a 6 for a 3. The quote is for $32,100.")),
+  (22, :revise(:overtime, 55_500, "An officer will be on family leave for twelve weeks.")),
+  (23, :revise(:playground, 9_500, "The Rotary Club is paying for the new slide.")),
+  (24, :issue("For the public hearing. Please bring this copy.")),
+  (28, :revise(:ambulance, 177_120, "The ambulance service raised every town's share by 8%.")),
+  (29, :revise(:audit, 34_750, "A second firm bid less for the audit.")),
+  (
+    29,
+    :add(:library, "Roof repair", 14_800, "The roof leaked over the children's room last week."),
+  ),
+  (30, :revise(:trucks, 68_912.65, "We locked in a diesel price with the school district.")),
+  (31, :revise(:story_hour, 7_400, "Parents at the hearing asked for a Saturday story hour.")),
+  (32, :revise(:mowing, 42_300, "The garden club will look after the town green.")),
+]
