@@ -1,11 +1,41 @@
 @import "stet/look";
 
-/* The build works out the page's colors from this one. `stet doc PAGE-PARTS.look` has the other settings, and the classes. */
-@palette { color: #0f766e }
+/* The frame is a quiet ink blue, so that the packets' colors are what stands out. */
+@palette { color: #33499c; gray: warm }
 
-.sign-in { width: 100%; max-width: 24rem; margin-inline: auto }
+:root {
+  --radius: 14px;
+  --font-size: 17px;
+  --spacing: 4.5px;
+  --font-sans: ui-rounded, "SF Pro Rounded", Nunito, "Varela Round", system-ui, sans-serif;
+  --font-heading: var(--font-sans);
+
+  --desk: light-dark(#fdf8ef, #1b1917);
+  --sheet: light-dark(#fff, #272421);
+  --ink: #26211c; /* for text on a packet's color, which is light in dark mode too */
+
+  /* More spending isn't wrong and less isn't right, so these aren't red and green. */
+  --up: light-dark(#ad4a08, #ffb071);
+  --down: light-dark(#0a6d82, #72d3e8);
+}
+
+@media screen {
+  body, .shell { background: var(--desk) }
+  .card { background: var(--sheet) }
+}
+
+main.flow { max-width: 66rem }
+h1 { font-size: clamp(1.7rem, 4.5vw, 2.4rem); font-weight: 800; line-height: 1.15 }
+h2 { font-size: 1.35rem; font-weight: 750 }
+hgroup > p { font-size: 1.1rem }
+
+.up { color: var(--up) }
+.down { color: var(--down) }
+.money { font-variant-numeric: tabular-nums; white-space: nowrap }
 .signed-out { visibility: hidden }
 .sign-in-again { width: 26rem; border: 0; background: none; box-shadow: none }
 .sign-in-again[open] { display: grid; gap: 1rem }
 .sign-in-again > .row { order: -1 }
-.sign-in-again::backdrop { background: var(--background) }
+.sign-in-again::backdrop { background: var(--desk) }
+
+@media print { .screen-only { display: none } }

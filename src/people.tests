@@ -27,8 +27,7 @@ pub fn id_of(clerk: TestClient, name: Str) -> Text {
 
 test "the clerk invites a second clerk, demotes them, and disables them" with scenarios, test_tabs {
   play(() => {
-    (office, since) = (signed_in("clerk").open_tab("/account"), checkpoint())
-    office.click("People")
+    (office, since) = (signed_in("clerk").open_tab("/people"), checkpoint())
     office.type("Their name", "ann")
     office.type("Their email", "ann@example.com")
     office.type("Their role", "clerk")

@@ -1,6 +1,8 @@
+import test_tabs { css }
 import server/scenarios
 import ./account { signed_in }
 import ./main { play, play_in_town }
+import ./people { invited }
 
 with scenarios
 
@@ -26,5 +28,30 @@ test "two departments can't have the same name, however it's capitalized" {
     expect clerk.send(Server.town.rename_department(parks, Edit.of("parks", "roads"))) fails _
     _ = clerk.send(Server.town.rename_department(parks, Edit.of("parks", "Parks")))
     expect clerk.send(Server.town.departments()).map(it => it.name) == ["Roads", "Parks"]
+  })
+}
+
+// ## Through the page
+
+test "the clerk opens the register, and someone who was waiting sees it" with test_tabs {
+  play(() => {
+    (office, waiting) = (signed_in("clerk").open_tab("/"), invited("Cora").0.open_tab("/"))
+    expect waiting.has_text(css("main"), "The clerk hasn't opened the register yet.")
+    office.type("Town's name", "Larkspur")
+    office.type("Budget year", "28")
+    office.click("Open the register")
+    expect office.is_visible("Enter a year, such as 2028.")
+    office.type("Budget year", "2028")
+    office.click("Open the register")
+    expect scenarios.becomes_true(15s, () => waiting.is_visible("2028 draft budget"))
+  })
+}
+
+test "the sample town says that it's a sample" with test_tabs {
+  play(() => {
+    office = signed_in("clerk").open_tab("/")
+    office.click("Load the sample town")
+    office.click("Load it")
+    expect office.is_visible("2028 draft budget (sample)")
   })
 }

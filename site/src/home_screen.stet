@@ -1,10 +1,18 @@
 // The first screen.
+import ../../src/account
 import ../../src/town
-import ./layout { Layout }
+import ./layout { Shell }
+import ./set_up { SetUp }
 
-view Home() at "/" in Layout {
-  live town = await Server.town.about()
+view Home() at "/" in Shell {
+  live me = await Server.account.me()
+  live about = await Server.town.about()
 
-  <h1>{@town?.details.name else "The register hasn't been set up yet."}</h1>
-  <button on.click={Server.sign_out("/")}>"Sign out"</button>
+  if @about is not none {
+    <h1>"Which packet are you holding?"</h1>
+  } else if @me.role is :clerk {
+    <SetUp/>
+  } else {
+    <p class="empty">"The clerk hasn't opened the register yet. Please come back later."</p>
+  }
 }

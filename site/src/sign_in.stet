@@ -1,11 +1,15 @@
 // Signing in, which loads the page afresh at the same address.
 import ../../src/account
-import ./layout { Field }
+import ./layout { Field, Logo }
 
 pub view SignInForm() {
-  <div class="card stack sign-in">
-    <h1>"Welcome"</h1>
-    <form on.submit={await Server.account.sign_in(form)}>
+  <div class="stack sign-in">
+    <hgroup>
+      <Logo/>
+      <h1>"Since Your Last Packet"</h1>
+      <p>"See who changed what in the town's draft budget since your copy was printed."</p>
+    </hgroup>
+    <form class="card" on.submit={await Server.account.sign_in(form)}>
       <Field label="Email" name="email" type="email" required autocomplete="username"/>
       <Field
         label="Password"
@@ -18,6 +22,7 @@ pub view SignInForm() {
       // This loads a new page, so that SignInAgain doesn't stay over it.
       <a href="/forgot-password" rel="external">"Forgot your password?"</a>
     </form>
+    <p class="muted">"No account yet? The finance clerk can invite you."</p>
   </div>
 }
 
