@@ -1,17 +1,17 @@
 // The colors that packets get, in turn. Neighbors are far apart, so that this week's can't be taken
-// for last week's, and each is light enough to print black text on.
+// for last week's. site/style.css has each one's shade.
 
-pub table Color | label: Str     | paper: Literal {
-  tangerine     | "Tangerine"    | "#ffab5c"
-  bluebird      | "Bluebird"     | "#86c5ff"
-  lemonade      | "Lemonade"     | "#ffe566"
-  bubblegum     | "Bubblegum"    | "#ffa8d2"
-  spearmint     | "Spearmint"    | "#8be3ae"
-  lilac         | "Lilac"        | "#cdb0ff"
-  watermelon    | "Watermelon"   | "#ff8a85"
-  lagoon        | "Lagoon"       | "#6fdde3"
-  butterscotch  | "Butterscotch" | "#e8c088"
-  key_lime      | "Key Lime"     | "#cdec6b"
+pub table Color | label: Str {
+  tangerine     | "Tangerine"
+  bluebird      | "Bluebird"
+  lemonade      | "Lemonade"
+  bubblegum     | "Bubblegum"
+  spearmint     | "Spearmint"
+  lilac         | "Lilac"
+  watermelon    | "Watermelon"
+  lagoon        | "Lagoon"
+  butterscotch  | "Butterscotch"
+  key_lime      | "Key Lime"
 }
 
 // The color and the name of the packet that follows this many others. Once the colors have all been

@@ -29,6 +29,18 @@ h1 { font-size: clamp(1.7rem, 4.5vw, 2.4rem); font-weight: 800; line-height: 1.1
 h2 { font-size: 1.35rem; font-weight: 750 }
 hgroup > p { font-size: 1.1rem }
 
+/* The packets' colors, each light enough for black text. share/colors.stet has their names. */
+.paper-tangerine { --paper: #ffab5c }
+.paper-bluebird { --paper: #86c5ff }
+.paper-lemonade { --paper: #ffe566 }
+.paper-bubblegum { --paper: #ffa8d2 }
+.paper-spearmint { --paper: #8be3ae }
+.paper-lilac { --paper: #cdb0ff }
+.paper-watermelon { --paper: #ff8a85 }
+.paper-lagoon { --paper: #6fdde3 }
+.paper-butterscotch { --paper: #e8c088 }
+.paper-key_lime { --paper: #cdec6b }
+
 .up { color: var(--up) }
 .down { color: var(--down) }
 .money { font-variant-numeric: tabular-nums; white-space: nowrap }

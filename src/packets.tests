@@ -1,5 +1,6 @@
 import calls { Edit }
 import tasks
+import test_tabs { css }
 import server/scenarios { TestClient, kill, start, wait }
 import ./account { signed_in }
 import ./larkspur { figure_of, library, paving, play_in_larkspur, revise, roads, salt }
@@ -83,5 +84,26 @@ test "an empty draft can't be issued" {
   play_in_town(() => {
     expect issue_for(signed_in("clerk"), 2) fails e
       and e.message == "There are no lines to print yet."
+  })
+}
+
+// ## Through the page
+
+test "the first screen has each packet in its color, newest first, and today's total"
+    with test_tabs {
+  play_in_larkspur(cast => {
+    tab = cast.cora.open_tab("/")
+    expect tab.has_text(css("main"), "No packet has been issued yet.")
+    _ = issue_for(cast.clerk, 2)
+    revise(cast.hal, salt, 1_200_000)
+    _ = issue_for(cast.clerk, 9)
+    tab.reload()
+
+    expect tab.texts(css(".packet strong")) == ["Bluebird", "Tangerine"]
+    expect tab.texts(css(".packet .count")) == ["Up to date", "1 change since"]
+    expect tab.has_text(css(".packet[href='/since/1']"), "Mar 2 meeting")
+    expect tab.texts(css(".paper-tangerine strong")) == ["Tangerine"]
+    expect tab.texts(css(".today .big-figure")) == ["$1.25 million"]
+    expect tab.is_visible("To the cent, that's $1,254,000.50.")
   })
 }

@@ -1,18 +1,54 @@
-// The first screen.
+// The first screen, where a council member taps the color that they're holding.
+import ../../share/money
 import ../../src/account
+import ../../src/packets { Cover, Shelf }
 import ../../src/town
+import ./big_figure { BigFigure }
 import ./layout { Shell }
 import ./set_up { SetUp }
+import ./wording
 
 view Home() at "/" in Shell {
   live me = await Server.account.me()
   live about = await Server.town.about()
+  live shelf = await Server.packets.shelf()
 
   if @about is not none {
-    <h1>"Which packet are you holding?"</h1>
+    <PacketPicker shelf={@shelf}/>
   } else if @me.role is :clerk {
     <SetUp/>
   } else {
     <p class="empty">"The clerk hasn't opened the register yet. Please come back later."</p>
   }
+}
+
+view PacketPicker(shelf: Shelf) {
+  <hgroup>
+    <h1>"Which packet are you holding?"</h1>
+    <p>"Tap its color to see what has changed since it was printed."</p>
+  </hgroup>
+  if shelf.newest_first.is_empty() {
+    <p class="empty">
+      "No packet has been issued yet. Each one will appear here, in its own color."
+    </p>
+  }
+  <ul class="packets">
+    for i, cover in shelf.newest_first { <PacketTile cover={cover} is_newest={i == 0}/> }
+  </ul>
+  <div class="card today">
+    <h2>"Today's draft comes to about"</h2>
+    <BigFigure amount={shelf.standing.total} class="total"/>
+    <p class="muted">"To the cent, that's {money.exact(shelf.standing.total)}."</p>
+  </div>
+}
+
+view PacketTile(cover: Cover, is_newest: Bool) {
+  <li>
+    <a class="packet paper-{cover.color.name}" href="/since/{cover.number}">
+      if is_newest { <span class="newest">"Newest"</span> }
+      <strong>{cover.name}</strong>
+      <span>{wording.meeting(cover.meeting)}</span>
+      <span class="count">{wording.changes_since(cover.changes_since)}</span>
+    </a>
+  </li>
 }
