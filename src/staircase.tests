@@ -1,7 +1,8 @@
 import calls { Seen }
-import server/scenarios
+import test_tabs { css }
+import server/scenarios { becomes_true, wait }
 import ../share/money { Amount }
-import ./larkspur { books, figure_of, library, paving, play_in_larkspur, revise, salt }
+import ./larkspur { books, Cast, figure_of, library, paving, play_in_larkspur, revise, salt }
 import ./lines
 import ./packets { issue_for }
 
@@ -67,5 +68,63 @@ test "the steps and the markups add up, through any revisions and packets" (move
       expect printed + stairs.steps.sum(it => it.difference) == stairs.today
       expect printed + stairs.markups.sum(it => it.difference) == stairs.today
     }
+  })
+}
+
+// ## Through the page
+
+// Since Tangerine, Hal has raised Salt, Ida has cut Books, Bluebird has gone out, and Ida has added
+// Films. The total has gone from $64,000.50 to $66,000.10 by way of $66,000.60 and $65,500.10.
+pub fn three_changes(cast: Cast) {
+  _ = issue_for(cast.clerk, 2)
+  revise(cast.hal, salt, 12_000.10, "The bid came in high")
+  wait(48h)
+  revise(cast.ida, books, 3_500, "A gift from the Friends")
+  _ = issue_for(cast.clerk, 9)
+  _ = cast.ida.send(Server.lines.add(library, "Films", 500, "By request"))
+}
+
+test "a member taps their color, and reads who changed what, when and why" with test_tabs {
+  play_in_larkspur(cast => {
+    three_changes(cast)
+    tab = cast.cora.open_tab("/")
+    tab.click(css(".paper-tangerine"))
+
+    expect tab.texts(css(".verdict p")) == ["After 3 changes, the budget is up by about"]
+    expect tab.texts(css(".verdict .big-figure")) == ["$2,000"]
+    expect tab.texts(css(".step h3")) == ["Salt", "Books", "Films"]
+    expect tab.texts(css(".step .what")) == [
+      "Went up from $10,000 to $12,000.10.",
+      "Came down from $4,000.50 to $3,500.",
+      "A new line, at $500.",
+    ]
+    expect tab.texts(css(".step .reason"))
+      == ["“The bid came in high”", "“A gift from the Friends”", "“By request”"]
+    expect tab.texts(css(".step .byline"))
+      == ["Hal · Roads · Mar 1, 2027", "Ida · Library · Mar 3, 2027", "Ida · Library · Mar 3, 2027"]
+    expect tab.texts(css(".step .difference")) == ["+$2,000.10", "−$500.50", "+$500"]
+    expect tab.texts(css(".step .running"))
+      == ["New total $66,000.60", "New total $65,500.10", "New total $66,000.10"]
+
+    expect tab.texts(css(".landing strong")) == ["$64,000.50", "$65,500.10"]
+    expect tab.texts(css("#step-2 + .landing span")) == ["Bluebird was printed here, on Mar 3"]
+    expect tab.texts(css(".sum dt"))
+      == ["Tangerine total", "Plus 2 increases", "Less 1 cut", "Today's total"]
+    expect tab.texts(css(".sum dd")) == ["$64,000.50", "$2,500.10", "$500.50", "$66,000.10"]
+  })
+}
+
+test "the headline follows the register while a member watches" with test_tabs {
+  play_in_larkspur(cast => {
+    tab = cast.cora.open_tab("/since/{issue_for(cast.clerk, 2)}")
+    expect tab.is_visible("Nothing has changed. Your copy is up to date, at about")
+    expect tab.texts(css(".verdict .big-figure")) == ["$64,000"]
+
+    revise(cast.hal, salt, 9_250)
+    expect becomes_true(15s, () => tab.is_visible("After 1 change, the budget is down by"))
+    expect tab.texts(css(".verdict .big-figure")) == ["$750"]
+
+    revise(cast.hal, paving, 50_750)
+    expect becomes_true(15s, () => tab.is_visible("After 2 changes, the total is still about"))
   })
 }

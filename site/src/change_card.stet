@@ -1,0 +1,41 @@
+// One entry of the register, in plain words: what changed, why, who changed it and when.
+import locale
+import ../../share/money
+import ../../src/register { Change }
+import ./wording
+
+// `children` goes under the amount.
+pub view ChangeCard(change: Change, children: view()) {
+  <div class="change">
+    <div class="story">
+      <h3>
+        <a href="/lines/{change.line}">{change.line_name}</a>
+        if change.kind is :corrected(_) { <span class="badge primary">"Correction"</span> }
+        if change.corrected_by is not none { <span class="badge warning">"Corrected later"</span> }
+      </h3>
+      <p class="what">{what_happened(change)}</p>
+      <p class="reason">"“{change.reason}”"</p>
+      <p class="byline muted">
+        "{change.author} · {change.department} · {locale.moment_date(change.at)}"
+      </p>
+    </div>
+    <div class="figures">
+      <strong class="difference money {wording.direction(change.difference)}">
+        {money.signed(change.difference)}
+      </strong>
+      children()
+    </div>
+  </div>
+}
+
+pub fn what_happened(change: Change) -> Text {
+  (was, now) = (money.short(change.was), money.short(change.now))
+  match change.kind {
+    :added => "A new line, at {now}."
+    :renamed(old_name) => "This used to be called “{old_name}”. It's still {now}."
+    :corrected(_) if change.difference == 0 => "An earlier entry was put right. It's still {now}."
+    :corrected(_) => "Corrected from {was} to {now}."
+    :revised if change.difference > 0 => "Went up from {was} to {now}."
+    :revised => "Came down from {was} to {now}."
+  }
+}

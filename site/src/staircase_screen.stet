@@ -1,0 +1,46 @@
+// What has changed since the packet that a member is holding.
+import icons { Icon }
+import locale
+import ../../share/money
+import ../../src/staircase { Staircase }
+import ./big_figure { BigFigure }
+import ./layout { Shell }
+import ./steps { Steps }
+import ./wording
+
+view StaircaseScreen(number: Int) at "/since/{number}" in Shell {
+  live stairs = await Server.staircase.since(number)
+
+  <title>"Since the {@stairs.packet.name} packet"</title>
+  <nav><a class="back" href="/"><Icon name={icons.arrow_left}/>"Pick another color"</a></nav>
+  <Headline stairs={@stairs}/>
+  if not @stairs.steps.is_empty() { <Steps stairs={@stairs}/> }
+}
+
+view Headline(stairs: Staircase) {
+  (packet, count) = (stairs.packet, stairs.steps.size)
+  difference = stairs.today - packet.total
+
+  <div class="headline paper-{packet.color.name}">
+    <div>
+      <h1>"Since the {packet.name} packet"</h1>
+      <p>
+        "Printed {locale.moment_date(packet.issued_at, :month_and_day)}, for the {wording.meeting(packet.meeting)}."
+      </p>
+    </div>
+    <div class="verdict">
+      if count == 0 {
+        <p>"Nothing has changed. Your copy is up to date, at about"</p>
+        <BigFigure amount={stairs.today} class="figure"/>
+      } else if difference == 0 {
+        <p>"After {count.with_noun("change", "changes")}, the total is still about"</p>
+        <BigFigure amount={stairs.today} class="figure"/>
+      } else {
+        way = if difference > 0 { "up" } else { "down" }
+        hedge = if money.rounded(difference) == difference.abs() { "" } else { " about" }
+        <p>"After {count.with_noun("change", "changes")}, the budget is {way} by{hedge}"</p>
+        <BigFigure amount={difference} class="figure"/>
+      }
+    </div>
+  </div>
+}
