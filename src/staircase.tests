@@ -1,5 +1,5 @@
 import calls { Seen }
-import test_tabs { css }
+import test_tabs { BrowserTab, css }
 import server/scenarios { becomes_true, wait }
 import ../share/money { Amount }
 import ./larkspur { books, Cast, figure_of, library, paving, play_in_larkspur, revise, salt }
@@ -127,4 +127,27 @@ test "the headline follows the register while a member watches" with test_tabs {
     revise(cast.hal, paving, 50_750)
     expect becomes_true(15s, () => tab.is_visible("After 2 changes, the total is still about"))
   })
+}
+
+test "the drawing's stairs are to scale, and tapping one goes to its step" with test_tabs {
+  play_in_larkspur(cast => {
+    three_changes(cast)
+    tab = cast.cora.open_tab("/since/1")
+    expect tab.texts(css(".ends strong")) == ["$64,000.50", "$66,000.10"]
+    expect tab.texts(css(".stair .amount")) == ["+$2K", "−$501", "+$500"]
+
+    // The $2,000.10 between the lowest and highest totals is 181 pixels, so $500 is about 45.
+    expect top_and_height(tab, ".start") == ("215", "55")
+    expect top_and_height(tab, ".stair.up:nth-of-type(1) .riser") == ("34", "181")
+    expect top_and_height(tab, ".stair.down:nth-of-type(2) .riser") == ("34", "46")
+    expect top_and_height(tab, ".stair.up:nth-of-type(3) .riser") == ("35", "45")
+    expect top_and_height(tab, ".finish") == ("35", "235")
+
+    tab.click(css(".stair.down .riser"))
+    expect tab.is_focused(css("#step-2"))
+  })
+}
+
+fn top_and_height(tab: BrowserTab, selector: Str) -> (Text, Text) {
+  (tab.attribute(css(selector), "y") else "", tab.attribute(css(selector), "height") else "")
 }

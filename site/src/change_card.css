@@ -3,7 +3,8 @@
 h3 { display: flex; flex-wrap: wrap; align-items: center; gap: 0.2rem 0.6rem; font-size: 1.15rem; font-weight: 750 }
 h3 a { color: inherit; text-decoration: none }
 h3 a:hover { text-decoration: underline }
-.reason { margin-block: 0.2rem; font-size: 1.08rem; white-space: pre-line }
+.story > p { margin: 0 }
+.story > .reason { margin-block: 0.25rem; font-size: 1.08rem; white-space: pre-line }
 .what, .byline { font-size: 0.92rem }
 .figures { display: grid; align-content: start; justify-items: end; gap: 0.2rem }
 .difference { font-size: 1.6rem; font-weight: 800; line-height: 1.1 }

@@ -1,15 +1,19 @@
 .back { display: inline-flex; align-items: center; gap: 0.4rem; text-decoration: none }
 
 .headline {
-  display: grid;
-  gap: 1.2rem;
-  padding: clamp(1.2rem, 3.5vw, 2rem);
+  display: flex;
+  flex-wrap: wrap;
+  align-items: center;
+  justify-content: space-between;
+  gap: 1.2rem 2rem;
+  padding: clamp(1.2rem, 3.5vw, 1.8rem);
   border-radius: 1.6rem;
   background: var(--paper);
   color: var(--ink);
 }
 
-.headline h1 { margin-bottom: 0.3rem; color: inherit }
-.verdict { display: flex; flex-wrap: wrap; align-items: baseline; gap: 0.3rem 1rem }
-.verdict p { font-size: 1.25rem; font-weight: 600 }
-.figure { font-size: clamp(3.2rem, 9vw, 4.8rem) }
+.headline > div { flex: 1 1 20rem }
+.headline h1 { margin-bottom: 0.4rem; color: inherit }
+.verdict { display: grid; gap: 0.5rem }
+.verdict p { font-size: 1.1rem; font-weight: 700 }
+.figure { font-size: clamp(3.2rem, 9vw, 5rem) }

@@ -5,6 +5,7 @@ import ../../share/money
 import ../../src/staircase { Staircase }
 import ./big_figure { BigFigure }
 import ./layout { Shell }
+import ./stair_drawing { StairDrawing }
 import ./steps { Steps }
 import ./wording
 
@@ -14,7 +15,10 @@ view StaircaseScreen(number: Int) at "/since/{number}" in Shell {
   <title>"Since the {@stairs.packet.name} packet"</title>
   <nav><a class="back" href="/"><Icon name={icons.arrow_left}/>"Pick another color"</a></nav>
   <Headline stairs={@stairs}/>
-  if not @stairs.steps.is_empty() { <Steps stairs={@stairs}/> }
+  if not @stairs.steps.is_empty() {
+    <StairDrawing stairs={@stairs} on.pick={Window.focus("step-{value}")}/>
+    <Steps stairs={@stairs}/>
+  }
 }
 
 view Headline(stairs: Staircase) {
