@@ -1,4 +1,5 @@
 // What has changed since a packet was issued.
+import fields
 import server/backend { User }
 import ../share/money { Usd }
 import ./packets { Cover }
@@ -15,6 +16,8 @@ pub data Markup {
   today: Usd,
   difference: Usd,
 }
+
+pub Markup is fields.Fields
 
 pub data Staircase {
   packet: Cover,

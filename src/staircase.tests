@@ -2,7 +2,7 @@ import calls { Seen }
 import test_tabs { BrowserTab, css }
 import server/scenarios { becomes_true, wait }
 import ../share/money { Amount }
-import ./larkspur { books, Cast, figure_of, library, paving, play_in_larkspur, revise, salt }
+import ./larkspur { books, Cast, figure_of, library, paving, play_in_larkspur, revise, roads, salt }
 import ./lines
 import ./packets { issue_for }
 
@@ -150,4 +150,20 @@ test "the drawing's stairs are to scale, and tapping one goes to its step" with 
 
 fn top_and_height(tab: BrowserTab, selector: Str) -> (Text, Text) {
   (tab.attribute(css(selector), "y") else "", tab.attribute(css(selector), "height") else "")
+}
+
+test "a member is told just which figures to pencil into their copy" with test_tabs {
+  play_in_larkspur(cast => {
+    three_changes(cast)
+    revise(cast.hal, salt, 11_000)
+    _ = cast.hal.send(Server.lines.add(roads, "Signs", 75, "Two were stolen"))
+    tab = cast.cora.open_tab("/since/1")
+    tab.click("Mark up your copy")
+    expect tab.texts(css("tbody td")).chunks(5).map(cells => cells.join(" | ")) == [
+      "Salt | Roads | $10,000.00 | $11,000.00 | +$1,000",
+      "Signs | Roads | New line | $75.00 | +$75",
+      "Books | Library | $4,000.50 | $3,500.00 | −$500.50",
+      "Films | Library | New line | $500.00 | +$500",
+    ]
+  })
 }

@@ -1,23 +1,46 @@
 // What has changed since the packet that a member is holding.
 import icons { Icon }
 import locale
+import widgets/tabs
 import ../../share/money
 import ../../src/staircase { Staircase }
 import ./big_figure { BigFigure }
 import ./layout { Shell }
+import ./markups { Markups }
 import ./stair_drawing { StairDrawing }
 import ./steps { Steps }
 import ./wording
 
-view StaircaseScreen(number: Int) at "/since/{number}" in Shell {
+table Reading | label: Str {
+  steps       | "Step by step"
+  markups     | "Mark up your copy"
+}
+
+view StaircaseScreen(number: Int, edit reading: Reading = :steps) at "/since/{number}" in Shell {
   live stairs = await Server.staircase.since(number)
 
   <title>"Since the {@stairs.packet.name} packet"</title>
   <nav><a class="back" href="/"><Icon name={icons.arrow_left}/>"Pick another color"</a></nav>
   <Headline stairs={@stairs}/>
   if not @stairs.steps.is_empty() {
-    <StairDrawing stairs={@stairs} on.pick={Window.focus("step-{value}")}/>
-    <Steps stairs={@stairs}/>
+    <tabs.Tabs
+      id="readings"
+      aria-label="Ways to read the changes"
+      items={Reading.all}
+      selected={@reading}
+      on.select={@reading = value}
+    >
+      view label(tab) { {tab.label} }
+    </tabs.Tabs>
+    <tabs.Panel id="readings" class="stack">
+      match @reading {
+        :steps => {
+          <StairDrawing stairs={@stairs} on.pick={Window.focus("step-{value}")}/>
+          <Steps stairs={@stairs}/>
+        }
+        :markups => <Markups markups={@stairs.markups}/>
+      }
+    </tabs.Panel>
   }
 }
 

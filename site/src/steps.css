@@ -25,7 +25,7 @@
   color: var(--ink);
 }
 
-.sum { display: grid; gap: 0.8rem; max-width: 30rem; margin: 1.2rem 0 0 auto }
+.sum { display: grid; gap: 0.8rem; max-width: 30rem; width: 100%; margin-inline-start: auto }
 .sum dl { display: grid; grid-template-columns: none; gap: 0.4rem; margin: 0 }
 .sum dl > div { display: flex; flex-wrap: wrap; justify-content: space-between; gap: 0 1rem }
 .sum :is(dt, dd) { margin: 0; color: inherit; font: inherit }
