@@ -2,11 +2,9 @@
 import server/backend { User }
 import ../share/money { Usd }
 import ./access
-import ./lines { Figure }
-import ./state { DepartmentId, LineId, State }
+import ./register { DraftLine }
+import ./state { DepartmentId, State }
 import ./town
-
-pub data DraftLine { key id: LineId, name: Text, figure: Figure }
 
 pub data DraftDepartment {
   key id: DepartmentId,
@@ -39,9 +37,8 @@ export query today(user: User, db: State) -> Budget {
 fn lines_of(db: State, department: DepartmentId) -> List<DraftLine> {
   var found = List<DraftLine>()
   for row in db.lines.all() {
-    (id, line) = (row.key(), row.value())
-    if line.department != department { continue }
-    found.push(DraftLine { id, name: line.name, figure: Figure(id, line) })
+    line = row.value()
+    if line.department == department { found.push(DraftLine(db, row.key(), line)) }
   }
 
   found

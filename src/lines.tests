@@ -1,5 +1,6 @@
 import tasks
-import server/scenarios { anonymous, kill, start }
+import test_tabs { BrowserTab, css }
+import server/scenarios { anonymous, becomes_true, kill, start, wait }
 import ./larkspur { books, figure_of, library, play_in_larkspur, revise, roads, salt }
 import ./budget
 
@@ -89,5 +90,109 @@ test "an entry that makes no sense is refused in plain words" {
     expect hal.send(Server.lines.add(roads, "SALT", 1, "Oops")) fails e and e.field == "name"
     expect cast.clerk.send(Server.lines.add(9, "Sand", 1, "Oops")) fails e and e.kind is :not_found
     _ = cast.ida.send(Server.lines.add(library, "Salt", 1, "For the steps"))
+  })
+}
+
+// ## Through the page
+
+fn fill_in(tab: BrowserTab, amount: Str, reason: Str) {
+  tab.click("Revise")
+  tab.type("New figure, in dollars", amount)
+  tab.type("Why?", reason)
+}
+
+test "a head revises a line, and is told what's wrong until it's right" with test_tabs {
+  play_in_larkspur(cast => {
+    tab = cast.hal.open_tab("/lines/{salt}")
+    fill_in(tab, "12,50", " ")
+    tab.click("Save")
+    expect tab.is_visible("Give a reason, in up to 400 characters.")
+    tab.type("Why?", "The bid came in high")
+    tab.click("Save")
+    expect tab.is_visible("Enter dollars and cents, such as 12,500 or 12,500.75.")
+    tab.type("New figure, in dollars", "$12,500.75")
+    expect tab.is_visible("That's $2,500.75 more than now.")
+    tab.click("Save")
+
+    expect tab.count(css("dialog")) == 0 and tab.is_visible("To the cent, that's $12,500.75.")
+    expect tab.texts(css(".history .difference")) == ["+$2,500.75", "+$10,000"]
+  })
+}
+
+test "the later of two people is shown the new figure, and asked again" with test_tabs {
+  play_in_larkspur(cast => {
+    (first, later) = (cast.clerk.open_tab("/lines/{salt}"), cast.hal.open_tab("/lines/{salt}"))
+    fill_in(first, "11000", "The state's price")
+    fill_in(later, "9000", "A mild winter")
+
+    // Either Hal's press is overtaken on its way, or his page hears of the change before he
+    // presses.
+    if each(true, false) {
+      later.set_network(:late_request(2s))
+      later.click("Save")
+      first.click("Save")
+      later.set_network(:ok)
+      wait(10s)
+    } else {
+      first.click("Save")
+      expect becomes_true(15s, () => later.count(css(".newer")) == 1)
+      later.click("Save")
+    }
+
+    expect later.has_text(css(".newer"), "Finance clerk changed this line while you were working.")
+    expect later.texts(css(".newer strong")) == ["$11,000"]
+    expect later.is_visible("That's $2,000 less than now.")
+    expect later.has_text(css("dialog"), "Yours hasn't been saved. Do you still want it?")
+    expect figure_of(cast.cora, salt).amount == 11_000
+
+    later.click("Save")
+    expect later.texts(css(".history .difference")) == ["−$2,000", "+$1,000", "+$10,000"]
+  })
+}
+
+test "a revision is made once, whatever the network does" with test_tabs {
+  play_in_larkspur(cast => {
+    tab = cast.hal.open_tab("/lines/{salt}")
+    fill_in(tab, "9000", "A mild winter")
+    tab.set_network(each(:lost_request(1), :lost_reply(1), :repeat(5s)))
+    tab.click("Save")
+    wait(45s)
+    expect tab.count(css("dialog")) == 0
+    expect tab.texts(css(".history .difference")) == ["−$1,000", "+$10,000"]
+  })
+}
+
+test "a mistake is corrected and a line renamed, and the old entries stay in view" with test_tabs {
+  play_in_larkspur(cast => {
+    revise(cast.hal, salt, 120_000)
+    tab = cast.hal.open_tab("/lines/{salt}")
+    tab.click("Correct entry 4")
+    tab.type("New figure, in dollars", "12000")
+    tab.type("What was wrong?", "An extra zero")
+    tab.click("Save")
+    tab.click("Rename")
+    tab.type("New name", "Salt and sand")
+    tab.type("Why?", "It's both")
+    tab.click("Save")
+
+    expect tab.texts(css("h1")) == ["Salt and sand"]
+    expect tab.texts(css(".history .what")) == [
+      "This used to be called “Salt”. It's still $12,000.",
+      "Corrected from $120,000 to $12,000.",
+      "Went up from $10,000 to $120,000.",
+      "A new line, at $10,000.",
+    ]
+    expect tab.texts(css(".history small"))
+      == ["Entry 6", "Entry 5, correcting entry 4", "Entry 4, corrected by entry 5", "Entry 1"]
+  })
+}
+
+test "a council member or another head reads a line, and has no buttons" with test_tabs {
+  play_in_larkspur(cast => {
+    for reader in [copy cast.cora, copy cast.ida] {
+      tab = reader.open_tab("/lines/{salt}")
+      expect tab.texts(css(".today .big-figure")) == ["$10,000"]
+      expect tab.count(css("main button")) == 0
+    }
   })
 }

@@ -62,21 +62,20 @@ export query newest_first(_user: User, db: State) -> List<Change> {
   db.entries.all().reversed().keys().map(number => Change(db, number))
 }
 
-pub data LineHistory {
-  name: Text,
-  department: Text,
-  figure: Figure,
-  may_revise: Bool,
-  newest_first: List<Change>,
+// A line as it stands, with the entry that made it so.
+pub data DraftLine { key id: LineId, name: Text, figure: Figure, latest: Change }
+
+pub fn DraftLine.new(db: State, id: LineId, line: state.Line) -> DraftLine {
+  DraftLine { id, name: line.name, figure: Figure(id, line), latest: Change(db, line.last_entry) }
 }
+
+pub data LineHistory { line: DraftLine, may_revise: Bool, newest_first: List<Change> }
 
 export query for_line(user: User, db: State, id: LineId) -> LineHistory {
   line = access.line_to_read(db, id)
   numbers = db.entries.all_with_key(it => it.line, id).reversed().keys()
   LineHistory {
-    name: line.name,
-    department: db.department_name(line.department),
-    figure: Figure(id, line),
+    line: DraftLine(db, id, line),
     may_revise: access.refusal(db, user.id, user.role, line.department) is none,
     newest_first: numbers.map(number => Change(db, number)),
   }

@@ -11,3 +11,8 @@ svg {
   stroke-linecap: round;
   stroke-linejoin: round;
 }
+
+.today { display: grid; justify-items: center; gap: 0.7rem; padding-block: 1.6rem; text-align: center }
+.today p { margin: 0 }
+.today .lead { font-size: 1.15rem; font-weight: 700 }
+.today .big-figure { font-size: clamp(3.2rem, 11vw, 5.2rem) }

@@ -18,6 +18,21 @@ pub view BigFigure(amount: Usd, ...span) {
   </span>
 }
 
+// A big figure on a card of its own, with the exact amount under it if they differ.
+pub view TodaysFigure(label: Str, amount: Usd) {
+  is_rounded = money.rounded(amount) != amount
+
+  <div class="card today">
+    <p class="lead">
+      {label} if is_rounded { " about" }
+    </p>
+    <BigFigure amount={amount}/>
+    if is_rounded {
+      <p class="muted">"To the cent, that's {money.exact(amount)}."</p>
+    }
+  </div>
+}
+
 // Each glyph's width and outline, on a grid where a digit runs from 12 down to 88.
 table glyph(character: u8) -> (Int, Literal) {
   '0' => (66, "M33 12C17 12 12 30 12 50S17 88 33 88S54 70 54 50S49 12 33 12Z")

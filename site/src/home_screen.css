@@ -62,7 +62,3 @@
   font-size: clamp(0.75rem, 2vw, 0.95rem);
   font-weight: 700;
 }
-
-.today { display: grid; justify-items: center; gap: 0.6rem; padding-block: 2rem; text-align: center }
-.today h2 { font-size: 1.15rem; font-weight: 600 }
-.total { font-size: clamp(3.2rem, 11vw, 5.5rem) }

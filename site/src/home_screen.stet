@@ -1,9 +1,8 @@
 // The first screen, where a council member taps the color that they're holding.
-import ../../share/money
 import ../../src/account
 import ../../src/packets { Cover, Shelf }
 import ../../src/town
-import ./big_figure { BigFigure }
+import ./big_figure { TodaysFigure }
 import ./layout { Shell }
 import ./set_up { SetUp }
 import ./wording
@@ -35,11 +34,7 @@ view PacketPicker(shelf: Shelf) {
   <ul class="packets">
     for i, cover in shelf.newest_first { <PacketTile cover={cover} is_newest={i == 0}/> }
   </ul>
-  <div class="card today">
-    <h2>"Today's draft comes to about"</h2>
-    <BigFigure amount={shelf.standing.total} class="total"/>
-    <p class="muted">"To the cent, that's {money.exact(shelf.standing.total)}."</p>
-  </div>
+  <TodaysFigure label="Today's draft comes to" amount={shelf.standing.total}/>
 }
 
 view PacketTile(cover: Cover, is_newest: Bool) {

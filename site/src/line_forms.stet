@@ -1,0 +1,83 @@
+// The dialogs in which a line is revised, corrected or renamed.
+import calls
+import widgets/dialog
+import widgets/toasts
+import ../../share/money
+import ../../src/lines
+import ../../src/register { Change, DraftLine }
+import ../../src/state { Name, Reason }
+import ./entry_fields { AmountField, ReasonField, typed_amount }
+import ./layout { Field, FormButtons }
+
+// With a `mistake`, the new entry is marked as its correction.
+pub view ReviseDialog(line: DraftLine, mistake: Change? = none, on.close) {
+  live decision = calls.deciding_on(line.figure)
+  live title = "{if mistake is none { "Revise" } else { "Correct" }} {line.name}"
+
+  fn save(amount: Text, reason: Reason) {
+    figure = typed_amount(amount)
+    await Server.lines.revise(@decision.seen, figure, reason, mistake?.number) catch error {
+      fail asking_again(error)
+    }
+
+    toasts.show("Saved. {line.name} is now {money.short(figure)}.", kind: :success)
+    await on.close()
+  }
+
+  <dialog.AlertDialog aria-label={@title} on.close={on.close()}>
+    <form key={line.id} on.submit={await save(form)}>
+      <h2>{@title}</h2>
+      if mistake is some(entry) {
+        <p>
+          "{entry.author}'s entry of {money.short(entry.now)} will stay in the register, marked as corrected."
+        </p>
+      }
+      <CurrentFigure line={line}/>
+      <AmountField label="New figure, in dollars" current={line.figure.amount}/>
+      <ReasonField label={if mistake is none { "Why?" } else { "What was wrong?" }}/>
+      <FormButtons save="Save" on.cancel={on.close()}/>
+    </form>
+  </dialog.AlertDialog>
+}
+
+pub view RenameDialog(line: DraftLine, on.close) {
+  live decision = calls.deciding_on(line.figure)
+
+  fn save(name: Name, reason: Reason) {
+    await Server.lines.rename(@decision.seen, name, reason) catch error { fail asking_again(error) }
+    await on.close()
+  }
+
+  <dialog.AlertDialog aria-label="Rename {line.name}" on.close={on.close()}>
+    <form key={line.id} on.submit={await save(form)}>
+      <h2>"Rename {line.name}"</h2>
+      <CurrentFigure line={line}/>
+      <Field label="New name" name="name" value={line.name} required autocomplete="off"/>
+      <ReasonField/>
+      <FormButtons save="Save" on.cancel={on.close()}/>
+    </form>
+  </dialog.AlertDialog>
+}
+
+// If someone else's entry comes in while the form is open, this shows it.
+view CurrentFigure(line: DraftLine) {
+  var opened_at = line.figure.last_entry
+
+  if line.figure.last_entry == @opened_at {
+    <p>"Right now it's " <strong>{money.short(line.figure.amount)}</strong> "."</p>
+  } else {
+    <div class="alert warning" role="alert">
+      <div class="newer">
+        <p>"{line.latest.author} changed this line while you were working. It's now"</p>
+        <strong class="money">{money.short(line.figure.amount)}</strong>
+        <p>"“{line.latest.reason}”"</p>
+      </div>
+    </div>
+  }
+}
+
+// The first press after someone else's entry saves nothing, and what was typed stays.
+fn asking_again(error: calls.CallError) -> calls.CallError {
+  if error.code != "changed_elsewhere" { return error }
+  calls.invalid("Yours hasn't been saved. Do you still want it? If so, press Save again.")
+}
