@@ -15,6 +15,7 @@ pub data Cover {
   meeting: time.Date,
   issued_at: Moment,
   total: Usd,
+  last_entry: EntryNumber,
   changes_since: Int,
 }
 
@@ -26,6 +27,7 @@ pub fn Cover.new(db: State, number: PacketNumber, packet: Packet) -> Cover {
     meeting: packet.meeting,
     issued_at: packet.signature.at,
     total: packet.total,
+    last_entry: packet.last_entry,
     changes_since: db.entries.size() - packet.last_entry,
   }
 }

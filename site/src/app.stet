@@ -3,6 +3,7 @@ import calls { CallError }
 import site
 import ./layout { Lobby }
 import ./account_screen
+import ./budget_screen
 import ./home_screen
 import ./line_screen
 import ./people_screen

@@ -53,6 +53,9 @@ pub view Shell(children: view()) in Layout {
           <a href="/" aria-current={current(["", "since"])}>
             <Icon name={icons.footprints}/>"What changed"
           </a>
+          <a href="/budget" aria-current={current(["budget", "lines"])}>
+            <Icon name={icons.piggy_bank}/>"Budget"
+          </a>
         </nav>
       }
       <a class="me" href="/account" aria-label="Your account">

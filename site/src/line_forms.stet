@@ -1,13 +1,32 @@
-// The dialogs in which a line is revised, corrected or renamed.
+// The dialogs in which a line is added, revised, corrected or renamed.
 import calls
 import widgets/dialog
 import widgets/toasts
 import ../../share/money
+import ../../src/budget { DraftDepartment }
 import ../../src/lines
 import ../../src/register { Change, DraftLine }
 import ../../src/state { Name, Reason }
 import ./entry_fields { AmountField, ReasonField, typed_amount }
 import ./layout { Field, FormButtons }
+
+pub view AddLineDialog(department: DraftDepartment, on.close) {
+  fn save(name: Name, amount: Text, reason: Reason) {
+    _ = await Server.lines.add(department.id, name, typed_amount(amount), reason)
+    toasts.show("Added {name} to {department.name}.", kind: :success)
+    await on.close()
+  }
+
+  <dialog.AlertDialog aria-label="A new line" on.close={on.close()}>
+    <form key={department.id} on.submit={await save(form)}>
+      <h2>"A new line for {department.name}"</h2>
+      <Field label="What's it for?" name="name" required autocomplete="off"/>
+      <AmountField label="Amount, in dollars"/>
+      <ReasonField/>
+      <FormButtons save="Add the line" on.cancel={on.close()}/>
+    </form>
+  </dialog.AlertDialog>
+}
 
 // With a `mistake`, the new entry is marked as its correction.
 pub view ReviseDialog(line: DraftLine, mistake: Change? = none, on.close) {
