@@ -50,4 +50,6 @@ hgroup > p { font-size: 1.1rem }
 .sign-in-again > .row { order: -1 }
 .sign-in-again::backdrop { background: var(--desk) }
 
-@media print { .screen-only { display: none } }
+@media print {
+  .screen-only, .shell > header { display: none }
+}

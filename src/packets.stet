@@ -92,6 +92,7 @@ pub data Printout {
   color: Color,
   town: Text,
   budget_year: Int,
+  is_sample: Bool,
   meeting: time.Date,
   note: Text,
   issued_by: Text,
@@ -119,6 +120,7 @@ fn printout_of(packet: Packet) -> Printout {
     color: packet.color,
     town: packet.town.name,
     budget_year: packet.town.budget_year,
+    is_sample: packet.town.is_sample,
     meeting: packet.meeting,
     note: packet.note,
     issued_by: packet.signature.name,

@@ -107,3 +107,53 @@ test "the first screen has each packet in its color, newest first, and today's t
     expect tab.is_visible("To the cent, that's $1,254,000.50.")
   })
 }
+
+test "the clerk issues a packet, and gets it ready to print" with test_tabs {
+  play_in_larkspur(cast => {
+    _ = issue_for(cast.clerk, 2)
+    revise(cast.hal, salt, 12_000.25)
+    tab = cast.clerk.open_tab("/packets")
+    expect tab.texts(css(".preview > *"))
+      == ["Next up", "Bluebird", "$66,000.75", "1 change since Tangerine"]
+
+    tab.type("Date of the meeting", "2027-02-09")
+    tab.type("A note for the cover, if you like", "Bring a pencil")
+    tab.click("Issue the packet")
+    tab.click("Issue it")
+    expect tab.is_visible("That date has already passed.")
+    tab.type("Date of the meeting", "2027-03-09")
+    tab.click("Issue the packet")
+    tab.click("Issue it")
+
+    revise(cast.hal, salt, 1)
+    tab.reload()
+    expect tab.texts(css("h1")) == ["The Bluebird packet"] and tab.is_visible("“Bring a pencil”")
+    expect tab.is_visible("For the meeting on Tuesday, March 9, 2027")
+    expect tab.texts(css(".line span")).chunks(2).map(cells => cells.join(" ")) == [
+      "Roads $62,000.25", "Salt $12,000.25", "Paving $50,000.00",
+      "Library $4,000.50", "Books $4,000.50", "Total $66,000.75",
+    ]
+
+    reader = cast.cora.open_tab("/packets")
+    expect reader.texts(css(".issued strong")) == ["$66,000.75", "$64,000.50"]
+    expect reader.count(css("main form")) == 0
+  })
+}
+
+test "the clerk is asked again if a revision comes in while she's confirming" with test_tabs {
+  play_in_larkspur(cast => {
+    tab = cast.clerk.open_tab("/packets")
+    tab.type("Date of the meeting", "2027-03-09")
+    tab.click("Issue the packet")
+    revise(cast.hal, salt, 99_000)
+    wait(10s)
+    tab.click("Issue it")
+    expect cast.cora.send(Server.packets.shelf()).newest_first.is_empty()
+    expect tab.has_text(css("main"), "has changed since")
+
+    tab.click("Issue the packet")
+    expect tab.has_text(css("dialog"), "It will show $153,000.50")
+    tab.click("Issue it")
+    expect tab.address() == "/packets/1"
+  })
+}

@@ -6,7 +6,9 @@ import ./account_screen
 import ./budget_screen
 import ./home_screen
 import ./line_screen
+import ./packets_screen
 import ./people_screen
+import ./printout_screen
 import ./reset_screens
 import ./sign_in { SignInForm }
 import ./staircase_screen

@@ -22,3 +22,8 @@ li {
 .name a { color: inherit }
 .amount { font-weight: 600 }
 .fresh { padding: 0.1rem 0.6rem; border-radius: 1rem; background: var(--paper); color: var(--ink); font-size: 0.78rem }
+
+/* On a phone, a name has a row to itself unless it only has to share with its amount. */
+@media (max-width: 40rem) {
+  li:has(> button, .fresh) > .name { flex-basis: 100% }
+}

@@ -56,6 +56,9 @@ pub view Shell(children: view()) in Layout {
           <a href="/budget" aria-current={current(["budget", "lines"])}>
             <Icon name={icons.piggy_bank}/>"Budget"
           </a>
+          <a href="/packets" aria-current={current(["packets"])}>
+            <Icon name={icons.files}/>"Packets"
+          </a>
         </nav>
       }
       <a class="me" href="/account" aria-label="Your account">

@@ -15,6 +15,7 @@
 .headline > div { flex: 1 1 20rem }
 .headline > .verdict { flex: 0 1 auto }
 .headline h1 { margin-bottom: 0.4rem; color: inherit }
+.headline a { color: inherit }
 .verdict { display: grid; gap: 0.5rem }
 .verdict p { margin: 0; font-size: 1.1rem; font-weight: 700 }
 .figure { font-size: clamp(3.2rem, 9vw, 5rem) }

@@ -54,6 +54,7 @@ view Headline(stairs: Staircase) {
       <p>
         "Printed {locale.moment_date(packet.issued_at, :month_and_day)}, for the {wording.meeting(packet.meeting)}."
       </p>
+      <a href="/packets/{packet.number}">"Read it as it was printed"</a>
     </div>
     <div class="verdict">
       if count == 0 {
