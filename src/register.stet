@@ -1,4 +1,5 @@
 // Reading the register's entries, all together or for one line.
+import fields
 import server/backend { User }
 import ../share/money { Usd }
 import ./access
@@ -23,6 +24,8 @@ pub data Change {
   at: Moment,
   corrected_by: EntryNumber?,
 }
+
+pub Change is fields.Fields
 
 pub fn Change.new(db: State, number: EntryNumber) -> Change {
   claim result.number == number

@@ -1,4 +1,5 @@
 import calls { Edit, Seen }
+import test_tabs { css }
 import server/scenarios
 import ./larkspur { books, figure_of, play_in_larkspur, revise, salt }
 import ./lines
@@ -37,5 +38,19 @@ test "an entry keeps the names that its author and its line had then" {
     newest = cast.cora.send(Server.register.newest_first())[..2]
     expect newest.map(it => (it.author, it.line_name, it.difference))
       == [("Ida Ng", "Books and films", 0), ("Ida", "Books", 4_000.50)]
+  })
+}
+
+test "the register lists every entry, newest first, and finds one by its reason" with test_tabs {
+  play_in_larkspur(cast => {
+    revise(cast.clerk, salt, 9_999.99, "A rounding slip")
+    tab = cast.cora.open_tab("/register")
+    expect tab.texts(css("tbody a")) == ["Salt", "Books", "Paving", "Salt"]
+    expect tab.texts(css("tbody strong")) == ["−$0.01", "+$4,000.50", "+$50,000", "+$10,000"]
+    expect tab.has_text(css("tbody tr:first-child"), "Finance clerk")
+
+    tab.type("Search", "mill road")
+    scenarios.wait(1s)
+    expect tab.texts(css("tbody a")) == ["Paving"]
   })
 }

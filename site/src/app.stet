@@ -9,6 +9,7 @@ import ./line_screen
 import ./packets_screen
 import ./people_screen
 import ./printout_screen
+import ./register_screen
 import ./reset_screens
 import ./sign_in { SignInForm }
 import ./staircase_screen

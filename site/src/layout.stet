@@ -59,6 +59,9 @@ pub view Shell(children: view()) in Layout {
           <a href="/packets" aria-current={current(["packets"])}>
             <Icon name={icons.files}/>"Packets"
           </a>
+          <a href="/register" aria-current={current(["register"])}>
+            <Icon name={icons.book_open}/>"Register"
+          </a>
         </nav>
       }
       <a class="me" href="/account" aria-label="Your account">
