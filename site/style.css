@@ -41,6 +41,8 @@ hgroup > p { font-size: 1.1rem }
 .paper-butterscotch { --paper: #e8c088 }
 .paper-key_lime { --paper: #cdec6b }
 
+.list small { white-space: normal; overflow-wrap: anywhere }
+
 .up { color: var(--up) }
 .down { color: var(--down) }
 .money { font-variant-numeric: tabular-nums; white-space: nowrap }

@@ -56,7 +56,7 @@ export query list(clerk: Staff) -> List<Person> {
   })
 }
 
-// Adds someone, and mails them a link. Until they've used it, inviting them again sends a new one.
+// Adds someone, and mails them a link.
 // Checking the mail settings needs a port, which a transaction can't use. So this returns `After`,
 // and Invitation's `save` is the transaction.
 export mutation invite(_: Staff, email: Text, profile: Profile) -> After<Invitation, ()> {
@@ -73,6 +73,26 @@ Invitation is backend.Change {
   }
 }
 
+// Mails a new link to someone who hasn't accepted, and leaves their profile as it is.
+export mutation invite_again(_: Staff, id: Text) -> After<Reminder, ()> {
+  account_mail.check_can_send()
+  After(Reminder { id })
+}
+
+data Reminder { id: Text }
+
+Reminder is backend.Change {
+  fn save(self, clerk: Staff, edit _db: State, edit tx: Tx) {
+    member = saved_member(tx, @id)
+    if not member.invited { fail calls.invalid("They've already chosen a password.") }
+    _ = password_reset.invite(edit tx, member.name, members.as_staff(clerk), database)
+  }
+}
+
+fn saved_member(tx: Tx, id: Str) -> members.Member {
+  tx.members.get(id) else fail calls.not_found("That invitation has been withdrawn.")
+}
+
 export mutation change(
   clerk: Staff,
   edit db: State,
@@ -80,9 +100,9 @@ export mutation change(
   id: Text,
   profile: Edit<Profile>,
 ) -> Profile {
-  member = tx.members.get(id) else fail calls.not_found("That invitation has been withdrawn.")
+  member = saved_member(tx, id)
   save_profile(clerk, edit db, edit tx, member, profile.over(profile_of(db, member)))
-  profile_of(db, tx.members.get(id) else panic("it was there a moment ago"))
+  profile_of(db, saved_member(tx, id))
 }
 
 fn save_profile(

@@ -1,10 +1,11 @@
-import test_tabs { open_tab }
+import test_tabs { css }
 import server/scenarios { TestClient, anonymous, checkpoint }
 import ./account { mailed_code, signed_in }
 import ./main { play, play_in_town }
 import ./people
 import ./reset
 import ./roles { Role }
+import ./budget
 
 // Returns someone whom the clerk has invited, and their account's id.
 pub fn invited(
@@ -25,22 +26,67 @@ pub fn id_of(clerk: TestClient, name: Str) -> Text {
   copy (everyone.first_where(it => it.email == email_of(name)) else panic("not listed")).id
 }
 
-test "the clerk invites a second clerk, demotes them, and disables them" with scenarios, test_tabs {
-  play(() => {
-    (office, since) = (signed_in("clerk").open_tab("/people"), checkpoint())
-    office.type("Their name", "ann")
-    office.type("Their email", "ann@example.com")
-    office.type("Their role", "clerk")
-    office.click("Invite")
-    anonymous().send(Server.reset.set_password(mailed_code("ann", since), "a-password"))
+test "the clerk invites a head, moves them to the council, and disables them"
+    with scenarios, test_tabs {
+  play_in_town(() => {
+    office = signed_in("clerk").open_tab("/")
+    office.click("Town")
+    for name in ["Roads", "Parks", "Library"] {
+      office.type("New department", name)
+      office.click("Add")
+    }
 
+    since = checkpoint()
+    office.click("Invite someone")
+    office.type("Email", "ann@example.com")
+    office.type("Name", "Ann")
+    office.type("Role", "head")
+    office.click("Roads")
+    office.click("Library")
+    office.click("Send the invitation")
+    expect office.texts(css(".job")) == ["Finance clerk", "Head of Roads and Library"]
+    anonymous().send(Server.reset.set_password(mailed_code("ann", since), "a-password"))
     ann = signed_in("ann")
+    expect ann.send(Server.budget.today()).departments.map(it => it.may_revise)
+      == [true, false, true]
+
+    office.reload()
+    office.click("Edit Ann")
+    office.type("Role", "council")
+    office.click("Save")
+    expect office.texts(css(".job")) == ["Finance clerk", "Council member"]
+    expect not ann.send(Server.budget.today()).departments.any(it => it.may_revise)
+
+    office.click("Disable Ann")
+    office.click("Disable")
+    expect ann.send(Server.budget.today()) fails e and e.kind is :signed_out
+  })
+}
+
+test "a second clerk who is demoted can no longer see who has an account"
+    with scenarios, test_tabs {
+  play_in_town(() => {
+    (ann, id) = invited("ann", :clerk)
     expect ann.send(Server.people.list()).size == 2
     change = Edit.of(Profile { name: "ann", role: :clerk }, Profile { name: "ann", role: :council })
-    _ = signed_in("clerk").send(Server.people.change(id_of(ann, "ann"), change))
+    _ = signed_in("clerk").send(Server.people.change(id, change))
     expect ann.send(Server.people.list()) fails e and e.kind is :forbidden
-    office.click("Disable ann@example.com")
-    expect ann.send(Server.people.list()) fails e and e.kind is :signed_out
+    expect not ann.open_tab("/town").has_text(css("body"), "@example.com")
+  })
+}
+
+test "a resent link replaces the first, and only until it's used" with scenarios {
+  play(() => {
+    (clerk, at_first) = (signed_in("clerk"), checkpoint())
+    clerk.send(Server.people.invite("ann@example.com", Profile { name: "Ann", role: :head }))
+    (lost_code, later) = (mailed_code("ann", at_first), checkpoint())
+    resending = Server.people.invite_again(id_of(clerk, "ann"))
+    clerk.send(resending)
+
+    expect anonymous().send(Server.reset.set_password(lost_code, "a-password")) fails _
+    anonymous().send(Server.reset.set_password(mailed_code("ann", later), "a-password"))
+    expect signed_in("ann").send(Server.account.me()).role is :head
+    expect clerk.send(resending) fails e and e.message == "They've already chosen a password."
   })
 }
 

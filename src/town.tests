@@ -55,3 +55,20 @@ test "the sample town says that it's a sample" with test_tabs {
     expect office.is_visible("2028 draft budget (sample)")
   })
 }
+
+test "the clerk mends the town's name and a department's" with test_tabs {
+  play_in_town(() => {
+    clerk = signed_in("clerk")
+    _ = clerk.send(Server.town.add_department("Raods"))
+    office = clerk.open_tab("/town")
+    office.click("Rename Raods")
+    office.type("Department's name", "Roads")
+    office.click("Save")
+    expect office.texts(css(".departments span")) == ["Roads"]
+
+    office.click("Change name or year")
+    office.type("Town's name", "Larkspur Falls")
+    office.click("Save")
+    expect office.has_text(css(".brand"), "Larkspur Falls")
+  })
+}

@@ -7,12 +7,12 @@ import ./budget_screen
 import ./home_screen
 import ./line_screen
 import ./packets_screen
-import ./people_screen
 import ./printout_screen
 import ./register_screen
 import ./reset_screens
 import ./sign_in { SignInForm }
 import ./staircase_screen
+import ./town_screen
 
 // The page's settings, which an ordinary app leaves as they are.
 const config = site.Config {}

@@ -1,6 +1,7 @@
 .logo { width: 2.1rem; height: 2.1rem; flex: none }
-.brand span { display: grid; line-height: 1.15; font-weight: 800 }
-.brand small { font-size: 0.78rem; font-weight: 400; color: var(--muted-foreground) }
+.brand { min-width: 0 }
+.brand span { display: block; overflow: hidden; font-weight: 800; line-height: 1.15; text-overflow: ellipsis; white-space: nowrap }
+.brand small { display: block; overflow: hidden; text-overflow: ellipsis; font-size: 0.78rem; font-weight: 400; color: var(--muted-foreground) }
 
 .me {
   display: flex;
@@ -10,4 +11,14 @@
   color: inherit;
   font-size: 0.9rem;
   text-decoration: none;
+}
+
+/* The bar sheds what it can spare as it narrows. On a phone, the nav has the bottom to itself. */
+@media (max-width: 78rem) {
+  .me .name { display: none }
+}
+
+@media (min-width: 45rem) and (max-width: 66rem) {
+  nav a { font-size: 0.92rem }
+  nav :global(svg) { display: none }
 }

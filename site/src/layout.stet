@@ -62,11 +62,14 @@ pub view Shell(children: view()) in Layout {
           <a href="/register" aria-current={current(["register"])}>
             <Icon name={icons.book_open}/>"Register"
           </a>
+          if @me.role is :clerk {
+            <a href="/town" aria-current={current(["town"])}><Icon name={icons.landmark}/>"Town"</a>
+          }
         </nav>
       }
       <a class="me" href="/account" aria-label="Your account">
         <Avatar name={@me.name}/>
-        <span class="wide-only">{@me.name}</span>
+        <span class="name">{@me.name}</span>
       </a>
     </header>
     <main class="flow">children()</main>

@@ -1,64 +1,0 @@
-// The clerk's list of accounts. For anyone else the query is refused, and they get the error page.
-import ../../src/people { Person }
-import ../../src/roles { Role }
-import ./layout { Field, Shell }
-
-view PeopleScreen() at "/people" in Shell {
-  live everyone = await Server.people.list()
-
-  <title>"People"</title>
-  <nav><a href="/account">"Back"</a></nav>
-  <h1>"People"</h1>
-  <ul class="list">
-    for person in @everyone { <PersonRow person={person}/> }
-  </ul>
-  <h2>"Invite someone"</h2>
-  <form
-    class="card"
-    on.submit={
-      await Server.people.invite(form)
-      form.reset()
-    }
-  >
-    <Field label="Their name" name="name" required autocomplete="off"/>
-    <Field label="Their email" name="email" type="email" required autocomplete="off"/>
-    <label>
-      "Their role"
-      <select name="role">
-        for role in Role.all key role {
-          <option value={role}>{role.name}</option>
-        }
-      </select>
-    </label>
-    <button class="primary">"Invite"</button>
-  </form>
-}
-
-view PersonRow(person: Person) {
-  <li tabindex="-1">
-    <div>
-      "{person.profile.name} ({person.email})"
-      <small>
-        {person.profile.role.name}
-        if person.is_invited { ", invited" }
-      </small>
-    </div>
-    if not person.is_you {
-      verb = if person.is_disabled { "Enable" } else { "Disable" }
-      <button
-        aria-label="{verb} {person.email}"
-        on.click={await Server.people.set_disabled(person.id, not person.is_disabled)}
-      >
-        {verb}
-      </button>
-      if person.is_invited {
-        <button
-          aria-label="Delete {person.email}"
-          on.click={await Server.people.withdraw(person.id)}
-        >
-          "Delete"
-        </button>
-      }
-    }
-  </li>
-}

@@ -1,0 +1,113 @@
+// Where the clerk looks after the town, its departments and its people. For anyone else the list of
+// people is refused, and they get the error page.
+import editing { Draft }
+import locale
+import widgets/dialog
+import ../../src/people
+import ../../src/town { Department, Details }
+import ./layout { Field, FormButtons, Shell }
+import ./people_list { PeopleList }
+
+view TownScreen() at "/town" in Shell {
+  live everyone = await Server.people.list()
+  live departments = await Server.town.departments()
+  live about = await Server.town.about()
+  var is_editing = false
+
+  <title>"Your town"</title>
+  <header>
+    <hgroup>
+      <h1>"Your town"</h1>
+      <p>"Add the departments, and then invite their heads and the council."</p>
+    </hgroup>
+    if @about is some(town) {
+      <button on.click={@is_editing = true}>"Change name or year"</button>
+      if @is_editing {
+        <DetailsDialog details={town.details} on.close={@is_editing = false}/>
+      }
+    }
+  </header>
+  <div class="card stack">
+    <h2>"Departments"</h2>
+    if @departments.is_empty() { <p class="muted">"There are none yet."</p> }
+    <ul class="list departments">
+      for department in @departments { <DepartmentRow department={department}/> }
+    </ul>
+    <form
+      class="row"
+      on.submit={
+        _ = await Server.town.add_department(form)
+        form.reset()
+      }
+    >
+      <div>
+        <input name="name" aria-label="New department" placeholder="New department" required/>
+      </div>
+      <button>"Add"</button>
+    </form>
+  </div>
+  <PeopleList everyone={@everyone} departments={@departments}/>
+}
+
+view DetailsDialog(details: Details, on.close) {
+  var draft = Draft.of(details)
+
+  <dialog.AlertDialog aria-label="Name and year" on.close={on.close()}>
+    <form
+      edits={edit @draft}
+      key={1}
+      on.submit={
+        await Server.town.change(form)
+        await on.close()
+      }
+    >
+      <h2>"Name and year"</h2>
+      <p>"Packets that have been issued keep what's printed on them."</p>
+      <Field label="Town's name" value={edit @draft.name} required/>
+      <Field label="Budget year" value={edit @draft.budget_year} inputmode="numeric" required/>
+      <FormButtons save="Save" on.cancel={on.close()}/>
+    </form>
+  </dialog.AlertDialog>
+}
+
+view DepartmentRow(department: Department) {
+  var is_renaming = false
+
+  <li tabindex="-1">
+    if @is_renaming {
+      <RenameForm department={department} on.close={@is_renaming = false}/>
+    } else {
+      <div>
+        <span>{department.name}</span>
+        <small>
+          if department.heads.is_empty() {
+            "No head yet, so only a clerk can change its lines"
+          } else {
+            "Headed by {locale.list(department.heads)}"
+          }
+        </small>
+      </div>
+      <button class="small" aria-label="Rename {department.name}" on.click={@is_renaming = true}>
+        "Rename"
+      </button>
+    }
+  </li>
+}
+
+view RenameForm(department: Department, on.close) {
+  var draft = Draft.of(department.name)
+
+  <form
+    class="row"
+    edits={edit @draft}
+    key={department.id}
+    on.submit={
+      await Server.town.rename_department(department.id, form)
+      await on.close()
+    }
+  >
+    <div><input aria-label="Department's name" value={edit @draft} required autofocus/></div>
+    <button class="primary">"Save"</button>
+    <button type="button" on.click={on.close()}>"Cancel"</button>
+  </form>
+}
