@@ -39,6 +39,17 @@ export mutation revise(
   reason: Reason,
   corrects: EntryNumber? = none,
 ) {
+  // A revision is only saved over the very figure that its author saw, and is saved as they gave
+  // it.
+  claim if succeeds {
+    (old db).lines.row(seen.value.line) is some(before)
+      and before.last_entry == seen.value.last_entry
+      and db.entries.row(db.entries.size()) is some(entry)
+      and (entry.line, entry.was, entry.now) == (seen.value.line, seen.value.amount, amount)
+      and entry.reason == reason
+      and db.lines.row(entry.line)?.amount == amount
+  }
+
   id = seen.value.line
   Line { department, name, amount: was, .. } = line_as_seen(db, tx, seen)
   var kind = EntryKind.revised

@@ -1,12 +1,13 @@
-import calls { Seen }
+import calls { Edit, Seen }
 import server/access_test { Customer }
 import server/scenarios { anonymous }
 import server/two_worlds
 import ./account { signed_in }
 import ./larkspur { figure_of, revise }
 import ./main { play, play_in_town }
-import ./packets { issue_for }
+import ./packets { issue_for, march }
 import ./people { invited, Profile }
+import ./town { Details }
 
 // This finds each export by itself, and fails if someone can use one that isn't for their role.
 // Everyone in the town works on the same budget, so all that they may read is shared.
@@ -28,8 +29,15 @@ test "only the clerk can tell what someone's email address is" with scenarios {
       () => clerk.post_call(Server.people.invite("ann@example.com", ann)),
       () => clerk.post_call(Server.people.invite("amy@example.com", ann)),
     )
+
+    // The test can't make up arguments for these by itself.
+    (details, standing) =
+      (Details { name: "Larkspur", budget_year: 2028 }, clerk.send(Server.packets.shelf()).standing)
     for outsider in [copy bo, anonymous()] {
       _ = outsider.post_call(Server.town.set_up("Larkspur", 2028))
+      _ = outsider.post_call(Server.town.change(Edit.of(details, details)))
+      _ = outsider.post_call(Server.town.add_department("Roads"))
+      _ = outsider.post_call(Server.packets.issue(Seen.of(standing), march(2)))
     }
   })
 }

@@ -44,6 +44,7 @@ pub view ReviseDialog(line: DraftLine, mistake: Change? = none, on.close) {
   }
 
   <dialog.AlertDialog aria-label={@title} on.close={on.close()}>
+    // allow(unchecked-edit): The save takes a Seen of the line, so it can't undo an unseen entry.
     <form key={line.id} on.submit={await save(form)}>
       <h2>{@title}</h2>
       if mistake is some(entry) {
@@ -68,6 +69,7 @@ pub view RenameDialog(line: DraftLine, on.close) {
   }
 
   <dialog.AlertDialog aria-label="Rename {line.name}" on.close={on.close()}>
+    // allow(unchecked-edit): The save takes a Seen of the line, so it can't undo an unseen entry.
     <form key={line.id} on.submit={await save(form)}>
       <h2>"Rename {line.name}"</h2>
       <CurrentFigure line={line}/>

@@ -68,7 +68,7 @@ view End(label: Str, total: Usd) {
 view Stair(step: Change, number: Int, left: F64, width: F64, from: Int, to: Int, ...g) {
   (top, bottom, middle) = (min(from, to), max(from, to), left + width / 2.0)
 
-  <g class="stair {wording.direction(step.difference)}" ...>
+  <g class="stair {wording.direction(step.difference)}" role="presentation" ...>
     <title>"{step.line_name}: {money.signed(step.difference)}"</title>
     <rect class="target" x="{left}%" y="0" width="{width}%" height={floor}/>
     <rect class="pillar" x="{left}%" y={bottom} width="{width}%" height={floor - bottom}/>
