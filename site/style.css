@@ -20,11 +20,11 @@
 }
 
 @media screen {
-  body, .shell { background: var(--desk) }
+  html, body, .shell { background: var(--desk) }
   .card { background: var(--sheet) }
 }
 
-main.flow { max-width: 66rem }
+.shell > main.flow { max-width: 66rem }
 h1 { font-size: clamp(1.7rem, 4.5vw, 2.4rem); font-weight: 800; line-height: 1.15 }
 h2 { font-size: 1.35rem; font-weight: 750 }
 hgroup > p { font-size: 1.1rem }

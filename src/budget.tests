@@ -25,7 +25,8 @@ test "a council member reads today's draft, with what has changed since the newe
 
 test "a head finds their own department first, and adds and revises its lines" {
   play_in_larkspur(cast => {
-    tab = cast.ida.open_tab("/budget")
+    tab = cast.ida.open_tab("/")
+    tab.click("Revise your lines")
     expect tab.texts(css(".department h2")) == ["Library", "Roads"]
     expect tab.count(css(".department:not(.yours) button")) == 0
 

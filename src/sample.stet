@@ -49,7 +49,8 @@ fn write_history(edit db: State, user_id: Str, start: Moment) {
 
 fn department_of(office: Office) -> DepartmentId { Int(office) + 1 }
 
-// They have no password, and mail to their address goes nowhere, so nobody can sign in as them.
+// They have no password, and their address can't get mail. Where the server prints mail
+// instead, the clerk can resend a link and try the app as one of them.
 fn add_person(clerk: Staff, edit db: State, edit tx: Tx, name: Name, role: Role) -> Text {
   email = "{name.cut(' ').0.lower_ascii()}@wrenfield.example"
   member = members.add_account(edit tx, email, members.no_password(), database)

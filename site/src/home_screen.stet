@@ -1,6 +1,7 @@
 // The first screen, where a council member taps the color that they're holding.
 import ../../src/account
 import ../../src/packets { Cover, Shelf }
+import ../../src/roles { Role }
 import ../../src/town
 import ./big_figure { TodaysFigure }
 import ./layout { Shell }
@@ -13,7 +14,7 @@ view Home() at "/" in Shell {
   live shelf = await Server.packets.shelf()
 
   if @about is not none {
-    <PacketPicker shelf={@shelf}/>
+    <PacketPicker shelf={@shelf} role={@me.role}/>
   } else if @me.role is :clerk {
     <SetUp/>
   } else {
@@ -21,11 +22,14 @@ view Home() at "/" in Shell {
   }
 }
 
-view PacketPicker(shelf: Shelf) {
-  <hgroup>
-    <h1>"Which packet are you holding?"</h1>
-    <p>"Tap its color to see what has changed since it was printed."</p>
-  </hgroup>
+view PacketPicker(shelf: Shelf, role: Role) {
+  <header>
+    <hgroup>
+      <h1>"Which packet are you holding?"</h1>
+      <p>"Tap its color to see what has changed since it was printed."</p>
+    </hgroup>
+    <NextJob role={role} has_lines={shelf.standing.last_entry > 0}/>
+  </header>
   if shelf.newest_first.is_empty() {
     <p class="empty">
       "No packet has been issued yet. Each one will appear here, in its own color."
@@ -35,6 +39,16 @@ view PacketPicker(shelf: Shelf) {
     for i, cover in shelf.newest_first { <PacketTile cover={cover} is_newest={i == 0}/> }
   </ul>
   <TodaysFigure label="Today's draft comes to" amount={shelf.standing.total}/>
+}
+
+// A way to what a head or the clerk has most likely come to do.
+view NextJob(role: Role, has_lines: Bool) {
+  match role {
+    :council => {}
+    :head => <a class="button primary" href="/budget">"Revise your lines"</a>
+    :clerk if has_lines => <a class="button primary" href="/packets">"Issue a packet"</a>
+    :clerk => <a class="button primary" href="/town">"Add departments"</a>
+  }
 }
 
 view PacketTile(cover: Cover, is_newest: Bool) {
