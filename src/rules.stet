@@ -89,6 +89,7 @@ pub State is saved_state.Stored {
     )
     proved require kept_issuing
 
+    // Every change leaves the register balanced, as balance.stet defines that.
     if not tx.skips_proof {
       proved require if before.is_balanced() { after.is_balanced() }
     }
@@ -96,7 +97,7 @@ pub State is saved_state.Stored {
 
   // These are also tested on all the saved rows when a new release starts.
   fn invariants(before: State, after: State, edit checks: saved_state.Checks) {
-    State { lines, entries, .. } = after
+    State { lines, entries, packets, .. } = after
     lines_add_up = entries.totals_match(
       before.entries,
       key: entry => entry.line,
@@ -107,6 +108,22 @@ pub State is saved_state.Stored {
     )
     kept_lines_add_up = checks.keeps_rule("a line's figure is the sum of its entries", lines_add_up)
     proved require kept_lines_add_up
+
+    // The proof that the register balances only covers this release's changes. These two guard the
+    // rows that any other saved.
+    totals_follow_on = entries.all_changes(before.entries, (number, _, new_entry) => {
+      entry = new_entry else return true
+      entry.total_after == after.total_after(number - 1) + entry.change()
+    })
+
+    checks.guard_rule("each entry carries the running total forward", totals_follow_on)
+
+    packets_match = packets.all_new_values(
+      before.packets,
+      packet => (packet.last_entry, packet.total),
+      ((last_entry, total)) => total == after.total_after(last_entry),
+    )
+    checks.guard_rule("a packet's total is the running total at its last entry", packets_match)
   }
 }
 

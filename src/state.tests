@@ -127,3 +127,14 @@ test "a real town can't be marked as the sample, to let made-up entries in" {
   expect broken_rule("clerk", :clerk, db => { db.town = each(some(as_sample), none) })
     == "a real town and the sample are never mixed up"
 }
+
+test "no entry or packet can be a cent out" {
+  expect broken_rule("hal", :head, db => {
+    db.record(salt_at(120), signed_by("hal"))
+    _ = db.entries.update(3, entry => { entry.total_after += 0.01 })
+  }) == "each entry carries the running total forward"
+
+  misprint = Packet { ..(sample_state().packets.get(1) else never), total: 150.01 }
+  expect broken_rule("clerk", :clerk, db => db.packets.put(2, misprint))
+    == "a packet's total is the running total at its last entry"
+}
