@@ -9,7 +9,7 @@ pub State is saved_state.Stored {
 
   fn rules(before: State, after: State, edit tx: saved_state.Tx) {
     // A new table won't compile until it's listed here.
-    State { names, town, departments, heads, lines, entries, packets } = after
+    State { names, town: _, departments: _, heads: _, lines: _, entries, packets } = after
     is_clerk = tx.role >= Role.clerk.rank()
 
     // The first clerk is named by the server as it starts, in a change that's made for her.
@@ -19,24 +19,19 @@ pub State is saved_state.Stored {
 
     tx.guard_rule("only the clerk changes someone's name", is_clerk or is_only_new_account)
 
-    is_town_unchanged = town == before.town
-      and departments.all_changes(before.departments, (_, _, _) => false)
-      and heads.all_changes(before.heads, (_, _, _) => false)
     kept_town = tx.keeps_rule(
       "only the clerk sets up the town, its departments and their heads",
-      is_clerk or is_town_unchanged,
+      is_clerk or is_same_town(before, after),
     )
     proved require kept_town
 
-    only_own_lines = lines.all_changes(before.lines, (_, old_line, new_line) => {
-      line = new_line else return false
-      is_moved = old_line is some(previous) and previous.department != line.department
-      not is_moved and before.lets_revise(tx.user_id, tx.role, line.department)
-    })
+    stays_marked = before.town is none or after.town?.is_sample == before.town?.is_sample
+    kept_mark = tx.keeps_rule("a real town and the sample are never mixed up", stays_marked)
+    proved require kept_mark
 
     kept_lines = tx.keeps_rule(
       "only the clerk or its department's head changes a line, and it's never moved or removed",
-      only_own_lines,
+      are_own_lines(before, after, tx),
     )
     proved require kept_lines
 
@@ -44,48 +39,23 @@ pub State is saved_state.Stored {
     kept_entries = tx.keeps_rule("an entry is never changed or removed", entries_are_fixed)
     proved require kept_entries
 
-    only_own_entries = entries.all_new_values(
-      before.entries,
-      entry => entry.line,
-      id => lines.get(id) is some(line)
-        and before.lets_revise(tx.user_id, tx.role, line.department),
+    kept_own_entries = tx.keeps_rule(
+      "only the clerk or a line's head makes an entry for it",
+      are_own_entries(before, after, tx),
     )
-    kept_own_entries =
-      tx.keeps_rule("only the clerk or a line's head makes an entry for it", only_own_entries)
     proved require kept_own_entries
 
-    stays_marked = before.town is none or town?.is_sample == before.town?.is_sample
-    kept_mark = tx.keeps_rule("a real town and the sample are never mixed up", stays_marked)
-    proved require kept_mark
-
-    // Only the sample's history may have made-up names and dates.
-    is_sample_load = before.town is none and before.entries.size() == 0 and town?.is_sample == true
-    true_signature = Signature {
-      user_id: tx.user_id,
-      name: before.names.get(tx.user_id) else "",
-      at: tx.now,
-    }
-
-    are_signed = entries.all_new_values(
-      before.entries,
-      it => it.signature,
-      it => is_sample_load or it == true_signature,
-    )
-    kept_signatures = tx.keeps_rule("an entry says who made it, and when", are_signed)
+    kept_signatures =
+      tx.keeps_rule("an entry says who made it, and when", are_entries_signed(before, after, tx))
     proved require kept_signatures
 
     packets_are_fixed = packets.all_old_rows(before.packets, _ => false)
     kept_packets = tx.keeps_rule("an issued packet never changes", packets_are_fixed)
     proved require kept_packets
 
-    are_issued_by_clerk = packets.all_new_values(
-      before.packets,
-      packet => (packet.signature, packet.last_entry),
-      issue => is_clerk and (is_sample_load or issue == (true_signature, entries.size())),
-    )
     kept_issuing = tx.keeps_rule(
       "only the clerk issues a packet, in her own name and with every entry so far",
-      are_issued_by_clerk,
+      are_packets_in_order(before, after, tx),
     )
     proved require kept_issuing
 
@@ -125,6 +95,59 @@ pub State is saved_state.Stored {
     )
     checks.guard_rule("a packet's total is the running total at its last entry", packets_match)
   }
+}
+
+fn is_same_town(before: State, after: State) -> Bool {
+  after.town == before.town
+    and after.departments.all_changes(before.departments, (_, _, _) => false)
+    and after.heads.all_changes(before.heads, (_, _, _) => false)
+}
+
+fn are_own_lines(before: State, after: State, tx: saved_state.Tx) -> Bool {
+  after.lines.all_changes(before.lines, (_, old_line, new_line) => {
+    line = new_line else return false
+    is_moved = old_line is some(previous) and previous.department != line.department
+    not is_moved and before.lets_revise(tx.user_id, tx.role, line.department)
+  })
+}
+
+fn are_own_entries(before: State, after: State, tx: saved_state.Tx) -> Bool {
+  after.entries.all_new_values(
+    before.entries,
+    entry => entry.line,
+    id => after.lines.get(id) is some(line)
+      and before.lets_revise(tx.user_id, tx.role, line.department),
+  )
+}
+
+fn are_entries_signed(before: State, after: State, tx: saved_state.Tx) -> Bool {
+  after.entries.all_new_values(
+    before.entries,
+    entry => entry.signature,
+    signature => is_sample_load(before, after) or is_genuine(signature, before, tx),
+  )
+}
+
+fn are_packets_in_order(before: State, after: State, tx: saved_state.Tx) -> Bool {
+  after.packets.all_new_values(
+    before.packets,
+    packet => (packet.signature, packet.last_entry),
+    ((signature, last_entry)) => {
+      is_current = is_genuine(signature, before, tx) and last_entry == after.entries.size()
+      tx.role >= Role.clerk.rank() and (is_current or is_sample_load(before, after))
+    },
+  )
+}
+
+fn is_genuine(signature: Signature, before: State, tx: saved_state.Tx) -> Bool {
+  signature.user_id == tx.user_id
+    and signature.name == (before.names.get(tx.user_id) else "")
+    and signature.at == tx.now
+}
+
+// Only the sample's history may have made-up names and dates.
+fn is_sample_load(before: State, after: State) -> Bool {
+  before.town is none and before.entries.size() == 0 and after.town?.is_sample == true
 }
 
 // The rules ask this of the State before a change, so nobody can appoint themselves along the way.
