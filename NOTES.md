@@ -20,3 +20,15 @@ The register:
 - No entry is ever changed or removed. A mistake is fixed by a new entry, and the old one stays visible.
 - A packet shows the draft as it stood when it was issued, and never changes.
 - Nobody overwrites a figure that they haven't seen. If two people revise a line at once, the later one is shown the new figure and asked again.
+
+## Other rules that a user would notice
+- A line holds from $0 to $999,999,999.99. It's never deleted or moved, so one that's dropped is revised to $0.
+- Renaming a line is an entry too, with a reason, and shows as a step of $0. Renaming a department isn't: entries show its present name, and packets keep the old one.
+- A revision has to change the amount. A correction needn't, since the mistake may have been in the reason.
+- A department can have several heads, and a head several departments. Someone who is disabled, or given another role, loses their departments.
+- Two departments can't share a name, and nor can two lines in one department, whatever their capitals.
+- An entry or a packet keeps the name that its author had then.
+- Packets take ten colors in turn, and the eleventh is "Tangerine 2".
+- A packet is for a meeting that hasn't passed, and is at most a year away. It needs at least one line, and isn't issued if the register has changed since the clerk looked.
+- A big figure is rounded to three digits. A step, a line and a sum are always exact.
+- Dates are shown in the reader's time zone.
