@@ -30,5 +30,5 @@ The register:
 - An entry or a packet keeps the name that its author had then.
 - Packets take ten colors in turn, and the eleventh is "Tangerine 2".
 - A packet is for a meeting that hasn't passed, and is at most a year away. It needs at least one line, and isn't issued if the register has changed since the clerk looked.
-- A big figure is rounded to three digits. A step, a line and a sum are always exact.
+- A big figure is rounded to three digits, and the labels on the drawn stairs are rounded too. Every list and sum is exact.
 - Dates are shown in the reader's time zone.

@@ -128,6 +128,8 @@ test "the clerk issues a packet, and gets it ready to print" with test_tabs {
     revise(cast.hal, salt, 1)
     tab.reload()
     expect tab.texts(css("h1")) == ["The Bluebird packet"] and tab.is_visible("“Bring a pencil”")
+    expect tab.texts(css(".cover .big-figure")) == ["$66,000"]
+    expect tab.is_visible("To the cent, that's $66,000.75.")
     expect tab.is_visible("For the meeting on Tuesday, March 9, 2027")
     expect tab.texts(css(".line span")).chunks(2).map(cells => cells.join(" ")) == [
       "Roads $62,000.25", "Salt $12,000.25", "Paving $50,000.00",

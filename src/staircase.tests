@@ -143,6 +143,13 @@ test "the drawing's stairs are to scale, and tapping one goes to its step" with 
     expect top_and_height(tab, ".stair.up:nth-of-type(3) .riser") == ("35", "45")
     expect top_and_height(tab, ".finish") == ("35", "235")
 
+    // Three stairs and two landings each take a fifth of the width.
+    lefts = [".stair:nth-of-type(1) .riser", ".stair:nth-of-type(3) .riser", ".finish"].map(
+      it => tab.attribute(css(it), "x") else ""
+    )
+    expect lefts.map(it => (it.strip_suffix("%") else "").to_float())
+      == [some(20.0), some(60.0), some(80.0)]
+
     tab.click(css(".stair.down .riser"))
     expect tab.is_focused(css("#step-2"))
   })
