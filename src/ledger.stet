@@ -37,6 +37,21 @@ pub fn State.record(edit self, revision: Revision, signature: Signature) {
   @lines.put(line, Line { department, name, amount, last_entry: number })
 }
 
+// The register has one more entry than `before`, which takes line `id` from its old amount to its
+// new name and amount. Every other line and entry is as it was, and so is everything else.
+pub spec fn State.has_one_more_entry(self, before: State, id: LineId) -> Bool {
+  number = before.entries.size() + 1
+  line = @lines.row(id) else return false
+  entry = @entries.row(number) else return false
+  was: Amount = before.lines.row(id)?.amount else 0
+
+  (entry.line, entry.line_name, entry.was, entry.now) == (id, line.name, was, line.amount)
+    and @entries.size() == number
+    and @entries.differs_only_at(before.entries, number)
+    and @lines.differs_only_at(before.lines, id)
+    and identical(self, State { ..before, lines: @lines, entries: @entries })
+}
+
 pub fn State.issue_packet(
   edit self,
   town: Town,

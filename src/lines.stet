@@ -22,6 +22,19 @@ export mutation add(
   amount: Amount,
   reason: Reason,
 ) -> LineId {
+  // It's accepted just when it's the caller's department, and no line there has that name.
+  claim succeeds
+    == (may_change(old db, old tx, department) and is_name_free(old db, department, none, name))
+
+  // It makes a line that wasn't there, by one entry that takes it from $0 to the amount.
+  claim if succeeds {
+    (old db).lines.row(result) is none
+      and db.lines.row(result) == Line { department, name, amount, last_entry: db.entries.size() }
+      and db.has_one_more_entry(old db, result)
+      and db.entries.row(db.entries.size()) is some(entry)
+      and (entry.kind, entry.reason) == (:added, reason)
+  }
+
   access.check_may_revise(db, tx, department)
   line = db.lines.size() + 1
   if db.lines.has(line) { panic("lines are numbered in order") }
@@ -50,6 +63,23 @@ export mutation revise(
       and db.lines.row(entry.line)?.amount == amount
   }
 
+  // It makes one entry, which is marked as a correction if it is one, and changes only the amount.
+  claim if succeeds and (old db).lines.row(seen.value.line) is some(before) {
+    db.lines.row(seen.value.line) == Line { ..before, amount, last_entry: db.entries.size() }
+      and db.has_one_more_entry(old db, seen.value.line)
+      and db.entries.row(db.entries.size())?.kind
+        == if corrects is some(mistake) { EntryKind.corrected(mistake) } else { EntryKind.revised }
+  }
+
+  // From an up-to-date screen, it's accepted if it changes the amount or corrects this line's
+  // entry.
+  spec makes_sense = match corrects {
+    some(mistake) => (old db).entries.row(mistake)?.line == seen.value.line
+    none => amount != seen.value.amount
+  }
+
+  claim succeeds == (may_change_as_seen(old db, old tx, seen.value) and makes_sense)
+
   id = seen.value.line
   Line { department, name, amount: was, .. } = line_as_seen(db, tx, seen)
   var kind = EntryKind.revised
@@ -71,6 +101,24 @@ export mutation rename(
   name: Name,
   reason: Reason,
 ) {
+  // It's accepted just when it's from an up-to-date screen, and the name is new to the department.
+  claim succeeds
+    == (may_change_as_seen(old db, old tx, seen.value)
+      and (old db).lines.row(seen.value.line) is some(before)
+      and name != before.name
+      and is_name_free(old db, before.department, seen.value.line, name))
+
+  // It makes one entry, which keeps the old name, and changes only the name.
+  claim if succeeds and (old db).lines.row(seen.value.line) is some(before) {
+    db.lines.row(seen.value.line) == Line { ..before, name, last_entry: db.entries.size() }
+      and db.has_one_more_entry(old db, seen.value.line)
+      and db.entries.row(db.entries.size()) is some(entry)
+      and (entry.kind, entry.reason) == (:renamed(before.name), reason)
+  }
+
+  // So it moves no money.
+  claim db.cents_in_lines() == (old db).cents_in_lines()
+
   id = seen.value.line
   Line { department, name: old_name, amount, .. } = line_as_seen(db, tx, seen)
   if name == old_name {
@@ -100,6 +148,28 @@ fn check_name_is_free(db: State, department: DepartmentId, id: LineId, name: Str
     if row.key() == id or other.department != department { continue }
     if unicode.name_key(other.name) == unicode.name_key(name) {
       fail calls.invalid("This department already has a line with that name.", field: "name")
+    }
+  }
+}
+
+// ## What the claims above mean
+
+spec fn may_change(db: State, tx: Tx, department: DepartmentId) -> Bool {
+  db.departments.row(department) is not none and db.lets_revise(tx.user_id, tx.role, department)
+}
+
+// The caller may change this line, and their screen showed its amount and its latest entry.
+spec fn may_change_as_seen(db: State, tx: Tx, seen: Figure) -> Bool {
+  db.lines.row(seen.line) is some(line)
+    and (line.amount, line.last_entry) == (seen.amount, seen.last_entry)
+    and may_change(db, tx, line.department)
+}
+
+// No line of the department has this name, whatever its capitals, other than the `except` one.
+spec fn is_name_free(db: State, department: DepartmentId, except: LineId?, name: Str) -> Bool {
+  every id: LineId {
+    if db.lines.row(id) is some(line) and line.department == department and id != except {
+      unicode.name_key(line.name) != unicode.name_key(name)
     }
   }
 }

@@ -150,6 +150,28 @@ test "the later of two people is shown the new figure, and asked again" with tes
   })
 }
 
+test "a rename from an old screen shows the new figure, and then leaves it alone" with test_tabs {
+  play_in_larkspur(cast => {
+    tab = cast.hal.open_tab("/lines/{salt}")
+    tab.click("Rename")
+    tab.type("New name", "Salt and sand")
+    tab.type("Why?", "It's both")
+    tab.set_network(:late_request(2s))
+    tab.click("Save")
+    revise(cast.clerk, salt, 11_000)
+    tab.set_network(:ok)
+    wait(10s)
+
+    expect tab.texts(css(".newer strong")) == ["$11,000"]
+    expect tab.has_text(css("dialog"), "Yours hasn't been saved. Do you still want it?")
+    expect figure_of(cast.cora, salt) == Figure { line: salt, amount: 11_000, last_entry: 4 }
+
+    tab.click("Save")
+    expect tab.texts(css("h1")) == ["Salt and sand"]
+    expect figure_of(cast.cora, salt) == Figure { line: salt, amount: 11_000, last_entry: 5 }
+  })
+}
+
 test "a revision is made once, whatever the network does" with test_tabs {
   play_in_larkspur(cast => {
     tab = cast.hal.open_tab("/lines/{salt}")

@@ -152,7 +152,7 @@ fn is_sample_load(before: State, after: State) -> Bool {
 
 // The rules ask this of the State before a change, so nobody can appoint themselves along the way.
 // It's kept apart from access.stet's table, so that one slip can't change both.
-fn State.lets_revise(self, user_id: Str, rank: Int, department: DepartmentId) -> Bool {
+pub fn State.lets_revise(self, user_id: Str, rank: Int, department: DepartmentId) -> Bool {
   rank >= Role.clerk.rank()
     or (rank >= Role.head.rank() and (@heads.get(user_id) else []).has(department))
 }
