@@ -27,12 +27,44 @@ pub data Change {
 
 pub Change is fields.Fields
 
+// It says just what the register's entry of that number says: who changed what, when and why.
+pub spec fn Change.is_true_to(self, db: State) -> Bool {
+  entry = db.entries.row(@number) else return false
+  line = db.lines.row(entry.line) else return false
+  is_same_kind = match entry.kind {
+    :added => @kind is :added
+    :revised => @kind is :revised
+    :corrected(mistake) => @kind == :corrected(mistake)
+    :renamed(old_name) => @kind is :renamed(shown) and shown == old_name
+  }
+
+  is_same_kind
+    and @line == entry.line
+    and @line_name == entry.line_name
+    and db.departments.row(line.department)?.name == @department
+    and (@was.units, @now.units) == (entry.was.units, entry.now.units)
+    and @difference.units == entry.now.units - entry.was.units
+    and @total_after == entry.total_after
+    and @reason == entry.reason
+    and (@author, @at) == (entry.signature.name, entry.signature.at)
+    and is_latest_correction(db, @corrected_by, @number)
+}
+
+// It's none only if no entry corrects the mistake.
+spec fn is_latest_correction(db: State, correction: EntryNumber?, mistake: EntryNumber) -> Bool {
+  is_a_correction = if correction is some(latest) {
+    db.entries.row(latest)?.kind == :corrected(mistake)
+  }
+
+  is_a_correction and every number: EntryNumber {
+    if db.entries.row(number)?.kind == :corrected(mistake) {
+      correction is some(latest) and number <= latest
+    }
+  }
+}
+
 pub fn Change.new(db: State, number: EntryNumber) -> Change {
-  claim result.number == number
-  claim db.entries.row(number) is some(saved)
-    and result.was.units == saved.was.units
-    and result.now.units == saved.now.units
-    and result.difference.units == saved.now.units - saved.was.units
+  claim result.number == number and result.is_true_to(db)
 
   entry = db.entries.get(number) else panic("entries are numbered in order")
   Change {
@@ -62,6 +94,16 @@ fn line_of(db: State, entry: Entry) -> state.Line {
 }
 
 export query newest_first(_user: User, db: State) -> List<Change> {
+  // Every entry is listed once, just as it was saved.
+  claim succeeds and every change in result { change.is_true_to(db) }
+  claim every number: EntryNumber {
+    if succeeds and db.entries.row(number) is not none {
+      result.any(change => change.number == number)
+    }
+  }
+
+  claim succeeds and every i in 1..result.size { result[i - 1].number > result[i].number }
+
   db.entries.all().reversed().keys().map(number => Change(db, number))
 }
 
@@ -75,6 +117,23 @@ pub fn DraftLine.new(db: State, id: LineId, line: state.Line) -> DraftLine {
 pub data LineHistory { line: DraftLine, may_revise: Bool, newest_first: List<Change> }
 
 export query for_line(user: User, db: State, id: LineId) -> LineHistory {
+  // A line's history has each of its entries once, even one that was corrected, and no others.
+  claim if succeeds {
+    every change in result.newest_first { change.line == id and change.is_true_to(db) }
+  }
+
+  claim every number: EntryNumber {
+    if succeeds and db.entries.row(number)?.line == id {
+      result.newest_first.any(change => change.number == number)
+    }
+  }
+
+  claim if succeeds {
+    every i in 1..result.newest_first.size {
+      result.newest_first[i - 1].number > result.newest_first[i].number
+    }
+  }
+
   line = access.line_to_read(db, id)
   numbers = db.entries.all_with_key(it => it.line, id).reversed().keys()
   LineHistory {

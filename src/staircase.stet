@@ -46,6 +46,19 @@ export query since(_user: User, db: State, number: PacketNumber) -> Staircase {
       and every i in 0..result.steps.size { result.steps[i].number == held.last_entry + 1 + i }
   }
 
+  // Each step has its entry's line, author, date, reason and amounts.
+  claim if succeeds {
+    every step in result.steps { step.is_true_to(db) }
+  }
+
+  // The running total on a step is the packet's total plus the steps so far.
+  claim if succeeds and db.is_balanced() {
+    every i, step in result.steps {
+      step.total_after.units
+        == result.packet.total.units + result.steps[..i + 1].sum(it => it.difference.units)
+    }
+  }
+
   packet = packets.saved_packet(db, number)
   Staircase {
     packet: Cover(db, number, packet),
@@ -60,14 +73,14 @@ fn steps_after(db: State, start: EntryNumber) -> List<Change> {
   spec end = db.entries.size()
   spec is_sound = db.is_balanced() and 0 <= start <= end
   claim if is_sound { result.size == end - start }
-  claim every i in 0..result.size { result[i].number == start + 1 + i }
+  claim every i, step in result { step.number == start + 1 + i and step.is_true_to(db) }
   claim if is_sound {
     db.cents_after(start) + result.sum(step => step.difference.units) == db.cents_after(end)
   }
 
   var steps = List<Change>()
   for previous in start..db.entries.size() {
-    invariant every i in 0..steps.size { steps[i].number == start + 1 + i }
+    invariant every i, step in steps { step.number == start + 1 + i and step.is_true_to(db) }
     invariant steps.size == previous - start
     invariant if is_sound {
       db.cents_after(start) + steps.sum(step => step.difference.units) == db.cents_after(previous)

@@ -114,6 +114,29 @@ test "a member taps their color, and reads who changed what, when and why" with 
   })
 }
 
+test "a mistake and each of its corrections is a step, under its own author's name" with test_tabs {
+  play_in_larkspur(cast => {
+    tangerine = issue_for(cast.clerk, 2)
+    revise(cast.hal, salt, 120_000, "Frist bid")
+    cast.clerk.send(Server.lines.revise(Seen.of(figure_of(cast.hal, salt)), 12_000, "A zero", 4))
+    cast.hal.send(Server.lines.revise(Seen.of(figure_of(cast.hal, salt)), 12_000, "First bid", 4))
+    tab = cast.cora.open_tab("/since/{tangerine}")
+
+    expect tab.texts(css(".step .what")) == [
+      "Went up from $10,000 to $120,000.",
+      "Corrected from $120,000 to $12,000.",
+      "An earlier entry was put right. It's still $12,000.",
+    ]
+    expect tab.texts(css(".step .badge")) == ["Corrected later", "Correction", "Correction"]
+    expect tab.texts(css("#step-1 .badge")) == ["Corrected later"]
+    expect tab.texts(css(".step .byline")).map(it => Text(it.cut_text(" · ").0))
+      == ["Hal", "Finance clerk", "Hal"]
+    expect tab.texts(css(".sum dt"))
+      == ["Tangerine total", "Plus 1 increase", "Less 1 cut", "Today's total"]
+    expect tab.texts(css(".sum dd")) == ["$64,000.50", "$110,000.00", "$108,000.00", "$66,000.50"]
+  })
+}
+
 test "the headline follows the register while a member watches" with test_tabs {
   play_in_larkspur(cast => {
     tab = cast.cora.open_tab("/since/{issue_for(cast.clerk, 2)}")
