@@ -59,9 +59,10 @@ pub State is saved_state.Stored {
     )
     proved require kept_issuing
 
-    // Every change leaves the register balanced, as balance.stet defines that.
+    // Every change leaves the register as balance.stet and history.stet say that it has to be.
     if not tx.skips_proof {
       proved require if before.is_balanced() { after.is_balanced() }
+      proved require if before.is_one_history() { after.is_one_history() }
     }
   }
 
@@ -79,8 +80,16 @@ pub State is saved_state.Stored {
     kept_lines_add_up = checks.keeps_rule("a line's figure is the sum of its entries", lines_add_up)
     proved require kept_lines_add_up
 
-    // The proof that the register balances only covers this release's changes. These two guard the
-    // rows that any other saved.
+    renames_are_level = entries.all_changes(before.entries, (_, _, new_entry) => {
+      entry = new_entry else return true
+      entry.kind is not :renamed(_) or entry.now == entry.was
+    })
+
+    kept_renames = checks.keeps_rule("a rename moves no money", renames_are_level)
+    proved require kept_renames
+
+    // The proofs of `is_balanced` and `is_one_history` only cover this release's changes. The rest
+    // guard the rows that any other saved.
     totals_follow_on = entries.all_changes(before.entries, (number, _, new_entry) => {
       entry = new_entry else return true
       entry.total_after == after.total_after(number - 1) + entry.change()
@@ -94,7 +103,35 @@ pub State is saved_state.Stored {
       ((last_entry, total)) => total == after.total_after(last_entry),
     )
     checks.guard_rule("a packet's total is the running total at its last entry", packets_match)
+
+    checks.guard_rule(
+      "a correction points to an earlier entry of the same line",
+      do_corrections_point_back(before, after),
+    )
+    checks.guard_rule("a line is as its latest entry left it", are_lines_as_left(before, after))
   }
+}
+
+fn do_corrections_point_back(before: State, after: State) -> Bool {
+  after.entries.all_changes(before.entries, (number, _, new_entry) => {
+    entry = new_entry else return true
+    :corrected(mistake) = entry.kind else return true
+    mistake < number and after.entries.get(mistake)?.line == entry.line
+  })
+}
+
+// `last_entry` is how a screen is known to be out of date, so it has to move with every entry.
+fn are_lines_as_left(before: State, after: State) -> Bool {
+  lines_match = after.lines.all_changes(before.lines, (id, _, new_line) => {
+    line = new_line else return true
+    entry = after.entries.get(line.last_entry) else return false
+    (entry.line, entry.line_name, entry.now) == (id, line.name, line.amount)
+  })
+
+  lines_match and after.entries.all_changes(before.entries, (number, _, new_entry) => {
+    entry = new_entry else return true
+    after.lines.get(entry.line) is some(line) and number <= line.last_entry
+  })
 }
 
 fn is_same_town(before: State, after: State) -> Bool {

@@ -2,6 +2,7 @@
 // the reply is sent. ledger.stet writes entries and packets, and rules.stet has what every change
 // has to obey.
 part balance
+part history
 part ledger
 part rules
 

@@ -138,3 +138,35 @@ test "no entry or packet can be a cent out" {
   expect broken_rule("clerk", :clerk, db => db.packets.put(2, misprint))
     == "a packet's total is the running total at its last entry"
 }
+
+// Entry 1 is Salt's and entry 2 is Mowing's. This makes entries 3 and 4, both for Salt.
+fn correct_salt(edit db: State, mistake: EntryNumber) {
+  db.record(Revision { ..salt_at(120), kind: :corrected(mistake) }, signed_by("hal"))
+  db.record(salt_at(130), signed_by("hal"))
+}
+
+test "a correction can't point to another line's entry, to itself, to a later one or to nothing" {
+  expect broken_rule("hal", :head, db => correct_salt(edit db, 1)) is none
+  mistake = each(2, 3, 4, 0, 99)
+  expect broken_rule("hal", :head, db => correct_salt(edit db, mistake))
+    == "a correction points to an earlier entry of the same line"
+}
+
+test "a rename can't move a cent" {
+  renaming = Revision { ..salt_at(100), name: "Sand", kind: :renamed("Salt") }
+  expect broken_rule("hal", :head, db => db.record(renaming, signed_by("hal"))) is none
+  padded = Revision { ..renaming, amount: 100.01 }
+  expect broken_rule("hal", :head, db => db.record(padded, signed_by("hal")))
+    == "a rename moves no money"
+}
+
+test "a line can't be renamed without an entry, or hide an entry from an old screen" {
+  rule = "a line is as its latest entry left it"
+  salt = Line { department: roads, name: "Salt", amount: 100, last_entry: 1 }
+  expect broken_rule("hal", :head, db => db.lines.put(1, Line { ..salt, name: "Sand" })) == rule
+  expect broken_rule("hal", :head, db => db.lines.put(1, Line { ..salt, last_entry: 2 })) == rule
+  expect broken_rule("hal", :head, db => {
+    db.record(Revision { ..salt_at(100), kind: :corrected(1) }, signed_by("hal"))
+    db.lines.put(1, salt)
+  }) == rule
+}

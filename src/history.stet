@@ -1,0 +1,34 @@
+// What it means for the entries and the lines to tell one story. rules.stet proves that every
+// change keeps it so.
+part of state
+
+pub spec fn State.is_one_history(self) -> Bool {
+  are_numbered_in_order = every number: EntryNumber {
+    (@entries.row(number) is not none) == (1 <= number <= @entries.size())
+  }
+
+  // A line is just as its `last_entry` left it, and has had no entry since.
+  lines_are_as_left = every id: LineId {
+    if @lines.row(id) is some(line) {
+      @entries.row(line.last_entry) is some(entry)
+        and (entry.line, entry.line_name, entry.now) == (id, line.name, line.amount)
+    }
+  }
+
+  no_entry_is_later = every number: EntryNumber {
+    if @entries.row(number) is some(entry) {
+      @lines.row(entry.line) is some(line) and number <= line.last_entry
+    }
+  }
+
+  // A correction points to an earlier entry of the same line.
+  corrections_point_back = every number: EntryNumber {
+    if @entries.row(number) is some(entry) and entry.kind is :corrected(mistake) {
+      mistake < number and @entries.row(mistake)?.line == entry.line
+    }
+  }
+
+  are_numbered_in_order and lines_are_as_left and no_entry_is_later and corrections_point_back
+}
+
+pub proof fn a_new_register_is_one_history() { claim State {}.is_one_history() }
