@@ -1,5 +1,5 @@
-// What it means for the entries and the lines to tell one story. rules.stet proves that every
-// change keeps it so.
+// What it means for the entries, the lines and the packets to tell one story. rules.stet proves
+// that every change keeps it so.
 part of state
 
 pub spec fn State.is_one_history(self) -> Bool {
@@ -28,7 +28,35 @@ pub spec fn State.is_one_history(self) -> Bool {
     }
   }
 
-  are_numbered_in_order and lines_are_as_left and no_entry_is_later and corrections_point_back
+  packets_fit = every number: PacketNumber {
+    if @packets.row(number) is some(packet) { packet.fits_into(self) }
+  }
+
+  are_numbered_in_order
+    and lines_are_as_left
+    and no_entry_is_later
+    and corrections_point_back
+    and packets_fit
+}
+
+// The packet has only lines of the draft, each once, and differs from the draft only where there
+// has been an entry since.
+pub spec fn Packet.fits_into(self, db: State) -> Bool {
+  has_no_repeats = @lines.all_distinct(printed => printed.id)
+  has_only_real_lines = every printed in @lines {
+    db.lines.row(printed.id) is some(line)
+      and if line.last_entry <= @last_entry {
+        printed.name == line.name and printed.amount == line.amount
+      }
+  }
+
+  leaves_none_out = every id: LineId {
+    if db.lines.row(id) is some(line) and line.last_entry <= @last_entry {
+      @lines.any(printed => printed.id == id)
+    }
+  }
+
+  @last_entry <= db.entries.size() and has_no_repeats and has_only_real_lines and leaves_none_out
 }
 
 pub proof fn a_new_register_is_one_history() { claim State {}.is_one_history() }

@@ -59,6 +59,8 @@ pub fn State.issue_packet(
   note: Note,
   signature: Signature,
 ) -> PacketNumber {
+  claim @packets.row(result) is some(packet) and packet.is_copy_of(old self)
+
   (color, name) = colors.after(@packets.size())
   (number, last_entry) = (@packets.size() + 1, @entries.size())
   (lines, total) = (@packet_lines(), @total())

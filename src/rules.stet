@@ -59,6 +59,17 @@ pub State is saved_state.Stored {
     )
     proved require kept_issuing
 
+    // The sample's packets are issued partway through its change, so issue_packet's claim covers
+    // them.
+    are_true_copies = packets.all_changes(before.packets, (_, _, new_packet) => {
+      packet = new_packet else return true
+      is_sample_load(before, after) or (packet.town == after.town and packet.is_copy_of(after))
+    })
+
+    kept_copies =
+      tx.keeps_rule("a packet holds the draft as it stands, line by line", are_true_copies)
+    proved require kept_copies
+
     // Every change leaves the register as balance.stet and history.stet say that it has to be.
     if not tx.skips_proof {
       proved require if before.is_balanced() { after.is_balanced() }
@@ -174,6 +185,22 @@ fn are_packets_in_order(before: State, after: State, tx: saved_state.Tx) -> Bool
       tx.role >= Role.clerk.rank() and (is_current or is_sample_load(before, after))
     },
   )
+}
+
+// It has every line of the draft once, in order, each with its own name, figure and department.
+pub fn Packet.is_copy_of(self, db: State) -> Bool {
+  draft = db.lines.all().to_list()
+  if @lines.size != draft.size { return false }
+  for i, (id, line) in draft {
+    printed = @lines[i]
+    if (printed.id, printed.department, printed.amount) != (id, line.department, line.amount)
+        or printed.name != line.name
+        or db.departments.get(line.department)?.name != printed.department_name {
+      return false
+    }
+  }
+
+  true
 }
 
 fn is_genuine(signature: Signature, before: State, tx: saved_state.Tx) -> Bool {

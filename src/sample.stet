@@ -31,10 +31,13 @@ export mutation load(clerk: Staff, edit db: State, edit tx: Tx) {
 
 fn write_history(edit db: State, user_id: Str, start: Moment) {
   spec was_balanced = (old db).is_balanced()
+  spec was_one_history = (old db).is_one_history()
   claim if succeeds and was_balanced { db.is_balanced() }
+  claim if succeeds and was_one_history { db.is_one_history() }
 
   for item in Item.all {
     invariant if was_balanced { db.is_balanced() }
+    invariant if was_one_history { db.is_one_history() }
 
     opening = Event.add(item.office, item.title, item.amount, "Our first request for the year.")
     act_out(edit db, user_id, opening, start + 7m * Int(item))
@@ -42,6 +45,7 @@ fn write_history(edit db: State, user_id: Str, start: Moment) {
 
   for i, (day, event) in wrenfield.events {
     invariant if was_balanced { db.is_balanced() }
+    invariant if was_one_history { db.is_one_history() }
 
     act_out(edit db, user_id, event, start + 24h * day + 17m * i)
   }
@@ -62,6 +66,7 @@ fn add_person(clerk: Staff, edit db: State, edit tx: Tx, name: Name, role: Role)
 // Each signature has a made-up name and time, but the id of the clerk who loaded it.
 fn act_out(edit db: State, user_id: Str, event: Event, at: Moment) {
   claim if succeeds and (old db).is_balanced() { db.is_balanced() }
+  claim if succeeds and (old db).is_one_history() { db.is_one_history() }
 
   by_clerk = Signature { user_id, name: wrenfield.clerk, at }
   match event {

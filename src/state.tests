@@ -122,6 +122,42 @@ test "only the clerk issues a packet, in her own name and with every entry so fa
   expect broken_rule("clerk", :clerk, db => db.packets.put(2, behind)) == rule
 }
 
+// None of these changes the packet's total.
+type Misprint =
+  | swapped_figures
+  | left_out
+  | doubled
+  | renamed
+  | moved
+  | wrong_heading
+  | wrong_id
+  | wrong_town
+
+fn spoil(edit packet: Packet, how: Misprint) {
+  match how {
+    :swapped_figures => {
+      packet.lines[0].amount = 50
+      packet.lines[1].amount = 100
+    }
+    :left_out => packet.lines.truncate(2)
+    :doubled => packet.lines.push(copy packet.lines[2])
+    :renamed => packet.lines[0].name = "Sand"
+    :moved => packet.lines[0].department = parks
+    :wrong_heading => packet.lines[0].department_name = "Parks"
+    :wrong_id => packet.lines[2].id = 4
+    :wrong_town => packet.town.budget_year = 2029
+  }
+}
+
+test "a packet can't differ from the draft, even if its total is right" {
+  (how, signs) =
+    (each(Misprint.all), Revision { ..salt_at(0), line: 3, name: "Signs", kind: :added })
+  expect broken_rule("clerk", :clerk, db => {
+    db.record(signs, signed_by("clerk"))
+    _ = db.packets.update(issue_as(edit db, "clerk"), packet => spoil(edit packet, how))
+  }) == "a packet holds the draft as it stands, line by line"
+}
+
 test "a real town can't be marked as the sample, to let made-up entries in" {
   as_sample = Town { name: "Larkspur", budget_year: 2028, is_sample: true }
   expect broken_rule("clerk", :clerk, db => { db.town = each(some(as_sample), none) })
