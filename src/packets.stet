@@ -4,7 +4,7 @@ import time
 import server/backend { Staff, Tx, User }
 import ../share/colors { Color }
 import ../share/money { Usd }
-import ./state { DepartmentId, EntryNumber, LineId, Note, Packet, PacketNumber, State }
+import ./state { DepartmentId, EntryNumber, LineId, Note, Packet, PacketLine, PacketNumber, State }
 import ./town
 
 // What tells one packet from another at a glance.
@@ -102,19 +102,21 @@ pub data Printout {
 }
 
 export query printout(_user: User, db: State, number: PacketNumber) -> Printout {
+  claim succeeds == (db.packets.row(number) is not none)
+  claim if succeeds and db.packets.row(number) is some(packet) {
+    result.has_cover_of(packet) and are_sections_of(result.sections, packet.lines)
+  }
+
+  // Whoever adds up the printed departments gets the printed total.
+  claim if succeeds and db.is_balanced() {
+    result.sections.sum(section => section.total.units) == result.total.units
+  }
+
   printout_of(saved_packet(db, number))
 }
 
 // This is given nothing but the packet, so nothing that happens later can show in it.
 fn printout_of(packet: Packet) -> Printout {
-  var sections = Map<DepartmentId, Section>()
-  for line in packet.lines.sorted_by(line => line.department) {
-    empty = Section { id: line.department, name: line.department_name, lines: [], total: 0 }
-    edit section = sections.get_or_insert(line.department, empty)
-    section.lines.push(PrintedLine { id: line.id, name: line.name, amount: line.amount })
-    section.total += line.amount
-  }
-
   Printout {
     name: packet.name,
     color: packet.color,
@@ -125,7 +127,48 @@ fn printout_of(packet: Packet) -> Printout {
     note: packet.note,
     issued_by: packet.signature.name,
     issued_at: packet.signature.at,
-    sections: sections.values(),
+    sections: sections_of(packet.lines),
     total: packet.total,
   }
+}
+
+fn sections_of(lines: [PacketLine]) -> List<Section> {
+  claim are_sections_of(result, lines)
+  claim result.sum(section => section.total.units) == lines.sum(line => line.amount.units)
+
+  by_department = lines.group_by(line => line.department)
+  proof sum_by_groups(lines, line => line.department, by_department, line => line.amount.units)
+  sections = by_department.map((id, own) => Section {
+    id,
+    name: own[0].department_name,
+    lines: own.map(line => PrintedLine { id: line.id, name: line.name, amount: line.amount }),
+    total: Usd.units(own.sum(line => line.amount.units)),
+  })
+
+  sections.sorted_by(section => section.id)
+}
+
+// ## What the claims on a printout mean
+
+spec fn Printout.has_cover_of(self, packet: Packet) -> Bool {
+  (@name, @color, @meeting, @total) == (packet.name, packet.color, packet.meeting, packet.total)
+    and @town == packet.town.name
+    and @budget_year == packet.town.budget_year
+    and @is_sample == packet.town.is_sample
+    and @note == packet.note
+    and (@issued_by, @issued_at) == (packet.signature.name, packet.signature.at)
+}
+
+// Each department that has lines gets one section, with just those lines, in the clerk's order.
+spec fn are_sections_of(sections: [Section], lines: [PacketLine]) -> Bool {
+  are_in_order = every i in 1..sections.size { sections[i - 1].id < sections[i].id }
+  leave_none_out = every line in lines { sections.any(section => section.id == line.department) }
+  are_in_order and leave_none_out and every section in sections { section.has_own_lines(lines) }
+}
+
+spec fn Section.has_own_lines(self, lines: [PacketLine]) -> Bool {
+  own = lines.filter(line => line.department == @id)
+  own.first()?.department_name == @name
+    and @lines == own.map(line => PrintedLine { id: line.id, name: line.name, amount: line.amount })
+    and @total.units == @lines.sum(line => line.amount.units)
 }

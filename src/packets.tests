@@ -131,6 +131,8 @@ test "the clerk issues a packet, and gets it ready to print" with test_tabs {
     expect tab.texts(css(".cover .big-figure")) == ["$66,000"]
     expect tab.is_visible("To the cent, that's $66,000.75.")
     expect tab.is_visible("For the meeting on Tuesday, March 9, 2027")
+    expect tab.is_visible("Larkspur's draft budget for 2028")
+    expect tab.is_visible("Issued by Finance clerk on March 1, 2027")
     expect tab.texts(css(".line span")).chunks(2).map(cells => cells.join(" ")) == [
       "Roads $62,000.25", "Salt $12,000.25", "Paving $50,000.00",
       "Library $4,000.50", "Books $4,000.50", "Total $66,000.75",
