@@ -42,3 +42,8 @@ pub fn figure_of(reader: TestClient, id: LineId) -> Figure {
 pub fn revise(author: TestClient, id: LineId, amount: Amount, reason: Str = "A new quote") {
   author.send(Server.lines.revise(Seen.of(figure_of(author, id)), amount, reason))
 }
+
+// Renames a line from an up-to-date screen.
+pub fn rename(author: TestClient, id: LineId, name: Str) {
+  author.send(Server.lines.rename(Seen.of(figure_of(author, id)), name, "Clearer"))
+}

@@ -59,13 +59,40 @@ export query since(_user: User, db: State, number: PacketNumber) -> Staircase {
     }
   }
 
+  // A copy with its markups penciled in is today's draft, line by line.
+  claim if succeeds and db.is_one_history() and db.packets.row(number) is some(held) {
+    every id: LineId { as_penciled(held, result.markups, id) == as_drafted(db, id) }
+  }
+
+  // A line is marked up once, only if it differs, and with what's really there to cross out.
+  claim if succeeds and db.is_one_history() and db.packets.row(number) is some(held) {
+    result.markups.all_distinct(markup => markup.line)
+      and every markup in result.markups { markup.is_true_to(db, held) }
+  }
+
+  // Nothing has to be penciled in that no step explains.
+  claim if succeeds and db.is_balanced() and db.is_one_history() {
+    every markup in result.markups { result.steps.any(step => step.line == markup.line) }
+  }
+
   packet = packets.saved_packet(db, number)
+  (steps, to_mark) = (steps_after(db, packet.last_entry), markups(db, packet))
+
+  // The step that explains a markup is its line's latest entry.
+  prove every markup in to_mark {
+    if db.is_balanced() and db.is_one_history() {
+      db.lines.row(markup.line) is some(line)
+        and packet.last_entry < line.last_entry <= db.entries.size()
+        and steps[line.last_entry - packet.last_entry - 1].line == markup.line
+    }
+  }
+
   Staircase {
     packet: Cover(db, number, packet),
-    steps: steps_after(db, packet.last_entry),
+    steps,
     today: db.total(),
     later_packets: db.packets.all().after(number).map(row => Cover(db, row.key(), row.value())),
-    markups: markups(db, packet),
+    markups: to_mark,
   }
 }
 
@@ -94,10 +121,34 @@ fn steps_after(db: State, start: EntryNumber) -> List<Change> {
 
 // The lines come in the order that a packet prints them in.
 fn markups(db: State, packet: Packet) -> List<Markup> {
-  as_printed = Map.of(packet.lines, line => (line.id, copy line))
+  spec fits = packet.fits_into(db)
+  claim result.all_distinct(markup => markup.line)
+  claim if fits {
+    every markup in result { markup.is_true_to(db, packet) }
+  }
+
+  claim every id: LineId {
+    if fits and as_printed(packet, id) != as_drafted(db, id) { result.any(it => it.line == id) }
+  }
+
+  by_id = Map.of(packet.lines, line => (line.id, copy line))
+  draft = db.lines.all().to_list().sorted_by(((_, line)) => line.department)
+  prove draft.all_distinct(row => row.0)
+  prove every id: LineId {
+    if db.lines.row(id) is not none { draft.any(row => row.0 == id) }
+  }
+
   var found = List<Markup>()
-  for (id, line) in db.lines.all().to_list().sorted_by(((_, line)) => line.department) {
-    printed = as_printed.get(id)
+  for done, (id, line) in draft {
+    invariant found.all_distinct(markup => markup.line)
+    invariant every markup in found { draft[..done].any(row => row.0 == markup.line) }
+    invariant every row in draft[..done] {
+      if fits and as_printed(packet, row.0) != as_drafted(db, row.0) {
+        found.any(it => it.line == row.0)
+      }
+    }
+
+    printed = by_id.get(id)
     if printed?.amount == line.amount and printed?.name == line.name { continue }
     found.push(Markup {
       line: id,
@@ -111,4 +162,36 @@ fn markups(db: State, packet: Packet) -> List<Markup> {
   }
 
   found
+}
+
+// ## What the claims on markups mean
+
+// How a line reads. In a copy that doesn't have that line, it's none.
+spec data Reading { name: [u8], cents: Int }
+
+spec fn as_printed(packet: Packet, id: LineId) -> Reading? {
+  line = try packet.lines.first_where(line => line.id == id)
+  Reading { name: line.name.bytes, cents: line.amount.units }
+}
+
+spec fn as_penciled(packet: Packet, markups: [Markup], id: LineId) -> Reading? {
+  markup = markups.first_where(markup => markup.line == id) else return as_printed(packet, id)
+  Reading { name: markup.name.bytes, cents: markup.today.units }
+}
+
+spec fn as_drafted(db: State, id: LineId) -> Reading? {
+  line = try db.lines.row(id)
+  Reading { name: line.name.bytes, cents: line.amount.units }
+}
+
+spec fn Markup.is_true_to(self, db: State, packet: Packet) -> Bool {
+  line = db.lines.row(@line) else return false
+  printed = packet.lines.first_where(printed => printed.id == @line)
+  as_printed(packet, @line) != as_drafted(db, @line)
+    and @name == line.name
+    and @today.units == line.amount.units
+    and @printed_name == printed?.name
+    and @printed?.units == printed?.amount.units
+    and @difference.units == @today.units - (printed?.amount.units else 0)
+    and db.departments.row(line.department)?.name == @department
 }

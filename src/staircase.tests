@@ -2,7 +2,9 @@ import calls { Seen }
 import test_tabs { BrowserTab, css }
 import server/scenarios { becomes_true, wait }
 import ../share/money { Amount }
-import ./larkspur { books, Cast, figure_of, library, paving, play_in_larkspur, revise, roads, salt }
+import ./larkspur {
+  books, Cast, figure_of, library, paving, play_in_larkspur, rename, revise, roads, salt,
+}
 import ./lines
 import ./packets { issue_for }
 
@@ -34,7 +36,7 @@ test "a change that was undone is two steps, and nothing to mark up" {
     packet = issue_for(cast.clerk, 2)
     revise(cast.hal, salt, 99_000)
     revise(cast.hal, salt, 10_000)
-    cast.hal.send(Server.lines.rename(Seen.of(figure_of(cast.hal, paving)), "Asphalt", "Clearer"))
+    rename(cast.hal, paving, "Asphalt")
 
     stairs = cast.cora.send(Server.staircase.since(packet))
     expect stairs.steps.map(it => it.difference) == [89_000, -89_000, 0]
@@ -182,18 +184,89 @@ fn top_and_height(tab: BrowserTab, selector: Str) -> (Text, Text) {
   (tab.attribute(css(selector), "y") else "", tab.attribute(css(selector), "height") else "")
 }
 
+fn open_markups(cast: Cast, packet: PacketNumber) -> BrowserTab {
+  tab = cast.cora.open_tab("/since/{packet}")
+  tab.click("Mark up your copy")
+  tab
+}
+
+fn markup_rows(tab: BrowserTab) -> List<Text> {
+  tab.texts(css("tbody td")).chunks(5).map(cells => cells.join(" | "))
+}
+
 test "a member is told just which figures to pencil into their copy" with test_tabs {
   play_in_larkspur(cast => {
     three_changes(cast)
     revise(cast.hal, salt, 11_000)
     _ = cast.hal.send(Server.lines.add(roads, "Signs", 75, "Two were stolen"))
-    tab = cast.cora.open_tab("/since/1")
-    tab.click("Mark up your copy")
-    expect tab.texts(css("tbody td")).chunks(5).map(cells => cells.join(" | ")) == [
+    expect markup_rows(open_markups(cast, 1)) == [
       "Salt | Roads | $10,000.00 | $11,000.00 | +$1,000",
       "Signs | Roads | New line | $75.00 | +$75",
       "Books | Library | $4,000.50 | $3,500.00 | −$500.50",
       "Films | Library | New line | $500.00 | +$500",
     ]
+  })
+}
+
+test "a renamed line is marked up with the name that's in the member's own copy" with test_tabs {
+  play_in_larkspur(cast => {
+    tangerine = issue_for(cast.clerk, 2)
+    rename(cast.hal, paving, "Blacktop")
+    films = cast.ida.send(Server.lines.add(library, "Flims", 0, "By request"))
+    bluebird = issue_for(cast.clerk, 9)
+    rename(cast.hal, paving, "Asphalt")
+    rename(cast.ida, films, "Films")
+    rename(cast.hal, salt, "Sand")
+    revise(cast.hal, salt, 9_000)
+
+    tab = open_markups(cast, tangerine)
+    expect markup_rows(tab) == [
+      "Sand (printed as Salt) | Roads | $10,000.00 | $9,000.00 | −$1,000",
+      "Asphalt (printed as Paving) | Roads | No change | $50,000.00 | $0",
+      "Films | Library | New line | $0.00 | $0",
+    ]
+    expect tab.texts(css("tbody del")) == ["$10,000.00"]
+    expect not tab.has_text(css("main"), "canceled out")
+
+    expect markup_rows(open_markups(cast, bluebird))[1..] == [
+      "Asphalt (printed as Blacktop) | Roads | No change | $50,000.00 | $0",
+      "Films (printed as Flims) | Library | No change | $0.00 | $0",
+    ]
+  })
+}
+
+test "a member is told that changes canceled out only if each line is as printed" with test_tabs {
+  play_in_larkspur(cast => {
+    all_clear = "The changes canceled out, so every line in your copy is still right."
+    tangerine = issue_for(cast.clerk, 2)
+    revise(cast.hal, salt, 11_000)
+    revise(cast.hal, paving, 49_000)
+    rename(cast.ida, books, "Novels")
+
+    // The total is as it was printed, but the lines aren't.
+    tab = open_markups(cast, tangerine)
+    expect tab.texts(css("tbody a")) == ["Salt", "Paving", "Novels"]
+    expect not tab.has_text(css("main"), all_clear)
+
+    revise(cast.hal, salt, 10_000)
+    revise(cast.hal, paving, 50_000)
+    rename(cast.ida, books, "Books")
+    expect becomes_true(15s, () => tab.is_visible(all_clear))
+    expect tab.count(css("tbody a")) == 0
+    expect tab.is_visible("After 6 changes, the total is still about")
+  })
+}
+
+test "markups that don't fit on one page go on to the next" with test_tabs {
+  play_in_larkspur(cast => {
+    tangerine = issue_for(cast.clerk, 2)
+    for n in 1..=101 {
+      _ = cast.hal.send(Server.lines.add(roads, "Street {n}", 1, "Potholes"))
+    }
+
+    tab = open_markups(cast, tangerine)
+    expect tab.count(css("tbody a")) == 100
+    tab.click("Next page")
+    expect tab.texts(css("tbody a")) == ["Street 101"]
   })
 }
