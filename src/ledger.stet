@@ -79,6 +79,14 @@ pub fn State.issue_packet(
   number
 }
 
+// The register has one more packet than `before`, and everything else is as it was.
+pub spec fn State.has_one_more_packet(self, before: State) -> Bool {
+  number = before.packets.size() + 1
+  @packets.size() == number
+    and @packets.differs_only_at(before.packets, number)
+    and identical(self, State { ..before, packets: @packets })
+}
+
 fn State.packet_lines(self) -> List<PacketLine> {
   claim result.sum(line => line.amount.units) == @cents_in_lines()
 

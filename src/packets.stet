@@ -56,6 +56,24 @@ export mutation issue(
   meeting: time.Date,
   note: Note = "",
 ) -> PacketNumber {
+  // It's accepted just when the clerk saw the register as it is, there's something to print, and
+  // the meeting is in the coming year.
+  spec is_as_seen = seen.value.packets_issued == (old db).packets.size()
+    and seen.value.last_entry == (old db).entries.size()
+    and seen.value.total.units == (old db).cents_in_lines()
+  spec has_draft = (old db).town is not none and (old db).lines.size() > 0
+  spec is_coming = 0 <= time.days_between(time.date((old tx).now - 12h), meeting) <= 366
+  claim succeeds == (is_as_seen and has_draft and is_coming)
+
+  // It makes one packet, in the next color, with the date and the note that she gave.
+  claim if succeeds {
+    db.has_one_more_packet(old db)
+      and result == db.packets.size()
+      and db.packets.row(result) is some(packet)
+      and (packet.color, packet.name) == colors.after(seen.value.packets_issued)
+      and (packet.meeting, packet.note, packet.total) == (meeting, note, seen.value.total)
+  }
+
   seen.check_unchanged(
     Standing(db),
     "The register has changed since you saw it, so no packet was issued. Look it over, and try again.",

@@ -62,7 +62,8 @@ test "two presses at once issue one packet" {
   play_in_larkspur(cast => {
     simulate(only: [], () => {
       issuing = Server.packets.issue(standing(cast.clerk), march(2))
-      _ = tasks.map_index(2, _ => cast.clerk.post_call(issuing))
+      replies = tasks.map_index(2, _ => cast.clerk.post_call(issuing))
+      expect replies.map(reply => reply.status()).sorted() == [200, 400]
       expect cast.cora.send(Server.packets.shelf()).newest_first.size == 1
     })
   })
@@ -77,6 +78,13 @@ test "a packet can be for tonight's meeting, but not for one that has passed or 
     mistyped = time.Date.of(2072, 3, 9) else never
     expect cast.clerk.send(Server.packets.issue(standing(cast.clerk), mistyped)) fails e
       and e.message == "That's more than a year away."
+
+    // It's March 2 everywhere by now, and 2028 has a leap day.
+    (last_day, too_late) =
+      (time.Date.of(2028, 3, 2) else never, time.Date.of(2028, 3, 3) else never)
+    expect cast.clerk.send(Server.packets.issue(standing(cast.clerk), too_late)) fails e
+      and e.message == "That's more than a year away."
+    expect cast.clerk.send(Server.packets.issue(standing(cast.clerk), last_day)) == 2
   })
 }
 
