@@ -3,7 +3,7 @@ import server/backend { User }
 import ../share/money { Usd }
 import ./access
 import ./register { DraftLine }
-import ./state { DepartmentId, State }
+import ./state { DepartmentId, LineId, State }
 import ./town
 
 pub data DraftDepartment {
@@ -35,6 +35,17 @@ export query today(user: User, db: State) -> Budget {
 }
 
 fn lines_of(db: State, department: DepartmentId) -> List<DraftLine> {
+  // A department shows each of its own lines as it stands, and no others.
+  claim every shown in result {
+    db.lines.row(shown.id) is some(line)
+      and line.department == department
+      and (shown.name, shown.figure.amount) == (line.name, line.amount)
+  }
+
+  claim every id: LineId {
+    if db.lines.row(id)?.department == department { result.any(shown => shown.id == id) }
+  }
+
   var found = List<DraftLine>()
   for row in db.lines.all() {
     line = row.value()

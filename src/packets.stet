@@ -32,6 +32,14 @@ pub fn Cover.new(db: State, number: PacketNumber, packet: Packet) -> Cover {
   }
 }
 
+// It has the name, color, dates and total of the packet with its number.
+pub spec fn Cover.is_true_to(self, db: State) -> Bool {
+  packet = db.packets.row(@number) else return false
+  (@name, @color, @meeting, @total) == (packet.name, packet.color, packet.meeting, packet.total)
+    and (@issued_at, @last_entry) == (packet.signature.at, packet.last_entry)
+    and @changes_since == db.entries.size() - packet.last_entry
+}
+
 // What a packet would hold if it were issued now.
 pub data Standing { packets_issued: Size, last_entry: EntryNumber, total: Usd }
 
@@ -42,6 +50,14 @@ fn Standing.new(db: State) -> Standing {
 pub data Shelf { newest_first: List<Cover>, standing: Standing }
 
 export query shelf(_user: User, db: State) -> Shelf {
+  // Every packet is there to tap, under its own color.
+  claim succeeds and every cover in result.newest_first { cover.is_true_to(db) }
+  claim every number: PacketNumber {
+    if succeeds and db.packets.row(number) is not none {
+      result.newest_first.any(cover => cover.number == number)
+    }
+  }
+
   Shelf {
     newest_first: db.packets.all().reversed().map(row => Cover(db, row.key(), row.value())),
     standing: Standing(db),

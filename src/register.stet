@@ -111,6 +111,11 @@ export query newest_first(_user: User, db: State) -> List<Change> {
 pub data DraftLine { key id: LineId, name: Text, figure: Figure, latest: Change }
 
 pub fn DraftLine.new(db: State, id: LineId, line: state.Line) -> DraftLine {
+  // What a page is shown is what its save is later checked against.
+  claim result.id == id and result.name == line.name
+  claim result.figure == Figure { line: id, amount: line.amount, last_entry: line.last_entry }
+  claim result.latest.number == line.last_entry and result.latest.is_true_to(db)
+
   DraftLine { id, name: line.name, figure: Figure(id, line), latest: Change(db, line.last_entry) }
 }
 

@@ -28,6 +28,12 @@ pub data Staircase {
 }
 
 export query since(_user: User, db: State, number: PacketNumber) -> Staircase {
+  // It starts from the packet that was asked for.
+  claim succeeds == (db.packets.row(number) is not none)
+  claim if succeeds {
+    result.packet.number == number and result.packet.is_true_to(db)
+  }
+
   // The old total plus the steps is today's total, to the cent.
   claim if succeeds and db.is_balanced() {
     result.packet.total.units + result.steps.sum(step => step.difference.units)
