@@ -1,6 +1,7 @@
 import test_tabs { css }
 import server/scenarios { TestClient, anonymous, checkpoint }
 import ./account { mailed_code, signed_in }
+import ./lines
 import ./main { play, play_in_town }
 import ./people
 import ./reset
@@ -123,5 +124,37 @@ test "a head who joins the council or leaves no longer heads a department" with 
     expect clerk.send(Server.town.departments())[0].heads == ["ida"]
     clerk.send(Server.people.set_disabled(ida, true))
     expect clerk.send(Server.town.departments())[0].heads.is_empty()
+  })
+}
+
+test "a withdrawn invitation's link opens no account, and its departments are freed"
+    with scenarios, test_tabs {
+  play_in_town(() => {
+    (clerk, since) = (signed_in("clerk"), checkpoint())
+    roads = clerk.send(Server.town.add_department("Roads"))
+    ann = Profile { name: "Ann", role: :head, departments: [roads] }
+    clerk.send(Server.people.invite("ann@example.com", ann))
+    (code, office) = (mailed_code("ann", since), clerk.open_tab("/town"))
+    office.click("Withdraw Ann's invitation")
+
+    expect office.texts(css(".job")) == ["Finance clerk"]
+    expect anonymous().send(Server.reset.set_password(code, "a-password")) fails _
+    expect clerk.send(Server.town.departments())[0].heads.is_empty()
+  })
+}
+
+test "someone who has accepted can't be withdrawn, and comes back with no departments"
+    with scenarios {
+  play_in_town(() => {
+    clerk = signed_in("clerk")
+    roads = clerk.send(Server.town.add_department("Roads"))
+    (hal, id) = invited("hal", :head, [roads])
+    expect clerk.send(Server.people.withdraw(id)) fails _
+    _ = hal.send(Server.lines.add(roads, "Salt", 10, "As last year"))
+
+    clerk.send(Server.people.set_disabled(id, true))
+    clerk.send(Server.people.set_disabled(id, false))
+    expect signed_in("hal").send(Server.lines.add(roads, "Sand", 10, "Mine")) fails e
+      and e.kind is :forbidden
   })
 }

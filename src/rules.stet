@@ -9,7 +9,7 @@ pub State is saved_state.Stored {
 
   fn rules(before: State, after: State, edit tx: saved_state.Tx) {
     // A new table won't compile until it's listed here.
-    State { names, town: _, departments: _, heads: _, lines: _, entries, packets } = after
+    State { names, town: _, departments, heads: _, lines: _, entries, packets } = after
     is_clerk = tx.role >= Role.clerk.rank()
 
     // The first clerk is named by the server as it starts, in a change that's made for her.
@@ -28,6 +28,11 @@ pub State is saved_state.Stored {
     stays_marked = before.town is none or after.town?.is_sample == before.town?.is_sample
     kept_mark = tx.keeps_rule("a real town and the sample are never mixed up", stays_marked)
     proved require kept_mark
+
+    // Every step names its department, so no staircase could be shown without it.
+    departments_stay = departments.all_changes(before.departments, (_, _, left) => left is not none)
+    kept_departments = tx.keeps_rule("a department is never removed", departments_stay)
+    proved require kept_departments
 
     kept_lines = tx.keeps_rule(
       "only the clerk or its department's head changes a line, and it's never moved or removed",

@@ -59,6 +59,11 @@ test "only the clerk sets up the town, its departments and their heads" {
   expect broken_rule("clerk", :clerk, db => db.heads.put("hal", [1, 2])) is none
 }
 
+test "not even the clerk removes a department" {
+  expect broken_rule("clerk", :clerk, db => db.departments.remove(parks))
+    == "a department is never removed"
+}
+
 test "only the clerk or its department's head changes a line" {
   rule = "only the clerk or its department's head changes a line, and it's never moved or removed"
   expect broken_rule("hal", :head, db => db.record(salt_at(120), signed_by("hal"))) is none

@@ -53,6 +53,10 @@ test "the sample town says that it's a sample" with test_tabs {
     office.click("Load the sample town")
     office.click("Load it")
     expect office.is_visible("2028 draft budget (sample)")
+
+    // A printed packet has no header, so its cover has to say so too.
+    office.visit("/packets/1")
+    expect office.is_visible("Wrenfield's draft budget for 2028 (sample)")
   })
 }
 
