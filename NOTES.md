@@ -17,13 +17,15 @@ The register:
 - A packet's total plus the steps since it equals today's total, to the cent.
 - No figure changes without an entry, and every entry has a reason.
 - An entry says who really made it, and when. The sample town's history is the one exception: it's made up, the page says so, and it can only go into an empty register.
-- No entry is ever changed or removed. A mistake is fixed by a new entry, and the old one stays visible.
-- A packet shows the draft as it stood when it was issued, and never changes.
+- No entry is ever changed or removed. A mistake is fixed by a new entry, and the old one stays visible. A correction points to an earlier entry of the same line.
+- An entry changes one line and no other. A rename is an entry too, and moves no money.
+- A packet shows the draft as it stood when it was issued, and never changes. Two presses at once issue one packet.
+- A copy with its markups penciled in has today's name and figure on every line.
 - Nobody overwrites a figure that they haven't seen. If two people revise a line at once, the later one is shown the new figure and asked again.
 
 ## Other rules that a user would notice
 - A line holds from $0 to $999,999,999.99. It's never deleted or moved, so one that's dropped is revised to $0.
-- Renaming a line is an entry too, with a reason, and shows as a step of $0. Renaming a department isn't: entries show its present name, and packets keep the old one.
+- Renaming a line is an entry too, with a reason, and shows as a step of $0. Renaming a department isn't: entries and markups show its present name, and packets keep the old one. A department is never removed.
 - A revision has to change the amount. A correction needn't, since the mistake may have been in the reason.
 - A department can have several heads, and a head several departments. Someone who is disabled, or given another role, loses their departments.
 - Two departments can't share a name, and nor can two lines in one department, whatever their capitals.

@@ -14,28 +14,51 @@ On the Town screen the clerk adds departments, invites everyone else, and can ch
 
 ## What's proved
 
-These hold for every mutation, starting from an empty register. The proofs take Stet's store and sign-in on trust.
+About the saved data, for every mutation, starting from an empty register:
 
-- **A packet's total plus the steps since it is today's total, to the cent,** in what the server sends. No entry since the packet is left out or sent twice. A packet's total is the sum of the lines saved in it, and today's is the sum of today's lines.
-- **No packet and no entry is ever changed or removed,** and a line's figure is always the sum of its entries.
+- **No packet and no entry is ever changed or removed,** and nor is a line or a department removed. A line's figure is always the sum of its entries, and its name and figure are those of its latest entry.
+- **A packet holds the draft as it stood:** every line once, even a $0 one, with its own name, figure and department.
+- **A correction points to an earlier entry of the same line, and a rename moves no money.**
 - **Only the clerk or a department's head changes its lines.** Only the clerk issues packets, or changes the town, its departments or their heads. So a council member changes nothing in the budget.
 - **Each entry and packet has its author's account, their name and the time.** The sample's history is the exception, and can only go into an empty register. Names are whatever the clerk has set.
-- **A revision is only saved over the figure that its author's page had,** with the amount and the reason that they gave.
+
+About each thing that someone saves:
+
+- **Adding, revising or renaming a line makes exactly one entry,** with the amount or name and the reason that its author gave. Every other line, and the rest of the budget, is left alone.
+- **A revision or a rename is only saved over the figure that its author's page had.** Two saves from screens that show the same figure are never both accepted.
+- **Two presses from screens that show the same register issue at most one packet,** which has the date and the note that the clerk gave, and the total that she saw.
+- **None of these is refused without a cause:** no right to that line, an old screen, a name that's taken, no change, a correction of some other line's entry, an empty draft, or a meeting that has passed or is over a year off.
+
+About what the server sends:
+
+- **A packet's total plus the steps since it is today's total, to the cent.** No entry since the packet is left out or sent twice. A packet's total is the sum of the lines saved in it, and today's is the sum of today's lines.
+- **Each step has its entry's line, author, date, reason and amounts,** and says if it was corrected later. Its running total is the packet's total plus the steps so far. The register and a line's history list each of their entries once, with the same details.
+- **A copy with its markups penciled in has today's name and figure on every line.** A line is marked up once, only if it differs, and only if a step is about it. A department's new name isn't a markup.
+- **A printout has its packet's cover and every line, under the right department.** The lines add up to their department's total, and those to the packet's.
+- **Every packet is offered to tap,** with its own name, color and total, and its staircase starts from that packet.
+
+### Where the proofs stop
+
+- They end at the server's reply. They take Stet's store and sign-in on trust, including that changes are made one at a time, and that a refused one saves nothing.
+- They say nothing of a call that panics, which saves nothing and gets an error.
+- They cover this release's changes. When a new release starts, it tests the saved rows' sums, running totals, corrections, renames and latest entries, but not an old packet's lines.
+- A claim and its code share the helpers that say which names count as the same, how many days off a meeting is, and which color comes next. Those are only tested.
 
 ## What's only tested
 
-- All of the page: its figures, lists, rounding and drawing, and that the later of two people is shown the new figure and asked again.
-- That a proper revision or packet is accepted, and is saved once through a lost reply, a crash or a failing disk.
-- That a packet's lines are copied from the right ones, that each step shows the right author, reason and running total, and the figures to pencil in.
-- That a rename or a packet from an out-of-date screen is refused.
+- All of the page: its figures, lists, wording, rounding and drawing, and that the later of two people is shown the new figure and asked again.
+- That a revision is saved once through a lost reply, a crash or a failing disk, and that presses at once get the right answers from the whole server.
+- The order of the markups and of the packets, and where later packets are marked on a staircase.
+- The Budget screen's departments and subtotals. Only the picking of each department's lines is proved.
+- That two departments can't share a name, and all about invitations, roles and disabled accounts.
 - That visitors see nothing, and only the clerk sees email addresses. No table is private, since everyone who is signed in may read the whole budget.
 
-That an entry has a reason, and that only the clerk changes someone's name, are checked on every call.
+That an entry's reason isn't blank, and that only the clerk changes someone's name, are checked on every call.
 
 ## Finding your way
 
 - NOTES.md has the rules in a user's words, and the open questions.
-- src/ is the server. Start with state.stet for the data, ledger.stet for how it grows, rules.stet and balance.stet for what always holds, and staircase.stet. access.stet says who may revise what.
+- src/ is the server. Start with state.stet for the data, ledger.stet for how it grows, rules.stet, balance.stet and history.stet for what always holds, and staircase.stet. access.stet says who may revise what, and races.stet has the proofs about two presses at once.
 - site/ is the page, which starts in site/src/app.stet. share/ has the money and the colors, which both sides use.
 - The page uses Stet's look, dialogs, tabs, toasts, icons and data tables. The budget, a printed packet and the people are lists and not data tables, since they're read in one fixed order. A head's departments are checkboxes and not a MultiSelect, since a town has only a few. The staircase and the big numerals are drawn by hand, as Stet has no part for them.
 
