@@ -1,5 +1,5 @@
 // A tiny town for scenes, whose figures are easy to add up by hand.
-import calls { Seen }
+import calls { Edit, Seen }
 import server/scenarios { TestClient }
 import ../share/money { Amount }
 import ./account { signed_in }
@@ -7,7 +7,7 @@ import ./budget
 import ./lines { Figure }
 import ./main { play_in_town }
 import ./people { invited }
-import ./state { LineId }
+import ./state { DepartmentId, LineId }
 import ./town
 
 pub const roads = 1
@@ -46,4 +46,8 @@ pub fn revise(author: TestClient, id: LineId, amount: Amount, reason: Str = "A n
 // Renames a line from an up-to-date screen.
 pub fn rename(author: TestClient, id: LineId, name: Str) {
   author.send(Server.lines.rename(Seen.of(figure_of(author, id)), name, "Clearer"))
+}
+
+pub fn rename_department(clerk: TestClient, id: DepartmentId, was: Str, name: Str) {
+  _ = clerk.send(Server.town.rename_department(id, Edit.of(was, name)))
 }

@@ -3,10 +3,12 @@ import test_tabs { BrowserTab, css }
 import server/scenarios { becomes_true, wait }
 import ../share/money { Amount }
 import ./larkspur {
-  books, Cast, figure_of, library, paving, play_in_larkspur, rename, revise, roads, salt,
+  books, Cast, figure_of, library, paving, play_in_larkspur, rename, rename_department, revise,
+  roads, salt,
 }
 import ./lines
 import ./packets { issue_for }
+import ./town
 
 with scenarios
 
@@ -231,6 +233,27 @@ test "a renamed line is marked up with the name that's in the member's own copy"
     expect markup_rows(open_markups(cast, bluebird))[1..] == [
       "Asphalt (printed as Blacktop) | Roads | No change | $50,000.00 | $0",
       "Films (printed as Flims) | Library | No change | $0.00 | $0",
+    ]
+  })
+}
+
+test "a markup says which heading to look under in the member's own copy" with test_tabs {
+  play_in_larkspur(cast => {
+    tangerine = issue_for(cast.clerk, 2)
+
+    // The paper's "Roads" is now Public Works, and today's Roads isn't in it.
+    rename_department(cast.clerk, roads, "Roads", "Public Works")
+    new_roads = cast.clerk.send(Server.town.add_department("Roads"))
+    revise(cast.hal, salt, 9_000)
+    revise(cast.ida, books, 4_000)
+    _ = cast.hal.send(Server.lines.add(roads, "Drains", 75, "They flooded"))
+    _ = cast.clerk.send(Server.lines.add(new_roads, "Salt", 500, "For the bypass"))
+
+    expect markup_rows(open_markups(cast, tangerine)) == [
+      "Salt | Public Works (printed as Roads) | $10,000.00 | $9,000.00 | −$1,000",
+      "Drains | Public Works (printed as Roads) | New line | $75.00 | +$75",
+      "Books | Library | $4,000.50 | $4,000.00 | −$0.50",
+      "Salt | Roads (not in your copy) | New line | $500.00 | +$500",
     ]
   })
 }
