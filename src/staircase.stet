@@ -6,10 +6,12 @@ import ./packets { Cover }
 import ./register { Change }
 import ./state { EntryNumber, LineId, Packet, PacketNumber, State }
 
-// A line that's no longer as it was printed. `printed` is none for one that has been added since.
+// A line that's no longer as it was printed. `printed` is none for one that has been added since,
+// and `printed_department` is none if its whole department has.
 pub data Markup {
   key line: LineId,
   department: Text,
+  printed_department: Text?,
   name: Text,
   printed_name: Text?,
   printed: Usd?,
@@ -76,6 +78,11 @@ export query since(_user: User, db: State, number: PacketNumber) -> Staircase {
       and every markup in result.markups { markup.is_true_to(db, held) }
   }
 
+  // A member has no ids to go by, so a markup names the heading that's on their paper.
+  claim if succeeds and db.packets.row(number) is some(held) {
+    every markup in result.markups { markup.can_be_found_in(held, db) }
+  }
+
   // Nothing has to be penciled in that no step explains.
   claim if succeeds and db.is_balanced() and db.is_one_history() {
     every markup in result.markups { result.steps.any(step => step.line == markup.line) }
@@ -129,6 +136,7 @@ fn steps_after(db: State, start: EntryNumber) -> List<Change> {
 fn markups(db: State, packet: Packet) -> List<Markup> {
   spec fits = packet.fits_into(db)
   claim result.all_distinct(markup => markup.line)
+  claim every markup in result { markup.can_be_found_in(packet, db) }
   claim if fits {
     every markup in result { markup.is_true_to(db, packet) }
   }
@@ -159,6 +167,7 @@ fn markups(db: State, packet: Packet) -> List<Markup> {
     found.push(Markup {
       line: id,
       department: db.department_name(line.department),
+      printed_department: db.department_name(line.department),
       name: line.name,
       printed_name: printed?.name,
       printed: printed.map(it => Usd(it.amount)),
@@ -200,4 +209,11 @@ spec fn Markup.is_true_to(self, db: State, packet: Packet) -> Bool {
     and @printed?.units == printed?.amount.units
     and @difference.units == @today.units - (printed?.amount.units else 0)
     and db.departments.row(line.department)?.name == @department
+}
+
+// The heading is the one that the printout gives the line's department, if it has that department.
+spec fn Markup.can_be_found_in(self, packet: Packet, db: State) -> Bool {
+  line = db.lines.row(@line) else return false
+  section = packet.lines.filter(printed => printed.department == line.department)
+  @printed_department == section.first()?.department_name
 }
