@@ -33,7 +33,7 @@ About what the server sends:
 
 - **A packet's total plus the steps since it is today's total, to the cent.** No entry since the packet is left out or sent twice. A packet's total is the sum of the lines saved in it, and today's is the sum of today's lines.
 - **Each step has its entry's line, author, date, reason and amounts,** and says if it was corrected later. Its running total is the packet's total plus the steps so far. The register and a line's history list each of their entries once, with the same details.
-- **A copy with its markups penciled in has today's name and figure on every line.** A line is marked up once, only if it differs, and only if a step is about it. A department's new name isn't a markup.
+- **A copy with its markups penciled in has today's name and figure on every line.** A line is marked up once, only if it differs, and only if a step is about it. Each markup names the heading that the copy has for its department, or says that it has none.
 - **A printout has its packet's cover and every line, under the right department.** The lines add up to their department's total, and those to the packet's.
 - **Every packet is offered to tap,** with its own name, color and total, and its staircase starts from that packet.
 

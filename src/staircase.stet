@@ -164,10 +164,11 @@ fn markups(db: State, packet: Packet) -> List<Markup> {
 
     printed = by_id.get(id)
     if printed?.amount == line.amount and printed?.name == line.name { continue }
+    first_in_section = packet.lines.first_where(it => it.department == line.department)
     found.push(Markup {
       line: id,
       department: db.department_name(line.department),
-      printed_department: db.department_name(line.department),
+      printed_department: first_in_section?.department_name,
       name: line.name,
       printed_name: printed?.name,
       printed: printed.map(it => Usd(it.amount)),

@@ -35,7 +35,7 @@ pub view Markups(markups: List<Markup>) {
           "difference" => <span class={wording.direction(markup.difference)}>
             {money.signed(markup.difference)}
           </span>
-          else => "{markup.department}"
+          else => <DepartmentName markup={markup}/>
         }
       }
     </data_table.Table>
@@ -47,5 +47,14 @@ view LineName(markup: Markup) {
   <a href="/lines/{markup.line}">{markup.name}</a>
   if markup.printed_name is some(printed) and printed != markup.name {
     <small class="muted">" (printed as {printed})"</small>
+  }
+}
+
+view DepartmentName(markup: Markup) {
+  "{markup.department}"
+  match markup.printed_department {
+    some(printed) if printed == markup.department => {}
+    some(printed) => <small class="muted">" (printed as {printed})"</small>
+    none => <small class="muted">" (not in your copy)"</small>
   }
 }
