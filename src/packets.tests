@@ -3,7 +3,9 @@ import tasks
 import test_tabs { css }
 import server/scenarios { TestClient, kill, start, wait }
 import ./account { signed_in }
-import ./larkspur { figure_of, library, paving, play_in_larkspur, revise, roads, salt }
+import ./larkspur {
+  figure_of, library, paving, play_in_larkspur, rename_department, revise, roads, salt,
+}
 import ./lines
 import ./main { play_in_town }
 
@@ -167,5 +169,40 @@ test "the clerk is asked again if a revision comes in while she's confirming" wi
     expect tab.has_text(css("dialog"), "It will show $153,000.50")
     tab.click("Issue it")
     expect tab.address() == "/packets/1"
+  })
+}
+
+test "a packet with an old heading isn't called up to date, or fit to reprint" with test_tabs {
+  play_in_larkspur(cast => {
+    _ = issue_for(cast.clerk, 2)
+    was = town.Details { name: "Larkspur", budget_year: 2028 }
+    heading = each("year", "town", "department")
+    if heading == "department" {
+      rename_department(cast.clerk, roads, "Roads", "Highways")
+    } else {
+      now = if heading == "year" {
+        town.Details { ..was, budget_year: 2029 }
+      } else {
+        town.Details { ..was, name: "Lark" }
+      }
+
+      _ = cast.clerk.send(Server.town.change(Edit.of(was, now)))
+    }
+
+    office = cast.clerk.open_tab("/packets")
+    expect office.texts(css(".preview > *"))
+      == ["Next up", "Bluebird", "$64,000.50", "New headings since Tangerine"]
+    expect office.texts(css(".issued .figures a")) == ["New headings since"]
+
+    tab = cast.cora.open_tab("/")
+    expect tab.texts(css(".packet .count")) == ["New headings since"]
+    tab.click(css(".paper-tangerine"))
+    expect tab.texts(css(".verdict p")) == ["No figure has changed. The total is still about"]
+
+    _ = issue_for(cast.clerk, 9)
+    office.reload()
+    expect office.is_visible("Nothing has changed since Bluebird, so you could reprint that.")
+    tab.visit("/")
+    expect tab.texts(css(".packet .count")) == ["Up to date", "New headings since"]
   })
 }
