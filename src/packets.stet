@@ -17,6 +17,7 @@ pub data Cover {
   total: Usd,
   last_entry: EntryNumber,
   changes_since: Int,
+  is_up_to_date: Bool,
 }
 
 pub fn Cover.new(db: State, number: PacketNumber, packet: Packet) -> Cover {
@@ -29,15 +30,27 @@ pub fn Cover.new(db: State, number: PacketNumber, packet: Packet) -> Cover {
     total: packet.total,
     last_entry: packet.last_entry,
     changes_since: db.entries.size() - packet.last_entry,
+    is_up_to_date: packet.last_entry == db.entries.size(),
   }
 }
 
-// It has the name, color, dates and total of the packet with its number.
+// It has the name, color, dates and total of the packet with its number. It's called up to date
+// just if all that it prints of the draft is the same today.
 pub spec fn Cover.is_true_to(self, db: State) -> Bool {
   packet = db.packets.row(@number) else return false
   (@name, @color, @meeting, @total) == (packet.name, packet.color, packet.meeting, packet.total)
     and (@issued_at, @last_entry) == (packet.signature.at, packet.last_entry)
     and @changes_since == db.entries.size() - packet.last_entry
+    and @is_up_to_date == (@changes_since == 0 and has_todays_headings(packet, db))
+}
+
+// Apart from its own cover and its lines, this is all that a packet prints of the draft.
+pub spec fn has_todays_headings(packet: Packet, db: State) -> Bool {
+  db.town?.name == packet.town.name
+    and db.town?.budget_year == packet.town.budget_year
+    and every line in packet.lines {
+      db.departments.row(line.department)?.name == line.department_name
+    }
 }
 
 // What a packet would hold if it were issued now.

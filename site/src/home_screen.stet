@@ -57,7 +57,7 @@ view PacketTile(cover: Cover, is_newest: Bool) {
       if is_newest { <span class="newest">"Newest"</span> }
       <strong>{cover.name}</strong>
       <span>{wording.meeting(cover.meeting)}</span>
-      <span class="count">{wording.changes_since(cover.changes_since)}</span>
+      <span class="count">{wording.changes_since(cover)}</span>
     </a>
   </li>
 }

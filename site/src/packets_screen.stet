@@ -39,7 +39,7 @@ view PacketRow(cover: Cover) {
     </div>
     <div class="figures">
       <strong class="money">{money.exact(cover.total)}</strong>
-      <a href="/since/{cover.number}">{wording.changes_since(cover.changes_since)}</a>
+      <a href="/since/{cover.number}">{wording.changes_since(cover)}</a>
     </div>
   </li>
 }
@@ -62,12 +62,10 @@ view IssueForm(shelf: Shelf) {
       <h2>{@next.1}</h2>
       <strong class="money">{money.exact(shelf.standing.total)}</strong>
       if shelf.newest_first.first() is some(last) {
-        if last.changes_since == 0 {
+        if last.is_up_to_date {
           <p>"Nothing has changed since {last.name}, so you could reprint that."</p>
         } else {
-          <a href="/since/{last.number}">
-            "{wording.changes_since(last.changes_since)} {last.name}"
-          </a>
+          <a href="/since/{last.number}">"{wording.changes_since(last)} {last.name}"</a>
         }
       }
     </div>

@@ -57,8 +57,11 @@ view Headline(stairs: Staircase) {
       <a href="/packets/{packet.number}">"Read it as it was printed"</a>
     </div>
     <div class="verdict">
-      if count == 0 {
+      if packet.is_up_to_date {
         <p>"Nothing has changed. Your copy is up to date, at about"</p>
+        <BigFigure amount={stairs.today} class="figure"/>
+      } else if count == 0 {
+        <p>"No figure has changed. The total is still about"</p>
         <BigFigure amount={stairs.today} class="figure"/>
       } else if difference == 0 {
         <p>"After {count.with_noun("change", "changes")}, the total is still about"</p>

@@ -2,11 +2,14 @@
 import locale
 import time
 import ../../share/money { Usd }
+import ../../src/packets { Cover }
 
 pub fn meeting(date: time.Date) -> Text { "{locale.date(date, :month_and_day)} meeting" }
 
-pub fn changes_since(count: Int) -> Text {
-  if count == 0 { "Up to date" } else { "{count.with_noun("change", "changes")} since" }
+pub fn changes_since(cover: Cover) -> Text {
+  if cover.is_up_to_date { return "Up to date" }
+  if cover.changes_since == 0 { return "New headings since" }
+  "{cover.changes_since.with_noun("change", "changes")} since"
 }
 
 // The class that colors a rise or a fall.
