@@ -26,6 +26,7 @@ The register:
 ## Other rules that a user would notice
 - A line holds from $0 to $999,999,999.99. It's never deleted or moved, so one that's dropped is revised to $0.
 - Renaming a line is an entry too, with a reason, and shows as a step of $0. Renaming a department isn't: entries show its present name, packets keep the old one, and markups show both. A department is never removed.
+- A packet is up to date only if there has been no entry since, and its town's name, year and departments' names are today's. Its staircase lists any of those that differ, with no author or date.
 - A revision has to change the amount. A correction needn't, since the mistake may have been in the reason.
 - A department can have several heads, and a head several departments. Someone who is disabled, or given another role, loses their departments.
 - Two departments can't share a name, and nor can two lines in one department, whatever their capitals.

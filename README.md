@@ -36,6 +36,7 @@ About what the server sends:
 - **A copy with its markups penciled in has today's name and figure on every line.** A line is marked up once, only if it differs, and only if a step is about it. Each markup names the heading that the copy has for its department, or says that it has none.
 - **A printout has its packet's cover and every line, under the right department.** The lines add up to their department's total, and those to the packet's.
 - **Every packet is offered to tap,** with its own name, color and total, and its staircase starts from that packet.
+- **A packet is called up to date just if** there has been no entry since, and its town's name, year and departments' names are today's.
 
 ### Where the proofs stop
 
@@ -48,7 +49,7 @@ About what the server sends:
 
 - All of the page: its figures, lists, wording, rounding and drawing, and that the later of two people is shown the new figure and asked again.
 - That a revision is saved once through a lost reply, a crash or a failing disk, and that presses at once get the right answers from the whole server.
-- The order of the markups and of the packets, and where later packets are marked on a staircase.
+- The order of the markups and of the packets, where later packets are marked on a staircase, and which new headings it lists.
 - The Budget screen's departments and subtotals. Only the picking of each department's lines is proved.
 - That two departments can't share a name, and all about invitations, roles and disabled accounts.
 - That visitors see nothing, and only the clerk sees email addresses. No table is private, since everyone who is signed in may read the whole budget.

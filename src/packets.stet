@@ -4,6 +4,7 @@ import time
 import server/backend { Staff, Tx, User }
 import ../share/colors { Color }
 import ../share/money { Usd }
+import ./headings
 import ./state { DepartmentId, EntryNumber, LineId, Note, Packet, PacketLine, PacketNumber, State }
 import ./town
 
@@ -30,7 +31,8 @@ pub fn Cover.new(db: State, number: PacketNumber, packet: Packet) -> Cover {
     total: packet.total,
     last_entry: packet.last_entry,
     changes_since: db.entries.size() - packet.last_entry,
-    is_up_to_date: packet.last_entry == db.entries.size(),
+    is_up_to_date: packet.last_entry == db.entries.size()
+      and headings.new_since(packet, db).is_empty(),
   }
 }
 
@@ -41,16 +43,7 @@ pub spec fn Cover.is_true_to(self, db: State) -> Bool {
   (@name, @color, @meeting, @total) == (packet.name, packet.color, packet.meeting, packet.total)
     and (@issued_at, @last_entry) == (packet.signature.at, packet.last_entry)
     and @changes_since == db.entries.size() - packet.last_entry
-    and @is_up_to_date == (@changes_since == 0 and has_todays_headings(packet, db))
-}
-
-// Apart from its own cover and its lines, this is all that a packet prints of the draft.
-pub spec fn has_todays_headings(packet: Packet, db: State) -> Bool {
-  db.town?.name == packet.town.name
-    and db.town?.budget_year == packet.town.budget_year
-    and every line in packet.lines {
-      db.departments.row(line.department)?.name == line.department_name
-    }
+    and @is_up_to_date == (@changes_since == 0 and headings.are_as_printed(packet, db))
 }
 
 // What a packet would hold if it were issued now.

@@ -2,6 +2,7 @@
 import fields
 import server/backend { User }
 import ../share/money { Usd }
+import ./headings { NewHeading }
 import ./packets { Cover }
 import ./register { Change }
 import ./state { EntryNumber, LineId, Packet, PacketNumber, State }
@@ -27,6 +28,7 @@ pub data Staircase {
   today: Usd,
   later_packets: List<Cover>,
   markups: List<Markup>,
+  new_headings: List<NewHeading>,
 }
 
 export query since(_user: User, db: State, number: PacketNumber) -> Staircase {
@@ -106,6 +108,7 @@ export query since(_user: User, db: State, number: PacketNumber) -> Staircase {
     today: db.total(),
     later_packets: db.packets.all().after(number).map(row => Cover(db, row.key(), row.value())),
     markups: to_mark,
+    new_headings: headings.new_since(packet, db),
   }
 }
 

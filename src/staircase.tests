@@ -1,4 +1,4 @@
-import calls { Seen }
+import calls { Edit, Seen }
 import test_tabs { BrowserTab, css }
 import server/scenarios { becomes_true, wait }
 import ../share/money { Amount }
@@ -153,6 +153,37 @@ test "the headline follows the register while a member watches" with test_tabs {
 
     revise(cast.hal, paving, 50_750)
     expect becomes_true(15s, () => tab.is_visible("After 2 changes, the total is still about"))
+  })
+}
+
+test "a member is told of each new heading once, until it's changed back" with test_tabs {
+  play_in_larkspur(cast => {
+    tangerine = issue_for(cast.clerk, 2)
+    was = town.Details { name: "Larkspur", budget_year: 2028 }
+    now = town.Details { name: "Lark", budget_year: 2029 }
+    _ = cast.clerk.send(Server.town.change(Edit.of(was, now)))
+    rename_department(cast.clerk, roads, "Roads", "Highways")
+    tab = cast.cora.open_tab("/since/{tangerine}")
+    expect tab.texts(css(".new-headings p")) == [
+      "The town's name is now “Lark”. Your copy says “Larkspur”.",
+      "The budget is now for 2029. Your copy says 2028.",
+      "The department that your copy calls “Roads” is now “Highways”.",
+    ]
+
+    // A department with no lines isn't printed.
+    _ = cast.clerk.send(Server.town.add_department("Parks"))
+    _ = cast.clerk.send(Server.town.change(Edit.of(now, was)))
+    rename_department(cast.clerk, roads, "Highways", "Roads")
+    tab.reload()
+    expect tab.count(css(".new-headings")) == 0
+    expect tab.is_visible("Nothing has changed. Your copy is up to date, at about")
+
+    // Steps don't hide a new heading.
+    revise(cast.hal, salt, 9_000)
+    rename_department(cast.clerk, library, "Library", "Reading Room")
+    tab.reload()
+    expect tab.texts(css(".new-headings p"))
+      == ["The department that your copy calls “Library” is now “Reading Room”."]
   })
 }
 

@@ -3,6 +3,7 @@ import icons { Icon }
 import locale
 import widgets/tabs
 import ../../share/money
+import ../../src/headings { NewHeading }
 import ../../src/staircase { Staircase }
 import ./big_figure { BigFigure }
 import ./layout { Shell }
@@ -22,6 +23,11 @@ view StaircaseScreen(number: Int, edit reading: Reading = :steps) at "/since/{nu
   <title>"Since the {@stairs.packet.name} packet"</title>
   <nav><a class="back" href="/"><Icon name={icons.arrow_left}/>"Pick another color"</a></nav>
   <Headline stairs={@stairs}/>
+  if not @stairs.new_headings.is_empty() {
+    <div class="card stack new-headings">
+      for i, heading in @stairs.new_headings key i { <p>{describe(heading)}</p> }
+    </div>
+  }
   if not @stairs.steps.is_empty() {
     <tabs.Tabs
       id="readings"
@@ -74,4 +80,13 @@ view Headline(stairs: Staircase) {
       }
     </div>
   </div>
+}
+
+fn describe(heading: NewHeading) -> Text {
+  match heading {
+    :town(printed, today) => "The town's name is now “{today}”. Your copy says “{printed}”."
+    :year(printed, today) => "The budget is now for {today}. Your copy says {printed}."
+    :department(printed, today) =>
+      "The department that your copy calls “{printed}” is now “{today}”."
+  }
 }
