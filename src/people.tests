@@ -91,6 +91,27 @@ test "a resent link replaces the first, and only until it's used" with scenarios
   })
 }
 
+test "a second invitation to one address is refused, and the first still stands"
+    with scenarios, test_tabs {
+  play_in_town(() => {
+    (clerk, since) = (signed_in("clerk"), checkpoint())
+    for name in ["Roads", "Library"] { _ = clerk.send(Server.town.add_department(name)) }
+    ann = Profile { name: "Ann", role: :head, departments: [1] }
+    clerk.send(Server.people.invite("ann@example.com", ann))
+    (code, office) = (mailed_code("ann", since), clerk.open_tab("/town"))
+
+    office.click("Invite someone")
+    office.type("Email", "Ann@example.com")
+    office.type("Name", "Ann")
+    office.type("Role", "head")
+    office.click("Library")
+    office.click("Send the invitation")
+    expect office.texts(css(".job")) == ["Finance clerk", "Head of Roads"]
+    expect office.has_text(css("dialog"), "They've already been invited.")
+    anonymous().send(Server.reset.set_password(code, "a-password"))
+  })
+}
+
 test "a clerk can disable another, even the first, but not themselves" with scenarios {
   play(() => {
     ((ann, ann_id), first) = (invited("ann", :clerk), signed_in("clerk"))
