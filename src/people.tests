@@ -179,3 +179,70 @@ test "someone who has accepted can't be withdrawn, and comes back with no depart
       and e.kind is :forbidden
   })
 }
+
+// ## Any presses, in any order, as from screens that are out of date
+
+type Who = ann | hal
+type Press = invite(Job) | resend | withdraw | change(Job) | disable | enable
+type Job = councillor | roads_head | library_head | second_clerk
+
+fn profile_for(job: Job) -> Profile {
+  match job {
+    :councillor => Profile { name: job.name, role: :council }
+    :roads_head => Profile { name: job.name, role: :head, departments: [1] }
+    :library_head => Profile { name: job.name, role: :head, departments: [2] }
+    :second_clerk => Profile { name: job.name, role: :clerk }
+  }
+}
+
+// Returns false if it's refused.
+fn try_press(clerk: TestClient, person: Person, press: Press) -> Bool {
+  reply = match press {
+    :invite(job) => clerk.post_call(Server.people.invite(person.email, profile_for(job)))
+    :resend => clerk.post_call(Server.people.invite_again(person.id))
+    :withdraw => clerk.post_call(Server.people.withdraw(person.id))
+    :change(job) =>
+      clerk.post_call(Server.people.change(person.id, Edit.of(person.profile, profile_for(job))))
+    :disable => clerk.post_call(Server.people.set_disabled(person.id, true))
+    :enable => clerk.post_call(Server.people.set_disabled(person.id, false))
+  }
+
+  expect reply.status() < 500
+  reply.status() == 200
+}
+
+test "a profile changes only when it's edited, or its owner is disabled" (
+  presses: [(Who, Press); 12],
+) with scenarios {
+  set_time_limit(2m)
+  play_in_town(() => {
+    clerk = signed_in("clerk")
+    for name in ["Roads", "Library"] { _ = clerk.send(Server.town.add_department(name)) }
+    _ = invited("hal", :head, [1])
+
+    for (who, press) in presses {
+      // Ann never accepts, and is invited afresh if she has been withdrawn.
+      if not clerk.send(Server.people.list()).any(it => it.email == email_of("ann")) {
+        clerk.send(Server.people.invite(email_of("ann"), Profile {
+          name: "ann",
+          role: :head,
+          departments: [2],
+        }))
+      }
+
+      var expected = clerk.send(Server.people.list())
+      at = expected.find_where(it => it.email == email_of(who.name)) else never
+      if try_press(clerk, expected[at], press) {
+        match press {
+          :change(job) => expected[at].profile = profile_for(job)
+          :disable => expected[at].profile.departments = []
+          :withdraw => _ = expected.remove(at)
+          :invite(_) | :resend | :enable => {}
+        }
+      }
+
+      everyone = clerk.send(Server.people.list())
+      expect everyone.map(it => (it.id, it.profile)) == expected.map(it => (it.id, it.profile))
+    }
+  })
+}
