@@ -69,6 +69,15 @@ data Invitation { email: Text, profile: Profile }
 Invitation is backend.Change {
   fn save(self, clerk: Staff, edit db: State, edit tx: Tx) {
     member = password_reset.invite(edit tx, @email, members.as_staff(clerk), database)
+
+    // For an address that has an invitation, that returns its member. Failing undoes the new link.
+    if db.names.has(member.id) {
+      fail calls.invalid(
+        "They've already been invited. Press Edit or Resend beside their name.",
+        field: "email",
+      )
+    }
+
     save_profile(clerk, edit db, edit tx, member, @profile)
   }
 }

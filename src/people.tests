@@ -112,6 +112,20 @@ test "a second invitation to one address is refused, and the first still stands"
   })
 }
 
+test "an invitation whose reply is lost isn't taken for a second one" with scenarios, test_tabs {
+  play_in_town(() => {
+    office = signed_in("clerk").open_tab("/town")
+    office.click("Invite someone")
+    office.type("Email", "ann@example.com")
+    office.type("Name", "Ann")
+    office.set_network(:lost_reply(1))
+    office.click("Send the invitation")
+    scenarios.wait(45s)
+    expect office.count(css("dialog")) == 0
+    expect office.texts(css(".job")) == ["Finance clerk", "Council member"]
+  })
+}
+
 test "a clerk can disable another, even the first, but not themselves" with scenarios {
   play(() => {
     ((ann, ann_id), first) = (invited("ann", :clerk), signed_in("clerk"))
