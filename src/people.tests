@@ -194,6 +194,26 @@ test "someone who has accepted can't be withdrawn, and comes back with no depart
   })
 }
 
+test "someone who is disabled while their profile is open isn't given a department"
+    with scenarios, test_tabs {
+  play_in_town(() => {
+    clerk = signed_in("clerk")
+    roads = clerk.send(Server.town.add_department("Roads"))
+    ((_, joe), (other_clerk, _)) = (invited("Joe", :head), invited("Ann", :clerk))
+    office = clerk.open_tab("/town")
+    office.click("Edit Joe")
+    office.click("Roads")
+    other_clerk.send(Server.people.set_disabled(joe, true))
+    office.click("Save")
+
+    expect clerk.send(Server.town.departments())[0].heads.is_empty()
+    expect office.has_text(css("dialog"), "Their account has been disabled")
+    clerk.send(Server.people.set_disabled(joe, false))
+    expect signed_in("Joe").send(Server.lines.add(roads, "Sand", 10, "Mine")) fails e
+      and e.kind is :forbidden
+  })
+}
+
 // ## Any presses, in any order, as from screens that are out of date
 
 type Who = ann | hal
