@@ -245,7 +245,7 @@ fn try_press(clerk: TestClient, person: Person, press: Press) -> Bool {
   reply.status() == 200
 }
 
-test "a profile changes only when it's edited, or its owner is disabled" (
+test "a profile changes only by an edit or a disabling, and only working heads have departments" (
   presses: [(Who, Press); 12],
 ) with scenarios {
   set_time_limit(2m)
@@ -277,6 +277,10 @@ test "a profile changes only when it's edited, or its owner is disabled" (
 
       everyone = clerk.send(Server.people.list())
       expect everyone.map(it => (it.id, it.profile)) == expected.map(it => (it.id, it.profile))
+      for person in everyone {
+        expect person.profile.departments.is_empty()
+          or (person.profile.role is :head and not person.is_disabled)
+      }
     }
   })
 }
