@@ -28,7 +28,7 @@ The register:
 - Renaming a line is an entry too, with a reason, and shows as a step of $0. Renaming a department isn't: entries show its present name, packets keep the old one, and markups show both. A department is never removed.
 - A packet is up to date only if there has been no entry since, and its town's name, year and departments' names are today's. Its staircase lists any of those that differ, with no author or date.
 - A revision has to change the amount. A correction needn't, since the mistake may have been in the reason.
-- A department can have several heads, and a head several departments. Someone who is disabled, or given another role, loses their departments.
+- A department can have several heads, and a head several departments. Someone who is disabled, or given another role, loses their departments, and a disabled account can't be edited.
 - An address can't be invited twice. The clerk edits the first invitation, or resends its link.
 - Two departments can't share a name, and nor can two lines in one department, whatever their capitals.
 - An entry or a packet keeps the name that its author had then.

@@ -110,6 +110,10 @@ export mutation change(
   profile: Edit<Profile>,
 ) -> Profile {
   member = saved_member(tx, id)
+  if member.disabled {
+    fail calls.invalid("Their account has been disabled, so nothing was saved.")
+  }
+
   save_profile(clerk, edit db, edit tx, member, profile.over(profile_of(db, member)))
   profile_of(db, saved_member(tx, id))
 }
