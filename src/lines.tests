@@ -93,6 +93,14 @@ test "an entry that makes no sense is refused in plain words" {
   })
 }
 
+test "a line can't be entered twice by way of an extra space" {
+  play_in_larkspur(cast => {
+    _ = cast.hal.send(Server.lines.add(roads, "Snow plow", 80_000, "Ours is worn out"))
+    expect cast.clerk.send(Server.lines.add(roads, "Snow  plow", 80_000, "Hal asked")) fails e
+      and e.message == "This department already has a line with that name."
+  })
+}
+
 // ## Through the page
 
 fn fill_in(tab: BrowserTab, amount: Str, reason: Str) {
