@@ -30,7 +30,7 @@ The register:
 - A revision has to change the amount. A correction needn't, since the mistake may have been in the reason.
 - A department can have several heads, and a head several departments. Someone who is disabled, or given another role, loses their departments, and a disabled account can't be edited.
 - An address can't be invited twice. The clerk edits the first invitation, or resends its link.
-- Two departments can't share a name, and nor can two lines in one department, whatever their capitals.
+- Two departments can't share a name, and nor can two lines in one department, whatever their capitals, extra spaces or unseen characters. Renaming a line has to make a difference that shows.
 - An entry or a packet keeps the name that its author had then.
 - Packets take ten colors in turn, and the eleventh is "Tangerine 2".
 - A packet is for a meeting that hasn't passed, and is at most a year away. It needs at least one line, and isn't issued if the register has changed since the clerk looked.

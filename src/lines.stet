@@ -1,9 +1,9 @@
 // Adding, revising and renaming the draft's lines. Each of these makes one entry in the register.
 import calls { Seen }
-import unicode
 import server/backend { Tx }
 import ../share/money { Amount }
 import ./access
+import ./spelling
 import ./state { DepartmentId, EntryKind, EntryNumber, Line, LineId, Name, Reason, Revision, State }
 
 // A line as someone saw it when they chose to change it. `last_entry` tells two equal amounts
@@ -105,7 +105,7 @@ export mutation rename(
   claim succeeds
     == (may_change_as_seen(old db, old tx, seen.value)
       and (old db).lines.row(seen.value.line) is some(before)
-      and name != before.name
+      and spelling.as_shown(name) != spelling.as_shown(before.name)
       and is_name_free(old db, before.department, seen.value.line, name))
 
   // It makes one entry, which keeps the old name, and changes only the name.
@@ -121,7 +121,7 @@ export mutation rename(
 
   id = seen.value.line
   Line { department, name: old_name, amount, .. } = line_as_seen(db, tx, seen)
-  if name == old_name {
+  if spelling.as_shown(name) == spelling.as_shown(old_name) {
     fail calls.invalid("That's already its name.", field: "name")
   }
 
@@ -143,10 +143,13 @@ fn line_as_seen(db: State, tx: Tx, seen: Seen<Figure>) -> Line {
 }
 
 fn check_name_is_free(db: State, department: DepartmentId, id: LineId, name: Str) {
+  claim succeeds == is_name_free(db, department, id, name)
+
+  key = spelling.key(name)
   for row in db.lines.all() {
     other = row.value()
     if row.key() == id or other.department != department { continue }
-    if unicode.name_key(other.name) == unicode.name_key(name) {
+    if spelling.key(other.name) == key {
       fail calls.invalid("This department already has a line with that name.", field: "name")
     }
   }
@@ -165,11 +168,11 @@ spec fn may_change_as_seen(db: State, tx: Tx, seen: Figure) -> Bool {
     and may_change(db, tx, line.department)
 }
 
-// No line of the department has this name, whatever its capitals, other than the `except` one.
+// No line of the department has a name that counts as this one, other than the `except` one.
 spec fn is_name_free(db: State, department: DepartmentId, except: LineId?, name: Str) -> Bool {
   every id: LineId {
     if db.lines.row(id) is some(line) and line.department == department and id != except {
-      unicode.name_key(line.name) != unicode.name_key(name)
+      spelling.key(line.name) != spelling.key(name)
     }
   }
 }

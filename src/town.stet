@@ -1,8 +1,8 @@
 // The town whose budget this is, and its departments.
 import calls { Edit }
-import unicode
 import server/backend { Staff, User }
 import ./account
+import ./spelling
 import ./state { DepartmentId, Name, State, Town, Year }
 
 pub data Details { name: Name, budget_year: Year }
@@ -79,7 +79,7 @@ export mutation rename_department(
 
 fn check_name_is_free(db: State, id: DepartmentId, name: Str) {
   for row in db.departments.all() {
-    if row.key() != id and unicode.name_key(row.value().name) == unicode.name_key(name) {
+    if row.key() != id and spelling.key(row.value().name) == spelling.key(name) {
       fail calls.invalid("There's already a department with that name.", field: "name")
     }
   }
