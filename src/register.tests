@@ -1,7 +1,7 @@
 import calls { Edit, Seen }
 import test_tabs { css }
 import server/scenarios
-import ./larkspur { books, figure_of, play_in_larkspur, revise, salt }
+import ./larkspur { books, figure_of, paving, play_in_larkspur, rename, revise, salt }
 import ./lines
 import ./people { id_of, Profile }
 
@@ -52,5 +52,28 @@ test "the register lists every entry, newest first, and finds one by its reason"
     tab.type("Search", "mill road")
     scenarios.wait(1s)
     expect tab.texts(css("tbody a")) == ["Paving"]
+  })
+}
+
+test "the register finds an entry by a figure or an old name that its row shows" with test_tabs {
+  play_in_larkspur(cast => {
+    revise(cast.hal, salt, 12_600.25)
+    rename(cast.hal, paving, "Asphalt")
+    tab = cast.cora.open_tab("/register")
+    searches: List<(Text, List<Text>)> = [
+      ("12,600", ["Salt"]),
+      ("$12,600.25", ["Salt"]),
+      ("12600.25", ["Salt"]),
+      ("+$2,600.25", ["Salt"]),
+      ("$10,000", ["Salt", "Salt"]),
+      ("Paving", ["Asphalt", "Paving"]),
+      ("$12,700", []),
+    ]
+
+    for (typed, found) in searches {
+      tab.type("Search", typed)
+      scenarios.wait(1s)
+      expect tab.texts(css("tbody a")) == found
+    }
   })
 }
