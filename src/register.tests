@@ -77,3 +77,15 @@ test "the register finds an entry by a figure or an old name that its row shows"
     }
   })
 }
+
+test "the register sorts changes by their amounts, and filters by department" with test_tabs {
+  play_in_larkspur(cast => {
+    revise(cast.hal, salt, 9_000)
+    tab = cast.cora.open_tab("/register")
+    tab.click("Change")
+    expect tab.texts(css("tbody strong")) == ["−$1,000", "+$4,000.50", "+$10,000", "+$50,000"]
+    tab.click("Filter by Department")
+    tab.click("Library")
+    expect tab.texts(css("tbody a")) == ["Books"]
+  })
+}

@@ -1,4 +1,5 @@
 // The whole register, to search, sort and filter.
+import fields
 import locale
 import extra/data_table { DataTable }
 import ../../share/money
@@ -7,17 +8,34 @@ import ./change_card { what_happened }
 import ./layout { Shell }
 import ./wording
 
+// The search reads a row's fields, and not what its cells draw, so a row has its wording too.
+data Row { change: Change, story: Text, difference: Text }
+
+Row is fields.Fields
+
 view RegisterScreen() at "/register" in Shell {
   live changes = await Server.register.newest_first()
+  live rows = @changes.map(change => Row {
+    change,
+    story: what_happened(change),
+    difference: money.signed(change.difference),
+  })
+
   live columns = [
-    data_table.column("line_name", "Line", cell_class: "wrap"),
-    data_table.column("department", "Department", filter: true, hidden: true),
-    data_table.column("reason", "What and why", sortable: false, cell_class: "wrap"),
-    data_table.column("author", "Who", filter: true),
-    data_table.column("at", "When"),
-    data_table.column("difference", "Change"),
+    data_table.column("change.line_name", "Line", cell_class: "wrap"),
+    data_table.column("change.department", "Department", filter: true, hidden: true),
+    data_table.column(
+      "change.reason",
+      "What and why",
+      sortable: false,
+      cell_class: "wrap",
+      also_shows: ["story", "change.was", "change.now"],
+    ),
+    data_table.column("change.author", "Who", filter: true),
+    data_table.column("change.at", "When"),
+    data_table.column("change.difference", "Change", also_shows: ["difference"]),
   ]
-  live table = data_table.table(@changes, change => "{change.number}", @columns)
+  live table = data_table.table(@rows, row => "{row.change.number}", @columns)
 
   <title>"The register"</title>
   <hgroup>
@@ -26,27 +44,28 @@ view RegisterScreen() at "/register" in Shell {
   </hgroup>
   <div class="card">
     <DataTable table={@table} label="Entries" empty="Nobody has made an entry yet.">
-      view cell(change, field) {
+      view cell(row, field) {
+        change = row.change
         match field {
-          "line_name" => <a href="/lines/{change.line}">{change.line_name}</a>
-          "reason" => <Story change={change}/>
-          "at" => "{locale.moment_date(change.at)}"
-          "difference" => <strong class={wording.direction(change.difference)}>
-            {money.signed(change.difference)}
+          "change.line_name" => <a href="/lines/{change.line}">{change.line_name}</a>
+          "change.reason" => <Story row={row}/>
+          "change.at" => "{locale.moment_date(change.at)}"
+          "change.difference" => <strong class={wording.direction(change.difference)}>
+            {row.difference}
           </strong>
-          else => "{@table.cell_text(change, field)}"
+          else => "{@table.cell_text(row, field)}"
         }
       }
     </DataTable>
   </div>
 }
 
-view Story(change: Change) {
+view Story(row: Row) {
   <div class="story">
-    <span>"“{change.reason}”"</span>
+    <span>"“{row.change.reason}”"</span>
     <small class="muted">
-      {what_happened(change)}
-      if change.corrected_by is not none { " This was corrected later." }
+      {row.story}
+      if row.change.corrected_by is not none { " This was corrected later." }
     </small>
   </div>
 }
