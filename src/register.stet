@@ -122,6 +122,14 @@ pub fn DraftLine.new(db: State, id: LineId, line: state.Line) -> DraftLine {
 pub data LineHistory { line: DraftLine, may_revise: Bool, newest_first: List<Change> }
 
 export query for_line(user: User, db: State, id: LineId) -> LineHistory {
+  // Every line has a history to read, under its own name and figure.
+  claim succeeds == (db.lines.row(id) is not none)
+  claim if succeeds and db.lines.row(id) is some(saved) {
+    result.line.name == saved.name
+      and result.line.figure
+        == Figure { line: id, amount: saved.amount, last_entry: saved.last_entry }
+  }
+
   // A line's history has each of its entries once, even one that was corrected, and no others.
   claim if succeeds {
     every change in result.newest_first { change.line == id and change.is_true_to(db) }
