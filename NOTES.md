@@ -4,6 +4,9 @@
 - **May the clerk revise a line?** The brief only names department heads. We let her, under her own name, since it's her register and a department may have no head.
 - **Is there revenue?** The brief speaks of one total, so every line is spending, and none is below $0.
 - **What happens next year?** A server holds one draft budget, and nothing in it can be erased. So next year's draft, or a real one after the sample town, needs a new data folder.
+- **Is the clerk trusted with names?** She can rename herself "Hal", revise a line and change back, and the council reads that Hal did it. The entry has her account, but no screen shows that. Each step could show its author's role, and changes of name could be listed for all to see.
+- **Should a new heading be a step?** A new name for the town or a department, or a new year, is shown to members with no author, date or reason. Making it an entry would add those.
+- **Should the server refuse to start if an old packet's lines don't add up?** Only a faulty release could save one, and it's then printed as it is. We don't check, since a packet can't be mended, and the whole register would stay shut.
 
 ## Rules that must always hold
 Who may see and do what:
@@ -16,7 +19,7 @@ Who may see and do what:
 The register:
 - A packet's total plus the steps since it equals today's total, to the cent.
 - No figure changes without an entry, and every entry has a reason.
-- An entry says who really made it, and when. The sample town's history is the one exception: it's made up, the page says so, and it can only go into an empty register.
+- An entry records who really made it, and when, and shows the name that the clerk had set for them. The sample town's history is the one exception: it's made up, the page says so, and it can only go into an empty register.
 - No entry is ever changed or removed. A mistake is fixed by a new entry, and the old one stays visible. A correction points to an earlier entry of the same line.
 - An entry changes one line and no other. A rename is an entry too, and moves no money.
 - A packet shows the draft as it stood when it was issued, and never changes. Two presses at once issue one packet.

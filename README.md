@@ -20,7 +20,7 @@ About the saved data, for every mutation, starting from an empty register:
 - **A packet holds the draft as it stood:** every line once, even a $0 one, with its own name, figure and department.
 - **A correction points to an earlier entry of the same line, and a rename moves no money.**
 - **Only the clerk or a department's head changes its lines.** Only the clerk issues packets, or changes the town, its departments or their heads. So a council member changes nothing in the budget.
-- **Each entry and packet has its author's account, their name and the time.** The sample's history is the exception, and can only go into an empty register. Names are whatever the clerk has set.
+- **Each entry and packet has its author's account, their name and the time.** The sample's history is the exception, and can only go into an empty register. Readers see only the name, which the clerk can set to anything, even someone else's.
 
 About each thing that someone saves:
 
@@ -51,7 +51,7 @@ About what the server sends:
 - That a revision is saved once through a lost reply, a crash or a failing disk, and that presses at once get the right answers from the whole server.
 - The order of the markups and of the packets, where later packets are marked on a staircase, and which new headings it lists.
 - The Budget screen's departments and subtotals. Only the picking of each department's lines is proved.
-- That two departments can't share a name, and all about invitations, roles and disabled accounts.
+- That two departments can't share a name, that names which look alike count as the same, and all about invitations, roles and disabled accounts.
 - That visitors see nothing, and only the clerk sees email addresses. No table is private, since everyone who is signed in may read the whole budget.
 
 That an entry's reason isn't blank, and that only the clerk changes someone's name, are checked on every call.
@@ -59,7 +59,7 @@ That an entry's reason isn't blank, and that only the clerk changes someone's na
 ## Finding your way
 
 - NOTES.md has the rules in a user's words, and the open questions.
-- src/ is the server. Start with state.stet for the data, ledger.stet for how it grows, rules.stet, balance.stet and history.stet for what always holds, and staircase.stet. access.stet says who may revise what, and races.stet has the proofs about two presses at once.
+- src/ is the server. Start with state.stet for the data, ledger.stet for how it grows, rules.stet, balance.stet and history.stet for what always holds, and staircase.stet. access.stet says who may revise what, headings.stet finds what has changed without an entry, and races.stet has the proofs about two presses at once.
 - site/ is the page, which starts in site/src/app.stet. share/ has the money and the colors, which both sides use.
 - The page uses Stet's look, dialogs, tabs, toasts, icons and data tables. The budget, a printed packet and the people are lists and not data tables, since they're read in one fixed order. A head's departments are checkboxes and not a MultiSelect, since a town has only a few. The staircase and the big numerals are drawn by hand, as Stet has no part for them.
 
