@@ -105,7 +105,8 @@ pub fn State.department_name(self, id: DepartmentId) -> Text {
 
 // Who is making this change, and when.
 pub fn State.signature(self, tx: saved_state.Tx) -> Signature {
-  Signature { user_id: tx.user_id, name: @names.get(tx.user_id) else "", at: tx.now }
+  name = @names.get(tx.user_id) else panic("every account has a name")
+  Signature { user_id: tx.user_id, name, at: tx.now }
 }
 
 // Today's total, from the lines themselves and not from the entries.

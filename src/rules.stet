@@ -75,10 +75,11 @@ pub State is saved_state.Stored {
       tx.keeps_rule("a packet holds the draft as it stands, line by line", are_true_copies)
     proved require kept_copies
 
-    // Every change leaves the register as balance.stet and history.stet say that it has to be.
+    // Every change keeps to what balance.stet, history.stet and authors.stet say.
     if not tx.skips_proof {
       proved require if before.is_balanced() { after.is_balanced() }
       proved require if before.is_one_history() { after.is_one_history() }
+      proved require is_sample_load(before, after) or after.shares_no_new_name(before)
     }
   }
 

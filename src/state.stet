@@ -1,6 +1,7 @@
 // What the server saves. Rows are held in memory, and each change is synced to a log on disk before
 // the reply is sent. ledger.stet writes entries and packets, and rules.stet has what every change
 // has to obey.
+part authors
 part balance
 part history
 part ledger

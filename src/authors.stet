@@ -1,0 +1,46 @@
+// Whose a name is. Readers see only the name on an entry or a packet, so it has to mean one person.
+// rules.stet proves that no change lets two accounts come to share one.
+part of state
+
+// The sample's history comes first in its register. Nobody really signed it, so it holds no name.
+fn State.made_up_entries(self) -> Int {
+  if @town?.is_sample == true { 42 } else { 0 }
+}
+
+fn State.made_up_packets(self) -> Int {
+  if @town?.is_sample == true { 4 } else { 0 }
+}
+
+// The account has this very name now, or has signed an entry or a packet with it.
+pub spec fn State.goes_by(self, user_id: Str, name: Str) -> Bool {
+  is_on_an_entry = any number: EntryNumber {
+    @entries.row(number) is some(entry)
+      and number > @made_up_entries()
+      and entry.signature.user_id == user_id
+      and entry.signature.name == name
+  }
+
+  is_on_a_packet = any number: PacketNumber {
+    @packets.row(number) is some(packet)
+      and number > @made_up_packets()
+      and packet.signature.user_id == user_id
+      and packet.signature.name == name
+  }
+
+  @names.contents().get(user_id) == name or is_on_an_entry or is_on_a_packet
+}
+
+pub spec fn State.means_one_person(self, name: Str) -> Bool {
+  every one: Text, other: Text {
+    if @goes_by(one, name) and @goes_by(other, name) { one == other }
+  }
+}
+
+// It goes name by name, so that one which was already shared excuses no other.
+pub spec fn State.shares_no_new_name(self, before: State) -> Bool {
+  every name: Text {
+    if before.means_one_person(name) { @means_one_person(name) }
+  }
+}
+
+pub proof fn a_new_register_shares_no_name(name: Str) { claim State {}.means_one_person(name) }
