@@ -44,3 +44,60 @@ pub spec fn State.shares_no_new_name(self, before: State) -> Bool {
 }
 
 pub proof fn a_new_register_shares_no_name(name: Str) { claim State {}.means_one_person(name) }
+
+// ## Which names an account may be given
+
+// No other account has a name that counts as this one, or has signed with such a name.
+pub fn State.is_name_free(self, user_id: Str, name: Str) -> Bool {
+  spec is_on_no_account = every id: Text {
+    if @names.row(id) is some(other) and id != user_id { spelling.key(other) != spelling.key(name) }
+  }
+
+  spec is_on_no_entry = every number: EntryNumber {
+    if @entries.row(number) is some(entry) and number > @made_up_entries() {
+      entry.signature.user_id == user_id or spelling.key(entry.signature.name) != spelling.key(name)
+    }
+  }
+
+  spec is_on_no_packet = every number: PacketNumber {
+    if @packets.row(number) is some(packet) and number > @made_up_packets() {
+      packet.signature.user_id == user_id
+        or spelling.key(packet.signature.name) != spelling.key(name)
+    }
+  }
+
+  claim result == (is_on_no_account and is_on_no_entry and is_on_no_packet)
+  claim every other: Text {
+    if result and @goes_by(other, name) { other == user_id }
+  }
+
+  key = spelling.key(name)
+  for row in @names.all() {
+    if row.key() != user_id and spelling.key(row.value()) == key { return false }
+  }
+
+  for row in @entries.all() {
+    signature = row.value().signature
+    if row.key() <= @made_up_entries() or signature.user_id == user_id { continue }
+    if spelling.key(signature.name) == key { return false }
+  }
+
+  for row in @packets.all() {
+    signature = row.value().signature
+    if row.key() <= @made_up_packets() or signature.user_id == user_id { continue }
+    if spelling.key(signature.name) == key { return false }
+  }
+
+  true
+}
+
+// For an account that the server names. If `usual` is taken, it adds 2, or else 3, and so on.
+pub fn State.first_free_name(self, user_id: Str, usual: Name) -> Name {
+  var name: Name = copy usual, number = 1
+  while not @is_name_free(user_id, name) {
+    number += 1
+    name = Name.of("{usual} {number}") else panic("the server's own names are short")
+  }
+
+  name
+}

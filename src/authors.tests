@@ -1,13 +1,16 @@
 // The name on an entry or a packet means one person.
 import calls { CallError, Edit }
+import tasks
+import test_tabs { css }
 import server/scenarios { TestClient, checkpoint, start, wait }
 import ./account { signed_in }
 import ./larkspur { Cast, library, revise, roads, salt }
 import ./lines
-import ./main { play_in_town }
+import ./main { play, play_in_town }
 import ./packets { issue_for }
-import ./people { id_of, invited, Profile }
+import ./people { id_of, invited, Person, Profile }
 import ./register
+import ./sample
 import ./town
 
 with scenarios
@@ -24,17 +27,17 @@ fn play_with_salt(scene: fn(Cast)) {
 }
 
 // `who` is the first part of their address, which stays the same.
-pub fn profile_of(clerk: TestClient, who: Str) -> Profile {
+fn profile_of(clerk: TestClient, who: Str) -> Profile {
   id = id_of(clerk, who)
   copy (clerk.send(Server.people.list()).first_where(it => it.id == id) else never).profile
 }
 
-pub fn set_name(clerk: TestClient, who: Str, name: Str) {
+fn set_name(clerk: TestClient, who: Str, name: Str) {
   was = profile_of(clerk, who)
   _ = clerk.send(Server.people.change(id_of(clerk, who), Edit.of(was, Profile { ..was, name })))
 }
 
-pub fn invite(clerk: TestClient, who: Str, name: Str) {
+fn invite(clerk: TestClient, who: Str, name: Str) {
   clerk.send(Server.people.invite("{who}@example.com", Profile { name, role: :clerk }))
 }
 
@@ -110,5 +113,85 @@ test "a packet holds its issuer's name, and a clerk who's added at startup gets 
 
     set_name(cast.clerk, "ida", "finance  clerk 3")
     expect add_clerk_at_startup("third") == "Finance clerk 4"
+  })
+}
+
+test "the clerk is advised beside the name field, and what she typed stays" with test_tabs {
+  play_with_salt(cast => {
+    office = cast.clerk.open_tab("/town")
+    is_inviting = each(true, false)
+    office.click(if is_inviting { "Invite someone" } else { "Edit Ida" })
+    if is_inviting { office.type("Email", "other@example.com") }
+    office.type("Name", "hal")
+    office.press_in("Name", "enter")
+    expect office.texts(css(".field-error")) == [advice]
+    expect office.attribute("Name", "aria-invalid") == "true" and office.value("Name") == "hal"
+
+    office.type("Name", "Hal B.")
+    office.press_in("Name", "enter")
+    expect office.count(css("dialog")) == 0 and office.is_visible("Edit Hal B.")
+  })
+}
+
+test "of three presses at once that ask for one name, exactly one gets it" {
+  play_with_salt(cast => {
+    (clerk, ida) = (copy cast.clerk, id_of(cast.clerk, "ida"))
+    was = profile_of(clerk, "ida")
+    simulate(only: [], () => {
+      replies = tasks.map_index(3, i => if i == 0 {
+        clerk.post_call(Server.people.change(ida, Edit.of(was, Profile { ..was, name: "Pat" })))
+      } else {
+        clerk.post_call(Server.people.invite("pat{i}@example.com", Profile {
+          name: "PAT",
+          role: :head,
+        }))
+      })
+
+      expect replies.count(reply => reply.status() == 200) == 1
+      expect replies.count(reply => reply.contains(advice)) == 2
+    })
+  })
+}
+
+// ## The sample town
+
+const walt = "Walt Brandvold"
+
+fn person_called(clerk: TestClient, name: Str) -> Person {
+  copy (clerk.send(Server.people.list()).first_where(it => it.profile.name == name) else never)
+}
+
+fn edit_person(clerk: TestClient, name: Str, profile: Profile) {
+  person = person_called(clerk, name)
+  _ = clerk.send(Server.people.change(person.id, Edit.of(person.profile, profile)))
+}
+
+test "the sample's history holds no name, but the first real entry or packet after it does" {
+  play(() => {
+    clerk = signed_in("clerk")
+    clerk.send(Server.sample.load())
+    edit_person(clerk, walt, Profile { name: walt, role: :head, departments: [1, 2] })
+    edit_person(clerk, walt, Profile { name: "Walter", role: :head })
+    edit_person(clerk, "Walter", Profile { name: walt, role: :head })
+
+    // The last entry is Sam's, and the packets are Marge's.
+    clerk.send(Server.people.withdraw(person_called(clerk, "Sam Whitefeather").id))
+    invite(clerk, "sam", "Sam Whitefeather")
+    invite(clerk, "marge", "Marge Tuttle")
+
+    if each(true, false) { revise(clerk, 1, 5) } else { _ = issue_for(clerk, 2) }
+    set_name(clerk, "clerk", "Grace")
+    expect invite(clerk, "second", "Finance clerk") fails e and is_taken(e)
+  })
+}
+
+test "the sample loads even if someone has one of its names, and they aren't given a namesake" {
+  play(() => {
+    clerk = signed_in("clerk")
+    set_name(clerk, "clerk", walt)
+    clerk.send(Server.sample.load())
+    expect person_called(clerk, "Walt Brandvold 2").email == "walt@wrenfield.example"
+    names = clerk.send(Server.people.list()).map(it => copy it.profile.name)
+    expect names.size == 10 and Set.of(names).size == 10
   })
 }

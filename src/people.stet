@@ -21,7 +21,9 @@ pub fn add_first_clerk() {
     "ADMIN_PASSWORD",
     database,
     Role.clerk.rank(),
-    (draft, clerk) => { draft.state.names.insert(clerk.id, "Finance clerk") },
+    (draft, clerk) => {
+      draft.state.names.insert(clerk.id, draft.state.first_free_name(clerk.id, "Finance clerk"))
+    },
   )
 }
 
@@ -133,12 +135,24 @@ fn save_profile(
     members.set_role(edit tx, member.id, profile.role.rank(), members.as_staff(clerk), database)
   }
 
+  check_name(db, member.id, profile.name)
   db.names.put(member.id, profile.name)
   if profile.role is :head {
     for id in profile.departments { _ = town.saved_department(db, id) }
     db.heads.put(member.id, db.departments.all().keys().filter(id => profile.departments.has(id)))
   } else {
     db.heads.remove(member.id)
+  }
+}
+
+// Anyone may keep the name that they have, since an earlier release let two accounts share one.
+fn check_name(db: State, user_id: Str, name: Str) {
+  if db.names.get(user_id) == name { return }
+  if not db.is_name_free(user_id, name) {
+    fail calls.invalid(
+      "That name is taken. Add an initial to tell the two people apart.",
+      field: "name",
+    )
   }
 }
 

@@ -220,23 +220,25 @@ type Who = ann | hal
 type Press = invite(Job) | resend | withdraw | change(Job) | disable | enable
 type Job = councillor | roads_head | library_head | second_clerk
 
-fn profile_for(job: Job) -> Profile {
+fn profile_for(person: Person, job: Job) -> Profile {
+  name = "{job.name} at {person.email}"  // so that it isn't refused as the other person's
   match job {
-    :councillor => Profile { name: job.name, role: :council }
-    :roads_head => Profile { name: job.name, role: :head, departments: [1] }
-    :library_head => Profile { name: job.name, role: :head, departments: [2] }
-    :second_clerk => Profile { name: job.name, role: :clerk }
+    :councillor => Profile { name, role: :council }
+    :roads_head => Profile { name, role: :head, departments: [1] }
+    :library_head => Profile { name, role: :head, departments: [2] }
+    :second_clerk => Profile { name, role: :clerk }
   }
 }
 
 // Returns false if it's refused.
 fn try_press(clerk: TestClient, person: Person, press: Press) -> Bool {
   reply = match press {
-    :invite(job) => clerk.post_call(Server.people.invite(person.email, profile_for(job)))
+    :invite(job) => clerk.post_call(Server.people.invite(person.email, profile_for(person, job)))
     :resend => clerk.post_call(Server.people.invite_again(person.id))
     :withdraw => clerk.post_call(Server.people.withdraw(person.id))
-    :change(job) =>
-      clerk.post_call(Server.people.change(person.id, Edit.of(person.profile, profile_for(job))))
+    :change(job) => clerk.post_call(
+      Server.people.change(person.id, Edit.of(person.profile, profile_for(person, job)))
+    )
     :disable => clerk.post_call(Server.people.set_disabled(person.id, true))
     :enable => clerk.post_call(Server.people.set_disabled(person.id, false))
   }
@@ -268,7 +270,7 @@ test "a profile changes only by an edit or a disabling, and only working heads h
       at = expected.find_where(it => it.email == email_of(who.name)) else never
       if try_press(clerk, expected[at], press) {
         match press {
-          :change(job) => expected[at].profile = profile_for(job)
+          :change(job) => expected[at].profile = profile_for(expected[at], job)
           :disable => expected[at].profile.departments = []
           :withdraw => _ = expected.remove(at)
           :invite(_) | :resend | :enable => {}

@@ -59,7 +59,7 @@ fn add_person(clerk: Staff, edit db: State, edit tx: Tx, name: Name, role: Role)
   email = "{name.cut(' ').0.lower_ascii()}@wrenfield.example"
   member = members.add_account(edit tx, email, members.no_password(), database)
   members.set_role(edit tx, member.id, role.rank(), members.as_staff(clerk), database)
-  db.names.put(member.id, name)
+  db.names.put(member.id, db.first_free_name(member.id, name))
   copy member.id
 }
 

@@ -14,6 +14,7 @@ import server/store
 import ../share/colors { Color }
 import ../share/money { Amount, Usd }
 import ./roles { Role }
+import ./spelling
 
 // A form shows the message that follows each `where`.
 pub type Name = Text
