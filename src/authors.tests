@@ -4,7 +4,7 @@ import tasks
 import test_tabs { css }
 import server/scenarios { TestClient, checkpoint, start, wait }
 import ./account { signed_in }
-import ./larkspur { Cast, library, revise, roads, salt }
+import ./larkspur { Cast, library, profile_of, revise, roads, salt, set_name }
 import ./lines
 import ./main { play, play_in_town }
 import ./packets { issue_for }
@@ -24,17 +24,6 @@ fn play_with_salt(scene: fn(Cast)) {
     _ = hal.send(Server.lines.add(roads, "Salt", 10_000, "As last year"))
     scene(Cast { clerk, hal, ida, cora: invited("Cora").0 })
   })
-}
-
-// `who` is the first part of their address, which stays the same.
-fn profile_of(clerk: TestClient, who: Str) -> Profile {
-  id = id_of(clerk, who)
-  copy (clerk.send(Server.people.list()).first_where(it => it.id == id) else never).profile
-}
-
-fn set_name(clerk: TestClient, who: Str, name: Str) {
-  was = profile_of(clerk, who)
-  _ = clerk.send(Server.people.change(id_of(clerk, who), Edit.of(was, Profile { ..was, name })))
 }
 
 fn invite(clerk: TestClient, who: Str, name: Str) {

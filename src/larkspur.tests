@@ -6,7 +6,7 @@ import ./account { signed_in }
 import ./budget
 import ./lines { Figure }
 import ./main { play_in_town }
-import ./people { invited }
+import ./people { id_of, invited, Profile }
 import ./state { DepartmentId, LineId }
 import ./town
 
@@ -50,4 +50,15 @@ pub fn rename(author: TestClient, id: LineId, name: Str) {
 
 pub fn rename_department(clerk: TestClient, id: DepartmentId, was: Str, name: Str) {
   _ = clerk.send(Server.town.rename_department(id, Edit.of(was, name)))
+}
+
+// `who` is the first part of their address, which stays the same.
+pub fn profile_of(clerk: TestClient, who: Str) -> Profile {
+  id = id_of(clerk, who)
+  copy (clerk.send(Server.people.list()).first_where(it => it.id == id) else never).profile
+}
+
+pub fn set_name(clerk: TestClient, who: Str, name: Str) {
+  was = profile_of(clerk, who)
+  _ = clerk.send(Server.people.change(id_of(clerk, who), Edit.of(was, Profile { ..was, name })))
 }

@@ -1,8 +1,13 @@
 // The page never says that a change wasn't saved when it was.
+import calls { Edit }
 import test_server
 import test_tabs { BrowserTab, css }
 import server/scenarios { wait }
-import ./larkspur { figure_of, play_in_larkspur, revise, salt }
+import ../share/money { Amount, Usd }
+import ./larkspur {
+  Cast, figure_of, play_in_larkspur, profile_of, rename_department, revise, roads, salt, set_name,
+}
+import ./town { Details }
 
 with scenarios, test_tabs
 
@@ -38,5 +43,108 @@ test "Hal isn't told that his revision wasn't saved, when only its replies were 
     expect tab.texts(css(".newer strong")) == ["$11,000"]
     expect figure_of(cast.cora, salt).amount == 11_000
     expect tab.texts(css(".history .difference")) == ["+$2,000", "−$1,000", "+$10,000"]
+  })
+}
+
+// ## Every form that saves, whatever happens after its replies are lost
+
+table Form   | screen: Str | opener: Str           | button: Str           | field: Str {
+  revision   | "/lines/1"  | "Revise"              | "Save"                | "Why?"
+  correction | "/lines/1"  | "Correct entry 1"     | "Save"                | "What was wrong?"
+  line_name  | "/lines/1"  | "Rename"              | "Save"                | "New name"
+  new_line   | "/budget"   | "Add a line to Roads" | "Add the line"        | "What's it for?"
+  packet     | "/packets"  | ""                    | "Issue the packet"    | "A note for the cover, if you like"
+  town_name  | "/town"     | "Change name or year" | "Save"                | "Town's name"
+  department | "/town"     | ""                    | "Save"                | "Department's name"
+  profile    | "/town"     | ""                    | "Save"                | "Name"
+  invitation | "/town"     | "Invite someone"      | "Send the invitation" | "Name"
+}
+
+// Opens the form and fills it in, with `text` in its `field`.
+fn Form.fill_in(self, tab: BrowserTab, cast: Cast, text: Str) {
+  match self {
+    :packet => {}
+    :department => tab.click("Rename {roads_name(cast)}")
+    :profile => tab.click("Edit {profile_of(cast.clerk, "ida").name}")
+    else => tab.click(@opener)
+  }
+
+  match self {
+    :revision | :correction => tab.type("New figure, in dollars", "9000")
+    :new_line => tab.type("Amount, in dollars", "9000")
+    :packet => tab.type("Date of the meeting", "2027-03-09")
+    :invitation => tab.type("Email", "ann@example.com")
+    else => {}
+  }
+
+  if self is :line_name | :new_line { tab.type("Why?", "It's needed") }
+  tab.type(@field, text)
+}
+
+// It waits until the page has had an answer, or has given up on one.
+fn Form.press(self, tab: BrowserTab) {
+  tab.click(@button)
+  if self is :packet { tab.click("Issue it") }
+  wait(1m)
+}
+
+// Changes what the form is about, from another device. The second turn puts a name back as it
+// began.
+fn Form.meddle(self, cast: Cast, turn: Int) {
+  first_name = match self {
+    :town_name => "Larkspur"
+    :department => "Roads"
+    else => "Ida"
+  }
+
+  name = if turn == 1 { Text(first_name) } else { "Theirs {turn}" }
+  match self {
+    :town_name => {
+      was = copy (cast.clerk.send(Server.town.about()) else never).details
+      _ = cast.clerk.send(Server.town.change(Edit.of(was, Details { ..was, name })))
+    }
+    :department => rename_department(cast.clerk, roads, roads_name(cast), name)
+    :profile => set_name(cast.clerk, "ida", name)
+    else => revise(cast.hal, salt, Amount.of(Usd.units(turn + 1)) else never)
+  }
+
+  wait(5s)
+}
+
+fn roads_name(cast: Cast) -> Text { copy cast.cora.send(Server.town.departments())[0].name }
+
+type Happening = nothing | retyped | reopened | reloaded
+data Round { first: Happening, is_meddled_with: Bool, is_connected: Bool }
+
+test "once a press has been saved unheard, no later one says that it wasn't" (rounds: [Round; 3]) {
+  set_time_limit(5m)
+  form = each(Form.all)
+  play_in_larkspur(cast => {
+    tab = cast.clerk.open_tab(form.screen)
+    form.fill_in(tab, cast, "Mine")
+    tab.set_network(:lost_reply(test_server.every_time))
+    form.press(tab)
+    expect messages(tab).contains("may or may not have been saved")
+
+    for turn, round in rounds {
+      match round.first {
+        :nothing => {}
+        :retyped => tab.type(form.field, "Mine {turn}")
+        :reopened | :reloaded => {
+          if round.first is :reloaded { tab.reload() }
+          if tab.is_visible("Cancel") { tab.click("Cancel") }
+          form.fill_in(tab, cast, "Mine")
+        }
+      }
+
+      if round.is_meddled_with { form.meddle(cast, turn) }
+      tab.set_network(
+        if round.is_connected { :ok } else { :lost_reply(test_server.every_time) },
+        optional: true,
+      )
+      form.press(tab)
+      expect not says_not_saved(tab)
+      if not tab.is_visible(form.button) { return }  // They've seen a save go through.
+    }
   })
 }
