@@ -13,12 +13,14 @@ with scenarios, test_tabs
 
 // All that the page says of a save.
 fn messages(tab: BrowserTab) -> Text {
-  tab.texts(css(".form-error, .field-error, #notices")).join(" ")
+  tab.texts(css(".form-error, .field-error, #notices, [data-kind=warning]")).join(" ")
 }
 
 fn says_not_saved(tab: BrowserTab) -> Bool {
   said = messages(tab).lower_ascii()
-  ["n't been saved", "n't saved", "not saved", "nothing", "no packet"].any(it => said.contains(it))
+  ["n't been saved", "n't saved", "not saved", "nothing", "no packet", "didn't go"].any(
+    it => said.contains(it)
+  )
 }
 
 test "Hal isn't told that his revision wasn't saved, when only its replies were lost" {
@@ -88,6 +90,14 @@ fn Form.press(self, tab: BrowserTab) {
   wait(1m)
 }
 
+// Someone else's change gets to the server while this press is on its way.
+fn Form.press_and_be_overtaken(self, tab: BrowserTab, cast: Cast, turn: Int) {
+  tab.set_network(:late_request(1s))
+  tab.click(@button)
+  if self is :packet { tab.click("Issue it") }
+  @meddle(cast, turn)
+}
+
 // Changes what the form is about, from another device. The second turn puts a name back as it
 // began.
 fn Form.meddle(self, cast: Cast, turn: Int) {
@@ -116,9 +126,23 @@ fn roads_name(cast: Cast) -> Text { copy cast.cora.send(Server.town.departments(
 type Happening = nothing | retyped | reopened | reloaded
 data Round { first: Happening, is_meddled_with: Bool, is_connected: Bool }
 
-test "once a press has been saved unheard, no later one says that it wasn't" (rounds: [Round; 3]) {
+test "once a press has been saved unheard, no later one says that it wasn't" (
+  form: Form,
+  rounds: [Round; 3],
+) {
   set_time_limit(5m)
-  form = each(Form.all)
+  play_rounds(form, rounds)
+}
+
+test "that holds for each form, through a clash and through reloads" {
+  set_time_limit(2m)
+  clash = Round { first: :nothing, is_meddled_with: true, is_connected: true }
+  reload = Round { first: :reloaded, is_meddled_with: false, is_connected: false }
+  reloads = [reload, Round { ..reload, first: :reopened }, Round { ..reload, is_connected: true }]
+  play_rounds(each(Form.all), each([clash, clash, clash], reloads))
+}
+
+fn play_rounds(form: Form, rounds: [Round]) {
   play_in_larkspur(cast => {
     tab = cast.clerk.open_tab(form.screen)
     form.fill_in(tab, cast, "Mine")
@@ -145,6 +169,75 @@ test "once a press has been saved unheard, no later one says that it wasn't" (ro
       form.press(tab)
       expect not says_not_saved(tab)
       if not tab.is_visible(form.button) { return }  // They've seen a save go through.
+    }
+  })
+}
+
+test "nor does a press that's overtaken, once the earlier try has been pointed out" {
+  form = each(Form.revision, :packet, :town_name, :department, :profile)
+  play_in_larkspur(cast => {
+    tab = cast.clerk.open_tab(form.screen)
+    form.fill_in(tab, cast, "Mine")
+    tab.set_network(:lost_reply(test_server.every_time))
+    form.press(tab)
+    tab.set_network(:ok)
+    form.press(tab)
+    if form is :town_name | :department | :profile { form.press(tab) }  // The first starts afresh.
+    expect messages(tab).contains("Your earlier try was saved")
+
+    tab.type(form.field, "Mine again")
+    form.press_and_be_overtaken(tab, cast, 0)
+    expect not says_not_saved(tab) and messages(tab).contains("earlier try may have been saved")
+  })
+}
+
+test "nor does a reload, after the same change was tried again in vain" {
+  play_in_larkspur(cast => {
+    (form, tab) = (Form.revision, cast.hal.open_tab("/lines/{salt}"))
+    tab.set_network(:lost_reply(test_server.every_time))
+    for _ in 0..2 {
+      form.fill_in(tab, cast, "Mine")
+      form.press(tab)
+      tab.click("Cancel")
+    }
+
+    if each(true, false) { tab.click("What changed") }
+    tab.reload()
+    tab.set_network(:ok)
+    wait(1m)
+    expect not says_not_saved(tab) and messages(tab).contains("earlier try may have been saved")
+  })
+}
+
+test "if it's the press itself that was lost, what was typed is saved by the next" {
+  form = each(Form.all)
+  play_in_larkspur(cast => {
+    tab = cast.clerk.open_tab(form.screen)
+    form.fill_in(tab, cast, "Mine")
+    tab.set_network(:lost_request(test_server.every_time))
+    form.press(tab)
+    tab.set_network(:ok)
+    form.press(tab)
+    expect not tab.is_visible(form.button) and tab.has_text(css("body"), "Mine")
+  })
+}
+
+test "a clash on a good connection is still said not to be saved, even after a save or a refusal" {
+  form = each(Form.revision, :correction, :line_name, :packet, :town_name, :department, :profile)
+  play_in_larkspur(cast => {
+    tab = cast.clerk.open_tab(form.screen)
+    form.fill_in(tab, cast, "Earlier")
+    form.press(tab)
+    tab.visit(form.screen)
+    form.fill_in(tab, cast, "Mine")
+
+    // The first press is overtaken on its way. Before each other, the page hears of a change.
+    form.press_and_be_overtaken(tab, cast, 0)
+    expect says_not_saved(tab)
+    for turn in 2..4 {
+      form.meddle(cast, turn)
+      form.press(tab)
+      expect says_not_saved(tab) and tab.value(form.field) == "Mine"
     }
   })
 }

@@ -9,10 +9,15 @@ import ../../src/register { Change, DraftLine }
 import ../../src/state { Name, Reason }
 import ./entry_fields { AmountField, ReasonField, typed_amount }
 import ./layout { Field, FormButtons }
+import ./unanswered
 
 pub view AddLineDialog(department: DraftDepartment, on.close) {
   fn save(name: Name, amount: Text, reason: Reason) {
-    _ = await Server.lines.add(department.id, name, typed_amount(amount), reason)
+    figure = typed_amount(amount)
+    _ = await unanswered.save(
+      "new line",
+      () => await Server.lines.add(department.id, name, figure, reason),
+    )
     toasts.show("Added {name} to {department.name}.", kind: :success)
     await on.close()
   }
@@ -35,10 +40,10 @@ pub view ReviseDialog(line: DraftLine, mistake: Change? = none, on.close) {
 
   fn save(amount: Text, reason: Reason) {
     figure = typed_amount(amount)
-    await Server.lines.revise(@decision.seen, figure, reason, mistake?.number) catch error {
-      fail asking_again(error)
-    }
-
+    await save_line(
+      line,
+      () => await Server.lines.revise(@decision.seen, figure, reason, mistake?.number),
+    )
     toasts.show("Saved. {line.name} is now {money.short(figure)}.", kind: :success)
     await on.close()
   }
@@ -64,7 +69,7 @@ pub view RenameDialog(line: DraftLine, on.close) {
   live decision = calls.deciding_on(line.figure)
 
   fn save(name: Name, reason: Reason) {
-    await Server.lines.rename(@decision.seen, name, reason) catch error { fail asking_again(error) }
+    await save_line(line, () => await Server.lines.rename(@decision.seen, name, reason))
     await on.close()
   }
 
@@ -98,7 +103,9 @@ view CurrentFigure(line: DraftLine) {
 }
 
 // The first press after someone else's entry saves nothing, and what was typed stays.
-fn asking_again(error: calls.CallError) -> calls.CallError {
-  if error.code != "changed_elsewhere" { return error }
-  calls.invalid("Yours hasn't been saved. Do you still want it? If so, press Save again.")
+fn save_line(line: DraftLine, call: fn() fails calls.CallError) {
+  await unanswered.save("line {line.id}", () => await call()) catch error {
+    if error.code != "changed_elsewhere" { fail error }
+    fail calls.invalid("Yours hasn't been saved. Do you still want it? If so, press Save again.")
+  }
 }

@@ -10,6 +10,7 @@ import ../../src/account
 import ../../src/packets { Cover, Shelf }
 import ../../src/state { Note }
 import ./layout { Field, Shell }
+import ./unanswered
 import ./wording
 
 view PacketsScreen() at "/packets" in Shell {
@@ -51,7 +52,10 @@ view IssueForm(shelf: Shelf) {
   fn issue(meeting: time.Date, note: Note) {
     detail = "It will show {money.exact(shelf.standing.total)}, for the {wording.meeting(meeting)}. It can't be changed afterward."
     if await dialog.confirm("Issue the {@next.1} packet?", detail, accept: "Issue it") {
-      number = await Server.packets.issue(@decision.seen, meeting, note)
+      number = await unanswered.save(
+        "packet",
+        () => await Server.packets.issue(@decision.seen, meeting, note),
+      )
       router.push("/packets/{number}")
     }
   }

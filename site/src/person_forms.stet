@@ -1,4 +1,5 @@
 // The dialogs in which the clerk invites someone, or changes their name, role or departments.
+import calls { Edit }
 import editing { Draft }
 import widgets/dialog
 import widgets/toasts
@@ -6,6 +7,7 @@ import ../../src/people { Person, Profile }
 import ../../src/roles { Role }
 import ../../src/town { Department }
 import ./layout { Field, FormButtons }
+import ./unanswered
 
 pub table role_title(role: Role) -> Str {
   :council => "Council member"
@@ -22,12 +24,16 @@ table role_hint(role: Role) -> Str {
 pub view InviteDialog(departments: List<Department>, on.close) {
   var draft = Draft<Profile>.blank().preset((edit new) => new.role.set(:council))
 
+  fn invite(email: Text, profile: Profile) {
+    await unanswered.save("invitation", () => await Server.people.invite(email, profile))
+  }
+
   <dialog.AlertDialog aria-label="Invite someone" on.close={on.close()}>
     <form
       edits={edit @draft}
       key={1}
       on.submit={
-        await Server.people.invite(form)
+        await invite(form)
         toasts.show("They've been sent a link to choose a password.", kind: :success)
         await on.close()
       }
@@ -42,13 +48,23 @@ pub view InviteDialog(departments: List<Department>, on.close) {
 
 pub view ProfileDialog(person: Person, departments: List<Department>, on.close) {
   var draft = Draft.of(person.profile)
+  live tries = unanswered.editing("person {person.id}", person.profile)
+
+  fn save(profile: Edit<Profile>) {
+    await @tries.send(() => await Server.people.change(person.id, profile))
+  }
 
   <dialog.AlertDialog aria-label="Edit {person.profile.name}" on.close={on.close()}>
     <form
       edits={edit @draft}
       key={person.id}
       on.submit={
-        await Server.people.change(person.id, form)
+        if @tries.must_start_afresh() {
+          form.reset()
+          fail unanswered.warning()
+        }
+
+        await save(form)
         await on.close()
       }
     >

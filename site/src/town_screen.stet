@@ -1,18 +1,25 @@
 // Where the clerk looks after the town, its departments and its people. For anyone else the list of
 // people is refused, and they get the error page.
+import calls { Edit }
 import editing { Draft }
 import locale
 import widgets/dialog
 import ../../src/people
+import ../../src/state { Name }
 import ../../src/town { Department, Details }
 import ./layout { Field, FormButtons, Shell }
 import ./people_list { PeopleList }
+import ./unanswered
 
 view TownScreen() at "/town" in Shell {
   live everyone = await Server.people.list()
   live departments = await Server.town.departments()
   live about = await Server.town.about()
   var is_editing = false
+
+  fn add_department(name: Name) {
+    _ = await unanswered.save("new department", () => await Server.town.add_department(name))
+  }
 
   <title>"Your town"</title>
   <header>
@@ -36,7 +43,7 @@ view TownScreen() at "/town" in Shell {
     <form
       class="row"
       on.submit={
-        _ = await Server.town.add_department(form)
+        await add_department(form)
         form.reset()
       }
     >
@@ -51,13 +58,21 @@ view TownScreen() at "/town" in Shell {
 
 view DetailsDialog(details: Details, on.close) {
   var draft = Draft.of(details)
+  live tries = unanswered.editing("town", details)
+
+  fn save(change: Edit<Details>) { await @tries.send(() => await Server.town.change(change)) }
 
   <dialog.AlertDialog aria-label="Name and year" on.close={on.close()}>
     <form
       edits={edit @draft}
       key={1}
       on.submit={
-        await Server.town.change(form)
+        if @tries.must_start_afresh() {
+          form.reset()
+          fail unanswered.warning()
+        }
+
+        await save(form)
         await on.close()
       }
     >
@@ -96,13 +111,23 @@ view DepartmentRow(department: Department) {
 
 view RenameForm(department: Department, on.close) {
   var draft = Draft.of(department.name)
+  live tries = unanswered.editing("department {department.id}", department.name)
+
+  fn save(name: Edit<Name>) {
+    await @tries.send(() => await Server.town.rename_department(department.id, name))
+  }
 
   <form
     class="row"
     edits={edit @draft}
     key={department.id}
     on.submit={
-      await Server.town.rename_department(department.id, form)
+      if @tries.must_start_afresh() {
+        form.reset()
+        fail unanswered.warning()
+      }
+
+      await save(form)
       await on.close()
     }
   >

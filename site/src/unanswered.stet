@@ -1,0 +1,66 @@
+// Saves whose answers never came. The next press is often stopped as a clash, even with its own
+// earlier try, and the usual words for that would say that nothing was saved.
+import calls { CallError }
+import json { Json }
+import notices
+import storage
+import widgets/toasts
+
+// What each of those saves was about, such as "line 3". It outlasts a closed form and a reload.
+data Doubts { subjects: List<Text> = [] }
+Doubts is Json
+
+live doubts = storage.slot("unanswered", Doubts {}, area: :session, shows_notice: false)
+
+fn is_in_doubt(subject: Text) -> Bool { @doubts.value.subjects.has(subject) }
+
+pub fn warning() -> CallError {
+  calls.invalid("Your earlier try may have been saved. Please check, and try again if you need to.")
+}
+
+// Makes a save. Its subject is in doubt until it's refused, or it or a later one goes through.
+pub fn save<T: Owned>(subject: Text, call: fn() -> T fails CallError) -> T fails CallError {
+  @doubts.change(it => it.subjects.push(copy subject))
+  result = await call() catch error {
+    if error.kind is :uncertain | :failed { fail error }
+    @doubts.change(it => if it.subjects.find(subject) is some(at) { _ = it.subjects.remove(at) })
+    says_not_saved = error.code == "changed_elsewhere" or error.kind is :unreachable
+    fail if says_not_saved and is_in_doubt(subject) { warning() } else { error }
+  }
+
+  @doubts.change(it => it.subjects.retain(other => other != subject))
+  result
+}
+
+// After a reload, Stet reports on the last press alone, which may have repeated one that was saved.
+task reword_report {
+  restart on notices.all
+
+  subjects = @doubts.value.subjects
+  last = subjects.last() else return
+  report =
+    notices.all.first_where(it => it.text.contains("wasn't saved before you left")) else return
+  if subjects.count(it => it == last) > 1 {
+    report.choose(:dismiss)
+    toasts.show(warning().message, kind: :warning, duration: 0s)
+  }
+}
+
+// For a form that edits a draft of `saved`. If that has changed, Stet stops the next press in its
+// own words, which no `catch` sees. So while in doubt, the form starts afresh with the warning.
+pub helper editing<T: Owned + Copy + Equal>(subject: Text, saved: T) {
+  var last_shown = copy saved
+  var has_changed = false
+
+  task watch {
+    restart on saved
+
+    if saved != @last_shown and is_in_doubt(subject) { @has_changed = true }
+    @last_shown = copy saved
+  }
+
+  // It's true once for each such change.
+  pub fn must_start_afresh() -> Bool { replace(edit @has_changed, false) and is_in_doubt(subject) }
+
+  pub fn send(call: fn() fails CallError) { await save(subject, () => await call()) }
+}
