@@ -54,6 +54,15 @@ pub State is saved_state.Stored {
       tx.keeps_rule("an entry says who made it, and when", are_entries_signed(before, after, tx))
     proved require kept_signatures
 
+    // These aren't in `Reason` and `Name`, since what an earlier release saved still has to open.
+    has_reasons = entries.all_new_values(before.entries, it => it.reason, spelling.is_legible)
+    tx.guard_rule("a new entry has a reason that can be read", has_reasons)
+    if not tx.skips_proof {
+      proved require has_reasons or is_sample_load(before, after)
+    }
+
+    tx.guard_rule("a new name can be read", are_new_names_legible(before, after))
+
     packets_are_fixed = packets.all_old_rows(before.packets, _ => false)
     kept_packets = tx.keeps_rule("an issued packet never changes", packets_are_fixed)
     proved require kept_packets
@@ -180,6 +189,18 @@ fn are_entries_signed(before: State, after: State, tx: saved_state.Tx) -> Bool {
     entry => entry.signature,
     signature => is_sample_load(before, after) or is_genuine(signature, before, tx),
   )
+}
+
+fn are_new_names_legible(before: State, after: State) -> Bool {
+  is_town_legible = match after.town {
+    some(town) => town.name == before.town?.name or spelling.is_legible(town.name)
+    none => true
+  }
+
+  is_town_legible
+    and after.names.all_new_values(before.names, name => name, spelling.is_legible)
+    and after.departments.all_new_values(before.departments, it => it.name, spelling.is_legible)
+    and after.lines.all_new_values(before.lines, it => it.name, spelling.is_legible)
 }
 
 fn are_packets_in_order(before: State, after: State, tx: saved_state.Tx) -> Bool {

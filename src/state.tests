@@ -104,6 +104,24 @@ test "an entry can't be signed as someone else, or backdated" {
     == "an entry says who made it, and when"
 }
 
+test "nobody saves a reason or a name that can't be read" {
+  unseen = "\u{200e}"
+  expect broken_rule(
+    "hal",
+    :head,
+    db => db.record(Revision { ..salt_at(120), reason: unseen }, signed_by("hal")),
+  ) == "a new entry has a reason that can be read"
+
+  rule = "a new name can be read"
+  renaming = Revision { ..salt_at(100), name: unseen, kind: :renamed("Salt") }
+  expect broken_rule("hal", :head, db => db.record(renaming, signed_by("hal"))) == rule
+  expect broken_rule("clerk", :clerk, db => db.names.put("hal", unseen)) == rule
+  expect broken_rule("clerk", :clerk, db => db.departments.put(roads, Department { name: unseen }))
+    == rule
+  expect broken_rule("clerk", :clerk, db => { db.town = Town { name: unseen, budget_year: 2028 } })
+    == rule
+}
+
 test "a figure can't change without an entry" {
   quietly_raised = Line { department: roads, name: "Salt", amount: 100.01, last_entry: 1 }
   expect broken_rule("clerk", :clerk, db => db.lines.put(1, quietly_raised))
