@@ -1,9 +1,15 @@
 // A new reason or name has something in it to read.
-import calls { CallError }
-import test_tabs { css }
+import calls { CallError, Edit, Seen }
+import test_tabs { BrowserTab, css }
 import server/scenarios
-import ./larkspur { figure_of, play_in_larkspur, revise, roads, salt }
+import ./account { signed_in }
+import ./larkspur {
+  figure_of, play_in_larkspur, rename, rename_department, revise, roads, salt, set_name,
+}
 import ./lines
+import ./main { play }
+import ./people { Profile }
+import ./town { Details }
 
 with scenarios
 
@@ -39,4 +45,51 @@ test "Hal is told beside the field what his reason needs" with test_tabs {
     expect tab.attribute("Why?", "aria-invalid") == "true"
     expect figure_of(cast.cora, salt).amount == 10_000
   })
+}
+
+test "every other place that takes a name or a reason asks the same" {
+  unseen = each("\u{200e}", "\u{a0}\u{3164}", "?!")
+  play_in_larkspur(cast => {
+    (clerk, seen) = (copy cast.clerk, Seen.of(figure_of(cast.clerk, salt)))
+    expect clerk.send(Server.lines.add(roads, "Sand", 1, unseen)) fails e and needs_reason(e)
+    expect clerk.send(Server.lines.revise(seen, 1, unseen, some(1))) fails e and needs_reason(e)
+    expect clerk.send(Server.lines.rename(seen, "Sand", unseen)) fails e and needs_reason(e)
+
+    expect rename(clerk, salt, unseen) fails e and needs_name(e)
+    expect clerk.send(Server.town.add_department(unseen)) fails e and needs_name(e)
+    expect rename_department(clerk, roads, "Roads", unseen) fails e and needs_name(e)
+    expect set_name(clerk, "hal", unseen) fails e and needs_name(e)
+    ann = Profile { name: unseen, role: :council }
+    expect clerk.send(Server.people.invite("ann@example.com", ann)) fails e and needs_name(e)
+    was = Details { name: "Larkspur", budget_year: 2028 }
+    expect clerk.send(Server.town.change(Edit.of(was, Details { ..was, name: unseen }))) fails e
+      and needs_name(e)
+  })
+}
+
+test "the clerk is told in each form what a name needs" with test_tabs {
+  play(() => {
+    office = signed_in("clerk").open_tab("/")
+    office.type("Budget year", "2028")
+    try_names(office, "Town's name", "Larkspur")
+    office.click("Town")
+    try_names(office, "New department", "Roads")
+    office.click("Rename Roads")
+
+    // It's the only field.
+    try_names(office, "Department's name", "Streets", shown_as: ".form-error")
+    office.click("Change name or year")
+    try_names(office, "Town's name", "Larkspur Falls")
+    office.click("Edit Finance clerk")
+    try_names(office, "Name", "Grace")
+  })
+}
+
+fn try_names(tab: BrowserTab, field: Str, good_name: Str, shown_as: Str = ".field-error") {
+  tab.type(field, "\u{200e}")
+  tab.press_in(field, "enter")
+  expect tab.texts(css(shown_as)) == [name_advice]
+  tab.type(field, good_name)
+  tab.press_in(field, "enter")
+  expect tab.count(css(shown_as)) == 0 and tab.has_text(css("body"), good_name)
 }

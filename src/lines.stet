@@ -3,6 +3,7 @@ import calls { Seen }
 import server/backend { Tx }
 import ../share/money { Amount }
 import ./access
+import ./legible
 import ./spelling
 import ./state { DepartmentId, EntryKind, EntryNumber, Line, LineId, Name, Reason, Revision, State }
 
@@ -22,9 +23,13 @@ export mutation add(
   amount: Amount,
   reason: Reason,
 ) -> LineId {
-  // It's accepted just when it's the caller's department, and no line there has that name.
+  // It's accepted just when it's the caller's department, no line there has that name, and the name
+  // and the reason can be read.
   claim succeeds
-    == (may_change(old db, old tx, department) and is_name_free(old db, department, none, name))
+    == (may_change(old db, old tx, department)
+      and is_name_free(old db, department, none, name)
+      and spelling.is_legible(name)
+      and spelling.is_legible(reason))
 
   // It makes a line that wasn't there, by one entry that takes it from $0 to the amount.
   claim if succeeds {
@@ -36,6 +41,8 @@ export mutation add(
   }
 
   access.check_may_revise(db, tx, department)
+  legible.check_name(name)
+  legible.check_reason(reason)
   line = db.lines.size() + 1
   if db.lines.has(line) { panic("lines are numbered in order") }
   check_name_is_free(db, department, line, name)
@@ -71,17 +78,21 @@ export mutation revise(
         == if corrects is some(mistake) { EntryKind.corrected(mistake) } else { EntryKind.revised }
   }
 
-  // From an up-to-date screen, it's accepted if it changes the amount or corrects this line's
-  // entry.
+  // From an up-to-date screen, and with a reason that can be read, it's accepted if it changes the
+  // amount or corrects this line's entry.
   spec makes_sense = match corrects {
     some(mistake) => (old db).entries.row(mistake)?.line == seen.value.line
     none => amount != seen.value.amount
   }
 
-  claim succeeds == (may_change_as_seen(old db, old tx, seen.value) and makes_sense)
+  claim succeeds
+    == (may_change_as_seen(old db, old tx, seen.value)
+      and makes_sense
+      and spelling.is_legible(reason))
 
   id = seen.value.line
   Line { department, name, amount: was, .. } = line_as_seen(db, tx, seen)
+  legible.check_reason(reason)
   var kind = EntryKind.revised
   if corrects is some(number) {
     if db.entries.get(number)?.line != id { fail calls.invalid("That entry isn't for this line.") }
@@ -101,9 +112,12 @@ export mutation rename(
   name: Name,
   reason: Reason,
 ) {
-  // It's accepted just when it's from an up-to-date screen, and the name is new to the department.
+  // It's accepted just when it's from an up-to-date screen, the name and the reason can be read,
+  // and the name is new to the department.
   claim succeeds
     == (may_change_as_seen(old db, old tx, seen.value)
+      and spelling.is_legible(name)
+      and spelling.is_legible(reason)
       and (old db).lines.row(seen.value.line) is some(before)
       and spelling.as_shown(name) != spelling.as_shown(before.name)
       and is_name_free(old db, before.department, seen.value.line, name))
@@ -121,6 +135,8 @@ export mutation rename(
 
   id = seen.value.line
   Line { department, name: old_name, amount, .. } = line_as_seen(db, tx, seen)
+  legible.check_name(name)
+  legible.check_reason(reason)
   if spelling.as_shown(name) == spelling.as_shown(old_name) {
     fail calls.invalid("That's already its name.", field: "name")
   }

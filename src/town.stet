@@ -2,6 +2,7 @@
 import calls { Edit }
 import server/backend { Staff, User }
 import ./account
+import ./legible
 import ./spelling
 import ./state { DepartmentId, Name, State, Town, Year }
 
@@ -19,12 +20,14 @@ export query about(_user: User, db: State) -> About? {
 
 export mutation set_up(_clerk: Staff, edit db: State, name: Name, budget_year: Year) {
   if db.town is not none { fail calls.invalid("The register has already been set up.") }
+  legible.check_name(name)
   db.town = Town { name, budget_year }
 }
 
 export mutation change(_clerk: Staff, edit db: State, details: Edit<Details>) -> Details {
   town = saved_town(db)
   changed = details.over(Details(town))
+  if changed.name != town.name { legible.check_name(changed.name) }
   db.town = Town { ..town, name: changed.name, budget_year: changed.budget_year }
   changed
 }
@@ -59,6 +62,7 @@ pub fn saved_department(db: State, id: DepartmentId) -> state.Department {
 
 export mutation add_department(_clerk: Staff, edit db: State, name: Name) -> DepartmentId {
   _ = saved_town(db)
+  legible.check_name(name)
   id = db.departments.size() + 1
   check_name_is_free(db, id, name)
   db.departments.insert(id, state.Department { name })
@@ -71,7 +75,9 @@ export mutation rename_department(
   id: DepartmentId,
   name: Edit<Name>,
 ) -> Name {
-  new_name = name.over(saved_department(db, id).name)
+  old_name = saved_department(db, id).name
+  new_name = name.over(old_name)
+  if new_name != old_name { legible.check_name(new_name) }
   check_name_is_free(db, id, new_name)
   db.departments.put(id, state.Department { name: new_name })
   new_name
