@@ -3,18 +3,18 @@ import server/scenarios
 import ./account { signed_in }
 import ./town
 
-// Starts the server and runs a scene.
-pub fn play(scene: fn()) {
-  settings: [Str] = [
+pub fn usual_settings() -> List<Text> {
+  [
     "ADMIN_EMAIL=clerk@example.com",
     "ADMIN_PASSWORD=a-password",
     "SMTP={scenarios.mail_relay_address("smtp")}",
     "MAIL_FROM=app@example.com",
     "SITE_URL=https://app.example",
   ]
-
-  scenarios.run(main, settings: settings, scene)
 }
+
+// Starts the server and runs a scene.
+pub fn play(scene: fn()) { scenarios.run(main, settings: usual_settings(), scene) }
 
 // The same, once the clerk has set the register up.
 pub fn play_in_town(scene: fn()) {
