@@ -19,7 +19,7 @@ li {
 }
 
 .name { display: flex; flex: 1 1 10rem; flex-wrap: wrap; align-items: center; gap: 0.2rem 0.6rem; overflow-wrap: anywhere }
-.name a { color: inherit }
+.name a { min-width: 3rem; color: inherit } /* An old line may have no name that shows. */
 .amount { font-weight: 600 }
 .fresh { padding: 0.1rem 0.6rem; border-radius: 1rem; background: var(--paper); color: var(--ink); font-size: 0.78rem }
 
