@@ -12,6 +12,12 @@ On the Town screen the clerk adds departments, invites everyone else, and can ch
 
 `stet test` runs the tests, and `stet prove` the proofs. They need Node 22.15 or later.
 
+## Limits
+
+- The clerk is trusted to invite real people, and not to choose a name that's merely close to someone else's, such as "Hal." or "Hal" with a Cyrillic letter.
+- There's no revenue. Every line is spending.
+- A server holds one year's draft. Next year's, or a real one after the sample town, needs a new data folder.
+
 ## What's proved
 
 About the saved data, for every mutation, starting from an empty register:
@@ -20,14 +26,16 @@ About the saved data, for every mutation, starting from an empty register:
 - **A packet holds the draft as it stood:** every line once, even a $0 one, with its own name, figure and department.
 - **A correction points to an earlier entry of the same line, and a rename moves no money.**
 - **Only the clerk or a department's head changes its lines.** Only the clerk issues packets, or changes the town, its departments or their heads. So a council member changes nothing in the budget.
-- **Each entry and packet has its author's account, their name and the time.** The sample's history is the exception, and can only go into an empty register. Readers see only the name, which the clerk can set to anything, even someone else's.
+- **Each entry and packet has its author's account, their name and the time.** The sample's history is the exception, and can only go into an empty register.
+- **No two accounts come to share a name,** whether they have it now or once signed with it. So a new entry or packet never has a name that another account has signed with. This leaves out the sample's history, the loading of the sample, and any name that an earlier release let two accounts share.
+- **Every new entry's reason has a visible letter or digit.** The sample's reasons are only checked as it loads.
 
 About each thing that someone saves:
 
 - **Adding, revising or renaming a line makes exactly one entry,** with the amount or name and the reason that its author gave. Every other line, and the rest of the budget, is left alone.
 - **A revision or a rename is only saved over the figure that its author's page had.** Two saves from screens that show the same figure are never both accepted.
 - **Two presses from screens that show the same register issue at most one packet,** which has the date and the note that the clerk gave, and the total that she saw.
-- **None of these is refused without a cause:** no right to that line, an old screen, a name that's taken, no change, a correction of some other line's entry, an empty draft, or a meeting that has passed or is over a year off.
+- **None of these is refused without a cause:** no right to that line, an old screen, a name that's taken, a name or a reason with nothing to read, no change, a correction of some other line's entry, an empty draft, or a meeting that has passed or is over a year off.
 
 About what the server sends:
 
@@ -42,25 +50,27 @@ About what the server sends:
 
 - They end at the server's reply. They take Stet's store and sign-in on trust, including that changes are made one at a time, and that a refused one saves nothing.
 - They say nothing of a call that panics, which saves nothing and gets an error.
-- They cover this release's changes. When a new release starts, it tests the saved rows' sums, running totals, corrections, renames and latest entries, but not an old packet's lines.
-- A claim and its code share the helpers that say which names count as the same, how many days off a meeting is, and which color comes next. Those are only tested.
+- They cover this release's changes. When a new release starts, it tests the saved rows' sums, running totals, corrections, renames and latest entries, but not an old packet's lines, which it needn't check.
+- A claim and its code share the helpers that say which names count as the same, which characters are visible letters or digits, where the sample's history ends, how many days off a meeting is, and which color comes next. Those are only tested.
 
 ## What's only tested
 
-- All of the page: its figures, lists, wording, rounding and drawing, and that the later of two people is shown the new figure and asked again.
+- All of the page: its figures, lists, wording, rounding and drawing, that the later of two people is shown the new figure and asked again, and that it doesn't say a change wasn't saved when it was.
 - That a revision is saved once through a lost reply, a crash or a failing disk, and that presses at once get the right answers from the whole server.
 - The order of the markups and of the packets, where later packets are marked on a staircase, and which new headings it lists.
 - The Budget screen's departments and subtotals. Only the picking of each department's lines is proved.
 - That two departments can't share a name, that names which look alike count as the same, and all about invitations, roles and disabled accounts.
+- That a person is refused a name that differs from a taken one only in capitals, spaces or unseen characters, and isn't refused a free one. The search for a taken name is proved, but not what's done with its answer, beyond the rule above.
+- The names given to a clerk at startup and to the sample's people, and that an earlier release's shared or unseen names still work.
 - That visitors see nothing, and only the clerk sees email addresses. No table is private, since everyone who is signed in may read the whole budget.
 
-That an entry's reason isn't blank, and that only the clerk changes someone's name, are checked on every call.
+That every new name has a visible letter or digit, and that only the clerk changes someone's name, are checked on every call.
 
 ## Finding your way
 
 - NOTES.md has the rules in a user's words, and the open questions.
-- src/ is the server. Start with state.stet for the data, ledger.stet for how it grows, rules.stet, balance.stet and history.stet for what always holds, and staircase.stet. access.stet says who may revise what, headings.stet finds what has changed without an entry, and races.stet has the proofs about two presses at once.
-- site/ is the page, which starts in site/src/app.stet. share/ has the money and the colors, which both sides use.
+- src/ is the server. Start with state.stet for the data, ledger.stet for how it grows, rules.stet, balance.stet, history.stet and authors.stet for what always holds, and staircase.stet. access.stet says who may revise what, headings.stet finds what has changed without an entry, and races.stet has the proofs about two presses at once.
+- site/ is the page, which starts in site/src/app.stet. Its unanswered.stet keeps track of saves whose answers never came. share/ has the money and the colors, which both sides use.
 - The page uses Stet's look, dialogs, tabs, toasts, icons and data tables. The budget, a printed packet and the people are lists and not data tables, since they're read in one fixed order. A head's departments are checkboxes and not a MultiSelect, since a town has only a few. The staircase and the big numerals are drawn by hand, as Stet has no part for them.
 
 ## Putting it online
