@@ -1,8 +1,7 @@
 # Notes
 
 ## Open questions
-- **May someone go back to an earlier name that another account has signed with too?** Only an earlier release could leave such a name. People may go back to their own names, but this one is also taken. We refuse it, since otherwise a clerk who once signed as "Hal" could do so again.
-- **Should the sample's history hold its names?** Nobody really signed it, so we say no. Walt can go back to his name, and withdrawing him frees it. But in the sample town, a name that's only on made-up entries can then be given to someone else.
+- **Does a subtotal's markup come before its lines, or after them?** The ticket says to follow the printout, which has a subtotal in its department's heading, above the lines. Its cases name the line first. We follow the printout, and put the totals last.
 
 ## Rules that must always hold
 Who may see and do what:
@@ -13,27 +12,40 @@ Who may see and do what:
 - The clerk can revise any line, under her own name. Only she sets up the town and its departments, says who heads them, and issues packets.
 
 The register:
-- A packet's total plus the steps since it equals today's total, to the cent.
+- In each of Taxes, Spending and Revenue, a packet's figure plus the steps shown equals today's figure, to the cent.
+- What's to be raised by taxes is always spending less revenue: today, in every packet and after every step.
+- A line never changes sides, and an entry on one side never moves the other side's total.
 - No figure changes without an entry, and every new entry has a reason that can be seen.
 - An entry says who really made it, and when. The sample town's history is the one exception: it's made up, the page says so, and it can only go into an empty register.
 - A name on a new entry or packet is never one that another account has signed with. The sample's history, and names already shared, are the only exceptions.
 - No entry is ever changed or removed. A mistake is fixed by a new entry, and the old one stays visible. A correction points to an earlier entry of the same line.
 - An entry changes one line and no other. A rename is an entry too, and moves no money.
 - A packet shows the draft as it stood when it was issued, and never changes. Two presses at once issue one packet.
-- A copy with its markups penciled in has today's name and figure on every line.
+- A copy with its markups penciled in has today's name and figure on every line, and today's subtotals and totals.
 - Nobody overwrites a figure that they haven't seen. If two people revise a line at once, the later one is shown the new figure and asked again.
 - The page never tells someone that their change wasn't saved when it was.
 
 ## Other rules that a user would notice
-- A line holds from $0 to $999,999,999.99. It's never deleted or moved, so one that's dropped is revised to $0.
+- A line holds from $0 to $999,999,999.99. It's never deleted or moved, so one that's dropped, or is on the wrong side, is revised to $0.
+- Whoever adds a line says whether it's spending, the default, or revenue. A line that was saved before there was revenue is spending. Wherever a revenue line or its entry is shown, words say that it's revenue.
+- Once the draft has a revenue line, even of $0, the home screen, the Budget screen and the form that issues a packet give Spending, Revenue and "To be raised by taxes", which is the big figure. Until then they give one total.
+- A department has a subtotal for each side on which it has lines, and they're never netted. Until the draft has revenue, one with no lines shows $0.
+- If revenue exceeds spending, the page says how much is "left over", and never shows a negative tax total. At exactly $0, nothing is left over.
+- A packet with a revenue line has the three totals on its cover and at its end, and lists spending by department and then revenue by department. The list of packets gives its taxes. Any other packet prints one total.
+- Once the draft has a revenue line, a staircase shows Taxes, Spending or Revenue. Taxes has every entry, and more revenue is a step down. The others have their own side's entries, and count the other side's. A step has the same number in all three.
+- A staircase opens on Taxes. If its packet has no revenue line, it opens on Spending, counts that packet's revenue as $0, and says in every view that the copy listed none.
+- If money is left over in the packet or today, the Taxes headline gives today's figure and not the difference, since taxes haven't moved by that much.
+- The markups follow the printout's order, and give each line, subtotal and total that differs from the copy or is missing from it, and no others. A copy's one "Total" is its spending, so Revenue and taxes are missing from it.
+- A newly loaded sample has revenue. One that's already saved gains none.
 - Renaming a line is an entry too, with a reason, and shows as a step of $0. Renaming a department isn't: entries show its present name, packets keep the old one, and markups show both. A department is never removed.
-- A packet is up to date only if there has been no entry since, and its town's name, year and departments' names are today's. Its staircase lists any of those that differ, with no author or date. They aren't steps, since only the clerk makes one and it moves no money.
+- A packet is up to date only if there has been no entry since, on either side, and its town's name, year and departments' names are today's. Its staircase lists any of those that differ, with no author or date. They aren't steps, since only the clerk makes one and it moves no money.
 - A revision has to change the amount. A correction needn't, since the mistake may have been in the reason.
 - A department can have several heads, and a head several departments. Someone who is disabled, or given another role, loses their departments, and a disabled account can't be edited.
 - An address can't be invited twice. The clerk edits the first invitation, or resends its link.
-- Two departments can't share a name, and nor can two lines in one department, whatever their capitals, extra spaces or unseen characters. Renaming a line has to make a difference that shows.
+- Two departments can't share a name, and nor can two lines in one department, whatever their sides, capitals, extra spaces or unseen characters. Renaming a line has to make a difference that shows.
 - An entry or a packet keeps the name that its author had then.
-- A person's name is taken if another account has it, even an invited or disabled one, or has made an entry or issued a packet under it. Names compare as line names do. An invitation or a change to a taken name is refused, with advice to add an initial. A withdrawn invitation frees its name, and people may go back to their own earlier names unless they're taken.
+- A person's name is taken if another account has it, even an invited or disabled one, or has made an entry or issued a packet under it. Names compare as line names do. An invitation or a change to a taken name is refused, with advice to add an initial. A withdrawn invitation frees its name, and people may go back to their own earlier names, but never to one that another account has signed with.
+- The sample's history holds no names, so one that's only on its made-up entries or packets is free.
 - A clerk who is added at startup is "Finance clerk", or else the first free one of "Finance clerk 2", "Finance clerk 3" and so on. One of the sample's people whose name is taken is numbered in the same way.
 - A reason, and the name of a line, department, person or town, needs a visible letter or digit, in any script. What's already saved without one is still shown, and such a line can be revised and renamed.
 - An edit that leaves a name exactly as it was is never refused as taken by someone else, or as having nothing to read.
