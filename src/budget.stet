@@ -31,7 +31,7 @@ export query today(user: User, db: State) -> Budget {
     }
   })
 
-  Budget { departments, total: db.total() }
+  Budget { departments, total: db.totals().spending }
 }
 
 fn lines_of(db: State, department: DepartmentId) -> List<DraftLine> {

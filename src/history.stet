@@ -15,9 +15,10 @@ pub spec fn State.is_one_history(self) -> Bool {
     }
   }
 
+  // Every entry is on its line's side too.
   no_entry_is_later = every number: EntryNumber {
     if @entries.row(number) is some(entry) {
-      @lines.row(entry.line) is some(line) and number <= line.last_entry
+      @lines.row(entry.line) is some(line) and number <= line.last_entry and entry.side == line.side
     }
   }
 
@@ -45,6 +46,7 @@ pub spec fn Packet.fits_into(self, db: State) -> Bool {
   has_no_repeats = @lines.all_distinct(printed => printed.id)
   has_only_real_lines = every printed in @lines {
     db.lines.row(printed.id) is some(line)
+      and printed.side == line.side
       and if line.last_entry <= @last_entry {
         printed.name == line.name and printed.amount == line.amount
       }

@@ -1,10 +1,12 @@
 // The only two ways in which the register grows: a new entry, and a new packet.
 part of state
 
-// What an entry makes of a line. If there's no such line yet, it's added to `department`.
+// What an entry makes of a line. If there's no such line yet, it's added to `department`, on
+// `side`.
 pub data Revision {
   line: LineId,
   department: DepartmentId,
+  side: Side = :spending,
   name: Name,
   amount: Amount,
   kind: EntryKind,
@@ -13,28 +15,41 @@ pub data Revision {
 
 pub fn Entry.change(self) -> Usd { Usd(@now) - Usd(@was) }
 
-// The total that the register had reached at this entry. Before the first, it's $0.
-pub fn State.total_after(self, number: EntryNumber) -> Usd {
-  if number < 1 { 0 } else { @entries.get(number)?.total_after else 0 }
+// The total that a side had reached at this entry. Before the first, it's $0.
+pub fn State.total_after(self, side: Side, number: EntryNumber) -> Usd {
+  if number >= 1 and @entries.get(number) is some(entry) { entry.total_after(side) } else { 0 }
+}
+
+pub fn Entry.total_after(self, side: Side) -> Usd {
+  if side is :spending { @spending_after } else { @revenue_after }
 }
 
 pub fn State.record(edit self, revision: Revision, signature: Signature) {
-  Revision { line, department, name, amount, kind, reason } = revision
+  Revision { line, department, name, amount, kind, reason, .. } = revision
   number = @entries.size() + 1
   was: Amount = @lines.get(line)?.amount else 0
-  total_after = @total_after(number - 1) + amount - was
+  side = @lines.get(line)?.side else revision.side
+  var spending_after = @total_after(:spending, number - 1)
+  var revenue_after = @total_after(:revenue, number - 1)
+  match side {
+    :spending => spending_after += Usd(amount) - was
+    :revenue => revenue_after += Usd(amount) - was
+  }
+
   @entries.insert(number, Entry {
     line,
     line_name: name,
+    side,
     kind,
     was,
     now: amount,
-    total_after,
+    spending_after,
+    revenue_after,
     reason,
     signature,
   })
 
-  @lines.put(line, Line { department, name, amount, last_entry: number })
+  @lines.put(line, Line { department, side, name, amount, last_entry: number })
 }
 
 // The register has one more entry than `before`, which takes line `id` from its old amount to its
@@ -46,6 +61,7 @@ pub spec fn State.has_one_more_entry(self, before: State, id: LineId) -> Bool {
   was: Amount = before.lines.row(id)?.amount else 0
 
   (entry.line, entry.line_name, entry.was, entry.now) == (id, line.name, was, line.amount)
+    and entry.side == line.side
     and @entries.size() == number
     and @entries.differs_only_at(before.entries, number)
     and @lines.differs_only_at(before.lines, id)
@@ -63,7 +79,7 @@ pub fn State.issue_packet(
 
   (color, name) = colors.after(@packets.size())
   (number, last_entry) = (@packets.size() + 1, @entries.size())
-  (lines, total) = (@packet_lines(), @total())
+  (lines, today) = (@packet_lines(), @totals())
   @packets.insert(number, Packet {
     name,
     color,
@@ -71,7 +87,8 @@ pub fn State.issue_packet(
     meeting,
     note,
     lines,
-    total,
+    spending: today.spending,
+    revenue: today.revenue,
     last_entry,
     signature,
   })
@@ -88,12 +105,14 @@ pub spec fn State.has_one_more_packet(self, before: State) -> Bool {
 }
 
 fn State.packet_lines(self) -> List<PacketLine> {
-  claim result.sum(line => line.amount.units) == @cents_in_lines()
+  claim cents_printed(result, :spending) == @cents_in_lines(:spending)
+  claim cents_printed(result, :revenue) == @cents_in_lines(:revenue)
 
   @lines.all().to_list().map(((id, line)) => PacketLine {
     id,
     department: line.department,
     department_name: @department_name(line.department),
+    side: line.side,
     name: line.name,
     amount: line.amount,
   })
@@ -109,9 +128,30 @@ pub fn State.signature(self, tx: saved_state.Tx) -> Signature {
   Signature { user_id: tx.user_id, name, at: tx.now }
 }
 
-// Today's total, from the lines themselves and not from the entries.
-pub fn State.total(self) -> Usd {
-  claim result.units == @cents_in_lines()
+// Today's totals, from the lines themselves and not from the entries.
+pub fn State.totals(self) -> Totals {
+  claim @has_totals(result)
 
-  Usd.units(@lines.all().to_list().sum(row => row.1.amount.units))
+  draft = @lines.all().to_list()
+  Totals {
+    spending: Usd.units(draft.sum(row => if row.1.side is :spending {
+      row.1.amount.units
+    } else {
+      0
+    })),
+    revenue: Usd.units(draft.sum(row => if row.1.side is :revenue {
+      row.1.amount.units
+    } else {
+      0
+    })),
+    has_revenue: draft.any(row => row.1.side is :revenue),
+  }
+}
+
+pub fn Packet.totals(self) -> Totals {
+  Totals {
+    spending: @spending,
+    revenue: @revenue,
+    has_revenue: @lines.any(line => line.side is :revenue),
+  }
 }

@@ -2,6 +2,7 @@
 import calls { Seen }
 import server/backend { Tx }
 import ../share/money { Amount }
+import ../share/totals { Side }
 import ./access
 import ./legible
 import ./spelling
@@ -22,9 +23,10 @@ export mutation add(
   name: Name,
   amount: Amount,
   reason: Reason,
+  side: Side = :spending,
 ) -> LineId {
-  // It's accepted just when it's the caller's department, no line there has that name, and the name
-  // and the reason can be read.
+  // It's accepted just when it's the caller's department, no line there has that name on either
+  // side, and the name and the reason can be read.
   claim succeeds
     == (may_change(old db, old tx, department)
       and is_name_free(old db, department, none, name)
@@ -34,11 +36,14 @@ export mutation add(
   // It makes a line that wasn't there, by one entry that takes it from $0 to the amount.
   claim if succeeds {
     (old db).lines.row(result) is none
-      and db.lines.row(result) == Line { department, name, amount, last_entry: db.entries.size() }
+      and db.lines.row(result)
+        == Line { department, side, name, amount, last_entry: db.entries.size() }
       and db.has_one_more_entry(old db, result)
       and db.entries.row(db.entries.size()) is some(entry)
       and (entry.kind, entry.reason) == (:added, reason)
   }
+
+  claim if succeeds { moves_only(side, amount.units, old db, db) }
 
   access.check_may_revise(db, tx, department)
   legible.check_name(name)
@@ -46,7 +51,10 @@ export mutation add(
   line = db.lines.size() + 1
   if db.lines.has(line) { panic("lines are numbered in order") }
   check_name_is_free(db, department, line, name)
-  db.record(Revision { line, department, name, amount, kind: :added, reason }, db.signature(tx))
+  db.record(
+    Revision { line, department, side, name, amount, kind: :added, reason },
+    db.signature(tx),
+  )
   line
 }
 
@@ -76,6 +84,10 @@ export mutation revise(
       and db.has_one_more_entry(old db, seen.value.line)
       and db.entries.row(db.entries.size())?.kind
         == if corrects is some(mistake) { EntryKind.corrected(mistake) } else { EntryKind.revised }
+  }
+
+  claim if succeeds and (old db).lines.row(seen.value.line) is some(before) {
+    moves_only(before.side, amount.units - before.amount.units, old db, db)
   }
 
   // From an up-to-date screen, and with a reason that can be read, it's accepted if it changes the
@@ -131,7 +143,7 @@ export mutation rename(
   }
 
   // So it moves no money.
-  claim db.cents_in_lines() == (old db).cents_in_lines()
+  claim every side: Side { db.cents_in_lines(side) == (old db).cents_in_lines(side) }
 
   id = seen.value.line
   Line { department, name: old_name, amount, .. } = line_as_seen(db, tx, seen)
@@ -172,6 +184,14 @@ fn check_name_is_free(db: State, department: DepartmentId, id: LineId, name: Str
 }
 
 // ## What the claims above mean
+
+// One side's total has moved by this much, and the other's not at all.
+spec fn moves_only(side: Side, cents: Int, before: State, after: State) -> Bool {
+  every other: Side {
+    after.cents_in_lines(other) - before.cents_in_lines(other)
+      == if other == side { cents } else { 0 }
+  }
+}
 
 spec fn may_change(db: State, tx: Tx, department: DepartmentId) -> Bool {
   db.departments.row(department) is not none and db.lets_revise(tx.user_id, tx.role, department)

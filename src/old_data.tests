@@ -1,12 +1,15 @@
-// An earlier release saved names and reasons that this one refuses, and they still have to work.
+// Earlier releases saved rows with no side, and names and reasons that this one refuses. They all
+// still have to work.
 import calls { Edit }
 import test_tabs { css }
+import time
 import server/members
 import server/rules
 import server/saved_state
 import server/scenarios { TestClient, anonymous, checkpoint, run_command, start_build }
 import server/store
-import ../share/money { Amount }
+import ../share/colors { Color }
+import ../share/money { Amount, Usd }
 import ./account { mailed_code, signed_in }
 import ./budget
 import ./larkspur { library, profile_of, rename_department, revise, roads, salt, set_name }
@@ -17,14 +20,47 @@ import ./register
 import ./reset
 import ./roles { Role }
 import ./state {
-  Department, DepartmentId, Entry, EntryNumber, Line, LineId, Name, Packet, PacketNumber, Signature,
-  Town,
+  Department, DepartmentId, EntryKind, EntryNumber, LineId, Name, PacketNumber, Signature, Town,
 }
 import ./town { Details }
 
 with scenarios
 
-// The same tables as State, with none of its rules.
+// These are the rows as they were saved before there was revenue.
+data Line { department: DepartmentId, name: Name, amount: Amount, last_entry: EntryNumber }
+
+data Entry {
+  line: LineId,
+  line_name: Name,
+  kind: EntryKind,
+  was: Amount,
+  now: Amount,
+  total_after: Usd,
+  reason: Text,
+  signature: Signature,
+}
+
+data PacketLine {
+  id: LineId,
+  department: DepartmentId,
+  department_name: Text,
+  name: Text,
+  amount: Amount,
+}
+
+data Packet {
+  name: Text,
+  color: Color,
+  town: Town,
+  meeting: time.Date,
+  note: Text,
+  lines: List<PacketLine>,
+  total: Usd,
+  last_entry: EntryNumber,
+  signature: Signature,
+}
+
+// The tables that State had then, with none of its rules.
 type Unruled {
   names: store.Table<Text, Name> = store.Table(),
   town: Town? = none,

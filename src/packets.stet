@@ -28,7 +28,7 @@ pub fn Cover.new(db: State, number: PacketNumber, packet: Packet) -> Cover {
     color: packet.color,
     meeting: packet.meeting,
     issued_at: packet.signature.at,
-    total: packet.total,
+    total: packet.spending,
     last_entry: packet.last_entry,
     changes_since: db.entries.size() - packet.last_entry,
     is_up_to_date: packet.last_entry == db.entries.size()
@@ -40,7 +40,7 @@ pub fn Cover.new(db: State, number: PacketNumber, packet: Packet) -> Cover {
 // just if all that it prints of the draft is the same today.
 pub spec fn Cover.is_true_to(self, db: State) -> Bool {
   packet = db.packets.row(@number) else return false
-  (@name, @color, @meeting, @total) == (packet.name, packet.color, packet.meeting, packet.total)
+  (@name, @color, @meeting, @total) == (packet.name, packet.color, packet.meeting, packet.spending)
     and (@issued_at, @last_entry) == (packet.signature.at, packet.last_entry)
     and @changes_since == db.entries.size() - packet.last_entry
     and @is_up_to_date == (@changes_since == 0 and headings.are_as_printed(packet, db))
@@ -50,7 +50,11 @@ pub spec fn Cover.is_true_to(self, db: State) -> Bool {
 pub data Standing { packets_issued: Size, last_entry: EntryNumber, total: Usd }
 
 fn Standing.new(db: State) -> Standing {
-  Standing { packets_issued: db.packets.size(), last_entry: db.entries.size(), total: db.total() }
+  Standing {
+    packets_issued: db.packets.size(),
+    last_entry: db.entries.size(),
+    total: db.totals().spending,
+  }
 }
 
 pub data Shelf { newest_first: List<Cover>, standing: Standing }
@@ -82,7 +86,7 @@ export mutation issue(
   // the meeting is in the coming year.
   spec is_as_seen = seen.value.packets_issued == (old db).packets.size()
     and seen.value.last_entry == (old db).entries.size()
-    and seen.value.total.units == (old db).cents_in_lines()
+    and seen.value.total.units == (old db).cents_in_lines(:spending)
   spec has_draft = (old db).town is not none and (old db).lines.size() > 0
   spec is_coming = 0 <= time.days_between(time.date((old tx).now - 12h), meeting) <= 366
   claim succeeds == (is_as_seen and has_draft and is_coming)
@@ -93,7 +97,7 @@ export mutation issue(
       and result == db.packets.size()
       and db.packets.row(result) is some(packet)
       and (packet.color, packet.name) == colors.after(seen.value.packets_issued)
-      and (packet.meeting, packet.note, packet.total) == (meeting, note, seen.value.total)
+      and (packet.meeting, packet.note, packet.spending) == (meeting, note, seen.value.total)
   }
 
   seen.check_unchanged(
@@ -168,7 +172,7 @@ fn printout_of(packet: Packet) -> Printout {
     issued_by: packet.signature.name,
     issued_at: packet.signature.at,
     sections: sections_of(packet.lines),
-    total: packet.total,
+    total: packet.spending,
   }
 }
 
@@ -191,7 +195,7 @@ fn sections_of(lines: [PacketLine]) -> List<Section> {
 // ## What the claims on a printout mean
 
 spec fn Printout.has_cover_of(self, packet: Packet) -> Bool {
-  (@name, @color, @meeting, @total) == (packet.name, packet.color, packet.meeting, packet.total)
+  (@name, @color, @meeting, @total) == (packet.name, packet.color, packet.meeting, packet.spending)
     and @town == packet.town.name
     and @budget_year == packet.town.budget_year
     and @is_sample == packet.town.is_sample

@@ -44,7 +44,7 @@ pub spec fn Change.is_true_to(self, db: State) -> Bool {
     and db.departments.row(line.department)?.name == @department
     and (@was.units, @now.units) == (entry.was.units, entry.now.units)
     and @difference.units == entry.now.units - entry.was.units
-    and @total_after == entry.total_after
+    and @total_after == entry.spending_after
     and @reason == entry.reason
     and (@author, @at) == (entry.signature.name, entry.signature.at)
     and is_latest_correction(db, @corrected_by, @number)
@@ -81,7 +81,7 @@ pub fn Change.new(db: State, number: EntryNumber) -> Change {
     was: entry.was,
     now: entry.now,
     difference: entry.change(),
-    total_after: entry.total_after,
+    total_after: entry.spending_after,
     reason: entry.reason,
     author: entry.signature.name,
     at: entry.signature.at,

@@ -9,7 +9,7 @@ pub State is saved_state.Stored {
 
   fn rules(before: State, after: State, edit tx: saved_state.Tx) {
     // A new table won't compile until it's listed here.
-    State { names, town: _, departments, heads: _, lines: _, entries, packets } = after
+    State { names, town: _, departments, heads: _, lines, entries, packets } = after
     is_clerk = tx.role >= Role.clerk.rank()
 
     // The first clerk is named by the server as it starts, in a change that's made for her.
@@ -39,6 +39,13 @@ pub State is saved_state.Stored {
       are_own_lines(before, after, tx),
     )
     proved require kept_lines
+
+    sides_are_fixed = lines.all_changes(before.lines, (_, old_line, new_line) => {
+      old_line is none or old_line?.side == new_line?.side
+    })
+
+    kept_sides = tx.keeps_rule("a line never changes sides", sides_are_fixed)
+    proved require kept_sides
 
     entries_are_fixed = entries.all_old_rows(before.entries, _ => false)
     kept_entries = tx.keeps_rule("an entry is never changed or removed", entries_are_fixed)
@@ -118,15 +125,19 @@ pub State is saved_state.Stored {
     // guard the rows that any other saved.
     totals_follow_on = entries.all_changes(before.entries, (number, _, new_entry) => {
       entry = new_entry else return true
-      entry.total_after == after.total_after(number - 1) + entry.change()
+      Side.all.all(side => {
+        moved: Usd = if side == entry.side { entry.change() } else { 0 }
+        entry.total_after(side) == after.total_after(side, number - 1) + moved
+      })
     })
 
     checks.guard_rule("each entry carries the running total forward", totals_follow_on)
 
     packets_match = packets.all_new_values(
       before.packets,
-      packet => (packet.last_entry, packet.total),
-      ((last_entry, total)) => total == after.total_after(last_entry),
+      packet => (packet.last_entry, packet.spending, packet.revenue),
+      ((last_entry, spending, revenue)) => spending == after.total_after(:spending, last_entry)
+        and revenue == after.total_after(:revenue, last_entry),
     )
     checks.guard_rule("a packet's total is the running total at its last entry", packets_match)
 
@@ -156,7 +167,9 @@ fn are_lines_as_left(before: State, after: State) -> Bool {
 
   lines_match and after.entries.all_changes(before.entries, (number, _, new_entry) => {
     entry = new_entry else return true
-    after.lines.get(entry.line) is some(line) and number <= line.last_entry
+    after.lines.get(entry.line) is some(line)
+      and number <= line.last_entry
+      and entry.side == line.side
   })
 }
 
@@ -214,7 +227,8 @@ fn are_packets_in_order(before: State, after: State, tx: saved_state.Tx) -> Bool
   )
 }
 
-// It has every line of the draft once, in order, each with its own name, figure and department.
+// It has every line of the draft once, in order, each with its own name, figure, side and
+// department.
 pub fn Packet.is_copy_of(self, db: State) -> Bool {
   draft = db.lines.all().to_list()
   if @lines.size != draft.size { return false }
@@ -222,6 +236,7 @@ pub fn Packet.is_copy_of(self, db: State) -> Bool {
     printed = @lines[i]
     if (printed.id, printed.department, printed.amount) != (id, line.department, line.amount)
         or printed.name != line.name
+        or printed.side != line.side
         or db.departments.get(line.department)?.name != printed.department_name {
       return false
     }

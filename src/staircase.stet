@@ -46,8 +46,8 @@ export query since(_user: User, db: State, number: PacketNumber) -> Staircase {
 
   // Those are the packet's own total, and the sum of today's lines.
   claim if succeeds {
-    db.packets.row(number)?.total == result.packet.total
-      and result.today.units == db.cents_in_lines()
+    db.packets.row(number)?.spending == result.packet.total
+      and result.today.units == db.cents_in_lines(:spending)
   }
 
   // No entry is left out, not even two that cancel each other, and none is shown twice.
@@ -105,7 +105,7 @@ export query since(_user: User, db: State, number: PacketNumber) -> Staircase {
   Staircase {
     packet: Cover(db, number, packet),
     steps,
-    today: db.total(),
+    today: db.totals().spending,
     later_packets: db.packets.all().after(number).map(row => Cover(db, row.key(), row.value())),
     markups: to_mark,
     new_headings: headings.new_since(packet, db),
@@ -118,7 +118,8 @@ fn steps_after(db: State, start: EntryNumber) -> List<Change> {
   claim if is_sound { result.size == end - start }
   claim every i, step in result { step.number == start + 1 + i and step.is_true_to(db) }
   claim if is_sound {
-    db.cents_after(start) + result.sum(step => step.difference.units) == db.cents_after(end)
+    db.cents_after(:spending, start) + result.sum(step => step.difference.units)
+      == db.cents_after(:spending, end)
   }
 
   var steps = List<Change>()
@@ -126,7 +127,8 @@ fn steps_after(db: State, start: EntryNumber) -> List<Change> {
     invariant every i, step in steps { step.number == start + 1 + i and step.is_true_to(db) }
     invariant steps.size == previous - start
     invariant if is_sound {
-      db.cents_after(start) + steps.sum(step => step.difference.units) == db.cents_after(previous)
+      db.cents_after(:spending, start) + steps.sum(step => step.difference.units)
+        == db.cents_after(:spending, previous)
     }
 
     steps.push(Change(db, previous + 1))

@@ -13,6 +13,7 @@ import server/saved_state
 import server/store
 import ../share/colors { Color }
 import ../share/money { Amount, Usd }
+import ../share/totals { Side, Totals }
 import ./roles { Role }
 import ./spelling
 
@@ -36,25 +37,36 @@ pub type PacketNumber = Int
 
 pub data Department { name: Name }
 
-// One line of the draft, as it stands today.
-pub data Line { department: DepartmentId, name: Name, amount: Amount, last_entry: EntryNumber }
+// One line of the draft, as it stands today. All that was saved before there were sides is
+// spending, here and below.
+pub data Line {
+  department: DepartmentId,
+  side: Side = :spending,
+  name: Name,
+  amount: Amount,
+  last_entry: EntryNumber,
+}
 
 pub type EntryKind = added | revised | corrected(entry: EntryNumber) | renamed(old_name: Name)
 
 // It keeps the name as it was then, so that renaming someone doesn't rewrite the register.
 pub data Signature { user_id: Text, name: Text, at: Moment }
 
-// One change to one line. `total_after` is the whole budget's total once it had been made.
+// One change to one line. It has each side's total once it had been made.
 pub data Entry {
   line: LineId,
   line_name: Name,
+  side: Side = :spending,
   kind: EntryKind,
   was: Amount,
   now: Amount,
-  total_after: Usd,
+  spending_after: Usd,
+  revenue_after: Usd = 0,
   reason: Reason,
   signature: Signature,
 }
+
+pub Entry is store.Row { spending_after as "total_after" }
 
 pub data EntryIndexes { line: store.Index<LineId>, corrects: store.Index<EntryNumber> }
 
@@ -69,6 +81,7 @@ pub data PacketLine {
   id: LineId,
   department: DepartmentId,
   department_name: Text,
+  side: Side = :spending,
   name: Text,
   amount: Amount,
 }
@@ -82,10 +95,13 @@ pub data Packet {
   meeting: time.Date,
   note: Note,
   lines: List<PacketLine>,
-  total: Usd,
+  spending: Usd,
+  revenue: Usd = 0,
   last_entry: EntryNumber,
   signature: Signature,
 }
+
+pub Packet is store.Row { spending as "total" }
 
 pub type State {
   // By user id. Show these to others, and not email addresses.

@@ -152,6 +152,7 @@ type Misprint =
   | doubled
   | renamed
   | moved
+  | wrong_side
   | wrong_heading
   | wrong_id
   | wrong_town
@@ -166,6 +167,7 @@ fn spoil(edit packet: Packet, how: Misprint) {
     :doubled => packet.lines.push(copy packet.lines[2])
     :renamed => packet.lines[0].name = "Sand"
     :moved => packet.lines[0].department = parks
+    :wrong_side => packet.lines[2].side = :revenue
     :wrong_heading => packet.lines[0].department_name = "Parks"
     :wrong_id => packet.lines[2].id = 4
     :wrong_town => packet.town.budget_year = 2029
@@ -190,12 +192,53 @@ test "a real town can't be marked as the sample, to let made-up entries in" {
 test "no entry or packet can be a cent out" {
   expect broken_rule("hal", :head, db => {
     db.record(salt_at(120), signed_by("hal"))
-    _ = db.entries.update(3, entry => { entry.total_after += 0.01 })
+    _ = db.entries.update(3, entry => { entry.spending_after += 0.01 })
   }) == "each entry carries the running total forward"
 
-  misprint = Packet { ..(sample_state().packets.get(1) else never), total: 150.01 }
+  misprint = Packet { ..(sample_state().packets.get(1) else never), spending: 150.01 }
   expect broken_rule("clerk", :clerk, db => db.packets.put(2, misprint))
     == "a packet's total is the running total at its last entry"
+}
+
+// This is entry 3.
+fn add_aid(edit db: State) {
+  aid = Revision { ..salt_at(40), line: 3, side: :revenue, name: "Aid", kind: :added }
+  db.record(aid, signed_by("clerk"))
+}
+
+test "not even the clerk moves a line to the other side" {
+  expect broken_rule("clerk", :clerk, db => {
+    _ = db.lines.update(1, line => { line.side = :revenue })
+  }) == "a line never changes sides"
+}
+
+test "an entry on one side can't move the other side's total" {
+  expect broken_rule("clerk", :clerk, db => add_aid(edit db)) is none
+  rule = "each entry carries the running total forward"
+  expect broken_rule("clerk", :clerk, db => {
+    add_aid(edit db)
+    _ = db.entries.update(3, entry => { entry.spending_after -= 40 })
+  }) == rule
+
+  expect broken_rule("clerk", :clerk, db => {
+    db.record(salt_at(120), signed_by("clerk"))
+    _ = db.entries.update(3, entry => { entry.revenue_after += 0.01 })
+  }) == rule
+
+  // This one adds up, but on the wrong side for its line.
+  expect broken_rule("clerk", :clerk, db => {
+    add_aid(edit db)
+    _ = db.entries.update(3, entry => {
+      entry = Entry { ..entry, side: :spending, spending_after: 190, revenue_after: 0 }
+    })
+  }) == "a line is as its latest entry left it"
+}
+
+test "a packet's revenue can't be a cent out" {
+  expect broken_rule("clerk", :clerk, db => {
+    add_aid(edit db)
+    _ = db.packets.update(issue_as(edit db, "clerk"), packet => { packet.revenue += 0.01 })
+  }) == "a packet's total is the running total at its last entry"
 }
 
 // Entry 1 is Salt's and entry 2 is Mowing's. This makes entries 3 and 4, both for Salt.
