@@ -39,7 +39,7 @@ fn lines_of(db: State, department: DepartmentId) -> List<DraftLine> {
   claim every shown in result {
     db.lines.row(shown.id) is some(line)
       and line.department == department
-      and (shown.name, shown.figure.amount) == (line.name, line.amount)
+      and (shown.name, shown.side, shown.figure.amount) == (line.name, line.side, line.amount)
   }
 
   claim every id: LineId {

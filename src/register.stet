@@ -2,6 +2,7 @@
 import fields
 import server/backend { User }
 import ../share/money { Usd }
+import ../share/totals { Side }
 import ./access
 import ./lines { Figure }
 import ./state { Entry, EntryNumber, LineId, State }
@@ -14,6 +15,7 @@ pub data Change {
   line: LineId,
   line_name: Text,
   department: Text,
+  side: Side,
   kind: Kind,
   was: Usd,
   now: Usd,
@@ -41,6 +43,7 @@ pub spec fn Change.is_true_to(self, db: State) -> Bool {
   is_same_kind
     and @line == entry.line
     and @line_name == entry.line_name
+    and @side == entry.side
     and db.departments.row(line.department)?.name == @department
     and (@was.units, @now.units) == (entry.was.units, entry.now.units)
     and @difference.units == entry.now.units - entry.was.units
@@ -72,6 +75,7 @@ pub fn Change.new(db: State, number: EntryNumber) -> Change {
     line: entry.line,
     line_name: entry.line_name,
     department: db.department_name(line_of(db, entry).department),
+    side: entry.side,
     kind: match entry.kind {
       :added => :added
       :revised => :revised
@@ -108,15 +112,21 @@ export query newest_first(_user: User, db: State) -> List<Change> {
 }
 
 // A line as it stands, with the entry that made it so.
-pub data DraftLine { key id: LineId, name: Text, figure: Figure, latest: Change }
+pub data DraftLine { key id: LineId, name: Text, side: Side, figure: Figure, latest: Change }
 
 pub fn DraftLine.new(db: State, id: LineId, line: state.Line) -> DraftLine {
   // What a page is shown is what its save is later checked against.
-  claim result.id == id and result.name == line.name
+  claim result.id == id and result.name == line.name and result.side == line.side
   claim result.figure == Figure { line: id, amount: line.amount, last_entry: line.last_entry }
   claim result.latest.number == line.last_entry and result.latest.is_true_to(db)
 
-  DraftLine { id, name: line.name, figure: Figure(id, line), latest: Change(db, line.last_entry) }
+  DraftLine {
+    id,
+    name: line.name,
+    side: line.side,
+    figure: Figure(id, line),
+    latest: Change(db, line.last_entry),
+  }
 }
 
 pub data LineHistory { line: DraftLine, may_revise: Bool, newest_first: List<Change> }
@@ -126,6 +136,7 @@ export query for_line(user: User, db: State, id: LineId) -> LineHistory {
   claim succeeds == (db.lines.row(id) is not none)
   claim if succeeds and db.lines.row(id) is some(saved) {
     result.line.name == saved.name
+      and result.line.side == saved.side
       and result.line.figure
         == Figure { line: id, amount: saved.amount, last_entry: saved.last_entry }
   }

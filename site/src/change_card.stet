@@ -1,6 +1,7 @@
 // One entry of the register, in plain words: what changed, why, who changed it and when.
 import locale
 import ../../share/money
+import ../../share/totals { Side }
 import ../../src/register { Change }
 import ./wording
 
@@ -10,6 +11,7 @@ pub view ChangeCard(change: Change, children: view()) {
     <div class="story">
       <h3>
         <a href="/lines/{change.line}">{change.line_name}</a>
+        <RevenueBadge side={change.side}/>
         if change.kind is :corrected(_) { <span class="badge primary">"Correction"</span> }
         if change.corrected_by is not none { <span class="badge warning">"Corrected later"</span> }
       </h3>
@@ -28,13 +30,20 @@ pub view ChangeCard(change: Change, children: view()) {
   </div>
 }
 
+pub view RevenueBadge(side: Side) {
+  if side is :revenue { <span class="badge success">"Revenue"</span> }
+}
+
 pub fn what_happened(change: Change) -> Text {
   (was, now) = (money.short(change.was), money.short(change.now))
   match change.kind {
+    :added if change.side is :revenue => "A new revenue line, at {now}."
     :added => "A new line, at {now}."
     :renamed(old_name) => "This used to be called “{old_name}”. It's still {now}."
     :corrected(_) if change.difference == 0 => "An earlier entry was put right. It's still {now}."
     :corrected(_) => "Corrected from {was} to {now}."
+    :revised if change.side is :revenue =>
+      "Revenue {if change.difference > 0 { "went up" } else { "came down" }} from {was} to {now}."
     :revised if change.difference > 0 => "Went up from {was} to {now}."
     :revised => "Came down from {was} to {now}."
   }

@@ -3,6 +3,7 @@ import calls
 import widgets/dialog
 import widgets/toasts
 import ../../share/money
+import ../../share/totals { Side }
 import ../../src/budget { DraftDepartment }
 import ../../src/lines
 import ../../src/register { Change, DraftLine }
@@ -10,21 +11,30 @@ import ../../src/state { Name, Reason }
 import ./entry_fields { AmountField, ReasonField, typed_amount }
 import ./layout { Field, FormButtons }
 import ./unanswered
+import ./wording
 
 pub view AddLineDialog(department: DraftDepartment, on.close) {
-  fn save(name: Name, amount: Text, reason: Reason) {
+  fn save(side: Side, name: Name, amount: Text, reason: Reason) {
     figure = typed_amount(amount)
     _ = await unanswered.save(
       "new line",
-      () => await Server.lines.add(department.id, name, figure, reason),
+      () => await Server.lines.add(department.id, name, figure, reason, side),
     )
-    toasts.show("Added {name} to {department.name}.", kind: :success)
+    toasts.show("Added {wording.line_name(name, side)} to {department.name}.", kind: :success)
     await on.close()
   }
 
   <dialog.AlertDialog aria-label="A new line" on.close={on.close()}>
     <form key={department.id} on.submit={await save(form)}>
       <h2>"A new line for {department.name}"</h2>
+      <fieldset>
+        <legend>"Which side of the budget?"</legend>
+        <label><input type="radio" name="side" value="spending" checked/>"Spending"</label>
+        <label>
+          <input type="radio" name="side" value="revenue"/>"Revenue, such as fees, grants or state aid"
+        </label>
+        <small class="muted">"This can't be changed later."</small>
+      </fieldset>
       <Field label="What's it for?" name="name" required autocomplete="off"/>
       <AmountField label="Amount, in dollars"/>
       <ReasonField/>
@@ -36,7 +46,8 @@ pub view AddLineDialog(department: DraftDepartment, on.close) {
 // With a `mistake`, the new entry is marked as its correction.
 pub view ReviseDialog(line: DraftLine, mistake: Change? = none, on.close) {
   live decision = calls.deciding_on(line.figure)
-  live title = "{if mistake is none { "Revise" } else { "Correct" }} {line.name}"
+  live name = wording.line_name(line.name, line.side)
+  live title = "{if mistake is none { "Revise" } else { "Correct" }} {@name}"
 
   fn save(amount: Text, reason: Reason) {
     figure = typed_amount(amount)
@@ -44,7 +55,7 @@ pub view ReviseDialog(line: DraftLine, mistake: Change? = none, on.close) {
       line,
       () => await Server.lines.revise(@decision.seen, figure, reason, mistake?.number),
     )
-    toasts.show("Saved. {line.name} is now {money.short(figure)}.", kind: :success)
+    toasts.show("Saved. {@name} is now {money.short(figure)}.", kind: :success)
     await on.close()
   }
 
@@ -67,16 +78,17 @@ pub view ReviseDialog(line: DraftLine, mistake: Change? = none, on.close) {
 
 pub view RenameDialog(line: DraftLine, on.close) {
   live decision = calls.deciding_on(line.figure)
+  live title = "Rename {wording.line_name(line.name, line.side)}"
 
   fn save(name: Name, reason: Reason) {
     await save_line(line, () => await Server.lines.rename(@decision.seen, name, reason))
     await on.close()
   }
 
-  <dialog.AlertDialog aria-label="Rename {line.name}" on.close={on.close()}>
+  <dialog.AlertDialog aria-label={@title} on.close={on.close()}>
     // allow(unchecked-edit): The save takes a Seen of the line, so it can't undo an unseen entry.
     <form key={line.id} on.submit={await save(form)}>
-      <h2>"Rename {line.name}"</h2>
+      <h2>{@title}</h2>
       <CurrentFigure line={line}/>
       <Field label="New name" name="name" value={line.name} required autocomplete="off"/>
       <ReasonField/>

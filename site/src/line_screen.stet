@@ -5,6 +5,7 @@ import ./big_figure { TodaysFigure }
 import ./change_card { ChangeCard }
 import ./layout { Shell }
 import ./line_forms { RenameDialog, ReviseDialog }
+import ./wording
 
 type Editing = revising | renaming | correcting(mistake: Change)
 
@@ -13,7 +14,7 @@ view LineScreen(id: Int) at "/lines/{id}" in Shell {
   live line = @history.line
   var editing: Editing? = none
 
-  <title>{@line.name}</title>
+  <title>{wording.line_name(@line.name, @line.side)}</title>
   <header>
     <hgroup>
       <h1>{@line.name}</h1>
@@ -26,7 +27,7 @@ view LineScreen(id: Int) at "/lines/{id}" in Shell {
       </button>
     }
   </header>
-  <TodaysFigure label="Today this line is" amount={@line.figure.amount}/>
+  <TodaysFigure label={if @line.side is :revenue { "Today this revenue line is" } else { "Today this line is" }} amount={@line.figure.amount}/>
 
   <h2>"How it got there"</h2>
   <ol class="history">

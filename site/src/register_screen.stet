@@ -4,12 +4,12 @@ import locale
 import extra/data_table { DataTable }
 import ../../share/money
 import ../../src/register { Change }
-import ./change_card { what_happened }
+import ./change_card { RevenueBadge, what_happened }
 import ./layout { Shell }
 import ./wording
 
 // The search reads a row's fields, and not what its cells draw, so a row has its wording too.
-data Row { change: Change, story: Text, difference: Text }
+data Row { change: Change, story: Text, difference: Text, side: Text }
 
 Row is fields.Fields
 
@@ -19,10 +19,11 @@ view RegisterScreen() at "/register" in Shell {
     change,
     story: what_happened(change),
     difference: money.signed(change.difference),
+    side: if change.side is :revenue { "Revenue" } else { "" },
   })
 
   live columns = [
-    data_table.column("change.line_name", "Line", cell_class: "wrap"),
+    data_table.column("change.line_name", "Line", cell_class: "wrap", also_shows: ["side"]),
     data_table.column("change.department", "Department", filter: true, hidden: true),
     data_table.column(
       "change.reason",
@@ -47,7 +48,9 @@ view RegisterScreen() at "/register" in Shell {
       view cell(row, field) {
         change = row.change
         match field {
-          "change.line_name" => <a href="/lines/{change.line}">{change.line_name}</a>
+          "change.line_name" => <span>
+            <a href="/lines/{change.line}">{change.line_name}</a> " " <RevenueBadge side={change.side}/>
+          </span>
           "change.reason" => <Story row={row}/>
           "change.at" => "{locale.moment_date(change.at)}"
           "change.difference" => <strong class={wording.direction(change.difference)}>

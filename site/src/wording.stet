@@ -2,6 +2,7 @@
 import locale
 import time
 import ../../share/money { Usd }
+import ../../share/totals { Side }
 import ../../src/packets { Cover }
 
 pub fn meeting(date: time.Date) -> Text { "{locale.date(date, :month_and_day)} meeting" }
@@ -10,6 +11,11 @@ pub fn changes_since(cover: Cover) -> Text {
   if cover.is_up_to_date { return "Up to date" }
   if cover.changes_since == 0 { return "New headings since" }
   "{cover.changes_since.with_noun("change", "changes")} since"
+}
+
+// A line's name, for where nothing else says which side it's on.
+pub fn line_name(name: Str, side: Side) -> Text {
+  if side is :revenue { "{name} (revenue)" } else { Text(name) }
 }
 
 // The class that colors a rise or a fall.
