@@ -11,8 +11,8 @@ test "a head revises their own line, and the clerk any line" {
     revise(cast.hal, salt, 12_500.25)
     revise(cast.clerk, books, 3_000)
     today = cast.cora.send(Server.budget.today())
-    expect today.departments.map(it => it.total) == [62_500.25, 3_000]
-    expect today.total == 65_500.25
+    expect today.departments.flat_map(it => it.subtotals).map(it => it.amount) == [62_500.25, 3_000]
+    expect today.totals.spending == 65_500.25
   })
 }
 

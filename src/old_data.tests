@@ -165,7 +165,8 @@ test "a line with no name to read opens with its total, and can be revised and r
     with test_tabs {
   play_on_old_data(clerk => {
     today = clerk.send(Server.budget.today())
-    expect today.total == 14_500.25 and today.departments.map(it => it.total) == [10_500.25, 4_000]
+    expect today.totals.spending == 14_500.25
+    expect today.departments.flat_map(it => it.subtotals).map(it => it.amount) == [10_500.25, 4_000]
 
     tab = clerk.open_tab("/lines/{nameless}")
     expect tab.texts(css(".history .difference")) == ["+$500.25"]

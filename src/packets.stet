@@ -4,6 +4,7 @@ import time
 import server/backend { Staff, Tx, User }
 import ../share/colors { Color }
 import ../share/money { Usd }
+import ../share/totals { Totals }
 import ./headings
 import ./state { DepartmentId, EntryNumber, LineId, Note, Packet, PacketLine, PacketNumber, State }
 import ./town
@@ -47,14 +48,10 @@ pub spec fn Cover.is_true_to(self, db: State) -> Bool {
 }
 
 // What a packet would hold if it were issued now.
-pub data Standing { packets_issued: Size, last_entry: EntryNumber, total: Usd }
+pub data Standing { packets_issued: Size, last_entry: EntryNumber, totals: Totals }
 
 fn Standing.new(db: State) -> Standing {
-  Standing {
-    packets_issued: db.packets.size(),
-    last_entry: db.entries.size(),
-    total: db.totals().spending,
-  }
+  Standing { packets_issued: db.packets.size(), last_entry: db.entries.size(), totals: db.totals() }
 }
 
 pub data Shelf { newest_first: List<Cover>, standing: Standing }
@@ -67,6 +64,8 @@ export query shelf(_user: User, db: State) -> Shelf {
       result.newest_first.any(cover => cover.number == number)
     }
   }
+
+  claim succeeds and db.has_totals(result.standing.totals)
 
   Shelf {
     newest_first: db.packets.all().reversed().map(row => Cover(db, row.key(), row.value())),
@@ -86,7 +85,7 @@ export mutation issue(
   // the meeting is in the coming year.
   spec is_as_seen = seen.value.packets_issued == (old db).packets.size()
     and seen.value.last_entry == (old db).entries.size()
-    and seen.value.total.units == (old db).cents_in_lines(:spending)
+    and (old db).has_totals(seen.value.totals)
   spec has_draft = (old db).town is not none and (old db).lines.size() > 0
   spec is_coming = 0 <= time.days_between(time.date((old tx).now - 12h), meeting) <= 366
   claim succeeds == (is_as_seen and has_draft and is_coming)
@@ -97,7 +96,9 @@ export mutation issue(
       and result == db.packets.size()
       and db.packets.row(result) is some(packet)
       and (packet.color, packet.name) == colors.after(seen.value.packets_issued)
-      and (packet.meeting, packet.note, packet.spending) == (meeting, note, seen.value.total)
+      and (packet.meeting, packet.note) == (meeting, note)
+      and (packet.spending, packet.revenue)
+        == (seen.value.totals.spending, seen.value.totals.revenue)
   }
 
   seen.check_unchanged(

@@ -54,7 +54,7 @@ test "five presses at once save one entry for each line, and at most one packet"
 
     rise: Usd = if saved.has(:revise_salt) { 1_000 } else { 0 }
     cut: Usd = if saved.has(:revise_books) { 0.50 } else { 0 }
-    expect shelf.standing.total == 64_000.50 + rise - cut
+    expect shelf.standing.totals.spending == 64_000.50 + rise - cut
     expect cast.cora.send(Server.register.newest_first()).size == 3 + saved.size - issued
   })
 }

@@ -1,10 +1,11 @@
 // Revenue lines, and what they leave to be raised by taxes.
 import calls { Seen }
-import test_tabs { css }
+import test_tabs { BrowserTab, css }
 import server/scenarios { wait }
+import ../share/totals { Totals }
 import ./account { signed_in }
 import ./budget
-import ./larkspur { Cast, figure_of, library, rename, revise, roads }
+import ./larkspur { Cast, figure_of, library, play_in_larkspur, rename, revise, roads }
 import ./lines
 import ./main { play_in_town }
 import ./packets { issue_for }
@@ -55,7 +56,8 @@ test "revising, correcting and renaming a revenue line leave spending alone" {
     revise(cast.hal, aid, 40_000)
     cast.clerk.send(Server.lines.revise(Seen.of(figure_of(cast.clerk, aid)), 4_400, "A zero", 5))
     rename(cast.hal, aid, "Highway aid")
-    expect cast.cora.send(Server.budget.today()).total == 15_000
+    expect cast.cora.send(Server.budget.today()).totals
+      == Totals { spending: 15_000, revenue: 4_650.50, has_revenue: true }
   })
 }
 
@@ -129,5 +131,86 @@ test "words say that a line is revenue on its screen, in its forms and in the re
     tab.type("Search", "revenue")
     wait(1s)
     expect tab.texts(css("tbody a")) == revenue
+  })
+}
+
+// The big figure with its lead, and then the three totals.
+pub fn totals_shown(tab: BrowserTab, within: Str = "main") -> List<Text> {
+  [tab.texts(css("{within} .big-taxes > *")).join(" ")]
+    + tab.texts(css("{within} .three-totals div > *")).chunks(2).map(cells => cells.join(" "))
+}
+
+test "the home screen, the Budget screen and the next packet have three totals" with test_tabs {
+  play_with_revenue(cast => {
+    tab = cast.clerk.open_tab(each("/", "/budget", "/packets"))
+    expect totals_shown(tab) == [
+      "To be raised by taxes, about $10,700",
+      "Spending $15,000.00",
+      "Revenue $4,250.50",
+      "To be raised by taxes $10,749.50",
+    ]
+
+    revise(cast.hal, aid, 40_000)
+    tab.reload()
+    expect totals_shown(tab) == [
+      "Left over, about $25,300",
+      "Spending $15,000.00",
+      "Revenue $40,250.50",
+      "To be raised by taxes Nothing, with $25,250.50 left over",
+    ]
+
+    revise(cast.hal, aid, 14_749.50)
+    tab.reload()
+    expect totals_shown(tab) == [
+      "To be raised by taxes $0",
+      "Spending $15,000.00",
+      "Revenue $15,000.00",
+      "To be raised by taxes $0.00",
+    ]
+  })
+}
+
+test "there's one total until the draft has a revenue line, even one of $0" with test_tabs {
+  play_in_larkspur(cast => {
+    tab = cast.clerk.open_tab(each("/", "/budget", "/packets"))
+    expect not tab.has_text(css("main"), "taxes") and not tab.has_text(css("main"), "Spending")
+    _ = cast.hal.send(Server.lines.add(roads, "Tolls", 0, "Perhaps", :revenue))
+    tab.reload()
+    expect totals_shown(tab)[1..]
+      == ["Spending $64,000.50", "Revenue $0.00", "To be raised by taxes $64,000.50"]
+  })
+}
+
+test "a department has a subtotal for each side on which it has lines" with test_tabs {
+  play_with_revenue(cast => {
+    docks = cast.clerk.send(Server.town.add_department("Docks"))
+    _ = cast.clerk.send(Server.town.add_department("Parks"))
+    _ = cast.clerk.send(Server.lines.add(docks, "Moorings", 75, "By the foot", :revenue))
+    tab = cast.cora.open_tab("/budget")
+    expect tab.texts(css(".department :is(h2, h3, .subtotal, a)")) == [
+      "Roads", "Spending", "$10,000.00", "Salt", "Revenue", "$4,000.00", "State road aid",
+      "Library", "Spending", "$5,000.00", "Books", "Revenue", "$250.50", "Late fees",
+      "Docks", "Revenue", "$75.00", "Moorings",
+      "Parks",
+    ]
+  })
+}
+
+test "the later of two people to revise revenue is shown the new figure, and asked again"
+    with test_tabs {
+  play_with_revenue(cast => {
+    tab = cast.clerk.open_tab("/budget")
+    tab.click("Revise State road aid")
+    tab.type("New figure, in dollars", "4,200")
+    tab.type("Why?", "The state's letter")
+    tab.set_network(:late_request(2s))
+    tab.click("Save")
+    revise(cast.hal, aid, 4_100)
+    tab.set_network(:ok)
+    wait(10s)
+
+    expect tab.texts(css(".newer strong")) == ["$4,100"]
+    expect tab.has_text(css("dialog"), "Yours hasn't been saved. Do you still want it?")
+    expect totals_shown(cast.cora.open_tab("/"))[3] == "To be raised by taxes $10,649.50"
   })
 }

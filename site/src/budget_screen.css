@@ -1,8 +1,9 @@
 .department { display: grid; gap: 0.6rem }
 .yours { border: 2px solid var(--primary) }
 .heading { display: flex; flex-wrap: wrap; align-items: baseline; justify-content: space-between; gap: 0.2rem 1rem }
-.heading :is(h2, p) { margin: 0; overflow-wrap: anywhere }
+.heading :is(h2, h3, p) { margin: 0; overflow-wrap: anywhere }
 .subtotal { font-size: 1.5rem; font-weight: 800 }
+.side-heading .subtotal { font-size: 1.25rem }
 .add { justify-self: start }
 
 ul { margin: 0; padding: 0; list-style: none }

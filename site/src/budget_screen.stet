@@ -6,9 +6,9 @@ import ../../src/account
 import ../../src/budget { DraftDepartment }
 import ../../src/packets { Cover }
 import ../../src/register { DraftLine }
-import ./big_figure { TodaysFigure }
 import ./layout { Shell }
 import ./line_forms { AddLineDialog, ReviseDialog }
+import ./three_totals { TodaysTotals }
 
 view BudgetScreen() at "/budget" in Shell {
   live today = await Server.budget.today()
@@ -20,7 +20,7 @@ view BudgetScreen() at "/budget" in Shell {
     <h1>"Today's draft"</h1>
     <p>"Tap a line to see how it got to its figure."</p>
   </hgroup>
-  <TodaysFigure label="All departments come to" amount={@today.total}/>
+  <TodaysTotals label="All departments come to" totals={@today.totals}/>
   if @today.departments.is_empty() {
     <p class="empty">
       "There are no departments yet."
@@ -33,12 +33,13 @@ view BudgetScreen() at "/budget" in Shell {
     <DepartmentCard
       department={department}
       is_yours={department.may_revise and @me.role is :head}
+      names_sides={@today.totals.has_revenue}
       newest={@shelf.newest_first.first()}
     />
   }
 }
 
-view DepartmentCard(department: DraftDepartment, is_yours: Bool, newest: Cover?) {
+view DepartmentCard(department: DraftDepartment, is_yours: Bool, names_sides: Bool, newest: Cover?) {
   var is_adding = false
 
   <div class="card department" class.yours={is_yours}>
@@ -53,14 +54,24 @@ view DepartmentCard(department: DraftDepartment, is_yours: Bool, newest: Cover?)
           }
         </p>
       </div>
-      <strong class="subtotal money">{money.exact(department.total)}</strong>
+      if not names_sides {
+        <strong class="subtotal money">{money.exact(department.subtotals.first()?.amount else 0)}</strong>
+      }
     </div>
     if department.lines.is_empty() { <p class="muted">"It has no lines yet."</p> }
-    <ul>
-      for line in department.lines {
-        <LineRow line={line} may_revise={department.may_revise} newest={newest}/>
+    for subtotal in department.subtotals key subtotal.side.name {
+      if names_sides {
+        <div class="heading side-heading">
+          <h3>{subtotal.side.label}</h3>
+          <strong class="subtotal money">{money.exact(subtotal.amount)}</strong>
+        </div>
       }
-    </ul>
+      <ul>
+        for line in department.lines if line.side == subtotal.side {
+          <LineRow line={line} may_revise={department.may_revise} newest={newest}/>
+        }
+      </ul>
+    }
     if department.may_revise {
       <button class="add" aria-label="Add a line to {department.name}" on.click={@is_adding = true}>
         <Icon name={icons.plus}/>"Add a line"

@@ -3,9 +3,9 @@ import ../../src/account
 import ../../src/packets { Cover, Shelf }
 import ../../src/roles { Role }
 import ../../src/town
-import ./big_figure { TodaysFigure }
 import ./layout { Shell }
 import ./set_up { SetUp }
+import ./three_totals { TodaysTotals }
 import ./wording
 
 view Home() at "/" in Shell {
@@ -38,7 +38,7 @@ view PacketPicker(shelf: Shelf, role: Role) {
   <ul class="packets">
     for i, cover in shelf.newest_first { <PacketTile cover={cover} is_newest={i == 0}/> }
   </ul>
-  <TodaysFigure label="Today's draft comes to" amount={shelf.standing.total}/>
+  <TodaysTotals label="Today's draft comes to" totals={shelf.standing.totals}/>
 }
 
 // A way to what a head or the clerk has most likely come to do.

@@ -10,6 +10,7 @@ import ../../src/account
 import ../../src/packets { Cover, Shelf }
 import ../../src/state { Note }
 import ./layout { Field, Shell }
+import ./three_totals { BigTaxes, ThreeTotals }
 import ./unanswered
 import ./wording
 
@@ -47,10 +48,18 @@ view PacketRow(cover: Cover) {
 
 view IssueForm(shelf: Shelf) {
   live decision = calls.deciding_on(shelf.standing)
+  live totals = shelf.standing.totals
   live next = colors.after(shelf.standing.packets_issued)
 
   fn issue(meeting: time.Date, note: Note) {
-    detail = "It will show {money.exact(shelf.standing.total)}, for the {wording.meeting(meeting)}. It can't be changed afterward."
+    spending = money.exact(@totals.spending)
+    figures = if @totals.has_revenue {
+      "{spending} of spending, {money.exact(@totals.revenue)} of revenue and {wording.taxes(@totals.taxes())}"
+    } else {
+      spending
+    }
+
+    detail = "It will show {figures}, for the {wording.meeting(meeting)}. It can't be changed afterward."
     if await dialog.confirm("Issue the {@next.1} packet?", detail, accept: "Issue it") {
       number = await unanswered.save(
         "packet",
@@ -64,7 +73,12 @@ view IssueForm(shelf: Shelf) {
     <div class="preview">
       <p>"Next up"</p>
       <h2>{@next.1}</h2>
-      <strong class="money">{money.exact(shelf.standing.total)}</strong>
+      if @totals.has_revenue {
+        <BigTaxes totals={@totals}/>
+        <ThreeTotals totals={@totals}/>
+      } else {
+        <strong class="money">{money.exact(@totals.spending)}</strong>
+      }
       if shelf.newest_first.first() is some(last) {
         if last.is_up_to_date {
           <p>"Nothing has changed since {last.name}, so you could reprint that."</p>

@@ -13,6 +13,16 @@ pub fn changes_since(cover: Cover) -> Text {
   "{cover.changes_since.with_noun("change", "changes")} since"
 }
 
+// A total, to the cent. Only taxes can be below $0, and they're never shown that way.
+pub fn total(amount: Usd) -> Text {
+  if amount < 0 { "{money.exact(-amount)} left over" } else { money.exact(amount) }
+}
+
+// The same, for where nothing else says that it's taxes.
+pub fn taxes(amount: Usd) -> Text {
+  if amount < 0 { total(amount) } else { "{total(amount)} to be raised by taxes" }
+}
+
 // A line's name, for where nothing else says which side it's on.
 pub fn line_name(name: Str, side: Side) -> Text {
   if side is :revenue { "{name} (revenue)" } else { Text(name) }
