@@ -17,6 +17,12 @@ pub spec fn State.has_totals(self, today: Totals) -> Bool {
     and today.has_revenue == @lines.entries().any(row => row.1.side is :revenue)
 }
 
+// They're the totals that were saved in it, and it has revenue just if it lists a revenue line.
+pub spec fn Packet.has_totals(self, shown: Totals) -> Bool {
+  (shown.spending, shown.revenue) == (@spending, @revenue)
+    and shown.has_revenue == any line in @lines { line.side is :revenue }
+}
+
 // The running total that's written on this entry for a side. Before the first, it's $0.
 pub spec fn State.cents_after(self, side: Side, number: EntryNumber) -> Int {
   if number >= 1 and @entries.row(number) is some(entry) {

@@ -214,6 +214,6 @@ test "an edit may leave a name that can't be read as it was" {
     was = Details { name: unseen, budget_year: 2028 }
     _ = clerk.send(Server.town.change(Edit.of(was, Details { ..was, budget_year: 2029 })))
     rename_department(clerk, library, unseen, unseen)
-    expect clerk.send(Server.packets.printout(issue_for(clerk, 2))).total == 14_500.25
+    expect clerk.send(Server.packets.printout(issue_for(clerk, 2))).totals.spending == 14_500.25
   })
 }

@@ -4,7 +4,7 @@ import time
 import server/backend { Staff, Tx, User }
 import ../share/colors { Color }
 import ../share/money { Usd }
-import ../share/totals { Totals }
+import ../share/totals { Side, Totals }
 import ./headings
 import ./state { DepartmentId, EntryNumber, LineId, Note, Packet, PacketLine, PacketNumber, State }
 import ./town
@@ -16,7 +16,7 @@ pub data Cover {
   color: Color,
   meeting: time.Date,
   issued_at: Moment,
-  total: Usd,
+  totals: Totals,
   last_entry: EntryNumber,
   changes_since: Int,
   is_up_to_date: Bool,
@@ -29,7 +29,7 @@ pub fn Cover.new(db: State, number: PacketNumber, packet: Packet) -> Cover {
     color: packet.color,
     meeting: packet.meeting,
     issued_at: packet.signature.at,
-    total: packet.spending,
+    totals: packet.totals(),
     last_entry: packet.last_entry,
     changes_since: db.entries.size() - packet.last_entry,
     is_up_to_date: packet.last_entry == db.entries.size()
@@ -37,11 +37,12 @@ pub fn Cover.new(db: State, number: PacketNumber, packet: Packet) -> Cover {
   }
 }
 
-// It has the name, color, dates and total of the packet with its number. It's called up to date
+// It has the name, color, dates and totals of the packet with its number. It's called up to date
 // just if all that it prints of the draft is the same today.
 pub spec fn Cover.is_true_to(self, db: State) -> Bool {
   packet = db.packets.row(@number) else return false
-  (@name, @color, @meeting, @total) == (packet.name, packet.color, packet.meeting, packet.spending)
+  (@name, @color, @meeting) == (packet.name, packet.color, packet.meeting)
+    and packet.has_totals(@totals)
     and (@issued_at, @last_entry) == (packet.signature.at, packet.last_entry)
     and @changes_since == db.entries.size() - packet.last_entry
     and @is_up_to_date == (@changes_since == 0 and headings.are_as_printed(packet, db))
@@ -142,19 +143,23 @@ pub data Printout {
   note: Text,
   issued_by: Text,
   issued_at: Moment,
-  sections: List<Section>,
-  total: Usd,
+  spending: List<Section>,
+  revenue: List<Section>,
+  totals: Totals,
 }
 
 export query printout(_user: User, db: State, number: PacketNumber) -> Printout {
   claim succeeds == (db.packets.row(number) is not none)
   claim if succeeds and db.packets.row(number) is some(packet) {
-    result.has_cover_of(packet) and are_sections_of(result.sections, packet.lines)
+    result.has_cover_of(packet)
+      and are_sections_of(result.spending, packet.lines.filter(line => line.side is :spending))
+      and are_sections_of(result.revenue, packet.lines.filter(line => line.side is :revenue))
   }
 
-  // Whoever adds up the printed departments gets the printed total.
+  // Whoever adds up a side's printed departments gets its printed total.
   claim if succeeds and db.is_balanced() {
-    result.sections.sum(section => section.total.units) == result.total.units
+    result.spending.sum(section => section.total.units) == result.totals.spending.units
+      and result.revenue.sum(section => section.total.units) == result.totals.revenue.units
   }
 
   printout_of(saved_packet(db, number))
@@ -172,9 +177,14 @@ fn printout_of(packet: Packet) -> Printout {
     note: packet.note,
     issued_by: packet.signature.name,
     issued_at: packet.signature.at,
-    sections: sections_of(packet.lines),
-    total: packet.spending,
+    spending: sections_on(:spending, packet.lines),
+    revenue: sections_on(:revenue, packet.lines),
+    totals: packet.totals(),
   }
+}
+
+fn sections_on(side: Side, lines: [PacketLine]) -> List<Section> {
+  sections_of(lines.filter(line => line.side == side))
 }
 
 fn sections_of(lines: [PacketLine]) -> List<Section> {
@@ -196,7 +206,8 @@ fn sections_of(lines: [PacketLine]) -> List<Section> {
 // ## What the claims on a printout mean
 
 spec fn Printout.has_cover_of(self, packet: Packet) -> Bool {
-  (@name, @color, @meeting, @total) == (packet.name, packet.color, packet.meeting, packet.spending)
+  (@name, @color, @meeting) == (packet.name, packet.color, packet.meeting)
+    and packet.has_totals(@totals)
     and @town == packet.town.name
     and @budget_year == packet.town.budget_year
     and @is_sample == packet.town.is_sample

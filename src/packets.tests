@@ -27,8 +27,8 @@ test "a packet holds the draft as it stood, whatever happens later" {
     _ = cast.hal.send(Server.lines.add(roads, "Signs", 99.50, "Two were stolen"))
     first = issue_for(cast.clerk, 2)
     as_issued = cast.cora.send(Server.packets.printout(first))
-    expect as_issued.name == "Tangerine" and as_issued.total == 64_100
-    expect as_issued.sections.map(it => (it.name, it.total, it.lines.size))
+    expect as_issued.name == "Tangerine" and as_issued.totals.spending == 64_100
+    expect as_issued.spending.map(it => (it.name, it.total, it.lines.size))
       == [("Roads", 60_099.50, 3), ("Library", 4_000.50, 1)]
 
     revise(cast.hal, salt, 1)
@@ -46,7 +46,7 @@ test "a packet holds the draft as it stood, whatever happens later" {
     start([])
     expect cast.cora.send(Server.packets.printout(first)) == as_issued
     expect cast.cora.send(Server.packets.shelf()).newest_first
-        .map(it => (it.name, it.total, it.changes_since))
+        .map(it => (it.name, it.totals.spending, it.changes_since))
       == [("Bluebird", 54_601, 0), ("Tangerine", 64_100, 3)]
   })
 }

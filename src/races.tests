@@ -49,7 +49,7 @@ test "five presses at once save one entry for each line, and at most one packet"
     issued = saved.count(it => it is :issue)
     expect issued <= 1 and not saved.is_empty()
     shelf = cast.cora.send(Server.packets.shelf())
-    expect shelf.newest_first.map(it => (it.total, it.changes_since))
+    expect shelf.newest_first.map(it => (it.totals.spending, it.changes_since))
       == List.filled(issued, (64_000.50, saved.size - issued))
 
     rise: Usd = if saved.has(:revise_salt) { 1_000 } else { 0 }

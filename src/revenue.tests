@@ -8,7 +8,7 @@ import ./budget
 import ./larkspur { Cast, figure_of, library, play_in_larkspur, rename, revise, roads }
 import ./lines
 import ./main { play_in_town }
-import ./packets { issue_for }
+import ./packets { issue_for, march }
 import ./people { invited }
 import ./register
 import ./town
@@ -212,5 +212,98 @@ test "the later of two people to revise revenue is shown the new figure, and ask
     expect tab.texts(css(".newer strong")) == ["$4,100"]
     expect tab.has_text(css("dialog"), "Yours hasn't been saved. Do you still want it?")
     expect totals_shown(cast.cora.open_tab("/"))[3] == "To be raised by taxes $10,649.50"
+  })
+}
+
+// ## Packets
+
+pub fn printed_rows(tab: BrowserTab) -> List<Text> {
+  tab.texts(css(".line > span")).chunks(2).map(cells => cells.join(" "))
+}
+
+test "a packet prints spending and then revenue, with three totals on its cover and at its end"
+    with test_tabs {
+  play_with_revenue(cast => {
+    revise(cast.hal, aid, 1)
+    tab = cast.cora.open_tab("/packets/1")
+    expect tab.texts(css(".side-heading")) == ["Spending", "Revenue"]
+    expect printed_rows(tab) == [
+      "Roads spending $10,000.00", "Salt $10,000.00",
+      "Library spending $5,000.00", "Books $5,000.00",
+      "Roads revenue $4,000.00", "State road aid $4,000.00",
+      "Library revenue $250.50", "Late fees $250.50",
+    ]
+    expect not tab.screen().contains("6,000")
+
+    three: List<Text> = [
+      "Spending $15,000.00",
+      "Revenue $4,250.50",
+      "To be raised by taxes $10,749.50",
+    ]
+    expect totals_shown(tab, ".cover")[0] == "To be raised by taxes, about $10,700"
+    expect totals_shown(tab, ".cover")[1..] == three and totals_shown(tab, ".closing")[1..] == three
+  })
+}
+
+test "a packet with a revenue line of $0 has three totals, and the one before it has one"
+    with test_tabs {
+  play_in_larkspur(cast => {
+    tab = cast.cora.open_tab("/packets/{issue_for(cast.clerk, 2)}")
+    as_issued = tab.screen()
+    _ = cast.hal.send(Server.lines.add(roads, "Tolls", 0, "Perhaps", :revenue))
+    bluebird = issue_for(cast.clerk, 9)
+    tab.reload()
+    expect tab.screen() == as_issued
+
+    tab.visit("/packets/{bluebird}")
+    expect totals_shown(tab, ".closing")[1..]
+      == ["Spending $64,000.50", "Revenue $0.00", "To be raised by taxes $64,000.50"]
+    tab.visit("/packets")
+    expect tab.texts(css(".issued .figures :is(strong, small)"))
+      == ["$64,000.50", "to be raised by taxes", "$64,000.50", "of spending"]
+  })
+}
+
+test "a packet with money left over says so, even after the mistake is corrected" with test_tabs {
+  play_with_revenue(cast => {
+    revise(cast.hal, aid, 40_000)
+    tab = cast.clerk.open_tab("/packets")
+    tab.type("Date of the meeting", "2027-03-09")
+    tab.click("Issue the packet")
+    expect tab.has_text(
+      css("dialog"),
+      "It will show $15,000.00 of spending, $40,250.50 of revenue and $25,250.50 left over, for",
+    )
+    tab.click("Issue it")
+
+    cast.clerk.send(Server.lines.revise(Seen.of(figure_of(cast.clerk, aid)), 4_400, "A zero", 5))
+    tab.reload()
+    expect totals_shown(tab, ".cover")[0] == "Left over, about $25,300"
+    for part in [".cover", ".closing"] {
+      expect totals_shown(tab, part)[3]
+        == "To be raised by taxes Nothing, with $25,250.50 left over"
+    }
+
+    tab.visit("/packets")
+    expect tab.texts(css(".issued .figures :is(strong, small)"))
+      == ["$25,250.50 left over", "$10,749.50", "to be raised by taxes"]
+  })
+}
+
+pub fn add_roof_and_grant(cast: Cast) {
+  _ = cast.ida.send(Server.lines.add(library, "Roof", 14_800, "It leaks"))
+  _ = cast.ida.send(Server.lines.add(library, "Roof grant", 14_800, "We won it", :revenue))
+}
+
+test "a roof and its grant are two changes, and stop a packet, though taxes are the same" {
+  play_with_revenue(cast => {
+    seen = Seen.of(cast.clerk.send(Server.packets.shelf()).standing)
+    add_roof_and_grant(cast)
+    expect cast.clerk.send(Server.packets.issue(seen, march(9))) fails e
+      and e.message.contains("no packet was issued")
+
+    shelf = cast.cora.send(Server.packets.shelf())
+    expect shelf.newest_first.map(it => (it.changes_since, it.is_up_to_date)) == [(2, false)]
+    expect shelf.standing.totals.taxes() == 10_749.50
   })
 }

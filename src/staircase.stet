@@ -40,13 +40,13 @@ export query since(_user: User, db: State, number: PacketNumber) -> Staircase {
 
   // The old total plus the steps is today's total, to the cent.
   claim if succeeds and db.is_balanced() {
-    result.packet.total.units + result.steps.sum(step => step.difference.units)
+    result.packet.totals.spending.units + result.steps.sum(step => step.difference.units)
       == result.today.units
   }
 
   // Those are the packet's own total, and the sum of today's lines.
   claim if succeeds {
-    db.packets.row(number)?.spending == result.packet.total
+    db.packets.row(number)?.spending == result.packet.totals.spending
       and result.today.units == db.cents_in_lines(:spending)
   }
 
@@ -65,7 +65,7 @@ export query since(_user: User, db: State, number: PacketNumber) -> Staircase {
   claim if succeeds and db.is_balanced() {
     every i, step in result.steps {
       step.total_after.units
-        == result.packet.total.units + result.steps[..i + 1].sum(it => it.difference.units)
+        == result.packet.totals.spending.units + result.steps[..i + 1].sum(it => it.difference.units)
     }
   }
 

@@ -26,11 +26,12 @@ view PacketsScreen() at "/packets" in Shell {
   if @me.role is :clerk { <IssueForm shelf={@shelf}/> }
   if @shelf.newest_first.is_empty() { <p class="empty">"No packet has been issued yet."</p> }
   <ul class="issued">
-    for cover in @shelf.newest_first { <PacketRow cover={cover}/> }
+    for cover in @shelf.newest_first { <PacketRow cover={cover} names_total={@shelf.standing.totals.has_revenue}/> }
   </ul>
 }
 
-view PacketRow(cover: Cover) {
+// Once the draft has revenue, one packet's figure may be taxes and the next one's spending.
+view PacketRow(cover: Cover, names_total: Bool) {
   <li class="card paper-{cover.color.name}">
     <span class="swatch"></span>
     <div>
@@ -40,7 +41,10 @@ view PacketRow(cover: Cover) {
       </p>
     </div>
     <div class="figures">
-      <strong class="money">{money.exact(cover.total)}</strong>
+      <strong class="money">{wording.total(cover.totals.taxes())}</strong>
+      if names_total and cover.totals.taxes() >= 0 {
+        <small>if cover.totals.has_revenue { "to be raised by taxes" } else { "of spending" }</small>
+      }
       <a href="/since/{cover.number}">{wording.changes_since(cover)}</a>
     </div>
   </li>

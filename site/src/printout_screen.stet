@@ -2,9 +2,11 @@
 import icons { Icon }
 import locale
 import ../../share/money
+import ../../share/totals { Side }
 import ../../src/packets { Printout, Section }
 import ./big_figure { BigFigure }
 import ./layout { Shell }
+import ./three_totals { BigTaxes, ThreeTotals }
 
 view PrintoutScreen(number: Int) at "/packets/{number}" in Shell {
   live packet = await Server.packets.printout(number)
@@ -18,10 +20,16 @@ view PrintoutScreen(number: Int) at "/packets/{number}" in Shell {
   </div>
   <article class="sheet paper-{@packet.color.name}">
     <CoverPage packet={@packet}/>
-    for section in @packet.sections { <PrintedSection section={section}/> }
-    <p class="line total">
-      <span>"Total"</span><span class="money">{money.exact(@packet.total)}</span>
-    </p>
+    if @packet.totals.has_revenue {
+      <PrintedSide side={:spending} sections={@packet.spending}/>
+      <PrintedSide side={:revenue} sections={@packet.revenue}/>
+      <div class="closing"><ThreeTotals totals={@packet.totals}/></div>
+    } else {
+      for section in @packet.spending { <PrintedSection section={section}/> }
+      <p class="line total">
+        <span>"Total"</span><span class="money">{money.exact(@packet.totals.spending)}</span>
+      </p>
+    }
     <p class="muted">
       "To see what has changed since this was printed, sign in to the budget register and tap {@packet.name}."
     </p>
@@ -35,17 +43,31 @@ view CoverPage(packet: Printout) {
     </p>
     <h1>"The {packet.name} packet"</h1>
     <p>"For the meeting on {locale.date(packet.meeting, :full)}"</p>
-    <p class="about">"About " <BigFigure amount={packet.total} class="figure"/></p>
-    <p>"To the cent, that's {money.exact(packet.total)}."</p>
+    if packet.totals.has_revenue {
+      <div class="cover-totals">
+        <BigTaxes totals={packet.totals}/>
+        <ThreeTotals totals={packet.totals}/>
+      </div>
+    } else {
+      <p class="about">"About " <BigFigure amount={packet.totals.spending} class="figure"/></p>
+      <p>"To the cent, that's {money.exact(packet.totals.spending)}."</p>
+    }
     if not packet.note.is_blank() { <p class="note">"“{packet.note}”"</p> }
     <p>"Issued by {packet.issued_by} on {locale.moment_date(packet.issued_at, :long)}"</p>
   </div>
 }
 
-view PrintedSection(section: Section) {
+view PrintedSide(side: Side, sections: [Section]) {
+  if not sections.is_empty() { <h2 class="side-heading">{side.label}</h2> }
+  for section in sections { <PrintedSection section={section} side={side}/> }
+}
+
+// Each heading names its `side`, since a sheet of paper may begin with any department.
+view PrintedSection(section: Section, side: Side? = none) {
   <div class="department">
     <h2 class="line">
-      <span>{section.name}</span><span class="money">{money.exact(section.total)}</span>
+      <span>{section.name} if side is some(own) { <small>" {own.name}"</small> }</span>
+      <span class="money">{money.exact(section.total)}</span>
     </h2>
     <ul>
       for line in section.lines {

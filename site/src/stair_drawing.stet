@@ -10,7 +10,7 @@ import ./wording
 // screen reader or a keyboard doesn't have to go through it twice.
 pub view StairDrawing(stairs: Staircase, on.pick: Int) {
   count = stairs.steps.size
-  treads = stair_layout.treads([stairs.packet.total] + stairs.steps.map(step => step.total_after))
+  treads = stair_layout.treads([stairs.packet.totals.spending] + stairs.steps.map(step => step.total_after))
 
   // Widths are percentages. The stairs share what's left between the two landings.
   landing = max(8.0, 100.0 / F64(count + 2))
@@ -23,7 +23,7 @@ pub view StairDrawing(stairs: Staircase, on.pick: Int) {
     class.packed={count > 22}
   >
     <div class="ends">
-      <End label="{stairs.packet.name} said" total={stairs.packet.total}/>
+      <End label="{stairs.packet.name} said" total={stairs.packet.totals.spending}/>
       <End label="Today it's" total={stairs.today}/>
     </div>
     <svg

@@ -52,7 +52,7 @@ view StaircaseScreen(number: Int, edit reading: Reading = :steps) at "/since/{nu
 
 view Headline(stairs: Staircase) {
   (packet, count) = (stairs.packet, stairs.steps.size)
-  difference = stairs.today - packet.total
+  difference = stairs.today - packet.totals.spending
 
   <div class="headline paper-{packet.color.name}">
     <div>

@@ -34,7 +34,7 @@ view LaterPackets(stairs: Staircase, steps_taken: Int) {
 view Landing(packet: Cover, label: Str) {
   <li class="landing paper-{packet.color.name}">
     <span>{label}</span>
-    <strong class="money">{money.exact(packet.total)}</strong>
+    <strong class="money">{money.exact(packet.totals.spending)}</strong>
   </li>
 }
 
@@ -46,7 +46,7 @@ view Sum(stairs: Staircase) {
   <div class="card sum">
     <h2>"It adds up, to the cent"</h2>
     <dl>
-      <Term label="{stairs.packet.name} total" amount={stairs.packet.total}/>
+      <Term label="{stairs.packet.name} total" amount={stairs.packet.totals.spending}/>
       <Term
         label="Plus {rises.size.with_noun("increase", "increases")}"
         amount={rises.sum(it => it)}
