@@ -12,3 +12,18 @@ pub data Totals { spending: Usd, revenue: Usd, has_revenue: Bool }
 // It's below $0 if money is left over. It's never saved or sent, so it can't disagree with the two
 // sides.
 pub fn Totals.taxes(self) -> Usd { @spending - @revenue }
+
+// One of the three totals, which is also what a staircase follows.
+pub table Measure | label: Str {
+  taxes           | "Taxes"
+  spending        | "Spending"
+  revenue         | "Revenue"
+}
+
+pub fn Totals.figure(self, measure: Measure) -> Usd {
+  match measure {
+    :taxes => @taxes()
+    :spending => @spending
+    :revenue => @revenue
+  }
+}

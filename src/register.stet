@@ -20,7 +20,6 @@ pub data Change {
   was: Usd,
   now: Usd,
   difference: Usd,
-  total_after: Usd,
   reason: Text,
   author: Text,
   at: Moment,
@@ -47,7 +46,6 @@ pub spec fn Change.is_true_to(self, db: State) -> Bool {
     and db.departments.row(line.department)?.name == @department
     and (@was.units, @now.units) == (entry.was.units, entry.now.units)
     and @difference.units == entry.now.units - entry.was.units
-    and @total_after == entry.spending_after
     and @reason == entry.reason
     and (@author, @at) == (entry.signature.name, entry.signature.at)
     and is_latest_correction(db, @corrected_by, @number)
@@ -85,7 +83,6 @@ pub fn Change.new(db: State, number: EntryNumber) -> Change {
     was: entry.was,
     now: entry.now,
     difference: entry.change(),
-    total_after: entry.spending_after,
     reason: entry.reason,
     author: entry.signature.name,
     at: entry.signature.at,

@@ -2,6 +2,7 @@
 import fields
 import server/backend { User }
 import ../share/money { Usd }
+import ../share/totals { Measure, Side }
 import ./headings { NewHeading }
 import ./packets { Cover }
 import ./register { Change }
@@ -22,51 +23,79 @@ pub data Markup {
 
 pub Markup is fields.Fields
 
+// An entry as one staircase shows it. `number` counts every entry since the packet, so it's the
+// same in all three.
+pub data Step { key number: Int, change: Change, difference: Usd, total_after: Usd }
+
+// `printed`, the steps and `today` are all figures of `measure`.
 pub data Staircase {
   packet: Cover,
-  steps: List<Change>,  // oldest first
+  has_revenue: Bool,  // in today's draft
+  measure: Measure,
+  printed: Usd,
+  steps: List<Step>,  // oldest first
   today: Usd,
   later_packets: List<Cover>,
   markups: List<Markup>,
   new_headings: List<NewHeading>,
 }
 
-export query since(_user: User, db: State, number: PacketNumber) -> Staircase {
+export query since(
+  _user: User,
+  db: State,
+  number: PacketNumber,
+  chosen: Measure? = none,
+) -> Staircase {
   // It starts from the packet that was asked for.
   claim succeeds == (db.packets.row(number) is not none)
   claim if succeeds {
     result.packet.number == number and result.packet.is_true_to(db)
   }
 
-  // The old total plus the steps is today's total, to the cent.
-  claim if succeeds and db.is_balanced() {
-    result.packet.totals.spending.units + result.steps.sum(step => step.difference.units)
-      == result.today.units
-  }
-
-  // Those are the packet's own total, and the sum of today's lines.
+  // Once the draft has a revenue line, a member gets the view that they chose. It opens on taxes if
+  // their copy has any.
   claim if succeeds {
-    db.packets.row(number)?.spending == result.packet.totals.spending
-      and result.today.units == db.cents_in_lines(:spending)
+    usual = if result.packet.totals.has_revenue { Measure.taxes } else { Measure.spending }
+    result.has_revenue == db.lines.entries().any(row => row.1.side is :revenue)
+      and result.measure == if result.has_revenue { chosen else usual } else { Measure.spending }
   }
 
-  // No entry is left out, not even two that cancel each other, and none is shown twice.
-  claim if succeeds and db.is_balanced() and db.packets.row(number) is some(held) {
-    result.steps.size == db.entries.size() - held.last_entry
-      and every i in 0..result.steps.size { result.steps[i].number == held.last_entry + 1 + i }
-  }
-
-  // Each step has its entry's line, author, date, reason and amounts.
-  claim if succeeds {
-    every step in result.steps { step.is_true_to(db) }
-  }
-
-  // The running total on a step is the packet's total plus the steps so far.
+  // In each view, the old figure plus the steps is today's figure, to the cent.
   claim if succeeds and db.is_balanced() {
+    result.printed.units + result.steps.sum(step => step.difference.units) == result.today.units
+  }
+
+  // Those come from the packet's own totals, and from the sums of today's lines.
+  claim if succeeds and db.packets.row(number) is some(held) {
+    result.printed.units == cents_of(result.measure, held.spending.units, held.revenue.units)
+      and result.today.units
+        == cents_of(result.measure, db.cents_in_lines(:spending), db.cents_in_lines(:revenue))
+  }
+
+  // No entry that belongs in the view is left out, not even two that cancel each other, and none is
+  // shown twice. Each step has its entry's line, author, date, reason and amounts.
+  claim if succeeds and db.packets.row(number) is some(held) {
+    are_steps_between(result.steps, db, result.measure, held.last_entry, db.entries.size())
+  }
+
+  // The running total on a step is the packet's figure plus the steps so far.
+  claim if succeeds {
     every i, step in result.steps {
       step.total_after.units
-        == result.packet.totals.spending.units + result.steps[..i + 1].sum(it => it.difference.units)
+        == result.printed.units + result.steps[..i + 1].sum(it => it.difference.units)
     }
+  }
+
+  // It's also what the register had come to by then, so taxes are always spending less revenue.
+  claim if succeeds and db.is_balanced() {
+    every step in result.steps {
+      step.total_after.units == cents_after(db, result.measure, step.change.number)
+    }
+  }
+
+  // Each later packet that's marked has its own totals.
+  claim if succeeds {
+    every cover in result.later_packets { cover.number > number and cover.is_true_to(db) }
   }
 
   // A copy with its markups penciled in is today's draft, line by line.
@@ -85,56 +114,54 @@ export query since(_user: User, db: State, number: PacketNumber) -> Staircase {
     every markup in result.markups { markup.can_be_found_in(held, db) }
   }
 
-  // Nothing has to be penciled in that no step explains.
+  // No line has to be penciled in that isn't explained by a step, in each view that has its side.
   claim if succeeds and db.is_balanced() and db.is_one_history() {
-    every markup in result.markups { result.steps.any(step => step.line == markup.line) }
-  }
-
-  packet = packets.saved_packet(db, number)
-  (steps, to_mark) = (steps_after(db, packet.last_entry), markups(db, packet))
-
-  // The step that explains a markup is its line's latest entry.
-  prove every markup in to_mark {
-    if db.is_balanced() and db.is_one_history() {
-      db.lines.row(markup.line) is some(line)
-        and packet.last_entry < line.last_entry <= db.entries.size()
-        and steps[line.last_entry - packet.last_entry - 1].line == markup.line
+    every markup in result.markups {
+      if db.lines.row(markup.line) is some(line) and belongs_in(result.measure, line.side) {
+        result.steps.any(step => step.change.line == markup.line)
+      }
     }
   }
 
+  packet = packets.saved_packet(db, number)
+  (cover, today) = (Cover(db, number, packet), db.totals())
+  usual = if cover.totals.has_revenue { Measure.taxes } else { Measure.spending }
+  measure = if today.has_revenue { chosen else usual } else { Measure.spending }
+  printed = cover.totals.figure(measure)
+  (steps, to_mark) = (steps_after(db, packet.last_entry, measure, printed), markups(db, packet))
+
   Staircase {
-    packet: Cover(db, number, packet),
+    packet: cover,
+    has_revenue: today.has_revenue,
+    measure,
+    printed,
     steps,
-    today: db.totals().spending,
+    today: today.figure(measure),
     later_packets: db.packets.all().after(number).map(row => Cover(db, row.key(), row.value())),
     markups: to_mark,
     new_headings: headings.new_since(packet, db),
   }
 }
 
-fn steps_after(db: State, start: EntryNumber) -> List<Change> {
-  spec end = db.entries.size()
-  spec is_sound = db.is_balanced() and 0 <= start <= end
-  claim if is_sound { result.size == end - start }
-  claim every i, step in result { step.number == start + 1 + i and step.is_true_to(db) }
-  claim if is_sound {
-    db.cents_after(:spending, start) + result.sum(step => step.difference.units)
-      == db.cents_after(:spending, end)
-  }
-
-  var steps = List<Change>()
+fn steps_after(db: State, start: EntryNumber, measure: Measure, printed: Usd) -> List<Step> {
+  var steps = List<Step>(), total = printed
   for previous in start..db.entries.size() {
-    invariant every i, step in steps { step.number == start + 1 + i and step.is_true_to(db) }
-    invariant steps.size == previous - start
-    invariant if is_sound {
-      db.cents_after(:spending, start) + steps.sum(step => step.difference.units)
-        == db.cents_after(:spending, previous)
-    }
-
-    steps.push(Change(db, previous + 1))
+    change = Change(db, previous + 1)
+    difference = effect(measure, change.side, change.difference) else continue
+    total += difference
+    steps.push(Step { number: change.number - start, change, difference, total_after: total })
   }
 
   steps
+}
+
+// How far a change to a line moves a total. It's none if that total leaves out the line's side.
+table effect(measure: Measure, side: Side, change: Usd) -> Usd? {
+  :taxes    | :spending | _ => change
+  :taxes    | :revenue  | _ => -change
+  :spending | :spending | _ => change
+  :revenue  | :revenue  | _ => change
+  _         | _         | _ => none
 }
 
 // The lines come in the order that a packet prints them in.
@@ -183,6 +210,55 @@ fn markups(db: State, packet: Packet) -> List<Markup> {
   }
 
   found
+}
+
+// ## What the claims on steps mean
+
+spec fn cents_of(measure: Measure, spending: Int, revenue: Int) -> Int {
+  match measure {
+    :taxes => spending - revenue
+    :spending => spending
+    :revenue => revenue
+  }
+}
+
+spec fn cents_after(db: State, measure: Measure, number: EntryNumber) -> Int {
+  cents_of(measure, db.cents_after(:spending, number), db.cents_after(:revenue, number))
+}
+
+spec fn belongs_in(measure: Measure, side: Side) -> Bool {
+  measure is :taxes or (measure is :revenue) == (side is :revenue)
+}
+
+// They're the entries after `start` and up to `end` that belong in this view, each once and in
+// order.
+spec fn are_steps_between(
+  steps: [Step],
+  db: State,
+  measure: Measure,
+  start: EntryNumber,
+  end: EntryNumber,
+) -> Bool {
+  are_in_order = every i in 1..steps.size { steps[i - 1].number < steps[i].number }
+  leave_none_out = every number in start + 1..=end {
+    if db.entries.row(number) is some(entry) and belongs_in(measure, entry.side) {
+      steps.any(step => step.change.number == number)
+    }
+  }
+
+  are_in_order and leave_none_out and every step in steps {
+    start < step.change.number <= end and step.is_true_to(db, measure, start)
+  }
+}
+
+// Its number doesn't depend on the view. In taxes, more revenue is a step down.
+spec fn Step.is_true_to(self, db: State, measure: Measure, start: EntryNumber) -> Bool {
+  is_reversed = measure is :taxes and @change.side is :revenue
+  @change.is_true_to(db)
+    and belongs_in(measure, @change.side)
+    and @number == @change.number - start
+    and @difference.units
+      == if is_reversed { -@change.difference.units } else { @change.difference.units }
 }
 
 // ## What the claims on markups mean

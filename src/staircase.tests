@@ -21,14 +21,15 @@ test "each packet has its own staircase, up to the same total" {
     _ = cast.ida.send(Server.lines.add(library, "Films", 0.01, "A start"))
 
     long = cast.cora.send(Server.staircase.since(tangerine))
-    expect long.packet.totals.spending == 64_000.50 and long.today == 65_500.11
-    expect long.steps.map(it => (it.author, it.difference, it.total_after))
+    expect long.printed == 64_000.50 and long.today == 65_500.11
+    expect long.steps.map(it => (it.change.author, it.difference, it.total_after))
       == [("Hal", 2_000.10, 66_000.60), ("Ida", -500.50, 65_500.10), ("Ida", 0.01, 65_500.11)]
     expect long.later_packets.map(it => it.name) == ["Bluebird"]
 
     short = cast.cora.send(Server.staircase.since(bluebird))
-    expect short.packet.totals.spending == 65_500.10 and short.today == 65_500.11
-    expect short.steps.map(it => it.line_name) == ["Films"] and short.later_packets.is_empty()
+    expect short.printed == 65_500.10 and short.today == 65_500.11
+    expect short.steps.map(it => it.change.line_name) == ["Films"]
+      and short.later_packets.is_empty()
     expect cast.cora.send(Server.staircase.since(3)) fails e and e.kind is :not_found
   })
 }
@@ -68,7 +69,7 @@ test "the steps and the markups add up, through any revisions and packets" (move
 
     for i, printed in printed_totals {
       stairs = cast.cora.send(Server.staircase.since(i + 1))
-      expect stairs.packet.totals.spending == printed and stairs.today == amounts.sum(it => it)
+      expect stairs.printed == printed and stairs.today == amounts.sum(it => it)
       expect printed + stairs.steps.sum(it => it.difference) == stairs.today
       expect printed + stairs.markups.sum(it => it.difference) == stairs.today
     }

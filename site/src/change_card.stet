@@ -1,12 +1,13 @@
 // One entry of the register, in plain words: what changed, why, who changed it and when.
 import locale
-import ../../share/money
+import ../../share/money { Usd }
 import ../../share/totals { Side }
 import ../../src/register { Change }
 import ./wording
 
-// `children` goes under the amount.
-pub view ChangeCard(change: Change, children: view()) {
+// `difference` is how far it moves the figure that the screen is about, and `children` goes under
+// that.
+pub view ChangeCard(change: Change, difference: Usd, children: view()) {
   <div class="change">
     <div class="story">
       <h3>
@@ -22,8 +23,8 @@ pub view ChangeCard(change: Change, children: view()) {
       </p>
     </div>
     <div class="figures">
-      <strong class="difference money {wording.direction(change.difference)}">
-        {money.signed(change.difference)}
+      <strong class="difference money {wording.direction(difference)}">
+        {money.signed(difference)}
       </strong>
       children()
     </div>

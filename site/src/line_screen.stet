@@ -33,7 +33,7 @@ view LineScreen(id: Int) at "/lines/{id}" in Shell {
   <ol class="history">
     for change in @history.newest_first {
       <li class="card" class.corrected={change.corrected_by is not none}>
-        <ChangeCard change={change}>
+        <ChangeCard change={change} difference={change.difference}>
           <small class="muted">{cross_reference(change)}</small>
           if @history.may_revise {
             <button

@@ -1,8 +1,7 @@
 // The staircase as a picture: one stair for each change, between the packet's total and today's.
 import locale
 import ../../share/money { Usd }
-import ../../src/register { Change }
-import ../../src/staircase { Staircase }
+import ../../src/staircase { Staircase, Step }
 import ./stair_layout { floor }
 import ./wording
 
@@ -10,7 +9,7 @@ import ./wording
 // screen reader or a keyboard doesn't have to go through it twice.
 pub view StairDrawing(stairs: Staircase, on.pick: Int) {
   count = stairs.steps.size
-  treads = stair_layout.treads([stairs.packet.totals.spending] + stairs.steps.map(step => step.total_after))
+  treads = stair_layout.treads([stairs.printed] + stairs.steps.map(step => step.total_after))
 
   // Widths are percentages. The stairs share what's left between the two landings.
   landing = max(8.0, 100.0 / F64(count + 2))
@@ -23,7 +22,7 @@ pub view StairDrawing(stairs: Staircase, on.pick: Int) {
     class.packed={count > 22}
   >
     <div class="ends">
-      <End label="{stairs.packet.name} said" total={stairs.packet.totals.spending}/>
+      <End label="{stairs.packet.name} said" total={stairs.printed}/>
       <End label="Today it's" total={stairs.today}/>
     </div>
     <svg
@@ -36,12 +35,11 @@ pub view StairDrawing(stairs: Staircase, on.pick: Int) {
       for i, step in stairs.steps {
         <Stair
           step={step}
-          number={i + 1}
           left={landing + width * F64(i)}
           width={width}
           from={treads[i]}
           to={treads[i + 1]}
-          on.click={on.pick(i + 1)}
+          on.click={on.pick(step.number)}
         />
       }
       <rect
@@ -61,21 +59,21 @@ pub view StairDrawing(stairs: Staircase, on.pick: Int) {
 }
 
 view End(label: Str, total: Usd) {
-  <p>{label} <strong class="money">{money.exact(total)}</strong></p>
+  <p>{label} <strong class="money">{wording.total(total)}</strong></p>
 }
 
 // The riser spans the change, and stands on a pillar that goes down to the floor.
-view Stair(step: Change, number: Int, left: F64, width: F64, from: Int, to: Int, ...g) {
+view Stair(step: Step, left: F64, width: F64, from: Int, to: Int, ...g) {
   (top, bottom, middle) = (min(from, to), max(from, to), left + width / 2.0)
 
   <g class="stair {wording.direction(step.difference)}" role="presentation" ...>
-    <title>"{step.line_name}: {money.signed(step.difference)}"</title>
+    <title>"{wording.line_name(step.change.line_name, step.change.side)}: {money.signed(step.difference)}"</title>
     <rect class="target" x="{left}%" y="0" width="{width}%" height={floor}/>
     <rect class="pillar" x="{left}%" y={bottom} width="{width}%" height={floor - bottom}/>
     // Even a change of a cent is thick enough to see.
     <rect class="riser" x="{left}%" y={top} width="{width}%" height={max(bottom - top, 4)}/>
     <text class="amount" x="{middle}%" y={top - 9}>{brief(step.difference)}</text>
-    <text class="place" x="{middle}%" y={floor - 14}>"{number}"</text>
+    <text class="place" x="{middle}%" y={floor - 14}>"{step.number}"</text>
   </g>
 }
 

@@ -18,7 +18,7 @@ table Reading | label: Str {
 }
 
 view StaircaseScreen(number: Int, edit reading: Reading = :steps) at "/since/{number}" in Shell {
-  live stairs = await Server.staircase.since(number)
+  live stairs = await Server.staircase.since(number, :spending)
 
   <title>"Since the {@stairs.packet.name} packet"</title>
   <nav><a class="back" href="/"><Icon name={icons.arrow_left}/>"Pick another color"</a></nav>
@@ -52,7 +52,7 @@ view StaircaseScreen(number: Int, edit reading: Reading = :steps) at "/since/{nu
 
 view Headline(stairs: Staircase) {
   (packet, count) = (stairs.packet, stairs.steps.size)
-  difference = stairs.today - packet.totals.spending
+  difference = stairs.today - stairs.printed
 
   <div class="headline paper-{packet.color.name}">
     <div>

@@ -1,6 +1,7 @@
 // The staircase as a list, from the packet's total down to today's.
 import locale
 import ../../share/money { Usd }
+import ../../share/totals { Measure }
 import ../../src/packets { Cover }
 import ../../src/staircase { Staircase }
 import ./change_card { ChangeCard }
@@ -8,13 +9,13 @@ import ./wording
 
 pub view Steps(stairs: Staircase) {
   <ol class="steps">
-    <Landing packet={stairs.packet} label="Your {stairs.packet.name} packet says"/>
+    <Landing packet={stairs.packet} measure={stairs.measure} label="Your {stairs.packet.name} packet says"/>
     for i, step in stairs.steps {
       <LaterPackets stairs={stairs} steps_taken={i}/>
-      <li id="step-{i + 1}" class="step card" tabindex="-1">
-        <span class="marker {wording.direction(step.difference)}">"{i + 1}"</span>
-        <ChangeCard change={step}>
-          <small class="running money">"New total {money.exact(step.total_after)}"</small>
+      <li id="step-{step.number}" class="step card" tabindex="-1">
+        <span class="marker {wording.direction(step.difference)}">"{step.number}"</span>
+        <ChangeCard change={step.change} difference={step.difference}>
+          <small class="running money">"New total {wording.total(step.total_after)}"</small>
         </ChangeCard>
       </li>
     }
@@ -25,16 +26,23 @@ pub view Steps(stairs: Staircase) {
 
 // Marks where other packets were issued, so that a member can tell what a neighbor's copy has.
 view LaterPackets(stairs: Staircase, steps_taken: Int) {
-  for packet in stairs.later_packets if packet.changes_since == stairs.steps.size - steps_taken {
+  (last, next) = (stairs.steps.get(steps_taken - 1)?.change.number, stairs.steps.get(steps_taken)?.change.number)
+
+  for packet in stairs.later_packets if is_between(packet, last, next) {
     day = locale.moment_date(packet.issued_at, :month_and_day)
-    <Landing packet={packet} label="{packet.name} was printed here, on {day}"/>
+    <Landing packet={packet} measure={stairs.measure} label="{packet.name} was printed here, on {day}"/>
   }
 }
 
-view Landing(packet: Cover, label: Str) {
+// The packet takes in the entry `last`, but not `next`. Each is none at its end of the staircase.
+fn is_between(packet: Cover, last: Int?, next: Int?) -> Bool {
+  (last else 0) <= packet.last_entry < (next else Int.max_value())
+}
+
+view Landing(packet: Cover, measure: Measure, label: Str) {
   <li class="landing paper-{packet.color.name}">
     <span>{label}</span>
-    <strong class="money">{money.exact(packet.totals.spending)}</strong>
+    <strong class="money">{wording.total(packet.totals.figure(measure))}</strong>
   </li>
 }
 
@@ -46,7 +54,7 @@ view Sum(stairs: Staircase) {
   <div class="card sum">
     <h2>"It adds up, to the cent"</h2>
     <dl>
-      <Term label="{stairs.packet.name} total" amount={stairs.packet.totals.spending}/>
+      <Term label="{stairs.packet.name} total" amount={stairs.printed}/>
       <Term
         label="Plus {rises.size.with_noun("increase", "increases")}"
         amount={rises.sum(it => it)}
@@ -63,5 +71,5 @@ view Sum(stairs: Staircase) {
 }
 
 view Term(label: Str, amount: Usd, ...div) {
-  <div ...><dt>{label}</dt><dd class="money">{money.exact(amount)}</dd></div>
+  <div ...><dt>{label}</dt><dd class="money">{wording.total(amount)}</dd></div>
 }
