@@ -1,11 +1,13 @@
 // A staircase's three views: Taxes, Spending and Revenue.
-import server/scenarios { TestClient }
+import calls { Seen }
+import test_tabs { BrowserTab, css }
+import server/scenarios { TestClient, becomes_true }
 import ../share/money { Amount, Usd }
 import ../share/totals { Measure, Side }
-import ./larkspur { Cast, library, play_in_larkspur, revise }
+import ./larkspur { Cast, figure_of, library, play_in_larkspur, rename, revise }
 import ./lines
 import ./packets { issue_for }
-import ./revenue { aid, fees, play_with_revenue, salt }
+import ./revenue { add_roof_and_grant, aid, fees, play_with_revenue, salt }
 import ./staircase
 
 with scenarios
@@ -106,5 +108,147 @@ test "every view of every packet matches the drafts that there have been" (moves
           == (figure_in(printed, measure), steps, figure_in(draft, measure))
       }
     }
+  })
+}
+
+// ## Through the page
+
+pub fn chosen_view(tab: BrowserTab) -> List<Text> {
+  tab.texts(css(".measures [aria-pressed='true']"))
+}
+
+pub fn headline(tab: BrowserTab) -> Text { tab.texts(css(".verdict > *, .asides")).join(" | ") }
+
+// The list, from the packet's figure down.
+pub fn stairs_shown(tab: BrowserTab) -> Text {
+  tab.texts(css(".landing strong, .marker, .step .difference, .running")).join(" | ")
+}
+
+pub fn sum_shown(tab: BrowserTab) -> List<Text> {
+  tab.texts(css(".sum dl div > *")).chunks(2).map(cells => cells.join(" "))
+}
+
+test "a member sees taxes first, and can choose spending or revenue" with test_tabs {
+  play_with_revenue(cast => {
+    revise_both_sides(cast)
+    tab = cast.cora.open_tab("/")
+    tab.click(css(".paper-tangerine"))
+    expect chosen_view(tab) == ["Taxes"]
+    expect headline(tab) == "After 3 changes, what's to be raised by taxes is up by about | $1,750"
+    expect stairs_shown(tab)
+      == "$10,749.50 | 1 | +$2,000 | New total $12,749.50 | 2 | −$500 | New total $12,249.50 | 3 | +$250.50 | New total $12,500.00"
+    expect tab.texts(css(".effect")) == [
+      "Brings in $500 more, so there's $500 less to raise.",
+      "Brings in $250.50 less, so there's $250.50 more to raise.",
+    ]
+    expect tab.texts(css(".step:has(.badge) h3 a")) == ["State road aid", "Late fees"]
+    expect tab.texts(css(".ends strong")) == ["$10,749.50", "$12,500.00"]
+    expect tab.texts(css(".stair.down .place")) == ["2"]
+    expect sum_shown(tab) == [
+      "Tangerine taxes $10,749.50",
+      "Plus 2 steps up $2,250.50",
+      "Less 1 step down $500.00",
+      "Today's taxes $12,500.00",
+    ]
+
+    tab.click("Spending")
+    expect headline(tab) == "After 1 change, spending is up by | $2,000 | Revenue has 2 changes."
+    expect stairs_shown(tab) == "$15,000.00 | 1 | +$2,000 | New total $17,000.00"
+    expect sum_shown(tab)[3] == "Today's spending $17,000.00"
+
+    tab.click("Revenue")
+    tab.reload()
+    expect chosen_view(tab) == ["Revenue"]
+    expect headline(tab)
+      == "After 2 changes, revenue is up by about | $250 | Spending has 1 change."
+    expect stairs_shown(tab)
+      == "$4,250.50 | 2 | +$500 | New total $4,750.50 | 3 | −$250.50 | New total $4,500.00"
+    expect tab.count(css(".effect")) == 0 and tab.texts(css(".stair .place")) == ["2", "3"]
+    expect sum_shown(tab) == [
+      "Tangerine revenue $4,250.50",
+      "Plus 1 increase $500.00",
+      "Less 1 decrease $250.50",
+      "Today's revenue $4,500.00",
+    ]
+
+    tab.click(css(".stair.down .riser"))
+    expect tab.is_focused(css("#step-3"))
+  })
+}
+
+test "a packet isn't up to date once a roof and its grant have been added" with test_tabs {
+  play_with_revenue(cast => {
+    tab = cast.cora.open_tab("/since/1")
+    expect headline(tab)
+      == "Nothing has changed. Your copy is up to date, and what's to be raised by taxes is about | $10,700"
+    add_roof_and_grant(cast)
+    expect becomes_true(15s, () => tab.count(css(".step")) == 2)
+    expect headline(tab) == "After 2 changes, what's to be raised by taxes is still about | $10,700"
+  })
+}
+
+test "a staircase goes through money left over, and never shows taxes below $0" with test_tabs {
+  play_with_revenue(cast => {
+    revise(cast.hal, aid, 40_000)
+    tab = cast.cora.open_tab("/since/1")
+    expect headline(tab) == "After 1 change, what's left over is now about | $25,300"
+    expect tab.texts(css(".ends strong")) == ["$10,749.50", "$25,250.50 left over"]
+    expect sum_shown(tab)[3] == "Today's taxes $25,250.50 left over"
+
+    bluebird = issue_for(cast.clerk, 9)
+    cast.clerk.send(Server.lines.revise(Seen.of(figure_of(cast.clerk, aid)), 4_400, "A zero", 5))
+    tab.reload()
+    expect stairs_shown(tab)
+      == "$10,749.50 | 1 | −$36,000 | New total $25,250.50 left over | $25,250.50 left over | 2 | +$35,600 | New total $10,349.50"
+    expect tab.texts(css("#step-1 .badge")) == ["Revenue", "Corrected later"]
+    expect tab.texts(css("#step-1 + .landing span")) == ["Bluebird was printed here, on Mar 1"]
+    expect tab.texts(css(".effect")) == [
+      "Brings in $36,000 more, so there's nothing to raise, and $25,250.50 is left over.",
+      "Brings in $35,600 less, so what was left over is gone, and there's $10,349.50 to raise.",
+    ]
+    tab.click("Revenue")
+    expect tab.texts(css("#step-1 + .landing strong")) == ["$40,250.50"]
+
+    tab.visit("/since/{bluebird}")
+    expect headline(tab) == "After 1 change, what's to be raised by taxes is now about | $10,300"
+    expect stairs_shown(tab) == "$25,250.50 left over | 1 | +$35,600 | New total $10,349.50"
+    expect not tab.screen().contains("−$")
+  })
+}
+
+test "a later packet is marked once in each view, even among the other side's steps"
+    with test_tabs {
+  play_with_revenue(cast => {
+    revisions: List<(Int, Amount)> = [(aid, 4_100), (salt, 11_000), (aid, 4_200)]
+    for (line, amount) in revisions {
+      revise(cast.hal, line, amount)
+      _ = issue_for(cast.clerk, 9)
+    }
+
+    tab = cast.cora.open_tab("/since/1")
+    tab.click("Spending")
+    expect stairs_shown(tab)
+      == "$15,000.00 | $15,000.00 | 2 | +$1,000 | New total $16,000.00 | $16,000.00 | $16,000.00"
+    tab.click("Revenue")
+    expect stairs_shown(tab)
+      == "$4,250.50 | 1 | +$100 | New total $4,350.50 | $4,350.50 | $4,350.50 | 3 | +$100 | New total $4,450.50 | $4,450.50"
+  })
+}
+
+test "at $0 nothing is left over, and a view with no steps isn't called up to date" with test_tabs {
+  play_with_revenue(cast => {
+    revise(cast.hal, aid, 14_749.50)
+    rename(cast.hal, aid, "Highway aid")
+    tab = cast.cora.open_tab("/since/1")
+    expect stairs_shown(tab)
+      == "$10,749.50 | 1 | −$10,749.50 | New total $0.00 | 2 | $0 | New total $0.00"
+    expect not tab.screen().contains("left over")
+    tab.click("Revenue")
+    expect tab.texts(css("#step-2 :is(h3 > *, .difference)")) == ["Highway aid", "Revenue", "$0"]
+
+    tab.click("Spending")
+    expect headline(tab) == "With no steps, spending is still | $15,000 | Revenue has 2 changes."
+    expect stairs_shown(tab) == "$15,000.00" and not tab.screen().contains("up to date")
+    expect tab.is_visible("Mark up your copy")
   })
 }

@@ -6,6 +6,7 @@ h3 a:hover { text-decoration: underline }
 .story > p { margin: 0 }
 .story > .reason { margin-block: 0.25rem; font-size: 1.08rem; white-space: pre-line }
 .what, .byline { font-size: 0.92rem }
+.effect { font-weight: 700 }
 .figures { display: grid; align-content: start; justify-items: end; gap: 0.2rem }
 .difference { font-size: 1.6rem; font-weight: 800; line-height: 1.1 }
 

@@ -7,7 +7,7 @@ import ./wording
 
 // `difference` is how far it moves the figure that the screen is about, and `children` goes under
 // that.
-pub view ChangeCard(change: Change, difference: Usd, children: view()) {
+pub view ChangeCard(change: Change, difference: Usd, effect: Text? = none, children: view()) {
   <div class="change">
     <div class="story">
       <h3>
@@ -17,6 +17,7 @@ pub view ChangeCard(change: Change, difference: Usd, children: view()) {
         if change.corrected_by is not none { <span class="badge warning">"Corrected later"</span> }
       </h3>
       <p class="what">{what_happened(change)}</p>
+      if effect is some(sentence) { <p class="effect">{sentence}</p> }
       <p class="reason">"“{change.reason}”"</p>
       <p class="byline muted">
         "{change.author} · {change.department} · {locale.moment_date(change.at)}"

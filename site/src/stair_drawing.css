@@ -9,7 +9,7 @@ figcaption { display: flex; flex-wrap: wrap; gap: 0.2rem 1.2rem; font-size: 0.9r
 .ends { display: flex; justify-content: space-between; gap: 1rem }
 .ends p { display: grid; margin: 0 }
 .ends p:last-child { text-align: end }
-.ends strong { font-size: clamp(0.95rem, 3cqi, 1.5rem); font-weight: 800 }
+.ends strong { font-size: clamp(0.95rem, 3cqi, 1.5rem); font-weight: 800; white-space: normal }
 
 svg { display: block; overflow: visible }
 rect { rx: 7px; stroke: var(--sheet); stroke-width: 2 }

@@ -50,11 +50,13 @@ pub view StairDrawing(stairs: Staircase, on.pick: Int) {
         height={floor - treads[count]}
       />
     </svg>
-    <figcaption>
-      <span class="legend up">"Went up"</span>
-      <span class="legend down">"Came down"</span>
-      <span class="muted">"Tap a stair to read about it. The picture doesn't start at $0."</span>
-    </figcaption>
+    if count > 0 {
+      <figcaption>
+        <span class="legend up">"Went up"</span>
+        <span class="legend down">"Came down"</span>
+        <span class="muted">"Tap a stair to read about it. The picture doesn't start at $0."</span>
+      </figcaption>
+    }
   </figure>
 }
 

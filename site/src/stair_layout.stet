@@ -18,9 +18,10 @@ expect treads([100, 300, 200, 50]) == [179, 34, 107, 215]
 expect treads([7, 7]) == [124, 124]
 
 test "a larger total is never drawn lower, and none is off the drawing" (
-  amounts: List<money.Amount>,
+  sides: List<(money.Amount, money.Amount)>,
 ) {
-  heights = treads(amounts.map(it => Usd(it)))
+  amounts = sides.map(((spending, revenue)) => Usd(spending) - revenue)
+  heights = treads(amounts)
   for i, height in heights {
     expect highest <= height <= lowest
     if i > 0 and amounts[i] >= amounts[i - 1] { expect height <= heights[i - 1] }

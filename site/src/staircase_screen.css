@@ -19,3 +19,7 @@
 .verdict { display: grid; gap: 0.5rem }
 .verdict p { margin: 0; font-size: 1.1rem; font-weight: 700 }
 .figure { font-size: clamp(3.2rem, 9vw, 5rem) }
+.headline > .asides { flex-basis: 100%; max-width: none; margin: 0; color: inherit; font-weight: 700 }
+
+.measures { display: flex; max-width: 30rem }
+.measures button { flex: 1; min-height: 2.8rem; font-size: 1.1rem }

@@ -2,7 +2,8 @@
 import icons { Icon }
 import locale
 import widgets/tabs
-import ../../share/money
+import ../../share/money { Usd }
+import ../../share/totals { Measure }
 import ../../src/headings { NewHeading }
 import ../../src/staircase { Staircase }
 import ./big_figure { BigFigure }
@@ -17,18 +18,27 @@ table Reading | label: Str {
   markups     | "Mark up your copy"
 }
 
-view StaircaseScreen(number: Int, edit reading: Reading = :steps) at "/since/{number}" in Shell {
-  live stairs = await Server.staircase.since(number, :spending)
+view StaircaseScreen(number: Int, edit reading: Reading = :steps, edit showing: Measure? = none) at "/since/{number}" in Shell {
+  live stairs = await Server.staircase.since(number, @showing)
 
   <title>"Since the {@stairs.packet.name} packet"</title>
   <nav><a class="back" href="/"><Icon name={icons.arrow_left}/>"Pick another color"</a></nav>
+  if @stairs.has_revenue {
+    <div class="segmented measures" role="group" aria-label="Which total to follow">
+      for measure in Measure.all {
+        <button aria-pressed={measure == @stairs.measure} on.click={@showing = measure}>
+          {measure.label}
+        </button>
+      }
+    </div>
+  }
   <Headline stairs={@stairs}/>
   if not @stairs.new_headings.is_empty() {
     <div class="card stack new-headings">
       for i, heading in @stairs.new_headings key i { <p>{describe(heading)}</p> }
     </div>
   }
-  if not @stairs.steps.is_empty() {
+  if @stairs.packet.changes_since > 0 {
     <tabs.Tabs
       id="readings"
       aria-label="Ways to read the changes"
@@ -51,8 +61,8 @@ view StaircaseScreen(number: Int, edit reading: Reading = :steps) at "/since/{nu
 }
 
 view Headline(stairs: Staircase) {
-  (packet, count) = (stairs.packet, stairs.steps.size)
-  difference = stairs.today - stairs.printed
+  packet = stairs.packet
+  (lead, figure) = verdict(stairs)
 
   <div class="headline paper-{packet.color.name}">
     <div>
@@ -63,23 +73,64 @@ view Headline(stairs: Staircase) {
       <a href="/packets/{packet.number}">"Read it as it was printed"</a>
     </div>
     <div class="verdict">
-      if packet.is_up_to_date {
-        <p>"Nothing has changed. Your copy is up to date, at about"</p>
-        <BigFigure amount={stairs.today} class="figure"/>
-      } else if count == 0 {
-        <p>"No figure has changed. The total is still about"</p>
-        <BigFigure amount={stairs.today} class="figure"/>
-      } else if difference == 0 {
-        <p>"After {count.with_noun("change", "changes")}, the total is still about"</p>
-        <BigFigure amount={stairs.today} class="figure"/>
-      } else {
-        way = if difference > 0 { "up" } else { "down" }
-        hedge = if money.rounded(difference) == difference.abs() { "" } else { " about" }
-        <p>"After {count.with_noun("change", "changes")}, the budget is {way} by{hedge}"</p>
-        <BigFigure amount={difference} class="figure"/>
-      }
+      <p>{lead}</p>
+      <BigFigure amount={figure} class="figure"/>
     </div>
+    if stairs.has_revenue and not asides(stairs).is_empty() {
+      <p class="asides">{asides(stairs).join(" ")}</p>
+    }
   </div>
+}
+
+// A sentence, and the big figure that ends it.
+fn verdict(stairs: Staircase) -> (Text, Usd) {
+  (today, difference) = (stairs.today, stairs.today - stairs.printed)
+  after = "After {stairs.steps.size.with_noun("change", "changes")}"
+  moved = "{if difference > 0 { "up" } else { "down" }} by{hedge(difference)}"
+  if not stairs.has_revenue {
+    if stairs.packet.is_up_to_date { return ("Nothing has changed. Your copy is up to date, at about", today) }
+    if stairs.steps.is_empty() { return ("No figure has changed. The total is still about", today) }
+    if difference == 0 { return ("{after}, the total is still about", today) }
+    return ("{after}, the budget is {moved}", difference)
+  }
+
+  subject = match stairs.measure {
+    :taxes if today < 0 => "what's left over"
+    :taxes => "what's to be raised by taxes"
+    :spending => "spending"
+    :revenue => "revenue"
+  }
+
+  if stairs.packet.is_up_to_date {
+    ("Nothing has changed. Your copy is up to date, and {subject} is{hedge(today)}", today)
+  } else if stairs.steps.is_empty() {
+    ("With no steps, {subject} is still{hedge(today)}", today)
+  } else if difference == 0 {
+    ("{after}, {subject} is still{hedge(today)}", today)
+  } else if stairs.printed < 0 or today < 0 {
+    // Taxes stop at $0, so they haven't moved by the whole difference.
+    ("{after}, {subject} is now{hedge(today)}", today)
+  } else {
+    ("{after}, {subject} is {moved}", difference)
+  }
+}
+
+fn hedge(amount: Usd) -> Str { if money.rounded(amount) == amount.abs() { "" } else { " about" } }
+
+// What this view, or the member's copy, leaves out.
+fn asides(stairs: Staircase) -> List<Text> {
+  var found = List<Text>()
+  if stairs.measure is not :taxes {
+    other_side = if stairs.measure is :spending { "Revenue" } else { "Spending" }
+    count = stairs.packet.changes_since - stairs.steps.size
+    found.push("{other_side} has {if count == 0 { "no changes" } else { count.with_noun("change", "changes") }}.")
+  }
+
+  if not stairs.packet.totals.has_revenue {
+    found.push("Your copy listed no revenue, so its revenue counts as $0.")
+  }
+
+  found
 }
 
 fn describe(heading: NewHeading) -> Text {
