@@ -1,17 +1,19 @@
 // What has changed since a packet was issued.
-import fields
 import server/backend { User }
 import ../share/money { Usd }
-import ../share/totals { Measure, Side }
+import ../share/totals { Measure, Side, Totals }
 import ./headings { NewHeading }
 import ./packets { Cover }
 import ./register { Change }
-import ./state { EntryNumber, LineId, Packet, PacketNumber, State }
+import ./state { DepartmentId, EntryNumber, LineId, Packet, PacketNumber, State }
+import ./sums { SubtotalMarkup, TotalMarkup }
 
 // A line that's no longer as it was printed. `printed` is none for one that has been added since,
 // and `printed_department` is none if its whole department has.
 pub data Markup {
   key line: LineId,
+  side: Side,
+  department_id: DepartmentId,
   department: Text,
   printed_department: Text?,
   name: Text,
@@ -20,8 +22,6 @@ pub data Markup {
   today: Usd,
   difference: Usd,
 }
-
-pub Markup is fields.Fields
 
 // An entry as one staircase shows it. `number` counts every entry since the packet, so it's the
 // same in all three.
@@ -37,6 +37,8 @@ pub data Staircase {
   today: Usd,
   later_packets: List<Cover>,
   markups: List<Markup>,
+  subtotal_markups: List<SubtotalMarkup>,
+  total_markups: List<TotalMarkup>,
   new_headings: List<NewHeading>,
 }
 
@@ -114,10 +116,21 @@ export query since(
     every markup in result.markups { markup.can_be_found_in(held, db) }
   }
 
+  // A subtotal or a total is marked up just if it differs from the copy, or is missing from it.
+  claim if succeeds and db.packets.row(number) is some(held) {
+    sums.are_subtotal_markups(result.subtotal_markups, db, held)
+  }
+
+  claim every in_draft: Totals {
+    if succeeds and db.has_totals(in_draft) {
+      sums.are_total_markups(result.total_markups, result.packet.totals, in_draft)
+    }
+  }
+
   // No line has to be penciled in that isn't explained by a step, in each view that has its side.
   claim if succeeds and db.is_balanced() and db.is_one_history() {
     every markup in result.markups {
-      if db.lines.row(markup.line) is some(line) and belongs_in(result.measure, line.side) {
+      if belongs_in(result.measure, markup.side) {
         result.steps.any(step => step.change.line == markup.line)
       }
     }
@@ -139,6 +152,8 @@ export query since(
     today: today.figure(measure),
     later_packets: db.packets.all().after(number).map(row => Cover(db, row.key(), row.value())),
     markups: to_mark,
+    subtotal_markups: sums.subtotal_markups(db, packet),
+    total_markups: sums.total_markups(cover.totals, today),
     new_headings: headings.new_since(packet, db),
   }
 }
@@ -164,7 +179,6 @@ table effect(measure: Measure, side: Side, change: Usd) -> Usd? {
   _         | _         | _ => none
 }
 
-// The lines come in the order that a packet prints them in.
 fn markups(db: State, packet: Packet) -> List<Markup> {
   spec fits = packet.fits_into(db)
   claim result.all_distinct(markup => markup.line)
@@ -178,7 +192,7 @@ fn markups(db: State, packet: Packet) -> List<Markup> {
   }
 
   by_id = Map.of(packet.lines, line => (line.id, copy line))
-  draft = db.lines.all().to_list().sorted_by(((_, line)) => line.department)
+  draft = db.lines.all().to_list()
   prove draft.all_distinct(row => row.0)
   prove every id: LineId {
     if db.lines.row(id) is not none { draft.any(row => row.0 == id) }
@@ -199,6 +213,8 @@ fn markups(db: State, packet: Packet) -> List<Markup> {
     first_in_section = packet.lines.first_where(it => it.department == line.department)
     found.push(Markup {
       line: id,
+      side: line.side,
+      department_id: line.department,
       department: db.department_name(line.department),
       printed_department: first_in_section?.department_name,
       name: line.name,
@@ -285,6 +301,7 @@ spec fn Markup.is_true_to(self, db: State, packet: Packet) -> Bool {
   line = db.lines.row(@line) else return false
   printed = packet.lines.first_where(printed => printed.id == @line)
   as_printed(packet, @line) != as_drafted(db, @line)
+    and (@side, @department_id) == (line.side, line.department)
     and @name == line.name
     and @today.units == line.amount.units
     and @printed_name == printed?.name

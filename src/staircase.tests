@@ -218,13 +218,13 @@ fn top_and_height(tab: BrowserTab, selector: Str) -> (Text, Text) {
   (tab.attribute(css(selector), "y") else "", tab.attribute(css(selector), "height") else "")
 }
 
-fn open_markups(cast: Cast, packet: PacketNumber) -> BrowserTab {
+pub fn open_markups(cast: Cast, packet: PacketNumber) -> BrowserTab {
   tab = cast.cora.open_tab("/since/{packet}")
   tab.click("Mark up your copy")
   tab
 }
 
-fn markup_rows(tab: BrowserTab) -> List<Text> {
+pub fn markup_rows(tab: BrowserTab) -> List<Text> {
   tab.texts(css("tbody td")).chunks(5).map(cells => cells.join(" | "))
 }
 
@@ -234,10 +234,13 @@ test "a member is told just which figures to pencil into their copy" with test_t
     revise(cast.hal, salt, 11_000)
     _ = cast.hal.send(Server.lines.add(roads, "Signs", 75, "Two were stolen"))
     expect markup_rows(open_markups(cast, 1)) == [
+      "Subtotal | Roads | $60,000.00 | $61,075.00 | +$1,075",
       "Salt | Roads | $10,000.00 | $11,000.00 | +$1,000",
       "Signs | Roads | New line | $75.00 | +$75",
+      "Subtotal | Library | $4,000.50 | $4,000.00 | −$0.50",
       "Books | Library | $4,000.50 | $3,500.00 | −$500.50",
       "Films | Library | New line | $500.00 | +$500",
+      "Total | All departments | $64,000.50 | $65,075.00 | +$1,074.50",
     ]
   })
 }
@@ -255,16 +258,19 @@ test "a renamed line is marked up with the name that's in the member's own copy"
 
     tab = open_markups(cast, tangerine)
     expect markup_rows(tab) == [
+      "Subtotal | Roads | $60,000.00 | $59,000.00 | −$1,000",
       "Sand (printed as Salt) | Roads | $10,000.00 | $9,000.00 | −$1,000",
       "Asphalt (printed as Paving) | Roads | No change | $50,000.00 | $0",
       "Films | Library | New line | $0.00 | $0",
+      "Total | All departments | $64,000.50 | $63,000.50 | −$1,000",
     ]
-    expect tab.texts(css("tbody del")) == ["$10,000.00"]
+    expect tab.texts(css("tbody del")) == ["$60,000.00", "$10,000.00", "$64,000.50"]
     expect not tab.has_text(css("main"), "canceled out")
 
-    expect markup_rows(open_markups(cast, bluebird))[1..] == [
+    expect markup_rows(open_markups(cast, bluebird))[2..] == [
       "Asphalt (printed as Blacktop) | Roads | No change | $50,000.00 | $0",
       "Films (printed as Flims) | Library | No change | $0.00 | $0",
+      "Total | All departments | $64,000.50 | $63,000.50 | −$1,000",
     ]
   })
 }
@@ -282,10 +288,14 @@ test "a markup says which heading to look under in the member's own copy" with t
     _ = cast.clerk.send(Server.lines.add(new_roads, "Salt", 500, "For the bypass"))
 
     expect markup_rows(open_markups(cast, tangerine)) == [
+      "Subtotal | Public Works (printed as Roads) | $60,000.00 | $59,075.00 | −$925",
       "Salt | Public Works (printed as Roads) | $10,000.00 | $9,000.00 | −$1,000",
       "Drains | Public Works (printed as Roads) | New line | $75.00 | +$75",
+      "Subtotal | Library | $4,000.50 | $4,000.00 | −$0.50",
       "Books | Library | $4,000.50 | $4,000.00 | −$0.50",
+      "Subtotal | Roads (not in your copy) | New subtotal | $500.00 | +$500",
       "Salt | Roads (not in your copy) | New line | $500.00 | +$500",
+      "Total | All departments | $64,000.50 | $63,575.00 | −$425.50",
     ]
   })
 }
@@ -300,7 +310,7 @@ test "a member is told that changes canceled out only if each line is as printed
 
     // The total is as it was printed, but the lines aren't.
     tab = open_markups(cast, tangerine)
-    expect tab.texts(css("tbody a")) == ["Salt", "Paving", "Novels"]
+    expect tab.texts(css("tbody a")) == ["Salt", "Paving", "Novels"] and markup_rows(tab).size == 3
     expect not tab.has_text(css("main"), all_clear)
 
     revise(cast.hal, salt, 10_000)
@@ -320,8 +330,9 @@ test "markups that don't fit on one page go on to the next" with test_tabs {
     }
 
     tab = open_markups(cast, tangerine)
-    expect tab.count(css("tbody a")) == 100
+    expect markup_rows(tab).size == 100 and tab.count(css("tbody a")) == 99
     tab.click("Next page")
-    expect tab.texts(css("tbody a")) == ["Street 101"]
+    expect tab.texts(css("tbody a")) == ["Street 100", "Street 101"]
+    expect markup_rows(tab)[2..] == ["Total | All departments | $64,000.50 | $64,101.50 | +$101"]
   })
 }

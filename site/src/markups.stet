@@ -1,11 +1,33 @@
 // The figures to pencil into a printed packet, to bring it up to date.
+import fields
 import extra/data_table
-import ../../share/money
-import ../../src/staircase { Markup }
+import ../../share/money { Usd }
+import ../../share/totals { Side }
+import ../../src/staircase { Markup, Staircase }
+import ../../src/sums { SubtotalMarkup, TotalMarkup }
+import ./change_card { RevenueBadge }
 import ./wording
 
-pub view Markups(markups: List<Markup>) {
+type Kind = line(id: Int, side: Side) | subtotal | total
+
+// What's `printed` is none if the copy doesn't have it.
+data Row {
+  id: Text,
+  kind: Kind,
+  name: Text,
+  printed_name: Text? = none,
+  department: Text,
+  printed_department: Text?,
+  printed: Usd?,
+  today: Usd,
+  difference: Usd?,
+}
+
+Row is fields.Fields
+
+pub view Markups(stairs: Staircase) {
   var query = data_table.Query { page_size: 100 }
+  live rows = in_printed_order(stairs)
   live columns = [
     data_table.column("name", "Line"),
     data_table.column("department", "Department"),
@@ -13,29 +35,28 @@ pub view Markups(markups: List<Markup>) {
     data_table.column("today", "Write in"),
     data_table.column("difference", "Difference"),
   ]
-  live table =
-    data_table.table(markups, markup => "{markup.line}", @columns, @query, on.query: @query = value)
+  live table = data_table.table(@rows, row => copy row.id, @columns, @query, on.query: @query = value)
 
   <div class="card stack">
-    <p>"Only these lines differ from your copy."</p>
+    <p>"Only these differ from your copy."</p>
     <data_table.Table
       table={@table}
       label="Lines to mark up"
       empty="The changes canceled out, so every line in your copy is still right."
     >
-      view cell(markup, field) {
+      view cell(row, field) {
         match field {
-          "name" => <LineName markup={markup}/>
-          "printed" => if markup.printed is some(printed) {
-            if printed == markup.today { "No change" } else { <del>{money.exact(printed)}</del> }
+          "name" => <RowName row={row}/>
+          "printed" => if row.printed is some(printed) {
+            if printed == row.today { "No change" } else { <del>{wording.total(printed)}</del> }
           } else {
-            <span class="badge">"New line"</span>
+            <span class="badge">"New {row.kind.noun()}"</span>
           }
-          "today" => <strong>{money.exact(markup.today)}</strong>
-          "difference" => <span class={wording.direction(markup.difference)}>
-            {money.signed(markup.difference)}
-          </span>
-          else => <DepartmentName markup={markup}/>
+          "today" => <strong>{wording.total(row.today)}</strong>
+          "difference" => if row.difference is some(difference) {
+            <span class={wording.direction(difference)}>{money.signed(difference)}</span>
+          }
+          else => <DepartmentName row={row}/>
         }
       }
     </data_table.Table>
@@ -43,17 +64,83 @@ pub view Markups(markups: List<Markup>) {
   </div>
 }
 
-view LineName(markup: Markup) {
-  <a href="/lines/{markup.line}">{markup.name}</a>
-  if markup.printed_name is some(printed) and printed != markup.name {
-    <small class="muted">" (printed as {printed})"</small>
+table Kind.noun(self) -> Str {
+  :line(_, _) => "line"
+  :subtotal   => "subtotal"
+  :total      => "total"
+}
+
+// A printout has spending and then revenue, each by department, and ends with the totals. A subtotal
+// is in its department's heading, so it comes before the lines.
+fn in_printed_order(stairs: Staircase) -> List<Row> {
+  subtotals = stairs.subtotal_markups.map(it => ((Int(it.side), it.department_id, 0), subtotal_row(it, stairs)))
+  lines = stairs.markups.map(it => ((Int(it.side), it.department_id, it.line), line_row(it)))
+  (subtotals + lines).sorted_by(it => it.0).map(it => copy it.1)
+    + stairs.total_markups.map(it => total_row(it, stairs))
+}
+
+fn line_row(markup: Markup) -> Row {
+  Row {
+    id: "line {markup.line}",
+    kind: :line(markup.line, markup.side),
+    name: markup.name,
+    printed_name: markup.printed_name,
+    department: markup.department,
+    printed_department: markup.printed_department,
+    printed: markup.printed,
+    today: markup.today,
+    difference: markup.difference,
   }
 }
 
-view DepartmentName(markup: Markup) {
-  "{markup.department}"
-  match markup.printed_department {
-    some(printed) if printed == markup.department => {}
+fn subtotal_row(markup: SubtotalMarkup, stairs: Staircase) -> Row {
+  Row {
+    id: "{markup.side.name} of {markup.department_id}",
+    kind: :subtotal,
+    name: if stairs.has_revenue { "{markup.side.label} subtotal" } else { "Subtotal" },
+    department: markup.department,
+    printed_department: markup.printed_department,
+    printed: markup.printed,
+    today: markup.today,
+    difference: markup.today - (markup.printed else 0),
+  }
+}
+
+// A total that the copy lacks has no difference, which would read as if taxes had been $0.
+fn total_row(markup: TotalMarkup, stairs: Staircase) -> Row {
+  name = if markup.measure is :taxes { "To be raised by taxes" } else { markup.measure.label }
+  is_the_one_total = markup.measure is :spending and not stairs.packet.totals.has_revenue
+  Row {
+    id: markup.measure.name,
+    kind: :total,
+    name: if stairs.has_revenue { name } else { "Total" },
+    printed_name: if is_the_one_total { "Total" } else { none },
+    department: "All departments",
+    printed_department: "All departments",
+    printed: markup.printed,
+    today: markup.today,
+    difference: markup.printed.map(printed => markup.today - printed),
+  }
+}
+
+view RowName(row: Row) {
+  <span>
+    if row.kind is :line(id, side) {
+      <a href="/lines/{id}">{row.name}</a>
+      if side is :revenue { " " <RevenueBadge side={side}/> }
+    } else {
+      <strong>{row.name}</strong>
+    }
+    if row.printed_name is some(printed) and printed != row.name {
+      <small class="muted">" (printed as {printed})"</small>
+    }
+  </span>
+}
+
+view DepartmentName(row: Row) {
+  "{row.department}"
+  match row.printed_department {
+    some(printed) if printed == row.department => {}
     some(printed) => <small class="muted">" (printed as {printed})"</small>
     none => <small class="muted">" (not in your copy)"</small>
   }

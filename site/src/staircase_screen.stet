@@ -54,7 +54,7 @@ view StaircaseScreen(number: Int, edit reading: Reading = :steps, edit showing: 
           <StairDrawing stairs={@stairs} on.pick={Window.focus("step-{value}")}/>
           <Steps stairs={@stairs}/>
         }
-        :markups => <Markups markups={@stairs.markups}/>
+        :markups => <Markups stairs={@stairs}/>
       }
     </tabs.Panel>
   }
