@@ -4,7 +4,7 @@ part of state
 
 // The sample's history comes first in its register. Nobody really signed it, so it holds no name.
 fn State.made_up_entries(self) -> Int {
-  if @town?.is_sample == true { 42 } else { 0 }
+  if @town?.is_sample == true { @sample_entries } else { 0 }
 }
 
 fn State.made_up_packets(self) -> Int {

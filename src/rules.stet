@@ -9,7 +9,7 @@ pub State is saved_state.Stored {
 
   fn rules(before: State, after: State, edit tx: saved_state.Tx) {
     // A new table won't compile until it's listed here.
-    State { names, town: _, departments, heads: _, lines, entries, packets } = after
+    State { names, town: _, sample_entries, departments, heads: _, lines, entries, packets } = after
     is_clerk = tx.role >= Role.clerk.rank()
 
     // The first clerk is named by the server as it starts, in a change that's made for her.
@@ -28,6 +28,12 @@ pub State is saved_state.Stored {
     stays_marked = before.town is none or after.town?.is_sample == before.town?.is_sample
     kept_mark = tx.keeps_rule("a real town and the sample are never mixed up", stays_marked)
     proved require kept_mark
+
+    // Moving it would free the names on real entries.
+    ends_as_loaded = sample_entries == before.sample_entries or is_sample_load(before, after)
+    kept_end =
+      tx.keeps_rule("the sample's history ends where it did when it was loaded", ends_as_loaded)
+    proved require kept_end
 
     // Every step names its department, so no staircase could be shown without it.
     departments_stay = departments.all_changes(before.departments, (_, _, left) => left is not none)

@@ -27,6 +27,7 @@ export mutation load(clerk: Staff, edit db: State, edit tx: Tx) {
   for name in wrenfield.council { _ = add_person(clerk, edit db, edit tx, name, :council) }
 
   write_history(edit db, tx.user_id, first_monday.start_of_day() + 15h)  // morning in America
+  db.sample_entries = db.entries.size()
 }
 
 fn write_history(edit db: State, user_id: Str, start: Moment) {
@@ -39,7 +40,8 @@ fn write_history(edit db: State, user_id: Str, start: Moment) {
     invariant if was_balanced { db.is_balanced() }
     invariant if was_one_history { db.is_one_history() }
 
-    opening = Event.add(item.office, item.title, item.amount, "Our first request for the year.")
+    opening =
+      Event.add(item.office, item.title, item.amount, "Our first request for the year.", item.side)
     act_out(edit db, user_id, opening, start + 7m * Int(item))
   }
 
@@ -78,10 +80,10 @@ fn act_out(edit db: State, user_id: Str, event: Event, at: Moment) {
       mistake = db.lines.get(correction.line)?.last_entry else panic("each item is a line")
       db.record(Revision { ..correction, kind: :corrected(mistake) }, by_clerk)
     }
-    :add(office, name, amount, reason) => {
+    :add(office, name, amount, reason, side) => {
       (line, department) = (db.lines.size() + 1, department_of(office))
       db.record(
-        Revision { line, department, name, amount, kind: :added, reason },
+        Revision { line, department, side, name, amount, kind: :added, reason },
         Signature { ..by_clerk, name: office.head },
       )
     }

@@ -4,6 +4,7 @@ import ./main { play }
 import ./people { invited }
 import ./packets
 import ./register
+import ./staircase
 
 with scenarios
 
@@ -14,11 +15,28 @@ test "the sample town has four packets, and a history that's in order and in the
     clerk.send(Server.sample.load())
     shelf = clerk.send(Server.packets.shelf())
     expect shelf.newest_first.map(it => (it.name, it.changes_since))
-      == [("Bubblegum", 6), ("Lemonade", 10), ("Bluebird", 15), ("Tangerine", 19)]
+      == [("Bubblegum", 8), ("Lemonade", 13), ("Bluebird", 19), ("Tangerine", 24)]
 
     times = clerk.send(Server.register.newest_first()).map(it => it.at)
     expect times.reversed() == times.sorted() and times[0] < Clock.now()
     expect clerk.send(Server.town.about())?.is_sample == true
+  })
+}
+
+test "the sample's revenue goes up and down, and its spending is as it always was" {
+  play(() => {
+    clerk = signed_in("clerk")
+    clerk.send(Server.sample.load())
+    spending = clerk.send(Server.staircase.since(2, :spending))
+    expect (spending.printed, spending.steps.size, spending.today)
+      == (3_056_457.48, 15, 3_063_873.33)
+
+    expect clerk.send(Server.packets.printout(1)).revenue.sum(it => it.lines.size) == 6
+    revenue = clerk.send(Server.staircase.since(1, :revenue))
+    expect revenue.printed == 595_650.50
+    expect revenue.steps.map(it => it.difference) == [8_350, -1_950.50, 2_600, 14_800, -11_250]
+    expect clerk.send(Server.staircase.since(4, :revenue)).steps.map(it => it.change.kind)
+      == [:added, :revised]
   })
 }
 

@@ -107,6 +107,11 @@ pub type State {
   // By user id. Show these to others, and not email addresses.
   pub names: store.Table<Text, Name> = store.Table(),
   pub town: Town? = none,  // It's none until the clerk has set the register up.
+
+  // How many entries the sample came with, if this town is the sample. It had 42 before it had
+  // revenue, and those releases didn't save the number.
+  pub sample_entries: Int = 42,
+
   pub departments: store.Table<DepartmentId, Department> = store.Table(),
 
   // The departments that each head is in charge of, by user id.

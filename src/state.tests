@@ -189,6 +189,11 @@ test "a real town can't be marked as the sample, to let made-up entries in" {
     == "a real town and the sample are never mixed up"
 }
 
+test "a real entry can't be counted into the sample's history" {
+  expect broken_rule("clerk", :clerk, db => { db.sample_entries += 1 })
+    == "the sample's history ends where it did when it was loaded"
+}
+
 test "no entry or packet can be a cent out" {
   expect broken_rule("hal", :head, db => {
     db.record(salt_at(120), signed_by("hal"))
