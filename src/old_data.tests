@@ -13,16 +13,21 @@ import ../share/money { Amount, Usd }
 import ./account { mailed_code, signed_in }
 import ./budget
 import ./larkspur { library, profile_of, rename_department, revise, roads, salt, set_name }
+import ./lines
 import ./main { usual_settings }
-import ./packets { issue_for }
+import ./packets { issue_for, march }
 import ./people { id_of, Profile }
 import ./register
 import ./reset
+import ./revenue { printed_rows }
 import ./roles { Role }
+import ./staircase { markup_rows }
 import ./state {
   Department, DepartmentId, EntryKind, EntryNumber, LineId, Name, PacketNumber, Signature, Town,
 }
 import ./town { Details }
+import ./views { chosen_view, headline, stairs_shown }
+import ./wrenfield { Item, Office }
 
 with scenarios
 
@@ -84,26 +89,22 @@ const old_database = saved_state.Database<Unruled>.new()
 const unseen = "\u{200e}"
 const nameless = 2  // the line
 
-// Saves what the earlier release could have. Hal heads Roads, and Ida, who heads the Library, is
-// called "Hal" too. Cora, the town, the Library, one line and its reason have nothing to read.
-fn save_old_data() {
-  with saved_state.Store = old_database.open(state.store_options) {
-    old_database.change(rules.no_caller(), (db, tx) => {
-      db.town = Town { name: unseen, budget_year: 2028 }
-      db.departments.put(roads, Department { name: "Roads" })
-      db.departments.put(library, Department { name: unseen })
-      hal = db.add_person(edit tx, "hal", "Hal")
-      ida = db.add_person(edit tx, "ida", "Hal")
-      _ = db.add_person(edit tx, "cora", unseen)
-      db.heads.put(hal, [roads])
-      db.heads.put(ida, [library])
+// Hal heads Roads, and Ida, who heads the Library, is called "Hal" too. Cora, the town, the
+// Library, one line and its reason have nothing to read.
+fn Unruled.save_odd_names(edit self, edit tx: saved_state.Tx) {
+  @town = Town { name: unseen, budget_year: 2028 }
+  @departments.put(roads, Department { name: "Roads" })
+  @departments.put(library, Department { name: unseen })
+  hal = @add_person(edit tx, "hal", "Hal")
+  ida = @add_person(edit tx, "ida", "Hal")
+  _ = @add_person(edit tx, "cora", unseen)
+  @heads.put(hal, [roads])
+  @heads.put(ida, [library])
 
-      by_hal = Signature { user_id: hal, name: "Hal", at: tx.now }
-      db.add_line(roads, "Salt", 10_000, by_hal)
-      db.add_line(roads, unseen, 500.25, by_hal)
-      db.add_line(library, "Books", 4_000, Signature { ..by_hal, user_id: ida })
-    })
-  }
+  by_hal = Signature { user_id: hal, name: "Hal", at: tx.now }
+  @add_line(roads, "Salt", 10_000, by_hal)
+  @add_line(roads, unseen, 500.25, by_hal)
+  @add_line(library, "Books", 4_000, Signature { ..by_hal, user_id: ida })
 }
 
 fn Unruled.add_person(edit self, edit tx: saved_state.Tx, who: Str, name: Name) -> Text {
@@ -124,31 +125,110 @@ fn Unruled.add_line(
   amount: Amount,
   signature: Signature,
 ) {
-  number = @lines.size() + 1
-  total_after = (@entries.get(number - 1)?.total_after else 0) + amount
-  @lines.put(number, Line { department, name, amount, last_entry: number })
+  id = @lines.size() + 1
+  @lines.put(id, Line { department, name, amount: 0, last_entry: 0 })
+  @set(id, amount, :added, signature)
+}
+
+fn Unruled.set(edit self, id: LineId, amount: Amount, kind: EntryKind, signature: Signature) {
+  (line, number) = (@lines.get(id) else never, @entries.size() + 1)
+  total_after = (@entries.get(number - 1)?.total_after else 0) + amount - line.amount
+  @lines.put(id, Line { ..line, amount, last_entry: number })
   @entries.put(number, Entry {
-    line: number,
-    line_name: name,
-    kind: :added,
-    was: 0,
+    line: id,
+    line_name: line.name,
+    kind,
+    was: line.amount,
     now: amount,
     total_after,
-    reason: name,
+    reason: line.name,
     signature,
   })
 }
 
+fn Unruled.issue(edit self, signature: Signature) {
+  (color, name) = colors.after(@packets.size())
+  printed = @lines.all().to_list().map(((id, line)) => PacketLine {
+    id,
+    department: line.department,
+    department_name: (@departments.get(line.department) else never).name,
+    name: line.name,
+    amount: line.amount,
+  })
+
+  @packets.put(@packets.size() + 1, Packet {
+    name,
+    color,
+    town: copy (@town else never),
+    meeting: march(2),
+    note: "",
+    total: printed.sum(line => Usd(line.amount)),
+    lines: printed,
+    last_entry: @entries.size(),
+    signature,
+  })
+}
+
+// Hal's Salt is $10,000 and the Library's Books are $5,000, as Tangerine says.
+fn Unruled.save_one_packet(edit self, edit tx: saved_state.Tx) {
+  @town = Town { name: "Larkspur", budget_year: 2028 }
+  @departments.put(roads, Department { name: "Roads" })
+  @departments.put(library, Department { name: "Library" })
+  by_hal = Signature { user_id: @add_person(edit tx, "hal", "Hal"), name: "Hal", at: tx.now }
+  @heads.put(by_hal.user_id, [roads])
+  @add_line(roads, "Salt", 10_000, by_hal)
+  @add_line(library, "Books", 5_000, by_hal)
+  @issue(by_hal)
+}
+
+// This is Wrenfield as it was, with only its spending. "Finance clerk" has since revised Paving,
+// and renamed herself Grace.
+fn Unruled.save_sample(edit self, edit tx: saved_state.Tx) {
+  @town = Town { name: "Wrenfield", budget_year: 2028, is_sample: true }
+  for office in Office.all {
+    @departments.put(Int(office) + 1, Department { name: office.title })
+  }
+
+  made_up = Signature { user_id: @add_person(edit tx, "grace", "Grace"), name: "Sam", at: tx.now }
+  for item in Item.all.filter(it => it.side is :spending) {
+    @add_line(Int(item.office) + 1, item.title, item.amount, made_up)
+  }
+
+  for (_, event) in wrenfield.events {
+    match event {
+      :revise(item, amount, _) | :correct(item, amount, _) if item.side is :spending =>
+        @set(Int(item) + 1, amount, :revised, made_up)
+      :add(office, name, amount, _, :spending) => @add_line(Int(office) + 1, name, amount, made_up)
+      :issue(_) => @issue(made_up)
+      else => {}
+    }
+  }
+
+  @set(Int(Item.paving) + 1, 350_000, :revised, Signature { ..made_up, name: "Finance clerk" })
+}
+
+type OldData = odd_names | one_packet | sample
+
 fn server_or_old_release() -> u8 {
-  if Env.args().is_empty() { return main.main() }
-  save_old_data() catch _ { return 1 }
+  which = OldData.from_name(Env.args().first() else "") else return main.main()
+  save_old_data(which) catch _ { return 1 }
   0
 }
 
+fn save_old_data(which: OldData) {
+  with saved_state.Store = old_database.open(state.store_options) {
+    old_database.change(rules.no_caller(), (db, tx) => match which {
+      :odd_names => db.save_odd_names(edit tx)
+      :one_packet => db.save_one_packet(edit tx)
+      :sample => db.save_sample(edit tx)
+    })
+  }
+}
+
 // The scene is given the clerk.
-fn play_on_old_data(scene: fn(TestClient)) {
+fn play_on_old_data(which: OldData, scene: fn(TestClient)) {
   scenarios.run(server_or_old_release, autostart: false, settings: usual_settings(), () => {
-    expect run_command("old").exit_code == 0
+    expect run_command(which.name).exit_code == 0
     start_build(1, [])
     scene(signed_in("clerk"))
   })
@@ -163,7 +243,7 @@ fn let_in(clerk: TestClient, who: Str) -> TestClient {
 
 test "a line with no name to read opens with its total, and can be revised and renamed"
     with test_tabs {
-  play_on_old_data(clerk => {
+  play_on_old_data(:odd_names, clerk => {
     today = clerk.send(Server.budget.today())
     expect today.totals.spending == 14_500.25
     expect today.departments.flat_map(it => it.subtotals).map(it => it.amount) == [10_500.25, 4_000]
@@ -186,7 +266,7 @@ test "a line with no name to read opens with its total, and can be revised and r
 }
 
 test "two people who already share a name can both be edited, and both still make entries" {
-  play_on_old_data(clerk => {
+  play_on_old_data(:odd_names, clerk => {
     for i, who in ["hal", "ida"] {
       was = profile_of(clerk, who)
       expect was.name == "Hal"
@@ -206,7 +286,7 @@ test "two people who already share a name can both be edited, and both still mak
 }
 
 test "an edit may leave a name that can't be read as it was" {
-  play_on_old_data(clerk => {
+  play_on_old_data(:odd_names, clerk => {
     cora = Profile { name: unseen, role: :council }
     _ = clerk.send(
       Server.people.change(id_of(clerk, "cora"), Edit.of(cora, Profile { ..cora, role: :head }))
@@ -215,5 +295,63 @@ test "an edit may leave a name that can't be read as it was" {
     _ = clerk.send(Server.town.change(Edit.of(was, Details { ..was, budget_year: 2029 })))
     rename_department(clerk, library, unseen, unseen)
     expect clerk.send(Server.packets.printout(issue_for(clerk, 2))).totals.spending == 14_500.25
+  })
+}
+
+// ## From before there was revenue
+
+test "an old packet prints as it did, and its staircase says that it listed no revenue"
+    with test_tabs {
+  play_on_old_data(:one_packet, clerk => {
+    tab = clerk.open_tab("/")
+    expect tab.texts(css(".today > *")) == ["Today's draft comes to", "$15,000"]
+    expect tab.texts(css(".packet .count")) == ["Up to date"]
+    tab.visit("/since/1")
+    expect tab.count(css(".measures, .asides")) == 0
+    tab.visit("/packets/1")
+    as_issued = tab.screen()
+    expect printed_rows(tab) == [
+      "Roads $10,000.00", "Salt $10,000.00", "Library $5,000.00", "Books $5,000.00",
+      "Total $15,000.00",
+    ]
+
+    _ = let_in(clerk, "hal").send(Server.lines.add(roads, "State road aid", 4_000, "New", :revenue))
+    tab.reload()
+    expect tab.screen() == as_issued
+
+    tab.visit("/since/1")
+    listed_none = "Your copy listed no revenue, so its revenue counts as $0."
+    expect chosen_view(tab) == ["Spending"] and stairs_shown(tab) == "$15,000.00"
+    expect headline(tab)
+      == "With no steps, spending is still | $15,000 | Revenue has 1 change. {listed_none}"
+    tab.click("Taxes")
+    expect stairs_shown(tab) == "$15,000.00 | 1 | −$4,000 | New total $11,000.00"
+    expect tab.texts(css(".asides")) == [listed_none]
+    tab.click("Revenue")
+    expect stairs_shown(tab) == "$0.00 | 1 | +$4,000 | New total $4,000.00"
+    expect tab.texts(css(".asides")) == ["Spending has no changes. {listed_none}"]
+
+    tab.click("Mark up your copy")
+    expect markup_rows(tab) == [
+      "Revenue subtotal | Roads | New subtotal | $4,000.00 | +$4,000",
+      "State road aid Revenue | Roads | New line | $4,000.00 | +$4,000",
+      "Revenue | All departments | New total | $4,000.00 | ",
+      "To be raised by taxes | All departments | New total | $11,000.00 | ",
+    ]
+  })
+}
+
+test "an old sample gains no revenue, and its first real entry still holds a name" {
+  play_on_old_data(:sample, clerk => {
+    stairs = clerk.send(Server.staircase.since(2))
+    expect not stairs.has_revenue
+    expect (stairs.printed, stairs.steps.size, stairs.today) == (3_056_457.48, 16, 3_061_873.33)
+
+    expect clerk.send(Server.people.invite("pat@example.com", Profile {
+      name: "Finance clerk",
+      role: :council,
+    })) fails e and e.field == "name"
+
+    clerk.send(Server.people.invite("sam@example.com", Profile { name: "Sam", role: :council }))
   })
 }
