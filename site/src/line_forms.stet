@@ -27,6 +27,7 @@ pub view AddLineDialog(department: DraftDepartment, on.close) {
   <dialog.AlertDialog aria-label="A new line" on.close={on.close()}>
     <form key={department.id} on.submit={await save(form)}>
       <h2>"A new line for {department.name}"</h2>
+      <Field label="What's it for?" name="name" required autocomplete="off"/>
       <fieldset>
         <legend>"Which side of the budget?"</legend>
         <label><input type="radio" name="side" value="spending" checked/>"Spending"</label>
@@ -35,7 +36,6 @@ pub view AddLineDialog(department: DraftDepartment, on.close) {
         </label>
         <small class="muted">"This can't be changed later."</small>
       </fieldset>
-      <Field label="What's it for?" name="name" required autocomplete="off"/>
       <AmountField label="Amount, in dollars"/>
       <ReasonField/>
       <FormButtons save="Add the line" on.cancel={on.close()}/>

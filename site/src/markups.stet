@@ -29,8 +29,8 @@ pub view Markups(stairs: Staircase) {
   var query = data_table.Query { page_size: 100 }
   live rows = in_printed_order(stairs)
   live columns = [
-    data_table.column("name", "Line"),
-    data_table.column("department", "Department"),
+    data_table.column("name", "Line", cell_class: "wrap"),
+    data_table.column("department", "Department", cell_class: "wrap"),
     data_table.column("printed", "Cross out"),
     data_table.column("today", "Write in"),
     data_table.column("difference", "Difference"),

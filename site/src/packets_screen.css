@@ -8,7 +8,7 @@
 .figures strong { font-size: 1.2rem }
 
 .next { display: flex; flex-wrap: wrap; gap: 1.5rem }
-.next form { flex: 2 1 18rem; margin: 0 }
+.next form { flex: 2 1 18rem; align-content: start; margin: 0 }
 
 .preview {
   display: grid;
@@ -22,5 +22,6 @@
 }
 
 .preview > * { margin: 0; color: inherit }
+.preview.roomy { flex-basis: 22rem; gap: 0.8rem }
 .preview h2 { font-size: 2rem; font-weight: 800 }
 .preview strong { font-size: 1.3rem }

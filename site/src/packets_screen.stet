@@ -74,7 +74,7 @@ view IssueForm(shelf: Shelf) {
   }
 
   <div class="card next paper-{@next.0.name}">
-    <div class="preview">
+    <div class="preview" class.roomy={@totals.has_revenue}>
       <p>"Next up"</p>
       <h2>{@next.1}</h2>
       if @totals.has_revenue {
