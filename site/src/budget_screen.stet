@@ -39,7 +39,12 @@ view BudgetScreen() at "/budget" in Shell {
   }
 }
 
-view DepartmentCard(department: DraftDepartment, is_yours: Bool, names_sides: Bool, newest: Cover?) {
+view DepartmentCard(
+  department: DraftDepartment,
+  is_yours: Bool,
+  names_sides: Bool,
+  newest: Cover?,
+) {
   var is_adding = false
 
   <div class="card department" class.yours={is_yours}>
@@ -55,7 +60,9 @@ view DepartmentCard(department: DraftDepartment, is_yours: Bool, names_sides: Bo
         </p>
       </div>
       if not names_sides {
-        <strong class="subtotal money">{money.exact(department.subtotals.first()?.amount else 0)}</strong>
+        <strong class="subtotal money">
+          {money.exact(department.subtotals.first()?.amount else 0)}
+        </strong>
       }
     </div>
     if department.lines.is_empty() { <p class="muted">"It has no lines yet."</p> }

@@ -32,7 +32,8 @@ pub view AddLineDialog(department: DraftDepartment, on.close) {
         <legend>"Which side of the budget?"</legend>
         <label><input type="radio" name="side" value="spending" checked/>"Spending"</label>
         <label>
-          <input type="radio" name="side" value="revenue"/>"Revenue, such as fees, grants or state aid"
+          <input type="radio" name="side" value="revenue"/>
+          "Revenue, such as fees, grants or state aid"
         </label>
         <small class="muted">"This can't be changed later."</small>
       </fieldset>

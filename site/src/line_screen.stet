@@ -27,7 +27,10 @@ view LineScreen(id: Int) at "/lines/{id}" in Shell {
       </button>
     }
   </header>
-  <TodaysFigure label={if @line.side is :revenue { "Today this revenue line is" } else { "Today this line is" }} amount={@line.figure.amount}/>
+  <TodaysFigure
+    label={if @line.side is :revenue { "Today this revenue line is" } else { "Today this line is" }}
+    amount={@line.figure.amount}
+  />
 
   <h2>"How it got there"</h2>
   <ol class="history">

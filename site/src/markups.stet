@@ -35,7 +35,8 @@ pub view Markups(stairs: Staircase) {
     data_table.column("today", "Write in"),
     data_table.column("difference", "Difference"),
   ]
-  live table = data_table.table(@rows, row => copy row.id, @columns, @query, on.query: @query = value)
+  live table =
+    data_table.table(@rows, row => copy row.id, @columns, @query, on.query: @query = value)
 
   <div class="card stack">
     <p>"Only these differ from your copy."</p>
@@ -70,10 +71,12 @@ table Kind.noun(self) -> Str {
   :total      => "total"
 }
 
-// A printout has spending and then revenue, each by department, and ends with the totals. A subtotal
-// is in its department's heading, so it comes before the lines.
+// A printout has spending and then revenue, each by department, and ends with the totals. A
+// subtotal is in its department's heading, so it comes before the lines.
 fn in_printed_order(stairs: Staircase) -> List<Row> {
-  subtotals = stairs.subtotal_markups.map(it => ((Int(it.side), it.department_id, 0), subtotal_row(it, stairs)))
+  subtotals = stairs.subtotal_markups.map(
+    it => ((Int(it.side), it.department_id, 0), subtotal_row(it, stairs))
+  )
   lines = stairs.markups.map(it => ((Int(it.side), it.department_id, it.line), line_row(it)))
   (subtotals + lines).sorted_by(it => it.0).map(it => copy it.1)
     + stairs.total_markups.map(it => total_row(it, stairs))

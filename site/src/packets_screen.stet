@@ -26,7 +26,9 @@ view PacketsScreen() at "/packets" in Shell {
   if @me.role is :clerk { <IssueForm shelf={@shelf}/> }
   if @shelf.newest_first.is_empty() { <p class="empty">"No packet has been issued yet."</p> }
   <ul class="issued">
-    for cover in @shelf.newest_first { <PacketRow cover={cover} names_total={@shelf.standing.totals.has_revenue}/> }
+    for cover in @shelf.newest_first {
+      <PacketRow cover={cover} names_total={@shelf.standing.totals.has_revenue}/>
+    }
   </ul>
 }
 
@@ -43,7 +45,9 @@ view PacketRow(cover: Cover, names_total: Bool) {
     <div class="figures">
       <strong class="money">{wording.total(cover.totals.taxes())}</strong>
       if names_total and cover.totals.taxes() >= 0 {
-        <small>if cover.totals.has_revenue { "to be raised by taxes" } else { "of spending" }</small>
+        <small>
+          if cover.totals.has_revenue { "to be raised by taxes" } else { "of spending" }
+        </small>
       }
       <a href="/since/{cover.number}">{wording.changes_since(cover)}</a>
     </div>
@@ -63,7 +67,8 @@ view IssueForm(shelf: Shelf) {
       spending
     }
 
-    detail = "It will show {figures}, for the {wording.meeting(meeting)}. It can't be changed afterward."
+    detail =
+      "It will show {figures}, for the {wording.meeting(meeting)}. It can't be changed afterward."
     if await dialog.confirm("Issue the {@next.1} packet?", detail, accept: "Issue it") {
       number = await unanswered.save(
         "packet",

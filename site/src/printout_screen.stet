@@ -66,7 +66,9 @@ view PrintedSide(side: Side, sections: [Section]) {
 view PrintedSection(section: Section, side: Side? = none) {
   <div class="department">
     <h2 class="line">
-      <span>{section.name} if side is some(own) { <small>" {own.name}"</small> }</span>
+      <span>
+        {section.name} if side is some(own) { <small>" {own.name}"</small> }
+      </span>
       <span class="money">{money.exact(section.total)}</span>
     </h2>
     <ul>

@@ -49,7 +49,8 @@ view RegisterScreen() at "/register" in Shell {
         change = row.change
         match field {
           "change.line_name" => <span>
-            <a href="/lines/{change.line}">{change.line_name}</a> " " <RevenueBadge side={change.side}/>
+            <a href="/lines/{change.line}">{change.line_name}</a> " "
+            <RevenueBadge side={change.side}/>
           </span>
           "change.reason" => <Story row={row}/>
           "change.at" => "{locale.moment_date(change.at)}"

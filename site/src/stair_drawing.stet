@@ -69,7 +69,9 @@ view Stair(step: Step, left: F64, width: F64, from: Int, to: Int, ...g) {
   (top, bottom, middle) = (min(from, to), max(from, to), left + width / 2.0)
 
   <g class="stair {wording.direction(step.difference)}" role="presentation" ...>
-    <title>"{wording.line_name(step.change.line_name, step.change.side)}: {money.signed(step.difference)}"</title>
+    <title>
+      "{wording.line_name(step.change.line_name, step.change.side)}: {money.signed(step.difference)}"
+    </title>
     <rect class="target" x="{left}%" y="0" width="{width}%" height={floor}/>
     <rect class="pillar" x="{left}%" y={bottom} width="{width}%" height={floor - bottom}/>
     // Even a change of a cent is thick enough to see.

@@ -18,7 +18,11 @@ table Reading | label: Str {
   markups     | "Mark up your copy"
 }
 
-view StaircaseScreen(number: Int, edit reading: Reading = :steps, edit showing: Measure? = none) at "/since/{number}" in Shell {
+view StaircaseScreen(
+  number: Int,
+  edit reading: Reading = :steps,
+  edit showing: Measure? = none,
+) at "/since/{number}" in Shell {
   live stairs = await Server.staircase.since(number, @showing)
 
   <title>"Since the {@stairs.packet.name} packet"</title>
@@ -88,8 +92,14 @@ fn verdict(stairs: Staircase) -> (Text, Usd) {
   after = "After {stairs.steps.size.with_noun("change", "changes")}"
   moved = "{if difference > 0 { "up" } else { "down" }} by{hedge(difference)}"
   if not stairs.has_revenue {
-    if stairs.packet.is_up_to_date { return ("Nothing has changed. Your copy is up to date, at about", today) }
-    if stairs.steps.is_empty() { return ("No figure has changed. The total is still about", today) }
+    if stairs.packet.is_up_to_date {
+      return ("Nothing has changed. Your copy is up to date, at about", today)
+    }
+
+    if stairs.steps.is_empty() {
+      return ("No figure has changed. The total is still about", today)
+    }
+
     if difference == 0 { return ("{after}, the total is still about", today) }
     return ("{after}, the budget is {moved}", difference)
   }
@@ -115,7 +125,9 @@ fn verdict(stairs: Staircase) -> (Text, Usd) {
   }
 }
 
-fn hedge(amount: Usd) -> Str { if money.rounded(amount) == amount.abs() { "" } else { " about" } }
+fn hedge(amount: Usd) -> Str {
+  if money.rounded(amount) == amount.abs() { "" } else { " about" }
+}
 
 // What this view, or the member's copy, leaves out.
 fn asides(stairs: Staircase) -> List<Text> {
@@ -123,7 +135,9 @@ fn asides(stairs: Staircase) -> List<Text> {
   if stairs.measure is not :taxes {
     other_side = if stairs.measure is :spending { "Revenue" } else { "Spending" }
     count = stairs.packet.changes_since - stairs.steps.size
-    found.push("{other_side} has {if count == 0 { "no changes" } else { count.with_noun("change", "changes") }}.")
+    found.push(
+      "{other_side} has {if count == 0 { "no changes" } else { count.with_noun("change", "changes") }}."
+    )
   }
 
   if not stairs.packet.totals.has_revenue {

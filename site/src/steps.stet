@@ -9,12 +9,20 @@ import ./wording
 
 pub view Steps(stairs: Staircase) {
   <ol class="steps">
-    <Landing packet={stairs.packet} measure={stairs.measure} label="Your {stairs.packet.name} packet says"/>
+    <Landing
+      packet={stairs.packet}
+      measure={stairs.measure}
+      label="Your {stairs.packet.name} packet says"
+    />
     for i, step in stairs.steps {
       <LaterPackets stairs={stairs} steps_taken={i}/>
       <li id="step-{step.number}" class="step card" tabindex="-1">
         <span class="marker {wording.direction(step.difference)}">"{step.number}"</span>
-        <ChangeCard change={step.change} difference={step.difference} effect={if stairs.measure is :taxes { effect_on_taxes(step) } else { none }}>
+        <ChangeCard
+          change={step.change}
+          difference={step.difference}
+          effect={if stairs.measure is :taxes { effect_on_taxes(step) } else { none }}
+        >
           <small class="running money">"New total {wording.total(step.total_after)}"</small>
         </ChangeCard>
       </li>
@@ -27,7 +35,8 @@ pub view Steps(stairs: Staircase) {
 // Revenue moves taxes the opposite way, so its step says why.
 fn effect_on_taxes(step: Step) -> Text? {
   if step.change.side is :spending or step.difference == 0 { return none }
-  (size, before, after) = (money.short(step.difference.abs()), step.total_after - step.difference, step.total_after)
+  (size, before, after) =
+    (money.short(step.difference.abs()), step.total_after - step.difference, step.total_after)
   (brought, raised) = if step.difference < 0 { ("more", "less") } else { ("less", "more") }
   outcome = if after < 0 {
     "there's nothing to raise, and {money.short(-after)} is left over"
@@ -42,11 +51,16 @@ fn effect_on_taxes(step: Step) -> Text? {
 
 // Marks where other packets were issued, so that a member can tell what a neighbor's copy has.
 view LaterPackets(stairs: Staircase, steps_taken: Int) {
-  (last, next) = (stairs.steps.get(steps_taken - 1)?.change.number, stairs.steps.get(steps_taken)?.change.number)
+  (last, next) =
+    (stairs.steps.get(steps_taken - 1)?.change.number, stairs.steps.get(steps_taken)?.change.number)
 
   for packet in stairs.later_packets if is_between(packet, last, next) {
     day = locale.moment_date(packet.issued_at, :month_and_day)
-    <Landing packet={packet} measure={stairs.measure} label="{packet.name} was printed here, on {day}"/>
+    <Landing
+      packet={packet}
+      measure={stairs.measure}
+      label="{packet.name} was printed here, on {day}"
+    />
   }
 }
 
@@ -68,25 +82,19 @@ view Sum(stairs: Staircase) {
   (rises, cuts) = (differences.filter(it => it > 0), differences.filter(it => it < 0))
   figure = if stairs.has_revenue { stairs.measure.name } else { "total" }
   (ups, downs) = match stairs.measure {
-    :taxes => (rises.size.with_noun("step up", "steps up"), cuts.size.with_noun("step down", "steps down"))
+    :taxes =>
+      (rises.size.with_noun("step up", "steps up"), cuts.size.with_noun("step down", "steps down"))
     :spending => (rises.size.with_noun("increase", "increases"), cuts.size.with_noun("cut", "cuts"))
-    :revenue => (rises.size.with_noun("increase", "increases"), cuts.size.with_noun("decrease", "decreases"))
+    :revenue =>
+      (rises.size.with_noun("increase", "increases"), cuts.size.with_noun("decrease", "decreases"))
   }
 
   <div class="card sum">
     <h2>"It adds up, to the cent"</h2>
     <dl>
       <Term label="{stairs.packet.name} {figure}" amount={stairs.printed}/>
-      <Term
-        label="Plus {ups}"
-        amount={rises.sum(it => it)}
-        class="up"
-      />
-      <Term
-        label="Less {downs}"
-        amount={cuts.sum(it => -it)}
-        class="down"
-      />
+      <Term label="Plus {ups}" amount={rises.sum(it => it)} class="up"/>
+      <Term label="Less {downs}" amount={cuts.sum(it => -it)} class="down"/>
       <Term label="Today's {figure}" amount={stairs.today} class="answer"/>
     </dl>
   </div>

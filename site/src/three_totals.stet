@@ -31,7 +31,9 @@ pub view ThreeTotals(totals: Totals, ...dl) {
     <div><dt>"Revenue"</dt><dd>{money.exact(totals.revenue)}</dd></div>
     <div class="taxes">
       <dt>"To be raised by taxes"</dt>
-      <dd>if totals.taxes() < 0 { "Nothing, with " } {wording.total(totals.taxes())}</dd>
+      <dd>
+        if totals.taxes() < 0 { "Nothing, with " } {wording.total(totals.taxes())}
+      </dd>
     </div>
   </dl>
 }
