@@ -95,6 +95,15 @@ test "revenue can't be below $0, or a billion dollars" with test_tabs {
       expect tab.is_visible("Enter dollars and cents, such as 12,500 or 12,500.75.")
     }
 
+    // The server refuses them too, from a caller that isn't the page.
+    for amount in ["-1", "1000000000"] {
+      call =
+        `{"department":1,"name":"Tolls","reason":"Bridge","side":"revenue","amount":` + amount + "}"
+      reply =
+        cast.hal.with_header("idempotency-key", "press-{amount}").post("/_calls/lines/add", call)
+      expect reply.text_at("message") == "Enter an amount from $0 to $999,999,999.99."
+    }
+
     expect cast.cora.send(Server.register.newest_first()).size == 4
   })
 }
