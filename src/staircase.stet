@@ -80,13 +80,15 @@ export query since(
     are_steps_between(result.steps, db, result.measure, held.last_entry, db.entries.size())
   }
 
-  // The running total on a step is the packet's figure plus the steps so far.
-  claim if succeeds {
-    every i, step in result.steps {
-      step.total_after.units
-        == result.printed.units + result.steps[..i + 1].sum(it => it.difference.units)
+  // So a town with no revenue sees every entry in its one view.
+  claim if succeeds and db.is_one_history() and not result.has_revenue {
+    every entry in result.packet.last_entry + 1..=db.entries.size() {
+      if entry >= 1 { result.steps.any(step => step.change.number == entry) }
     }
   }
+
+  // The running total on a step is the packet's figure plus the steps so far.
+  claim if succeeds { are_running_totals(result.steps, result.printed) }
 
   // It's also what the register had come to by then, so taxes are always spending less revenue.
   claim if succeeds and db.is_balanced() {
@@ -143,6 +145,16 @@ export query since(
   printed = cover.totals.figure(measure)
   (steps, to_mark) = (steps_after(db, packet.last_entry, measure, printed), markups(db, packet))
 
+  // The step that explains a markup is its line's latest entry.
+  prove every markup in to_mark {
+    if db.is_balanced() and db.is_one_history() and belongs_in(measure, markup.side) {
+      db.lines.row(markup.line) is some(line)
+        and packet.last_entry < line.last_entry <= db.entries.size()
+        and db.entries.row(line.last_entry)?.side == markup.side
+        and steps.any(step => step.change.number == line.last_entry)
+    }
+  }
+
   Staircase {
     packet: cover,
     has_revenue: today.has_revenue,
@@ -159,8 +171,29 @@ export query since(
 }
 
 fn steps_after(db: State, start: EntryNumber, measure: Measure, printed: Usd) -> List<Step> {
+  spec end = db.entries.size()
+  spec is_sound =
+    db.is_balanced() and 0 <= start <= end and printed.units == cents_after(db, measure, start)
+  claim are_steps_between(result, db, measure, start, end)
+  claim are_running_totals(result, printed)
+  claim if is_sound {
+    printed.units + result.sum(step => step.difference.units) == cents_after(db, measure, end)
+      and every step in result {
+        step.total_after.units == cents_after(db, measure, step.change.number)
+      }
+  }
+
   var steps = List<Step>(), total = printed
   for previous in start..db.entries.size() {
+    invariant are_steps_between(steps, db, measure, start, previous)
+    invariant are_running_totals(steps, printed)
+    invariant total.units == printed.units + steps.sum(step => step.difference.units)
+    invariant if is_sound {
+      total.units == cents_after(db, measure, previous) and every step in steps {
+        step.total_after.units == cents_after(db, measure, step.change.number)
+      }
+    }
+
     change = Change(db, previous + 1)
     difference = effect(measure, change.side, change.difference) else continue
     total += difference
@@ -264,6 +297,12 @@ spec fn are_steps_between(
 
   are_in_order and leave_none_out and every step in steps {
     start < step.change.number <= end and step.is_true_to(db, measure, start)
+  }
+}
+
+spec fn are_running_totals(steps: [Step], printed: Usd) -> Bool {
+  every i, step in steps {
+    step.total_after.units == printed.units + steps[..i + 1].sum(it => it.difference.units)
   }
 }
 

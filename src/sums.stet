@@ -19,34 +19,58 @@ pub data TotalMarkup { measure: Measure, printed: Usd?, today: Usd }
 pub fn subtotal_markups(db: State, packet: Packet) -> List<SubtotalMarkup> {
   claim are_subtotal_markups(result, db, packet)
 
-  draft = db.lines.all().to_list()
+  markups_on(:spending, db, packet) + markups_on(:revenue, db, packet)
+}
+
+fn markups_on(side: Side, db: State, packet: Packet) -> List<SubtotalMarkup> {
+  claim result.all_distinct(it => it.department_id)
+  claim every markup in result { markup.side == side and markup.is_true_to(db, packet) }
+  claim every id: DepartmentId {
+    if needs_markup(db, packet, id, side) { result.any(it => it.department_id == id) }
+  }
+
+  draft = db.lines.all().to_list().filter(row => row.1.side == side)
+  departments = db.departments.all().keys()
   var found = List<SubtotalMarkup>()
-  for (id, department) in db.departments.all().to_list() {
-    own_lines = draft.filter(row => row.1.department == id)
-    own_printed = packet.lines.filter(line => line.department == id)
-    for side in Side.all {
-      today = subtotal(own_lines.filter(row => row.1.side == side).map(row => row.1.amount.units))
-        else continue
-      printed =
-        subtotal(own_printed.filter(line => line.side == side).map(line => line.amount.units))
-      if printed == today { continue }
-      found.push(SubtotalMarkup {
-        side,
-        department_id: id,
-        department: department.name,
-        printed_department: own_printed.first()?.department_name,
-        printed,
-        today,
-      })
+  for done, id in departments {
+    invariant found.all_distinct(it => it.department_id)
+    invariant every markup in found {
+      departments[..done].has(markup.department_id)
+        and markup.side == side
+        and markup.is_true_to(db, packet)
     }
+
+    invariant every other in departments[..done] {
+      if needs_markup(db, packet, other, side) { found.any(it => it.department_id == other) }
+    }
+
+    in_draft = draft.filter(row => row.1.department == id)
+    in_copy = packet.lines.filter(line => line.department == id)
+    on_side = in_copy.filter(line => line.side == side)
+    prove in_draft.is_empty() == (drafted_cents(db, id, side) is none)
+    if in_draft.is_empty() { continue }
+    today = Usd.units(in_draft.sum(row => row.1.amount.units))
+    printed: Usd? = if on_side.is_empty() {
+      none
+    } else {
+      Usd.units(on_side.sum(line => line.amount.units))
+    }
+
+    prove today.units == drafted_cents(db, id, side)
+    prove printed?.units == printed_cents(packet, id, side)
+    prove needs_markup(db, packet, id, side) == (printed != today)
+    if printed == today { continue }
+    found.push(SubtotalMarkup {
+      side,
+      department_id: id,
+      department: db.department_name(id),
+      printed_department: in_copy.first()?.department_name,
+      printed,
+      today,
+    })
   }
 
   found
-}
-
-// A department has no subtotal on a side where it has no lines.
-fn subtotal(cents: [Int]) -> Usd? {
-  if cents.is_empty() { none } else { Usd.units(cents.sum()) }
 }
 
 // They come in the order that a packet prints them in.
@@ -69,10 +93,7 @@ fn as_printed(totals: Totals, measure: Measure) -> Usd? {
 // Each subtotal that differs from the copy or is missing from it is marked up once, and no other.
 pub spec fn are_subtotal_markups(markups: [SubtotalMarkup], db: State, packet: Packet) -> Bool {
   leave_none_out = every id: DepartmentId, side: Side {
-    today = drafted_cents(db, id, side)
-    if db.departments.row(id) is not none
-        and today is not none
-        and today != printed_cents(packet, id, side) {
+    if needs_markup(db, packet, id, side) {
       markups.any(it => it.department_id == id and it.side == side)
     }
   }
@@ -80,6 +101,13 @@ pub spec fn are_subtotal_markups(markups: [SubtotalMarkup], db: State, packet: P
   leave_none_out
     and markups.all_distinct(it => (it.department_id, it.side))
     and every markup in markups { markup.is_true_to(db, packet) }
+}
+
+spec fn needs_markup(db: State, packet: Packet, id: DepartmentId, side: Side) -> Bool {
+  today = drafted_cents(db, id, side)
+  db.departments.row(id) is not none
+    and today is not none
+    and today != printed_cents(packet, id, side)
 }
 
 spec fn SubtotalMarkup.is_true_to(self, db: State, packet: Packet) -> Bool {
@@ -92,7 +120,7 @@ spec fn SubtotalMarkup.is_true_to(self, db: State, packet: Packet) -> Bool {
 }
 
 spec fn drafted_cents(db: State, id: DepartmentId, side: Side) -> Int? {
-  own = db.lines.entries().filter(row => row.1.department == id).filter(row => row.1.side == side)
+  own = db.lines.entries().filter(row => row.1.side == side).filter(row => row.1.department == id)
   if own.is_empty() { none } else { own.sum(row => row.1.amount.units) }
 }
 
