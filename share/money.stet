@@ -7,7 +7,9 @@ pub type Amount = Usd where 0 <= it <= 999_999_999.99, "Enter an amount from $0 
 
 // Reads an amount as people write it, such as "12500", "$12,500" or "12,500.50". A comma that's out
 // of place is refused, since "12,50" may have been meant as $12.50.
-pub fn read(typed: Str) -> Amount? {
+pub fn read(typed: Str) -> Amount? { Amount.of(try read_any_size(typed)) }
+
+pub fn read_any_size(typed: Str) -> Usd? {
   text = typed.trim()
   (dollars, after_point) = (text.strip_prefix("$") else text).trim().cut('.')
   (groups, cents) = (dollars.split(',').list(), after_point else "0")
@@ -16,7 +18,7 @@ pub fn read(typed: Str) -> Amount? {
   }
 
   if not groups.all(it => is_digits(it)) or not is_digits(cents) or cents.size > 2 { return none }
-  Amount.of(try Usd.read("{dollars.replace(",", "")}.{cents}"))
+  Usd.read("{dollars.replace(",", "")}.{cents}")
 }
 
 fn is_digits(text: Str) -> Bool { not text.is_empty() and text.bytes.all(it => it.is_digit()) }

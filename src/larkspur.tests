@@ -52,6 +52,15 @@ pub fn rename_department(clerk: TestClient, id: DepartmentId, was: Str, name: St
   _ = clerk.send(Server.town.rename_department(id, Edit.of(was, name)))
 }
 
+pub fn taxable_value(reader: TestClient) -> Text {
+  copy (reader.send(Server.town.about()) else panic("there's no town")).taxable_value
+}
+
+// Gives the taxable value from an up-to-date screen.
+pub fn give_value(clerk: TestClient, typed: Str) {
+  _ = clerk.send(Server.town.set_taxable_value(Edit.of(taxable_value(clerk), typed)))
+}
+
 // `who` is the first part of their address, which stays the same.
 pub fn profile_of(clerk: TestClient, who: Str) -> Profile {
   id = id_of(clerk, who)

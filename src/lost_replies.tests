@@ -5,7 +5,8 @@ import test_tabs { BrowserTab, css }
 import server/scenarios { wait }
 import ../share/money { Amount, Usd }
 import ./larkspur {
-  Cast, figure_of, play_in_larkspur, profile_of, rename_department, revise, roads, salt, set_name,
+  Cast, figure_of, give_value, play_in_larkspur, profile_of, rename_department, revise, roads, salt,
+  set_name,
 }
 import ./town { Details }
 
@@ -50,16 +51,17 @@ test "Hal isn't told that his revision wasn't saved, when only its replies were 
 
 // ## Every form that saves, whatever happens after its replies are lost
 
-table Form   | screen: Str | opener: Str           | button: Str           | field: Str {
-  revision   | "/lines/1"  | "Revise"              | "Save"                | "Why?"
-  correction | "/lines/1"  | "Correct entry 1"     | "Save"                | "What was wrong?"
-  line_name  | "/lines/1"  | "Rename"              | "Save"                | "New name"
-  new_line   | "/budget"   | "Add a line to Roads" | "Add the line"        | "What's it for?"
-  packet     | "/packets"  | ""                    | "Issue the packet"    | "A note for the cover, if you like"
-  town_name  | "/town"     | "Change name or year" | "Save"                | "Town's name"
-  department | "/town"     | ""                    | "Save"                | "Department's name"
-  profile    | "/town"     | ""                    | "Save"                | "Name"
-  invitation | "/town"     | "Invite someone"      | "Send the invitation" | "Name"
+table Form   | screen: Str | opener: Str            | button: Str           | field: Str {
+  revision   | "/lines/1"  | "Revise"               | "Save"                | "Why?"
+  correction | "/lines/1"  | "Correct entry 1"      | "Save"                | "What was wrong?"
+  line_name  | "/lines/1"  | "Rename"               | "Save"                | "New name"
+  new_line   | "/budget"   | "Add a line to Roads"  | "Add the line"        | "What's it for?"
+  packet     | "/packets"  | ""                     | "Issue the packet"    | "A note for the cover, if you like"
+  town_name  | "/town"     | "Change name or year"  | "Save"                | "Town's name"
+  valuation  | "/town"     | "Change taxable value" | "Save"                | "Taxable value, in whole dollars"
+  department | "/town"     | ""                     | "Save"                | "Department's name"
+  profile    | "/town"     | ""                     | "Save"                | "Name"
+  invitation | "/town"     | "Invite someone"       | "Send the invitation" | "Name"
 }
 
 // Opens the form and fills it in, with `text` in its `field`.
@@ -80,7 +82,12 @@ fn Form.fill_in(self, tab: BrowserTab, cast: Cast, text: Str) {
   }
 
   if self is :line_name | :new_line { tab.type("Why?", "It's needed") }
-  tab.type(@field, text)
+  tab.type(@field, @wording_of(text))
+}
+
+// A taxable value has to be a number, so each text stands for one.
+fn Form.wording_of(self, text: Str) -> Text {
+  if self is :valuation { "${text.bytes.sum(it => Int(it)).with_commas()}" } else { Text(text) }
 }
 
 // It waits until the page has had an answer, or has given up on one.
@@ -98,8 +105,8 @@ fn Form.press_and_be_overtaken(self, tab: BrowserTab, cast: Cast, turn: Int) {
   @meddle(cast, turn)
 }
 
-// Changes what the form is about, from another device. The second turn puts a name back as it
-// began.
+// Changes what the form is about, from another device. The second turn puts a name or a value
+// back as it began.
 fn Form.meddle(self, cast: Cast, turn: Int) {
   first_name = match self {
     :town_name => "Larkspur"
@@ -113,6 +120,7 @@ fn Form.meddle(self, cast: Cast, turn: Int) {
       was = copy (cast.clerk.send(Server.town.about()) else never).details
       _ = cast.clerk.send(Server.town.change(Edit.of(was, Details { ..was, name })))
     }
+    :valuation => give_value(cast.clerk, if turn == 1 { "" } else { @wording_of(name) })
     :department => rename_department(cast.clerk, roads, roads_name(cast), name)
     :profile => set_name(cast.clerk, "ida", name)
     else => revise(cast.hal, salt, Amount.of(Usd.units(turn + 1)) else never)
@@ -153,7 +161,7 @@ fn play_rounds(form: Form, rounds: [Round]) {
     for turn, round in rounds {
       match round.first {
         :nothing => {}
-        :retyped => tab.type(form.field, "Mine {turn}")
+        :retyped => tab.type(form.field, form.wording_of("Mine {turn}"))
         :reopened | :reloaded => {
           if round.first is :reloaded { tab.reload() }
           if tab.is_visible("Cancel") { tab.click("Cancel") }
@@ -174,7 +182,7 @@ fn play_rounds(form: Form, rounds: [Round]) {
 }
 
 test "nor does a press that's overtaken, once the earlier try has been pointed out" {
-  form = each(Form.revision, :packet, :town_name, :department, :profile)
+  form = each(Form.revision, :packet, :town_name, :valuation, :department, :profile)
   play_in_larkspur(cast => {
     tab = cast.clerk.open_tab(form.screen)
     form.fill_in(tab, cast, "Mine")
@@ -182,10 +190,10 @@ test "nor does a press that's overtaken, once the earlier try has been pointed o
     form.press(tab)
     tab.set_network(:ok)
     form.press(tab)
-    if form is :town_name | :department | :profile { form.press(tab) }  // The first starts afresh.
+    if form is not :revision | :packet { form.press(tab) }  // The first starts afresh.
     expect messages(tab).contains("Your earlier try was saved")
 
-    tab.type(form.field, "Mine again")
+    tab.type(form.field, form.wording_of("Mine again"))
     form.press_and_be_overtaken(tab, cast, 0)
     expect not says_not_saved(tab) and messages(tab).contains("earlier try may have been saved")
   })
@@ -218,12 +226,14 @@ test "if it's the press itself that was lost, what was typed is saved by the nex
     form.press(tab)
     tab.set_network(:ok)
     form.press(tab)
-    expect not tab.is_visible(form.button) and tab.has_text(css("body"), "Mine")
+    expect not tab.is_visible(form.button) and tab.has_text(css("body"), form.wording_of("Mine"))
   })
 }
 
 test "a clash on a good connection is still said not to be saved, even after a save or a refusal" {
-  form = each(Form.revision, :correction, :line_name, :packet, :town_name, :department, :profile)
+  form = each(
+    Form.revision, :correction, :line_name, :packet, :town_name, :valuation, :department, :profile,
+  )
   play_in_larkspur(cast => {
     tab = cast.clerk.open_tab(form.screen)
     form.fill_in(tab, cast, "Earlier")
@@ -237,7 +247,7 @@ test "a clash on a good connection is still said not to be saved, even after a s
     for turn in 2..4 {
       form.meddle(cast, turn)
       form.press(tab)
-      expect says_not_saved(tab) and tab.value(form.field) == "Mine"
+      expect says_not_saved(tab) and tab.value(form.field) == form.wording_of("Mine")
     }
   })
 }

@@ -36,6 +36,7 @@ test "only the clerk can tell what someone's email address is" with scenarios {
     for outsider in [copy bo, anonymous()] {
       _ = outsider.post_call(Server.town.set_up("Larkspur", 2028))
       _ = outsider.post_call(Server.town.change(Edit.of(details, details)))
+      _ = outsider.post_call(Server.town.set_taxable_value(Edit.of("", "3000000")))
       _ = outsider.post_call(Server.town.add_department("Roads"))
       _ = outsider.post_call(Server.packets.issue(Seen.of(standing), march(2)))
     }

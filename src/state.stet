@@ -13,6 +13,7 @@ import server/saved_state
 import server/store
 import ../share/colors { Color }
 import ../share/money { Amount, Usd }
+import ../share/tax_rate { TaxableValue }
 import ../share/totals { Side, Totals }
 import ./roles { Role }
 import ./spelling
@@ -27,7 +28,12 @@ pub type Reason = Text
 pub type Note = Text where it.char_count() <= 400, "Keep the note to 400 characters."
 pub type Year = Int where 2_000 <= it <= 2_200, "Enter a year, such as 2028."
 
-pub data Town { name: Name, budget_year: Year, is_sample: Bool = false }
+pub data Town {
+  name: Name,
+  budget_year: Year,
+  is_sample: Bool = false,
+  taxable_value: TaxableValue? = none,
+}
 
 // Each of these counts from 1, and nothing that has one is ever removed.
 pub type DepartmentId = Int

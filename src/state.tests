@@ -54,6 +54,9 @@ test "only the clerk sets up the town, its departments and their heads" {
     "only the clerk sets up the town, its departments and their heads",
   )
   expect broken_rule("hal", role, db => { db.town = none }) == rule
+  valued = Town { name: "Larkspur", budget_year: 2028, taxable_value: 3_000_000 }
+  expect broken_rule("hal", role, db => { db.town = valued }) == rule
+  expect broken_rule("clerk", :clerk, db => { db.town = valued }) is none
   expect broken_rule("hal", role, db => db.departments.put(3, Department { name: "Zoo" })) == rule
   expect broken_rule("hal", role, db => db.heads.put("hal", [1, 2])) == rule
   expect broken_rule("clerk", :clerk, db => db.heads.put("hal", [1, 2])) is none

@@ -1,13 +1,17 @@
 // The town whose budget this is, and its departments.
 import calls { Edit }
 import server/backend { Staff, User }
+import ../share/tax_rate { TaxableValue }
 import ./account
 import ./legible
 import ./spelling
 import ./state { DepartmentId, Name, State, Town, Year }
 
 pub data Details { name: Name, budget_year: Year }
-pub data About { details: Details, is_sample: Bool }
+
+// `taxable_value` is as the clerk's form shows it, so it's blank if there's none.
+pub data About { details: Details, is_sample: Bool, taxable_value: Text }
+
 pub data Department { key id: DepartmentId, name: Name, heads: List<Text> }
 
 fn Details.new(town: Town) -> Details { Details { name: town.name, budget_year: town.budget_year } }
@@ -15,7 +19,11 @@ fn Details.new(town: Town) -> Details { Details { name: town.name, budget_year: 
 // It's none until the clerk has set the register up.
 export query about(_user: User, db: State) -> About? {
   town = try db.town
-  About { details: Details(town), is_sample: town.is_sample }
+  About {
+    details: Details(town),
+    is_sample: town.is_sample,
+    taxable_value: as_typed(town.taxable_value),
+  }
 }
 
 export mutation set_up(_clerk: Staff, edit db: State, name: Name, budget_year: Year) {
@@ -31,6 +39,21 @@ export mutation change(_clerk: Staff, edit db: State, details: Edit<Details>) ->
   db.town = Town { ..town, name: changed.name, budget_year: changed.budget_year }
   changed
 }
+
+// Leaving it blank clears it.
+export mutation set_taxable_value(_clerk: Staff, edit db: State, typed: Edit<Text>) -> Text {
+  town = saved_town(db)
+  text = typed.over(as_typed(town.taxable_value))
+  taxable_value = tax_rate.read_value(text)
+  if taxable_value is none and not text.is_blank() {
+    fail calls.invalid("Enter whole dollars, from $1 to $999,999,999,999.")
+  }
+
+  db.town = Town { ..town, taxable_value }
+  as_typed(taxable_value)
+}
+
+fn as_typed(value: TaxableValue?) -> Text { value.map(tax_rate.value_text) else "" }
 
 pub fn saved_town(db: State) -> Town {
   db.town else fail calls.invalid("The register hasn't been set up yet.")

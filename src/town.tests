@@ -1,6 +1,8 @@
+import tasks
 import test_tabs { css }
-import server/scenarios
+import server/scenarios { anonymous }
 import ./account { signed_in }
+import ./larkspur { give_value, play_in_larkspur, taxable_value }
 import ./main { play, play_in_town }
 import ./people { invited }
 
@@ -28,6 +30,31 @@ test "two departments can't have the same name, however it's capitalized" {
     expect clerk.send(Server.town.rename_department(parks, Edit.of("parks", "roads"))) fails _
     _ = clerk.send(Server.town.rename_department(parks, Edit.of("parks", "Parks")))
     expect clerk.send(Server.town.departments()).map(it => it.name) == ["Roads", "Parks"]
+  })
+}
+
+test "only the clerk sets the taxable value" {
+  play_in_larkspur(cast => {
+    give_value(cast.clerk, "2600000")
+    setting = Server.town.set_taxable_value(Edit.of("$2,600,000", each("$3,000,000", "")))
+    expect cast.hal.send(setting) fails e and e.kind is :forbidden
+    expect cast.cora.send(setting) fails e and e.kind is :forbidden
+    expect anonymous().send(setting) fails e and e.kind is :signed_out
+    expect taxable_value(cast.cora) == "$2,600,000"
+  })
+}
+
+test "of two taxable values that are given at once, the later is refused" {
+  play_in_larkspur(cast => {
+    values: List<Text> = ["$2,600,000", "$3,000,000"]
+    replies = tasks.map(
+      values,
+      value => cast.clerk.post_call(Server.town.set_taxable_value(Edit.of("", value))),
+    )
+
+    first = replies.find_where(reply => reply.status() == 200) else panic("neither was saved")
+    expect replies[1 - first].text_at("code") == "changed_elsewhere"
+    expect taxable_value(cast.cora) == values[first]
   })
 }
 
@@ -74,5 +101,32 @@ test "the clerk mends the town's name and a department's" with test_tabs {
     office.type("Town's name", "Larkspur Falls")
     office.click("Save")
     expect office.has_text(css(".brand"), "Larkspur Falls")
+  })
+}
+
+test "the clerk gives a taxable value, which stays through a refusal, and clears it"
+    with test_tabs {
+  play_in_town(() => {
+    (clerk, field) = (signed_in("clerk"), "Taxable value, in whole dollars")
+    office = clerk.open_tab("/town")
+    expect office.texts(css(".taxable-value p")) == ["There's none, so no tax rate is shown."]
+    office.click("Change taxable value")
+    office.type(field, "2600000")
+    office.click("Save")
+    expect office.texts(css(".taxable-value p")) == ["$2,600,000"]
+
+    office.click("Change taxable value")
+    expect office.value(field) == "$2,600,000"
+    for typed in ["0", "-5", "2,600,000.50", "26,00,000", "1,000,000,000,000", "lots"] {
+      office.type(field, typed)
+      office.click("Save")
+      expect office.texts(css(".form-error"))
+        == ["Enter whole dollars, from $1 to $999,999,999,999."]
+      expect taxable_value(clerk) == "$2,600,000"
+    }
+
+    office.type(field, "")
+    office.click("Save")
+    expect office.texts(css(".taxable-value p")) == ["There's none, so no tax rate is shown."]
   })
 }

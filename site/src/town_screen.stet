@@ -53,6 +53,7 @@ view TownScreen() at "/town" in Shell {
       <button>"Add"</button>
     </form>
   </div>
+  if @about is some(town) { <TaxableValueCard value={town.taxable_value}/> }
   <PeopleList everyone={@everyone} departments={@departments}/>
 }
 
@@ -80,6 +81,62 @@ view DetailsDialog(details: Details, on.close) {
       <p>"Packets that have been issued keep what's printed on them."</p>
       <Field label="Town's name" value={edit @draft.name} required/>
       <Field label="Budget year" value={edit @draft.budget_year} inputmode="numeric" required/>
+      <FormButtons save="Save" on.cancel={on.close()}/>
+    </form>
+  </dialog.AlertDialog>
+}
+
+view TaxableValueCard(value: Text) {
+  var is_editing = false
+
+  <div class="card stack">
+    <h2>"Taxable value"</h2>
+    <div class="row taxable-value">
+      if value.is_empty() {
+        <p class="muted">"There's none, so no tax rate is shown."</p>
+      } else {
+        <p><strong class="money">{value}</strong></p>
+      }
+      <button class="small end" on.click={@is_editing = true}>"Change taxable value"</button>
+    </div>
+  </div>
+  if @is_editing {
+    <TaxableValueDialog value={value} on.close={@is_editing = false}/>
+  }
+}
+
+view TaxableValueDialog(value: Text, on.close) {
+  var draft = Draft.of(value)
+  live tries = unanswered.editing("taxable value", value)
+
+  fn save(typed: Edit<Text>) {
+    await @tries.send(() => await Server.town.set_taxable_value(typed))
+  }
+
+  <dialog.AlertDialog aria-label="Taxable value" on.close={on.close()}>
+    <form
+      edits={edit @draft}
+      key={1}
+      on.submit={
+        if @tries.must_start_afresh() {
+          form.reset()
+          fail unanswered.warning()
+        }
+
+        await save(form)
+        await on.close()
+      }
+    >
+      <h2>"Taxable value"</h2>
+      <p>
+        "The tax rate is worked out on this, once the draft has revenue. Leave it blank to show no rate. Packets that have been issued keep what's printed on them."
+      </p>
+      <Field
+        label="Taxable value, in whole dollars"
+        value={edit @draft}
+        inputmode="numeric"
+        autocomplete="off"
+      />
       <FormButtons save="Save" on.cancel={on.close()}/>
     </form>
   </dialog.AlertDialog>
