@@ -11,3 +11,23 @@ pub fn read_value(typed: Str) -> TaxableValue? {
 }
 
 pub fn value_text(value: TaxableValue) -> Text { "${value.with_commas()}" }
+
+// It's only ever shown with the value that it's charged on.
+pub data Rate { per_thousand: Usd, taxable_value: TaxableValue }
+
+// It's rounded up to the cent, since the town can't raise too little.
+pub fn Rate.new(taxes: Usd, taxable_value: TaxableValue) -> Rate {
+  claim result.taxable_value == taxable_value and result.just_raises(taxes.units)
+
+  if taxes <= 0 { return Rate { per_thousand: 0, taxable_value } }
+  cents = (i128(taxes.units) * 1_000 + taxable_value - 1) / taxable_value
+  Rate { per_thousand: Usd.units(Int(cents)), taxable_value }
+}
+
+// Charged on its value, it raises at least these taxes. Unless it's $0.00, a cent less wouldn't.
+pub spec fn Rate.just_raises(self, cents_of_taxes: Int) -> Bool {
+  cents = @per_thousand.units
+  cents >= 0
+    and cents * @taxable_value >= cents_of_taxes * 1_000
+    and (cents == 0 or (cents - 1) * @taxable_value < cents_of_taxes * 1_000)
+}

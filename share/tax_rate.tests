@@ -11,3 +11,14 @@ test "a taxable value is refused unless it's whole dollars, and in range" {
 test "a taxable value reads back as it's shown" (value: TaxableValue) {
   expect read_value(value_text(value)) == value
 }
+
+test "a rate is rounded up, unless it comes to an exact cent" {
+  expect Rate(10_749.50, 2_600_000).per_thousand == 4.14
+  expect Rate(10_749.50, 1_074_950).per_thousand == 10
+  expect Rate(10_749.51, 1_074_950).per_thousand == 10.01
+  expect Rate(0.01, 999_999_999_999).per_thousand == 0.01
+}
+
+test "with nothing to raise, or money left over, the rate is $0.00" {
+  expect Rate(each(0, -0.01, -25_250.50), each(1, 2_600_000)).per_thousand == 0
+}

@@ -10,16 +10,19 @@ pub spec fn cents_printed(lines: [PacketLine], side: Side) -> Int {
   lines.sum(line => if line.side == side { line.amount.units } else { 0 })
 }
 
-// Each side's total is the sum of that side's lines today.
+// Each side's total is the sum of that side's lines today, and the taxable value is today's.
 pub spec fn State.has_totals(self, today: Totals) -> Bool {
   today.spending.units == @cents_in_lines(:spending)
     and today.revenue.units == @cents_in_lines(:revenue)
     and today.has_revenue == @lines.entries().any(row => row.1.side is :revenue)
+    and today.taxable_value == @town?.taxable_value
 }
 
-// They're the totals that were saved in it, and it has revenue just if it lists a revenue line.
+// They're the totals and the taxable value that were saved in it, and it has revenue just if it
+// lists a revenue line.
 pub spec fn Packet.has_totals(self, shown: Totals) -> Bool {
   (shown.spending, shown.revenue) == (@spending, @revenue)
+    and shown.taxable_value == @town.taxable_value
     and shown.has_revenue == any line in @lines { line.side is :revenue }
 }
 

@@ -145,6 +145,7 @@ pub fn State.totals(self) -> Totals {
       0
     })),
     has_revenue: draft.any(row => row.1.side is :revenue),
+    taxable_value: @town?.taxable_value,
   }
 }
 
@@ -153,5 +154,6 @@ pub fn Packet.totals(self) -> Totals {
     spending: @spending,
     revenue: @revenue,
     has_revenue: @lines.any(line => line.side is :revenue),
+    taxable_value: @town.taxable_value,
   }
 }

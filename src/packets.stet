@@ -100,6 +100,7 @@ export mutation issue(
       and (packet.meeting, packet.note) == (meeting, note)
       and (packet.spending, packet.revenue)
         == (seen.value.totals.spending, seen.value.totals.revenue)
+      and packet.town.taxable_value == seen.value.totals.taxable_value
   }
 
   seen.check_unchanged(

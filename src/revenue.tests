@@ -23,6 +23,13 @@ pub const books = 4  // The Library spends $5,000.
 
 // Runs a scene in which the clerk has just issued Tangerine, with $10,749.50 to be raised by taxes.
 pub fn play_with_revenue(scene: fn(Cast)) {
+  play_before_packets(cast => {
+    _ = issue_for(cast.clerk, 2)
+    scene(cast)
+  })
+}
+
+pub fn play_before_packets(scene: fn(Cast)) {
   play_in_town(() => {
     clerk = signed_in("clerk")
     for name in ["Roads", "Library"] { _ = clerk.send(Server.town.add_department(name)) }
@@ -31,7 +38,6 @@ pub fn play_with_revenue(scene: fn(Cast)) {
     _ = ida.send(Server.lines.add(library, "Late fees", 250.50, "As last year", :revenue))
     _ = hal.send(Server.lines.add(roads, "State road aid", 4_000, "As last year", :revenue))
     _ = ida.send(Server.lines.add(library, "Books", 5_000, "As last year"))
-    _ = issue_for(clerk, 2)
     scene(Cast { clerk, hal, ida, cora: invited("Cora").0 })
   })
 }

@@ -159,6 +159,7 @@ type Misprint =
   | wrong_heading
   | wrong_id
   | wrong_town
+  | wrong_taxable_value
 
 fn spoil(edit packet: Packet, how: Misprint) {
   match how {
@@ -174,6 +175,7 @@ fn spoil(edit packet: Packet, how: Misprint) {
     :wrong_heading => packet.lines[0].department_name = "Parks"
     :wrong_id => packet.lines[2].id = 4
     :wrong_town => packet.town.budget_year = 2029
+    :wrong_taxable_value => packet.town.taxable_value = 1
   }
 }
 

@@ -22,7 +22,7 @@
 .note { font-size: 1.1rem; white-space: pre-line }
 
 .sheet > .side-heading { margin-block: 2rem 0.8rem; font-size: 1.6rem; font-weight: 800; break-after: avoid }
-.closing { display: grid; justify-items: end; font-size: 1.15rem; break-inside: avoid }
+.closing { display: grid; justify-items: end; gap: 0.8rem; font-size: 1.15rem; break-inside: avoid }
 
 .department { break-inside: avoid }
 ul { margin: 0; padding: 0; list-style: none }

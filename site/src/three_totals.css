@@ -9,3 +9,4 @@
 dt, dd { margin: 0; color: inherit; font: inherit }
 dd { margin-inline-start: auto; font-variant-numeric: tabular-nums; text-align: end }
 .taxes { padding-top: 0.4rem; border-top: 3px double; font-weight: 800 }
+.tax-rate { width: 100%; max-width: 28rem; margin: 0; color: inherit }

@@ -1,5 +1,6 @@
-// Spending, revenue, and what they leave to be raised by taxes.
+// Spending, revenue, what they leave to be raised by taxes, and at what rate.
 import ../../share/money
+import ../../share/tax_rate
 import ../../share/totals { Totals }
 import ./big_figure { BigFigure, TodaysFigure }
 import ./wording
@@ -36,4 +37,10 @@ pub view ThreeTotals(totals: Totals, ...dl) {
       </dd>
     </div>
   </dl>
+  if totals.rate() is some(rate) {
+    <p class="tax-rate">
+      "Tax rate: " <strong>{money.exact(rate.per_thousand)}</strong>
+      " per $1,000, on a taxable value of {tax_rate.value_text(rate.taxable_value)}."
+    </p>
+  }
 }

@@ -1,0 +1,133 @@
+// The tax rate, wherever it's shown.
+import calls { Edit }
+import test_tabs { BrowserTab, css }
+import server/scenarios { becomes_true, kill, start, wait }
+import ./account { signed_in }
+import ./larkspur { give_value, library, revise, roads }
+import ./lines
+import ./main { play_in_town }
+import ./packets { issue_for }
+import ./people { invited }
+import ./register
+import ./revenue { aid, play_before_packets, salt, totals_shown }
+import ./town { Details }
+
+with scenarios, test_tabs
+
+const usual_line = "Tax rate: $4.14 per $1,000, on a taxable value of $2,600,000."
+
+pub fn rate_lines(tab: BrowserTab) -> List<Text> { tab.texts(css(".three-totals + .tax-rate")) }
+
+// Each rate on the screen as it is now.
+fn rates(tab: BrowserTab) -> List<Text> {
+  tab.reload()
+  tab.texts(css(".tax-rate strong"))
+}
+
+test "the rate is under the three totals for as long as there's a taxable value" {
+  play_before_packets(cast => {
+    (reader, address) = each((cast.cora, "/"), (cast.cora, "/budget"), (cast.clerk, "/packets"))
+    tab = reader.open_tab(address)
+    without_rate = tab.screen()
+    expect not without_rate.contains("Tax rate")
+
+    give_value(cast.clerk, "$2,600,000")
+    expect becomes_true(15s, () => rate_lines(tab) == [usual_line])
+    expect totals_shown(tab)[0] == "To be raised by taxes, about $10,700"
+    expect cast.cora.send(Server.register.newest_first()).size == 4
+
+    give_value(cast.clerk, "")
+    expect becomes_true(15s, () => tab.screen() == without_rate)
+  })
+}
+
+test "the rate is rounded up, from the least taxable value to the greatest" {
+  play_before_packets(cast => {
+    tab = cast.cora.open_tab("/")
+    give_value(cast.clerk, "1074950")
+    expect rates(tab) == ["$10.00"]
+    revise(cast.hal, salt, 10_000.01)
+    expect rates(tab) == ["$10.01"]
+    give_value(cast.clerk, "$1")
+    expect rates(tab) == ["$10,749,510.00"]
+    give_value(cast.clerk, "$999,999,999,999")
+    expect rates(tab) == ["$0.01"]
+  })
+}
+
+test "the rate is $0.00 with nothing to raise, or with money left over" {
+  play_before_packets(cast => {
+    give_value(cast.clerk, "$2,600,000")
+    revise(cast.hal, aid, each(14_749.50, 40_000))
+    expect rates(cast.cora.open_tab("/")) == ["$0.00"]
+  })
+}
+
+test "the taxable value outlasts a new name for the town, and a restart" {
+  play_before_packets(cast => {
+    give_value(cast.clerk, "$2,600,000")
+    was = Details { name: "Larkspur", budget_year: 2028 }
+    _ = cast.clerk.send(Server.town.change(Edit.of(was, Details { ..was, name: "Lark" })))
+    kill()
+    start([])
+    expect rate_lines(cast.cora.open_tab("/")) == [usual_line]
+  })
+}
+
+test "there's no rate until there's a revenue line, even one of $0" {
+  play_in_town(() => {
+    clerk = signed_in("clerk")
+    for name in ["Roads", "Library"] { _ = clerk.send(Server.town.add_department(name)) }
+    hal = invited("Hal", :head, [roads]).0
+    _ = hal.send(Server.lines.add(roads, "Salt", 10_000, "As last year"))
+    _ = clerk.send(Server.lines.add(library, "Books", 5_000, "As last year"))
+    give_value(clerk, "$2,600,000")
+    tangerine = issue_for(clerk, 2)
+    tab = clerk.open_tab(each("/", "/budget", "/packets"))
+    expect tab.has_text(css("main"), "$15,000") and not tab.has_text(css("main"), "Tax")
+
+    _ = hal.send(Server.lines.add(roads, "State road aid", 0, "Perhaps", :revenue))
+    expect rates(tab) == ["$5.77"]
+    expect rates(clerk.open_tab("/packets/{tangerine}")).is_empty()
+  })
+}
+
+// ## Packets
+
+test "a packet has the rate on its cover and at its end, whatever the value is later" {
+  play_before_packets(cast => {
+    tangerine = issue_for(cast.clerk, 2)
+    give_value(cast.clerk, "$2,600,000")
+    tab = cast.cora.open_tab("/packets/{issue_for(cast.clerk, 9)}")
+    expect tab.texts(css(".cover .tax-rate")) == [usual_line]
+    expect tab.texts(css(".closing .tax-rate")) == [usual_line]
+
+    as_issued = tab.screen()
+    revise(cast.hal, salt, 12_000)
+    for typed in ["", "$3,000,000"] {
+      give_value(cast.clerk, typed)
+      tab.reload()
+      expect tab.screen() == as_issued
+    }
+
+    expect rates(cast.cora.open_tab("/packets/{tangerine}")).is_empty()
+  })
+}
+
+test "a packet isn't issued with a rate that the clerk hasn't seen" {
+  play_before_packets(cast => {
+    give_value(cast.clerk, "$2,600,000")
+    tab = cast.clerk.open_tab("/packets")
+    tab.type("Date of the meeting", "2027-03-09")
+    tab.click("Issue the packet")
+    give_value(cast.clerk, "$3,000,000")
+    wait(10s)
+    tab.click("Issue it")
+    expect cast.cora.send(Server.packets.shelf()).newest_first.is_empty()
+    expect tab.has_text(css("main"), "has changed since")
+
+    tab.click("Issue the packet")
+    tab.click("Issue it")
+    expect rates(tab) == ["$3.59", "$3.59"]
+  })
+}
