@@ -1,11 +1,13 @@
-// A packet's headings are the town's name, the year and its departments' names. The clerk changes
-// those without an entry, so they're compared with the packet itself.
+// A packet's headings are the town's name, the year, its departments' names and the taxable value.
+// The clerk changes those without an entry, so they're compared with the packet itself.
+import ../share/tax_rate { TaxableValue }
 import ./state { Packet, State }
 
 pub type NewHeading =
   | town(printed: Text, today: Text)
   | year(printed: Int, today: Int)
   | department(printed: Text, today: Text)
+  | taxable_value(printed: TaxableValue?, today: TaxableValue?)
 
 pub fn new_since(packet: Packet, db: State) -> List<NewHeading> {
   claim result.is_empty() == are_as_printed(packet, db)
@@ -24,7 +26,16 @@ pub fn new_since(packet: Packet, db: State) -> List<NewHeading> {
     if not found.has(renaming) { found.push(renaming) }
   }
 
+  if is_revalued(packet, db) {
+    found.push(:taxable_value(packet.town.taxable_value, town.taxable_value))
+  }
+
   found
+}
+
+// A packet with no revenue line prints no rate, so the taxable value makes no difference to it.
+pub fn is_revalued(packet: Packet, db: State) -> Bool {
+  packet.town.taxable_value != db.town?.taxable_value and packet.totals().has_revenue
 }
 
 // Apart from its own cover and its lines, this is all that a packet prints of the draft.
@@ -33,5 +44,6 @@ pub spec fn are_as_printed(packet: Packet, db: State) -> Bool {
     and db.town?.budget_year == packet.town.budget_year
     and every line in packet.lines {
       db.departments.row(line.department)?.name == line.department_name
+        and if line.side is :revenue { db.town?.taxable_value == packet.town.taxable_value }
     }
 }

@@ -19,6 +19,7 @@ pub data Cover {
   totals: Totals,
   last_entry: EntryNumber,
   changes_since: Int,
+  is_revalued: Bool,
   is_up_to_date: Bool,
 }
 
@@ -32,6 +33,7 @@ pub fn Cover.new(db: State, number: PacketNumber, packet: Packet) -> Cover {
     totals: packet.totals(),
     last_entry: packet.last_entry,
     changes_since: db.entries.size() - packet.last_entry,
+    is_revalued: headings.is_revalued(packet, db),
     is_up_to_date: packet.last_entry == db.entries.size()
       and headings.new_since(packet, db).is_empty(),
   }
@@ -45,6 +47,7 @@ pub spec fn Cover.is_true_to(self, db: State) -> Bool {
     and packet.has_totals(@totals)
     and (@issued_at, @last_entry) == (packet.signature.at, packet.last_entry)
     and @changes_since == db.entries.size() - packet.last_entry
+    and @is_revalued == (@totals.has_revenue and @totals.taxable_value != db.town?.taxable_value)
     and @is_up_to_date == (@changes_since == 0 and headings.are_as_printed(packet, db))
 }
 

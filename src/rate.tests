@@ -3,7 +3,7 @@ import calls { Edit }
 import test_tabs { BrowserTab, css }
 import server/scenarios { becomes_true, kill, start, wait }
 import ./account { signed_in }
-import ./larkspur { give_value, library, revise, roads }
+import ./larkspur { give_value, library, play_in_larkspur, revise, roads }
 import ./lines
 import ./main { play_in_town }
 import ./packets { issue_for }
@@ -11,6 +11,7 @@ import ./people { invited }
 import ./register
 import ./revenue { aid, play_before_packets, salt, totals_shown }
 import ./town { Details }
+import ./views { headline }
 
 with scenarios, test_tabs
 
@@ -129,5 +130,42 @@ test "a packet isn't issued with a rate that the clerk hasn't seen" {
     tab.click("Issue the packet")
     tab.click("Issue it")
     expect rates(tab) == ["$3.59", "$3.59"]
+  })
+}
+
+test "a packet with another taxable value isn't called up to date, or fit to reprint" {
+  (printed, today, notice) = each(
+    ("2600000", "3000000", "The taxable value is now $3,000,000. Your copy says $2,600,000."),
+    ("2600000", "2600001", "The taxable value is now $2,600,001. Your copy says $2,600,000."),
+    ("", "2600000", "The taxable value is now $2,600,000. Your copy has none."),
+    ("2600000", "", "There's now no taxable value, and so no tax rate. Your copy says $2,600,000."),
+  )
+  play_before_packets(cast => {
+    give_value(cast.clerk, printed)
+    _ = issue_for(cast.clerk, 2)
+    give_value(cast.clerk, today)
+    office = cast.clerk.open_tab("/packets")
+    expect office.is_visible("Taxable value changed since Tangerine")
+    expect not office.screen().contains("reprint")
+
+    tab = cast.cora.open_tab("/")
+    expect tab.texts(css(".packet .count")) == ["Taxable value changed since"]
+    tab.click(css(".paper-tangerine"))
+    expect headline(tab) == "With no steps, what's to be raised by taxes is still about | $10,700"
+    expect tab.texts(css(".new-headings p")) == [notice] and tab.count(css(".step")) == 0
+
+    give_value(cast.clerk, printed)
+    tab.reload()
+    expect tab.count(css(".new-headings")) == 0 and tab.screen().contains("Your copy is up to date")
+  })
+}
+
+test "a packet with no revenue stays up to date, whatever the taxable value is" {
+  play_in_larkspur(cast => {
+    _ = issue_for(cast.clerk, 2)
+    give_value(cast.clerk, "$2,600,000")
+    tab = cast.cora.open_tab("/since/1")
+    expect tab.is_visible("Nothing has changed. Your copy is up to date, at about")
+    expect tab.count(css(".new-headings")) == 0
   })
 }

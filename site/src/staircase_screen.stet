@@ -3,6 +3,7 @@ import icons { Icon }
 import locale
 import widgets/tabs
 import ../../share/money { Usd }
+import ../../share/tax_rate
 import ../../share/totals { Measure }
 import ../../src/headings { NewHeading }
 import ../../src/staircase { Staircase }
@@ -153,5 +154,16 @@ fn describe(heading: NewHeading) -> Text {
     :year(printed, today) => "The budget is now for {today}. Your copy says {printed}."
     :department(printed, today) =>
       "The department that your copy calls “{printed}” is now “{today}”."
+    :taxable_value(printed, today) => {
+      now = match today {
+        some(value) => "The taxable value is now {tax_rate.value_text(value)}."
+        none => "There's now no taxable value, and so no tax rate."
+      }
+
+      match printed {
+        some(value) => "{now} Your copy says {tax_rate.value_text(value)}."
+        none => "{now} Your copy has none."
+      }
+    }
   }
 }

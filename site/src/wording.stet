@@ -9,7 +9,10 @@ pub fn meeting(date: time.Date) -> Text { "{locale.date(date, :month_and_day)} m
 
 pub fn changes_since(cover: Cover) -> Text {
   if cover.is_up_to_date { return "Up to date" }
-  if cover.changes_since == 0 { return "New headings since" }
+  if cover.changes_since == 0 {
+    return if cover.is_revalued { "Taxable value changed since" } else { "New headings since" }
+  }
+
   "{cover.changes_since.with_noun("change", "changes")} since"
 }
 
