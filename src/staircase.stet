@@ -6,7 +6,7 @@ import ./headings { NewHeading }
 import ./packets { Cover }
 import ./register { Change }
 import ./state { DepartmentId, EntryNumber, LineId, Packet, PacketNumber, State }
-import ./sums { SubtotalMarkup, TotalMarkup }
+import ./sums { RateMarkup, SubtotalMarkup, TotalMarkup }
 
 // A line that's no longer as it was printed. `printed` is none for one that has been added since,
 // and `printed_department` is none if its whole department has.
@@ -39,6 +39,7 @@ pub data Staircase {
   markups: List<Markup>,
   subtotal_markups: List<SubtotalMarkup>,
   total_markups: List<TotalMarkup>,
+  rate_markup: RateMarkup?,
   new_headings: List<NewHeading>,
 }
 
@@ -129,6 +130,13 @@ export query since(
     }
   }
 
+  // So is the rate, and it's crossed out if there's none today.
+  claim every in_draft: Totals {
+    if succeeds and db.has_totals(in_draft) {
+      sums.is_rate_markup(result.rate_markup, result.packet.totals, in_draft)
+    }
+  }
+
   // No line has to be penciled in that isn't explained by a step, in each view that has its side.
   claim if succeeds and db.is_balanced() and db.is_one_history() {
     every markup in result.markups {
@@ -166,6 +174,7 @@ export query since(
     markups: to_mark,
     subtotal_markups: sums.subtotal_markups(db, packet),
     total_markups: sums.total_markups(cover.totals, today),
+    rate_markup: sums.rate_markup(cover.totals, today),
     new_headings: headings.new_since(packet, db),
   }
 }

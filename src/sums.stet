@@ -1,6 +1,7 @@
-// The subtotals and totals to pencil into a copy, so that nobody has to add them up again. In each
-// markup, `printed` is none if the copy doesn't have that figure.
+// The subtotals, the totals and the rate to pencil into a copy, so that nobody has to work them out
+// again. In each markup, `printed` is none if the copy doesn't have that figure.
 import ../share/money { Usd }
+import ../share/tax_rate { Rate }
 import ../share/totals { Measure, Side, Totals }
 import ./state { DepartmentId, Packet, State }
 
@@ -15,6 +16,10 @@ pub data SubtotalMarkup {
 }
 
 pub data TotalMarkup { measure: Measure, printed: Usd?, today: Usd }
+
+// `today` is none if the taxable value has been cleared, so that the copy's rate is just crossed
+// out.
+pub data RateMarkup { printed: Rate?, today: Rate? }
 
 pub fn subtotal_markups(db: State, packet: Packet) -> List<SubtotalMarkup> {
   claim are_subtotal_markups(result, db, packet)
@@ -88,6 +93,13 @@ fn as_printed(totals: Totals, measure: Measure) -> Usd? {
   if totals.has_revenue or measure is :spending { totals.figure(measure) } else { none }
 }
 
+pub fn rate_markup(in_copy: Totals, in_draft: Totals) -> RateMarkup? {
+  claim is_rate_markup(result, in_copy, in_draft)
+
+  (printed, today) = (in_copy.rate(), in_draft.rate())
+  if printed?.per_thousand == today?.per_thousand { none } else { RateMarkup { printed, today } }
+}
+
 // ## What the claims mean
 
 // Each subtotal that differs from the copy or is missing from it is marked up once, and no other.
@@ -152,4 +164,29 @@ spec fn cents_shown(totals: Totals, measure: Measure) -> Int? {
     :taxes if totals.has_revenue => totals.spending.units - totals.revenue.units
     else => none
   }
+}
+
+// With no markup, the copy's rate is right for today's taxes and today's taxable value. With one,
+// it isn't, and the markup has the copy's rate and today's.
+pub spec fn is_rate_markup(markup: RateMarkup?, in_copy: Totals, in_draft: Totals) -> Bool {
+  match markup {
+    some(found) => is_rate_of(found.printed, in_copy)
+      and is_rate_of(found.today, in_draft)
+      and found.printed?.per_thousand != found.today?.per_thousand
+    none =>
+      is_rate_of(in_copy.rate(), in_copy) and is_right_for(in_copy.rate()?.per_thousand, in_draft)
+  }
+}
+
+spec fn is_rate_of(rate: Rate?, totals: Totals) -> Bool {
+  is_right_for(rate?.per_thousand, totals)
+    and if rate is some(shown) { shown.taxable_value == totals.taxable_value }
+}
+
+// No rate is right just when there's no revenue line or no taxable value.
+spec fn is_right_for(shown: Usd?, totals: Totals) -> Bool {
+  if not totals.has_revenue { return shown is none }
+  taxable_value = totals.taxable_value else return shown is none
+  per_thousand = shown else return false
+  Rate { per_thousand, taxable_value }.just_raises(totals.spending.units - totals.revenue.units)
 }

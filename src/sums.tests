@@ -1,9 +1,9 @@
-import test_tabs
+import test_tabs { css }
 import server/scenarios
-import ./larkspur { library, play_in_larkspur, revise }
+import ./larkspur { give_value, library, play_in_larkspur, revise }
 import ./lines
 import ./packets { issue_for }
-import ./revenue { add_roof_and_grant, aid, play_with_revenue }
+import ./revenue { add_roof_and_grant, aid, play_before_packets, play_with_revenue, salt }
 import ./staircase { markup_rows, open_markups }
 import ./views { revise_both_sides }
 
@@ -67,5 +67,69 @@ test "a markup says what's left over, and never has taxes below $0" {
     expect markup_rows(open_markups(cast, bluebird))[3..] == [
       "To be raised by taxes | All departments | $25,250.50 left over | $5,250.50 left over | +$20,000",
     ]
+  })
+}
+
+// ## The rate
+
+test "the markups end with the rate, once it differs" {
+  play_before_packets(cast => {
+    give_value(cast.clerk, "$2,600,000")
+    tangerine = issue_for(cast.clerk, 2)
+    revise(cast.hal, salt, 10_010)
+    expect markup_rows(open_markups(cast, tangerine)) == [
+      "Spending subtotal | Roads | $10,000.00 | $10,010.00 | +$10",
+      "Salt | Roads | $10,000.00 | $10,010.00 | +$10",
+      "Spending | All departments | $15,000.00 | $15,010.00 | +$10",
+      "To be raised by taxes | All departments | $10,749.50 | $10,759.50 | +$10",
+    ]
+
+    revise(cast.hal, salt, 12_000)
+    tab = open_markups(cast, tangerine)
+    expect markup_rows(tab)[4..] == [
+      "Tax rate per $1,000, on a taxable value of $2,600,000 | All departments | $4.14 | $4.91 | +$0.77",
+    ]
+    expect tab.texts(css("tbody del")).last() == "$4.14"
+  })
+}
+
+test "the rate is marked up when only the taxable value has been changed, given or cleared" {
+  (printed, today, row) = each(
+    (
+      "2600000",
+      "3000000",
+      "Tax rate per $1,000, on a taxable value of $3,000,000 (printed as $2,600,000) | All departments | $4.14 | $3.59 | −$0.55",
+    ),
+    (
+      "",
+      "2600000",
+      "Tax rate per $1,000, on a taxable value of $2,600,000 | All departments | New rate | $4.14 | ",
+    ),
+    ("2600000", "", "Tax rate per $1,000 | All departments | $4.14 | No rate | "),
+  )
+  play_before_packets(cast => {
+    give_value(cast.clerk, printed)
+    tangerine = issue_for(cast.clerk, 2)
+    give_value(cast.clerk, today)
+    expect markup_rows(open_markups(cast, tangerine)) == [row]
+  })
+}
+
+test "a new taxable value that leaves the rate as it was needs no markup" {
+  play_before_packets(cast => {
+    give_value(cast.clerk, "$2,600,000")
+    tangerine = issue_for(cast.clerk, 2)
+    give_value(cast.clerk, "$2,600,001")
+    expect not cast.cora.open_tab("/since/{tangerine}").is_visible("Mark up your copy")
+  })
+}
+
+test "a copy with no revenue lacks the rate, even if there was a taxable value then" {
+  play_in_larkspur(cast => {
+    give_value(cast.clerk, "$2,600,000")
+    tangerine = issue_for(cast.clerk, 2)
+    _ = cast.ida.send(Server.lines.add(library, "Late fees", 0, "Perhaps", :revenue))
+    expect markup_rows(open_markups(cast, tangerine)).last()
+      == "Tax rate per $1,000, on a taxable value of $2,600,000 | All departments | New rate | $24.62 | "
   })
 }

@@ -2,15 +2,16 @@
 import fields
 import extra/data_table
 import ../../share/money { Usd }
+import ../../share/tax_rate
 import ../../share/totals { Side }
 import ../../src/staircase { Markup, Staircase }
-import ../../src/sums { SubtotalMarkup, TotalMarkup }
+import ../../src/sums { RateMarkup, SubtotalMarkup, TotalMarkup }
 import ./change_card { RevenueBadge }
 import ./wording
 
-type Kind = line(id: Int, side: Side) | subtotal | total
+type Kind = line(id: Int, side: Side) | subtotal | total | rate(basis: Text)
 
-// What's `printed` is none if the copy doesn't have it.
+// What's `printed` is none if the copy doesn't have it. Only a rate can be missing `today`.
 data Row {
   id: Text,
   kind: Kind,
@@ -19,7 +20,7 @@ data Row {
   department: Text,
   printed_department: Text?,
   printed: Usd?,
-  today: Usd,
+  today: Usd?,
   difference: Usd?,
 }
 
@@ -53,7 +54,7 @@ pub view Markups(stairs: Staircase) {
           } else {
             <span class="badge">"New {row.kind.noun()}"</span>
           }
-          "today" => <strong>{wording.total(row.today)}</strong>
+          "today" => <strong>{row.today.map(wording.total) else "No rate"}</strong>
           "difference" => if row.difference is some(difference) {
             <span class={wording.direction(difference)}>{money.signed(difference)}</span>
           }
@@ -69,17 +70,20 @@ table Kind.noun(self) -> Str {
   :line(_, _) => "line"
   :subtotal   => "subtotal"
   :total      => "total"
+  :rate(_)    => "rate"
 }
 
-// A printout has spending and then revenue, each by department, and ends with the totals. A
-// subtotal is in its department's heading, so it comes before the lines.
+// A printout has spending and then revenue, each by department, and ends with the totals and
+// the rate. A subtotal is in its department's heading, so it comes before the lines.
 fn in_printed_order(stairs: Staircase) -> List<Row> {
   subtotals = stairs.subtotal_markups.map(
     it => ((Int(it.side), it.department_id, 0), subtotal_row(it, stairs))
   )
   lines = stairs.markups.map(it => ((Int(it.side), it.department_id, it.line), line_row(it)))
-  (subtotals + lines).sorted_by(it => it.0).map(it => copy it.1)
+  var rows = (subtotals + lines).sorted_by(it => it.0).map(it => copy it.1)
     + stairs.total_markups.map(it => total_row(it, stairs))
+  if stairs.rate_markup is some(markup) { rows.push(rate_row(markup)) }
+  rows
 }
 
 fn line_row(markup: Markup) -> Row {
@@ -126,6 +130,29 @@ fn total_row(markup: TotalMarkup, stairs: Staircase) -> Row {
   }
 }
 
+// A new rate would be wrong beside the old taxable value, so the row gives the one that it's on.
+fn rate_row(markup: RateMarkup) -> Row {
+  var basis = "per $1,000"
+  if markup.today is some(rate) {
+    basis += ", on a taxable value of {tax_rate.value_text(rate.taxable_value)}"
+    if markup.printed?.taxable_value is some(printed) and printed != rate.taxable_value {
+      basis += " (printed as {tax_rate.value_text(printed)})"
+    }
+  }
+
+  (printed, today) = (markup.printed?.per_thousand, markup.today?.per_thousand)
+  Row {
+    id: "rate",
+    kind: :rate(basis),
+    name: "Tax rate",
+    department: "All departments",
+    printed_department: "All departments",
+    printed,
+    today,
+    difference: if (printed, today) is (some(was), some(now)) { now - was } else { none },
+  }
+}
+
 view RowName(row: Row) {
   <span>
     if row.kind is :line(id, side) {
@@ -133,6 +160,7 @@ view RowName(row: Row) {
       if side is :revenue { " " <RevenueBadge side={side}/> }
     } else {
       <strong>{row.name}</strong>
+      if row.kind is :rate(basis) { <small class="muted">" {basis}"</small> }
     }
     if row.printed_name is some(printed) and printed != row.name {
       <small class="muted">" (printed as {printed})"</small>

@@ -43,7 +43,7 @@ view StaircaseScreen(
       for i, heading in @stairs.new_headings key i { <p>{describe(heading)}</p> }
     </div>
   }
-  if @stairs.packet.changes_since > 0 {
+  if @stairs.packet.changes_since > 0 or @stairs.rate_markup is not none {
     <tabs.Tabs
       id="readings"
       aria-label="Ways to read the changes"
