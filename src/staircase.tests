@@ -8,6 +8,7 @@ import ./larkspur {
 }
 import ./lines
 import ./packets { issue_for }
+import ./sums { groups_shown }
 import ./town
 
 with scenarios
@@ -333,6 +334,7 @@ test "markups that don't fit on one page go on to the next" with test_tabs {
     expect markup_rows(tab).size == 100 and tab.count(css("tbody a")) == 99
     tab.click("Next page")
     expect tab.texts(css("tbody a")) == ["Street 100", "Street 101"]
+    expect groups_shown(tab) == ["Roads: Street 100", "Totals: Total"]
     expect markup_rows(tab)[2..] == ["Total | All departments | $64,000.50 | $64,101.50 | +$101"]
   })
 }

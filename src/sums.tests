@@ -1,9 +1,9 @@
-import test_tabs { css }
+import test_tabs { BrowserTab, css }
 import server/scenarios
-import ./larkspur { give_value, library, play_in_larkspur, revise }
+import ./larkspur { give_value, library, play_in_larkspur, rename, revise }
 import ./lines
 import ./packets { issue_for }
-import ./revenue { add_roof_and_grant, aid, play_before_packets, play_with_revenue, salt }
+import ./revenue { add_roof_and_grant, aid, books, play_before_packets, play_with_revenue, salt }
 import ./staircase { markup_rows, open_markups }
 import ./views { revise_both_sides }
 
@@ -131,5 +131,55 @@ test "a copy with no revenue lacks the rate, even if there was a taxable value t
     _ = cast.ida.send(Server.lines.add(library, "Late fees", 0, "Perhaps", :revenue))
     expect markup_rows(open_markups(cast, tangerine)).last()
       == "Tax rate per $1,000, on a taxable value of $2,600,000 | All departments | New rate | $24.62 | "
+  })
+}
+
+// ## Where each group of rows begins
+
+// Each heading, and the first cell of the row under it.
+pub fn groups_shown(tab: BrowserTab) -> List<Text> {
+  tab.texts(css(".group th, .group + tr td:first-child")).chunks(2).map(it => it.join(": "))
+}
+
+test "a heading begins each department's rows on each side, and the totals" {
+  play_with_revenue(cast => {
+    revise_both_sides(cast)
+    rename(cast.ida, books, "Novels")
+    give_value(cast.clerk, "$2,600,000")
+    expect groups_shown(open_markups(cast, 1)) == [
+      "Roads spending: Spending subtotal",
+      "Library spending: Novels (printed as Books)",
+      "Roads revenue: Revenue subtotal",
+      "Library revenue: Revenue subtotal",
+      "Totals: Spending",
+    ]
+  })
+}
+
+test "the headings are left out while the markups are sorted by a column" {
+  play_in_larkspur(cast => {
+    tangerine = issue_for(cast.clerk, 2)
+    revise(cast.hal, larkspur.salt, 9_000)
+    tab = open_markups(cast, tangerine)
+    for _ in ["ascending", "descending"] {
+      tab.click("Write in")
+      expect groups_shown(tab).is_empty() and markup_rows(tab).size == 3
+    }
+
+    tab.click("Write in")
+    expect groups_shown(tab) == ["Roads: Subtotal", "Totals: Total"]
+  })
+}
+
+test "a phone has the headings too, each as wide as its rows" {
+  set_time_limit(2m)
+  play_in_larkspur(cast => {
+    tangerine = issue_for(cast.clerk, 2)
+    revise(cast.hal, larkspur.salt, 9_000)
+    tab = open_markups(cast, tangerine)
+    tab.resize(390, 800)
+    width = tab.bounding_box(css("tbody")).width
+    expect tab.bounding_boxes(css(".group")).map(it => it.width) == [width, width]
+    expect tab.texts(css(".group th")) == ["Roads", "Totals"]
   })
 }

@@ -11,10 +11,14 @@ import ./wording
 
 type Kind = line(id: Int, side: Side) | subtotal | total | rate(basis: Text)
 
+// The part of a printout that a row is in.
+type Group = department(id: Int, side: Side) | totals
+
 // What's `printed` is none if the copy doesn't have it. Only a rate can be missing `today`.
 data Row {
   id: Text,
   kind: Kind,
+  group: Group,
   name: Text,
   printed_name: Text? = none,
   department: Text,
@@ -38,6 +42,7 @@ pub view Markups(stairs: Staircase) {
   ]
   live table =
     data_table.table(@rows, row => copy row.id, @columns, @query, on.query: @query = value)
+  live first_rows = first_of_each_group(@table.page)
 
   <div class="card stack">
     <p>"Only these differ from your copy."</p>
@@ -46,24 +51,46 @@ pub view Markups(stairs: Staircase) {
       label="Lines to mark up"
       empty="The changes canceled out, so every line in your copy is still right."
     >
-      view cell(row, field) {
-        match field {
-          "name" => <RowName row={row}/>
-          "printed" => if row.printed is some(printed) {
-            if printed == row.today { "No change" } else { <del>{wording.total(printed)}</del> }
-          } else {
-            <span class="badge">"New {row.kind.noun()}"</span>
-          }
-          "today" => <strong>{row.today.map(wording.total) else "No rate"}</strong>
-          "difference" => if row.difference is some(difference) {
-            <span class={wording.direction(difference)}>{money.signed(difference)}</span>
-          }
-          else => <DepartmentName row={row}/>
+      view row(index, row) {
+        if @table.sorts.is_empty() and @first_rows.has(row.id) {
+          <tr class="group">
+            <th colspan={@columns.size}>{row.record.heading(stairs.has_revenue)}</th>
+          </tr>
         }
+        <data_table.TableRow table={@table} index={index} row={row} cell={Cell}/>
       }
     </data_table.Table>
     if @table.page_count > 1 { <data_table.Footer table={@table}/> }
   </div>
+}
+
+// The id of each group's first row on this page, so that one which runs on is headed again.
+fn first_of_each_group(page: [data_table.Row<Row>]) -> List<Text> {
+  page.group_by(row => row.record.group).map((_, rows) => copy rows[0].id)
+}
+
+fn Row.heading(self, names_sides: Bool) -> Text {
+  match @group {
+    :department(_, side) if names_sides => "{@department} {side.name}"
+    :department(_, _) => copy @department
+    :totals => "Totals"
+  }
+}
+
+view Cell(row: Row, field: Text) {
+  match field {
+    "name" => <RowName row={row}/>
+    "printed" => if row.printed is some(printed) {
+      if printed == row.today { "No change" } else { <del>{wording.total(printed)}</del> }
+    } else {
+      <span class="badge">"New {row.kind.noun()}"</span>
+    }
+    "today" => <strong>{row.today.map(wording.total) else "No rate"}</strong>
+    "difference" => if row.difference is some(difference) {
+      <span class={wording.direction(difference)}>{money.signed(difference)}</span>
+    }
+    else => <DepartmentName row={row}/>
+  }
 }
 
 table Kind.noun(self) -> Str {
@@ -90,6 +117,7 @@ fn line_row(markup: Markup) -> Row {
   Row {
     id: "line {markup.line}",
     kind: :line(markup.line, markup.side),
+    group: :department(markup.department_id, markup.side),
     name: markup.name,
     printed_name: markup.printed_name,
     department: markup.department,
@@ -104,6 +132,7 @@ fn subtotal_row(markup: SubtotalMarkup, stairs: Staircase) -> Row {
   Row {
     id: "{markup.side.name} of {markup.department_id}",
     kind: :subtotal,
+    group: :department(markup.department_id, markup.side),
     name: if stairs.has_revenue { "{markup.side.label} subtotal" } else { "Subtotal" },
     department: markup.department,
     printed_department: markup.printed_department,
@@ -120,6 +149,7 @@ fn total_row(markup: TotalMarkup, stairs: Staircase) -> Row {
   Row {
     id: markup.measure.name,
     kind: :total,
+    group: :totals,
     name: if stairs.has_revenue { name } else { "Total" },
     printed_name: if is_the_one_total { "Total" } else { none },
     department: "All departments",
@@ -144,6 +174,7 @@ fn rate_row(markup: RateMarkup) -> Row {
   Row {
     id: "rate",
     kind: :rate(basis),
+    group: :totals,
     name: "Tax rate",
     department: "All departments",
     printed_department: "All departments",
@@ -160,7 +191,7 @@ view RowName(row: Row) {
       if side is :revenue { " " <RevenueBadge side={side}/> }
     } else {
       <strong>{row.name}</strong>
-      if row.kind is :rate(basis) { <small class="muted">" {basis}"</small> }
+      if row.kind is :rate(basis) { <small class="muted basis">" {basis}"</small> }
     }
     if row.printed_name is some(printed) and printed != row.name {
       <small class="muted">" (printed as {printed})"</small>
