@@ -1,5 +1,5 @@
-// Earlier releases saved rows with no side, and names and reasons that this one refuses. They all
-// still have to work.
+// Earlier releases saved rows with no side, towns with no taxable value, and names and reasons that
+// this one refuses. They all still have to work.
 import calls { Edit }
 import test_tabs { css }
 import time
@@ -12,18 +12,22 @@ import ../share/colors { Color }
 import ../share/money { Amount, Usd }
 import ./account { mailed_code, signed_in }
 import ./budget
-import ./larkspur { library, profile_of, rename_department, revise, roads, salt, set_name }
+import ./larkspur {
+  give_value, library, profile_of, rename_department, revise, roads, salt, set_name,
+}
 import ./lines
 import ./main { usual_settings }
 import ./packets { issue_for, march }
 import ./people { id_of, Profile }
+import ./rate { rate_lines }
 import ./register
 import ./reset
-import ./revenue { printed_rows }
+import ./revenue { printed_rows, totals_shown }
 import ./roles { Role }
+import ./sample { unvalued_history }
 import ./staircase { markup_rows }
 import ./state {
-  Department, DepartmentId, EntryKind, EntryNumber, LineId, Name, PacketNumber, Signature, Town,
+  Department, DepartmentId, EntryKind, EntryNumber, LineId, Name, PacketNumber, Signature, Year,
 }
 import ./town { Details }
 import ./views { chosen_view, headline, stairs_shown }
@@ -32,6 +36,7 @@ import ./wrenfield { Item, Office }
 with scenarios
 
 // These are the rows as they were saved before there was revenue.
+data Town { name: Name, budget_year: Year, is_sample: Bool = false }
 data Line { department: DepartmentId, name: Name, amount: Amount, last_entry: EntryNumber }
 
 data Entry {
@@ -207,7 +212,65 @@ fn Unruled.save_sample(edit self, edit tx: saved_state.Tx) {
   @set(Int(Item.paving) + 1, 350_000, :revised, Signature { ..made_up, name: "Finance clerk" })
 }
 
-type OldData = odd_names | one_packet | sample
+// These are a packet and the tables as they were saved with revenue, but before there was a rate.
+data UnvaluedPacket {
+  name: Text,
+  color: Color,
+  town: Town,
+  meeting: time.Date,
+  note: Text,
+  lines: List<state.PacketLine>,
+  total: Usd,
+  revenue: Usd,
+  last_entry: EntryNumber,
+  signature: Signature,
+}
+
+type Unvalued {
+  town: Town? = none,
+  sample_entries: Int = 42,
+  departments: store.Table<DepartmentId, Department> = store.Table(),
+  lines: store.Table<LineId, state.Line> = store.Table(),
+  entries: store.Table<EntryNumber, state.Entry> = store.Table(),
+  packets: store.Table<PacketNumber, UnvaluedPacket> = store.Table(),
+}
+
+Unvalued is store.Tables
+
+Unvalued is saved_state.Stored {
+  keeps_members = true
+  keeps_jobs = true
+
+  fn rules(_before: Unvalued, _after: Unvalued, edit _tx: saved_state.Tx) {}
+}
+
+const unvalued_database = saved_state.Database<Unvalued>.new()
+
+fn Unvalued.save_sample(edit self, now: Moment) {
+  town = Town { name: "Wrenfield", budget_year: 2028, is_sample: true }
+  history = unvalued_history("clerk", now - 840h)
+  (@town, @sample_entries) = (town, history.entries.size())
+  for row in history.departments.all() { @departments.put(row.key(), row.value()) }
+  for row in history.lines.all() { @lines.put(row.key(), row.value()) }
+  for row in history.entries.all() { @entries.put(row.key(), row.value()) }
+  for (number, packet) in history.packets.all().to_list() {
+    state.Packet { name, color, meeting, note, spending, last_entry, signature, .. } = packet
+    @packets.put(number, UnvaluedPacket {
+      name,
+      color,
+      town,
+      meeting,
+      note,
+      lines: packet.lines,
+      total: spending,
+      revenue: packet.revenue,
+      last_entry,
+      signature,
+    })
+  }
+}
+
+type OldData = odd_names | one_packet | sample | sample_with_revenue
 
 fn server_or_old_release() -> u8 {
   which = OldData.from_name(Env.args().first() else "") else return main.main()
@@ -216,12 +279,21 @@ fn server_or_old_release() -> u8 {
 }
 
 fn save_old_data(which: OldData) {
+  match which {
+    :odd_names => save_unruled((db, tx) => db.save_odd_names(edit tx))
+    :one_packet => save_unruled((db, tx) => db.save_one_packet(edit tx))
+    :sample => save_unruled((db, tx) => db.save_sample(edit tx))
+    :sample_with_revenue => {
+      with saved_state.Store = unvalued_database.open(state.store_options) {
+        unvalued_database.change(rules.no_caller(), (db, tx) => db.save_sample(tx.now))
+      }
+    }
+  }
+}
+
+fn save_unruled(save: fn(edit Unruled, edit saved_state.Tx)) {
   with saved_state.Store = old_database.open(state.store_options) {
-    old_database.change(rules.no_caller(), (db, tx) => match which {
-      :odd_names => db.save_odd_names(edit tx)
-      :one_packet => db.save_one_packet(edit tx)
-      :sample => db.save_sample(edit tx)
-    })
+    old_database.change(rules.no_caller(), (db, tx) => save(edit db, edit tx))
   }
 }
 
@@ -353,5 +425,24 @@ test "an old sample gains no revenue, and its first real entry still holds a nam
     })) fails e and e.field == "name"
 
     clerk.send(Server.people.invite("sam@example.com", Profile { name: "Sam", role: :council }))
+  })
+}
+
+// ## From before there was a rate
+
+test "an old sample with revenue has the same figures and no rate, until the clerk gives a value"
+    with test_tabs {
+  play_on_old_data(:sample_with_revenue, clerk => {
+    tab = clerk.open_tab("/")
+    expect totals_shown(tab)[1..]
+      == ["Spending $3,063,873.33", "Revenue $608,200.00", "To be raised by taxes $2,455,673.33"]
+    expect rate_lines(tab).is_empty()
+
+    give_value(clerk, "$186,400,000")
+    tab.reload()
+    expect tab.texts(css(".tax-rate strong")) == ["$13.18"]
+    tab.visit("/packets/4")
+    expect totals_shown(tab, ".closing")[3] == "To be raised by taxes $2,442,290.68"
+    expect rate_lines(tab).is_empty()
   })
 }

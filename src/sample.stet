@@ -17,7 +17,13 @@ export mutation load(clerk: Staff, edit db: State, edit tx: Tx) {
   }
 
   first_monday = time.date(tx.now - 840h).monday()
-  db.town = Town { name: "Wrenfield", budget_year: first_monday.year + 1, is_sample: true }
+  db.town = Town {
+    name: "Wrenfield",
+    budget_year: first_monday.year + 1,
+    is_sample: true,
+    taxable_value: wrenfield.taxable_value,
+  }
+
   for office in Office.all {
     db.departments.put(department_of(office), Department { name: office.title })
     head = add_person(clerk, edit db, edit tx, office.head, :head)

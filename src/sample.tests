@@ -1,12 +1,26 @@
+import test_tabs { css }
 import server/scenarios { wait }
 import ./account { signed_in }
 import ./main { play }
 import ./people { invited }
 import ./packets
+import ./rate { rate_lines }
 import ./register
+import ./revenue { totals_shown }
 import ./staircase
 
 with scenarios
+
+// Wrenfield's lines, entries and packets, with no people and no taxable value.
+pub fn unvalued_history(user_id: Str, start: Moment) -> State {
+  var db = state.state_with(Town { name: "Wrenfield", budget_year: 2028, is_sample: true })
+  for office in Office.all {
+    db.departments.put(department_of(office), Department { name: office.title })
+  }
+
+  write_history(edit db, user_id, start)
+  db
+}
 
 test "the sample town has four packets, and a history that's in order and in the past" {
   play(() => {
@@ -37,6 +51,20 @@ test "the sample's revenue goes up and down, and its spending is as it always wa
     expect revenue.steps.map(it => it.difference) == [8_350, -1_950.50, 2_600, 14_800, -11_250]
     expect clerk.send(Server.staircase.since(4, :revenue)).steps.map(it => it.change.kind)
       == [:added, :revised]
+  })
+}
+
+test "the sample has a taxable value, and so do its packets" with test_tabs {
+  play(() => {
+    clerk = signed_in("clerk")
+    clerk.send(Server.sample.load())
+    tab = clerk.open_tab("/")
+    expect totals_shown(tab)[3] == "To be raised by taxes $2,455,673.33"
+    expect rate_lines(tab) == ["Tax rate: $13.18 per $1,000, on a taxable value of $186,400,000."]
+
+    // Bubblegum had $2,442,290.68 to raise.
+    tab.visit("/packets/4")
+    expect tab.texts(css(".tax-rate strong")) == ["$13.11", "$13.11"]
   })
 }
 

@@ -14,6 +14,8 @@ fn sample_state() -> State {
   sample
 }
 
+pub fn state_with(town: Town) -> State { State { town } }
+
 fn issue_as(edit db: State, user_id: Str) -> PacketNumber {
   db.issue_packet(copy (db.town else never), time.date(Moment.epoch()), "", signed_by(user_id))
 }

@@ -1,7 +1,9 @@
 // The made-up town of Wrenfield, and five weeks of its budget season. sample.stet loads it.
 import ../share/money { Amount }
+import ../share/tax_rate { TaxableValue }
 import ../share/totals { Side }
 
+pub const taxable_value: TaxableValue = 186_400_000
 pub const clerk = "Marge Tuttle"
 pub const council: [Str] = ["June Abernathy", "Tom Kowalczyk", "Priya Raman"]
 
