@@ -169,3 +169,48 @@ test "a packet with no revenue stays up to date, whatever the taxable value is" 
     expect tab.count(css(".new-headings")) == 0
   })
 }
+
+// ## At the extremes
+
+test "a phone needs no sideways scrolling for the least rate or the greatest" {
+  set_time_limit(2m)
+  play_before_packets(cast => {
+    tab = cast.clerk.open_tab("/")
+    tab.resize(390, 800)
+    revise(cast.hal, salt, 10_000.01)
+    _ = issue_for(cast.clerk, 2)
+    for typed in ["1074950", "$1", "$999,999,999,999"] {
+      give_value(cast.clerk, typed)
+      newest = issue_for(cast.clerk, 2)
+      for address in [
+        "/",
+        "/budget",
+        "/packets",
+        "/packets/{newest}",
+        "/town",
+        "/since/{newest - 1}?reading=markups",
+      ] {
+        tab.visit(address)
+        expect not tab.overflows_horizontally(
+          css("html, .card, .packet, .tax-rate, .card div:has(> table)")
+        )
+      }
+    }
+  })
+}
+
+test "the rate is exact in a browser, with more cents than a float can count" {
+  set_time_limit(2m)
+  play_before_packets(cast => {
+    for n in 1..=101 {
+      _ = cast.hal.send(Server.lines.add(roads, "Bridge {n}", 999_999_999.99, "The largest"))
+    }
+
+    give_value(cast.clerk, "$1")
+    tab = cast.cora.open_tab("/")
+    tab.resize(390, 800)
+    expect rates(tab) == ["$101,000,010,748,490.00"] and not tab.overflows_horizontally(css("html"))
+    give_value(cast.clerk, "$3")
+    expect rates(tab) == ["$33,666,670,249,496.67"]
+  })
+}
