@@ -42,6 +42,9 @@ export mutation change(_clerk: Staff, edit db: State, details: Edit<Details>) ->
 
 // Leaving it blank clears it.
 export mutation set_taxable_value(_clerk: Staff, edit db: State, typed: Edit<Text>) -> Text {
+  // It moves no money, so it makes no step.
+  claim identical(db.lines, (old db).lines) and identical(db.entries, (old db).entries)
+
   town = saved_town(db)
   text = typed.over(as_typed(town.taxable_value))
   taxable_value = tax_rate.read_value(text)
