@@ -1,6 +1,6 @@
 # Since Your Last Packet
 
-A small town's draft budget register. Department heads revise their own lines of spending and revenue, with a reason each time. The finance clerk issues packets, each in its own color. A council member taps the color that they're holding, and sees a staircase from that packet's total to today's: who changed what, when and why, and which figures to pencil into their copy. Once there's revenue, they can follow spending, revenue, or what's left to be raised by taxes.
+A small town's draft budget register. Department heads revise their own lines of spending and revenue, with a reason each time. The finance clerk issues packets, each in its own color. A council member taps the color that they're holding, and sees a staircase from that packet's total to today's: who changed what, when and why, and which figures to pencil into their copy. Once there's revenue, they can follow spending, revenue, or what's left to be raised by taxes. Once the clerk has also given the town's taxable value, the tax rate is shown under those totals.
 
 ## Trying it
 
@@ -8,14 +8,15 @@ A small town's draft budget register. Department heads revise their own lines of
 
 Open http://127.0.0.1:8081 and sign in as that clerk. Then open your own town's register, or load the sample town of Wrenfield. Nothing can be erased, so give a practice server its own `DATA` folder.
 
-On the Town screen the clerk adds departments, invites everyone else, and can change her own name from "Finance clerk". `stet run` prints each invitation's link in place of mailing it, and so does a built server with `SMTP=log`. To try the app as one of Wrenfield's heads or council members, press Resend beside them, and open that link in a private window.
+On the Town screen the clerk adds departments, invites everyone else, gives the taxable value, and can change her own name from "Finance clerk". `stet run` prints each invitation's link in place of mailing it, and so does a built server with `SMTP=log`. To try the app as one of Wrenfield's heads or council members, press Resend beside them, and open that link in a private window.
 
-`stet test` runs the tests, and `stet prove` the proofs. They need Node 22.15 or later, and the test of a phone's width needs Chromium.
+`stet test` runs the tests, and `stet prove` the proofs. They need Node 22.15 or later, and the tests at a phone's width need Chromium.
 
 ## Limits
 
 - The clerk is trusted to invite real people, and not to choose a name that's merely close to someone else's, such as "Hal." or "Hal" with a Cyrillic letter.
-- It gives the amount to be raised by taxes, and not a tax rate.
+- There's one tax rate, on one taxable value. Only the packets keep its earlier values.
+- A rate can't pass about $92 quadrillion per $1,000, which takes over 92,000 of the largest lines on a taxable value of $1. A screen that would show one fails.
 - A server holds one year's draft. Next year's, or a real one after the sample town, needs a new data folder.
 
 ## What's proved
@@ -24,9 +25,9 @@ About the saved data, for every mutation, starting from an empty register:
 
 - **No packet and no entry is ever changed or removed,** and nor is a line or a department removed. A line's figure is always the sum of its entries, and its name and figure are those of its latest entry.
 - **A line never changes sides, and an entry on one side never moves the other side's total.**
-- **A packet holds the draft as it stood:** every line once, even a $0 one, with its own name, figure, side and department.
+- **A packet holds the draft as it stood:** every line once, even a $0 one, with its own name, figure, side and department. It has the taxable value of that moment too, though for the sample's packets that's only tested.
 - **A correction points to an earlier entry of the same line, and a rename moves no money.**
-- **Only the clerk or a department's head changes its lines.** Only the clerk issues packets, or changes the town, its departments or their heads. So a council member changes nothing in the budget.
+- **Only the clerk or a department's head changes its lines.** Only the clerk issues packets, or changes the town, its taxable value, its departments or their heads. So a council member changes nothing in the budget.
 - **Each entry and packet has its author's account, their name and the time.** The sample's history is the exception, and can only go into an empty register.
 - **No two accounts come to share a name,** whether they have it now or once signed with it. So a new entry or packet never has a name that another account has signed with. This leaves out the sample's history, the loading of the sample, and any name that an earlier release let two accounts share.
 - **Every new entry's reason has a visible letter or digit.** The sample's reasons are only checked as it loads.
@@ -35,8 +36,14 @@ About each thing that someone saves:
 
 - **Adding, revising or renaming a line makes exactly one entry,** with the amount or name and the reason that its author gave, and a new line is on the side that they chose. Every other line, and the rest of the budget, is left alone.
 - **A revision or a rename is only saved over the figure that its author's page had.** Two saves from screens that show the same figure are never both accepted.
-- **Two presses from screens that show the same register issue at most one packet,** which has the date and the note that the clerk gave, and the spending and revenue that she saw.
+- **Two presses from screens that show the same register issue at most one packet,** which has the date and the note that the clerk gave, and the spending, revenue and taxable value that she saw.
 - **None of these is refused without a cause:** no right to that line, an old screen, a name that's taken on either side, a name or a reason with nothing to read, no change, a correction of some other line's entry, an empty draft, or a meeting that has passed or is over a year off.
+- **Setting the taxable value changes no line, and makes no entry.**
+
+About the tax rate, which the server and the page work out with the same function:
+
+- **Charged on its taxable value, the rate raises at least spending less revenue. Unless it's $0.00, a cent less wouldn't.** It's never below $0.00, and there is one just if there's a taxable value and a revenue line.
+- **The server sends today's totals with today's taxable value, and a packet's with its own.**
 
 About what the server sends:
 
@@ -46,26 +53,28 @@ About what the server sends:
 - **A staircase is in the view that was chosen,** once the draft has a revenue line. It opens on Taxes, or on Spending if its packet has no revenue line.
 - **A copy with its markups penciled in has today's name and figure on every line.** A line is marked up once, only if it differs, and only if a step is about it. Each markup names the heading that the copy has for its department, or says that it has none.
 - **A department's subtotal on a side, or a total, is marked up just if it differs from the copy or is missing from it,** once, with the copy's figure and today's.
+- **So is the rate,** with the taxable value that each is on. If there's no rate today, the copy's is marked up with none.
 - **A printout has its packet's cover and every line, on the right side and under the right department.** The lines add up to their department's subtotal, and those to their side's total.
 - **Every packet is offered to tap,** with its own name, color and totals, and its staircase starts from that packet.
-- **A packet is called up to date just if** there has been no entry since, and its town's name, year and departments' names are today's.
+- **A packet is called up to date just if** there has been no entry since, and its town's name, year and departments' names are today's. If it has a revenue line, its taxable value has to be today's too.
 
 ### Where the proofs stop
 
-- They end at the server's reply. They take Stet's store and sign-in on trust, including that changes are made one at a time, and that a refused one saves nothing.
+- They end at the server's reply, and at the rate's function. They take Stet's store and sign-in on trust, including that changes are made one at a time, and that a refused one saves nothing.
 - They say nothing of a call that panics, which saves nothing and gets an error.
 - They cover this release's changes. When a new release starts, it tests the saved rows' sums, running totals, entries' sides, corrections, renames and latest entries, but not an old packet's lines, which it needn't check.
 - A claim and its code share the helpers that say which names count as the same, which characters are visible letters or digits, where the sample's history ends, how many days off a meeting is, and which color comes next. Those are only tested.
 
 ## What's only tested
 
-- All of the page: its figures, lists, wording, rounding and drawing, when it shows one total or three, that it says "left over" and never shows taxes below $0, how many changes it counts on the other side, that a packet with no revenue prints as it did, that it fits a phone, that the later of two people is shown the new figure and asked again, and that it doesn't say a change wasn't saved when it was.
+- All of the page: its figures, lists, wording, rounding and drawing, when it shows one total or three, where it shows the rate, that it says "left over" and never shows taxes below $0, how many changes it counts on the other side, that a packet with no revenue prints as it did, that it fits a phone, that the later of two people is shown the new figure and asked again, and that it doesn't say a change wasn't saved when it was.
 - That a revision is saved once through a lost reply, a crash or a failing disk, and that presses at once get the right answers from the whole server.
-- The order of the markups and of the packets, which later packets are marked on a staircase and where, and which new headings it lists.
+- Which typed taxable values are accepted and how they're read, that the later of two at once is refused, and that one outlasts a change to the town's name.
+- The order of the markups and the headings over them, the order of the packets, which later packets are marked on a staircase and where, and which new headings it lists.
 - The Budget screen's departments and subtotals. Only the picking of each department's lines is proved.
 - That two departments can't share a name, that names which look alike count as the same, and all about invitations, roles and disabled accounts.
 - That a person is refused a name that differs from a taken one only in capitals, spaces or unseen characters, and isn't refused a free one. The search for a taken name is proved, but not what's done with its answer, beyond the rule above.
-- The names given to a clerk at startup and to the sample's people, the sample's figures, and that an earlier release's data still works, with its shared or unseen names and its lack of revenue.
+- The names given to a clerk at startup and to the sample's people, the sample's figures, and that an earlier release's data still works, with its shared or unseen names and its lack of revenue or a taxable value.
 - That visitors see nothing, and only the clerk sees email addresses. No table is private, since everyone who is signed in may read the whole budget.
 
 That every new name has a visible letter or digit, and that only the clerk changes someone's name, are checked on every call.
@@ -73,12 +82,12 @@ That every new name has a visible letter or digit, and that only the clerk chang
 ## Finding your way
 
 - NOTES.md has the rules in a user's words, and the open questions.
-- src/ is the server. Start with state.stet for the data, ledger.stet for how it grows, rules.stet, balance.stet, history.stet and authors.stet for what always holds, and staircase.stet. access.stet says who may revise what, sums.stet finds the subtotals and totals to mark up, headings.stet what has changed without an entry, and races.stet has the proofs about two presses at once.
-- site/ is the page, which starts in site/src/app.stet. Its unanswered.stet keeps track of saves whose answers never came. share/ has the money, the three totals and the colors, which the server and the page both use.
-- The page uses Stet's look, dialogs, tabs, toasts, icons and data tables. The budget, a printed packet and the people are lists and not data tables, since they're read in one fixed order. Taxes, Spending and Revenue are the look's segmented buttons and not tabs, since they change the headline too, and have tabs under them. A head's departments are checkboxes and not a MultiSelect, since a town has only a few. The staircase and the big numerals are drawn by hand, as Stet has no part for them.
+- src/ is the server. Start with state.stet for the data, ledger.stet for how it grows, rules.stet, balance.stet, history.stet and authors.stet for what always holds, and staircase.stet. access.stet says who may revise what, sums.stet finds the subtotals, totals and rate to mark up, headings.stet what has changed without an entry, and races.stet has the proofs about two presses at once.
+- site/ is the page, which starts in site/src/app.stet. Its unanswered.stet keeps track of saves whose answers never came. share/ has the money, the three totals, the tax rate and the colors, which the server and the page both use.
+- The page uses Stet's look, dialogs, tabs, toasts, icons and data tables. The budget, a printed packet and the people are lists and not data tables, since they're read in one fixed order. The markups have heading rows of their own and aren't a GroupedTable, which would need one scrolling box in place of their pages. Taxes, Spending and Revenue are the look's segmented buttons and not tabs, since they change the headline too, and have tabs under them. A head's departments are checkboxes and not a MultiSelect, since a town has only a few. The staircase and the big numerals are drawn by hand, as Stet has no part for them.
 
 ## Putting it online
-Stet's pages are experimental. After changing a saved type, run `stet accept`. Data from before there was revenue opens as it is. Back it up first, since an earlier release refuses it once it has revenue.
+Stet's pages are experimental. After changing a saved type, run `stet accept`. Data from before there was revenue or a tax rate opens as it is. Back it up first, since an earlier release refuses it once it has something newer, such as a taxable value.
 
 For a hosting service, run `stet release --verify --target x86_64-linux-gnu` and then `stet deploy docker`, which adds a Dockerfile and out/backup. Ship everything in out/, and give it these settings. `stet doc DEPLOY BACKUPS` has the rest.
 - HOST=0.0.0.0 serves other machines, and PORT is 8080 by default. HOSTS lists the names that people call it by, separated by commas, such as notes.example.com or a router's nas.lan or nas.fritz.box. The server refuses any other, apart from an address or a local name such as localhost.
