@@ -29,7 +29,7 @@ About the saved data, for every mutation, starting from an empty register:
 - **A correction points to an earlier entry of the same line, and a rename moves no money.**
 - **Only the clerk or a department's head changes its lines.** Only the clerk issues packets, or changes the town, its taxable value, its departments or their heads. So a council member changes nothing in the budget.
 - **Each entry and packet has its author's account, their name and the time.** The sample's history is the exception, and can only go into an empty register.
-- **No two accounts come to share a name,** whether they have it now or once signed with it. So a new entry or packet never has a name that another account has signed with. This leaves out the sample's history, the loading of the sample, and any name that an earlier release let two accounts share.
+- **No two accounts come to have exactly the same name,** and a new entry or packet never has one that another account has signed with. Two names that only look alike aren't covered. Nor are the sample's history, the loading of the sample, or a name that an earlier release let two accounts share.
 - **Every new entry's reason has a visible letter or digit.** The sample's reasons are only checked as it loads.
 
 About each thing that someone saves:
@@ -37,43 +37,47 @@ About each thing that someone saves:
 - **Adding, revising or renaming a line makes exactly one entry,** with the amount or name and the reason that its author gave, and a new line is on the side that they chose. Every other line, and the rest of the budget, is left alone.
 - **A revision or a rename is only saved over the figure that its author's page had.** Two saves from screens that show the same figure are never both accepted.
 - **Two presses from screens that show the same register issue at most one packet,** which has the date and the note that the clerk gave, and the spending, revenue and taxable value that she saw.
-- **None of these is refused without a cause:** no right to that line, an old screen, a name that's taken on either side, a name or a reason with nothing to read, no change, a correction of some other line's entry, an empty draft, or a meeting that has passed or is over a year off.
+- **A line's change is refused only for a cause:** no right to that line, an old screen, a name that's taken on either side, a name or a reason with nothing to read, no change, or a correction of some other line's entry.
+- **So is the clerk's packet:** an old screen, an empty draft, or a meeting that has passed or is over a year off.
 - **Setting the taxable value changes no line, and makes no entry.**
 
 About the tax rate, which the server and the page work out with the same function:
 
-- **Charged on its taxable value, the rate raises at least spending less revenue. Unless it's $0.00, a cent less wouldn't.** It's never below $0.00, and there is one just if there's a taxable value and a revenue line.
+- **Charged on its taxable value, the rate raises at least spending less revenue. Unless it's $0.00, a cent less wouldn't.** It's never below $0.00. There's a rate when there's both a taxable value and a revenue line, and not otherwise.
 - **The server sends today's totals with today's taxable value, and a packet's with its own.**
 
 About what the server sends:
 
-- **In each of Taxes, Spending and Revenue, a packet's figure plus the steps is today's figure, to the cent.** Taxes has every entry since the packet, and so does the one view of a town with no revenue. Spending and Revenue have all of their own side's, and no others. None is sent twice, and a step has the same number in each view. On each side, a packet's total is the sum of the lines saved in it, and today's is the sum of today's lines.
+- **In each of Taxes, Spending and Revenue, a packet's figure plus the steps is today's figure, to the cent.** On each side, a packet's total is the sum of the lines saved in it, and today's is the sum of today's lines.
+- **No step is left out or sent twice.** Taxes has every entry since the packet, and so does the one view of a town with no revenue. Spending and Revenue each have all of their own side's entries, and no others. A step has the same number in each view.
 - **On a staircase, taxes are spending less revenue,** in the packet, after every step and today. Elsewhere the server sends just the two sides' totals, and the page subtracts.
 - **Each step has its entry's line, side, author, date, reason and amounts,** and says if it was corrected later. In Taxes, more revenue is a step down. Its running total is the packet's figure plus the steps so far. The register and a line's history list each of their entries once, with the same details.
 - **A staircase is in the view that was chosen,** once the draft has a revenue line. It opens on Taxes, or on Spending if its packet has no revenue line.
 - **A copy with its markups penciled in has today's name and figure on every line.** A line is marked up once, only if it differs, and only if a step is about it. Each markup names the heading that the copy has for its department, or says that it has none.
-- **A department's subtotal on a side, or a total, is marked up just if it differs from the copy or is missing from it,** once, with the copy's figure and today's.
-- **So is the rate,** with the taxable value that each is on. If there's no rate today, the copy's is marked up with none.
+- **Each subtotal or total that differs from the copy, or is missing from it, is marked up once, and no other is.** The markup has the copy's figure and today's.
+- **So is the rate,** with the copy's taxable value and today's. If there's no rate today, the copy's is just crossed out. A new taxable value that leaves the rate the same gets no markup.
 - **A printout has its packet's cover and every line, on the right side and under the right department.** The lines add up to their department's subtotal, and those to their side's total.
 - **Every packet is offered to tap,** with its own name, color and totals, and its staircase starts from that packet.
-- **A packet is called up to date just if** there has been no entry since, and its town's name, year and departments' names are today's. If it has a revenue line, its taxable value has to be today's too.
+- **A packet is called up to date when nothing has changed since, and only then.** That means no new entry, and the same town's name, year and departments' names. If it has a revenue line, it means the same taxable value too.
 
 ### Where the proofs stop
 
-- They end at the server's reply, and at the rate's function. They take Stet's store and sign-in on trust, including that changes are made one at a time, and that a refused one saves nothing.
+- They cover the server, and the function that works out the rate. They don't cover how the page reads what someone types, or how it shows the answer.
+- They begin once a request is well formed. An amount that's out of range, or a name, reason or note that's too long, is refused before that.
+- They take Stet's store and sign-in on trust, including that changes are made one at a time, and that a refused one saves nothing.
 - They say nothing of a call that panics, which saves nothing and gets an error.
-- They cover this release's changes. When a new release starts, it tests the saved rows' sums, running totals, entries' sides, corrections, renames and latest entries, but not an old packet's lines, which it needn't check.
+- They cover this release's changes. When a new release starts, it checks that the saved entries, lines and packets' totals agree. It doesn't check the lines inside an old packet, so that packet's printout and markups rely on the release that issued it.
 - A claim and its code share the helpers that say which names count as the same, which characters are visible letters or digits, where the sample's history ends, how many days off a meeting is, and which color comes next. Those are only tested.
 
 ## What's only tested
 
-- All of the page: its figures, lists, wording, rounding and drawing, when it shows one total or three, where it shows the rate, that it says "left over" and never shows taxes below $0, how many changes it counts on the other side, that a packet with no revenue prints as it did, that it fits a phone, that the later of two people is shown the new figure and asked again, and that it doesn't say a change wasn't saved when it was.
+- All of the page: how it reads a typed amount, its figures, lists, wording, rounding and drawing, when it shows one total or three, where it shows the rate, that it says "left over" and never shows taxes below $0, how many changes it counts on the other side, that a packet with no revenue prints as it did, that it fits a phone, that the later of two people is shown the new figure and asked again, and that it doesn't say a change wasn't saved when it was. REVIEWS.md has two cases in which it still says so.
 - That a revision is saved once through a lost reply, a crash or a failing disk, and that presses at once get the right answers from the whole server.
-- Which typed taxable values are accepted and how they're read, that the later of two at once is refused, and that one outlasts a change to the town's name.
+- Which typed taxable values are accepted, that the one saved is the one typed, that the later of two at once is refused, and that one outlasts a change to the town's name.
 - The order of the markups and the headings over them, the order of the packets, which later packets are marked on a staircase and where, and which new headings it lists.
 - The Budget screen's departments and subtotals. Only the picking of each department's lines is proved.
-- That two departments can't share a name, that names which look alike count as the same, and all about invitations, roles and disabled accounts.
-- That a person is refused a name that differs from a taken one only in capitals, spaces or unseen characters, and isn't refused a free one. The search for a taken name is proved, but not what's done with its answer, beyond the rule above.
+- That two departments can't share a name, that capitals, extra spaces and most unseen characters make no difference to a name, and all about invitations, roles and disabled accounts. REVIEWS.md has unseen characters that still get through.
+- That a person is refused a name that differs from a taken one only in those ways, and isn't refused a free one.
 - The names given to a clerk at startup and to the sample's people, the sample's figures, and that an earlier release's data still works, with its shared or unseen names and its lack of revenue or a taxable value.
 - That visitors see nothing, and only the clerk sees email addresses. No table is private, since everyone who is signed in may read the whole budget.
 
