@@ -25,6 +25,7 @@ The register:
 - A packet shows the draft and the taxable value as they stood when it was issued, and never changes. Two presses at once issue one packet.
 - A copy with its markups penciled in has today's name and figure on every line, and today's subtotals, totals and rate.
 - Nobody overwrites a figure that they haven't seen. If two people revise a line at once, the later one is shown the new figure and asked again.
+- Nobody is asked to replace a figure that isn't in sight. In a revision, a correction or a rename, the question, the new figure and who made it show together with no scrolling, in windows as small as 320 by 568 and 844 by 340.
 - The page never tells someone that their change wasn't saved when it was.
 
 ## Other rules that a user would notice

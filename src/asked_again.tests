@@ -98,6 +98,7 @@ fn ask_again(form: Form, timing: Timing, window: (Int, Int), author: Str, line_n
     wait(5s)
     expect is_in_sight(tab, if timing is :after_an_unanswered_try { "try again" } else { question })
     expect is_in_sight(tab, "$12,000") and is_in_sight(tab, "{author} changed this line")
+    expect not tab.overflows_horizontally(css("dialog"))
     expect figure_of(cast.cora, salt).amount == 12_000 and tab.value(form.field) == "9000"
   })
 }

@@ -1,5 +1,6 @@
 // The dialogs in which a line is added, revised, corrected or renamed.
 import calls
+import notices { Notices }
 import widgets/dialog
 import widgets/toasts
 import ../../share/money
@@ -52,15 +53,15 @@ pub view ReviseDialog(line: DraftLine, mistake: Change? = none, on.close) {
 
   fn save(amount: Text, reason: Reason) {
     figure = typed_amount(amount)
-    await save_line(
-      line,
+    await unanswered.save(
+      "line {line.id}",
       () => await Server.lines.revise(@decision.seen, figure, reason, mistake?.number),
     )
     toasts.show("Saved. {@name} is now {money.short(figure)}.", kind: :success)
     await on.close()
   }
 
-  <dialog.AlertDialog aria-label={@title} on.close={on.close()}>
+  <dialog.AlertDialog aria-label={@title} class="asks-again" on.close={on.close()}>
     // allow(unchecked-edit): The save takes a Seen of the line, so it can't undo an unseen entry.
     <form key={line.id} on.submit={await save(form)}>
       <h2>{@title}</h2>
@@ -72,6 +73,7 @@ pub view ReviseDialog(line: DraftLine, mistake: Change? = none, on.close) {
       <CurrentFigure line={line}/>
       <AmountField label="New figure, in dollars" current={line.figure.amount}/>
       <ReasonField label={if mistake is none { "Why?" } else { "What was wrong?" }}/>
+      <Refusal line={line}/>
       <FormButtons save="Save" on.cancel={on.close()}/>
     </form>
   </dialog.AlertDialog>
@@ -82,17 +84,18 @@ pub view RenameDialog(line: DraftLine, on.close) {
   live title = "Rename {wording.line_name(line.name, line.side)}"
 
   fn save(name: Name, reason: Reason) {
-    await save_line(line, () => await Server.lines.rename(@decision.seen, name, reason))
+    await unanswered.save("line {line.id}", () => await Server.lines.rename(@decision.seen, name, reason))
     await on.close()
   }
 
-  <dialog.AlertDialog aria-label={@title} on.close={on.close()}>
+  <dialog.AlertDialog aria-label={@title} class="asks-again" on.close={on.close()}>
     // allow(unchecked-edit): The save takes a Seen of the line, so it can't undo an unseen entry.
     <form key={line.id} on.submit={await save(form)}>
       <h2>{@title}</h2>
       <CurrentFigure line={line}/>
       <Field label="New name" name="name" value={line.name} required autocomplete="off"/>
       <ReasonField/>
+      <Refusal line={line}/>
       <FormButtons save="Save" on.cancel={on.close()}/>
     </form>
   </dialog.AlertDialog>
@@ -115,10 +118,38 @@ view CurrentFigure(line: DraftLine) {
   }
 }
 
-// The first press after someone else's entry saves nothing, and what was typed stays.
-fn save_line(line: DraftLine, call: fn() fails calls.CallError) {
-  await unanswered.save("line {line.id}", () => await call()) catch error {
-    if error.code != "changed_elsewhere" { fail error }
-    fail calls.invalid("Yours hasn't been saved. Do you still want it? If so, press Save again.")
+// Why a press didn't go through. The first after someone else's entry saves nothing, and asks
+// again. The top of the form may be far out of sight by then, so the new figure is repeated here.
+view Refusal(line: DraftLine) {
+  var opened_at = line.figure.last_entry
+  live has_changed = line.figure.last_entry != @opened_at
+
+  // A further entry, with a longer reason, would push it off the screen.
+  task stay_in_sight {
+    restart on line.figure.last_entry
+
+    await next_draw()
+    Window.scroll_into_view("refusal")
   }
+
+  <Notices id="refusal" class="refusal" fields_shown_elsewhere>
+    view show(notice) {
+      <div class="form-error">
+        if @has_changed {
+          <p>
+            "{line.latest.author} changed this line, and it's now "
+            <strong class="money">{money.short(line.figure.amount)}</strong> "."
+          </p>
+        }
+        <p>
+          if @has_changed and notice.code == "changed_elsewhere" {
+            "Yours hasn't been saved. Do you still want it? If so, press Save again."
+          } else {
+            {notice.text}
+          }
+        </p>
+        <notices.Buttons notice={notice}/>
+      </div>
+    }
+  </Notices>
 }
