@@ -26,6 +26,7 @@ The register:
 - A copy with its markups penciled in has today's name and figure on every line, and today's subtotals, totals and rate.
 - Nobody overwrites a figure that they haven't seen. If two people revise a line at once, the later one is shown the new figure and asked again.
 - Nobody is asked to replace a figure that isn't in sight. In a revision, a correction or a rename, the question, the new figure and who made it show together with no scrolling, in windows as small as 320 by 568 and 844 by 340.
+- An amount is never cut off. At any width from 320 pixels up, every digit shows, with no sideways scrolling.
 - The page never tells someone that their change wasn't saved when it was.
 
 ## Other rules that a user would notice
@@ -60,4 +61,5 @@ The register:
 - Packets take ten colors in turn, and the eleventh is "Tangerine 2".
 - A packet is for a meeting that hasn't passed, and is at most a year away. It needs at least one line, and isn't issued if the register or the taxable value has changed since the clerk looked.
 - A big figure is rounded to three digits, and the labels on the drawn stairs are rounded too. Every list and sum is exact.
+- The markups and the Register are cards until the window has room for their columns, at about 900 pixels. A long amount is set smaller or takes a line to itself, and is only broken if that isn't enough.
 - Dates are shown in the reader's time zone.

@@ -41,11 +41,36 @@ hgroup > p { font-size: 1.1rem }
 .paper-butterscotch { --paper: #e8c088 }
 .paper-key_lime { --paper: #cdec6b }
 
-.list small { white-space: normal; overflow-wrap: anywhere }
+/* A name may be 80 letters with no space, and mustn't push an amount off the screen. */
+hgroup, dialog :is(h2, p, fieldset), .list li > div, .new-headings, [data-kind] { overflow-wrap: anywhere }
+.list small { white-space: normal }
+
+/* A table's rows are cards until it has room for its columns. Then its text and its columns of
+   words shrink with it, so that the amounts always fit. */
+.data-table table { font-size: min(1em, 1.85cqi) }
+.data-table thead th { font-size: min(0.88rem, 1em) }
+.data-table td.wrap { min-width: 15.5cqi; overflow-wrap: anywhere }
+.data-table:has(th:nth-child(6)) td.wrap { min-width: 11cqi }
+
+/* Cards keep their size. In a narrow one, an amount that doesn't fit beside its label goes under it. */
+@media screen {
+  @container (width < 45rem) {
+    .data-table table { font-size: 1em }
+  }
+
+  @container (width < 26rem) {
+    .data-table td.numeric { display: flex; flex-wrap: wrap; padding-inline-start: 0 }
+    .data-table td.numeric::before { margin-inline: 0 8px }
+  }
+}
 
 .up { color: var(--up) }
 .down { color: var(--down) }
-.money { font-variant-numeric: tabular-nums; white-space: nowrap }
+
+/* An amount moves to the next line whole, and is only broken if it's longer than a whole line.
+   A large one gives its length in --characters, so that it can be set smaller first. */
+.money { display: inline-block; flex: none; max-width: 100%; font-variant-numeric: tabular-nums; overflow-wrap: anywhere }
+
 .signed-out { visibility: hidden }
 .sign-in-again { width: 26rem; border: 0; background: none; box-shadow: none }
 .sign-in-again[open] { display: grid; gap: 1rem }
@@ -54,4 +79,5 @@ hgroup > p { font-size: 1.1rem }
 
 @media print {
   .screen-only, .shell > header { display: none }
+  .data-table table { font-size: min(1em, 1.7vw) }
 }

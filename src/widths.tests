@@ -1,5 +1,5 @@
 // At any width from 320 pixels up, every digit of every amount shows, with no sideways scrolling.
-import test_tabs { BrowserTab, css }
+import test_tabs { BrowserTab, css, role }
 import server/scenarios { wait }
 import ./account { signed_in }
 import ./larkspur { Cast, give_value, rename, rename_department, revise, roads, set_name }
@@ -19,7 +19,7 @@ const markups = "/since/1?reading=markups"
 fn fits(tab: BrowserTab) -> Bool {
   boxes = "div, p, li, td, dd, h1, h2, h3, hgroup, figure, form, dialog, input.amount"
   not tab.overflows_horizontally(
-    css("html, main :is({boxes}):not(.sr-only, .table-layout), [data-kind]")
+    css("html, main :is({boxes}):not(.sr-only, .table-layout, .table-toolbar *), [data-kind]")
   )
 }
 
@@ -108,7 +108,7 @@ const screens = [
 ]
 
 // Some are either side of where the layout changes.
-const more_widths = [320, 360, 480, 641, 721, 769, 834, 900, 960, 1_024, 1_100, 1_280]
+const more_widths = [320, 360, 480, 641, 721, 769, 834, 900, 904, 960, 1_024, 1_100, 1_280]
 
 test "every screen has each amount whole and on one line, with the longest names and largest lines" {
   set_time_limit(5m)
@@ -133,6 +133,21 @@ test "every digit still shows of a total or a rate that's too long for one line"
         tab.resize(width, 800)
         expect fits(tab)
       }
+    }
+  })
+}
+
+test "so does the register with its Department column too" {
+  set_time_limit(2m)
+  play_with_revenue(cast => {
+    grow(cast, 0, "")
+    tab = cast.cora.open_tab("/register")
+    tab.click("Columns")
+    tab.click(role(:checkbox, "Department"))
+    expect tab.count(css("th")) == 6
+    for width in more_widths {
+      tab.resize(width, 800)
+      expect fits(tab) and broken_amounts(tab) == []
     }
   })
 }

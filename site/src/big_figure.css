@@ -1,4 +1,4 @@
-.big-figure { position: relative; display: inline-flex; align-items: baseline; line-height: 1; white-space: pre }
+.big-figure { position: relative; display: inline-flex; flex-wrap: wrap; align-items: baseline; line-height: 1; white-space: pre }
 .numerals { display: inline-flex; translate: 0 0.11em }
 .word { font-size: 0.5em; font-weight: 800 }
 

@@ -2,7 +2,7 @@
 .yours { border: 2px solid var(--primary) }
 .heading { display: flex; flex-wrap: wrap; align-items: baseline; justify-content: space-between; gap: 0.2rem 1rem }
 .heading :is(h2, h3, p) { margin: 0; overflow-wrap: anywhere }
-.subtotal { font-size: 1.5rem; font-weight: 800 }
+.subtotal { font-size: min(1.5rem, 6vw); font-weight: 800 }
 .side-heading .subtotal { font-size: 1.25rem }
 .add { justify-self: start }
 

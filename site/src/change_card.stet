@@ -24,7 +24,10 @@ pub view ChangeCard(change: Change, difference: Usd, effect: Text? = none, child
       </p>
     </div>
     <div class="figures">
-      <strong class="difference money {wording.direction(difference)}">
+      <strong
+        class="difference money {wording.direction(difference)}"
+        style.--characters={money.signed(difference).char_count()}
+      >
         {money.signed(difference)}
       </strong>
       children()

@@ -13,6 +13,8 @@
   text-decoration: none;
 }
 
+.me .name { max-width: 9rem; overflow: hidden; text-overflow: ellipsis; white-space: nowrap }
+
 /* The bar sheds what it can spare as it narrows. On a phone, the nav has the bottom to itself. */
 @media (max-width: 78rem) {
   .me .name { display: none }

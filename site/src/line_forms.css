@@ -1,8 +1,6 @@
 .newer { display: grid; gap: 0.2rem }
 .newer p { margin: 0 }
-.newer strong { font-size: 1.8rem; font-weight: 800 }
-
-form { overflow-wrap: anywhere }
+.newer strong { font-size: min(1.8rem, 80vw / var(--characters)); font-weight: 800 }
 
 /* The margin brings the buttons into sight with it. */
 .refusal, .refusal > :global(*) { scroll-margin-bottom: 6.5rem }

@@ -84,7 +84,10 @@ pub view RenameDialog(line: DraftLine, on.close) {
   live title = "Rename {wording.line_name(line.name, line.side)}"
 
   fn save(name: Name, reason: Reason) {
-    await unanswered.save("line {line.id}", () => await Server.lines.rename(@decision.seen, name, reason))
+    await unanswered.save(
+      "line {line.id}",
+      () => await Server.lines.rename(@decision.seen, name, reason),
+    )
     await on.close()
   }
 
@@ -104,14 +107,15 @@ pub view RenameDialog(line: DraftLine, on.close) {
 // If someone else's entry comes in while the form is open, this shows it.
 view CurrentFigure(line: DraftLine) {
   var opened_at = line.figure.last_entry
+  live figure = money.short(line.figure.amount)
 
   if line.figure.last_entry == @opened_at {
-    <p>"Right now it's " <strong>{money.short(line.figure.amount)}</strong> "."</p>
+    <p>"Right now it's " <strong>{@figure}</strong> "."</p>
   } else {
     <div class="alert warning" role="alert">
       <div class="newer">
         <p>"{line.latest.author} changed this line while you were working. It's now"</p>
-        <strong class="money">{money.short(line.figure.amount)}</strong>
+        <strong class="money" style.--characters={@figure.char_count()}>{@figure}</strong>
         <p>"“{line.latest.reason}”"</p>
       </div>
     </div>

@@ -21,4 +21,9 @@
   overflow-wrap: anywhere;
 }
 
-.basis { max-width: 14rem }
+/* It has room for the largest taxable value. */
+.basis { min-width: 10em; max-width: 14rem; font-size: 0.88em }
+
+/* One of many billions is set smaller, so that three of them fit in a row. */
+.amount { font-size: min(1em, 16em / var(--characters)) }
+:is(del, strong) > .amount { white-space: normal } /* "left over" may take the next line. */

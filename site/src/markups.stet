@@ -49,6 +49,7 @@ pub view Markups(stairs: Staircase) {
     <data_table.Table
       table={@table}
       label="Lines to mark up"
+      class="in-pane"
       empty="The changes canceled out, so every line in your copy is still right."
     >
       view row(index, row) {
@@ -81,16 +82,24 @@ view Cell(row: Row, field: Text) {
   match field {
     "name" => <RowName row={row}/>
     "printed" => if row.printed is some(printed) {
-      if printed == row.today { "No change" } else { <del>{wording.total(printed)}</del> }
+      if printed == row.today {
+        "No change"
+      } else {
+        <del><Amount text={wording.total(printed)}/></del>
+      }
     } else {
       <span class="badge">"New {row.kind.noun()}"</span>
     }
-    "today" => <strong>{row.today.map(wording.total) else "No rate"}</strong>
+    "today" => <strong><Amount text={row.today.map(wording.total) else "No rate"}/></strong>
     "difference" => if row.difference is some(difference) {
-      <span class={wording.direction(difference)}>{money.signed(difference)}</span>
+      <Amount text={money.signed(difference)} class={wording.direction(difference)}/>
     }
     else => <DepartmentName row={row}/>
   }
+}
+
+view Amount(text: Text, ...span) {
+  <span class="amount" style.--characters={text.cut(' ').0.char_count()} ...>{text}</span>
 }
 
 table Kind.noun(self) -> Str {

@@ -12,7 +12,7 @@
 
 .preview {
   display: grid;
-  flex: 1 1 15rem;
+  flex: 1 1 18rem;
   align-content: center;
   gap: 0.4rem;
   padding: 1.5rem;
@@ -24,4 +24,4 @@
 .preview > * { margin: 0; color: inherit }
 .preview.roomy { flex-basis: 22rem; gap: 0.8rem }
 .preview h2 { font-size: 2rem; font-weight: 800 }
-.preview strong { font-size: 1.3rem }
+.preview strong { font-size: min(1.3rem, 4.8vw) }

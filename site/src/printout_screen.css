@@ -26,8 +26,8 @@
 
 .department { break-inside: avoid }
 ul { margin: 0; padding: 0; list-style: none }
-.line { display: flex; justify-content: space-between; gap: 1rem }
+.line { display: flex; align-items: baseline; justify-content: space-between; gap: 1rem }
 li.line { margin: 0; padding-block: 0.35rem; border-bottom: 1px solid var(--border) }
 h2.line { margin: 0; padding-bottom: 0.35rem; border-bottom: 4px solid var(--paper); font-size: 1.15rem }
 h2.line small { font-size: inherit; font-weight: 400 }
-.total { max-width: none; padding-top: 0.7rem; border-top: 4px double; font-size: 1.4rem; font-weight: 800 }
+.total { flex-wrap: wrap; gap: 0 1rem; max-width: none; padding-top: 0.7rem; border-top: 4px double; font-size: min(1.4rem, 6vw); font-weight: 800 }

@@ -24,7 +24,13 @@ view RegisterScreen() at "/register" in Shell {
 
   live columns = [
     data_table.column("change.line_name", "Line", cell_class: "wrap", also_shows: ["side"]),
-    data_table.column("change.department", "Department", filter: true, hidden: true),
+    data_table.column(
+      "change.department",
+      "Department",
+      filter: true,
+      hidden: true,
+      cell_class: "wrap",
+    ),
     data_table.column(
       "change.reason",
       "What and why",
@@ -32,7 +38,7 @@ view RegisterScreen() at "/register" in Shell {
       cell_class: "wrap",
       also_shows: ["story", "change.was", "change.now"],
     ),
-    data_table.column("change.author", "Who", filter: true),
+    data_table.column("change.author", "Who", filter: true, cell_class: "wrap"),
     data_table.column("change.at", "When"),
     data_table.column("change.difference", "Change", also_shows: ["difference"]),
   ]
@@ -44,7 +50,7 @@ view RegisterScreen() at "/register" in Shell {
     <p>"Every entry that has been made. Nothing here is ever erased."</p>
   </hgroup>
   <div class="card">
-    <DataTable table={@table} label="Entries" empty="Nobody has made an entry yet.">
+    <DataTable table={@table} label="Entries" class="in-pane" empty="Nobody has made an entry yet.">
       view cell(row, field) {
         change = row.change
         match field {

@@ -6,10 +6,10 @@ figcaption { display: flex; flex-wrap: wrap; gap: 0.2rem 1.2rem; font-size: 0.9r
 .legend { font-weight: 700 }
 .legend::before { content: "■ "; color: var(--swatch) }
 
-.ends { display: flex; justify-content: space-between; gap: 1rem }
+.ends { display: flex; flex-wrap: wrap; justify-content: space-between; gap: 0.3rem 1rem }
 .ends p { display: grid; margin: 0 }
-.ends p:last-child { text-align: end }
-.ends strong { font-size: clamp(0.95rem, 3cqi, 1.5rem); font-weight: 800; white-space: normal }
+.ends p:last-child { margin-inline-start: auto; text-align: end }
+.ends strong { font-size: clamp(0.95rem, 3cqi, 1.5rem); font-weight: 800 }
 
 svg { display: block; overflow: visible }
 rect { rx: 7px; stroke: var(--sheet); stroke-width: 2 }
@@ -22,7 +22,9 @@ rect { rx: 7px; stroke: var(--sheet); stroke-width: 2 }
 .stair:hover .pillar { fill: color-mix(in srgb, var(--paper) 60%, var(--sheet)) }
 
 text { text-anchor: middle; font-weight: 700 }
-.amount { fill: currentColor; font-size: 0.9rem }
+
+/* --room is the percentage of the picture's width that each character may take. */
+.amount { --size: 0.9rem; fill: currentColor; font-size: min(var(--size), var(--room) * 1.25cqi) }
 .place { fill: var(--foreground) }
 
 /* Labels go once the stairs are too narrow for them. */
@@ -32,11 +34,11 @@ text { text-anchor: middle; font-weight: 700 }
 .packed rect { rx: 2px; stroke-width: 0 }
 
 @container (max-width: 52rem) {
-  .amount { font-size: 0.7rem }
+  .amount { --size: 0.7rem }
 }
 
 @container (max-width: 32rem) {
-  .amount { font-size: 0.62rem }
+  .amount { --size: 0.62rem }
   .many .amount, .packed .place { display: none }
   .crowded .place { font-size: 0.55rem }
   rect { rx: 4px }

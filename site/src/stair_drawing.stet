@@ -67,6 +67,7 @@ view End(label: Str, total: Usd) {
 // The riser spans the change, and stands on a pillar that goes down to the floor.
 view Stair(step: Step, left: F64, width: F64, from: Int, to: Int, ...g) {
   (top, bottom, middle) = (min(from, to), max(from, to), left + width / 2.0)
+  label = brief(step.difference)
 
   <g class="stair {wording.direction(step.difference)}" role="presentation" ...>
     <title>
@@ -76,7 +77,9 @@ view Stair(step: Step, left: F64, width: F64, from: Int, to: Int, ...g) {
     <rect class="pillar" x="{left}%" y={bottom} width="{width}%" height={floor - bottom}/>
     // Even a change of a cent is thick enough to see.
     <rect class="riser" x="{left}%" y={top} width="{width}%" height={max(bottom - top, 4)}/>
-    <text class="amount" x="{middle}%" y={top - 9}>{brief(step.difference)}</text>
+    <text class="amount" x="{middle}%" y={top - 9} style.--room={width / F64(label.char_count())}>
+      {label}
+    </text>
     <text class="place" x="{middle}%" y={floor - 14}>"{step.number}"</text>
   </g>
 }

@@ -22,4 +22,4 @@
 .headline > .asides { flex-basis: 100%; max-width: none; margin: 0; color: inherit; font-weight: 700 }
 
 .measures { display: flex; max-width: 30rem }
-.measures button { flex: 1; min-height: 2.8rem; font-size: 1.1rem }
+.measures button { flex: 1; min-height: 2.8rem; padding-inline: 0.3rem; font-size: 1.1rem }

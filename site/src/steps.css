@@ -1,7 +1,7 @@
 .steps { display: grid; gap: 0.7rem; margin: 0; padding: 0; list-style: none }
 .step { display: flex; gap: clamp(0.7rem, 2vw, 1.2rem); padding: 1.1rem; scroll-margin-block: 6rem }
 .step:focus { outline: 3px solid var(--primary); outline-offset: 1px }
-.running { color: var(--muted-foreground); font-size: 0.85rem; white-space: normal }
+.running { color: var(--muted-foreground); font-size: 0.85rem }
 
 .marker {
   display: grid;

@@ -8,5 +8,6 @@
 .three-totals > div { display: flex; flex-wrap: wrap; gap: 0 1rem }
 dt, dd { margin: 0; color: inherit; font: inherit }
 dd { margin-inline-start: auto; font-variant-numeric: tabular-nums; text-align: end }
+dd, .tax-rate { overflow-wrap: anywhere }
 .taxes { padding-top: 0.4rem; border-top: 3px double; font-weight: 800 }
 .tax-rate { width: 100%; max-width: 28rem; margin: 0; color: inherit }
