@@ -115,11 +115,51 @@ test "the rate is marked up when only the taxable value has been changed, given 
   })
 }
 
-test "a new taxable value that leaves the rate as it was needs no markup" {
+test "the rate is marked up for its taxable value, when more taxes on a higher one leave it the same" {
   play_before_packets(cast => {
     give_value(cast.clerk, "$2,600,000")
     tangerine = issue_for(cast.clerk, 2)
-    give_value(cast.clerk, "$2,600,001")
+    revise(cast.hal, salt, 12_000)
+    give_value(cast.clerk, "$3,080,000")
+    tab = open_markups(cast, tangerine)
+    expect markup_rows(tab) == [
+      "Spending subtotal | Roads | $10,000.00 | $12,000.00 | +$2,000",
+      "Salt | Roads | $10,000.00 | $12,000.00 | +$2,000",
+      "Spending | All departments | $15,000.00 | $17,000.00 | +$2,000",
+      "To be raised by taxes | All departments | $10,749.50 | $12,749.50 | +$2,000",
+      "Tax rate per $1,000, on a taxable value of $3,080,000 (printed as $2,600,000) | All departments | No change | $4.14 | $0",
+    ]
+
+    tab.visit("/packets/{tangerine}")
+    expect tab.texts(css(".cover .tax-rate"))
+      == ["Tax rate: $4.14 per $1,000, on a taxable value of $2,600,000."]
+  })
+}
+
+test "a new taxable value that leaves the rate as it was is a markup, until it's put back" {
+  play_before_packets(cast => {
+    give_value(cast.clerk, "$2,600,000")
+    tangerine = issue_for(cast.clerk, 2)
+    give_value(cast.clerk, "$2,601,000")
+    tab = cast.cora.open_tab("/since/{tangerine}")
+    expect tab.count(css(".step")) == 0 and tab.is_visible("Mark up your copy")
+    tab.click("Mark up your copy")
+    expect markup_rows(tab) == [
+      "Tax rate per $1,000, on a taxable value of $2,601,000 (printed as $2,600,000) | All departments | No change | $4.14 | $0",
+    ]
+
+    give_value(cast.clerk, "$2,600,000")
+    tab.reload()
+    expect tab.screen().contains("Your copy is up to date")
+      and not tab.is_visible("Mark up your copy")
+  })
+}
+
+test "with no rate on the copy or today, a new taxable value needs no markup" {
+  play_in_larkspur(cast => {
+    give_value(cast.clerk, "$2,600,000")
+    tangerine = issue_for(cast.clerk, 2)
+    give_value(cast.clerk, "$2,601,000")
     expect not cast.cora.open_tab("/since/{tangerine}").is_visible("Mark up your copy")
   })
 }
