@@ -166,27 +166,23 @@ spec fn cents_shown(totals: Totals, measure: Measure) -> Int? {
   }
 }
 
-// With no markup, the copy's rate is right for today's taxes and today's taxable value. With one,
-// it isn't, and the markup has the copy's rate and today's.
+// Once any markup is penciled in, the copy has a rate that's right for today's taxes, on today's
+// taxable value. There's only a markup if that changes the copy.
 pub spec fn is_rate_markup(markup: RateMarkup?, in_copy: Totals, in_draft: Totals) -> Bool {
-  match markup {
-    some(found) => is_rate_of(found.printed, in_copy)
-      and is_rate_of(found.today, in_draft)
-      and found.printed?.per_thousand != found.today?.per_thousand
-    none =>
-      is_rate_of(in_copy.rate(), in_copy) and is_right_for(in_copy.rate()?.per_thousand, in_draft)
+  (printed, penciled) = match markup {
+    some(found) => (found.printed, found.today)
+    none => (in_copy.rate(), in_copy.rate())
   }
-}
 
-spec fn is_rate_of(rate: Rate?, totals: Totals) -> Bool {
-  is_right_for(rate?.per_thousand, totals)
-    and if rate is some(shown) { shown.taxable_value == totals.taxable_value }
+  is_rate_of(printed, in_copy)
+    and is_rate_of(penciled, in_draft)
+    and (markup is none or printed != penciled)
 }
 
 // No rate is right just when there's no revenue line or no taxable value.
-spec fn is_right_for(shown: Usd?, totals: Totals) -> Bool {
-  if not totals.has_revenue { return shown is none }
-  taxable_value = totals.taxable_value else return shown is none
-  per_thousand = shown else return false
-  Rate { per_thousand, taxable_value }.just_raises(totals.spending.units - totals.revenue.units)
+spec fn is_rate_of(shown: Rate?, totals: Totals) -> Bool {
+  if not totals.has_revenue or totals.taxable_value is none { return shown is none }
+  rate = shown else return false
+  rate.taxable_value == totals.taxable_value
+    and rate.just_raises(totals.spending.units - totals.revenue.units)
 }
