@@ -1,8 +1,7 @@
 # Notes
 
 ## Open questions
-- **Is a packet out of date when only the taxable value has changed?** The ticket says only that it isn't a step. We say that it is, if the packet has a revenue line, since the clerk would otherwise be told that she could reprint an old rate.
-- **What do the markups say once the taxable value is cleared?** A total never goes away, so the ticket's "same terms" don't cover it. We cross out the copy's rate, and give none to write in.
+There are none.
 
 ## Rules that must always hold
 Who may see and do what:
@@ -23,7 +22,7 @@ The register:
 - No entry is ever changed or removed. A mistake is fixed by a new entry, and the old one stays visible. A correction points to an earlier entry of the same line.
 - An entry changes one line and no other. A rename is an entry too, and moves no money.
 - A packet shows the draft and the taxable value as they stood when it was issued, and never changes. Two presses at once issue one packet.
-- A copy with its markups penciled in has today's name and figure on every line, and today's subtotals, totals and rate.
+- A copy with its markups penciled in has today's name and figure on every line, today's subtotals and totals, and today's rate on today's taxable value.
 - Nobody overwrites a figure that they haven't seen. If two people revise a line at once, the later one is shown the new figure and asked again.
 - Nobody is asked to replace a figure that isn't in sight. In a revision, a correction or a rename, the question, the new figure and who made it show together with no scrolling, in windows as small as 320 by 568 and 844 by 340.
 - An amount is never cut off. At any width from 320 pixels up, every digit shows, with no sideways scrolling.
@@ -42,14 +41,14 @@ The register:
 - A staircase opens on Taxes. If its packet has no revenue line, it opens on Spending, counts that packet's revenue as $0, and says in every view that the copy listed none.
 - If money is left over in the packet or today, the Taxes headline gives today's figure and not the difference, since taxes haven't moved by that much.
 - The markups follow the printout's order, and give each line, subtotal and total that differs from the copy or is missing from it, and no others. A copy's one "Total" is its spending, so Revenue and taxes are missing from it.
-- The rate's markup comes last, on the same terms, and gives the taxable value that it's on.
+- The rate's markup comes last, whenever the rate or the taxable value that it's on differs from the copy's, and gives that value. If only the value differs, it says "No change" and gives both values. If the value has been cleared, the copy's rate is crossed out, with none to write in. With no rate on the copy or today, there's no row.
 - A subtotal's markup comes before its lines. A heading marks where each department's rows begin on each side, and where the totals do, unless the member has sorted the markups by a column.
 - A newly loaded sample has revenue, and a taxable value of $186,400,000, which its packets have too. Data that's already saved gains neither.
 - Renaming a line is an entry too, with a reason, and shows as a step of $0. Renaming a department isn't: entries show its present name, packets keep the old one, and markups show both. A department is never removed.
 - A packet is up to date only if there has been no entry since, on either side, and its town's name, year and departments' names are today's. If it has a revenue line, its taxable value, or its lack of one, has to be today's too. Its staircase lists any of those that differ, with no author or date. They aren't steps, since only the clerk makes one and it moves no money.
 - A revision has to change the amount. A correction needn't, since the mistake may have been in the reason.
 - A department can have several heads, and a head several departments. Someone who is disabled, or given another role, loses their departments, and a disabled account can't be edited.
-- An address can't be invited twice. The clerk edits the first invitation, or resends its link.
+- An address can't be invited twice. The clerk edits the first invitation, or resends its link. "Forgot your password?" replaces that link too, with one that's mailed to the same address.
 - Two departments can't share a name, and nor can two lines in one department, whatever their sides, capitals, extra spaces or unseen characters. Renaming a line has to make a difference that shows.
 - An entry or a packet keeps the name that its author had then.
 - A person's name is taken if another account has it, even an invited or disabled one, or has made an entry or issued a packet under it. Names compare as line names do. An invitation or a change to a taken name is refused, with advice to add an initial. A withdrawn invitation frees its name, and people may go back to their own earlier names, but never to one that another account has signed with.

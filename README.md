@@ -55,7 +55,7 @@ About what the server sends:
 - **A staircase is in the view that was chosen,** once the draft has a revenue line. It opens on Taxes, or on Spending if its packet has no revenue line.
 - **A copy with its markups penciled in has today's name and figure on every line.** A line is marked up once, only if it differs, and only if a step is about it. Each markup names the heading that the copy has for its department, or says that it has none.
 - **Each subtotal or total that differs from the copy, or is missing from it, is marked up once, and no other is.** The markup has the copy's figure and today's.
-- **So is the rate,** with the copy's taxable value and today's. If there's no rate today, the copy's is just crossed out. A new taxable value that leaves the rate the same gets no markup.
+- **A copy with its markups penciled in has today's rate, on today's taxable value.** The rate is marked up just if it or its value differs, with the copy's and today's. If there's no rate today, the copy's is just crossed out.
 - **A printout has its packet's cover and every line, on the right side and under the right department.** The lines add up to their department's subtotal, and those to their side's total.
 - **Every packet is offered to tap,** with its own name, color and totals, and its staircase starts from that packet.
 - **A packet is called up to date when nothing has changed since, and only then.** That means no new entry, and the same town's name, year and departments' names. If it has a revenue line, it means the same taxable value too.

@@ -97,7 +97,7 @@ pub fn rate_markup(in_copy: Totals, in_draft: Totals) -> RateMarkup? {
   claim is_rate_markup(result, in_copy, in_draft)
 
   (printed, today) = (in_copy.rate(), in_draft.rate())
-  if printed?.per_thousand == today?.per_thousand { none } else { RateMarkup { printed, today } }
+  if printed == today { none } else { RateMarkup { printed, today } }
 }
 
 // ## What the claims mean
