@@ -9,6 +9,8 @@ import ./larkspur {
 import ./lines
 import ./main { play }
 import ./people { Profile }
+import ./register
+import ./revenue { play_before_packets }
 import ./town { Details }
 
 with scenarios
@@ -92,4 +94,36 @@ fn try_names(tab: BrowserTab, field: Str, good_name: Str, shown_as: Str = ".fiel
   tab.type(field, good_name)
   tab.press_in(field, "enter")
   expect tab.count(css(shown_as)) == 0 and tab.has_text(css("body"), good_name)
+}
+
+// ## Characters that set the direction of text
+
+const afresh_advice =
+  "That name has a hidden character that turns text around. Please type the name afresh."
+
+fn needs_typing_afresh(error: CallError) -> Bool {
+  error.message == afresh_advice and error.field == "name"
+}
+
+test "a blank Braille cell, or a name that's typed backwards, can't pass for another name" {
+  play_before_packets(cast => {
+    (hal, clerk) = (copy cast.hal, copy cast.clerk)
+    expect hal.send(Server.lines.add(roads, "Salt\u{2800}", 1, "Again")) fails e
+      and e.message == "This department already has a line with that name."
+    expect hal.send(Server.lines.add(roads, "\u{202e}tlaS\u{202c}", 1, "Again")) fails e
+      and needs_typing_afresh(e)
+    expect rename(hal, salt, "Grit\u{202e}") fails e and needs_typing_afresh(e)
+    expect set_name(clerk, "clerk", "Hal\u{2800}") fails e and e.message.contains("is taken")
+    expect set_name(clerk, "clerk", "\u{202e}laH\u{202c}") fails e and needs_typing_afresh(e)
+    expect clerk.send(Server.town.add_department("Parks\u{2067}")) fails e
+      and needs_typing_afresh(e)
+    was = Details { name: "Larkspur", budget_year: 2028 }
+    expect clerk.send(Server.town.change(Edit.of(was, Details {
+      ..was,
+      name: "Lark\u{2067}",
+    }))) fails e and needs_typing_afresh(e)
+
+    expect clerk.send(Server.register.newest_first()).size == 4
+    expect hal.send(Server.lines.add(roads, "מלח", 1, "In Hebrew")) succeeds
+  })
 }
