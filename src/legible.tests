@@ -127,3 +127,78 @@ test "a blank Braille cell, or a name that's typed backwards, can't pass for ano
     expect hal.send(Server.lines.add(roads, "מלח", 1, "In Hebrew")) succeeds
   })
 }
+
+const controls = [
+  "\u{202a}",
+  "\u{202b}",
+  "\u{202c}",
+  "\u{202d}",
+  "\u{202e}",
+  "\u{2066}",
+  "\u{2067}",
+  "\u{2068}",
+  "\u{2069}",
+]
+
+test "each of those characters is refused wherever a name is given, and its neighbors aren't" {
+  play_before_packets(cast => {
+    (clerk, was) = (copy cast.clerk, Details { name: "Larkspur", budget_year: 2028 })
+    for name in controls.flat_map(it => ["{it}Ann", "A{it}nn", "Salt{it}"].list()) {
+      expect clerk.send(Server.lines.add(roads, name, 1, "New")) fails e and needs_typing_afresh(e)
+      expect rename(clerk, salt, name) fails e and needs_typing_afresh(e)
+      expect clerk.send(Server.town.add_department(name)) fails e and needs_typing_afresh(e)
+      expect rename_department(clerk, roads, "Roads", name) fails e and needs_typing_afresh(e)
+      expect set_name(clerk, "hal", name) fails e and needs_typing_afresh(e)
+      ann = Profile { name, role: :council }
+      expect clerk.send(Server.people.invite("ann@example.com", ann)) fails e
+        and needs_typing_afresh(e)
+      expect clerk.send(Server.town.change(Edit.of(was, Details { ..was, name }))) fails e
+        and needs_typing_afresh(e)
+    }
+
+    for i, neighbor in ["\u{2029}", "\u{202f}", "\u{2065}", "\u{206a}", "\u{200f}"] {
+      expect rename(clerk, salt, "Salt{neighbor}{i}") succeeds
+    }
+
+    // Only names are held to this.
+    expect revise(clerk, salt, 9_000, "A new quote{controls.join("")}") succeeds
+  })
+}
+
+test "each form says beside its field to type the name afresh" with test_tabs {
+  play(() => {
+    office = signed_in("clerk").open_tab("/")
+    office.type("Budget year", "2028")
+    type_afresh(office, "Town's name", "Larkspur")
+    office.click("Town")
+    type_afresh(office, "New department", "Roads")
+    office.click("Rename Roads")
+    type_afresh(office, "Department's name", "Streets")
+    office.click("Change name or year")
+    type_afresh(office, "Town's name", "Larkspur Falls")
+    office.click("Edit Finance clerk")
+    type_afresh(office, "Name", "Grace")
+    office.click("Invite someone")
+    office.type("Email", "ann@example.com")
+    type_afresh(office, "Name", "Ann")
+    office.click("Budget")
+    office.click("Add a line to Streets")
+    office.type("Amount, in dollars", "1")
+    office.type("Why?", "It's needed")
+    type_afresh(office, "What's it for?", "Salt")
+    office.visit("/lines/1")
+    office.click("Rename")
+    office.type("Why?", "It's clearer")
+    type_afresh(office, "New name", "Grit")
+  })
+}
+
+fn type_afresh(tab: BrowserTab, field: Str, name: Str) {
+  tab.type(field, "{name}\u{202e}")
+  tab.press_in(field, "enter")
+  expect tab.texts(css(".field-error")) == [afresh_advice]
+    and tab.attribute(field, "aria-invalid") == "true"
+  tab.type(field, name)
+  tab.press_in(field, "enter")
+  expect tab.count(css(".field-error")) == 0 and tab.has_text(css("body"), name)
+}

@@ -1,6 +1,7 @@
 // Adding, revising and renaming the draft's lines. Each of these makes one entry in the register.
 import calls { Seen }
 import server/backend { Tx }
+import ../share/bidi
 import ../share/money { Amount }
 import ../share/totals { Side }
 import ./access
@@ -26,11 +27,12 @@ export mutation add(
   side: Side = :spending,
 ) -> LineId {
   // It's accepted just when it's the caller's department, no line there has that name on either
-  // side, and the name and the reason can be read.
+  // side, the name has no direction controls, and it and the reason can be read.
   claim succeeds
     == (may_change(old db, old tx, department)
       and is_name_free(old db, department, none, name)
       and spelling.is_legible(name)
+      and not bidi.has_controls(name)
       and spelling.is_legible(reason))
 
   // It makes a line that wasn't there, by one entry that takes it from $0 to the amount.
@@ -125,10 +127,11 @@ export mutation rename(
   reason: Reason,
 ) {
   // It's accepted just when it's from an up-to-date screen, the name and the reason can be read,
-  // and the name is new to the department.
+  // and the name is new to the department and has no direction controls.
   claim succeeds
     == (may_change_as_seen(old db, old tx, seen.value)
       and spelling.is_legible(name)
+      and not bidi.has_controls(name)
       and spelling.is_legible(reason)
       and (old db).lines.row(seen.value.line) is some(before)
       and spelling.as_shown(name) != spelling.as_shown(before.name)

@@ -74,7 +74,11 @@ pub State is saved_state.Stored {
       proved require has_reasons or is_sample_load(before, after)
     }
 
-    tx.guard_rule("a new name can be read", are_new_names_legible(before, after))
+    tx.guard_rule("a new name can be read", all_new_names(before, after, spelling.is_legible))
+    tx.guard_rule(
+      "a new name has no direction controls",
+      all_new_names(before, after, name => not bidi.has_controls(name)),
+    )
 
     packets_are_fixed = packets.all_old_rows(before.packets, _ => false)
     kept_packets = tx.keeps_rule("an issued packet never changes", packets_are_fixed)
@@ -210,16 +214,16 @@ fn are_entries_signed(before: State, after: State, tx: saved_state.Tx) -> Bool {
   )
 }
 
-fn are_new_names_legible(before: State, after: State) -> Bool {
-  is_town_legible = match after.town {
-    some(town) => town.name == before.town?.name or spelling.is_legible(town.name)
+fn all_new_names(before: State, after: State, is_fit: fn(Str) -> Bool) -> Bool {
+  is_town_fit = match after.town {
+    some(town) => town.name == before.town?.name or is_fit(town.name)
     none => true
   }
 
-  is_town_legible
-    and after.names.all_new_values(before.names, name => name, spelling.is_legible)
-    and after.departments.all_new_values(before.departments, it => it.name, spelling.is_legible)
-    and after.lines.all_new_values(before.lines, it => it.name, spelling.is_legible)
+  is_town_fit
+    and after.names.all_new_values(before.names, name => name, name => is_fit(name))
+    and after.departments.all_new_values(before.departments, it => it.name, name => is_fit(name))
+    and after.lines.all_new_values(before.lines, it => it.name, name => is_fit(name))
 }
 
 fn are_packets_in_order(before: State, after: State, tx: saved_state.Tx) -> Bool {

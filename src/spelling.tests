@@ -11,6 +11,7 @@ table Gap    | text: Str {
   tab        | "\t"
   new_line   | "\n"
   no_break   | "\u{a0}"
+  braille    | "\u{2800}"
   mixed      | " \u{200b} "
 }
 

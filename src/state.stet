@@ -11,6 +11,7 @@ import time
 import server/members
 import server/saved_state
 import server/store
+import ../share/bidi
 import ../share/colors { Color }
 import ../share/money { Amount, Usd }
 import ../share/tax_rate { TaxableValue }

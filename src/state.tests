@@ -127,6 +127,15 @@ test "nobody saves a reason or a name that can't be read" {
     == rule
 }
 
+test "nobody saves a name that sets the direction of text" {
+  (name, rule) = ("\u{202e}laH", "a new name has no direction controls")
+  renaming = Revision { ..salt_at(100), name, kind: :renamed("Salt") }
+  expect broken_rule("hal", :head, db => db.record(renaming, signed_by("hal"))) == rule
+  expect broken_rule("clerk", :clerk, db => db.names.put("clerk", name)) == rule
+  expect broken_rule("clerk", :clerk, db => db.departments.put(roads, Department { name })) == rule
+  expect broken_rule("clerk", :clerk, db => { db.town = Town { name, budget_year: 2028 } }) == rule
+}
+
 test "a figure can't change without an entry" {
   quietly_raised = Line { department: roads, name: "Salt", amount: 100.01, last_entry: 1 }
   expect broken_rule("clerk", :clerk, db => db.lines.put(1, quietly_raised))
