@@ -49,13 +49,14 @@ The register:
 - A revision has to change the amount. A correction needn't, since the mistake may have been in the reason.
 - A department can have several heads, and a head several departments. Someone who is disabled, or given another role, loses their departments, and a disabled account can't be edited.
 - An address can't be invited twice. The clerk edits the first invitation, or resends its link. "Forgot your password?" replaces that link too, with one that's mailed to the same address.
-- Two departments can't share a name, and nor can two lines in one department, whatever their sides, capitals, extra spaces or unseen characters. Renaming a line has to make a difference that shows.
+- Two departments can't share a name, and nor can two lines in one department, whatever their sides, capitals, extra spaces or unseen characters. A blank Braille cell, U+2800, counts as a space. Renaming a line has to make a difference that shows.
 - An entry or a packet keeps the name that its author had then.
 - A person's name is taken if another account has it, even an invited or disabled one, or has made an entry or issued a packet under it. Names compare as line names do. An invitation or a change to a taken name is refused, with advice to add an initial. A withdrawn invitation frees its name, and people may go back to their own earlier names, but never to one that another account has signed with.
 - The sample's history holds no names, so one that's only on its made-up entries or packets is free.
 - A clerk who is added at startup is "Finance clerk", or else the first free one of "Finance clerk 2", "Finance clerk 3" and so on. One of the sample's people whose name is taken is numbered in the same way.
 - A reason, and the name of a line, department, person or town, needs a visible letter or digit, in any script. What's already saved without one is still shown, and such a line can be revised and renamed.
-- An edit that leaves a name exactly as it was is never refused as taken by someone else, or as having nothing to read.
+- A new or changed name of a line, department, person or town is refused if it has a direction control, U+202A to U+202E or U+2066 to U+2069, with advice to type it afresh. One that's already saved still works.
+- An edit that leaves a name exactly as it was is never refused as taken by someone else, as having nothing to read, or for a direction control.
 - Once a save has gone unanswered, a press that clashes or can't get through says that the earlier try may have been saved. That lasts in that tab until a save of the same thing goes through. If the town, taxable value, department or person that's being edited has changed meanwhile, the form starts afresh, and the page quotes what was typed.
 - Packets take ten colors in turn, and the eleventh is "Tangerine 2".
 - A packet is for a meeting that hasn't passed, and is at most a year away. It needs at least one line, and isn't issued if the register or the taxable value has changed since the clerk looked.

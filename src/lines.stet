@@ -150,7 +150,7 @@ export mutation rename(
 
   id = seen.value.line
   Line { department, name: old_name, amount, .. } = line_as_seen(db, tx, seen)
-  legible.check_name(name)
+  if name != old_name { legible.check_name(name) }
   legible.check_reason(reason)
   if spelling.as_shown(name) == spelling.as_shown(old_name) {
     fail calls.invalid("That's already its name.", field: "name")

@@ -1,10 +1,11 @@
 // Judging names and reasons by how they look, since that's all that a reader has to go by.
 import unicode
 
-// A browser shows a run of spaces as one, and some characters not at all.
+// A browser shows a run of spaces as one, a blank Braille cell as a space, and some characters not
+// at all.
 pub fn as_shown(name: Str) -> Text {
   var visible = ""
-  for character in name.chars {
+  for character in name.replace("\u{2800}", " ").chars {
     if not unicode.is_default_ignorable(character) { visible.push_char(character) }
   }
 
