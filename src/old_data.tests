@@ -13,7 +13,7 @@ import ../share/money { Amount, Usd }
 import ./account { mailed_code, signed_in }
 import ./budget
 import ./larkspur {
-  give_value, library, profile_of, rename_department, revise, roads, salt, set_name,
+  give_value, library, profile_of, rename, rename_department, revise, roads, salt, set_name,
 }
 import ./lines
 import ./main { usual_settings }
@@ -22,12 +22,13 @@ import ./people { id_of, Profile }
 import ./rate { rate_lines }
 import ./register
 import ./reset
-import ./revenue { printed_rows, totals_shown }
+import ./revenue { aid, fees, printed_rows, totals_shown }
 import ./roles { Role }
 import ./sample { unvalued_history }
 import ./staircase { markup_rows }
 import ./state {
-  Department, DepartmentId, EntryKind, EntryNumber, LineId, Name, PacketNumber, Signature, Year,
+  Department, DepartmentId, EntryKind, EntryNumber, LineId, Name, PacketNumber, Revision, Signature,
+  Year,
 }
 import ./town { Details }
 import ./views { chosen_view, headline, stairs_shown }
@@ -270,7 +271,102 @@ fn Unvalued.save_sample(edit self, now: Moment) {
   }
 }
 
-type OldData = odd_names | one_packet | sample | sample_with_revenue
+// These are today's tables, from before names were checked for direction controls.
+type Unchecked {
+  names: store.Table<Text, Name> = store.Table(),
+  town: state.Town? = none,
+  departments: store.Table<DepartmentId, Department> = store.Table(),
+  heads: store.Table<Text, List<DepartmentId>> = store.Table(),
+  lines: store.Table<LineId, state.Line> = store.Table(),
+  entries: store.Table<EntryNumber, state.Entry> = store.Table(),
+  packets: store.Table<PacketNumber, state.Packet> = store.Table(),
+}
+
+Unchecked is store.Tables
+
+Unchecked is saved_state.Stored {
+  keeps_members = true
+  keeps_jobs = true
+
+  fn rules(_before: Unchecked, _after: Unchecked, edit _tx: saved_state.Tx) {}
+}
+
+const unchecked_database = saved_state.Database<Unchecked>.new()
+const turned_hal = "\u{202e}laH\u{202c}"  // the clerk's name
+const second_roads = 3
+
+// Since Tangerine, Salt has been "Grit", gone up to $91,000 and become "Grit mix", and State road
+// aid has become "Aid". Every name, reason and note but the clerk's name ends in `ending`.
+fn Unchecked.save_turned_names(edit self, edit tx: saved_state.Tx, ending: Str) {
+  hal = members.add_account(edit tx, "hal@example.com", members.no_password(), unchecked_database)
+  members.set_role(edit tx, hal.id, Role.head.rank(), members.allowed_by_app(), unchecked_database)
+  by_hal = Signature { user_id: hal.id, name: "Hal{ending}", at: tx.now }
+  town = state.Town { name: "Larkspur{ending}", budget_year: 2028 }
+  @town = town
+  @names.put(hal.id, "Hal{ending}")
+  @heads.put(hal.id, [roads])
+
+  var history = state.state_with(town)
+  for i, name in ["Roads", "Library", "Roads\u{2800}"] {
+    history.departments.put(i + 1, Department { name: "{name}{ending}" })
+  }
+
+  entries: List<(LineId, Text, Amount, Text)> = [
+    (salt, "Salt", 10_000, "As last year"),
+    (fees, "Late fees", 250.50, "As last year"),
+    (aid, "State road aid", 4_000, "As last year"),
+    (revenue.books, "Books", 5_000, "As last year"),
+    (salt, "Grit\u{202e}", 10_000, "Clearer"),
+    (salt, "Grit\u{202e}", 91_000, "A new quote\u{202e}"),
+    (salt, "Grit mix", 91_000, "Clearer"),
+    (aid, "Aid\u{202e}", 4_000, "Shorter"),
+  ]
+
+  for i, (line, name, amount, reason) in entries {
+    if i == 4 {
+      _ = history.issue_packet(town, march(2), "A first look{ending}", by_hal)
+    }
+
+    kind: EntryKind = match history.lines.get(line) {
+      some(was) if was.amount == amount => :renamed(was.name)
+      some(_) => :revised
+      none => :added
+    }
+
+    history.record(
+      Revision {
+        line,
+        department: if line == salt or line == aid { roads } else { library },
+        side: if line == fees or line == aid { :revenue } else { :spending },
+        name: "{name}{ending}",
+        amount,
+        kind,
+        reason: "{reason}{ending}",
+      },
+      by_hal,
+    )
+  }
+
+  for row in history.departments.all() { @departments.put(row.key(), row.value()) }
+  for row in history.lines.all() { @lines.put(row.key(), row.value()) }
+  for row in history.entries.all() { @entries.put(row.key(), row.value()) }
+  for row in history.packets.all() { @packets.put(row.key(), row.value()) }
+}
+
+fn save_unchecked(ending: Str) {
+  with saved_state.Store = unchecked_database.open(state.store_options) {
+    members.add_admin_from_env_with(
+      "ADMIN_EMAIL",
+      "ADMIN_PASSWORD",
+      unchecked_database,
+      Role.clerk.rank(),
+      (draft, clerk) => draft.state.names.put(clerk.id, turned_hal),
+    )
+    unchecked_database.change(rules.no_caller(), (db, tx) => db.save_turned_names(edit tx, ending))
+  }
+}
+
+type OldData = odd_names | one_packet | sample | sample_with_revenue | turned_names
 
 fn server_or_old_release() -> u8 {
   which = OldData.from_name(Env.args().first() else "") else return main.main()
@@ -283,6 +379,7 @@ fn save_old_data(which: OldData) {
     :odd_names => save_unruled((db, tx) => db.save_odd_names(edit tx))
     :one_packet => save_unruled((db, tx) => db.save_one_packet(edit tx))
     :sample => save_unruled((db, tx) => db.save_sample(edit tx))
+    :turned_names => save_unchecked("")
     :sample_with_revenue => {
       with saved_state.Store = unvalued_database.open(state.store_options) {
         unvalued_database.change(rules.no_caller(), (db, tx) => db.save_sample(tx.now))
@@ -444,5 +541,29 @@ test "an old sample with revenue has the same figures and no rate, until the cle
     tab.visit("/packets/4")
     expect totals_shown(tab, ".closing")[3] == "To be raised by taxes $2,442,290.68"
     expect rate_lines(tab).is_empty()
+  })
+}
+
+// ## From before names were checked for direction controls
+
+test "such names open with the same figures, and can be kept or replaced" {
+  play_on_old_data(:turned_names, clerk => {
+    totals = clerk.send(Server.budget.today()).totals
+    expect (totals.spending, totals.revenue) == (96_000, 4_250.50)
+
+    hal = let_in(clerk, "hal")
+    revise(hal, aid, 4_100)
+    expect rename(hal, aid, "Aid\u{202e}") fails e and e.message == "That's already its name."
+    expect rename(hal, aid, "State aid") succeeds
+    expect set_name(clerk, "clerk", turned_hal) succeeds
+  })
+}
+
+test "a department's name may be left as it was, though it now counts as another's" {
+  play_on_old_data(:turned_names, clerk => {
+    expect rename_department(clerk, roads, "Roads", "Roads") succeeds
+    expect rename_department(clerk, second_roads, "Roads\u{2800}", "Roads\u{2800}") succeeds
+    expect rename_department(clerk, second_roads, "Roads\u{2800}", "Roads") fails e
+      and e.field == "name"
   })
 }
