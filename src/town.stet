@@ -103,7 +103,8 @@ export mutation rename_department(
 ) -> Name {
   old_name = saved_department(db, id).name
   new_name = name.over(old_name)
-  if new_name != old_name { legible.check_name(new_name) }
+  if new_name == old_name { return new_name }
+  legible.check_name(new_name)
   check_name_is_free(db, id, new_name)
   db.departments.put(id, state.Department { name: new_name })
   new_name
