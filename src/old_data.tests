@@ -567,3 +567,31 @@ test "a department's name may be left as it was, though it now counts as another
       and e.field == "name"
   })
 }
+
+// What a name or a reason could turn around: each direction control that isn't one of a pair of
+// isolates, each Hebrew letter outside such a pair, and each amount inside one.
+fn unisolated(text: Str) -> List<Char> {
+  var found = List<Char>(), is_isolated = false
+  for character in text.chars {
+    match character {
+      '\u{2068}' if not is_isolated => is_isolated = true
+      '\u{2069}' if is_isolated => is_isolated = false
+      '\u{202a}'..='\u{202e}' | '\u{2066}'..='\u{2069}' => found.push(character)
+      'א'..='ת' if not is_isolated => found.push(character)
+      '$' if is_isolated => found.push(character)
+      else => {}
+    }
+  }
+
+  found
+}
+
+test "an old name or reason doesn't turn the figures beside it around" with test_tabs {
+  (address, story) = each(("/lines/{salt}", ".story"), ("/register", "tbody tr"))
+  play_on_old_data(:turned_names, clerk => {
+    tab = clerk.open_tab(address)
+    for sentence in ["It's still $91,000.", "Went up from $10,000 to $91,000."] {
+      expect tab.texts(css(story, showing: sentence)).map(it => unisolated(it).size) == [0]
+    }
+  })
+}
