@@ -1,12 +1,12 @@
 // Earlier releases saved rows with no side, towns with no taxable value, and names and reasons that
 // this one refuses. They all still have to work.
 import calls { Edit }
-import test_tabs { css }
+import test_tabs { BrowserTab, css }
 import time
 import server/members
 import server/rules
 import server/saved_state
-import server/scenarios { TestClient, anonymous, checkpoint, run_command, start_build }
+import server/scenarios { TestClient, anonymous, checkpoint, run_command, start_build, wait }
 import server/store
 import ../share/colors { Color }
 import ../share/money { Amount, Usd }
@@ -295,6 +295,9 @@ const unchecked_database = saved_state.Database<Unchecked>.new()
 const turned_hal = "\u{202e}laH\u{202c}"  // the clerk's name
 const second_roads = 3
 
+// It has Hebrew, closes an isolate that it didn't open, and leaves an override and an isolate open.
+const unruly_ending = " מלח\u{2069}\u{202e} שלג\u{2067} Jr"
+
 // Since Tangerine, Salt has been "Grit", gone up to $91,000 and become "Grit mix", and State road
 // aid has become "Aid". Every name, reason and note but the clerk's name ends in `ending`.
 fn Unchecked.save_turned_names(edit self, edit tx: saved_state.Tx, ending: Str) {
@@ -366,7 +369,7 @@ fn save_unchecked(ending: Str) {
   }
 }
 
-type OldData = odd_names | one_packet | sample | sample_with_revenue | turned_names
+type OldData = odd_names | one_packet | sample | sample_with_revenue | turned_names | all_turned
 
 fn server_or_old_release() -> u8 {
   which = OldData.from_name(Env.args().first() else "") else return main.main()
@@ -380,6 +383,7 @@ fn save_old_data(which: OldData) {
     :one_packet => save_unruled((db, tx) => db.save_one_packet(edit tx))
     :sample => save_unruled((db, tx) => db.save_sample(edit tx))
     :turned_names => save_unchecked("")
+    :all_turned => save_unchecked(unruly_ending)
     :sample_with_revenue => {
       with saved_state.Store = unvalued_database.open(state.store_options) {
         unvalued_database.change(rules.no_caller(), (db, tx) => db.save_sample(tx.now))
@@ -593,5 +597,80 @@ test "an old name or reason doesn't turn the figures beside it around" with test
     for sentence in ["It's still $91,000.", "Went up from $10,000 to $91,000."] {
       expect tab.texts(css(story, showing: sentence)).map(it => unisolated(it).size) == [0]
     }
+  })
+}
+
+fn expect_all_isolated(tab: BrowserTab) {
+  expect unisolated(tab.title()) == [] and unisolated(tab.texts(css("body")).join("")) == []
+}
+
+test "no name, reason or note can turn anything around, on any screen" with test_tabs {
+  set_time_limit(2m)
+  play_on_old_data(:all_turned, clerk => {
+    rename_department(clerk, roads, "Roads{unruly_ending}", "Roads כביש")
+    was = Details { name: "Larkspur{unruly_ending}", budget_year: 2028 }
+    tab = let_in(clerk, "hal").open_tab("/account")
+    expect_all_isolated(tab)
+    tab.visit("/packets/1")
+    expect_all_isolated(tab)
+    _ = clerk.send(Server.town.change(Edit.of(was, Details { ..was, name: "Lark עיר" })))
+    for address in [
+      "/",
+      "/budget",
+      "/lines/{salt}",
+      "/since/1",
+      "/since/1?reading=markups",
+      "/register",
+    ] {
+      tab.visit(address)
+      expect_all_isolated(tab)
+    }
+
+    for button in ["Filter by Department", "Filter by Who"] {
+      tab.click(button)
+      expect_all_isolated(tab)
+      tab.press("escape")
+    }
+  })
+}
+
+test "nor in any form, or in what's said of a save" with test_tabs {
+  set_time_limit(2m)
+  play_on_old_data(:all_turned, clerk => {
+    hal = let_in(clerk, "hal")
+    tab = clerk.open_tab("/town")
+    for opener in ["Edit Hal", "Disable Hal", "Invite someone"] {
+      tab.click(
+        css("button[aria-label^='{opener}'], button:not([aria-label])", showing: opener.cut(' ').0)
+      )
+      expect_all_isolated(tab)
+      tab.click("Cancel")
+    }
+
+    tab.visit("/budget")
+    tab.click(css(".department:has([href='/lines/{salt}']) .add"))
+    tab.type("What's it for?", "חול")
+    tab.type("Amount, in dollars", "100")
+    tab.type("Why?", "It's needed")
+    expect_all_isolated(tab)
+    tab.click("Add the line")
+    expect tab.has_text(css("[data-kind]"), "Added")
+    expect_all_isolated(tab)
+
+    tab.visit("/lines/{salt}")
+    tab.click("Rename")
+    expect_all_isolated(tab)
+    tab.click("Cancel")
+    tab.click("Correct entry 1")
+    tab.type("New figure, in dollars", "9000")
+    tab.type("What was wrong?", "It was too high")
+    revise(hal, salt, 12_000, "Ice{unruly_ending}")
+    wait(5s)
+    tab.click("Save")
+    expect tab.has_text(css("dialog"), "Do you still want it?")
+    expect_all_isolated(tab)
+    tab.click("Save")
+    expect tab.has_text(css("[data-kind]"), "is now $9,000.")
+    expect_all_isolated(tab)
   })
 }
