@@ -25,7 +25,7 @@ The register:
 - A copy with its markups penciled in has today's name and figure on every line, today's subtotals and totals, and today's rate on today's taxable value.
 - Nobody overwrites a figure that they haven't seen. If two people revise a line at once, the later one is shown the new figure and asked again.
 - Nobody is asked to replace a figure that isn't in sight. In a revision, a correction or a rename, the question, the new figure and who made it show together with no scrolling, in windows as small as 320 by 568 and 844 by 340.
-- An amount is never cut off. At any width from 320 pixels up, every digit shows, with no sideways scrolling.
+- An amount is never cut off or drawn backwards. At any width from 320 pixels up, every digit shows, with no sideways scrolling. No name or reason, old or new, turns around the words or figures beside it.
 - The page never tells someone that their change wasn't saved when it was.
 
 ## Other rules that a user would notice
@@ -55,7 +55,7 @@ The register:
 - The sample's history holds no names, so one that's only on its made-up entries or packets is free.
 - A clerk who is added at startup is "Finance clerk", or else the first free one of "Finance clerk 2", "Finance clerk 3" and so on. One of the sample's people whose name is taken is numbered in the same way.
 - A reason, and the name of a line, department, person or town, needs a visible letter or digit, in any script. What's already saved without one is still shown, and such a line can be revised and renamed.
-- A new or changed name of a line, department, person or town is refused if it has a direction control, U+202A to U+202E or U+2066 to U+2069, with advice to type it afresh. One that's already saved still works.
+- A new or changed name of a line, department, person or town is refused if it has a direction control, U+202A to U+202E or U+2066 to U+2069, with advice to type it afresh. One that's already saved still works. Names, reasons and notes are drawn without those characters, so an old "laH" that they made look like "Hal" reads "laH".
 - An edit that leaves a name exactly as it was is never refused as taken by someone else, as having nothing to read, or for a direction control.
 - Once a save has gone unanswered, a press that clashes or can't get through says that the earlier try may have been saved. That lasts in that tab until a save of the same thing goes through. If the town, taxable value, department or person that's being edited has changed meanwhile, the form starts afresh, and the page quotes what was typed.
 - Packets take ten colors in turn, and the eleventh is "Tangerine 2".

@@ -1,4 +1,5 @@
 // A user's own account.
+import ../../share/bidi { isolated }
 import ../../src/account
 import ../../src/roles { Role }
 import ./layout { Field, Shell }
@@ -10,7 +11,7 @@ view AccountScreen() at "/account" in Shell {
   <title>"Your account"</title>
   <header>
     <hgroup>
-      <h1>{@me.name}</h1>
+      <h1>{isolated(@me.name)}</h1>
       <p>{what_they_do(@me.role)}</p>
     </hgroup>
     // This waits for unfinished saves itself, and holds even if the tab is closed meanwhile.

@@ -1,6 +1,7 @@
 // Today's draft, department by department. This is where a head works.
 import icons { Icon }
 import locale
+import ../../share/bidi { isolated }
 import ../../share/money
 import ../../src/account
 import ../../src/budget { DraftDepartment }
@@ -50,12 +51,12 @@ view DepartmentCard(
   <div class="card department" class.yours={is_yours}>
     <div class="heading">
       <div>
-        <h2>{department.name}</h2>
+        <h2>{isolated(department.name)}</h2>
         <p class="muted">
           if is_yours {
             "Your department"
           } else if not department.heads.is_empty() {
-            "Headed by {locale.list(department.heads)}"
+            "Headed by {locale.list(department.heads.map(it => isolated(it)))}"
           }
         </p>
       </div>
@@ -95,7 +96,7 @@ view LineRow(line: DraftLine, may_revise: Bool, newest: Cover?) {
 
   <li>
     <span class="name">
-      <a href="/lines/{line.id}">{line.name}</a>
+      <a href="/lines/{line.id}">{isolated(line.name)}</a>
       if newest is some(packet) and line.figure.last_entry > packet.last_entry {
         <small class="fresh paper-{packet.color.name}">"Changed since {packet.name}"</small>
       }

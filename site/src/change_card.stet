@@ -1,5 +1,6 @@
 // One entry of the register, in plain words: what changed, why, who changed it and when.
 import locale
+import ../../share/bidi { isolated }
 import ../../share/money { Usd }
 import ../../share/totals { Side }
 import ../../src/register { Change }
@@ -11,16 +12,16 @@ pub view ChangeCard(change: Change, difference: Usd, effect: Text? = none, child
   <div class="change">
     <div class="story">
       <h3>
-        <a href="/lines/{change.line}">{change.line_name}</a>
+        <a href="/lines/{change.line}">{isolated(change.line_name)}</a>
         <RevenueBadge side={change.side}/>
         if change.kind is :corrected(_) { <span class="badge primary">"Correction"</span> }
         if change.corrected_by is not none { <span class="badge warning">"Corrected later"</span> }
       </h3>
       <p class="what">{what_happened(change)}</p>
       if effect is some(sentence) { <p class="effect">{sentence}</p> }
-      <p class="reason">"“{change.reason}”"</p>
+      <p class="reason">"“{isolated(change.reason)}”"</p>
       <p class="byline muted">
-        "{change.author} · {change.department} · {locale.moment_date(change.at)}"
+        "{isolated(change.author)} · {isolated(change.department)} · {locale.moment_date(change.at)}"
       </p>
     </div>
     <div class="figures">
@@ -44,7 +45,7 @@ pub fn what_happened(change: Change) -> Text {
   match change.kind {
     :added if change.side is :revenue => "A new revenue line, at {now}."
     :added => "A new line, at {now}."
-    :renamed(old_name) => "This used to be called “{old_name}”. It's still {now}."
+    :renamed(old_name) => "This used to be called “{isolated(old_name)}”. It's still {now}."
     :corrected(_) if change.difference == 0 => "An earlier entry was put right. It's still {now}."
     :corrected(_) => "Corrected from {was} to {now}."
     :revised if change.side is :revenue =>

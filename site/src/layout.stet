@@ -4,6 +4,7 @@ import icons { Icon }
 import router
 import widgets/dialog
 import widgets/toasts
+import ../../share/bidi { isolated }
 import ../../src/account
 import ../../src/town
 import ./sign_in { SignInAgain }
@@ -39,7 +40,7 @@ pub view Shell(children: view()) in Layout {
         <Logo/>
         if @about is some(town) {
           <span>
-            {town.details.name}
+            {isolated(town.details.name)}
             <small>
               "{town.details.budget_year} draft budget" if town.is_sample { " (sample)" }
             </small>
@@ -68,8 +69,8 @@ pub view Shell(children: view()) in Layout {
         </nav>
       }
       <a class="me" href="/account" aria-label="Your account">
-        <Avatar name={@me.name}/>
-        <span class="name">{@me.name}</span>
+        <Avatar name={bidi.without_controls(@me.name)}/>
+        <span class="name">{isolated(@me.name)}</span>
       </a>
     </header>
     <main class="flow">children()</main>

@@ -3,6 +3,7 @@ import calls
 import notices { Notices }
 import widgets/dialog
 import widgets/toasts
+import ../../share/bidi { isolated }
 import ../../share/money
 import ../../share/totals { Side }
 import ../../src/budget { DraftDepartment }
@@ -21,13 +22,16 @@ pub view AddLineDialog(department: DraftDepartment, on.close) {
       "new line",
       () => await Server.lines.add(department.id, name, figure, reason, side),
     )
-    toasts.show("Added {wording.line_name(name, side)} to {department.name}.", kind: :success)
+    toasts.show(
+      "Added {wording.line_name(name, side)} to {isolated(department.name)}.",
+      kind: :success,
+    )
     await on.close()
   }
 
   <dialog.AlertDialog aria-label="A new line" on.close={on.close()}>
     <form key={department.id} on.submit={await save(form)}>
-      <h2>"A new line for {department.name}"</h2>
+      <h2>"A new line for {isolated(department.name)}"</h2>
       <Field label="What's it for?" name="name" required autocomplete="off"/>
       <fieldset>
         <legend>"Which side of the budget?"</legend>
@@ -67,7 +71,7 @@ pub view ReviseDialog(line: DraftLine, mistake: Change? = none, on.close) {
       <h2>{@title}</h2>
       if mistake is some(entry) {
         <p>
-          "{entry.author}'s entry of {money.short(entry.now)} will stay in the register, marked as corrected."
+          "{isolated(entry.author)}'s entry of {money.short(entry.now)} will stay in the register, marked as corrected."
         </p>
       }
       <CurrentFigure line={line}/>
@@ -114,9 +118,9 @@ view CurrentFigure(line: DraftLine) {
   } else {
     <div class="alert warning" role="alert">
       <div class="newer">
-        <p>"{line.latest.author} changed this line while you were working. It's now"</p>
+        <p>"{isolated(line.latest.author)} changed this line while you were working. It's now"</p>
         <strong class="money" style.--characters={@figure.char_count()}>{@figure}</strong>
-        <p>"“{line.latest.reason}”"</p>
+        <p>"“{isolated(line.latest.reason)}”"</p>
       </div>
     </div>
   }
@@ -141,7 +145,7 @@ view Refusal(line: DraftLine) {
       <div class="form-error">
         if @has_changed {
           <p>
-            "{line.latest.author} changed this line, and it's now "
+            "{isolated(line.latest.author)} changed this line, and it's now "
             <strong class="money">{money.short(line.figure.amount)}</strong> "."
           </p>
         }

@@ -1,5 +1,6 @@
 // One line of the budget, and every entry that it has had.
 import icons { Icon }
+import ../../share/bidi { isolated }
 import ../../src/register { Change }
 import ./big_figure { TodaysFigure }
 import ./change_card { ChangeCard }
@@ -17,8 +18,8 @@ view LineScreen(id: Int) at "/lines/{id}" in Shell {
   <title>{wording.line_name(@line.name, @line.side)}</title>
   <header>
     <hgroup>
-      <h1>{@line.name}</h1>
-      <p>{@line.latest.department}</p>
+      <h1>{isolated(@line.name)}</h1>
+      <p>{isolated(@line.latest.department)}</p>
     </hgroup>
     if @history.may_revise {
       <button on.click={@editing = :renaming}>"Rename"</button>

@@ -1,6 +1,7 @@
 // The figures to pencil into a printed packet, to bring it up to date.
 import fields
 import extra/data_table
+import ../../share/bidi { isolated }
 import ../../share/money { Usd }
 import ../../share/tax_rate
 import ../../share/totals { Side }
@@ -72,8 +73,8 @@ fn first_of_each_group(page: [data_table.Row<Row>]) -> List<Text> {
 
 fn Row.heading(self, names_sides: Bool) -> Text {
   match @group {
-    :department(_, side) if names_sides => "{@department} {side.name}"
-    :department(_, _) => copy @department
+    :department(_, side) if names_sides => "{isolated(@department)} {side.name}"
+    :department(_, _) => isolated(@department)
     :totals => "Totals"
   }
 }
@@ -196,23 +197,23 @@ fn rate_row(markup: RateMarkup) -> Row {
 view RowName(row: Row) {
   <span>
     if row.kind is :line(id, side) {
-      <a href="/lines/{id}">{row.name}</a>
+      <a href="/lines/{id}">{isolated(row.name)}</a>
       if side is :revenue { " " <RevenueBadge side={side}/> }
     } else {
       <strong>{row.name}</strong>
       if row.kind is :rate(basis) { <small class="muted basis">" {basis}"</small> }
     }
     if row.printed_name is some(printed) and printed != row.name {
-      <small class="muted">" (printed as {printed})"</small>
+      <small class="muted">" (printed as {isolated(printed)})"</small>
     }
   </span>
 }
 
 view DepartmentName(row: Row) {
-  "{row.department}"
+  "{isolated(row.department)}"
   match row.printed_department {
     some(printed) if printed == row.department => {}
-    some(printed) => <small class="muted">" (printed as {printed})"</small>
+    some(printed) => <small class="muted">" (printed as {isolated(printed)})"</small>
     none => <small class="muted">" (not in your copy)"</small>
   }
 }

@@ -4,6 +4,7 @@ import icons { Icon }
 import locale
 import widgets/dialog
 import widgets/toasts
+import ../../share/bidi { isolated }
 import ../../src/people { Person }
 import ../../src/town { Department }
 import ./person_forms { InviteDialog, ProfileDialog, role_title }
@@ -44,7 +45,7 @@ view PersonRow(person: Person, departments: List<Department>) {
     detail =
       "They'll be signed out, and won't head any department. Their entries stay in the register."
     if await dialog.confirm(
-      "Disable {@name}'s account?",
+      "Disable {isolated(@name)}'s account?",
       detail,
       accept: "Disable",
       is_destructive: true,
@@ -54,10 +55,10 @@ view PersonRow(person: Person, departments: List<Department>) {
   }
 
   <li tabindex="-1">
-    <Avatar name={@name} class="wide-only"/>
+    <Avatar name={bidi.without_controls(@name)} class="wide-only"/>
     <div>
       <span>
-        {@name}
+        {isolated(@name)}
         if person.is_invited { " " <span class="badge">"Invited"</span> }
         if person.is_disabled { " " <span class="badge warning">"Disabled"</span> }
       </span>
@@ -103,7 +104,8 @@ view PersonRow(person: Person, departments: List<Department>) {
 
 fn job(person: Person, departments: [Department]) -> Text {
   if person.profile.role is not :head { return Text(role_title(person.profile.role)) }
-  names = departments.filter(it => person.profile.departments.has(it.id)).map(it => Text(it.name))
+  names =
+    departments.filter(it => person.profile.departments.has(it.id)).map(it => isolated(it.name))
   if names.is_empty() {
     "Department head, with no department"
   } else {

@@ -3,6 +3,7 @@ import calls { Edit }
 import editing { Draft }
 import widgets/dialog
 import widgets/toasts
+import ../../share/bidi { isolated }
 import ../../src/people { Person, Profile }
 import ../../src/roles { Role }
 import ../../src/town { Department }
@@ -68,7 +69,7 @@ pub view ProfileDialog(person: Person, departments: List<Department>, on.close) 
         await on.close()
       }
     >
-      <h2>"Edit {person.profile.name}"</h2>
+      <h2>"Edit {isolated(person.profile.name)}"</h2>
       <ProfileFields profile={edit @draft} departments={departments} is_you={person.is_you}/>
       <FormButtons save="Save" on.cancel={on.close()}/>
     </form>
@@ -101,7 +102,7 @@ view ProfileFields(
       for department in departments {
         <label>
           <input type="checkbox" value={department.id} checked={edit @profile.departments}/>
-          {department.name}
+          {isolated(department.name)}
         </label>
       }
     </fieldset>

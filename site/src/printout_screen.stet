@@ -1,6 +1,7 @@
 // A packet exactly as it was issued, laid out for paper.
 import icons { Icon }
 import locale
+import ../../share/bidi { isolated }
 import ../../share/money
 import ../../share/totals { Side }
 import ../../src/packets { Printout, Section }
@@ -39,7 +40,8 @@ view PrintoutScreen(number: Int) at "/packets/{number}" in Shell {
 view CoverPage(packet: Printout) {
   <div class="cover">
     <p>
-      "{packet.town}'s draft budget for {packet.budget_year}" if packet.is_sample { " (sample)" }
+      "{isolated(packet.town)}'s draft budget for {packet.budget_year}"
+      if packet.is_sample { " (sample)" }
     </p>
     <h1>"The {packet.name} packet"</h1>
     <p>"For the meeting on {locale.date(packet.meeting, :full)}"</p>
@@ -52,8 +54,8 @@ view CoverPage(packet: Printout) {
       <p class="about">"About " <BigFigure amount={packet.totals.spending} class="figure"/></p>
       <p>"To the cent, that's {money.exact(packet.totals.spending)}."</p>
     }
-    if not packet.note.is_blank() { <p class="note">"“{packet.note}”"</p> }
-    <p>"Issued by {packet.issued_by} on {locale.moment_date(packet.issued_at, :long)}"</p>
+    if not packet.note.is_blank() { <p class="note">"“{isolated(packet.note)}”"</p> }
+    <p>"Issued by {isolated(packet.issued_by)} on {locale.moment_date(packet.issued_at, :long)}"</p>
   </div>
 }
 
@@ -67,14 +69,14 @@ view PrintedSection(section: Section, side: Side? = none) {
   <div class="department">
     <h2 class="line">
       <span>
-        {section.name} if side is some(own) { <small>" {own.name}"</small> }
+        {isolated(section.name)} if side is some(own) { <small>" {own.name}"</small> }
       </span>
       <span class="money">{money.exact(section.total)}</span>
     </h2>
     <ul>
       for line in section.lines {
         <li class="line">
-          <span>{line.name}</span><span class="money">{money.exact(line.amount)}</span>
+          <span>{isolated(line.name)}</span><span class="money">{money.exact(line.amount)}</span>
         </li>
       }
     </ul>

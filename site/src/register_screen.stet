@@ -2,6 +2,7 @@
 import fields
 import locale
 import extra/data_table { DataTable }
+import ../../share/bidi { isolated }
 import ../../share/money
 import ../../src/register { Change }
 import ./change_card { RevenueBadge, what_happened }
@@ -9,6 +10,7 @@ import ./layout { Shell }
 import ./wording
 
 // The search reads a row's fields, and not what its cells draw, so a row has its wording too.
+// The filters draw its fields as they are, so those are isolated.
 data Row { change: Change, story: Text, difference: Text, side: Text }
 
 Row is fields.Fields
@@ -16,7 +18,13 @@ Row is fields.Fields
 view RegisterScreen() at "/register" in Shell {
   live changes = await Server.register.newest_first()
   live rows = @changes.map(change => Row {
-    change,
+    change: Change {
+      ..change,
+      line_name: isolated(change.line_name),
+      department: isolated(change.department),
+      reason: isolated(change.reason),
+      author: isolated(change.author),
+    },
     story: what_happened(change),
     difference: money.signed(change.difference),
     side: if change.side is :revenue { "Revenue" } else { "" },

@@ -2,6 +2,7 @@
 import icons { Icon }
 import locale
 import widgets/tabs
+import ../../share/bidi { isolated }
 import ../../share/money { Usd }
 import ../../share/tax_rate
 import ../../share/totals { Measure }
@@ -150,10 +151,11 @@ fn asides(stairs: Staircase) -> List<Text> {
 
 fn describe(heading: NewHeading) -> Text {
   match heading {
-    :town(printed, today) => "The town's name is now “{today}”. Your copy says “{printed}”."
+    :town(printed, today) =>
+      "The town's name is now “{isolated(today)}”. Your copy says “{isolated(printed)}”."
     :year(printed, today) => "The budget is now for {today}. Your copy says {printed}."
     :department(printed, today) =>
-      "The department that your copy calls “{printed}” is now “{today}”."
+      "The department that your copy calls “{isolated(printed)}” is now “{isolated(today)}”."
     :taxable_value(printed, today) => {
       now = match today {
         some(value) => "The taxable value is now {tax_rate.value_text(value)}."

@@ -4,6 +4,7 @@ import calls { Edit }
 import editing { Draft }
 import locale
 import widgets/dialog
+import ../../share/bidi { isolated }
 import ../../src/people
 import ../../src/state { Name }
 import ../../src/town { Department, Details }
@@ -150,12 +151,12 @@ view DepartmentRow(department: Department) {
       <RenameForm department={department} on.close={@is_renaming = false}/>
     } else {
       <div>
-        <span>{department.name}</span>
+        <span>{isolated(department.name)}</span>
         <small>
           if department.heads.is_empty() {
             "No head yet, so only a clerk can change its lines"
           } else {
-            "Headed by {locale.list(department.heads)}"
+            "Headed by {locale.list(department.heads.map(it => isolated(it)))}"
           }
         </small>
       </div>

@@ -1,6 +1,7 @@
 // Phrases that several screens use.
 import locale
 import time
+import ../../share/bidi { isolated }
 import ../../share/money { Usd }
 import ../../share/totals { Side }
 import ../../src/packets { Cover }
@@ -28,7 +29,7 @@ pub fn taxes(amount: Usd) -> Text {
 
 // A line's name, for where nothing else says which side it's on.
 pub fn line_name(name: Str, side: Side) -> Text {
-  if side is :revenue { "{name} (revenue)" } else { Text(name) }
+  if side is :revenue { "{isolated(name)} (revenue)" } else { isolated(name) }
 }
 
 // The class that colors a rise or a fall.
