@@ -8,6 +8,7 @@ import ./larkspur {
   Cast, figure_of, give_value, play_in_larkspur, profile_of, rename_department, revise, roads, salt,
   set_name,
 }
+import ./revenue { play_before_packets }
 import ./town { Details }
 
 with scenarios, test_tabs
@@ -46,6 +47,36 @@ test "Hal isn't told that his revision wasn't saved, when only its replies were 
     expect tab.texts(css(".newer strong")) == ["$11,000"]
     expect figure_of(cast.cora, salt).amount == 11_000
     expect tab.texts(css(".history .difference")) == ["+$2,000", "−$1,000", "+$10,000"]
+  })
+}
+
+// Lets this long pass, a second at a time.
+fn never_says_not_saved(tab: BrowserTab, seconds: Int) {
+  for _ in 0..seconds {
+    expect not says_not_saved(tab)
+    wait(1s)
+  }
+}
+
+test "nor when he tries it again during an outage" {
+  set_time_limit(2m)
+  play_before_packets(cast => {
+    tab = cast.hal.open_tab("/lines/{salt}")
+    Form.revision.fill_in(tab, cast, "A mild winter")
+    tab.set_network(:lost_reply(1))
+    tab.click("Save")
+    tab.set_network(:offline)
+    never_says_not_saved(tab, 60)
+    tab.click("Cancel")
+    Form.revision.fill_in(tab, cast, "A mild winter")
+    tab.click("Save")
+    never_says_not_saved(tab, 60)
+    tab.set_network(:ok)
+    never_says_not_saved(tab, 600)
+
+    expect messages(tab).contains("was saved after all") and not messages(tab).contains("not")
+    expect figure_of(cast.cora, salt).amount == 9_000
+    expect tab.texts(css(".history .difference")) == ["−$1,000", "+$10,000"]
   })
 }
 
