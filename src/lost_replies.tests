@@ -1,7 +1,7 @@
 // The page never says that a change wasn't saved when it was.
 import calls { Edit }
 import test_server
-import test_tabs { BrowserTab, css }
+import test_tabs { BrowserTab, css, in_row }
 import server/scenarios { wait }
 import ../share/money { Amount, Usd }
 import ./larkspur {
@@ -99,8 +99,8 @@ table Form   | screen: Str | opener: Str            | button: Str           | fi
 fn Form.fill_in(self, tab: BrowserTab, cast: Cast, text: Str) {
   match self {
     :packet => {}
-    :department => tab.click("Rename {roads_name(cast)}")
-    :profile => tab.click("Edit {profile_of(cast.clerk, "ida").name}")
+    :department => tab.click(css(".departments li:first-child button"))
+    :profile => tab.click(in_row("ida@example.com", css("button", text: "Edit")))
     else => tab.click(@opener)
   }
 
@@ -121,18 +121,21 @@ fn Form.wording_of(self, text: Str) -> Text {
   if self is :valuation { "${text.bytes.sum(it => Int(it)).with_commas()}" } else { Text(text) }
 }
 
+fn Form.send(self, tab: BrowserTab) {
+  tab.click(@button)
+  if tab.is_visible("Issue it") { tab.click("Issue it") }
+}
+
 // It waits until the page has had an answer, or has given up on one.
 fn Form.press(self, tab: BrowserTab) {
-  tab.click(@button)
-  if self is :packet { tab.click("Issue it") }
+  @send(tab)
   wait(1m)
 }
 
 // Someone else's change gets to the server while this press is on its way.
 fn Form.press_and_be_overtaken(self, tab: BrowserTab, cast: Cast, turn: Int) {
   tab.set_network(:late_request(1s))
-  tab.click(@button)
-  if self is :packet { tab.click("Issue it") }
+  @send(tab)
   @meddle(cast, turn)
 }
 
@@ -212,6 +215,51 @@ fn play_rounds(form: Form, rounds: [Round]) {
   })
 }
 
+// The first press is saved, and the connection goes at once, or once the page has given up on it.
+// In the outage the form is filled in and sent again, and may then be left.
+data Outage { begins_at_once: Bool, is_retyped_alike: Bool, is_left: Bool, is_long: Bool }
+
+test "nor does a press that's made during an outage" (form: Form, outage: Outage) {
+  set_time_limit(5m)
+  play_outage(form, outage)
+}
+
+test "that holds for each form, through a long outage" {
+  set_time_limit(2m)
+  play_outage(each(Form.all), Outage {
+    begins_at_once: each(true, false),
+    is_retyped_alike: true,
+    is_left: false,
+    is_long: true,
+  })
+}
+
+fn play_outage(form: Form, outage: Outage) {
+  play_in_larkspur(cast => {
+    tab = cast.clerk.open_tab(form.screen)
+    form.fill_in(tab, cast, "Mine")
+    tab.set_network(:lost_reply(test_server.every_time))
+    form.send(tab)
+    if not outage.begins_at_once { wait(1m) }
+    tab.set_network(:offline)
+    wait(1m)
+
+    if tab.is_visible("Cancel") { tab.click("Cancel") }
+    form.fill_in(tab, cast, if outage.is_retyped_alike { "Mine" } else { "Mine again" })
+    form.send(tab)
+    never_says_not_saved(tab, if outage.is_long { 45 } else { 5 })
+    if outage.is_left and tab.is_visible("Cancel") { tab.click("Cancel") }
+    tab.set_network(:ok)
+    never_says_not_saved(tab, 15)
+
+    // Whoever was asked to check may still press once more.
+    if tab.is_visible(form.button) and form is not :packet {
+      form.press(tab)
+      expect not says_not_saved(tab)
+    }
+  })
+}
+
 test "nor does a press that's overtaken, once the earlier try has been pointed out" {
   form = each(Form.revision, :packet, :town_name, :valuation, :department, :profile)
   play_in_larkspur(cast => {
@@ -227,6 +275,42 @@ test "nor does a press that's overtaken, once the earlier try has been pointed o
     tab.type(form.field, form.wording_of("Mine again"))
     form.press_and_be_overtaken(tab, cast, 0)
     expect not says_not_saved(tab) and messages(tab).contains("earlier try may have been saved")
+  })
+}
+
+test "nor does a new tab, after the last was closed on a second try" {
+  form = each(Form.revision, :line_name)
+  play_in_larkspur(cast => {
+    closed = cast.hal.open_tab(form.screen)
+    closed.set_network(:lost_reply(test_server.every_time))
+    form.fill_in(closed, cast, "Mine")
+    form.press(closed)
+    closed.click("Cancel")
+    form.fill_in(closed, cast, "Mine")
+    form.send(closed)
+    closed.close()
+
+    tab = cast.hal.open_tab(form.screen)
+    tab.set_network(:ok)
+    never_says_not_saved(tab, 60)
+    expect messages(tab).contains("earlier try may have been saved")
+  })
+}
+
+test "nor does a press that never arrived, once the one behind it is saved" {
+  play_in_larkspur(cast => {
+    (form, tab) = (Form.revision, cast.hal.open_tab("/lines/{salt}"))
+    form.fill_in(tab, cast, "Mine")
+    tab.set_network(:lost_request(test_server.every_time))
+    form.send(tab)
+    tab.set_network(:offline)
+    wait(1m)
+    tab.click("Cancel")
+    form.fill_in(tab, cast, "Mine")
+    form.send(tab)
+    tab.set_network(:ok)
+    never_says_not_saved(tab, 60)
+    expect figure_of(cast.cora, salt).amount == 9_000
   })
 }
 
