@@ -57,7 +57,7 @@ The register:
 - A reason, and the name of a line, department, person or town, needs a visible letter or digit, in any script. What's already saved without one is still shown, and such a line can be revised and renamed.
 - A new or changed name of a line, department, person or town is refused if it has a direction control, U+202A to U+202E or U+2066 to U+2069, with advice to type it afresh. One that's already saved still works. Names, reasons and notes are drawn without those characters, so an old "laH" that they made look like "Hal" reads "laH".
 - An edit that leaves a name exactly as it was is never refused as taken by someone else, as having nothing to read, or for a direction control.
-- Once a save has gone unanswered, a press that clashes or can't get through says that the earlier try may have been saved. That lasts in that tab until a save of the same thing goes through. If the town, taxable value, department or person that's being edited has changed meanwhile, the form starts afresh, and the page quotes what was typed.
+- Once a save has gone unanswered, a press that clashes or can't get through says that the earlier try may have been saved. That lasts in that browser until a save of the same thing goes through. If the town, taxable value, department or person that's being edited has changed meanwhile, the form starts afresh, and the page quotes what was typed.
 - Packets take ten colors in turn, and the eleventh is "Tangerine 2".
 - A packet is for a meeting that hasn't passed, and is at most a year away. It needs at least one line, and isn't issued if the register or the taxable value has changed since the clerk looked.
 - A big figure is rounded to three digits, and the labels on the drawn stairs are rounded too. Every list and sum is exact.

@@ -216,8 +216,14 @@ fn play_rounds(form: Form, rounds: [Round]) {
 }
 
 // The first press is saved, and the connection goes at once, or once the page has given up on it.
-// In the outage the form is filled in and sent again, and may then be left.
-data Outage { begins_at_once: Bool, is_retyped_alike: Bool, is_left: Bool, is_long: Bool }
+// In the outage the form is filled in again, and may then be sent, and may be left.
+data Outage {
+  begins_at_once: Bool,
+  is_retyped_alike: Bool,
+  is_sent: Bool,
+  is_left: Bool,
+  is_long: Bool,
+}
 
 test "nor does a press that's made during an outage" (form: Form, outage: Outage) {
   set_time_limit(5m)
@@ -229,6 +235,7 @@ test "that holds for each form, through a long outage" {
   play_outage(each(Form.all), Outage {
     begins_at_once: each(true, false),
     is_retyped_alike: true,
+    is_sent: each(true, false),
     is_left: false,
     is_long: true,
   })
@@ -244,9 +251,13 @@ fn play_outage(form: Form, outage: Outage) {
     tab.set_network(:offline)
     wait(1m)
 
+    // The packet's form has no Cancel, and takes no typing while it's waiting.
     if tab.is_visible("Cancel") { tab.click("Cancel") }
-    form.fill_in(tab, cast, if outage.is_retyped_alike { "Mine" } else { "Mine again" })
-    form.send(tab)
+    if tab.count(css("form[aria-busy]")) == 0 {
+      form.fill_in(tab, cast, if outage.is_retyped_alike { "Mine" } else { "Mine again" })
+    }
+
+    if outage.is_sent { form.send(tab) }
     never_says_not_saved(tab, if outage.is_long { 45 } else { 5 })
     if outage.is_left and tab.is_visible("Cancel") { tab.click("Cancel") }
     tab.set_network(:ok)

@@ -1,4 +1,5 @@
-// The dialogs in which a line is added, revised, corrected or renamed.
+// The dialogs in which a line is added, revised, corrected or renamed. Their `on.close` isn't
+// awaited, so that a save which is answered late doesn't close a dialog that was opened since.
 import calls
 import notices { Notices }
 import widgets/dialog
@@ -26,7 +27,7 @@ pub view AddLineDialog(department: DraftDepartment, on.close) {
       "Added {wording.line_name(name, side)} to {isolated(department.name)}.",
       kind: :success,
     )
-    await on.close()
+    on.close()
   }
 
   <dialog.AlertDialog aria-label="A new line" on.close={on.close()}>
@@ -62,7 +63,7 @@ pub view ReviseDialog(line: DraftLine, mistake: Change? = none, on.close) {
       () => await Server.lines.revise(@decision.seen, figure, reason, mistake?.number),
     )
     toasts.show("Saved. {@name} is now {money.short(figure)}.", kind: :success)
-    await on.close()
+    on.close()
   }
 
   <dialog.AlertDialog aria-label={@title} class="asks-again" on.close={on.close()}>
@@ -92,7 +93,7 @@ pub view RenameDialog(line: DraftLine, on.close) {
       "line {line.id}",
       () => await Server.lines.rename(@decision.seen, name, reason),
     )
-    await on.close()
+    on.close()
   }
 
   <dialog.AlertDialog aria-label={@title} class="asks-again" on.close={on.close()}>

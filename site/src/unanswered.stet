@@ -6,11 +6,11 @@ import notices
 import storage
 import widgets/toasts
 
-// What each of those saves was about, such as "line 3". It outlasts a closed form and a reload.
+// What each of those saves was about, such as "line 3". It outlasts a closed form or tab.
 data Doubts { subjects: List<Text> = [] }
 Doubts is Json
 
-live doubts = storage.slot("unanswered", Doubts {}, area: :session, shows_notice: false)
+live doubts = storage.slot("unanswered", Doubts {}, shows_notice: false)
 
 fn is_in_doubt(subject: Text) -> Bool { @doubts.value.subjects.has(subject) }
 
@@ -18,21 +18,27 @@ pub fn warning() -> CallError {
   calls.invalid("Your earlier try may have been saved. Please check, and try again if you need to.")
 }
 
-// Makes a save. Its subject is in doubt until it's refused, or it or a later one goes through.
+// Makes a save. Its subject is in doubt until it's refused, or it or another one goes through. In
+// an outage it may wait behind an earlier try, whose answer ends the doubt just before its own.
 pub fn save<T: Owned>(subject: Text, call: fn() -> T fails CallError) -> T fails CallError {
+  was_in_doubt = is_in_doubt(subject)
   @doubts.change(it => it.subjects.push(copy subject))
   result = await call() catch error {
-    if error.kind is :uncertain | :failed { fail error }
+    if error.kind is :uncertain | :failed {
+      if not is_in_doubt(subject) { @doubts.change(it => it.subjects.push(copy subject)) }
+      fail error
+    }
+
     @doubts.change(it => if it.subjects.find(subject) is some(at) { _ = it.subjects.remove(at) })
     says_not_saved = error.code == "changed_elsewhere" or error.kind is :unreachable
-    fail if says_not_saved and is_in_doubt(subject) { warning() } else { error }
+    fail if says_not_saved and (was_in_doubt or is_in_doubt(subject)) { warning() } else { error }
   }
 
   @doubts.change(it => it.subjects.retain(other => other != subject))
   result
 }
 
-// After a reload, Stet reports on the last press alone, which may have repeated one that was saved.
+// After a reload or in a new tab, Stet reports on the last press alone, which may have repeated one that was saved.
 task reword_report {
   restart on notices.all
 
