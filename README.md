@@ -10,11 +10,11 @@ Open http://127.0.0.1:8081 and sign in as that clerk. Then open your own town's 
 
 On the Town screen the clerk adds departments, invites everyone else, gives the taxable value, and can change her own name from "Finance clerk". `stet run` prints each invitation's link in place of mailing it, and so does a built server with `SMTP=log`. To try the app as one of Wrenfield's heads or council members, press Resend beside them, and open that link in a private window.
 
-`stet test` runs the tests, and `stet prove` the proofs. They need Node 22.15 or later, and the tests at a phone's width need Chromium.
+`stet test` runs the tests, and `stet prove` the proofs. They need Node 22.15 or later, and the tests that measure the page need Chromium.
 
 ## Limits
 
-- The clerk is trusted to invite real people, and not to choose a name that's merely close to someone else's, such as "Hal." or "Hal" with a Cyrillic letter.
+- The clerk is trusted to invite real people, and not to choose a name that's merely close to someone else's, such as "Hal." or "Hal" with a Cyrillic letter. Letters that only look alike count as different in a line's or a department's name too.
 - There's one tax rate, on one taxable value. Only the packets keep its earlier values.
 - A rate can't pass about $92 quadrillion per $1,000, which takes over 92,000 of the largest lines on a taxable value of $1. A screen that would show one fails.
 - A server holds one year's draft. Next year's, or a real one after the sample town, needs a new data folder.
@@ -37,7 +37,7 @@ About each thing that someone saves:
 - **Adding, revising or renaming a line makes exactly one entry,** with the amount or name and the reason that its author gave, and a new line is on the side that they chose. Every other line, and the rest of the budget, is left alone.
 - **A revision or a rename is only saved over the figure that its author's page had.** Two saves from screens that show the same figure are never both accepted.
 - **Two presses from screens that show the same register issue at most one packet,** which has the date and the note that the clerk gave, and the spending, revenue and taxable value that she saw.
-- **A line's change is refused only for a cause:** no right to that line, an old screen, a name that's taken on either side, a name or a reason with nothing to read, no change, or a correction of some other line's entry.
+- **A line's change is refused only for a cause:** no right to that line, an old screen, a name that's taken on either side, a name or a reason with nothing to read, a name with a direction control, no change, or a correction of some other line's entry.
 - **So is the clerk's packet:** an old screen, an empty draft, or a meeting that has passed or is over a year off.
 - **Setting the taxable value changes no line, and makes no entry.**
 
@@ -67,27 +67,27 @@ About what the server sends:
 - They take Stet's store and sign-in on trust, including that changes are made one at a time, and that a refused one saves nothing.
 - They say nothing of a call that panics, which saves nothing and gets an error.
 - They cover this release's changes. When a new release starts, it checks that the saved entries, lines and packets' totals agree. It doesn't check the lines inside an old packet, so that packet's printout and markups rely on the release that issued it.
-- A claim and its code share the helpers that say which names count as the same, which characters are visible letters or digits, where the sample's history ends, how many days off a meeting is, and which color comes next. Those are only tested.
+- A claim and its code share the helpers that say which names count as the same, which characters are visible letters or digits, which are direction controls, where the sample's history ends, how many days off a meeting is, and which color comes next. Those are only tested.
 
 ## What's only tested
 
-- All of the page: how it reads a typed amount, its figures, lists, wording, rounding and drawing, when it shows one total or three, where it shows the rate, that it says "left over" and never shows taxes below $0, how many changes it counts on the other side, that a packet with no revenue prints as it did, that it fits a phone, that the later of two people is shown the new figure and asked again, and that it doesn't say a change wasn't saved when it was. REVIEWS.md has two cases in which it still says so.
+- All of the page: how it reads a typed amount, its figures, lists, wording, rounding and drawing, when it shows one total or three, where it shows the rate, that it says "left over" and never shows taxes below $0, how many changes it counts on the other side, that a packet with no revenue prints as it did, that every amount shows whole from 320 pixels up, that no name or reason turns around what's beside it, that the later of two people is asked again with the new figure in sight, and that it doesn't say a change wasn't saved when it was. Sizes are measured in Chromium alone, with the test machine's fonts.
 - That a revision is saved once through a lost reply, a crash or a failing disk, and that presses at once get the right answers from the whole server.
 - Which typed taxable values are accepted, that the one saved is the one typed, that the later of two at once is refused, and that one outlasts a change to the town's name.
 - The order of the markups and the headings over them, the order of the packets, which later packets are marked on a staircase and where, and which new headings it lists.
 - The Budget screen's departments and subtotals. Only the picking of each department's lines is proved.
-- That two departments can't share a name, that capitals, extra spaces and most unseen characters make no difference to a name, and all about invitations, roles and disabled accounts. REVIEWS.md has unseen characters that still get through.
+- That two departments can't share a name, that capitals, extra spaces, blank Braille cells and the characters that Unicode calls ignorable make no difference to a name, and all about invitations, roles and disabled accounts.
 - That a person is refused a name that differs from a taken one only in those ways, and isn't refused a free one.
-- The names given to a clerk at startup and to the sample's people, the sample's figures, and that an earlier release's data still works, with its shared or unseen names and its lack of revenue or a taxable value.
+- The names given to a clerk at startup and to the sample's people, the sample's figures, and that an earlier release's data still works, with its shared, unseen or turned-around names and its lack of revenue or a taxable value.
 - That visitors see nothing, and only the clerk sees email addresses. No table is private, since everyone who is signed in may read the whole budget.
 
-That every new name has a visible letter or digit, and that only the clerk changes someone's name, are checked on every call.
+That every new name has a visible letter or digit and no direction control, and that only the clerk changes someone's name, are checked on every call.
 
 ## Finding your way
 
 - NOTES.md has the rules in a user's words, and the open questions.
 - src/ is the server. Start with state.stet for the data, ledger.stet for how it grows, rules.stet, balance.stet, history.stet and authors.stet for what always holds, and staircase.stet. access.stet says who may revise what, sums.stet finds the subtotals, totals and rate to mark up, headings.stet what has changed without an entry, and races.stet has the proofs about two presses at once.
-- site/ is the page, which starts in site/src/app.stet. Its unanswered.stet keeps track of saves whose answers never came. share/ has the money, the three totals, the tax rate and the colors, which the server and the page both use.
+- site/ is the page, which starts in site/src/app.stet. Its unanswered.stet keeps track of saves whose answers never came. share/ has the money, the three totals, the tax rate, the colors and the direction of text, which the server and the page both use.
 - The page uses Stet's look, dialogs, tabs, toasts, icons and data tables. The budget, a printed packet and the people are lists and not data tables, since they're read in one fixed order. The markups have heading rows of their own and aren't a GroupedTable, which would need one scrolling box in place of their pages. Taxes, Spending and Revenue are the look's segmented buttons and not tabs, since they change the headline too, and have tabs under them. A head's departments are checkboxes and not a MultiSelect, since a town has only a few. The staircase and the big numerals are drawn by hand, as Stet has no part for them.
 
 ## Putting it online
