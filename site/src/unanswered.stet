@@ -38,7 +38,8 @@ pub fn save<T: Owned>(subject: Text, call: fn() -> T fails CallError) -> T fails
   result
 }
 
-// After a reload or in a new tab, Stet reports on the last press alone, which may have repeated one that was saved.
+// After a reload or in a new tab, Stet reports on the last press alone, which may have repeated one
+// that was saved.
 task reword_report {
   restart on notices.all
 
