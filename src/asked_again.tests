@@ -2,8 +2,8 @@
 import test_server
 import test_tabs { BrowserTab, css }
 import server/scenarios { wait }
-import ./larkspur { figure_of, give_value, rename, revise, set_name }
 import ./revenue { play_before_packets, salt }
+import ./testing/acts { figure_of, give_value, rename, revise, set_name }
 
 with scenarios, test_tabs
 

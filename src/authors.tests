@@ -4,13 +4,13 @@ import tasks
 import test_tabs { css }
 import server/scenarios { TestClient, checkpoint, start, wait }
 import ./account { signed_in }
-import ./larkspur { Cast, library, profile_of, revise, roads, salt, set_name }
 import ./lines
 import ./main { play, play_in_town }
-import ./packets { issue_for }
 import ./people { id_of, invited, Person, Profile }
 import ./register
 import ./sample
+import ./testing/acts { issue_for, profile_of, revise, set_name }
+import ./testing/larkspur { Cast, library, roads, salt }
 import ./town
 
 with scenarios

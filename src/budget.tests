@@ -1,7 +1,7 @@
 import test_tabs { css }
 import server/scenarios
-import ./larkspur { books, play_in_larkspur, revise, salt }
-import ./packets { issue_for }
+import ./testing/acts { issue_for, revise }
+import ./testing/larkspur { books, play_in_larkspur, salt }
 
 with scenarios, test_tabs
 

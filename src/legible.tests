@@ -3,14 +3,13 @@ import calls { CallError, Edit, Seen }
 import test_tabs { BrowserTab, css }
 import server/scenarios
 import ./account { signed_in }
-import ./larkspur {
-  figure_of, play_in_larkspur, rename, rename_department, revise, roads, salt, set_name,
-}
 import ./lines
 import ./main { play }
 import ./people { Profile }
 import ./register
 import ./revenue { play_before_packets }
+import ./testing/acts { figure_of, rename, rename_department, revise, set_name }
+import ./testing/larkspur { play_in_larkspur, roads, salt }
 import ./town { Details }
 
 with scenarios

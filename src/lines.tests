@@ -1,8 +1,9 @@
 import tasks
 import test_tabs { BrowserTab, css }
 import server/scenarios { anonymous, becomes_true, kill, start, wait }
-import ./larkspur { books, figure_of, library, play_in_larkspur, revise, roads, salt }
 import ./budget
+import ./testing/acts { figure_of, revise }
+import ./testing/larkspur { books, library, play_in_larkspur, roads, salt }
 
 with scenarios
 

@@ -4,11 +4,9 @@ import test_server
 import test_tabs { BrowserTab, css, in_row }
 import server/scenarios { wait }
 import ../share/money { Amount, Usd }
-import ./larkspur {
-  Cast, figure_of, give_value, play_in_larkspur, profile_of, rename_department, revise, roads, salt,
-  set_name,
-}
 import ./revenue { play_before_packets }
+import ./testing/acts { figure_of, give_value, rename_department, revise, set_name }
+import ./testing/larkspur { Cast, play_in_larkspur, roads, salt }
 import ./town { Details }
 
 with scenarios, test_tabs

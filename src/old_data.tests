@@ -12,26 +12,28 @@ import ../share/colors { Color }
 import ../share/money { Amount, Usd }
 import ./account { mailed_code, signed_in }
 import ./budget
-import ./larkspur {
-  give_value, library, profile_of, rename, rename_department, revise, roads, salt, set_name,
-}
 import ./lines
 import ./main { usual_settings }
-import ./packets { issue_for, march }
+import ./packets
 import ./people { id_of, Profile }
-import ./rate { rate_lines }
 import ./register
 import ./reset
-import ./revenue { aid, fees, printed_rows, totals_shown }
+import ./revenue { aid, fees }
 import ./roles { Role }
 import ./sample { unvalued_history }
-import ./staircase { markup_rows }
+import ./staircase
 import ./state {
   Department, DepartmentId, EntryKind, EntryNumber, LineId, Name, PacketNumber, Revision, Signature,
   Year,
 }
+import ./testing/acts {
+  give_value, issue_for, march, profile_of, rename, rename_department, revise, set_name,
+}
+import ./testing/larkspur { library, roads, salt }
+import ./testing/readers {
+  chosen_view, headline, markup_rows, printed_rows, rate_lines, stairs_shown, totals_shown,
+}
 import ./town { Details }
-import ./views { chosen_view, headline, stairs_shown }
 import ./wrenfield { Item, Office }
 
 with scenarios

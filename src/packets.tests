@@ -3,24 +3,12 @@ import tasks
 import test_tabs { css }
 import server/scenarios { TestClient, kill, start, wait }
 import ./account { signed_in }
-import ./larkspur {
-  figure_of, library, paving, play_in_larkspur, rename_department, revise, roads, salt,
-}
 import ./lines
 import ./main { play_in_town }
+import ./testing/acts { figure_of, issue_for, march, rename_department, revise, standing_of }
+import ./testing/larkspur { library, paving, play_in_larkspur, roads, salt }
 
 with scenarios
-
-// A scene starts on Monday, March 1.
-pub fn march(day: Int) -> time.Date { time.Date.of(2027, 3, day) else panic("that isn't a date") }
-
-fn standing(clerk: TestClient) -> Seen<Standing> {
-  Seen.of(clerk.send(Server.packets.shelf()).standing)
-}
-
-pub fn issue_for(clerk: TestClient, day: Int) -> PacketNumber {
-  clerk.send(Server.packets.issue(standing(clerk), march(day)))
-}
 
 test "a packet holds the draft as it stood, whatever happens later" {
   play_in_larkspur(cast => {
@@ -53,7 +41,7 @@ test "a packet holds the draft as it stood, whatever happens later" {
 
 test "a packet isn't issued with a revision that the clerk hasn't seen" {
   play_in_larkspur(cast => {
-    seen = standing(cast.clerk)
+    seen = standing_of(cast.clerk)
     revise(cast.hal, salt, 99_000)
     expect cast.clerk.send(Server.packets.issue(seen, march(2))) fails e
       and e.message.contains("no packet was issued")
@@ -63,7 +51,7 @@ test "a packet isn't issued with a revision that the clerk hasn't seen" {
 test "two presses at once issue one packet" {
   play_in_larkspur(cast => {
     simulate(only: [], () => {
-      issuing = Server.packets.issue(standing(cast.clerk), march(2))
+      issuing = Server.packets.issue(standing_of(cast.clerk), march(2))
       replies = tasks.map_index(2, _ => cast.clerk.post_call(issuing))
       expect replies.map(reply => reply.status()).sorted() == [200, 400]
       expect cast.cora.send(Server.packets.shelf()).newest_first.size == 1
@@ -78,15 +66,15 @@ test "a packet can be for tonight's meeting, but not for one that has passed or 
     wait(12h)
     expect issue_for(cast.clerk, 1) fails e and e.message == "That date has already passed."
     mistyped = time.Date.of(2072, 3, 9) else never
-    expect cast.clerk.send(Server.packets.issue(standing(cast.clerk), mistyped)) fails e
+    expect cast.clerk.send(Server.packets.issue(standing_of(cast.clerk), mistyped)) fails e
       and e.message == "That's more than a year away."
 
     // It's March 2 everywhere by now, and 2028 has a leap day.
     (last_day, too_late) =
       (time.Date.of(2028, 3, 2) else never, time.Date.of(2028, 3, 3) else never)
-    expect cast.clerk.send(Server.packets.issue(standing(cast.clerk), too_late)) fails e
+    expect cast.clerk.send(Server.packets.issue(standing_of(cast.clerk), too_late)) fails e
       and e.message == "That's more than a year away."
-    expect cast.clerk.send(Server.packets.issue(standing(cast.clerk), last_day)) == 2
+    expect cast.clerk.send(Server.packets.issue(standing_of(cast.clerk), last_day)) == 2
   })
 }
 

@@ -1,12 +1,12 @@
 import test_tabs { css }
 import server/scenarios { TestClient, anonymous, checkpoint }
 import ./account { mailed_code, signed_in }
+import ./budget
 import ./lines
 import ./main { play, play_in_town }
 import ./people
 import ./reset
 import ./roles { Role }
-import ./budget
 
 // Returns someone whom the clerk has invited, and their account's id.
 pub fn invited(

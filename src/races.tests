@@ -3,9 +3,10 @@
 import tasks
 import server/scenarios { wait }
 import ../share/money { Usd }
-import ./larkspur { books, figure_of, play_in_larkspur, salt }
-import ./packets { march }
+import ./packets
 import ./register
+import ./testing/acts { figure_of, march }
+import ./testing/larkspur { books, play_in_larkspur, salt }
 
 type Button = issue | revise_salt | rename_salt | revise_books
 

@@ -3,21 +3,20 @@ import calls { Edit }
 import test_tabs { BrowserTab, css }
 import server/scenarios { becomes_true, kill, start, wait }
 import ./account { signed_in }
-import ./larkspur { give_value, library, play_in_larkspur, revise, roads }
 import ./lines
 import ./main { play_in_town }
-import ./packets { issue_for }
+import ./packets
 import ./people { invited }
 import ./register
-import ./revenue { aid, play_before_packets, salt, totals_shown }
+import ./revenue { aid, play_before_packets, salt }
+import ./testing/acts { give_value, issue_for, revise }
+import ./testing/larkspur { library, play_in_larkspur, roads }
+import ./testing/readers { headline, rate_lines, totals_shown }
 import ./town { Details }
-import ./views { headline }
 
 with scenarios, test_tabs
 
 const usual_line = "Tax rate: $4.14 per $1,000, on a taxable value of $2,600,000."
-
-pub fn rate_lines(tab: BrowserTab) -> List<Text> { tab.texts(css(".three-totals + .tax-rate")) }
 
 // Each rate on the screen as it is now.
 fn rates(tab: BrowserTab) -> List<Text> {

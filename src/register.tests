@@ -1,9 +1,10 @@
 import calls { Edit, Seen }
 import test_tabs { css }
 import server/scenarios
-import ./larkspur { books, figure_of, paving, play_in_larkspur, rename, revise, salt }
 import ./lines
 import ./people { id_of, Profile }
+import ./testing/acts { figure_of, rename, revise }
+import ./testing/larkspur { books, paving, play_in_larkspur, salt }
 
 with scenarios
 

@@ -5,12 +5,14 @@ import server/scenarios { wait }
 import ../share/totals { Totals }
 import ./account { signed_in }
 import ./budget
-import ./larkspur { Cast, figure_of, library, play_in_larkspur, rename, revise, roads }
 import ./lines
 import ./main { play_in_town }
-import ./packets { issue_for, march }
+import ./packets
 import ./people { invited }
 import ./register
+import ./testing/acts { figure_of, issue_for, march, rename, revise }
+import ./testing/larkspur { Cast, library, play_in_larkspur, roads }
+import ./testing/readers { printed_rows, totals_shown }
 import ./town
 
 with scenarios
@@ -149,12 +151,6 @@ test "words say that a line is revenue on its screen, in its forms and in the re
   })
 }
 
-// The big figure with its lead, and then the three totals.
-pub fn totals_shown(tab: BrowserTab, within: Str = "main") -> List<Text> {
-  [tab.texts(css("{within} .big-taxes > *")).join(" ")]
-    + tab.texts(css("{within} .three-totals div > *")).chunks(2).map(cells => cells.join(" "))
-}
-
 test "the home screen, the Budget screen and the next packet have three totals" with test_tabs {
   play_with_revenue(cast => {
     tab = cast.clerk.open_tab(each("/", "/budget", "/packets"))
@@ -231,10 +227,6 @@ test "the later of two people to revise revenue is shown the new figure, and ask
 }
 
 // ## Packets
-
-pub fn printed_rows(tab: BrowserTab) -> List<Text> {
-  tab.texts(css(".line > span")).chunks(2).map(cells => cells.join(" "))
-}
 
 test "a packet prints spending and then revenue, with three totals on its cover and at its end"
     with test_tabs {

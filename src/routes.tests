@@ -3,10 +3,10 @@ import server/access_test { Customer }
 import server/scenarios { anonymous }
 import server/two_worlds
 import ./account { signed_in }
-import ./larkspur { figure_of, revise }
 import ./main { play, play_in_town }
-import ./packets { issue_for, march }
+import ./packets
 import ./people { invited, Profile }
+import ./testing/acts { figure_of, issue_for, march, revise }
 import ./town { Details }
 
 // This finds each export by itself, and fails if someone can use one that isn't for their role.

@@ -2,12 +2,11 @@ import test_tabs { css }
 import server/scenarios { wait }
 import ./account { signed_in }
 import ./main { play }
-import ./people { invited }
 import ./packets
-import ./rate { rate_lines }
+import ./people { invited }
 import ./register
-import ./revenue { totals_shown }
 import ./staircase
+import ./testing/readers { rate_lines, totals_shown }
 
 with scenarios
 

@@ -1,7 +1,8 @@
 import calls { Edit, Seen }
 import server/scenarios
-import ./larkspur { figure_of, library, play_in_larkspur, roads, salt }
 import ./lines
+import ./testing/acts { figure_of }
+import ./testing/larkspur { library, play_in_larkspur, roads, salt }
 import ./town
 
 // Each of these is shown as one space, and each of the next as nothing.

@@ -2,13 +2,12 @@ import calls { Edit, Seen }
 import test_tabs { BrowserTab, css }
 import server/scenarios { becomes_true, wait }
 import ../share/money { Amount }
-import ./larkspur {
-  books, Cast, figure_of, library, paving, play_in_larkspur, rename, rename_department, revise,
-  roads, salt,
-}
 import ./lines
-import ./packets { issue_for }
-import ./sums { groups_shown }
+import ./testing/acts { figure_of, issue_for, rename, rename_department, revise }
+import ./testing/larkspur {
+  books, Cast, library, open_markups, paving, play_in_larkspur, roads, salt,
+}
+import ./testing/readers { groups_shown, markup_rows }
 import ./town
 
 with scenarios
@@ -217,16 +216,6 @@ test "the drawing's stairs are to scale, and tapping one goes to its step" with 
 
 fn top_and_height(tab: BrowserTab, selector: Str) -> (Text, Text) {
   (tab.attribute(css(selector), "y") else "", tab.attribute(css(selector), "height") else "")
-}
-
-pub fn open_markups(cast: Cast, packet: PacketNumber) -> BrowserTab {
-  tab = cast.cora.open_tab("/since/{packet}")
-  tab.click("Mark up your copy")
-  tab
-}
-
-pub fn markup_rows(tab: BrowserTab) -> List<Text> {
-  tab.texts(css("tbody td")).chunks(5).map(cells => cells.join(" | "))
 }
 
 test "a member is told just which figures to pencil into their copy" with test_tabs {

@@ -1,10 +1,10 @@
 import test_tabs { BrowserTab, css }
 import server/scenarios
-import ./larkspur { give_value, library, play_in_larkspur, rename, revise }
 import ./lines
-import ./packets { issue_for }
 import ./revenue { add_roof_and_grant, aid, books, play_before_packets, play_with_revenue, salt }
-import ./staircase { markup_rows, open_markups }
+import ./testing/acts { give_value, issue_for, rename, revise }
+import ./testing/larkspur { library, open_markups, play_in_larkspur }
+import ./testing/readers { groups_shown, markup_rows }
 import ./views { revise_both_sides }
 
 with scenarios, test_tabs
@@ -175,11 +175,6 @@ test "a copy with no revenue lacks the rate, even if there was a taxable value t
 }
 
 // ## Where each group of rows begins
-
-// Each heading, and the first cell of the row under it.
-pub fn groups_shown(tab: BrowserTab) -> List<Text> {
-  tab.texts(css(".group th, .group + tr td:first-child")).chunks(2).map(it => it.join(": "))
-}
 
 test "a heading begins each department's rows on each side, and the totals" {
   play_with_revenue(cast => {

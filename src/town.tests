@@ -2,9 +2,10 @@ import tasks
 import test_tabs { css }
 import server/scenarios { anonymous }
 import ./account { signed_in }
-import ./larkspur { give_value, play_in_larkspur, taxable_value }
 import ./main { play, play_in_town }
 import ./people { invited }
+import ./testing/acts { give_value, taxable_value }
+import ./testing/larkspur { play_in_larkspur }
 
 with scenarios
 

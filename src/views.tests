@@ -4,11 +4,12 @@ import test_tabs { BrowserTab, css }
 import server/scenarios { TestClient, becomes_true }
 import ../share/money { Amount, Usd }
 import ../share/totals { Measure, Side }
-import ./larkspur { Cast, figure_of, library, play_in_larkspur, rename, revise }
 import ./lines
-import ./packets { issue_for }
 import ./revenue { add_roof_and_grant, aid, fees, play_with_revenue, salt }
 import ./staircase
+import ./testing/acts { figure_of, issue_for, rename, revise }
+import ./testing/larkspur { Cast, library, play_in_larkspur }
+import ./testing/readers { chosen_view, headline, stairs_shown, sum_shown }
 
 with scenarios
 
@@ -112,21 +113,6 @@ test "every view of every packet matches the drafts that there have been" (moves
 }
 
 // ## Through the page
-
-pub fn chosen_view(tab: BrowserTab) -> List<Text> {
-  tab.texts(css(".measures [aria-pressed='true']"))
-}
-
-pub fn headline(tab: BrowserTab) -> Text { tab.texts(css(".verdict > *, .asides")).join(" | ") }
-
-// The list, from the packet's figure down.
-pub fn stairs_shown(tab: BrowserTab) -> Text {
-  tab.texts(css(".landing strong, .marker, .step .difference, .running")).join(" | ")
-}
-
-pub fn sum_shown(tab: BrowserTab) -> List<Text> {
-  tab.texts(css(".sum dl div > *")).chunks(2).map(cells => cells.join(" "))
-}
 
 test "a member sees taxes first, and can choose spending or revenue" with test_tabs {
   play_with_revenue(cast => {

@@ -2,12 +2,14 @@
 import test_tabs { BrowserTab, css, role }
 import server/scenarios { wait }
 import ./account { signed_in }
-import ./larkspur { Cast, give_value, rename, rename_department, revise, roads, set_name }
 import ./lines
 import ./main { play }
-import ./packets { issue_for }
 import ./revenue { aid, play_with_revenue, salt }
 import ./sample
+import ./testing/acts {
+  give_value, issue_for, rename, rename_department, revise, set_name, taxable_value,
+}
+import ./testing/larkspur { Cast, roads }
 
 with scenarios, test_tabs
 

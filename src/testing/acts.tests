@@ -1,37 +1,14 @@
-// A tiny town for scenes, whose figures are easy to add up by hand.
+// What someone asks of the server, in any town, without going through the page.
 import calls { Edit, Seen }
+import time
 import server/scenarios { TestClient }
-import ../share/money { Amount }
-import ./account { signed_in }
-import ./budget
-import ./lines { Figure }
-import ./main { play_in_town }
-import ./people { id_of, invited, Profile }
-import ./state { DepartmentId, LineId }
-import ./town
-
-pub const roads = 1
-pub const library = 2
-
-pub const salt = 1    // Roads, $10,000.00
-pub const paving = 2  // Roads, $50,000.00
-pub const books = 3   // Library, $4,000.50
-
-// Hal heads Roads, Ida heads the Library, and Cora is on the council.
-pub data Cast { clerk: TestClient, hal: TestClient, ida: TestClient, cora: TestClient }
-
-// Runs a scene in a draft whose three lines come to $64,000.50.
-pub fn play_in_larkspur(scene: fn(Cast)) {
-  play_in_town(() => {
-    clerk = signed_in("clerk")
-    for name in ["Roads", "Library"] { _ = clerk.send(Server.town.add_department(name)) }
-    (hal, ida) = (invited("Hal", :head, [roads]).0, invited("Ida", :head, [library]).0)
-    _ = hal.send(Server.lines.add(roads, "Salt", 10_000, "As last year"))
-    _ = hal.send(Server.lines.add(roads, "Paving", 50_000, "Mill Road"))
-    _ = ida.send(Server.lines.add(library, "Books", 4_000.50, "As last year"))
-    scene(Cast { clerk, hal, ida, cora: invited("Cora").0 })
-  })
-}
+import ../../share/money { Amount }
+import ../budget
+import ../lines { Figure }
+import ../packets { Standing }
+import ../people { id_of, Profile }
+import ../state { DepartmentId, LineId, PacketNumber }
+import ../town
 
 pub fn figure_of(reader: TestClient, id: LineId) -> Figure {
   all_lines = reader.send(Server.budget.today()).departments.flat_map(it => it.lines)
@@ -70,4 +47,15 @@ pub fn profile_of(clerk: TestClient, who: Str) -> Profile {
 pub fn set_name(clerk: TestClient, who: Str, name: Str) {
   was = profile_of(clerk, who)
   _ = clerk.send(Server.people.change(id_of(clerk, who), Edit.of(was, Profile { ..was, name })))
+}
+
+// A scene starts on Monday, March 1.
+pub fn march(day: Int) -> time.Date { time.Date.of(2027, 3, day) else panic("that isn't a date") }
+
+pub fn standing_of(clerk: TestClient) -> Seen<Standing> {
+  Seen.of(clerk.send(Server.packets.shelf()).standing)
+}
+
+pub fn issue_for(clerk: TestClient, day: Int) -> PacketNumber {
+  clerk.send(Server.packets.issue(standing_of(clerk), march(day)))
 }
