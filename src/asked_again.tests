@@ -2,8 +2,8 @@
 import test_server
 import test_tabs { BrowserTab, css }
 import server/scenarios { wait }
-import ./revenue { play_before_packets, salt }
 import ./testing/acts { figure_of, give_value, rename, revise, set_name }
+import ./testing/larkspur { play_in_larkspur, salt }
 
 with scenarios, test_tabs
 
@@ -21,7 +21,7 @@ fn is_in_sight(tab: BrowserTab, text: Str) -> Bool {
 
 test "on a small phone, Hal sees the clerk's figure as he's asked again" {
   set_time_limit(2m)
-  play_before_packets(cast => {
+  play_in_larkspur(:both_sides, cast => {
     tab = cast.hal.open_tab("/lines/{salt}")
     tab.resize(360, 640)
     tab.click("Revise")
@@ -66,7 +66,7 @@ test "so they are with the longest names" {
 }
 
 fn ask_again(form: Form, timing: Timing, window: (Int, Int), author: Str, line_name: Str) {
-  play_before_packets(cast => {
+  play_in_larkspur(:both_sides, cast => {
     set_name(cast.clerk, "clerk", author)
     if line_name != "Salt" { rename(cast.hal, salt, line_name) }
     longest_reason = "The new contract was signed last night.\n".repeat(10)
@@ -106,7 +106,7 @@ fn ask_again(form: Form, timing: Timing, window: (Int, Int), author: Str, line_n
 test "a clerk sees the other taxable value as she's asked which to keep" {
   set_time_limit(2m)
   (width, height) = each(windows)
-  play_before_packets(cast => {
+  play_in_larkspur(:both_sides, cast => {
     tab = cast.clerk.open_tab("/town")
     tab.resize(width, height)
     tab.click("Change taxable value")

@@ -4,27 +4,14 @@ import tasks
 import test_tabs { css }
 import server/scenarios { TestClient, checkpoint, start, wait }
 import ./account { signed_in }
-import ./lines
-import ./main { play, play_in_town }
+import ./main { play }
 import ./people { id_of, invited, Person, Profile }
 import ./register
 import ./sample
 import ./testing/acts { issue_for, profile_of, revise, set_name }
-import ./testing/larkspur { Cast, library, roads, salt }
-import ./town
+import ./testing/larkspur { play_in_larkspur, salt }
 
 with scenarios
-
-// As in Larkspur, but Hal's Salt is the only entry.
-fn play_with_salt(scene: fn(Cast)) {
-  play_in_town(() => {
-    clerk = signed_in("clerk")
-    for name in ["Roads", "Library"] { _ = clerk.send(Server.town.add_department(name)) }
-    (hal, ida) = (invited("Hal", :head, [roads]).0, invited("Ida", :head, [library]).0)
-    _ = hal.send(Server.lines.add(roads, "Salt", 10_000, "As last year"))
-    scene(Cast { clerk, hal, ida, cora: invited("Cora").0 })
-  })
-}
 
 fn invite(clerk: TestClient, who: Str, name: Str) {
   clerk.send(Server.people.invite("{who}@example.com", Profile { name, role: :clerk }))
@@ -39,7 +26,7 @@ fn authors(reader: TestClient) -> List<Text> {
 }
 
 test "the clerk can't take Hal's name, so the council reads that her revision is hers" {
-  play_with_salt(cast => {
+  play_in_larkspur(:salt_only, cast => {
     for name in ["Hal", " hal "] {
       expect set_name(cast.clerk, "clerk", name) fails e and is_taken(e)
     }
@@ -50,7 +37,7 @@ test "the clerk can't take Hal's name, so the council reads that her revision is
 }
 
 test "a name that Hal has signed with stays his, and he can go back to it" {
-  play_with_salt(cast => {
+  play_in_larkspur(:salt_only, cast => {
     set_name(cast.clerk, "hal", "Harold")
     for name in ["Hal", "Harold"] {
       expect set_name(cast.clerk, "clerk", name) fails e and is_taken(e)
@@ -69,7 +56,7 @@ test "a name that Hal has signed with stays his, and he can go back to it" {
 }
 
 test "a name that was never signed with is free once nobody has it, even as an invitation" {
-  play_with_salt(cast => {
+  play_in_larkspur(:salt_only, cast => {
     set_name(cast.clerk, "ida", "Ida B.")
     invite(cast.clerk, "second", "Ida")
     expect invite(cast.clerk, "third", "IDA") fails e and is_taken(e)
@@ -80,7 +67,7 @@ test "a name that was never signed with is free once nobody has it, even as an i
 }
 
 test "a disabled account keeps its name" {
-  play_with_salt(cast => {
+  play_in_larkspur(:salt_only, cast => {
     cast.clerk.send(Server.people.set_disabled(id_of(cast.clerk, "ida"), true))
     expect invite(cast.clerk, "second", "Ida") fails e and is_taken(e)
     invite(cast.clerk, "second", "Ida M.")
@@ -94,7 +81,7 @@ fn add_clerk_at_startup(who: Str) -> Text {
 }
 
 test "a packet holds its issuer's name, and a clerk who's added at startup gets a free one" {
-  play_with_salt(cast => {
+  play_in_larkspur(:salt_only, cast => {
     _ = issue_for(cast.clerk, 2)
     set_name(cast.clerk, "clerk", "Grace")
     expect invite(cast.clerk, "second", "Finance clerk") fails e and is_taken(e)
@@ -106,7 +93,7 @@ test "a packet holds its issuer's name, and a clerk who's added at startup gets 
 }
 
 test "the clerk is advised beside the name field, and what she typed stays" with test_tabs {
-  play_with_salt(cast => {
+  play_in_larkspur(:salt_only, cast => {
     office = cast.clerk.open_tab("/town")
     is_inviting = each(true, false)
     office.click(if is_inviting { "Invite someone" } else { "Edit Ida" })
@@ -123,7 +110,7 @@ test "the clerk is advised beside the name field, and what she typed stays" with
 }
 
 test "of three presses at once that ask for one name, exactly one gets it" {
-  play_with_salt(cast => {
+  play_in_larkspur(:salt_only, cast => {
     (clerk, ida) = (copy cast.clerk, id_of(cast.clerk, "ida"))
     was = profile_of(clerk, "ida")
     simulate(only: [], () => {

@@ -6,7 +6,7 @@ import ./testing/larkspur { books, play_in_larkspur, salt }
 with scenarios, test_tabs
 
 test "a council member reads today's draft, with what has changed since the newest packet" {
-  play_in_larkspur(cast => {
+  play_in_larkspur(:spending_only, cast => {
     revise(cast.ida, books, 4_100.50)
     _ = issue_for(cast.clerk, 2)
     revise(cast.hal, salt, 12_000.25)
@@ -24,7 +24,7 @@ test "a council member reads today's draft, with what has changed since the newe
 }
 
 test "a head finds their own department first, and adds and revises its lines" {
-  play_in_larkspur(cast => {
+  play_in_larkspur(:spending_only, cast => {
     tab = cast.ida.open_tab("/")
     tab.click("Revise your lines")
     expect tab.texts(css(".department h2")) == ["Library", "Roads"]

@@ -7,7 +7,6 @@ import ./lines
 import ./main { play }
 import ./people { Profile }
 import ./register
-import ./revenue { play_before_packets }
 import ./testing/acts { figure_of, rename, rename_department, revise, set_name }
 import ./testing/larkspur { play_in_larkspur, roads, salt }
 import ./town { Details }
@@ -24,7 +23,7 @@ fn needs_reason(error: CallError) -> Bool {
 fn needs_name(error: CallError) -> Bool { error.message == name_advice and error.field == "name" }
 
 test "a reason or a line's name needs a letter or a digit that shows, in any script" {
-  play_in_larkspur(cast => {
+  play_in_larkspur(:spending_only, cast => {
     for reason in ["\u{200e}", "\u{3164}", "\u{2800}", "..."] {
       expect revise(cast.hal, salt, 9_000, reason) fails e and needs_reason(e)
     }
@@ -36,7 +35,7 @@ test "a reason or a line's name needs a letter or a digit that shows, in any scr
 }
 
 test "Hal is told beside the field what his reason needs" with test_tabs {
-  play_in_larkspur(cast => {
+  play_in_larkspur(:spending_only, cast => {
     tab = cast.hal.open_tab("/lines/{salt}")
     tab.click("Revise")
     tab.type("New figure, in dollars", "9000")
@@ -50,7 +49,7 @@ test "Hal is told beside the field what his reason needs" with test_tabs {
 
 test "every other place that takes a name or a reason asks the same" {
   unseen = each("\u{200e}", "\u{a0}\u{3164}", "?!")
-  play_in_larkspur(cast => {
+  play_in_larkspur(:spending_only, cast => {
     (clerk, seen) = (copy cast.clerk, Seen.of(figure_of(cast.clerk, salt)))
     expect clerk.send(Server.lines.add(roads, "Sand", 1, unseen)) fails e and needs_reason(e)
     expect clerk.send(Server.lines.revise(seen, 1, unseen, some(1))) fails e and needs_reason(e)
@@ -105,7 +104,7 @@ fn needs_typing_afresh(error: CallError) -> Bool {
 }
 
 test "a blank Braille cell, or a name that's typed backwards, can't pass for another name" {
-  play_before_packets(cast => {
+  play_in_larkspur(:both_sides, cast => {
     (hal, clerk) = (copy cast.hal, copy cast.clerk)
     expect hal.send(Server.lines.add(roads, "Salt\u{2800}", 1, "Again")) fails e
       and e.message == "This department already has a line with that name."
@@ -140,7 +139,7 @@ const controls = [
 ]
 
 test "each of those characters is refused wherever a name is given, and its neighbors aren't" {
-  play_before_packets(cast => {
+  play_in_larkspur(:both_sides, cast => {
     (clerk, was) = (copy cast.clerk, Details { name: "Larkspur", budget_year: 2028 })
     for name in controls.flat_map(it => ["{it}Ann", "A{it}nn", "Salt{it}"].list()) {
       expect clerk.send(Server.lines.add(roads, name, 1, "New")) fails e and needs_typing_afresh(e)

@@ -8,7 +8,7 @@ import ./testing/larkspur { books, library, play_in_larkspur, roads, salt }
 with scenarios
 
 test "a head revises their own line, and the clerk any line" {
-  play_in_larkspur(cast => {
+  play_in_larkspur(:spending_only, cast => {
     revise(cast.hal, salt, 12_500.25)
     revise(cast.clerk, books, 3_000)
     today = cast.cora.send(Server.budget.today())
@@ -18,7 +18,7 @@ test "a head revises their own line, and the clerk any line" {
 }
 
 test "the server refuses just those whom the page offers no button" {
-  play_in_larkspur(cast => {
+  play_in_larkspur(:spending_only, cast => {
     for (person, may) in [
       (cast.clerk, true),
       (cast.hal, true),
@@ -39,7 +39,7 @@ test "the server refuses just those whom the page offers no button" {
 }
 
 test "a revision from an old screen is refused with the new figure" {
-  play_in_larkspur(cast => {
+  play_in_larkspur(:spending_only, cast => {
     seen = Seen.of(figure_of(cast.hal, salt))
     revise(cast.clerk, salt, 11_000)
     expect cast.hal.send(Server.lines.revise(seen, 9_000, "Mild winter")) fails e
@@ -53,7 +53,7 @@ test "a revision from an old screen is refused with the new figure" {
 }
 
 test "of four revisions of one figure at once, exactly one is saved" {
-  play_in_larkspur(cast => {
+  play_in_larkspur(:spending_only, cast => {
     simulate(only: [], () => {
       seen = Seen.of(figure_of(cast.hal, salt))
       authors = [copy cast.hal, copy cast.clerk, copy cast.hal, copy cast.clerk]
@@ -69,7 +69,7 @@ test "of four revisions of one figure at once, exactly one is saved" {
 }
 
 test "a revision is saved once, even if the server crashes or its disk fails" {
-  play_in_larkspur(cast => {
+  play_in_larkspur(:spending_only, cast => {
     hal = cast.hal.with_header("idempotency-key", "one-press")
     revision = Server.lines.revise(Seen.of(figure_of(cast.hal, salt)), 12_000, "Ice")
     _ = simulate(() => hal.post_call(revision))
@@ -81,7 +81,7 @@ test "a revision is saved once, even if the server crashes or its disk fails" {
 }
 
 test "an entry that makes no sense is refused in plain words" {
-  play_in_larkspur(cast => {
+  play_in_larkspur(:spending_only, cast => {
     (hal, seen) = (copy cast.hal, Seen.of(figure_of(cast.hal, salt)))
     expect hal.send(Server.lines.revise(seen, 10_000, "Ice")) fails e
       and e.message == "The line is already $10,000."
@@ -95,7 +95,7 @@ test "an entry that makes no sense is refused in plain words" {
 }
 
 test "a line can't be entered twice by way of an extra space" {
-  play_in_larkspur(cast => {
+  play_in_larkspur(:spending_only, cast => {
     _ = cast.hal.send(Server.lines.add(roads, "Snow plow", 80_000, "Ours is worn out"))
     expect cast.clerk.send(Server.lines.add(roads, "Snow  plow", 80_000, "Hal asked")) fails e
       and e.message == "This department already has a line with that name."
@@ -111,7 +111,7 @@ fn fill_in(tab: BrowserTab, amount: Str, reason: Str) {
 }
 
 test "a head revises a line, and is told what's wrong until it's right" with test_tabs {
-  play_in_larkspur(cast => {
+  play_in_larkspur(:spending_only, cast => {
     tab = cast.hal.open_tab("/lines/{salt}")
     fill_in(tab, "12,50", " ")
     tab.click("Save")
@@ -129,7 +129,7 @@ test "a head revises a line, and is told what's wrong until it's right" with tes
 }
 
 test "the later of two people is shown the new figure, and asked again" with test_tabs {
-  play_in_larkspur(cast => {
+  play_in_larkspur(:spending_only, cast => {
     (first, later) = (cast.clerk.open_tab("/lines/{salt}"), cast.hal.open_tab("/lines/{salt}"))
     fill_in(first, "11000", "The state's price")
     fill_in(later, "9000", "A mild winter")
@@ -160,7 +160,7 @@ test "the later of two people is shown the new figure, and asked again" with tes
 }
 
 test "a rename from an old screen shows the new figure, and then leaves it alone" with test_tabs {
-  play_in_larkspur(cast => {
+  play_in_larkspur(:spending_only, cast => {
     tab = cast.hal.open_tab("/lines/{salt}")
     tab.click("Rename")
     tab.type("New name", "Salt and sand")
@@ -182,7 +182,7 @@ test "a rename from an old screen shows the new figure, and then leaves it alone
 }
 
 test "a revision is made once, whatever the network does" with test_tabs {
-  play_in_larkspur(cast => {
+  play_in_larkspur(:spending_only, cast => {
     tab = cast.hal.open_tab("/lines/{salt}")
     fill_in(tab, "9000", "A mild winter")
     tab.set_network(each(:lost_request(1), :lost_reply(1), :repeat(5s)))
@@ -194,7 +194,7 @@ test "a revision is made once, whatever the network does" with test_tabs {
 }
 
 test "a mistake is corrected and a line renamed, and the old entries stay in view" with test_tabs {
-  play_in_larkspur(cast => {
+  play_in_larkspur(:spending_only, cast => {
     revise(cast.hal, salt, 120_000)
     tab = cast.hal.open_tab("/lines/{salt}")
     tab.click("Correct entry 4")
@@ -219,7 +219,7 @@ test "a mistake is corrected and a line renamed, and the old entries stay in vie
 }
 
 test "a council member or another head reads a line, and has no buttons" with test_tabs {
-  play_in_larkspur(cast => {
+  play_in_larkspur(:spending_only, cast => {
     for reader in [copy cast.cora, copy cast.ida] {
       tab = reader.open_tab("/lines/{salt}")
       expect tab.texts(css(".today .big-figure")) == ["$10,000"]

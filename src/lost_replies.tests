@@ -4,7 +4,6 @@ import test_server
 import test_tabs { BrowserTab, css, in_row }
 import server/scenarios { wait }
 import ../share/money { Amount, Usd }
-import ./revenue { play_before_packets }
 import ./testing/acts { figure_of, give_value, rename_department, revise, set_name }
 import ./testing/larkspur { Cast, play_in_larkspur, roads, salt }
 import ./town { Details }
@@ -24,7 +23,7 @@ fn says_not_saved(tab: BrowserTab) -> Bool {
 }
 
 test "Hal isn't told that his revision wasn't saved, when only its replies were lost" {
-  play_in_larkspur(cast => {
+  play_in_larkspur(:spending_only, cast => {
     tab = cast.hal.open_tab("/lines/{salt}")
     tab.click("Revise")
     tab.type("New figure, in dollars", "9000")
@@ -58,7 +57,7 @@ fn never_says_not_saved(tab: BrowserTab, seconds: Int) {
 
 test "nor when he tries it again during an outage" {
   set_time_limit(2m)
-  play_before_packets(cast => {
+  play_in_larkspur(:both_sides, cast => {
     tab = cast.hal.open_tab("/lines/{salt}")
     Form.revision.fill_in(tab, cast, "A mild winter")
     tab.set_network(:lost_reply(1))
@@ -183,7 +182,7 @@ test "that holds for each form, through a clash and through reloads" {
 }
 
 fn play_rounds(form: Form, rounds: [Round]) {
-  play_in_larkspur(cast => {
+  play_in_larkspur(:spending_only, cast => {
     tab = cast.clerk.open_tab(form.screen)
     form.fill_in(tab, cast, "Mine")
     tab.set_network(:lost_reply(test_server.every_time))
@@ -240,7 +239,7 @@ test "that holds for each form, through a long outage" {
 }
 
 fn play_outage(form: Form, outage: Outage) {
-  play_in_larkspur(cast => {
+  play_in_larkspur(:spending_only, cast => {
     tab = cast.clerk.open_tab(form.screen)
     form.fill_in(tab, cast, "Mine")
     tab.set_network(:lost_reply(test_server.every_time))
@@ -271,7 +270,7 @@ fn play_outage(form: Form, outage: Outage) {
 
 test "nor does a press that's overtaken, once the earlier try has been pointed out" {
   form = each(Form.revision, :packet, :town_name, :valuation, :department, :profile)
-  play_in_larkspur(cast => {
+  play_in_larkspur(:spending_only, cast => {
     tab = cast.clerk.open_tab(form.screen)
     form.fill_in(tab, cast, "Mine")
     tab.set_network(:lost_reply(test_server.every_time))
@@ -289,7 +288,7 @@ test "nor does a press that's overtaken, once the earlier try has been pointed o
 
 test "nor does a new tab, after the last was closed on a second try" {
   form = each(Form.revision, :line_name)
-  play_in_larkspur(cast => {
+  play_in_larkspur(:spending_only, cast => {
     closed = cast.hal.open_tab(form.screen)
     closed.set_network(:lost_reply(test_server.every_time))
     form.fill_in(closed, cast, "Mine")
@@ -307,7 +306,7 @@ test "nor does a new tab, after the last was closed on a second try" {
 }
 
 test "nor does a press that never arrived, once the one behind it is saved" {
-  play_in_larkspur(cast => {
+  play_in_larkspur(:spending_only, cast => {
     (form, tab) = (Form.revision, cast.hal.open_tab("/lines/{salt}"))
     form.fill_in(tab, cast, "Mine")
     tab.set_network(:lost_request(test_server.every_time))
@@ -324,7 +323,7 @@ test "nor does a press that never arrived, once the one behind it is saved" {
 }
 
 test "nor does a reload, after the same change was tried again in vain" {
-  play_in_larkspur(cast => {
+  play_in_larkspur(:spending_only, cast => {
     (form, tab) = (Form.revision, cast.hal.open_tab("/lines/{salt}"))
     tab.set_network(:lost_reply(test_server.every_time))
     for _ in 0..2 {
@@ -343,7 +342,7 @@ test "nor does a reload, after the same change was tried again in vain" {
 
 test "if it's the press itself that was lost, what was typed is saved by the next" {
   form = each(Form.all)
-  play_in_larkspur(cast => {
+  play_in_larkspur(:spending_only, cast => {
     tab = cast.clerk.open_tab(form.screen)
     form.fill_in(tab, cast, "Mine")
     tab.set_network(:lost_request(test_server.every_time))
@@ -358,7 +357,7 @@ test "a clash on a good connection is still said not to be saved, even after a s
   form = each(
     Form.revision, :correction, :line_name, :packet, :town_name, :valuation, :department, :profile,
   )
-  play_in_larkspur(cast => {
+  play_in_larkspur(:spending_only, cast => {
     tab = cast.clerk.open_tab(form.screen)
     form.fill_in(tab, cast, "Earlier")
     form.press(tab)

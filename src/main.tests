@@ -1,7 +1,5 @@
 // Scenes run the real main on a simulated network, disk and clock.
 import server/scenarios
-import ./account { signed_in }
-import ./town
 
 pub fn usual_settings() -> List<Text> {
   [
@@ -15,11 +13,3 @@ pub fn usual_settings() -> List<Text> {
 
 // Starts the server and runs a scene.
 pub fn play(scene: fn()) { scenarios.run(main, settings: usual_settings(), scene) }
-
-// The same, once the clerk has set the register up.
-pub fn play_in_town(scene: fn()) {
-  play(() => {
-    signed_in("clerk").send(Server.town.set_up("Larkspur", 2028))
-    scene()
-  })
-}

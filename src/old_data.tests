@@ -18,7 +18,6 @@ import ./packets
 import ./people { id_of, Profile }
 import ./register
 import ./reset
-import ./revenue { aid, fees }
 import ./roles { Role }
 import ./sample { unvalued_history }
 import ./staircase
@@ -29,7 +28,7 @@ import ./state {
 import ./testing/acts {
   give_value, issue_for, march, profile_of, rename, rename_department, revise, set_name,
 }
-import ./testing/larkspur { library, roads, salt }
+import ./testing/larkspur { aid, books, fees, library, roads, salt }
 import ./testing/readers {
   chosen_view, headline, markup_rows, printed_rows, rate_lines, stairs_shown, totals_shown,
 }
@@ -319,8 +318,8 @@ fn Unchecked.save_turned_names(edit self, edit tx: saved_state.Tx, ending: Str) 
   entries: List<(LineId, Text, Amount, Text)> = [
     (salt, "Salt", 10_000, "As last year"),
     (fees, "Late fees", 250.50, "As last year"),
+    (books, "Books", 5_000, "As last year"),
     (aid, "State road aid", 4_000, "As last year"),
-    (revenue.books, "Books", 5_000, "As last year"),
     (salt, "Grit\u{202e}", 10_000, "Clearer"),
     (salt, "Grit\u{202e}", 91_000, "A new quote\u{202e}"),
     (salt, "Grit mix", 91_000, "Clearer"),

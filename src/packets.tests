@@ -4,14 +4,13 @@ import test_tabs { css }
 import server/scenarios { TestClient, kill, start, wait }
 import ./account { signed_in }
 import ./lines
-import ./main { play_in_town }
 import ./testing/acts { figure_of, issue_for, march, rename_department, revise, standing_of }
-import ./testing/larkspur { library, paving, play_in_larkspur, roads, salt }
+import ./testing/larkspur { library, paving, play_in_larkspur, play_in_new_town, roads, salt }
 
 with scenarios
 
 test "a packet holds the draft as it stood, whatever happens later" {
-  play_in_larkspur(cast => {
+  play_in_larkspur(:spending_only, cast => {
     _ = cast.hal.send(Server.lines.add(roads, "Signs", 99.50, "Two were stolen"))
     first = issue_for(cast.clerk, 2)
     as_issued = cast.cora.send(Server.packets.printout(first))
@@ -40,7 +39,7 @@ test "a packet holds the draft as it stood, whatever happens later" {
 }
 
 test "a packet isn't issued with a revision that the clerk hasn't seen" {
-  play_in_larkspur(cast => {
+  play_in_larkspur(:spending_only, cast => {
     seen = standing_of(cast.clerk)
     revise(cast.hal, salt, 99_000)
     expect cast.clerk.send(Server.packets.issue(seen, march(2))) fails e
@@ -49,7 +48,7 @@ test "a packet isn't issued with a revision that the clerk hasn't seen" {
 }
 
 test "two presses at once issue one packet" {
-  play_in_larkspur(cast => {
+  play_in_larkspur(:spending_only, cast => {
     simulate(only: [], () => {
       issuing = Server.packets.issue(standing_of(cast.clerk), march(2))
       replies = tasks.map_index(2, _ => cast.clerk.post_call(issuing))
@@ -60,7 +59,7 @@ test "two presses at once issue one packet" {
 }
 
 test "a packet can be for tonight's meeting, but not for one that has passed or is years away" {
-  play_in_larkspur(cast => {
+  play_in_larkspur(:spending_only, cast => {
     wait(18h)  // It's now March 2 in UTC, and the evening of March 1 in America.
     _ = issue_for(cast.clerk, 1)
     wait(12h)
@@ -79,7 +78,7 @@ test "a packet can be for tonight's meeting, but not for one that has passed or 
 }
 
 test "an empty draft can't be issued" {
-  play_in_town(() => {
+  play_in_new_town(() => {
     expect issue_for(signed_in("clerk"), 2) fails e
       and e.message == "There are no lines to print yet."
   })
@@ -89,7 +88,7 @@ test "an empty draft can't be issued" {
 
 test "the first screen has each packet in its color, newest first, and today's total"
     with test_tabs {
-  play_in_larkspur(cast => {
+  play_in_larkspur(:spending_only, cast => {
     tab = cast.cora.open_tab("/")
     expect tab.has_text(css("main"), "No packet has been issued yet.")
     _ = issue_for(cast.clerk, 2)
@@ -107,7 +106,7 @@ test "the first screen has each packet in its color, newest first, and today's t
 }
 
 test "the clerk issues a packet, and gets it ready to print" with test_tabs {
-  play_in_larkspur(cast => {
+  play_in_larkspur(:spending_only, cast => {
     _ = issue_for(cast.clerk, 2)
     revise(cast.hal, salt, 12_000.25)
     tab = cast.clerk.open_tab("/packets")
@@ -143,7 +142,7 @@ test "the clerk issues a packet, and gets it ready to print" with test_tabs {
 }
 
 test "the clerk is asked again if a revision comes in while she's confirming" with test_tabs {
-  play_in_larkspur(cast => {
+  play_in_larkspur(:spending_only, cast => {
     tab = cast.clerk.open_tab("/packets")
     tab.type("Date of the meeting", "2027-03-09")
     tab.click("Issue the packet")
@@ -161,7 +160,7 @@ test "the clerk is asked again if a revision comes in while she's confirming" wi
 }
 
 test "a packet with an old heading isn't called up to date, or fit to reprint" with test_tabs {
-  play_in_larkspur(cast => {
+  play_in_larkspur(:spending_only, cast => {
     _ = issue_for(cast.clerk, 2)
     was = town.Details { name: "Larkspur", budget_year: 2028 }
     heading = each("year", "town", "department")

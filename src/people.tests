@@ -3,10 +3,11 @@ import server/scenarios { TestClient, anonymous, checkpoint }
 import ./account { mailed_code, signed_in }
 import ./budget
 import ./lines
-import ./main { play, play_in_town }
+import ./main { play }
 import ./people
 import ./reset
 import ./roles { Role }
+import ./testing/larkspur { play_in_new_town }
 
 // Returns someone whom the clerk has invited, and their account's id.
 pub fn invited(
@@ -29,7 +30,7 @@ pub fn id_of(clerk: TestClient, name: Str) -> Text {
 
 test "the clerk invites a head, moves them to the council, and disables them"
     with scenarios, test_tabs {
-  play_in_town(() => {
+  play_in_new_town(() => {
     office = signed_in("clerk").open_tab("/")
     office.click("Town")
     for name in ["Roads", "Parks", "Library"] {
@@ -66,7 +67,7 @@ test "the clerk invites a head, moves them to the council, and disables them"
 
 test "a second clerk who is demoted can no longer see who has an account"
     with scenarios, test_tabs {
-  play_in_town(() => {
+  play_in_new_town(() => {
     (ann, id) = invited("ann", :clerk)
     expect ann.send(Server.people.list()).size == 2
     change = Edit.of(Profile { name: "ann", role: :clerk }, Profile { name: "ann", role: :council })
@@ -93,7 +94,7 @@ test "a resent link replaces the first, and only until it's used" with scenarios
 
 test "a second invitation to one address is refused, and the first still stands"
     with scenarios, test_tabs {
-  play_in_town(() => {
+  play_in_new_town(() => {
     (clerk, since) = (signed_in("clerk"), checkpoint())
     for name in ["Roads", "Library"] { _ = clerk.send(Server.town.add_department(name)) }
     ann = Profile { name: "Ann", role: :head, departments: [1] }
@@ -113,7 +114,7 @@ test "a second invitation to one address is refused, and the first still stands"
 }
 
 test "an invitation whose reply is lost isn't taken for a second one" with scenarios, test_tabs {
-  play_in_town(() => {
+  play_in_new_town(() => {
     office = signed_in("clerk").open_tab("/town")
     office.click("Invite someone")
     office.type("Email", "ann@example.com")
@@ -148,7 +149,7 @@ test "the clerk can change her name, but not her own role" with scenarios {
 }
 
 test "a head who joins the council or leaves no longer heads a department" with scenarios {
-  play_in_town(() => {
+  play_in_new_town(() => {
     clerk = signed_in("clerk")
     roads = clerk.send(Server.town.add_department("Roads"))
     ((_, hal), (_, ida)) = (invited("hal", :head, [roads]), invited("ida", :head, [roads]))
@@ -164,7 +165,7 @@ test "a head who joins the council or leaves no longer heads a department" with 
 
 test "a withdrawn invitation's link opens no account, and its departments are freed"
     with scenarios, test_tabs {
-  play_in_town(() => {
+  play_in_new_town(() => {
     (clerk, since) = (signed_in("clerk"), checkpoint())
     roads = clerk.send(Server.town.add_department("Roads"))
     ann = Profile { name: "Ann", role: :head, departments: [roads] }
@@ -180,7 +181,7 @@ test "a withdrawn invitation's link opens no account, and its departments are fr
 
 test "someone who has accepted can't be withdrawn, and comes back with no departments"
     with scenarios {
-  play_in_town(() => {
+  play_in_new_town(() => {
     clerk = signed_in("clerk")
     roads = clerk.send(Server.town.add_department("Roads"))
     (hal, id) = invited("hal", :head, [roads])
@@ -196,7 +197,7 @@ test "someone who has accepted can't be withdrawn, and comes back with no depart
 
 test "someone who is disabled while their profile is open isn't given a department"
     with scenarios, test_tabs {
-  play_in_town(() => {
+  play_in_new_town(() => {
     clerk = signed_in("clerk")
     roads = clerk.send(Server.town.add_department("Roads"))
     ((_, joe), (other_clerk, _)) = (invited("Joe", :head), invited("Ann", :clerk))
@@ -251,7 +252,7 @@ test "a profile changes only by an edit or a disabling, and only working heads h
   presses: [(Who, Press); 12],
 ) with scenarios {
   set_time_limit(2m)
-  play_in_town(() => {
+  play_in_new_town(() => {
     clerk = signed_in("clerk")
     for name in ["Roads", "Library"] { _ = clerk.send(Server.town.add_department(name)) }
     _ = invited("hal", :head, [1])

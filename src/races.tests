@@ -18,7 +18,7 @@ test "five presses at once save one entry for each line, and at most one packet"
   presses: [Press; 5],
 ) with scenarios {
   set_time_limit(2m)
-  play_in_larkspur(cast => {
+  play_in_larkspur(:spending_only, cast => {
     standing = Seen.of(cast.clerk.send(Server.packets.shelf()).standing)
     (salt_seen, books_seen) =
       (Seen.of(figure_of(cast.hal, salt)), Seen.of(figure_of(cast.ida, books)))

@@ -2,15 +2,11 @@
 import calls { Edit }
 import test_tabs { BrowserTab, css }
 import server/scenarios { becomes_true, kill, start, wait }
-import ./account { signed_in }
 import ./lines
-import ./main { play_in_town }
 import ./packets
-import ./people { invited }
 import ./register
-import ./revenue { aid, play_before_packets, salt }
 import ./testing/acts { give_value, issue_for, revise }
-import ./testing/larkspur { library, play_in_larkspur, roads }
+import ./testing/larkspur { aid, library, play_in_larkspur, roads, salt }
 import ./testing/readers { headline, rate_lines, totals_shown }
 import ./town { Details }
 
@@ -25,7 +21,7 @@ fn rates(tab: BrowserTab) -> List<Text> {
 }
 
 test "the rate is under the three totals for as long as there's a taxable value" {
-  play_before_packets(cast => {
+  play_in_larkspur(:both_sides, cast => {
     (reader, address) = each((cast.cora, "/"), (cast.cora, "/budget"), (cast.clerk, "/packets"))
     tab = reader.open_tab(address)
     without_rate = tab.screen()
@@ -42,7 +38,7 @@ test "the rate is under the three totals for as long as there's a taxable value"
 }
 
 test "the rate is rounded up, from the least taxable value to the greatest" {
-  play_before_packets(cast => {
+  play_in_larkspur(:both_sides, cast => {
     tab = cast.cora.open_tab("/")
     give_value(cast.clerk, "1074950")
     expect rates(tab) == ["$10.00"]
@@ -56,7 +52,7 @@ test "the rate is rounded up, from the least taxable value to the greatest" {
 }
 
 test "the rate is $0.00 with nothing to raise, or with money left over" {
-  play_before_packets(cast => {
+  play_in_larkspur(:both_sides, cast => {
     give_value(cast.clerk, "$2,600,000")
     revise(cast.hal, aid, each(14_749.50, 40_000))
     expect rates(cast.cora.open_tab("/")) == ["$0.00"]
@@ -64,7 +60,7 @@ test "the rate is $0.00 with nothing to raise, or with money left over" {
 }
 
 test "the taxable value outlasts a new name for the town, and a restart" {
-  play_before_packets(cast => {
+  play_in_larkspur(:both_sides, cast => {
     give_value(cast.clerk, "$2,600,000")
     was = Details { name: "Larkspur", budget_year: 2028 }
     _ = cast.clerk.send(Server.town.change(Edit.of(was, Details { ..was, name: "Lark" })))
@@ -75,11 +71,8 @@ test "the taxable value outlasts a new name for the town, and a restart" {
 }
 
 test "there's no rate until there's a revenue line, even one of $0" {
-  play_in_town(() => {
-    clerk = signed_in("clerk")
-    for name in ["Roads", "Library"] { _ = clerk.send(Server.town.add_department(name)) }
-    hal = invited("Hal", :head, [roads]).0
-    _ = hal.send(Server.lines.add(roads, "Salt", 10_000, "As last year"))
+  play_in_larkspur(:salt_only, cast => {
+    (clerk, hal) = (copy cast.clerk, copy cast.hal)
     _ = clerk.send(Server.lines.add(library, "Books", 5_000, "As last year"))
     give_value(clerk, "$2,600,000")
     tangerine = issue_for(clerk, 2)
@@ -95,7 +88,7 @@ test "there's no rate until there's a revenue line, even one of $0" {
 // ## Packets
 
 test "a packet has the rate on its cover and at its end, whatever the value is later" {
-  play_before_packets(cast => {
+  play_in_larkspur(:both_sides, cast => {
     tangerine = issue_for(cast.clerk, 2)
     give_value(cast.clerk, "$2,600,000")
     tab = cast.cora.open_tab("/packets/{issue_for(cast.clerk, 9)}")
@@ -115,7 +108,7 @@ test "a packet has the rate on its cover and at its end, whatever the value is l
 }
 
 test "a packet isn't issued with a rate that the clerk hasn't seen" {
-  play_before_packets(cast => {
+  play_in_larkspur(:both_sides, cast => {
     give_value(cast.clerk, "$2,600,000")
     tab = cast.clerk.open_tab("/packets")
     tab.type("Date of the meeting", "2027-03-09")
@@ -139,7 +132,7 @@ test "a packet with another taxable value isn't called up to date, or fit to rep
     ("", "2600000", "The taxable value is now $2,600,000. Your copy has none."),
     ("2600000", "", "There's now no taxable value, and so no tax rate. Your copy says $2,600,000."),
   )
-  play_before_packets(cast => {
+  play_in_larkspur(:both_sides, cast => {
     give_value(cast.clerk, printed)
     _ = issue_for(cast.clerk, 2)
     give_value(cast.clerk, today)
@@ -160,7 +153,7 @@ test "a packet with another taxable value isn't called up to date, or fit to rep
 }
 
 test "a packet with no revenue stays up to date, whatever the taxable value is" {
-  play_in_larkspur(cast => {
+  play_in_larkspur(:spending_only, cast => {
     _ = issue_for(cast.clerk, 2)
     give_value(cast.clerk, "$2,600,000")
     tab = cast.cora.open_tab("/since/1")
@@ -173,7 +166,7 @@ test "a packet with no revenue stays up to date, whatever the taxable value is" 
 
 test "a phone needs no sideways scrolling for the least rate or the greatest" {
   set_time_limit(2m)
-  play_before_packets(cast => {
+  play_in_larkspur(:both_sides, cast => {
     tab = cast.clerk.open_tab("/")
     tab.resize(390, 800)
     revise(cast.hal, salt, 10_000.01)
@@ -200,7 +193,7 @@ test "a phone needs no sideways scrolling for the least rate or the greatest" {
 
 test "the rate is exact in a browser, with more cents than a float can count" {
   set_time_limit(2m)
-  play_before_packets(cast => {
+  play_in_larkspur(:both_sides, cast => {
     for n in 1..=101 {
       _ = cast.hal.send(Server.lines.add(roads, "Bridge {n}", 999_999_999.99, "The largest"))
     }

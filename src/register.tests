@@ -9,7 +9,7 @@ import ./testing/larkspur { books, paving, play_in_larkspur, salt }
 with scenarios
 
 test "a correction leaves the mistake in the register, and each points to the other" {
-  play_in_larkspur(cast => {
+  play_in_larkspur(:spending_only, cast => {
     revise(cast.hal, salt, 120_000, "Price rise")
     revise(cast.ida, books, 4_100)
     cast.clerk.send(
@@ -28,7 +28,7 @@ test "a correction leaves the mistake in the register, and each points to the ot
 }
 
 test "an entry keeps the names that its author and its line had then" {
-  play_in_larkspur(cast => {
+  play_in_larkspur(:spending_only, cast => {
     was = Profile { name: "Ida", role: :head, departments: [2] }
     marriage = Edit.of(was, Profile { ..was, name: "Ida Ng" })
     _ = cast.clerk.send(Server.people.change(id_of(cast.clerk, "Ida"), marriage))
@@ -43,7 +43,7 @@ test "an entry keeps the names that its author and its line had then" {
 }
 
 test "the register lists every entry, newest first, and finds one by its reason" with test_tabs {
-  play_in_larkspur(cast => {
+  play_in_larkspur(:spending_only, cast => {
     revise(cast.clerk, salt, 9_999.99, "A rounding slip")
     tab = cast.cora.open_tab("/register")
     expect tab.texts(css("tbody a")) == ["Salt", "Books", "Paving", "Salt"]
@@ -57,7 +57,7 @@ test "the register lists every entry, newest first, and finds one by its reason"
 }
 
 test "the register finds an entry by a figure or an old name that its row shows" with test_tabs {
-  play_in_larkspur(cast => {
+  play_in_larkspur(:spending_only, cast => {
     revise(cast.hal, salt, 12_600.25)
     rename(cast.hal, paving, "Asphalt")
     tab = cast.cora.open_tab("/register")
@@ -80,7 +80,7 @@ test "the register finds an entry by a figure or an old name that its row shows"
 }
 
 test "the register sorts changes by their amounts, and filters by department" with test_tabs {
-  play_in_larkspur(cast => {
+  play_in_larkspur(:spending_only, cast => {
     revise(cast.hal, salt, 9_000)
     tab = cast.cora.open_tab("/register")
     tab.click("Change")

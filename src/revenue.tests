@@ -3,49 +3,21 @@ import calls { Seen }
 import test_tabs { BrowserTab, css }
 import server/scenarios { wait }
 import ../share/totals { Totals }
-import ./account { signed_in }
 import ./budget
 import ./lines
-import ./main { play_in_town }
 import ./packets
-import ./people { invited }
 import ./register
 import ./testing/acts { figure_of, issue_for, march, rename, revise }
-import ./testing/larkspur { Cast, library, play_in_larkspur, roads }
+import ./testing/larkspur {
+  add_roof_and_grant, aid, play_after_tangerine, play_in_larkspur, roads, salt,
+}
 import ./testing/readers { printed_rows, totals_shown }
 import ./town
 
 with scenarios
 
-// They're added in an order that isn't the printout's.
-pub const salt = 1   // Roads spends $10,000.
-pub const fees = 2   // The Library gets $250.50.
-pub const aid = 3    // Roads gets $4,000.
-pub const books = 4  // The Library spends $5,000.
-
-// Runs a scene in which the clerk has just issued Tangerine, with $10,749.50 to be raised by taxes.
-pub fn play_with_revenue(scene: fn(Cast)) {
-  play_before_packets(cast => {
-    _ = issue_for(cast.clerk, 2)
-    scene(cast)
-  })
-}
-
-pub fn play_before_packets(scene: fn(Cast)) {
-  play_in_town(() => {
-    clerk = signed_in("clerk")
-    for name in ["Roads", "Library"] { _ = clerk.send(Server.town.add_department(name)) }
-    (hal, ida) = (invited("Hal", :head, [roads]).0, invited("Ida", :head, [library]).0)
-    _ = hal.send(Server.lines.add(roads, "Salt", 10_000, "As last year"))
-    _ = ida.send(Server.lines.add(library, "Late fees", 250.50, "As last year", :revenue))
-    _ = hal.send(Server.lines.add(roads, "State road aid", 4_000, "As last year", :revenue))
-    _ = ida.send(Server.lines.add(library, "Books", 5_000, "As last year"))
-    scene(Cast { clerk, hal, ida, cora: invited("Cora").0 })
-  })
-}
-
 test "a revenue line is only for its own head, and can't share a name with a spending line" {
-  play_with_revenue(cast => {
+  play_after_tangerine(:both_sides, cast => {
     expect revise(cast.ida, aid, 4_100) fails e and e.kind is :forbidden
     expect cast.cora.send(Server.lines.add(roads, "Tolls", 1, "Mine", :revenue)) fails e
       and e.kind is :forbidden
@@ -60,7 +32,7 @@ test "a revenue line is only for its own head, and can't share a name with a spe
 }
 
 test "revising, correcting and renaming a revenue line leave spending alone" {
-  play_with_revenue(cast => {
+  play_after_tangerine(:both_sides, cast => {
     revise(cast.hal, aid, 40_000)
     cast.clerk.send(Server.lines.revise(Seen.of(figure_of(cast.clerk, aid)), 4_400, "A zero", 5))
     rename(cast.hal, aid, "Highway aid")
@@ -72,7 +44,7 @@ test "revising, correcting and renaming a revenue line leave spending alone" {
 // ## Through the page
 
 test "a new line is spending unless its author says that it's revenue" with test_tabs {
-  play_with_revenue(cast => {
+  play_after_tangerine(:both_sides, cast => {
     tab = cast.ida.open_tab("/budget")
     for name in ["Roof grant", "Roof"] {
       tab.click("Add a line to Library")
@@ -91,7 +63,7 @@ test "a new line is spending unless its author says that it's revenue" with test
 }
 
 test "revenue can't be below $0, or a billion dollars" with test_tabs {
-  play_with_revenue(cast => {
+  play_after_tangerine(:both_sides, cast => {
     tab = cast.hal.open_tab("/budget")
     tab.click("Add a line to Roads")
     tab.click("Revenue, such as fees, grants or state aid")
@@ -118,7 +90,7 @@ test "revenue can't be below $0, or a billion dollars" with test_tabs {
 
 test "words say that a line is revenue on its screen, in its forms and in the register"
     with test_tabs {
-  play_with_revenue(cast => {
+  play_after_tangerine(:both_sides, cast => {
     revise(cast.hal, aid, 4_500)
     revise(cast.hal, aid, 3_900)
     rename(cast.hal, aid, "Highway aid")
@@ -152,7 +124,7 @@ test "words say that a line is revenue on its screen, in its forms and in the re
 }
 
 test "the home screen, the Budget screen and the next packet have three totals" with test_tabs {
-  play_with_revenue(cast => {
+  play_after_tangerine(:both_sides, cast => {
     tab = cast.clerk.open_tab(each("/", "/budget", "/packets"))
     expect totals_shown(tab) == [
       "To be raised by taxes, about $10,700",
@@ -182,7 +154,7 @@ test "the home screen, the Budget screen and the next packet have three totals" 
 }
 
 test "there's one total until the draft has a revenue line, even one of $0" with test_tabs {
-  play_in_larkspur(cast => {
+  play_in_larkspur(:spending_only, cast => {
     tab = cast.clerk.open_tab(each("/", "/budget", "/packets"))
     expect not tab.has_text(css("main"), "taxes") and not tab.has_text(css("main"), "Spending")
     _ = cast.hal.send(Server.lines.add(roads, "Tolls", 0, "Perhaps", :revenue))
@@ -193,7 +165,7 @@ test "there's one total until the draft has a revenue line, even one of $0" with
 }
 
 test "a department has a subtotal for each side on which it has lines" with test_tabs {
-  play_with_revenue(cast => {
+  play_after_tangerine(:both_sides, cast => {
     docks = cast.clerk.send(Server.town.add_department("Docks"))
     _ = cast.clerk.send(Server.town.add_department("Parks"))
     _ = cast.clerk.send(Server.lines.add(docks, "Moorings", 75, "By the foot", :revenue))
@@ -209,7 +181,7 @@ test "a department has a subtotal for each side on which it has lines" with test
 
 test "the later of two people to revise revenue is shown the new figure, and asked again"
     with test_tabs {
-  play_with_revenue(cast => {
+  play_after_tangerine(:both_sides, cast => {
     tab = cast.clerk.open_tab("/budget")
     tab.click("Revise State road aid")
     tab.type("New figure, in dollars", "4,200")
@@ -230,7 +202,7 @@ test "the later of two people to revise revenue is shown the new figure, and ask
 
 test "a packet prints spending and then revenue, with three totals on its cover and at its end"
     with test_tabs {
-  play_with_revenue(cast => {
+  play_after_tangerine(:both_sides, cast => {
     revise(cast.hal, aid, 1)
     tab = cast.cora.open_tab("/packets/1")
     expect tab.texts(css(".side-heading")) == ["Spending", "Revenue"]
@@ -254,7 +226,7 @@ test "a packet prints spending and then revenue, with three totals on its cover 
 
 test "a packet with a revenue line of $0 has three totals, and the one before it has one"
     with test_tabs {
-  play_in_larkspur(cast => {
+  play_in_larkspur(:spending_only, cast => {
     tab = cast.cora.open_tab("/packets/{issue_for(cast.clerk, 2)}")
     as_issued = tab.screen()
     _ = cast.hal.send(Server.lines.add(roads, "Tolls", 0, "Perhaps", :revenue))
@@ -272,7 +244,7 @@ test "a packet with a revenue line of $0 has three totals, and the one before it
 }
 
 test "a packet with money left over says so, even after the mistake is corrected" with test_tabs {
-  play_with_revenue(cast => {
+  play_after_tangerine(:both_sides, cast => {
     revise(cast.hal, aid, 40_000)
     tab = cast.clerk.open_tab("/packets")
     tab.type("Date of the meeting", "2027-03-09")
@@ -297,13 +269,8 @@ test "a packet with money left over says so, even after the mistake is corrected
   })
 }
 
-pub fn add_roof_and_grant(cast: Cast) {
-  _ = cast.ida.send(Server.lines.add(library, "Roof", 14_800, "It leaks"))
-  _ = cast.ida.send(Server.lines.add(library, "Roof grant", 14_800, "We won it", :revenue))
-}
-
 test "a roof and its grant are two changes, and stop a packet, though taxes are the same" {
-  play_with_revenue(cast => {
+  play_after_tangerine(:both_sides, cast => {
     seen = Seen.of(cast.clerk.send(Server.packets.shelf()).standing)
     add_roof_and_grant(cast)
     expect cast.clerk.send(Server.packets.issue(seen, march(9))) fails e

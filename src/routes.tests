@@ -3,17 +3,18 @@ import server/access_test { Customer }
 import server/scenarios { anonymous }
 import server/two_worlds
 import ./account { signed_in }
-import ./main { play, play_in_town }
+import ./main { play }
 import ./packets
 import ./people { invited, Profile }
 import ./testing/acts { figure_of, issue_for, march, revise }
+import ./testing/larkspur { play_in_new_town }
 import ./town { Details }
 
 // This finds each export by itself, and fails if someone can use one that isn't for their role.
 // Everyone in the town works on the same budget, so all that they may read is shared.
 test "each role is refused by every route that isn't meant for it" with scenarios {
   set_time_limit(5m)
-  access_test.run(play_in_town, set_up_users, [:shared("/*")])
+  access_test.run(play_in_new_town, set_up_users, [:shared("/*")])
 }
 
 // This plays a scene twice, changing only a secret, and fails if any route then sends an outsider

@@ -32,7 +32,7 @@ fn Typing.of(self, first: Str, second: Str) -> Text {
 test "names that look alike are the same name, wherever one is given" (saved: Typing, again: Typing)
     with scenarios {
   set_time_limit(2m)
-  play_in_larkspur(cast => {
+  play_in_larkspur(:spending_only, cast => {
     clerk = copy cast.clerk
     plows = clerk.send(Server.lines.add(roads, saved.of("Snow", "plow"), 1, "New"))
     _ = clerk.send(Server.town.add_department(saved.of("Snow", "plow")))

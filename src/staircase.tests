@@ -5,7 +5,7 @@ import ../share/money { Amount }
 import ./lines
 import ./testing/acts { figure_of, issue_for, rename, rename_department, revise }
 import ./testing/larkspur {
-  books, Cast, library, open_markups, paving, play_in_larkspur, roads, salt,
+  books, library, open_markups, paving, play_in_larkspur, roads, salt, three_changes,
 }
 import ./testing/readers { groups_shown, markup_rows }
 import ./town
@@ -13,7 +13,7 @@ import ./town
 with scenarios
 
 test "each packet has its own staircase, up to the same total" {
-  play_in_larkspur(cast => {
+  play_in_larkspur(:spending_only, cast => {
     tangerine = issue_for(cast.clerk, 2)
     revise(cast.hal, salt, 12_000.10)
     revise(cast.ida, books, 3_500)
@@ -35,7 +35,7 @@ test "each packet has its own staircase, up to the same total" {
 }
 
 test "a change that was undone is two steps, and nothing to mark up" {
-  play_in_larkspur(cast => {
+  play_in_larkspur(:spending_only, cast => {
     packet = issue_for(cast.clerk, 2)
     revise(cast.hal, salt, 99_000)
     revise(cast.hal, salt, 10_000)
@@ -52,7 +52,7 @@ type Move = set(line: OneOfThree, amount: Amount) | issue
 
 test "the steps and the markups add up, through any revisions and packets" (moves: [Move; 8]) {
   set_time_limit(2m)
-  play_in_larkspur(cast => {
+  play_in_larkspur(:spending_only, cast => {
     var amounts: List<Usd> = [10_000, 50_000, 4_000.50], printed_totals = List<Usd>()
     for move in moves {
       match move {
@@ -78,19 +78,8 @@ test "the steps and the markups add up, through any revisions and packets" (move
 
 // ## Through the page
 
-// Since Tangerine, Hal has raised Salt, Ida has cut Books, Bluebird has gone out, and Ida has added
-// Films. The total has gone from $64,000.50 to $66,000.10 by way of $66,000.60 and $65,500.10.
-pub fn three_changes(cast: Cast) {
-  _ = issue_for(cast.clerk, 2)
-  revise(cast.hal, salt, 12_000.10, "The bid came in high")
-  wait(48h)
-  revise(cast.ida, books, 3_500, "A gift from the Friends")
-  _ = issue_for(cast.clerk, 9)
-  _ = cast.ida.send(Server.lines.add(library, "Films", 500, "By request"))
-}
-
 test "a member taps their color, and reads who changed what, when and why" with test_tabs {
-  play_in_larkspur(cast => {
+  play_in_larkspur(:spending_only, cast => {
     three_changes(cast)
     tab = cast.cora.open_tab("/")
     tab.click(css(".paper-tangerine"))
@@ -120,7 +109,7 @@ test "a member taps their color, and reads who changed what, when and why" with 
 }
 
 test "a mistake and each of its corrections is a step, under its own author's name" with test_tabs {
-  play_in_larkspur(cast => {
+  play_in_larkspur(:spending_only, cast => {
     tangerine = issue_for(cast.clerk, 2)
     revise(cast.hal, salt, 120_000, "Frist bid")
     cast.clerk.send(Server.lines.revise(Seen.of(figure_of(cast.hal, salt)), 12_000, "A zero", 4))
@@ -143,7 +132,7 @@ test "a mistake and each of its corrections is a step, under its own author's na
 }
 
 test "the headline follows the register while a member watches" with test_tabs {
-  play_in_larkspur(cast => {
+  play_in_larkspur(:spending_only, cast => {
     tab = cast.cora.open_tab("/since/{issue_for(cast.clerk, 2)}")
     expect tab.is_visible("Nothing has changed. Your copy is up to date, at about")
     expect tab.texts(css(".verdict .big-figure")) == ["$64,000"]
@@ -158,7 +147,7 @@ test "the headline follows the register while a member watches" with test_tabs {
 }
 
 test "a member is told of each new heading once, until it's changed back" with test_tabs {
-  play_in_larkspur(cast => {
+  play_in_larkspur(:spending_only, cast => {
     tangerine = issue_for(cast.clerk, 2)
     was = town.Details { name: "Larkspur", budget_year: 2028 }
     now = town.Details { name: "Lark", budget_year: 2029 }
@@ -189,7 +178,7 @@ test "a member is told of each new heading once, until it's changed back" with t
 }
 
 test "the drawing's stairs are to scale, and tapping one goes to its step" with test_tabs {
-  play_in_larkspur(cast => {
+  play_in_larkspur(:spending_only, cast => {
     three_changes(cast)
     tab = cast.cora.open_tab("/since/1")
     expect tab.texts(css(".ends strong")) == ["$64,000.50", "$66,000.10"]
@@ -219,7 +208,7 @@ fn top_and_height(tab: BrowserTab, selector: Str) -> (Text, Text) {
 }
 
 test "a member is told just which figures to pencil into their copy" with test_tabs {
-  play_in_larkspur(cast => {
+  play_in_larkspur(:spending_only, cast => {
     three_changes(cast)
     revise(cast.hal, salt, 11_000)
     _ = cast.hal.send(Server.lines.add(roads, "Signs", 75, "Two were stolen"))
@@ -236,7 +225,7 @@ test "a member is told just which figures to pencil into their copy" with test_t
 }
 
 test "a renamed line is marked up with the name that's in the member's own copy" with test_tabs {
-  play_in_larkspur(cast => {
+  play_in_larkspur(:spending_only, cast => {
     tangerine = issue_for(cast.clerk, 2)
     rename(cast.hal, paving, "Blacktop")
     films = cast.ida.send(Server.lines.add(library, "Flims", 0, "By request"))
@@ -266,7 +255,7 @@ test "a renamed line is marked up with the name that's in the member's own copy"
 }
 
 test "a markup says which heading to look under in the member's own copy" with test_tabs {
-  play_in_larkspur(cast => {
+  play_in_larkspur(:spending_only, cast => {
     tangerine = issue_for(cast.clerk, 2)
 
     // The paper's "Roads" is now Public Works, and today's Roads isn't in it.
@@ -291,7 +280,7 @@ test "a markup says which heading to look under in the member's own copy" with t
 }
 
 test "a member is told that changes canceled out only if each line is as printed" with test_tabs {
-  play_in_larkspur(cast => {
+  play_in_larkspur(:spending_only, cast => {
     all_clear = "The changes canceled out, so every line in your copy is still right."
     tangerine = issue_for(cast.clerk, 2)
     revise(cast.hal, salt, 11_000)
@@ -313,7 +302,7 @@ test "a member is told that changes canceled out only if each line is as printed
 }
 
 test "markups that don't fit on one page go on to the next" with test_tabs {
-  play_in_larkspur(cast => {
+  play_in_larkspur(:spending_only, cast => {
     tangerine = issue_for(cast.clerk, 2)
     for n in 1..=101 {
       _ = cast.hal.send(Server.lines.add(roads, "Street {n}", 1, "Potholes"))

@@ -1,16 +1,17 @@
 import test_tabs { BrowserTab, css }
 import server/scenarios
 import ./lines
-import ./revenue { add_roof_and_grant, aid, books, play_before_packets, play_with_revenue, salt }
 import ./testing/acts { give_value, issue_for, rename, revise }
-import ./testing/larkspur { library, open_markups, play_in_larkspur }
+import ./testing/larkspur {
+  add_roof_and_grant, aid, books, library, open_markups, play_after_tangerine, play_in_larkspur,
+  revise_both_sides, salt,
+}
 import ./testing/readers { groups_shown, markup_rows }
-import ./views { revise_both_sides }
 
 with scenarios, test_tabs
 
 test "the markups follow the printout, with each subtotal and total that differs" {
-  play_with_revenue(cast => {
+  play_after_tangerine(:both_sides, cast => {
     revise_both_sides(cast)
     tab = open_markups(cast, 1)
     for total in ["Taxes", "Spending", "Revenue"] {
@@ -31,7 +32,7 @@ test "the markups follow the printout, with each subtotal and total that differs
 }
 
 test "a roof and its grant mark up both sides, and not taxes" {
-  play_with_revenue(cast => {
+  play_after_tangerine(:both_sides, cast => {
     add_roof_and_grant(cast)
     expect markup_rows(open_markups(cast, 1)) == [
       "Spending subtotal | Library | $5,000.00 | $19,800.00 | +$14,800",
@@ -45,10 +46,10 @@ test "a roof and its grant mark up both sides, and not taxes" {
 }
 
 test "a subtotal or a total that the copy lacks is marked up, even at $0" {
-  play_in_larkspur(cast => {
+  play_in_larkspur(:spending_only, cast => {
     tangerine = issue_for(cast.clerk, 2)
     _ = cast.ida.send(Server.lines.add(library, "Late fees", 0, "Perhaps", :revenue))
-    revise(cast.hal, larkspur.salt, 9_000)
+    revise(cast.hal, salt, 9_000)
     expect markup_rows(open_markups(cast, tangerine))[2..] == [
       "Revenue subtotal | Library | New subtotal | $0.00 | $0",
       "Late fees Revenue | Library | New line | $0.00 | $0",
@@ -60,7 +61,7 @@ test "a subtotal or a total that the copy lacks is marked up, even at $0" {
 }
 
 test "a markup says what's left over, and never has taxes below $0" {
-  play_with_revenue(cast => {
+  play_after_tangerine(:both_sides, cast => {
     revise(cast.hal, aid, 40_000)
     bluebird = issue_for(cast.clerk, 9)
     revise(cast.hal, aid, 20_000)
@@ -73,7 +74,7 @@ test "a markup says what's left over, and never has taxes below $0" {
 // ## The rate
 
 test "the markups end with the rate, once it differs" {
-  play_before_packets(cast => {
+  play_in_larkspur(:both_sides, cast => {
     give_value(cast.clerk, "$2,600,000")
     tangerine = issue_for(cast.clerk, 2)
     revise(cast.hal, salt, 10_010)
@@ -107,7 +108,7 @@ test "the rate is marked up when only the taxable value has been changed, given 
     ),
     ("2600000", "", "Tax rate per $1,000 | All departments | $4.14 | No rate | "),
   )
-  play_before_packets(cast => {
+  play_in_larkspur(:both_sides, cast => {
     give_value(cast.clerk, printed)
     tangerine = issue_for(cast.clerk, 2)
     give_value(cast.clerk, today)
@@ -116,7 +117,7 @@ test "the rate is marked up when only the taxable value has been changed, given 
 }
 
 test "the rate is marked up for its taxable value, when more taxes on a higher one leave it the same" {
-  play_before_packets(cast => {
+  play_in_larkspur(:both_sides, cast => {
     give_value(cast.clerk, "$2,600,000")
     tangerine = issue_for(cast.clerk, 2)
     revise(cast.hal, salt, 12_000)
@@ -137,7 +138,7 @@ test "the rate is marked up for its taxable value, when more taxes on a higher o
 }
 
 test "a new taxable value that leaves the rate as it was is a markup, until it's put back" {
-  play_before_packets(cast => {
+  play_in_larkspur(:both_sides, cast => {
     give_value(cast.clerk, "$2,600,000")
     tangerine = issue_for(cast.clerk, 2)
     give_value(cast.clerk, "$2,601,000")
@@ -156,7 +157,7 @@ test "a new taxable value that leaves the rate as it was is a markup, until it's
 }
 
 test "with no rate on the copy or today, a new taxable value needs no markup" {
-  play_in_larkspur(cast => {
+  play_in_larkspur(:spending_only, cast => {
     give_value(cast.clerk, "$2,600,000")
     tangerine = issue_for(cast.clerk, 2)
     give_value(cast.clerk, "$2,601,000")
@@ -165,7 +166,7 @@ test "with no rate on the copy or today, a new taxable value needs no markup" {
 }
 
 test "a copy with no revenue lacks the rate, even if there was a taxable value then" {
-  play_in_larkspur(cast => {
+  play_in_larkspur(:spending_only, cast => {
     give_value(cast.clerk, "$2,600,000")
     tangerine = issue_for(cast.clerk, 2)
     _ = cast.ida.send(Server.lines.add(library, "Late fees", 0, "Perhaps", :revenue))
@@ -177,7 +178,7 @@ test "a copy with no revenue lacks the rate, even if there was a taxable value t
 // ## Where each group of rows begins
 
 test "a heading begins each department's rows on each side, and the totals" {
-  play_with_revenue(cast => {
+  play_after_tangerine(:both_sides, cast => {
     revise_both_sides(cast)
     rename(cast.ida, books, "Novels")
     give_value(cast.clerk, "$2,600,000")
@@ -192,9 +193,9 @@ test "a heading begins each department's rows on each side, and the totals" {
 }
 
 test "the headings are left out while the markups are sorted by a column" {
-  play_in_larkspur(cast => {
+  play_in_larkspur(:spending_only, cast => {
     tangerine = issue_for(cast.clerk, 2)
-    revise(cast.hal, larkspur.salt, 9_000)
+    revise(cast.hal, salt, 9_000)
     tab = open_markups(cast, tangerine)
     for _ in ["ascending", "descending"] {
       tab.click("Write in")
@@ -208,9 +209,9 @@ test "the headings are left out while the markups are sorted by a column" {
 
 test "a phone has the headings too, each as wide as its rows" {
   set_time_limit(2m)
-  play_in_larkspur(cast => {
+  play_in_larkspur(:spending_only, cast => {
     tangerine = issue_for(cast.clerk, 2)
-    revise(cast.hal, larkspur.salt, 9_000)
+    revise(cast.hal, salt, 9_000)
     tab = open_markups(cast, tangerine)
     tab.resize(390, 800)
     width = tab.bounding_box(css("tbody")).width

@@ -2,10 +2,10 @@ import tasks
 import test_tabs { css }
 import server/scenarios { anonymous }
 import ./account { signed_in }
-import ./main { play, play_in_town }
+import ./main { play }
 import ./people { invited }
 import ./testing/acts { give_value, taxable_value }
-import ./testing/larkspur { play_in_larkspur }
+import ./testing/larkspur { play_in_larkspur, play_in_new_town }
 
 with scenarios
 
@@ -23,7 +23,7 @@ test "the register is set up once, and before it has departments" {
 }
 
 test "two departments can't have the same name, however it's capitalized" {
-  play_in_town(() => {
+  play_in_new_town(() => {
     clerk = signed_in("clerk")
     _ = clerk.send(Server.town.add_department("Roads"))
     parks = clerk.send(Server.town.add_department("parks"))
@@ -35,7 +35,7 @@ test "two departments can't have the same name, however it's capitalized" {
 }
 
 test "only the clerk sets the taxable value" {
-  play_in_larkspur(cast => {
+  play_in_larkspur(:spending_only, cast => {
     give_value(cast.clerk, "2600000")
     setting = Server.town.set_taxable_value(Edit.of("$2,600,000", each("$3,000,000", "")))
     expect cast.hal.send(setting) fails e and e.kind is :forbidden
@@ -46,7 +46,7 @@ test "only the clerk sets the taxable value" {
 }
 
 test "of two taxable values that are given at once, the later is refused" {
-  play_in_larkspur(cast => {
+  play_in_larkspur(:spending_only, cast => {
     values: List<Text> = ["$2,600,000", "$3,000,000"]
     replies = tasks.map(
       values,
@@ -89,7 +89,7 @@ test "the sample town says that it's a sample" with test_tabs {
 }
 
 test "the clerk mends the town's name and a department's" with test_tabs {
-  play_in_town(() => {
+  play_in_new_town(() => {
     clerk = signed_in("clerk")
     _ = clerk.send(Server.town.add_department("Raods"))
     office = clerk.open_tab("/town")
@@ -107,7 +107,7 @@ test "the clerk mends the town's name and a department's" with test_tabs {
 
 test "the clerk gives a taxable value, which stays through a refusal, and clears it"
     with test_tabs {
-  play_in_town(() => {
+  play_in_new_town(() => {
     (clerk, field) = (signed_in("clerk"), "Taxable value, in whole dollars")
     office = clerk.open_tab("/town")
     expect office.texts(css(".taxable-value p")) == ["There's none, so no tax rate is shown."]

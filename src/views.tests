@@ -5,19 +5,14 @@ import server/scenarios { TestClient, becomes_true }
 import ../share/money { Amount, Usd }
 import ../share/totals { Measure, Side }
 import ./lines
-import ./revenue { add_roof_and_grant, aid, fees, play_with_revenue, salt }
 import ./staircase
 import ./testing/acts { figure_of, issue_for, rename, revise }
-import ./testing/larkspur { Cast, library, play_in_larkspur }
+import ./testing/larkspur {
+  add_roof_and_grant, aid, library, play_after_tangerine, play_in_larkspur, revise_both_sides, salt,
+}
 import ./testing/readers { chosen_view, headline, stairs_shown, sum_shown }
 
 with scenarios
-
-pub fn revise_both_sides(cast: Cast) {
-  revise(cast.hal, salt, 12_000)
-  revise(cast.hal, aid, 4_500)
-  revise(cast.ida, fees, 0)
-}
 
 // The packet's figure, each step's number, size and running total, and today's figure.
 type Walk = (Usd, List<(Int, Usd, Usd)>, Usd)
@@ -28,7 +23,7 @@ fn walk(reader: TestClient, packet: Int, measure: Measure?) -> Walk {
 }
 
 test "each view has its own steps, under the same numbers" {
-  play_with_revenue(cast => {
+  play_after_tangerine(:both_sides, cast => {
     revise_both_sides(cast)
     expect walk(cast.cora, 1, each(none, some(Measure.taxes)))
       == (10_749.50, [(1, 2_000, 12_749.50), (2, -500, 12_249.50), (3, 250.50, 12_500)], 12_500)
@@ -39,9 +34,9 @@ test "each view has its own steps, under the same numbers" {
 }
 
 test "a draft with no revenue has only its spending to show, whatever is asked for" {
-  play_in_larkspur(cast => {
+  play_in_larkspur(:spending_only, cast => {
     tangerine = issue_for(cast.clerk, 2)
-    revise(cast.hal, larkspur.salt, 9_000)
+    revise(cast.hal, salt, 9_000)
     expect walk(cast.cora, tangerine, some(each(Measure.all)))
       == (64_000.50, [(1, -1_000, 63_000.50)], 63_000.50)
   })
@@ -65,9 +60,9 @@ fn figure_in(draft: Draft, measure: Measure) -> Usd {
 
 test "every view of every packet matches the drafts that there have been" (moves: [Move; 8]) {
   set_time_limit(2m)
-  play_with_revenue(cast => {
+  play_after_tangerine(:both_sides, cast => {
     var draft: Draft = [
-      (:spending, 10_000), (:revenue, 250.50), (:revenue, 4_000), (:spending, 5_000),
+      (:spending, 10_000), (:revenue, 250.50), (:spending, 5_000), (:revenue, 4_000),
     ]
 
     // Each entry's side with the draft that it left, and how many there were before each packet.
@@ -115,7 +110,7 @@ test "every view of every packet matches the drafts that there have been" (moves
 // ## Through the page
 
 test "a member sees taxes first, and can choose spending or revenue" with test_tabs {
-  play_with_revenue(cast => {
+  play_after_tangerine(:both_sides, cast => {
     revise_both_sides(cast)
     tab = cast.cora.open_tab("/")
     tab.click(css(".paper-tangerine"))
@@ -163,7 +158,7 @@ test "a member sees taxes first, and can choose spending or revenue" with test_t
 }
 
 test "a packet isn't up to date once a roof and its grant have been added" with test_tabs {
-  play_with_revenue(cast => {
+  play_after_tangerine(:both_sides, cast => {
     tab = cast.cora.open_tab("/since/1")
     expect headline(tab)
       == "Nothing has changed. Your copy is up to date, and what's to be raised by taxes is about | $10,700"
@@ -174,7 +169,7 @@ test "a packet isn't up to date once a roof and its grant have been added" with 
 }
 
 test "a staircase goes through money left over, and never shows taxes below $0" with test_tabs {
-  play_with_revenue(cast => {
+  play_after_tangerine(:both_sides, cast => {
     revise(cast.hal, aid, 40_000)
     tab = cast.cora.open_tab("/since/1")
     expect headline(tab) == "After 1 change, what's left over is now about | $25,300"
@@ -204,7 +199,7 @@ test "a staircase goes through money left over, and never shows taxes below $0" 
 
 test "a later packet is marked once in each view, even among the other side's steps"
     with test_tabs {
-  play_with_revenue(cast => {
+  play_after_tangerine(:both_sides, cast => {
     revisions: List<(Int, Amount)> = [(aid, 4_100), (salt, 11_000), (aid, 4_200)]
     for (line, amount) in revisions {
       revise(cast.hal, line, amount)
@@ -222,7 +217,7 @@ test "a later packet is marked once in each view, even among the other side's st
 }
 
 test "at $0 nothing is left over, and a view with no steps isn't called up to date" with test_tabs {
-  play_with_revenue(cast => {
+  play_after_tangerine(:both_sides, cast => {
     revise(cast.hal, aid, 14_749.50)
     rename(cast.hal, aid, "Highway aid")
     tab = cast.cora.open_tab("/since/1")
@@ -242,7 +237,7 @@ test "at $0 nothing is left over, and a view with no steps isn't called up to da
 test "a phone needs no sideways scrolling for any view, for the markups or for the totals"
     with test_tabs {
   set_time_limit(2m)
-  play_with_revenue(cast => {
+  play_after_tangerine(:both_sides, cast => {
     revise_both_sides(cast)
     tab = cast.clerk.open_tab("/")
     tab.resize(390, 800)

@@ -4,12 +4,11 @@ import server/scenarios { wait }
 import ./account { signed_in }
 import ./lines
 import ./main { play }
-import ./revenue { aid, play_with_revenue, salt }
 import ./sample
 import ./testing/acts {
   give_value, issue_for, rename, rename_department, revise, set_name, taxable_value,
 }
-import ./testing/larkspur { Cast, roads }
+import ./testing/larkspur { aid, Cast, play_after_tangerine, roads, salt }
 
 with scenarios, test_tabs
 
@@ -48,7 +47,7 @@ test "no amount is cut off in the sample's markups or its register" {
 
 test "nor is the largest, beside the longest name" {
   set_time_limit(2m)
-  play_with_revenue(cast => {
+  play_after_tangerine(:both_sides, cast => {
     rename(cast.hal, salt, "W".repeat(80))
     revise(cast.hal, salt, 999_999_999.99)
     (copy_tab, register) = (cast.cora.open_tab(markups), cast.cora.open_tab("/register"))
@@ -114,7 +113,7 @@ const more_widths = [320, 360, 480, 641, 721, 769, 834, 900, 904, 960, 1_024, 1_
 
 test "every screen has each amount whole and on one line, with the longest names and largest lines" {
   set_time_limit(5m)
-  play_with_revenue(cast => {
+  play_after_tangerine(:both_sides, cast => {
     grow(cast, 0, "$999,999,999,999")
     tab = cast.clerk.open_tab(each(screens))
     for width in more_widths {
@@ -126,7 +125,7 @@ test "every screen has each amount whole and on one line, with the longest names
 
 test "every digit still shows of a total or a rate that's too long for one line" {
   set_time_limit(5m)
-  play_with_revenue(cast => {
+  play_after_tangerine(:both_sides, cast => {
     grow(cast, 101, "$1")
     tab = cast.clerk.open_tab("/")
     for address in screens {
@@ -141,7 +140,7 @@ test "every digit still shows of a total or a rate that's too long for one line"
 
 test "so does the register with its Department column too" {
   set_time_limit(2m)
-  play_with_revenue(cast => {
+  play_after_tangerine(:both_sides, cast => {
     grow(cast, 0, "")
     tab = cast.cora.open_tab("/register")
     tab.click("Columns")
@@ -156,7 +155,7 @@ test "so does the register with its Department column too" {
 
 test "the markups and the register fit on paper" {
   set_time_limit(2m)
-  play_with_revenue(cast => {
+  play_after_tangerine(:both_sides, cast => {
     grow(cast, 0, "$1")
     tab = cast.cora.open_tab(each("/since/2?reading=markups", "/register"))
     tab.set_printing(true)
@@ -180,7 +179,7 @@ test "the sample's stairs hide no part of their labels" {
 
 test "the largest amount is whole on a phone as it's typed, asked about and saved" {
   set_time_limit(2m)
-  play_with_revenue(cast => {
+  play_after_tangerine(:both_sides, cast => {
     grow(cast, 0, "")
     tab = cast.hal.open_tab("/lines/{salt}")
     tab.resize(320, 568)
