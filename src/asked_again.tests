@@ -3,6 +3,7 @@ import test_server
 import test_tabs { BrowserTab, css }
 import server/scenarios { wait }
 import ./testing/acts { figure_of, give_value, rename, revise, set_name }
+import ./testing/forms { Form }
 import ./testing/larkspur { play_in_larkspur, salt }
 
 with scenarios, test_tabs
@@ -44,11 +45,7 @@ test "on a small phone, Hal sees the clerk's figure as he's asked again" {
 
 // ## Every form that replaces a line's figure or name, however he comes to be asked
 
-table Form   | opener: Str       | field: Str               | reason_field: Str {
-  revision   | "Revise"          | "New figure, in dollars" | "Why?"
-  correction | "Correct entry 1" | "New figure, in dollars" | "What was wrong?"
-  line_name  | "Rename"          | "New name"               | "Why?"
-}
+const replacing_forms = [Form.revision, :correction, :line_name]
 
 // When her change is made, beside his press.
 type Timing = on_its_way | before_it | before_and_after_it | after_an_unanswered_try
@@ -57,12 +54,12 @@ const windows = [(360, 640), (320, 568), (844, 340)]
 
 test "the question, the new figure and who made it are in sight together" {
   set_time_limit(5m)
-  ask_again(each(Form.all), each(Timing.all), each(windows), "Finance clerk", "Salt")
+  ask_again(each(replacing_forms), each(Timing.all), each(windows), "Finance clerk", "Salt")
 }
 
 test "so they are with the longest names" {
   set_time_limit(5m)
-  ask_again(each(Form.all), :on_its_way, each(windows), "W".repeat(80), "M".repeat(80))
+  ask_again(each(replacing_forms), :on_its_way, each(windows), "W".repeat(80), "M".repeat(80))
 }
 
 fn ask_again(form: Form, timing: Timing, window: (Int, Int), author: Str, line_name: Str) {

@@ -67,33 +67,6 @@ test "every other place that takes a name or a reason asks the same" {
   })
 }
 
-test "the clerk is told in each form what a name needs" with test_tabs {
-  play(() => {
-    office = signed_in("clerk").open_tab("/")
-    office.type("Budget year", "2028")
-    try_names(office, "Town's name", "Larkspur")
-    office.click("Town")
-    try_names(office, "New department", "Roads")
-    office.click("Rename Roads")
-
-    // It's the only field.
-    try_names(office, "Department's name", "Streets", shown_as: ".form-error")
-    office.click("Change name or year")
-    try_names(office, "Town's name", "Larkspur Falls")
-    office.click("Edit Finance clerk")
-    try_names(office, "Name", "Grace")
-  })
-}
-
-fn try_names(tab: BrowserTab, field: Str, good_name: Str, shown_as: Str = ".field-error") {
-  tab.type(field, "\u{200e}")
-  tab.press_in(field, "enter")
-  expect tab.texts(css(shown_as)) == [name_advice]
-  tab.type(field, good_name)
-  tab.press_in(field, "enter")
-  expect tab.count(css(shown_as)) == 0 and tab.has_text(css("body"), good_name)
-}
-
 // ## Characters that set the direction of text
 
 const afresh_advice =
@@ -163,38 +136,51 @@ test "each of those characters is refused wherever a name is given, and its neig
   })
 }
 
-test "each form says beside its field to type the name afresh" with test_tabs {
+// ## In each form that takes a name
+
+type Fault = nothing_to_read | direction_control
+
+test "each form says beside its field what's wrong with a name, and takes the next" with test_tabs {
+  fault = each(Fault.all)
   play(() => {
     office = signed_in("clerk").open_tab("/")
     office.type("Budget year", "2028")
-    type_afresh(office, "Town's name", "Larkspur")
+    mend_name(office, fault, "Town's name", "Larkspur")
     office.click("Town")
-    type_afresh(office, "New department", "Roads")
+    mend_name(office, fault, "New department", "Roads")
     office.click("Rename Roads")
-    type_afresh(office, "Department's name", "Streets", shown_as: ".form-error")
+
+    // It's the only field.
+    mend_name(office, fault, "Department's name", "Streets", shown_as: ".form-error")
     office.click("Change name or year")
-    type_afresh(office, "Town's name", "Larkspur Falls")
+    mend_name(office, fault, "Town's name", "Larkspur Falls")
     office.click("Edit Finance clerk")
-    type_afresh(office, "Name", "Grace")
+    mend_name(office, fault, "Name", "Grace")
     office.click("Invite someone")
     office.type("Email", "ann@example.com")
-    type_afresh(office, "Name", "Ann")
+    mend_name(office, fault, "Name", "Ann")
     office.click("Budget")
     office.click("Add a line to Streets")
     office.type("Amount, in dollars", "1")
     office.type("Why?", "It's needed")
-    type_afresh(office, "What's it for?", "Salt")
+    mend_name(office, fault, "What's it for?", "Salt")
     office.visit("/lines/1")
     office.click("Rename")
     office.type("Why?", "It's clearer")
-    type_afresh(office, "New name", "Grit")
+    mend_name(office, fault, "New name", "Grit")
   })
 }
 
-fn type_afresh(tab: BrowserTab, field: Str, name: Str, shown_as: Str = ".field-error") {
-  tab.type(field, "{name}\u{202e}")
+// Sends a name that has the fault, reads the advice, and then sends `name`.
+fn mend_name(tab: BrowserTab, fault: Fault, field: Str, name: Str, shown_as: Str = ".field-error") {
+  (faulty, advice) = match fault {
+    :nothing_to_read => (Text("\u{200e}"), name_advice)
+    :direction_control => ("{name}\u{202e}", afresh_advice)
+  }
+
+  tab.type(field, faulty)
   tab.press_in(field, "enter")
-  expect tab.texts(css(shown_as)) == [afresh_advice]
+  expect tab.texts(css(shown_as)) == [advice]
   tab.type(field, name)
   tab.press_in(field, "enter")
   expect tab.count(css(shown_as)) == 0 and tab.has_text(css("body"), name)

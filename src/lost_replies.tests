@@ -1,10 +1,11 @@
 // The page never says that a change wasn't saved when it was.
 import calls { Edit }
 import test_server
-import test_tabs { BrowserTab, css, in_row }
+import test_tabs { BrowserTab, css }
 import server/scenarios { wait }
 import ../share/money { Amount, Usd }
 import ./testing/acts { figure_of, give_value, rename_department, revise, set_name }
+import ./testing/forms { Form }
 import ./testing/larkspur { Cast, play_in_larkspur, roads, salt }
 import ./town { Details }
 
@@ -59,13 +60,13 @@ test "nor when he tries it again during an outage" {
   set_time_limit(2m)
   play_in_larkspur(:both_sides, cast => {
     tab = cast.hal.open_tab("/lines/{salt}")
-    Form.revision.fill_in(tab, cast, "A mild winter")
+    Form.revision.fill_in(tab, "A mild winter")
     tab.set_network(:lost_reply(1))
     tab.click("Save")
     tab.set_network(:offline)
     never_says_not_saved(tab, 60)
     tab.click("Cancel")
-    Form.revision.fill_in(tab, cast, "A mild winter")
+    Form.revision.fill_in(tab, "A mild winter")
     tab.click("Save")
     never_says_not_saved(tab, 60)
     tab.set_network(:ok)
@@ -78,56 +79,6 @@ test "nor when he tries it again during an outage" {
 }
 
 // ## Every form that saves, whatever happens after its replies are lost
-
-table Form   | screen: Str | opener: Str            | button: Str           | field: Str {
-  revision   | "/lines/1"  | "Revise"               | "Save"                | "Why?"
-  correction | "/lines/1"  | "Correct entry 1"      | "Save"                | "What was wrong?"
-  line_name  | "/lines/1"  | "Rename"               | "Save"                | "New name"
-  new_line   | "/budget"   | "Add a line to Roads"  | "Add the line"        | "What's it for?"
-  packet     | "/packets"  | ""                     | "Issue the packet"    | "A note for the cover, if you like"
-  town_name  | "/town"     | "Change name or year"  | "Save"                | "Town's name"
-  valuation  | "/town"     | "Change taxable value" | "Save"                | "Taxable value, in whole dollars"
-  department | "/town"     | ""                     | "Save"                | "Department's name"
-  profile    | "/town"     | ""                     | "Save"                | "Name"
-  invitation | "/town"     | "Invite someone"       | "Send the invitation" | "Name"
-}
-
-// Opens the form and fills it in, with `text` in its `field`.
-fn Form.fill_in(self, tab: BrowserTab, cast: Cast, text: Str) {
-  match self {
-    :packet => {}
-    :department => tab.click(css(".departments li:first-child button"))
-    :profile => tab.click(in_row("ida@example.com", css("button", text: "Edit")))
-    else => tab.click(@opener)
-  }
-
-  match self {
-    :revision | :correction => tab.type("New figure, in dollars", "9000")
-    :new_line => tab.type("Amount, in dollars", "9000")
-    :packet => tab.type("Date of the meeting", "2027-03-09")
-    :invitation => tab.type("Email", "ann@example.com")
-    else => {}
-  }
-
-  if self is :line_name | :new_line { tab.type("Why?", "It's needed") }
-  tab.type(@field, @wording_of(text))
-}
-
-// A taxable value has to be a number, so each text stands for one.
-fn Form.wording_of(self, text: Str) -> Text {
-  if self is :valuation { "${text.bytes.sum(it => Int(it)).with_commas()}" } else { Text(text) }
-}
-
-fn Form.send(self, tab: BrowserTab) {
-  tab.click(@button)
-  if tab.is_visible("Issue it") { tab.click("Issue it") }
-}
-
-// It waits until the page has had an answer, or has given up on one.
-fn Form.press(self, tab: BrowserTab) {
-  @send(tab)
-  wait(1m)
-}
 
 // Someone else's change gets to the server while this press is on its way.
 fn Form.press_and_be_overtaken(self, tab: BrowserTab, cast: Cast, turn: Int) {
@@ -184,7 +135,7 @@ test "that holds for each form, through a clash and through reloads" {
 fn play_rounds(form: Form, rounds: [Round]) {
   play_in_larkspur(:spending_only, cast => {
     tab = cast.clerk.open_tab(form.screen)
-    form.fill_in(tab, cast, "Mine")
+    form.fill_in(tab, "Mine")
     tab.set_network(:lost_reply(test_server.every_time))
     form.press(tab)
     expect messages(tab).contains("may or may not have been saved")
@@ -192,11 +143,11 @@ fn play_rounds(form: Form, rounds: [Round]) {
     for turn, round in rounds {
       match round.first {
         :nothing => {}
-        :retyped => tab.type(form.field, form.wording_of("Mine {turn}"))
+        :retyped => tab.type(form.text_field(), form.wording_of("Mine {turn}"))
         :reopened | :reloaded => {
           if round.first is :reloaded { tab.reload() }
           if tab.is_visible("Cancel") { tab.click("Cancel") }
-          form.fill_in(tab, cast, "Mine")
+          form.fill_in(tab, "Mine")
         }
       }
 
@@ -241,7 +192,7 @@ test "that holds for each form, through a long outage" {
 fn play_outage(form: Form, outage: Outage) {
   play_in_larkspur(:spending_only, cast => {
     tab = cast.clerk.open_tab(form.screen)
-    form.fill_in(tab, cast, "Mine")
+    form.fill_in(tab, "Mine")
     tab.set_network(:lost_reply(test_server.every_time))
     form.send(tab)
     if not outage.begins_at_once { wait(1m) }
@@ -251,7 +202,7 @@ fn play_outage(form: Form, outage: Outage) {
     // The packet's form has no Cancel, and takes no typing while it's waiting.
     if tab.is_visible("Cancel") { tab.click("Cancel") }
     if tab.count(css("form[aria-busy]")) == 0 {
-      form.fill_in(tab, cast, if outage.is_retyped_alike { "Mine" } else { "Mine again" })
+      form.fill_in(tab, if outage.is_retyped_alike { "Mine" } else { "Mine again" })
     }
 
     if outage.is_sent { form.send(tab) }
@@ -272,7 +223,7 @@ test "nor does a press that's overtaken, once the earlier try has been pointed o
   form = each(Form.revision, :packet, :town_name, :valuation, :department, :profile)
   play_in_larkspur(:spending_only, cast => {
     tab = cast.clerk.open_tab(form.screen)
-    form.fill_in(tab, cast, "Mine")
+    form.fill_in(tab, "Mine")
     tab.set_network(:lost_reply(test_server.every_time))
     form.press(tab)
     tab.set_network(:ok)
@@ -280,7 +231,7 @@ test "nor does a press that's overtaken, once the earlier try has been pointed o
     if form is not :revision | :packet { form.press(tab) }  // The first starts afresh.
     expect messages(tab).contains("Your earlier try was saved")
 
-    tab.type(form.field, form.wording_of("Mine again"))
+    tab.type(form.text_field(), form.wording_of("Mine again"))
     form.press_and_be_overtaken(tab, cast, 0)
     expect not says_not_saved(tab) and messages(tab).contains("earlier try may have been saved")
   })
@@ -291,10 +242,10 @@ test "nor does a new tab, after the last was closed on a second try" {
   play_in_larkspur(:spending_only, cast => {
     closed = cast.hal.open_tab(form.screen)
     closed.set_network(:lost_reply(test_server.every_time))
-    form.fill_in(closed, cast, "Mine")
+    form.fill_in(closed, "Mine")
     form.press(closed)
     closed.click("Cancel")
-    form.fill_in(closed, cast, "Mine")
+    form.fill_in(closed, "Mine")
     form.send(closed)
     closed.close()
 
@@ -308,13 +259,13 @@ test "nor does a new tab, after the last was closed on a second try" {
 test "nor does a press that never arrived, once the one behind it is saved" {
   play_in_larkspur(:spending_only, cast => {
     (form, tab) = (Form.revision, cast.hal.open_tab("/lines/{salt}"))
-    form.fill_in(tab, cast, "Mine")
+    form.fill_in(tab, "Mine")
     tab.set_network(:lost_request(test_server.every_time))
     form.send(tab)
     tab.set_network(:offline)
     wait(1m)
     tab.click("Cancel")
-    form.fill_in(tab, cast, "Mine")
+    form.fill_in(tab, "Mine")
     form.send(tab)
     tab.set_network(:ok)
     never_says_not_saved(tab, 60)
@@ -327,7 +278,7 @@ test "nor does a reload, after the same change was tried again in vain" {
     (form, tab) = (Form.revision, cast.hal.open_tab("/lines/{salt}"))
     tab.set_network(:lost_reply(test_server.every_time))
     for _ in 0..2 {
-      form.fill_in(tab, cast, "Mine")
+      form.fill_in(tab, "Mine")
       form.press(tab)
       tab.click("Cancel")
     }
@@ -344,7 +295,7 @@ test "if it's the press itself that was lost, what was typed is saved by the nex
   form = each(Form.all)
   play_in_larkspur(:spending_only, cast => {
     tab = cast.clerk.open_tab(form.screen)
-    form.fill_in(tab, cast, "Mine")
+    form.fill_in(tab, "Mine")
     tab.set_network(:lost_request(test_server.every_time))
     form.press(tab)
     tab.set_network(:ok)
@@ -359,10 +310,10 @@ test "a clash on a good connection is still said not to be saved, even after a s
   )
   play_in_larkspur(:spending_only, cast => {
     tab = cast.clerk.open_tab(form.screen)
-    form.fill_in(tab, cast, "Earlier")
+    form.fill_in(tab, "Earlier")
     form.press(tab)
     tab.visit(form.screen)
-    form.fill_in(tab, cast, "Mine")
+    form.fill_in(tab, "Mine")
 
     // The first press is overtaken on its way. Before each other, the page hears of a change.
     form.press_and_be_overtaken(tab, cast, 0)
@@ -370,7 +321,7 @@ test "a clash on a good connection is still said not to be saved, even after a s
     for turn in 2..4 {
       form.meddle(cast, turn)
       form.press(tab)
-      expect says_not_saved(tab) and tab.value(form.field) == form.wording_of("Mine")
+      expect says_not_saved(tab) and tab.value(form.text_field()) == form.wording_of("Mine")
     }
   })
 }
