@@ -164,33 +164,6 @@ test "a packet with no revenue stays up to date, whatever the taxable value is" 
 
 // ## At the extremes
 
-test "a phone needs no sideways scrolling for the least rate or the greatest" {
-  set_time_limit(2m)
-  play_in_larkspur(:both_sides, cast => {
-    tab = cast.clerk.open_tab("/")
-    tab.resize(390, 800)
-    revise(cast.hal, salt, 10_000.01)
-    _ = issue_for(cast.clerk, 2)
-    for typed in ["1074950", "$1", "$999,999,999,999"] {
-      give_value(cast.clerk, typed)
-      newest = issue_for(cast.clerk, 2)
-      for address in [
-        "/",
-        "/budget",
-        "/packets",
-        "/packets/{newest}",
-        "/town",
-        "/since/{newest - 1}?reading=markups",
-      ] {
-        tab.visit(address)
-        expect not tab.overflows_horizontally(
-          css("html, .card, .packet, .tax-rate, .card div:has(> table)")
-        )
-      }
-    }
-  })
-}
-
 test "the rate is exact in a browser, with more cents than a float can count" {
   set_time_limit(2m)
   play_in_larkspur(:both_sides, cast => {

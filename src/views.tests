@@ -233,26 +233,3 @@ test "at $0 nothing is left over, and a view with no steps isn't called up to da
     expect tab.is_visible("Mark up your copy")
   })
 }
-
-test "a phone needs no sideways scrolling for any view, for the markups or for the totals"
-    with test_tabs {
-  set_time_limit(2m)
-  play_after_tangerine(:both_sides, cast => {
-    revise_both_sides(cast)
-    tab = cast.clerk.open_tab("/")
-    tab.resize(390, 800)
-    for has_money_left in [false, true] {
-      if has_money_left { revise(cast.hal, aid, 999_999_999.99) }
-      for address in [
-        "/", "/budget", "/packets", "/packets/1",
-        "/since/1", "/since/1?showing=spending", "/since/1?showing=revenue",
-        "/since/1?reading=markups",
-      ] {
-        tab.visit(address)
-        expect not tab.overflows_horizontally(
-          css("html, .card, .headline, .landing, .card div:has(> table)")
-        )
-      }
-    }
-  })
-}

@@ -8,7 +8,7 @@ import ./sample
 import ./testing/acts {
   give_value, issue_for, rename, rename_department, revise, set_name, taxable_value,
 }
-import ./testing/larkspur { aid, Cast, play_after_tangerine, roads, salt }
+import ./testing/larkspur { aid, Cast, play_after_tangerine, revise_both_sides, roads, salt }
 
 with scenarios, test_tabs
 
@@ -18,7 +18,7 @@ const markups = "/since/1?reading=markups"
 // Nothing spills out of its box, is cut off by it, or has to be scrolled to. A data table is meant
 // to reach past its layout, into the card's padding.
 fn fits(tab: BrowserTab) -> Bool {
-  boxes = "div, p, li, td, dd, h1, h2, h3, hgroup, figure, form, dialog, input.amount"
+  boxes = "div, p, li, td, dd, h1, h2, h3, hgroup, figure, form, dialog, input.amount, .packet"
   not tab.overflows_horizontally(
     css("html, main :is({boxes}):not(.sr-only, .table-layout, .table-toolbar *), [data-kind]")
   )
@@ -103,9 +103,10 @@ fn grow(cast: Cast, more_lines: Int, taxable_value: Str) {
 }
 
 const screens = [
-  "/", "/budget", "/lines/1", "/register", "/town", "/packets", "/packets/2", "/packets/3",
-  "/since/1", "/since/1?showing=spending", "/since/2", "/since/1?reading=markups",
-  "/since/2?reading=markups",
+  "/", "/budget", "/lines/1", "/register", "/town",
+  "/packets", "/packets/1", "/packets/2", "/packets/3",
+  "/since/1", "/since/1?showing=spending", "/since/1?showing=revenue", "/since/2",
+  "/since/1?reading=markups", "/since/2?reading=markups",
 ]
 
 // Some are either side of where the layout changes.
@@ -149,6 +150,32 @@ test "so does the register with its Department column too" {
     for width in more_widths {
       tab.resize(width, 800)
       expect fits(tab) and broken_amounts(tab) == []
+    }
+  })
+}
+
+test "a phone fits everyday names too, with no rate, money left over, or the least or greatest rate" {
+  set_time_limit(5m)
+  (printed_value, value, has_money_left) = each(
+    ("", "", false),
+    ("", "", true),
+    ("", "1074950", false),
+    ("1074950", "$1", false),
+    ("$1", "$999,999,999,999", false),
+  )
+  play_after_tangerine(:both_sides, cast => {
+    revise_both_sides(cast)
+    give_value(cast.clerk, printed_value)
+    _ = issue_for(cast.clerk, 9)
+    if has_money_left { revise(cast.hal, aid, 999_999_999.99) }
+    give_value(cast.clerk, value)
+    _ = issue_for(cast.clerk, 9)
+
+    tab = cast.clerk.open_tab("/")
+    tab.resize(390, 800)
+    for address in screens {
+      tab.visit(address)
+      expect fits(tab)
     }
   })
 }
