@@ -7,14 +7,10 @@ import ../share/money { Amount, Usd }
 import ./testing/acts { figure_of, give_value, rename_department, revise, set_name }
 import ./testing/forms { Form }
 import ./testing/larkspur { Cast, play_in_larkspur, roads, salt }
+import ./testing/readers { messages }
 import ./town { Details }
 
 with scenarios, test_tabs
-
-// All that the page says of a save.
-fn messages(tab: BrowserTab) -> Text {
-  tab.texts(css(".form-error, .field-error, #notices, [data-kind=warning]")).join(" ")
-}
 
 fn says_not_saved(tab: BrowserTab) -> Bool {
   said = messages(tab).lower_ascii()
@@ -75,6 +71,24 @@ test "nor when he tries it again during an outage" {
     expect messages(tab).contains("was saved after all") and not messages(tab).contains("not")
     expect figure_of(cast.cora, salt).amount == 9_000
     expect tab.texts(css(".history .difference")) == ["−$1,000", "+$10,000"]
+  })
+}
+
+test "a department whose replies are lost is added once, though the clerk presses again" {
+  play_in_larkspur(:both_sides, cast => {
+    tab = cast.clerk.open_tab("/town")
+    tab.type("New department", "Parks")
+    tab.set_network(:lost_reply(test_server.every_time))
+    tab.click("Add")
+    wait(1m)
+    expect messages(tab) == "This may or may not have been saved. Please check."
+
+    tab.set_network(:ok)
+    tab.click("Add")
+    expect messages(tab)
+      .starts_with("That was the same as your earlier try, so it's been saved only once.")
+    expect cast.cora.send(Server.town.departments()).map(it => it.name)
+      == ["Roads", "Library", "Parks"]
   })
 }
 

@@ -5,9 +5,9 @@ import server/scenarios { becomes_true, kill, start, wait }
 import ./lines
 import ./packets
 import ./register
-import ./testing/acts { give_value, issue_for, revise }
-import ./testing/larkspur { aid, library, play_in_larkspur, roads, salt }
-import ./testing/readers { headline, rate_lines, totals_shown }
+import ./testing/acts { give_value, issue_for, rename_department, revise }
+import ./testing/larkspur { aid, library, open_markups, play_in_larkspur, roads, salt }
+import ./testing/readers { headline, markup_rows, rate_lines, totals_shown }
 import ./town { Details }
 
 with scenarios, test_tabs
@@ -149,6 +149,32 @@ test "a packet with another taxable value isn't called up to date, or fit to rep
     give_value(cast.clerk, printed)
     tab.reload()
     expect tab.count(css(".new-headings")) == 0 and tab.screen().contains("Your copy is up to date")
+  })
+}
+
+test "a new taxable value is told after a new heading, and named on the tile until it's put back" {
+  play_in_larkspur(:both_sides, cast => {
+    give_value(cast.clerk, "$2,600,000")
+    tangerine = issue_for(cast.clerk, 2)
+    rename_department(cast.clerk, roads, "Roads", "Highways")
+    give_value(cast.clerk, "$3,000,000")
+    tab = cast.cora.open_tab("/")
+    expect tab.texts(css(".packet .count")) == ["Taxable value changed since"]
+
+    tab.click(css(".paper-tangerine"))
+    renamed = "The department that your copy calls “Roads” is now “Highways”."
+    expect tab.texts(css(".new-headings p"))
+      == [renamed, "The taxable value is now $3,000,000. Your copy says $2,600,000."]
+    expect markup_rows(open_markups(cast, tangerine)) == [
+      "Tax rate per $1,000, on a taxable value of $3,000,000 (printed as $2,600,000) | All departments | $4.14 | $3.59 | −$0.55",
+    ]
+
+    give_value(cast.clerk, "2600000")
+    tab.visit("/")
+    expect tab.texts(css(".packet .count")) == ["New headings since"]
+    tab.click(css(".paper-tangerine"))
+    expect tab.texts(css(".new-headings p")) == [renamed]
+    expect not tab.is_visible("Mark up your copy")
   })
 }
 

@@ -1,10 +1,10 @@
 import calls { Edit, Seen }
-import test_tabs { css }
+import test_tabs { css, role }
 import server/scenarios
 import ./lines
 import ./people { id_of, Profile }
 import ./testing/acts { figure_of, rename, revise }
-import ./testing/larkspur { books, paving, play_in_larkspur, salt }
+import ./testing/larkspur { books, paving, play_in_larkspur, roads, salt }
 
 with scenarios
 
@@ -88,5 +88,23 @@ test "the register sorts changes by their amounts, and filters by department" wi
     tab.click("Filter by Department")
     tab.click("Library")
     expect tab.texts(css("tbody a")) == ["Books"]
+  })
+}
+
+test "the register finds a name that's written right to left, and filters by author"
+    with test_tabs {
+  play_in_larkspur(:both_sides, cast => {
+    _ = cast.hal.send(Server.lines.add(roads, "מלח", 300, "For the bridge"))
+    tab = cast.cora.open_tab("/register")
+    tab.type("Search", "מלח")
+    scenarios.wait(1s)
+    expect tab.texts(css("tbody a")) == ["\u{2068}מלח\u{2069}"]
+    expect tab.texts(css("tbody strong")) == ["+$300"]
+
+    tab.type("Search", "")
+    scenarios.wait(1s)
+    tab.click("Filter by Who")
+    tab.click(role(:checkbox, "Ida"))
+    expect tab.texts(css("tbody a")) == ["Books", "Late fees"]
   })
 }

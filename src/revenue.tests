@@ -123,6 +123,30 @@ test "words say that a line is revenue on its screen, in its forms and in the re
   })
 }
 
+test "correcting a revenue line's rename keeps its new name, its side and its figure"
+    with test_tabs {
+  play_in_larkspur(:both_sides, cast => {
+    rename(cast.hal, aid, "Highway aid")
+    tab = cast.hal.open_tab("/lines/{aid}")
+    tab.click("Correct entry 5")
+    tab.type("New figure, in dollars", "4000")
+    tab.type("What was wrong?", "It's the state that renamed it")
+    tab.click("Save")
+
+    expect tab.texts(css("h1")) == ["Highway aid"]
+    expect tab.texts(css(".history h3 > *")) == [
+      "Highway aid", "Revenue", "Correction",
+      "Highway aid", "Revenue", "Corrected later",
+      "State road aid", "Revenue",
+    ]
+    expect tab.texts(css(".history .what"))[0]
+      == "An earlier entry was put right. It's still $4,000."
+    expect tab.texts(css(".history small"))[..2]
+      == ["Entry 6, correcting entry 5", "Entry 5, corrected by entry 6"]
+    expect totals_shown(cast.cora.open_tab("/"))[3] == "To be raised by taxes $10,749.50"
+  })
+}
+
 test "the home screen, the Budget screen and the next packet have three totals" with test_tabs {
   play_after_tangerine(:both_sides, cast => {
     tab = cast.clerk.open_tab(each("/", "/budget", "/packets"))

@@ -7,7 +7,7 @@ import ./testing/acts { figure_of, issue_for, rename, rename_department, revise 
 import ./testing/larkspur {
   books, library, open_markups, paving, play_in_larkspur, roads, salt, three_changes,
 }
-import ./testing/readers { groups_shown, markup_rows }
+import ./testing/readers { groups_shown, markup_rows, stairs_shown }
 import ./town
 
 with scenarios
@@ -128,6 +128,27 @@ test "a mistake and each of its corrections is a step, under its own author's na
     expect tab.texts(css(".sum dt"))
       == ["Tangerine total", "Plus 1 increase", "Less 1 cut", "Today's total"]
     expect tab.texts(css(".sum dd")) == ["$64,000.50", "$110,000.00", "$108,000.00", "$66,000.50"]
+  })
+}
+
+test "the eleventh packet has the first one's color, and a staircase of its own" with test_tabs {
+  play_in_larkspur(:both_sides, cast => {
+    for _ in 0..11 { _ = issue_for(cast.clerk, 2) }
+    revise(cast.hal, salt, 12_000)
+    tab = cast.cora.open_tab("/")
+    expect tab.texts(css(".paper-tangerine strong")) == ["Tangerine 2", "Tangerine"]
+    tab.click(css(".packet", showing: "Tangerine 2"))
+    expect tab.texts(css("h1")) == ["Since the Tangerine 2 packet"]
+    expect stairs_shown(tab) == "$10,749.50 | 1 | +$2,000 | New total $12,749.50"
+
+    tab.visit("/since/1")
+    later = [
+      "Bluebird", "Lemonade", "Bubblegum", "Spearmint", "Lilac", "Watermelon", "Lagoon",
+      "Butterscotch", "Key Lime", "Tangerine 2",
+    ]
+    expect tab.texts(css(".landing span, .step h3"))[1..]
+      == later.map(name => "{name} was printed here, on Mar 1") + ["Salt"]
+    expect cast.clerk.open_tab("/packets").texts(css(".preview h2")) == ["Bluebird 2"]
   })
 }
 

@@ -4,9 +4,9 @@ import ./lines
 import ./testing/acts { give_value, issue_for, rename, revise }
 import ./testing/larkspur {
   add_roof_and_grant, aid, books, library, open_markups, play_after_tangerine, play_in_larkspur,
-  revise_both_sides, salt,
+  revise_both_sides, roads, salt,
 }
-import ./testing/readers { groups_shown, markup_rows }
+import ./testing/readers { groups_shown, markup_rows, totals_shown }
 
 with scenarios, test_tabs
 
@@ -67,6 +67,32 @@ test "a markup says what's left over, and never has taxes below $0" {
     revise(cast.hal, aid, 20_000)
     expect markup_rows(open_markups(cast, bluebird))[3..] == [
       "To be raised by taxes | All departments | $25,250.50 left over | $5,250.50 left over | +$20,000",
+    ]
+  })
+}
+
+test "a packet with only revenue prints no spending, and the first spending line marks that up" {
+  play_in_larkspur(:no_lines, cast => {
+    _ = cast.hal.send(Server.lines.add(roads, "State road aid", 4_000, "As last year", :revenue))
+    give_value(cast.clerk, "$2,600,000")
+    tangerine = issue_for(cast.clerk, 2)
+    tab = cast.cora.open_tab("/packets/{tangerine}")
+    expect tab.texts(css(".side-heading")) == ["Revenue"]
+    expect totals_shown(tab, ".cover") == [
+      "Left over $4,000",
+      "Spending $0.00",
+      "Revenue $4,000.00",
+      "To be raised by taxes Nothing, with $4,000.00 left over",
+    ]
+    expect tab.texts(css(".cover .tax-rate strong")) == ["$0.00"]
+
+    _ = cast.clerk.send(Server.lines.add(roads, "Salt", 10_000, "As last year"))
+    expect markup_rows(open_markups(cast, tangerine)) == [
+      "Spending subtotal | Roads | New subtotal | $10,000.00 | +$10,000",
+      "Salt | Roads | New line | $10,000.00 | +$10,000",
+      "Spending | All departments | $0.00 | $10,000.00 | +$10,000",
+      "To be raised by taxes | All departments | $4,000.00 left over | $6,000.00 | +$10,000",
+      "Tax rate per $1,000, on a taxable value of $2,600,000 | All departments | $0.00 | $2.31 | +$2.31",
     ]
   })
 }

@@ -6,6 +6,7 @@ import ./main { play }
 import ./people { invited }
 import ./testing/acts { give_value, taxable_value }
 import ./testing/larkspur { play_in_larkspur, play_in_new_town }
+import ./testing/readers { messages }
 
 with scenarios
 
@@ -129,5 +130,24 @@ test "the clerk gives a taxable value, which stays through a refusal, and clears
     office.type(field, "")
     office.click("Save")
     expect office.texts(css(".taxable-value p")) == ["There's none, so no tax rate is shown."]
+  })
+}
+
+test "the year and the taxable value don't clash, when they're changed in two tabs" with test_tabs {
+  play_in_larkspur(:both_sides, cast => {
+    (year_tab, value_tab) = (cast.clerk.open_tab("/town"), cast.clerk.open_tab("/town"))
+    year_tab.click("Change name or year")
+    year_tab.type("Budget year", "2029")
+    value_tab.click("Change taxable value")
+    value_tab.type("Taxable value, in whole dollars", "2600000")
+
+    for tab in each([year_tab, value_tab], [value_tab, year_tab]) {
+      tab.click("Save")
+      scenarios.wait(10s)
+      expect tab.count(css("dialog")) == 0 and messages(tab) == ""
+    }
+
+    expect cast.cora.send(Server.town.about())?.details.budget_year == 2029
+    expect taxable_value(cast.cora) == "$2,600,000"
   })
 }

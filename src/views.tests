@@ -197,6 +197,21 @@ test "a staircase goes through money left over, and never shows taxes below $0" 
   })
 }
 
+test "a packet with money left over is up to date, and then has less left over" with test_tabs {
+  play_in_larkspur(:both_sides, cast => {
+    revise(cast.hal, aid, 40_000)
+    tab = cast.cora.open_tab("/since/{issue_for(cast.clerk, 2)}")
+    expect headline(tab)
+      == "Nothing has changed. Your copy is up to date, and what's left over is about | $25,300"
+
+    revise(cast.hal, aid, 20_000)
+    tab.reload()
+    expect headline(tab) == "After 1 change, what's left over is now about | $5,250"
+    expect tab.texts(css(".effect"))
+      == ["Brings in $20,000 less, so there's nothing to raise, and $5,250.50 is left over."]
+  })
+}
+
 test "a later packet is marked once in each view, even among the other side's steps"
     with test_tabs {
   play_after_tangerine(:both_sides, cast => {

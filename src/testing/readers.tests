@@ -1,6 +1,11 @@
 // What a screen shows, read back as text for a test to compare.
 import test_tabs { BrowserTab, css }
 
+// All that the page says of a save.
+pub fn messages(tab: BrowserTab) -> Text {
+  tab.texts(css(".form-error, .field-error, #notices, [data-kind=warning]")).join(" ")
+}
+
 // ## Totals and packets
 
 // The big figure with its lead, and then the three totals.
