@@ -49,7 +49,7 @@ pub view InviteDialog(departments: List<Department>, on.close) {
 
 pub view ProfileDialog(person: Person, departments: List<Department>, on.close) {
   var draft = Draft.of(person.profile)
-  live tries = unanswered.editing("person {person.id}", person.profile)
+  live tries = unanswered.editing("person {person.id}", person.profile, on.saved: await on.close())
 
   fn save(profile: Edit<Profile>) {
     await @tries.send(() => await Server.people.change(person.id, profile))
@@ -60,13 +60,8 @@ pub view ProfileDialog(person: Person, departments: List<Department>, on.close) 
       edits={edit @draft}
       key={person.id}
       on.submit={
-        if @tries.must_start_afresh() {
-          form.reset()
-          fail unanswered.warning()
-        }
-
-        await save(form)
-        await on.close()
+        if @tries.must_start_afresh() { form.reset() } else { await save(form) }
+        await @tries.finish()
       }
     >
       <h2>"Edit {isolated(person.profile.name)}"</h2>

@@ -60,7 +60,7 @@ view TownScreen() at "/town" in Shell {
 
 view DetailsDialog(details: Details, on.close) {
   var draft = Draft.of(details)
-  live tries = unanswered.editing("town", details)
+  live tries = unanswered.editing("town", details, on.saved: await on.close())
 
   fn save(change: Edit<Details>) { await @tries.send(() => await Server.town.change(change)) }
 
@@ -69,13 +69,8 @@ view DetailsDialog(details: Details, on.close) {
       edits={edit @draft}
       key={1}
       on.submit={
-        if @tries.must_start_afresh() {
-          form.reset()
-          fail unanswered.warning()
-        }
-
-        await save(form)
-        await on.close()
+        if @tries.must_start_afresh() { form.reset() } else { await save(form) }
+        await @tries.finish()
       }
     >
       <h2>"Name and year"</h2>
@@ -108,7 +103,7 @@ view TaxableValueCard(value: Text) {
 
 view TaxableValueDialog(value: Text, on.close) {
   var draft = Draft.of(value)
-  live tries = unanswered.editing("taxable value", value)
+  live tries = unanswered.editing("taxable value", value, on.saved: await on.close())
 
   fn save(typed: Edit<Text>) {
     await @tries.send(() => await Server.town.set_taxable_value(typed))
@@ -119,13 +114,8 @@ view TaxableValueDialog(value: Text, on.close) {
       edits={edit @draft}
       key={1}
       on.submit={
-        if @tries.must_start_afresh() {
-          form.reset()
-          fail unanswered.warning()
-        }
-
-        await save(form)
-        await on.close()
+        if @tries.must_start_afresh() { form.reset() } else { await save(form) }
+        await @tries.finish()
       }
     >
       <h2>"Taxable value"</h2>
@@ -169,7 +159,8 @@ view DepartmentRow(department: Department) {
 
 view RenameForm(department: Department, on.close) {
   var draft = Draft.of(department.name)
-  live tries = unanswered.editing("department {department.id}", department.name)
+  live tries =
+    unanswered.editing("department {department.id}", department.name, on.saved: await on.close())
 
   fn save(name: Edit<Name>) {
     await @tries.send(() => await Server.town.rename_department(department.id, name))
@@ -180,13 +171,8 @@ view RenameForm(department: Department, on.close) {
     edits={edit @draft}
     key={department.id}
     on.submit={
-      if @tries.must_start_afresh() {
-        form.reset()
-        fail unanswered.warning()
-      }
-
-      await save(form)
-      await on.close()
+      if @tries.must_start_afresh() { form.reset() } else { await save(form) }
+      await @tries.finish()
     }
   >
     <div><input aria-label="Department's name" value={edit @draft} required autofocus/></div>

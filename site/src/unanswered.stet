@@ -14,7 +14,7 @@ live doubts = storage.slot("unanswered", Doubts {}, shows_notice: false)
 
 fn is_in_doubt(subject: Text) -> Bool { @doubts.value.subjects.has(subject) }
 
-pub fn warning() -> CallError {
+fn warning() -> CallError {
   calls.invalid("Your earlier try may have been saved. Please check, and try again if you need to.")
 }
 
@@ -55,9 +55,16 @@ task reword_report {
 
 // For a form that edits a draft of `saved`. If that has changed, Stet stops the next press in its
 // own words, which no `catch` sees. So while in doubt, the form starts afresh with the warning.
-pub helper editing<T: Owned + Copy + Equal>(subject: Text, saved: T) {
+//
+// Only a form's own handler can reset it or read it, so each has this `on.submit`, in which `save`
+// calls `send`. A form that leaves out a step panics or stays open, at its first press.
+//
+//     if @tries.must_start_afresh() { form.reset() } else { await save(form) }
+//     await @tries.finish()
+pub helper editing<T: Owned + Copy + Equal>(subject: Text, saved: T, on.saved) {
   var last_shown = copy saved
   var has_changed = false
+  var is_afresh: Bool? = none  // It's none until the form has asked.
 
   task watch {
     restart on saved
@@ -67,7 +74,22 @@ pub helper editing<T: Owned + Copy + Equal>(subject: Text, saved: T) {
   }
 
   // It's true once for each such change.
-  pub fn must_start_afresh() -> Bool { replace(edit @has_changed, false) and is_in_doubt(subject) }
+  pub fn must_start_afresh() -> Bool {
+    @is_afresh = replace(edit @has_changed, false) and is_in_doubt(subject)
+    @is_afresh == true
+  }
 
-  pub fn send(call: fn() fails CallError) { await save(subject, () => await call()) }
+  pub fn send(call: fn() fails CallError) {
+    if @is_afresh != false {
+      panic("a form only sends once must_start_afresh has said no")
+    }
+
+    await save(subject, () => await call())
+  }
+
+  // Ends a press, with the warning if it started the form afresh.
+  pub fn finish() {
+    if @is_afresh == true { fail warning() }
+    await on.saved()
+  }
 }
