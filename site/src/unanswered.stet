@@ -6,13 +6,36 @@ import notices
 import storage
 import widgets/toasts
 
-// What each of those saves was about, such as "line 3". It outlasts a closed form or tab.
-data Doubts { subjects: List<Text> = [] }
-Doubts is Json
+// The tries that may have been saved, each as what it was about, such as "line 3". It isn't a set:
+// a subject is listed once for each try, and the latest press is last. It outlasts a closed form or
+// tab.
+data Doubts { tries: List<Text> = [] }
+Doubts is Json { tries as "subjects" }
+
+fn Doubts.add_try(edit self, subject: Text) { @tries.push(subject) }
+
+// A refusal says nothing of the subject's other tries.
+fn Doubts.drop_one_try(edit self, subject: Text) {
+  if @tries.find(subject) is some(at) { _ = @tries.remove(at) }
+}
+
+fn Doubts.drop_all_tries(edit self, subject: Text) { @tries.retain(other => other != subject) }
+
+fn Doubts.is_latest_a_repeat(self) -> Bool {
+  latest = @tries.last() else return false
+  @tries.count(it => it == latest) > 1
+}
+
+test "the tries that an earlier release kept in a browser are read, with their repeats and order" {
+  var kept = json.decode<Doubts>(`{"subjects":["line 3","town","line 3"]}`)
+  expect kept.is_latest_a_repeat()
+  kept.drop_one_try("line 3")
+  expect kept.tries == ["town", "line 3"] and not kept.is_latest_a_repeat()
+}
 
 live doubts = storage.slot("unanswered", Doubts {}, shows_notice: false)
 
-fn is_in_doubt(subject: Text) -> Bool { @doubts.value.subjects.has(subject) }
+fn is_in_doubt(subject: Text) -> Bool { @doubts.value.tries.has(subject) }
 
 fn warning() -> CallError {
   calls.invalid("Your earlier try may have been saved. Please check, and try again if you need to.")
@@ -22,19 +45,19 @@ fn warning() -> CallError {
 // an outage it may wait behind an earlier try, whose answer ends the doubt just before its own.
 pub fn save<T: Owned>(subject: Text, call: fn() -> T fails CallError) -> T fails CallError {
   was_in_doubt = is_in_doubt(subject)
-  @doubts.change(it => it.subjects.push(copy subject))
+  @doubts.change(it => it.add_try(subject))
   result = await call() catch error {
     if error.kind is :uncertain | :failed {
-      if not is_in_doubt(subject) { @doubts.change(it => it.subjects.push(copy subject)) }
+      if not is_in_doubt(subject) { @doubts.change(it => it.add_try(subject)) }
       fail error
     }
 
-    @doubts.change(it => if it.subjects.find(subject) is some(at) { _ = it.subjects.remove(at) })
+    @doubts.change(it => it.drop_one_try(subject))
     says_not_saved = error.code == "changed_elsewhere" or error.kind is :unreachable
     fail if says_not_saved and (was_in_doubt or is_in_doubt(subject)) { warning() } else { error }
   }
 
-  @doubts.change(it => it.subjects.retain(other => other != subject))
+  @doubts.change(it => it.drop_all_tries(subject))
   result
 }
 
@@ -43,11 +66,9 @@ pub fn save<T: Owned>(subject: Text, call: fn() -> T fails CallError) -> T fails
 task reword_report {
   restart on notices.all
 
-  subjects = @doubts.value.subjects
-  last = subjects.last() else return
   report =
     notices.all.first_where(it => it.text.contains("wasn't saved before you left")) else return
-  if subjects.count(it => it == last) > 1 {
+  if @doubts.value.is_latest_a_repeat() {
     report.choose(:dismiss)
     toasts.show(warning().message, kind: :warning, duration: 0s)
   }
