@@ -75,10 +75,10 @@ pub view ReviseDialog(line: DraftLine, mistake: Change? = none, on.close) {
           "{isolated(entry.author)}'s entry of {money.short(entry.now)} will stay in the register, marked as corrected."
         </p>
       }
-      <CurrentFigure line={line}/>
-      <AmountField label="New figure, in dollars" current={line.figure.amount}/>
-      <ReasonField label={if mistake is none { "Why?" } else { "What was wrong?" }}/>
-      <Refusal line={line}/>
+      <WithFigureInSight line={line}>
+        <AmountField label="New figure, in dollars" current={line.figure.amount}/>
+        <ReasonField label={if mistake is none { "Why?" } else { "What was wrong?" }}/>
+      </WithFigureInSight>
       <FormButtons save="Save" on.cancel={on.close()}/>
     </form>
   </dialog.AlertDialog>
@@ -100,21 +100,30 @@ pub view RenameDialog(line: DraftLine, on.close) {
     // allow(unchecked-edit): The save takes a Seen of the line, so it can't undo an unseen entry.
     <form key={line.id} on.submit={await save(form)}>
       <h2>{@title}</h2>
-      <CurrentFigure line={line}/>
-      <Field label="New name" name="name" value={line.name} required autocomplete="off"/>
-      <ReasonField/>
-      <Refusal line={line}/>
+      <WithFigureInSight line={line}>
+        <Field label="New name" name="name" value={line.name} required autocomplete="off"/>
+        <ReasonField/>
+      </WithFigureInSight>
       <FormButtons save="Save" on.cancel={on.close()}/>
     </form>
   </dialog.AlertDialog>
 }
 
-// If someone else's entry comes in while the form is open, this shows it.
-view CurrentFigure(line: DraftLine) {
+// Goes around a form's fields. If another entry comes in while the form is open, it's shown above
+// them, and again below if a press is refused.
+view WithFigureInSight(line: DraftLine, children: view()) {
   var opened_at = line.figure.last_entry
+  live has_changed = line.figure.last_entry != @opened_at
+
+  <CurrentFigure line={line} has_changed={@has_changed}/>
+  children()
+  <Refusal line={line} has_changed={@has_changed}/>
+}
+
+view CurrentFigure(line: DraftLine, has_changed: Bool) {
   live figure = money.short(line.figure.amount)
 
-  if line.figure.last_entry == @opened_at {
+  if not has_changed {
     <p>"Right now it's " <strong>{@figure}</strong> "."</p>
   } else {
     <div class="alert warning" role="alert">
@@ -129,10 +138,7 @@ view CurrentFigure(line: DraftLine) {
 
 // Why a press didn't go through. The first after someone else's entry saves nothing, and asks
 // again. The top of the form may be far out of sight by then, so the new figure is repeated here.
-view Refusal(line: DraftLine) {
-  var opened_at = line.figure.last_entry
-  live has_changed = line.figure.last_entry != @opened_at
-
+view Refusal(line: DraftLine, has_changed: Bool) {
   // A further entry, with a longer reason, would push it off the screen.
   task stay_in_sight {
     restart on line.figure.last_entry
@@ -144,14 +150,14 @@ view Refusal(line: DraftLine) {
   <Notices id="refusal" class="refusal" fields_shown_elsewhere>
     view show(notice) {
       <div class="form-error">
-        if @has_changed {
+        if has_changed {
           <p>
             "{isolated(line.latest.author)} changed this line, and it's now "
             <strong class="money">{money.short(line.figure.amount)}</strong> "."
           </p>
         }
         <p>
-          if @has_changed and notice.code == "changed_elsewhere" {
+          if has_changed and notice.code == "changed_elsewhere" {
             "Yours hasn't been saved. Do you still want it? If so, press Save again."
           } else {
             {notice.text}
