@@ -1,27 +1,13 @@
-// What has changed since a packet was issued.
+// What has changed since a packet was issued. This works out the steps, and sends the markups with
+// them.
 import server/backend { User }
 import ../share/money { Usd }
 import ../share/totals { Measure, Side, Totals }
 import ./headings { NewHeading }
+import ./markups { LineMarkup, RateMarkup, SubtotalMarkup, TotalMarkup }
 import ./packets { Cover }
 import ./register { Change }
-import ./state { DepartmentId, EntryNumber, LineId, Packet, PacketNumber, State }
-import ./sums { RateMarkup, SubtotalMarkup, TotalMarkup }
-
-// A line that's no longer as it was printed. `printed` is none for one that has been added since,
-// and `printed_department` is none if its whole department has.
-pub data Markup {
-  key line: LineId,
-  side: Side,
-  department_id: DepartmentId,
-  department: Text,
-  printed_department: Text?,
-  name: Text,
-  printed_name: Text?,
-  printed: Usd?,
-  today: Usd,
-  difference: Usd,
-}
+import ./state { EntryNumber, LineId, PacketNumber, State }
 
 // An entry as one staircase shows it. `number` counts every entry since the packet, so it's the
 // same in all three.
@@ -36,7 +22,7 @@ pub data Staircase {
   steps: List<Step>,  // oldest first
   today: Usd,
   later_packets: List<Cover>,
-  markups: List<Markup>,
+  markups: List<LineMarkup>,
   subtotal_markups: List<SubtotalMarkup>,
   total_markups: List<TotalMarkup>,
   rate_markup: RateMarkup?,
@@ -105,7 +91,9 @@ export query since(
 
   // A copy with its markups penciled in is today's draft, line by line.
   claim if succeeds and db.is_one_history() and db.packets.row(number) is some(held) {
-    every id: LineId { as_penciled(held, result.markups, id) == as_drafted(db, id) }
+    every id: LineId {
+      markups.line_as_penciled(held, result.markups, id) == markups.line_as_drafted(db, id)
+    }
   }
 
   // A line is marked up once, only if it differs, and with what's really there to cross out.
@@ -121,19 +109,19 @@ export query since(
 
   // A subtotal or a total is marked up just if it differs from the copy, or is missing from it.
   claim if succeeds and db.packets.row(number) is some(held) {
-    sums.are_subtotal_markups(result.subtotal_markups, db, held)
+    markups.are_subtotal_markups(result.subtotal_markups, db, held)
   }
 
   claim every in_draft: Totals {
     if succeeds and db.has_totals(in_draft) {
-      sums.are_total_markups(result.total_markups, result.packet.totals, in_draft)
+      markups.are_total_markups(result.total_markups, result.packet.totals, in_draft)
     }
   }
 
   // So is the rate, and it's crossed out if there's none today.
   claim every in_draft: Totals {
     if succeeds and db.has_totals(in_draft) {
-      sums.is_rate_markup(result.rate_markup, result.packet.totals, in_draft)
+      markups.is_rate_markup(result.rate_markup, result.packet.totals, in_draft)
     }
   }
 
@@ -151,7 +139,8 @@ export query since(
   usual = if cover.totals.has_revenue { Measure.taxes } else { Measure.spending }
   measure = if today.has_revenue { chosen else usual } else { Measure.spending }
   printed = cover.totals.figure(measure)
-  (steps, to_mark) = (steps_after(db, packet.last_entry, measure, printed), markups(db, packet))
+  steps = steps_after(db, packet.last_entry, measure, printed)
+  to_mark = markups.line_markups(db, packet)
 
   // The step that explains a markup is its line's latest entry.
   prove every markup in to_mark {
@@ -172,9 +161,9 @@ export query since(
     today: today.figure(measure),
     later_packets: db.packets.all().after(number).map(row => Cover(db, row.key(), row.value())),
     markups: to_mark,
-    subtotal_markups: sums.subtotal_markups(db, packet),
-    total_markups: sums.total_markups(cover.totals, today),
-    rate_markup: sums.rate_markup(cover.totals, today),
+    subtotal_markups: markups.subtotal_markups(db, packet),
+    total_markups: markups.total_markups(cover.totals, today),
+    rate_markup: markups.rate_markup(cover.totals, today),
     new_headings: headings.new_since(packet, db),
   }
 }
@@ -219,55 +208,6 @@ table effect(measure: Measure, side: Side, change: Usd) -> Usd? {
   :spending | :spending | _ => change
   :revenue  | :revenue  | _ => change
   _         | _         | _ => none
-}
-
-fn markups(db: State, packet: Packet) -> List<Markup> {
-  spec fits = packet.fits_into(db)
-  claim result.all_distinct(markup => markup.line)
-  claim every markup in result { markup.can_be_found_in(packet, db) }
-  claim if fits {
-    every markup in result { markup.is_true_to(db, packet) }
-  }
-
-  claim every id: LineId {
-    if fits and as_printed(packet, id) != as_drafted(db, id) { result.any(it => it.line == id) }
-  }
-
-  by_id = Map.of(packet.lines, line => (line.id, copy line))
-  draft = db.lines.all().to_list()
-  prove draft.all_distinct(row => row.0)
-  prove every id: LineId {
-    if db.lines.row(id) is not none { draft.any(row => row.0 == id) }
-  }
-
-  var found = List<Markup>()
-  for done, (id, line) in draft {
-    invariant found.all_distinct(markup => markup.line)
-    invariant every markup in found { draft[..done].any(row => row.0 == markup.line) }
-    invariant every row in draft[..done] {
-      if fits and as_printed(packet, row.0) != as_drafted(db, row.0) {
-        found.any(it => it.line == row.0)
-      }
-    }
-
-    printed = by_id.get(id)
-    if printed?.amount == line.amount and printed?.name == line.name { continue }
-    first_in_section = packet.lines.first_where(it => it.department == line.department)
-    found.push(Markup {
-      line: id,
-      side: line.side,
-      department_id: line.department,
-      department: db.department_name(line.department),
-      printed_department: first_in_section?.department_name,
-      name: line.name,
-      printed_name: printed?.name,
-      printed: printed.map(it => Usd(it.amount)),
-      today: line.amount,
-      difference: Usd(line.amount) - (printed?.amount else 0),
-    })
-  }
-
-  found
 }
 
 // ## What the claims on steps mean
@@ -323,44 +263,4 @@ spec fn Step.is_true_to(self, db: State, measure: Measure, start: EntryNumber) -
     and @number == @change.number - start
     and @difference.units
       == if is_reversed { -@change.difference.units } else { @change.difference.units }
-}
-
-// ## What the claims on markups mean
-
-// How a line reads. In a copy that doesn't have that line, it's none.
-spec data Reading { name: [u8], cents: Int }
-
-spec fn as_printed(packet: Packet, id: LineId) -> Reading? {
-  line = try packet.lines.first_where(line => line.id == id)
-  Reading { name: line.name.bytes, cents: line.amount.units }
-}
-
-spec fn as_penciled(packet: Packet, markups: [Markup], id: LineId) -> Reading? {
-  markup = markups.first_where(markup => markup.line == id) else return as_printed(packet, id)
-  Reading { name: markup.name.bytes, cents: markup.today.units }
-}
-
-spec fn as_drafted(db: State, id: LineId) -> Reading? {
-  line = try db.lines.row(id)
-  Reading { name: line.name.bytes, cents: line.amount.units }
-}
-
-spec fn Markup.is_true_to(self, db: State, packet: Packet) -> Bool {
-  line = db.lines.row(@line) else return false
-  printed = packet.lines.first_where(printed => printed.id == @line)
-  as_printed(packet, @line) != as_drafted(db, @line)
-    and (@side, @department_id) == (line.side, line.department)
-    and @name == line.name
-    and @today.units == line.amount.units
-    and @printed_name == printed?.name
-    and @printed?.units == printed?.amount.units
-    and @difference.units == @today.units - (printed?.amount.units else 0)
-    and db.departments.row(line.department)?.name == @department
-}
-
-// The heading is the one that the printout gives the line's department, if it has that department.
-spec fn Markup.can_be_found_in(self, packet: Packet, db: State) -> Bool {
-  line = db.lines.row(@line) else return false
-  section = packet.lines.filter(printed => printed.department == line.department)
-  @printed_department == section.first()?.department_name
 }

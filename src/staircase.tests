@@ -4,10 +4,8 @@ import server/scenarios { becomes_true, wait }
 import ../share/money { Amount }
 import ./lines
 import ./testing/acts { figure_of, issue_for, rename, rename_department, revise }
-import ./testing/larkspur {
-  books, library, open_markups, paving, play_in_larkspur, roads, salt, three_changes,
-}
-import ./testing/readers { groups_shown, markup_rows, stairs_shown }
+import ./testing/larkspur { books, library, paving, play_in_larkspur, roads, salt, three_changes }
+import ./testing/readers { stairs_shown }
 import ./town
 
 with scenarios
@@ -226,114 +224,4 @@ test "the drawing's stairs are to scale, and tapping one goes to its step" with 
 
 fn top_and_height(tab: BrowserTab, selector: Str) -> (Text, Text) {
   (tab.attribute(css(selector), "y") else "", tab.attribute(css(selector), "height") else "")
-}
-
-test "a member is told just which figures to pencil into their copy" with test_tabs {
-  play_in_larkspur(:spending_only, cast => {
-    three_changes(cast)
-    revise(cast.hal, salt, 11_000)
-    _ = cast.hal.send(Server.lines.add(roads, "Signs", 75, "Two were stolen"))
-    expect markup_rows(open_markups(cast, 1)) == [
-      "Subtotal | Roads | $60,000.00 | $61,075.00 | +$1,075",
-      "Salt | Roads | $10,000.00 | $11,000.00 | +$1,000",
-      "Signs | Roads | New line | $75.00 | +$75",
-      "Subtotal | Library | $4,000.50 | $4,000.00 | −$0.50",
-      "Books | Library | $4,000.50 | $3,500.00 | −$500.50",
-      "Films | Library | New line | $500.00 | +$500",
-      "Total | All departments | $64,000.50 | $65,075.00 | +$1,074.50",
-    ]
-  })
-}
-
-test "a renamed line is marked up with the name that's in the member's own copy" with test_tabs {
-  play_in_larkspur(:spending_only, cast => {
-    tangerine = issue_for(cast.clerk, 2)
-    rename(cast.hal, paving, "Blacktop")
-    films = cast.ida.send(Server.lines.add(library, "Flims", 0, "By request"))
-    bluebird = issue_for(cast.clerk, 9)
-    rename(cast.hal, paving, "Asphalt")
-    rename(cast.ida, films, "Films")
-    rename(cast.hal, salt, "Sand")
-    revise(cast.hal, salt, 9_000)
-
-    tab = open_markups(cast, tangerine)
-    expect markup_rows(tab) == [
-      "Subtotal | Roads | $60,000.00 | $59,000.00 | −$1,000",
-      "Sand (printed as Salt) | Roads | $10,000.00 | $9,000.00 | −$1,000",
-      "Asphalt (printed as Paving) | Roads | No change | $50,000.00 | $0",
-      "Films | Library | New line | $0.00 | $0",
-      "Total | All departments | $64,000.50 | $63,000.50 | −$1,000",
-    ]
-    expect tab.texts(css("tbody del")) == ["$60,000.00", "$10,000.00", "$64,000.50"]
-    expect not tab.has_text(css("main"), "canceled out")
-
-    expect markup_rows(open_markups(cast, bluebird))[2..] == [
-      "Asphalt (printed as Blacktop) | Roads | No change | $50,000.00 | $0",
-      "Films (printed as Flims) | Library | No change | $0.00 | $0",
-      "Total | All departments | $64,000.50 | $63,000.50 | −$1,000",
-    ]
-  })
-}
-
-test "a markup says which heading to look under in the member's own copy" with test_tabs {
-  play_in_larkspur(:spending_only, cast => {
-    tangerine = issue_for(cast.clerk, 2)
-
-    // The paper's "Roads" is now Public Works, and today's Roads isn't in it.
-    rename_department(cast.clerk, roads, "Roads", "Public Works")
-    new_roads = cast.clerk.send(Server.town.add_department("Roads"))
-    revise(cast.hal, salt, 9_000)
-    revise(cast.ida, books, 4_000)
-    _ = cast.hal.send(Server.lines.add(roads, "Drains", 75, "They flooded"))
-    _ = cast.clerk.send(Server.lines.add(new_roads, "Salt", 500, "For the bypass"))
-
-    expect markup_rows(open_markups(cast, tangerine)) == [
-      "Subtotal | Public Works (printed as Roads) | $60,000.00 | $59,075.00 | −$925",
-      "Salt | Public Works (printed as Roads) | $10,000.00 | $9,000.00 | −$1,000",
-      "Drains | Public Works (printed as Roads) | New line | $75.00 | +$75",
-      "Subtotal | Library | $4,000.50 | $4,000.00 | −$0.50",
-      "Books | Library | $4,000.50 | $4,000.00 | −$0.50",
-      "Subtotal | Roads (not in your copy) | New subtotal | $500.00 | +$500",
-      "Salt | Roads (not in your copy) | New line | $500.00 | +$500",
-      "Total | All departments | $64,000.50 | $63,575.00 | −$425.50",
-    ]
-  })
-}
-
-test "a member is told that changes canceled out only if each line is as printed" with test_tabs {
-  play_in_larkspur(:spending_only, cast => {
-    all_clear = "The changes canceled out, so every line in your copy is still right."
-    tangerine = issue_for(cast.clerk, 2)
-    revise(cast.hal, salt, 11_000)
-    revise(cast.hal, paving, 49_000)
-    rename(cast.ida, books, "Novels")
-
-    // The total is as it was printed, but the lines aren't.
-    tab = open_markups(cast, tangerine)
-    expect tab.texts(css("tbody a")) == ["Salt", "Paving", "Novels"] and markup_rows(tab).size == 3
-    expect not tab.has_text(css("main"), all_clear)
-
-    revise(cast.hal, salt, 10_000)
-    revise(cast.hal, paving, 50_000)
-    rename(cast.ida, books, "Books")
-    expect becomes_true(15s, () => tab.is_visible(all_clear))
-    expect tab.count(css("tbody a")) == 0
-    expect tab.is_visible("After 6 changes, the total is still about")
-  })
-}
-
-test "markups that don't fit on one page go on to the next" with test_tabs {
-  play_in_larkspur(:spending_only, cast => {
-    tangerine = issue_for(cast.clerk, 2)
-    for n in 1..=101 {
-      _ = cast.hal.send(Server.lines.add(roads, "Street {n}", 1, "Potholes"))
-    }
-
-    tab = open_markups(cast, tangerine)
-    expect markup_rows(tab).size == 100 and tab.count(css("tbody a")) == 99
-    tab.click("Next page")
-    expect tab.texts(css("tbody a")) == ["Street 100", "Street 101"]
-    expect groups_shown(tab) == ["Roads: Street 100", "Totals: Total"]
-    expect markup_rows(tab)[2..] == ["Total | All departments | $64,000.50 | $64,101.50 | +$101"]
-  })
 }

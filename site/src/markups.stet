@@ -5,8 +5,8 @@ import ../../share/bidi { isolated }
 import ../../share/money { Usd }
 import ../../share/tax_rate
 import ../../share/totals { Side }
-import ../../src/staircase { Markup, Staircase }
-import ../../src/sums { RateMarkup, SubtotalMarkup, TotalMarkup }
+import ../../src/markups { LineMarkup, RateMarkup, SubtotalMarkup, TotalMarkup }
+import ../../src/staircase { Staircase }
 import ./change_card { RevenueBadge }
 import ./wording
 
@@ -123,7 +123,7 @@ fn in_printed_order(stairs: Staircase) -> List<Row> {
   rows
 }
 
-fn line_row(markup: Markup) -> Row {
+fn line_row(markup: LineMarkup) -> Row {
   Row {
     id: "line {markup.line}",
     kind: :line(markup.line, markup.side),

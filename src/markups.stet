@@ -1,11 +1,25 @@
-// The subtotals, the totals and the rate to pencil into a copy, so that nobody has to work them out
-// again. In each markup, `printed` is none if the copy doesn't have that figure.
+// What to pencil into a copy to bring it up to date: its lines, subtotals, totals and rate. In each
+// markup, `printed` is none if the copy doesn't have that figure.
 import ../share/money { Usd }
 import ../share/tax_rate { Rate }
 import ../share/totals { Measure, Side, Totals }
-import ./state { DepartmentId, Packet, State }
+import ./state { DepartmentId, LineId, Packet, State }
 
-// `printed_department` is none if the copy doesn't have the department on either side.
+// Here and in a subtotal's, `printed_department` is none if the copy doesn't have the department on
+// either side.
+pub data LineMarkup {
+  key line: LineId,
+  side: Side,
+  department_id: DepartmentId,
+  department: Text,
+  printed_department: Text?,
+  name: Text,
+  printed_name: Text?,
+  printed: Usd?,
+  today: Usd,
+  difference: Usd,
+}
+
 pub data SubtotalMarkup {
   side: Side,
   department_id: DepartmentId,
@@ -21,13 +35,64 @@ pub data TotalMarkup { measure: Measure, printed: Usd?, today: Usd }
 // out.
 pub data RateMarkup { printed: Rate?, today: Rate? }
 
+pub fn line_markups(db: State, packet: Packet) -> List<LineMarkup> {
+  spec fits = packet.fits_into(db)
+  claim result.all_distinct(markup => markup.line)
+  claim every markup in result { markup.can_be_found_in(packet, db) }
+  claim if fits {
+    every markup in result { markup.is_true_to(db, packet) }
+  }
+
+  claim every id: LineId {
+    if fits and line_as_printed(packet, id) != line_as_drafted(db, id) {
+      result.any(it => it.line == id)
+    }
+  }
+
+  by_id = Map.of(packet.lines, line => (line.id, copy line))
+  draft = db.lines.all().to_list()
+  prove draft.all_distinct(row => row.0)
+  prove every id: LineId {
+    if db.lines.row(id) is not none { draft.any(row => row.0 == id) }
+  }
+
+  var found = List<LineMarkup>()
+  for done, (id, line) in draft {
+    invariant found.all_distinct(markup => markup.line)
+    invariant every markup in found { draft[..done].any(row => row.0 == markup.line) }
+    invariant every row in draft[..done] {
+      if fits and line_as_printed(packet, row.0) != line_as_drafted(db, row.0) {
+        found.any(it => it.line == row.0)
+      }
+    }
+
+    printed = by_id.get(id)
+    if printed?.amount == line.amount and printed?.name == line.name { continue }
+    first_in_section = packet.lines.first_where(it => it.department == line.department)
+    found.push(LineMarkup {
+      line: id,
+      side: line.side,
+      department_id: line.department,
+      department: db.department_name(line.department),
+      printed_department: first_in_section?.department_name,
+      name: line.name,
+      printed_name: printed?.name,
+      printed: printed.map(it => Usd(it.amount)),
+      today: line.amount,
+      difference: Usd(line.amount) - (printed?.amount else 0),
+    })
+  }
+
+  found
+}
+
 pub fn subtotal_markups(db: State, packet: Packet) -> List<SubtotalMarkup> {
   claim are_subtotal_markups(result, db, packet)
 
-  markups_on(:spending, db, packet) + markups_on(:revenue, db, packet)
+  subtotal_markups_on(:spending, db, packet) + subtotal_markups_on(:revenue, db, packet)
 }
 
-fn markups_on(side: Side, db: State, packet: Packet) -> List<SubtotalMarkup> {
+fn subtotal_markups_on(side: Side, db: State, packet: Packet) -> List<SubtotalMarkup> {
   claim result.all_distinct(it => it.department_id)
   claim every markup in result { markup.side == side and markup.is_true_to(db, packet) }
   claim every id: DepartmentId {
@@ -83,13 +148,13 @@ pub fn total_markups(in_copy: Totals, in_draft: Totals) -> List<TotalMarkup> {
   claim are_total_markups(result, in_copy, in_draft)
 
   [Measure.spending, Measure.revenue, Measure.taxes].filter_map(measure => {
-    (printed, today) = (as_printed(in_copy, measure), try as_printed(in_draft, measure))
+    (printed, today) = (total_as_printed(in_copy, measure), try total_as_printed(in_draft, measure))
     if printed == today { none } else { TotalMarkup { measure, printed, today } }
   })
 }
 
 // With no revenue line, the one total that's printed is spending.
-fn as_printed(totals: Totals, measure: Measure) -> Usd? {
+fn total_as_printed(totals: Totals, measure: Measure) -> Usd? {
   if totals.has_revenue or measure is :spending { totals.figure(measure) } else { none }
 }
 
@@ -100,7 +165,47 @@ pub fn rate_markup(in_copy: Totals, in_draft: Totals) -> RateMarkup? {
   if printed == today { none } else { RateMarkup { printed, today } }
 }
 
-// ## What the claims mean
+// ## What the claims on lines mean
+
+// How a line reads. In a copy that doesn't have that line, it's none.
+pub spec data Reading { name: [u8], cents: Int }
+
+spec fn line_as_printed(packet: Packet, id: LineId) -> Reading? {
+  line = try packet.lines.first_where(line => line.id == id)
+  Reading { name: line.name.bytes, cents: line.amount.units }
+}
+
+pub spec fn line_as_penciled(packet: Packet, markups: [LineMarkup], id: LineId) -> Reading? {
+  markup = markups.first_where(markup => markup.line == id) else return line_as_printed(packet, id)
+  Reading { name: markup.name.bytes, cents: markup.today.units }
+}
+
+pub spec fn line_as_drafted(db: State, id: LineId) -> Reading? {
+  line = try db.lines.row(id)
+  Reading { name: line.name.bytes, cents: line.amount.units }
+}
+
+pub spec fn LineMarkup.is_true_to(self, db: State, packet: Packet) -> Bool {
+  line = db.lines.row(@line) else return false
+  printed = packet.lines.first_where(printed => printed.id == @line)
+  line_as_printed(packet, @line) != line_as_drafted(db, @line)
+    and (@side, @department_id) == (line.side, line.department)
+    and @name == line.name
+    and @today.units == line.amount.units
+    and @printed_name == printed?.name
+    and @printed?.units == printed?.amount.units
+    and @difference.units == @today.units - (printed?.amount.units else 0)
+    and db.departments.row(line.department)?.name == @department
+}
+
+// The heading is the one that the printout gives the line's department, if it has that department.
+pub spec fn LineMarkup.can_be_found_in(self, packet: Packet, db: State) -> Bool {
+  line = db.lines.row(@line) else return false
+  section = packet.lines.filter(printed => printed.department == line.department)
+  @printed_department == section.first()?.department_name
+}
+
+// ## What the claims on subtotals, totals and the rate mean
 
 // Each subtotal that differs from the copy or is missing from it is marked up once, and no other.
 pub spec fn are_subtotal_markups(markups: [SubtotalMarkup], db: State, packet: Packet) -> Bool {
