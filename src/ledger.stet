@@ -1,12 +1,12 @@
 // The only two ways in which the register grows: a new entry, and a new packet.
 part of state
 
-// What an entry makes of a line. If there's no such line yet, it's added to `department`, on
-// `side`.
+// What an entry makes of a line, which is added if there's no such line yet. Otherwise `department`
+// and `side` have to be its own, since rules.stet lets no line move.
 pub data Revision {
   line: LineId,
   department: DepartmentId,
-  side: Side = :spending,
+  side: Side,
   name: Name,
   amount: Amount,
   kind: EntryKind,
@@ -25,10 +25,9 @@ pub fn Entry.total_after(self, side: Side) -> Usd {
 }
 
 pub fn State.record(edit self, revision: Revision, signature: Signature) {
-  Revision { line, department, name, amount, kind, reason, .. } = revision
+  Revision { line, department, side, name, amount, kind, reason } = revision
   number = @entries.size() + 1
   was: Amount = @lines.get(line)?.amount else 0
-  side = @lines.get(line)?.side else revision.side
   var spending_after = @total_after(:spending, number - 1)
   var revenue_after = @total_after(:revenue, number - 1)
   match side {

@@ -105,7 +105,7 @@ export mutation revise(
       and spelling.is_legible(reason))
 
   id = seen.value.line
-  Line { department, name, amount: was, .. } = line_as_seen(db, tx, seen)
+  Line { department, side, name, amount: was, .. } = line_as_seen(db, tx, seen)
   legible.check_reason(reason)
   var kind = EntryKind.revised
   if corrects is some(number) {
@@ -116,7 +116,7 @@ export mutation revise(
     fail calls.invalid("The line is already {money.short(was)}.", field: "amount")
   }
 
-  db.record(Revision { line: id, department, name, amount, kind, reason }, db.signature(tx))
+  db.record(Revision { line: id, department, side, name, amount, kind, reason }, db.signature(tx))
 }
 
 export mutation rename(
@@ -149,7 +149,7 @@ export mutation rename(
   claim every side: Side { db.cents_in_lines(side) == (old db).cents_in_lines(side) }
 
   id = seen.value.line
-  Line { department, name: old_name, amount, .. } = line_as_seen(db, tx, seen)
+  Line { department, side, name: old_name, amount, .. } = line_as_seen(db, tx, seen)
   if name != old_name { legible.check_name(name) }
   legible.check_reason(reason)
   if spelling.as_shown(name) == spelling.as_shown(old_name) {
@@ -158,7 +158,7 @@ export mutation rename(
 
   check_name_is_free(db, department, id, name)
   kind = EntryKind.renamed(old_name)
-  db.record(Revision { line: id, department, name, amount, kind, reason }, db.signature(tx))
+  db.record(Revision { line: id, department, side, name, amount, kind, reason }, db.signature(tx))
 }
 
 // Returns the line if the caller may change it, and has seen its latest entry.

@@ -6,7 +6,7 @@ import server/members
 import ../share/money { Amount }
 import ./roles { Role }
 import ./state {
-  database, Department, DepartmentId, Name, Reason, Revision, Signature, State, Town,
+  database, Department, DepartmentId, Line, Name, Reason, Revision, Signature, State, Town,
 }
 import ./town
 import ./wrenfield { Event, Item, Office }
@@ -79,10 +79,11 @@ fn act_out(edit db: State, user_id: Str, event: Event, at: Moment) {
   by_clerk = Signature { user_id, name: wrenfield.clerk, at }
   match event {
     :revise(item, amount, reason) => {
-      db.record(revision(item, amount, reason), Signature { ..by_clerk, name: item.office.head })
+      by_head = Signature { ..by_clerk, name: item.office.head }
+      db.record(revision(db, item, amount, reason), by_head)
     }
     :correct(item, amount, reason) => {
-      correction = revision(item, amount, reason)
+      correction = revision(db, item, amount, reason)
       mistake = db.lines.get(correction.line)?.last_entry else panic("each item is a line")
       db.record(Revision { ..correction, kind: :corrected(mistake) }, by_clerk)
     }
@@ -99,7 +100,8 @@ fn act_out(edit db: State, user_id: Str, event: Event, at: Moment) {
   }
 }
 
-fn revision(item: Item, amount: Amount, reason: Reason) -> Revision {
-  (line, department) = (Int(item) + 1, department_of(item.office))
-  Revision { line, department, name: item.title, amount, kind: :revised, reason }
+fn revision(db: State, item: Item, amount: Amount, reason: Reason) -> Revision {
+  line = Int(item) + 1
+  Line { department, side, name, .. } = db.lines.get(line) else panic("each item is a line")
+  Revision { line, department, side, name, amount, kind: :revised, reason }
 }

@@ -24,11 +24,27 @@ const roads = 1
 const parks = 2
 
 fn salt_at(amount: Amount) -> Revision {
-  Revision { line: 1, department: roads, name: "Salt", amount, kind: :revised, reason: "Ice" }
+  Revision {
+    line: 1,
+    department: roads,
+    side: :spending,
+    name: "Salt",
+    amount,
+    kind: :revised,
+    reason: "Ice",
+  }
 }
 
 fn mowing_at(amount: Amount) -> Revision {
-  Revision { line: 2, department: parks, name: "Mowing", amount, kind: :revised, reason: "Rain" }
+  Revision {
+    line: 2,
+    department: parks,
+    side: :spending,
+    name: "Mowing",
+    amount,
+    kind: :revised,
+    reason: "Rain",
+  }
 }
 
 fn signed_by(user_id: Str) -> Signature {
@@ -231,6 +247,10 @@ test "not even the clerk moves a line to the other side" {
   expect broken_rule("clerk", :clerk, db => {
     _ = db.lines.update(1, line => { line.side = :revenue })
   }) == "a line never changes sides"
+
+  crossing = Revision { ..salt_at(120), side: :revenue }
+  expect broken_rule("clerk", :clerk, db => db.record(crossing, signed_by("clerk")))
+    == "a line never changes sides"
 }
 
 test "an entry on one side can't move the other side's total" {
