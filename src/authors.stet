@@ -2,13 +2,17 @@
 // rules.stet proves that no change lets two accounts come to share one.
 part of state
 
+// Every release's sample has come with this many packets, so unlike `sample_entries` it isn't
+// saved. To change it, save it too, or a sample that's already loaded would be misread.
+pub const sample_packets = 4
+
 // The sample's history comes first in its register. Nobody really signed it, so it holds no name.
 fn State.made_up_entries(self) -> Int {
   if @town?.is_sample == true { @sample_entries } else { 0 }
 }
 
 fn State.made_up_packets(self) -> Int {
-  if @town?.is_sample == true { 4 } else { 0 }
+  if @town?.is_sample == true { sample_packets } else { 0 }
 }
 
 // The account has this very name now, or has signed an entry or a packet with it.

@@ -116,7 +116,7 @@ pub type State {
   pub town: Town? = none,  // It's none until the clerk has set the register up.
 
   // How many entries the sample came with, if this town is the sample. It had 42 before it had
-  // revenue, and those releases didn't save the number.
+  // revenue, and those releases didn't save the number. authors.stet has how many packets it had.
   pub sample_entries: Int = 42,
 
   pub departments: store.Table<DepartmentId, Department> = store.Table(),

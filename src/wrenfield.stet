@@ -2,6 +2,7 @@
 import ../share/money { Amount }
 import ../share/tax_rate { TaxableValue }
 import ../share/totals { Side }
+import ./state { sample_packets }
 
 pub const taxable_value: TaxableValue = 186_400_000
 pub const clerk = "Marge Tuttle"
@@ -56,7 +57,8 @@ pub type Event =
   | add(office: Office, title: Text, amount: Amount, reason: Text, side: Side)
   | issue(note: Text)
 
-// Each is on a day that's counted from the first Monday.
+// Each is on a day that's counted from the first Monday. Before adding or removing an `:issue`,
+// read about `sample_packets`, in authors.stet.
 pub const events: List<(Int, Event)> = [
   (3, :issue("The first draft, just as the departments asked for it.")),
   (7, :revise(:salt, 108_850, "The state's salt price came in at $83 a ton. We'd guessed $72.")),
@@ -124,3 +126,5 @@ pub const events: List<(Int, Event)> = [
   (31, :revise(:story_hour, 7_400, "Parents at the hearing asked for a Saturday story hour.")),
   (32, :revise(:mowing, 42_300, "The garden club will look after the town green.")),
 ]
+
+expect events.count(((_, event)) => event is :issue(_)) == sample_packets
