@@ -86,7 +86,7 @@ That every new name has a visible letter or digit and no direction control, and 
 ## Finding your way
 
 - NOTES.md has the rules in a user's words.
-- src/ is the server. Start with state.stet for the data, ledger.stet for how it grows, rules.stet, balance.stet, history.stet and authors.stet for what always holds, and staircase.stet. access.stet says who may revise what, markups.stet finds what to mark up, headings.stet what has changed without an entry, and races.stet has the proofs about two presses at once.
+- src/ is the server. Start with state.stet for the data, ledger.stet for how it grows, rules.stet, balance.stet, history.stet and authors.stet for what always holds, and staircase.stet. access.stet says who may revise what, markups.stet finds what to mark up, unrecorded.stet what has changed without an entry, and races.stet has the proofs about two presses at once.
 - site/ is the page, which starts in site/src/app.stet. Its unanswered.stet keeps track of saves whose answers never came. share/ has the money, the three totals, the tax rate, the colors and the direction of text, which the server and the page both use.
 - The page uses Stet's look, dialogs, tabs, toasts, icons and data tables. The budget, a printed packet and the people are lists and not data tables, since they're read in one fixed order. The markups have heading rows of their own and aren't a GroupedTable, which would need one scrolling box in place of their pages. Taxes, Spending and Revenue are the look's segmented buttons and not tabs, since they change the headline too, and have tabs under them. A head's departments are checkboxes and not a MultiSelect, since a town has only a few. The staircase and the big numerals are drawn by hand, as Stet has no part for them.
 

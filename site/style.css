@@ -42,7 +42,7 @@ hgroup > p { font-size: 1.1rem }
 .paper-key_lime { --paper: #cdec6b }
 
 /* A name may be 80 letters with no space, and mustn't push an amount off the screen. */
-hgroup, dialog :is(h2, p, fieldset), .list li > div, .new-headings, [data-kind] { overflow-wrap: anywhere }
+hgroup, dialog :is(h2, p, fieldset), .list li > div, .unrecorded, [data-kind] { overflow-wrap: anywhere }
 .list small { white-space: normal }
 
 /* A table's rows are cards until it has room for its columns. Then its text and its columns of

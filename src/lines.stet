@@ -5,7 +5,7 @@ import ../share/bidi
 import ../share/money { Amount }
 import ../share/totals { Side }
 import ./access
-import ./legible
+import ./new_text
 import ./spelling
 import ./state { DepartmentId, EntryKind, EntryNumber, Line, LineId, Name, Reason, Revision, State }
 
@@ -48,8 +48,8 @@ export mutation add(
   claim if succeeds { moves_only(side, amount.units, old db, db) }
 
   access.check_may_revise(db, tx, department)
-  legible.check_name(name)
-  legible.check_reason(reason)
+  new_text.check_name(name)
+  new_text.check_reason(reason)
   line = db.lines.size() + 1
   if db.lines.has(line) { panic("lines are numbered in order") }
   check_name_is_free(db, department, line, name)
@@ -106,7 +106,7 @@ export mutation revise(
 
   id = seen.value.line
   Line { department, side, name, amount: was, .. } = line_as_seen(db, tx, seen)
-  legible.check_reason(reason)
+  new_text.check_reason(reason)
   var kind = EntryKind.revised
   if corrects is some(number) {
     if db.entries.get(number)?.line != id { fail calls.invalid("That entry isn't for this line.") }
@@ -150,8 +150,8 @@ export mutation rename(
 
   id = seen.value.line
   Line { department, side, name: old_name, amount, .. } = line_as_seen(db, tx, seen)
-  if name != old_name { legible.check_name(name) }
-  legible.check_reason(reason)
+  if name != old_name { new_text.check_name(name) }
+  new_text.check_reason(reason)
   if spelling.as_shown(name) == spelling.as_shown(old_name) {
     fail calls.invalid("That's already its name.", field: "name")
   }

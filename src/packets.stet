@@ -5,9 +5,9 @@ import server/backend { Staff, Tx, User }
 import ../share/colors { Color }
 import ../share/money { Usd }
 import ../share/totals { Side, Totals }
-import ./headings
 import ./state { DepartmentId, EntryNumber, LineId, Note, Packet, PacketLine, PacketNumber, State }
 import ./town
+import ./unrecorded
 
 // What tells one packet from another at a glance.
 pub data Cover {
@@ -33,9 +33,9 @@ pub fn Cover.new(db: State, number: PacketNumber, packet: Packet) -> Cover {
     totals: packet.totals(),
     last_entry: packet.last_entry,
     changes_since: db.entries.size() - packet.last_entry,
-    is_revalued: headings.is_revalued(packet, db),
+    is_revalued: unrecorded.is_revalued(packet, db),
     is_up_to_date: packet.last_entry == db.entries.size()
-      and headings.new_since(packet, db).is_empty(),
+      and unrecorded.changes_since(packet, db).is_empty(),
   }
 }
 
@@ -48,7 +48,7 @@ pub spec fn Cover.is_true_to(self, db: State) -> Bool {
     and (@issued_at, @last_entry) == (packet.signature.at, packet.last_entry)
     and @changes_since == db.entries.size() - packet.last_entry
     and @is_revalued == (@totals.has_revenue and @totals.taxable_value != db.town?.taxable_value)
-    and @is_up_to_date == (@changes_since == 0 and headings.are_as_printed(packet, db))
+    and @is_up_to_date == (@changes_since == 0 and unrecorded.are_as_printed(packet, db))
 }
 
 // What a packet would hold if it were issued now.

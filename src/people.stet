@@ -9,7 +9,7 @@ import server/members
 import server/password_reset
 import ./account
 import ./account_mail
-import ./legible
+import ./new_text
 import ./roles { Role }
 import ./state { database, DepartmentId, Name, State }
 import ./town
@@ -149,7 +149,7 @@ fn save_profile(
 // Anyone may keep the name that they have, even one that an earlier release shouldn't have given.
 fn check_name(db: State, user_id: Str, name: Str) {
   if db.names.get(user_id) == name { return }
-  legible.check_name(name)
+  new_text.check_name(name)
   if not db.is_name_free(user_id, name) {
     fail calls.invalid(
       "That name is taken. Add an initial to tell the two people apart.",

@@ -144,11 +144,11 @@ test "a packet with another taxable value isn't called up to date, or fit to rep
     expect tab.texts(css(".packet .count")) == ["Taxable value changed since"]
     tab.click(css(".paper-tangerine"))
     expect headline(tab) == "With no steps, what's to be raised by taxes is still about | $10,700"
-    expect tab.texts(css(".new-headings p")) == [notice] and tab.count(css(".step")) == 0
+    expect tab.texts(css(".unrecorded p")) == [notice] and tab.count(css(".step")) == 0
 
     give_value(cast.clerk, printed)
     tab.reload()
-    expect tab.count(css(".new-headings")) == 0 and tab.screen().contains("Your copy is up to date")
+    expect tab.count(css(".unrecorded")) == 0 and tab.screen().contains("Your copy is up to date")
   })
 }
 
@@ -163,7 +163,7 @@ test "a new taxable value is told after a new heading, and named on the tile unt
 
     tab.click(css(".paper-tangerine"))
     renamed = "The department that your copy calls “Roads” is now “Highways”."
-    expect tab.texts(css(".new-headings p"))
+    expect tab.texts(css(".unrecorded p"))
       == [renamed, "The taxable value is now $3,000,000. Your copy says $2,600,000."]
     expect markup_rows(open_markups(cast, tangerine)) == [
       "Tax rate per $1,000, on a taxable value of $3,000,000 (printed as $2,600,000) | All departments | $4.14 | $3.59 | −$0.55",
@@ -173,7 +173,7 @@ test "a new taxable value is told after a new heading, and named on the tile unt
     tab.visit("/")
     expect tab.texts(css(".packet .count")) == ["New headings since"]
     tab.click(css(".paper-tangerine"))
-    expect tab.texts(css(".new-headings p")) == [renamed]
+    expect tab.texts(css(".unrecorded p")) == [renamed]
     expect not tab.is_visible("Mark up your copy")
   })
 }
@@ -184,7 +184,7 @@ test "a packet with no revenue stays up to date, whatever the taxable value is" 
     give_value(cast.clerk, "$2,600,000")
     tab = cast.cora.open_tab("/since/1")
     expect tab.is_visible("Nothing has changed. Your copy is up to date, at about")
-    expect tab.count(css(".new-headings")) == 0
+    expect tab.count(css(".unrecorded")) == 0
   })
 }
 

@@ -1,13 +1,14 @@
 // What has changed since a packet was issued. This works out the steps, and sends the markups with
 // them.
+import json { Json }
 import server/backend { User }
 import ../share/money { Usd }
 import ../share/totals { Measure, Side, Totals }
-import ./headings { NewHeading }
 import ./markups { LineMarkup, RateMarkup, SubtotalMarkup, TotalMarkup }
 import ./packets { Cover }
 import ./register { Change }
 import ./state { EntryNumber, LineId, PacketNumber, State }
+import ./unrecorded { UnrecordedChange }
 
 // An entry as one staircase shows it. `number` counts every entry since the packet, so it's the
 // same in all three.
@@ -26,8 +27,11 @@ pub data Staircase {
   subtotal_markups: List<SubtotalMarkup>,
   total_markups: List<TotalMarkup>,
   rate_markup: RateMarkup?,
-  new_headings: List<NewHeading>,
+  unrecorded_changes: List<UnrecordedChange>,
 }
+
+// The reply keeps the name that this list had before the taxable value was in it.
+pub Staircase is Json { unrecorded_changes as "new_headings" }
 
 export query since(
   _user: User,
@@ -164,7 +168,7 @@ export query since(
     subtotal_markups: markups.subtotal_markups(db, packet),
     total_markups: markups.total_markups(cover.totals, today),
     rate_markup: markups.rate_markup(cover.totals, today),
-    new_headings: headings.new_since(packet, db),
+    unrecorded_changes: unrecorded.changes_since(packet, db),
   }
 }
 

@@ -173,7 +173,7 @@ test "a member is told of each new heading once, until it's changed back" with t
     _ = cast.clerk.send(Server.town.change(Edit.of(was, now)))
     rename_department(cast.clerk, roads, "Roads", "Highways")
     tab = cast.cora.open_tab("/since/{tangerine}")
-    expect tab.texts(css(".new-headings p")) == [
+    expect tab.texts(css(".unrecorded p")) == [
       "The town's name is now “Lark”. Your copy says “Larkspur”.",
       "The budget is now for 2029. Your copy says 2028.",
       "The department that your copy calls “Roads” is now “Highways”.",
@@ -184,14 +184,14 @@ test "a member is told of each new heading once, until it's changed back" with t
     _ = cast.clerk.send(Server.town.change(Edit.of(now, was)))
     rename_department(cast.clerk, roads, "Highways", "Roads")
     tab.reload()
-    expect tab.count(css(".new-headings")) == 0
+    expect tab.count(css(".unrecorded")) == 0
     expect tab.is_visible("Nothing has changed. Your copy is up to date, at about")
 
     // Steps don't hide a new heading.
     revise(cast.hal, salt, 9_000)
     rename_department(cast.clerk, library, "Library", "Reading Room")
     tab.reload()
-    expect tab.texts(css(".new-headings p"))
+    expect tab.texts(css(".unrecorded p"))
       == ["The department that your copy calls “Library” is now “Reading Room”."]
   })
 }

@@ -3,7 +3,7 @@ import calls { Edit }
 import server/backend { Staff, User }
 import ../share/tax_rate { TaxableValue }
 import ./account
-import ./legible
+import ./new_text
 import ./spelling
 import ./state { DepartmentId, Name, State, Town, Year }
 
@@ -28,14 +28,14 @@ export query about(_user: User, db: State) -> About? {
 
 export mutation set_up(_clerk: Staff, edit db: State, name: Name, budget_year: Year) {
   if db.town is not none { fail calls.invalid("The register has already been set up.") }
-  legible.check_name(name)
+  new_text.check_name(name)
   db.town = Town { name, budget_year }
 }
 
 export mutation change(_clerk: Staff, edit db: State, details: Edit<Details>) -> Details {
   town = saved_town(db)
   changed = details.over(Details(town))
-  if changed.name != town.name { legible.check_name(changed.name) }
+  if changed.name != town.name { new_text.check_name(changed.name) }
   db.town = Town { ..town, name: changed.name, budget_year: changed.budget_year }
   changed
 }
@@ -88,7 +88,7 @@ pub fn saved_department(db: State, id: DepartmentId) -> state.Department {
 
 export mutation add_department(_clerk: Staff, edit db: State, name: Name) -> DepartmentId {
   _ = saved_town(db)
-  legible.check_name(name)
+  new_text.check_name(name)
   id = db.departments.size() + 1
   check_name_is_free(db, id, name)
   db.departments.insert(id, state.Department { name })
@@ -104,7 +104,7 @@ export mutation rename_department(
   old_name = saved_department(db, id).name
   new_name = name.over(old_name)
   if new_name == old_name { return new_name }
-  legible.check_name(new_name)
+  new_text.check_name(new_name)
   check_name_is_free(db, id, new_name)
   db.departments.put(id, state.Department { name: new_name })
   new_name

@@ -6,8 +6,8 @@ import ../../share/bidi { isolated }
 import ../../share/money { Usd }
 import ../../share/tax_rate
 import ../../share/totals { Measure }
-import ../../src/headings { NewHeading }
 import ../../src/staircase { Staircase }
+import ../../src/unrecorded { UnrecordedChange }
 import ./big_figure { BigFigure }
 import ./layout { Shell }
 import ./markups { Markups }
@@ -39,9 +39,9 @@ view StaircaseScreen(
     </div>
   }
   <Headline stairs={@stairs}/>
-  if not @stairs.new_headings.is_empty() {
-    <div class="card stack new-headings">
-      for i, heading in @stairs.new_headings key i { <p>{describe(heading)}</p> }
+  if not @stairs.unrecorded_changes.is_empty() {
+    <div class="card stack unrecorded">
+      for i, change in @stairs.unrecorded_changes key i { <p>{describe(change)}</p> }
     </div>
   }
   if @stairs.packet.changes_since > 0 or @stairs.rate_markup is not none {
@@ -149,8 +149,8 @@ fn asides(stairs: Staircase) -> List<Text> {
   found
 }
 
-fn describe(heading: NewHeading) -> Text {
-  match heading {
+fn describe(change: UnrecordedChange) -> Text {
+  match change {
     :town(printed, today) =>
       "The town's name is now “{isolated(today)}”. Your copy says “{isolated(printed)}”."
     :year(printed, today) => "The budget is now for {today}. Your copy says {printed}."

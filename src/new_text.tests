@@ -1,4 +1,4 @@
-// A new reason or name has something in it to read.
+// A new reason or name has something in it to read, and a new name has no direction controls.
 import calls { CallError, Edit, Seen }
 import test_tabs { BrowserTab, css }
 import server/scenarios

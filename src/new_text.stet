@@ -1,5 +1,5 @@
-// Refusing a new reason or name that has nothing in it to read, or a name that isn't read as it's
-// typed.
+// What a new name or reason has to pass, and the advice if it doesn't. Each needs something in it
+// to read, and a name can't set the direction of text. What's already saved isn't checked.
 import calls
 import ../share/bidi
 import ./spelling
