@@ -24,6 +24,12 @@ pub fn Entry.total_after(self, side: Side) -> Usd {
   if side is :spending { @spending_after } else { @revenue_after }
 }
 
+pub fn State.next_line(self) -> LineId {
+  id = @lines.size() + 1
+  if @lines.has(id) { panic("lines are numbered in order") }
+  id
+}
+
 pub fn State.record(edit self, revision: Revision, signature: Signature) {
   Revision { line, department, side, name, amount, kind, reason } = revision
   number = @entries.size() + 1

@@ -50,8 +50,7 @@ export mutation add(
   access.check_may_revise(db, tx, department)
   new_text.check_name(name)
   new_text.check_reason(reason)
-  line = db.lines.size() + 1
-  if db.lines.has(line) { panic("lines are numbered in order") }
+  line = db.next_line()
   check_name_is_free(db, department, line, name)
   db.record(
     Revision { line, department, side, name, amount, kind: :added, reason },

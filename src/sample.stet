@@ -88,7 +88,7 @@ fn act_out(edit db: State, user_id: Str, event: Event, at: Moment) {
       db.record(Revision { ..correction, kind: :corrected(mistake) }, by_clerk)
     }
     :add(office, name, amount, reason, side) => {
-      (line, department) = (db.lines.size() + 1, department_of(office))
+      (line, department) = (db.next_line(), department_of(office))
       db.record(
         Revision { line, department, side, name, amount, kind: :added, reason },
         Signature { ..by_clerk, name: office.head },
