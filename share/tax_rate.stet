@@ -12,7 +12,7 @@ pub fn read_value(typed: Str) -> TaxableValue? {
 
 pub fn value_text(value: TaxableValue) -> Text { "${value.with_commas()}" }
 
-// It's only ever shown with the value that it's charged on.
+// It keeps the value that it's charged on, so the same figure on another value is another rate.
 pub data Rate { per_thousand: Usd, taxable_value: TaxableValue }
 
 // It's rounded up to the cent, since the town can't raise too little.

@@ -15,8 +15,7 @@ pub data Totals {
   taxable_value: TaxableValue? = none,
 }
 
-// It's below $0 if money is left over. It's never saved or sent, so it can't disagree with the two
-// sides.
+// It's below $0 if money is left over. It's never saved, so it can't disagree with the two sides.
 pub fn Totals.taxes(self) -> Usd { @spending - @revenue }
 
 // The rate that's shown under the three totals, if one is.

@@ -1,4 +1,4 @@
-// Scenes get their users from `signed_in`, and from `invited` in people.tests.
+// Scenes get their users from `signed_in`, from `invited` in people.tests, or from Larkspur's cast.
 import test_tabs { BrowserTab, open_tab }
 import server/scenarios { Checkpoint, TestClient, anonymous, as_user, becomes_true, last_as_reply }
 import ./main { play }

@@ -5,7 +5,7 @@ import test_tabs { css }
 import server/scenarios { TestClient, checkpoint, start, wait }
 import ./account { signed_in }
 import ./main { play }
-import ./people { id_of, invited, Person, Profile }
+import ./people { id_of, Person, Profile }
 import ./register
 import ./sample
 import ./testing/acts { issue_for, profile_of, revise, set_name }

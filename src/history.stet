@@ -15,7 +15,7 @@ pub spec fn State.is_one_history(self) -> Bool {
     }
   }
 
-  // Every entry is on its line's side too.
+  // No entry is later than its line's `last_entry`, and each is on its line's side.
   no_entry_is_later = every number: EntryNumber {
     if @entries.row(number) is some(entry) {
       @lines.row(entry.line) is some(line) and number <= line.last_entry and entry.side == line.side

@@ -92,7 +92,7 @@ test "a department whose replies are lost is added once, though the clerk presse
   })
 }
 
-// ## Every form that saves, whatever happens after its replies are lost
+// ## Every form in the table, whatever happens after its replies are lost
 
 // Someone else's change gets to the server while this press is on its way.
 fn Form.press_and_be_overtaken(self, tab: BrowserTab, cast: Cast, turn: Int) {

@@ -1,7 +1,7 @@
 import calls { Edit }
 import tasks
 import test_tabs { css }
-import server/scenarios { TestClient, kill, start, wait }
+import server/scenarios { kill, start, wait }
 import ./account { signed_in }
 import ./lines
 import ./testing/acts { figure_of, issue_for, march, rename_department, revise, standing_of }

@@ -1,6 +1,6 @@
 // Revenue lines, and what they leave to be raised by taxes.
 import calls { Seen }
-import test_tabs { BrowserTab, css }
+import test_tabs { css }
 import server/scenarios { wait }
 import ../share/totals { Totals }
 import ./budget

@@ -10,7 +10,8 @@ import ./testing/readers { rate_lines, totals_shown }
 
 with scenarios
 
-// Wrenfield's lines, entries and packets, with no people and no taxable value.
+// Wrenfield's lines, entries and packets, with no people and no taxable value. It's for
+// testing/old/before_rate.tests, and is here because `write_history` is private.
 pub fn unvalued_history(user_id: Str, start: Moment) -> State {
   var db = state.state_with(Town { name: "Wrenfield", budget_year: 2028, is_sample: true })
   for office in Office.all {

@@ -46,7 +46,7 @@ export query since(
   }
 
   // Once the draft has a revenue line, a member gets the view that they chose. It opens on taxes if
-  // their copy has any.
+  // their copy has a revenue line too.
   claim if succeeds {
     usual = if result.packet.totals.has_revenue { Measure.taxes } else { Measure.spending }
     result.has_revenue == db.lines.entries().any(row => row.1.side is :revenue)

@@ -1,6 +1,6 @@
 import calls { Edit, Seen }
 import test_tabs { BrowserTab, css }
-import server/scenarios { becomes_true, wait }
+import server/scenarios { becomes_true }
 import ../share/money { Amount }
 import ./lines
 import ./testing/acts { figure_of, issue_for, rename, rename_department, revise }

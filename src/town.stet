@@ -1,4 +1,4 @@
-// The town whose budget this is, and its departments.
+// The town whose budget this is, its taxable value and its departments.
 import calls { Edit }
 import server/backend { Staff, User }
 import ../share/tax_rate { TaxableValue }

@@ -1,6 +1,6 @@
 // A staircase's three views: Taxes, Spending and Revenue.
 import calls { Seen }
-import test_tabs { BrowserTab, css }
+import test_tabs { css }
 import server/scenarios { TestClient, becomes_true }
 import ../share/money { Amount, Usd }
 import ../share/totals { Measure, Side }

@@ -9,8 +9,8 @@ import ./change_card { RevenueBadge, what_happened }
 import ./layout { Shell }
 import ./wording
 
-// The search reads a row's fields, and not what its cells draw, so a row has its wording too.
-// The filters draw its fields as they are, so those are isolated.
+// The search reads a row's fields, and not what its cells draw, so a row has most of its wording
+// too. The filters draw its fields as they are, so those are isolated.
 data Row { change: Change, story: Text, difference: Text, side: Text }
 
 Row is fields.Fields

@@ -1,5 +1,5 @@
-// Where the clerk looks after the town, its departments and its people. For anyone else the list of
-// people is refused, and they get the error page.
+// Where the clerk looks after the town, its departments, its taxable value and its people. For
+// anyone else the list of people is refused, and they get the error page.
 import calls { Edit }
 import editing { Draft }
 import locale
