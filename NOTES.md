@@ -27,7 +27,7 @@ The page:
 Lines and departments:
 - A line holds from $0 to $999,999,999.99. It's never deleted or moved, so one that's dropped, or is on the wrong side, is revised to $0.
 - A line is spending unless whoever adds it says that it's revenue. Wherever a revenue line or its entry is shown, words say that it's revenue.
-- A revision has to change the amount, and a rename has to make a difference that shows. A correction needn't, since the mistake may have been in the reason.
+- A rename has to make a difference that shows, and a revision has to change the amount. A correction may leave the amount alone, since the mistake may have been in the reason.
 - Renaming a department makes no entry. Entries show its present name, packets keep the old one, and markups show both.
 - A department has a subtotal for each side on which it has lines, and they're never netted. Until the draft has revenue, one with no lines shows $0.
 

@@ -6,7 +6,7 @@ import ./packets
 import ./people { invited }
 import ./register
 import ./staircase
-import ./testing/readers { rate_lines, totals_shown }
+import ./testing/readers { headline, rate_lines, sum_shown, totals_shown }
 
 with scenarios
 
@@ -65,6 +65,26 @@ test "the sample has a taxable value, and so do its packets" with test_tabs {
     // Bubblegum had $2,442,290.68 to raise.
     tab.visit("/packets/4")
     expect tab.texts(css(".tax-rate strong")) == ["$13.11", "$13.11"]
+  })
+}
+
+test "README.md's example leads from Bluebird's taxes to today's" with test_tabs {
+  play(() => {
+    tab = signed_in("clerk").open_tab("/")
+    tab.click("Load the sample town")
+    tab.click("Load it")
+    tab.click(css(".packet", showing: "Bluebird"))
+    expect headline(tab) == "After 19 changes, what's to be raised by taxes is up by about | $3,220"
+    expect tab.count(css(".step")) == 19
+    expect tab.texts(css("#step-1 :is(h3, .difference)")) == ["Paving", "−$33,000"]
+    expect tab.has_text(css("#step-1"), "Walt Brandvold")
+    expect sum_shown(tab) == [
+      "Bluebird taxes $2,452,456.98",
+      "Plus 10 steps up $111,488.50",
+      "Less 9 steps down $108,272.15",
+      "Today's taxes $2,455,673.33",
+    ]
+    expect tab.is_visible("Mark up your copy")
   })
 }
 
